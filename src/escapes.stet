@@ -1,0 +1,71 @@
+// Tells a terminal's text from its escape sequences, in output that may be split anywhere.
+
+// What one byte of output turned out to be. A `sequence` is given at its last byte, without its
+// leading ESC. A string, such as a window's title, is `hidden` from start to end.
+pub type Token = text | hidden | sequence(List<u8>)
+
+type State = ground | escape | parameters | string
+
+pub type Parser {
+  state: State = :ground,
+  sequence: List<u8> = [],
+  // How many more bytes the current UTF-8 character needs.
+  missing_bytes: Size = 0,
+}
+
+const escape: u8 = 0x1b
+const bell: u8 = 0x07
+
+// Makes a terminal abandon the sequence that it's reading.
+pub const cancel: u8 = 0x18
+
+// Far longer than any real sequence. Without it, one stray ESC could hide all that follows.
+const max_sequence_bytes = 256
+
+pub fn Parser.new() -> Parser { Parser {} }
+
+// Whether other output can go here without splitting a character or a sequence.
+pub fn Parser.is_at_boundary(self) -> Bool { @state is :ground and @missing_bytes == 0 }
+
+pub fn Parser.push(edit self, byte: u8) -> Token {
+  @missing_bytes = match byte {
+    0x80..=0xbf => max(@missing_bytes - 1, 0)
+    0xc0..=0xdf => 1
+    0xe0..=0xef => 2
+    0xf0..=0xf7 => 3
+    else => 0
+  }
+
+  if byte == escape {
+    @state = :escape
+    @sequence.clear()
+    return :hidden
+  }
+
+  // A line feed ends a string too, so that a damaged one can't hide the later milestones.
+  if byte == cancel or byte == '\n' { @state = :ground }
+  match @state {
+    :ground => :text
+    :string => {
+      if byte == bell { @state = :ground }
+      :hidden
+    }
+    :escape | :parameters => @extend_sequence(byte)
+  }
+}
+
+fn Parser.extend_sequence(edit self, byte: u8) -> Token {
+  is_first = @sequence.is_empty()
+  @sequence.push(byte)
+  first_final_byte: u8 = if @state is :parameters { '@' } else { '0' }
+  if is_first and byte == '[' {
+    @state = :parameters
+  } else if is_first and byte is ']' | 'P' | 'X' | '^' | '_' {
+    @state = :string
+  } else if byte >= first_final_byte or @sequence.size == max_sequence_bytes {
+    @state = :ground
+    return :sequence(@sequence)
+  }
+
+  :hidden
+}

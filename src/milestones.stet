@@ -1,0 +1,99 @@
+// Finds the declared milestone lines in a command's output, and cuts the output into sections.
+//
+// Section 0 runs from the start through the first milestone's line, section 1 from there through
+// the second's, and so on. So a command that has reached n milestones has completed the sections
+// below n, and is writing section n.
+import ./escapes
+
+// A whole line as the audience reads it, in which * stands for any text.
+pub type Milestone = Text where not it.is_blank(), "can't be blank"
+
+// Some output, all from one section.
+pub data Piece { section: Size, bytes: List<u8> }
+
+// A longer line isn't kept, so a command that never ends its line can't use up the memory.
+const max_line_bytes = 1 << 16
+
+const backspace: u8 = 0x08
+
+// Follows one command's progress.
+pub type Tracker {
+  pub readonly milestones: List<Milestone>,
+  pub readonly reached: Size = 0,
+  parser: escapes.Parser,
+  // The current line without its escape sequences, or none if it's too long.
+  line: List<u8>? = some([]),
+  // Whether a carriage return has come, so that any more text is written over the line.
+  is_returned: Bool = false,
+}
+
+pub fn Tracker.new(milestones: [Milestone]) -> Tracker {
+  Tracker { milestones, parser: escapes.Parser.new() }
+}
+
+pub fn Tracker.has_reached_all(self) -> Bool { @reached == @milestones.size }
+
+// Reads the command's next output, and returns it cut at the end of each milestone's line.
+pub fn Tracker.push(edit self, output: [u8]) -> List<Piece> {
+  var pieces = List<Piece>(), start = 0
+  for at, byte in output {
+    section = @reached
+    if @parser.push(byte) is :text { @add_text(byte) }
+    if @reached != section or at + 1 == output.size {
+      pieces.push(Piece { section, bytes: output[start..at + 1] })
+      start = at + 1
+    }
+  }
+
+  pieces
+}
+
+// Ends the current line. Call it when the output ends, since the last line may have no line feed.
+//
+// A later milestone counts for those before it. Otherwise a command that left one out would seem
+// to be stuck there, and a switch would repeat every section since.
+pub fn Tracker.end_line(edit self) {
+  if @line is some(line) {
+    ahead = @milestones[@reached..].find_where(milestone => matches(milestone, line))
+    if ahead is some(skipped) { @reached += skipped + 1 }
+  }
+
+  @line = some([])
+}
+
+fn Tracker.add_text(edit self, byte: u8) {
+  if byte == '\n' { return @end_line() }
+  if byte == '\r' {
+    @is_returned = true
+    return
+  }
+
+  if byte < ' ' and byte != '\t' and byte != backspace { return }
+  if replace(edit @is_returned, false) { @line = some([]) }
+  edit line = @line else return
+  if byte == backspace {
+    erase_character(edit line)
+  } else if line.size < max_line_bytes {
+    line.push(byte)
+  } else {
+    @line = none
+  }
+}
+
+fn erase_character(edit text: List<u8>) {
+  while text.pop() is some(0x80..=0xbf) {}
+}
+
+// Whether the line is this milestone's, apart from the spaces around either.
+fn matches(milestone: Str, line: [u8]) -> Bool {
+  (head, after_star) = milestone.trim().cut('*')
+  var rest = line.trim().strip_prefix(head) else return false
+  starred = after_star else return rest.is_empty()
+  parts = starred.split('*').list()
+  for part in parts[..parts.size - 1] {
+    at = rest.find_bytes(part) else return false
+    rest = rest[at + part.size..]
+  }
+
+  rest.ends_with(parts[parts.size - 1])
+}
