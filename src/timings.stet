@@ -1,0 +1,51 @@
+// What rehearsals have measured, and what counts as an unusual silence.
+import json { Json }
+import time
+
+pub type Pause = time.Milliseconds where it >= 0s
+
+pub data Timings { rehearsals: List<Rehearsal> = [] }
+
+// The live command's longest pause in each section of one rehearsal.
+pub data Rehearsal { longest_pauses: List<Pause> }
+
+pub Timings is Json { is_saved = true }
+pub Rehearsal is Json { longest_pauses as "longest_pauses_ms" }
+
+pub fn Rehearsal.new(milestone_count: Size) -> Rehearsal {
+  Rehearsal { longest_pauses: List.filled(milestone_count + 1, 0s) }
+}
+
+pub fn Rehearsal.add_pause(edit self, section: Size, pause: Pause) {
+  require section < @longest_pauses.size
+  claim @longest_pauses.size == old @longest_pauses.size
+
+  // The pause is covered, and so is each earlier one.
+  claim @longest_pauses[section] >= pause
+  claim every at, earlier in old @longest_pauses { @longest_pauses[at] >= earlier }
+
+  @longest_pauses[section] = max(@longest_pauses[section], pause)
+}
+
+fn Timings.longest_pause(self) -> Pause? {
+  claim every rehearsal in @rehearsals {
+    every pause in rehearsal.longest_pauses { result is some(longest) and pause <= longest }
+  }
+
+  @rehearsals.filter_map(rehearsal => rehearsal.longest_pauses.max()).max()
+}
+
+// Returns how long a silence may last and still be usual, or none if nothing has been rehearsed.
+// A stage is slower than a desk, so it's half as much again as the longest pause, and a second.
+pub fn Timings.patience(self) -> Duration? { @longest_pause().map(pause => pause + pause / 2 + 1s) }
+
+pub fn Timings.is_unusual(self, silence: Duration) -> Bool {
+  // A pause that's no longer than one seen in rehearsal is never unusual.
+  claim every rehearsal in @rehearsals {
+    every pause in rehearsal.longest_pauses {
+      if silence <= pause { not result }
+    }
+  }
+
+  @patience() is some(patience) and silence > patience
+}
