@@ -1,0 +1,69 @@
+// A demo's folder. It has demo.json, which the speaker writes, and the files that are kept for
+// them.
+import io
+import json { Json }
+import ./milestones { Milestone }
+import ./timings { Rehearsal, Timings }
+
+pub data Plan is Json { live: ShellLine, stand_in: ShellLine, milestones: Milestones }
+
+type ShellLine = Text where not it.is_blank(), "can't be blank"
+type Milestones = List<Milestone> where not it.is_empty(), "can't be empty"
+
+pub data Demo { folder: Path, plan: Plan, timings: Timings }
+
+// One of the folder's files doesn't hold what it should.
+pub data BadFile { name: Literal, problem: json.Error }
+
+pub BadFile is Shown {
+  fn text(self) -> LogLine { "{@name}: {@problem}" }
+}
+
+pub fn load(folder: Path) -> Demo {
+  plan = json.decode_strict<Plan>(io.read("{folder}/demo.json")) catch json.Error(problem) {
+    fail BadFile { name: "demo.json", problem }
+  }
+
+  saved = io.read(timings_file(folder)) catch io.Error { reason: :missing, .. } {
+    return Demo { folder, plan, timings: Timings {} }
+  }
+
+  Demo { folder, plan, timings: decode_timings(saved) }
+}
+
+// Saves one more rehearsal, along with any that another run has saved meanwhile.
+pub fn Demo.add_rehearsal(edit self, rehearsal: Rehearsal) {
+  var timings = Timings {}
+  io.update(timings_file(@folder), contents => {
+    timings = if contents is some(saved) { decode_timings(saved) } else { Timings {} }
+    timings.rehearsals.push(rehearsal)
+    "{json.pretty(json.encode(timings))}\n".into_bytes()
+  })
+
+  @timings = timings
+}
+
+fn timings_file(folder: Path) -> Path { "{folder}/rehearsals.json" }
+
+fn decode_timings(saved: [u8]) -> Timings {
+  json.decode_saved<Timings>(saved) catch problem {
+    fail BadFile { name: "rehearsals.json", problem }
+  }
+}
+
+// Describes the longest pause in each section, and the silence that would prompt a switch.
+pub fn Demo.timings_report(self) -> Text {
+  patience = @timings.patience() else return "This demo hasn't been rehearsed."
+  var report =
+    "Longest pauses in {@timings.rehearsals.size.with_noun("rehearsal", "rehearsals")}:\n"
+  for section in 0..=@plan.milestones.size {
+    pauses = @timings.rehearsals.filter_map(rehearsal => rehearsal.longest_pauses.get(section))
+    longest = pauses.max() else continue
+    end = if @plan.milestones.get(section) is some(line) { "\"{line}\"" } else { "the end" }
+    report += "{seconds(longest).pad_start(8)}  before {end}\n"
+  }
+
+  report + "A switch is offered after a silence of more than {seconds(patience)}."
+}
+
+pub fn seconds(time: Duration) -> Text { "{time.float_seconds().to_fixed(1)}s" }
