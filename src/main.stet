@@ -1,16 +1,44 @@
 // spare: runs a speaker's live command beside an offline stand-in that can take over from it.
 import cli
 import io
-import ./demo
+import sockets
+import tasks
+import ./cast { Cast }
+import ./demo { Demo }
+import ./rehearsal
+import ./speaker_log { SpeakerLog }
 
 // Runs a live demo beside a stand-in that can take over from it. FOLDER has the demo's demo.json.
 type Command =
-  | timings(folder: cli.File)  // list the pauses that rehearsals have seen
+  | rehearse(folder: cli.File)  // run the demo, and measure its pauses
+  | timings(folder: cli.File)   // list the pauses that rehearsals have seen
 
 Command is cli.Cli
 
+// Starts both commands, runs `act`, and stops whatever is left, however `act` ends.
+fn perform<E>(folder: Path, plan: demo.Plan, act: fn(edit Cast) fails E) -> Cast {
+  var running = Cast.start(folder, plan, SpeakerLog.open(folder))
+  act(edit running) catch e {
+    running.stop_all()
+
+    // A signal also makes writes fail, which isn't worth reporting.
+    if not tasks.is_canceled() { fail e }
+  }
+
+  running.stop_all()
+  if running.log.failure is some(e) { Log.line("spare: the log is incomplete: {e}") }
+  running
+}
+
+fn rehearse(folder: Path) -> u8 {
+  var talk = demo.load(folder)
+  ended = perform(folder, copy talk.plan, (edit running) => rehearsal.run(edit talk, edit running))
+  rehearsal.report(talk, ended)
+}
+
 fn run(command: Command) -> u8 {
   match command {
+    :rehearse(folder) => rehearse(folder.path())
     :timings(folder) => {
       Console.print(demo.load(folder.path()).timings_report())
       0
@@ -20,5 +48,10 @@ fn run(command: Command) -> u8 {
 
 fn main() -> u8 {
   command = cli.read<Command>("spare") catch e { return cli.report(e) }
-  run(command) catch e { io.report(2, "spare: {e}") }
+  (exit_code, received) = sockets.until_signal([:int, :term, :hup, :quit], cast.grace * 3, () => {
+    run(command) catch e { io.report(2, "spare: {e}") }
+  })
+
+  if received is some(signal) { Signals.exit_with_signal(signal) }
+  exit_code
 }

@@ -8,3 +8,12 @@ cat > talk/demo.json <<'END'
 END
 
 "$PROGRAM" timings talk | grep -q "hasn't been rehearsed"
+
+echo 'echo Connected; echo private >&2; test -t 1 && echo Hello terminal; echo Done' > talk/live.sh
+cp talk/live.sh talk/offline.sh
+"$PROGRAM" rehearse talk > out 2> err < /dev/null
+grep -q 'Hello terminal' out
+grep -q '1 rehearsal' out
+test "$(cat out err | grep -c private)" = 0
+grep -q 'live: private' talk/speaker.log
+grep -q 'stand-in: private' talk/speaker.log

@@ -1,0 +1,150 @@
+// Runs the live command and the stand-in, each on a terminal of its own, and follows their
+// progress.
+import children { Children }
+import exec
+import system
+import tasks
+import ./demo { Plan }
+import ./handover { Progress, Status }
+import ./milestones { Piece, Tracker }
+import ./speaker_log { SpeakerLog }
+
+pub table Role | label: Str {
+  live         | "live"
+  stand_in     | "stand-in"
+}
+
+// What one command has written since the last wait, and where that leaves it.
+pub data Report { pieces: List<Piece>, progress: Progress }
+
+// What happened during a wait. A command that neither wrote nor ended has no report.
+pub data News { live: Report?, stand_in: Report? }
+
+type Actor {
+  tracker: Tracker,
+  status: Status = :running,
+  // None until the command writes or ends, and again once that has been reported.
+  unreported: List<Piece>? = none,
+}
+
+pub type Cast {
+  pub log: SpeakerLog,
+  children: Children<Role>,
+  actors: [Actor; 2],
+  started_at: MonotonicTime,
+}
+
+// How long a command has to clean up, between SIGTERM and SIGKILL.
+pub const grace = 2s
+
+pub fn Cast.start(folder: Path, plan: Plan, take log: SpeakerLog) -> Cast {
+  actor = Actor { tracker: Tracker.new(plan.milestones) }
+  var cast = Cast {
+    log,
+    children: Children<Role>.new(0),
+    actors: [actor, actor],
+    started_at: Clock.monotonic(),
+  }
+
+  cast.launch(:live, plan.live, folder)
+  cast.launch(:stand_in, plan.stand_in, folder)
+  cast
+}
+
+fn Cast.launch(edit self, role: Role, line: Str, folder: Path) {
+  options = exec.Start {
+    // On a pipe, most programs would hold their output back, and so seem to have stalled.
+    input: :terminal,
+    output: :terminal,
+    error: :pipe,
+    rows: 24,
+    columns: 80,
+    folder,
+    group: :tree(0s),
+  }
+
+  started = exec.start(exec.any_program("sh", ["-c", line]), options)
+  if not @children.add(role, started, stop: exec.StopOptions { grace }) {
+    panic("each role is launched once")
+  }
+}
+
+// Returns the time since the commands were started.
+pub fn Cast.now(self) -> Duration { Clock.monotonic() - @started_at }
+
+pub fn Cast.progress(self, role: Role) -> Progress {
+  actor = @actors[Int(role)]
+  Progress { reached: actor.tracker.reached, status: actor.status }
+}
+
+// Waits until something happens.
+pub fn Cast.wait(edit self) -> News {
+  @children.wait()
+  while @children.next() is some(event) {
+    match event {
+      :output(role, bytes) => @hear_output(role, bytes)
+      :error(role, bytes) => @log.add(role.label, bytes)
+      :exited(role, result) => @hear_exit(role, result.status)
+      :writable(_) => {}
+    }
+  }
+
+  News { live: @take_report(:live), stand_in: @take_report(:stand_in) }
+}
+
+fn Cast.take_report(edit self, role: Role) -> Report? {
+  pieces = try @actors[Int(role)].unreported.take()
+  Report { pieces, progress: @progress(role) }
+}
+
+fn Cast.hear_output(edit self, role: Role, bytes: [u8]) {
+  before = @progress(role).reached
+  edit actor = @actors[Int(role)]
+  actor.unreported = (actor.unreported.take() else []) + actor.tracker.push(bytes)
+  @log_milestones(role, before)
+}
+
+fn Cast.hear_exit(edit self, role: Role, status: exec.ExitStatus) {
+  before = @progress(role).reached
+  edit actor = @actors[Int(role)]
+  actor.tracker.end_line()
+  actor.status = if status is :exited(0) and actor.tracker.has_reached_all() {
+    :completed
+  } else {
+    :broken
+  }
+
+  if actor.unreported is none { actor.unreported = some([]) }
+  @log_milestones(role, before)
+
+  tracker = @actors[Int(role)].tracker
+  place = if tracker.milestones.get(tracker.reached) is some(line) {
+    " before \"{line}\""
+  } else {
+    ""
+  }
+
+  @log.note("{role.label} {describe(status)}{place}")
+}
+
+fn Cast.log_milestones(edit self, role: Role, before: Size) {
+  tracker = @actors[Int(role)].tracker
+  for at in before..tracker.reached {
+    @log.note(
+      "{role.label} reached {at + 1}/{tracker.milestones.size}, \"{tracker.milestones[at]}\""
+    )
+  }
+}
+
+fn describe(status: exec.ExitStatus) -> Text {
+  match status {
+    :exited(code) => "exited with {code}"
+    :killed(signal) => "was killed by signal {signal}"
+    :not_runnable => "couldn't start (sh isn't a program)"
+    :failed(cause) => "couldn't start ({cause})"
+    :canceled | :timed_out | :needs_terminal | :too_large => "was stopped"
+  }
+}
+
+// Ends both commands and all that they started, and waits until they're gone.
+pub fn Cast.stop_all(edit self) { @children.stop_all() }

@@ -1,0 +1,47 @@
+// A rehearsal shows the live command, measures its pauses, and checks that the stand-in keeps up.
+import io
+import tasks
+import ./cast { Cast }
+import ./demo { Demo }
+import ./timings { Rehearsal }
+
+// Runs until both commands have ended. The timings are saved as soon as the live one completes.
+pub fn run(edit demo: Demo, edit cast: Cast) {
+  cast.log.note("rehearsal started")
+  var rehearsal = Rehearsal.new(demo.plan.milestones.size), quiet_since = 0s
+  while cast.progress(:live).status is :running {
+    if tasks.is_canceled() { return }
+    section = cast.progress(:live).reached
+    news = cast.wait()
+    report = news.live else continue
+    now = cast.now()
+    rehearsal.add_pause(section, now - quiet_since)
+    quiet_since = now
+    for piece in report.pieces { io.write_stdout(piece.bytes) }
+  }
+
+  if cast.progress(:live).status is :broken { return }
+  demo.add_rehearsal(rehearsal)
+  if cast.progress(:stand_in).status is :running {
+    io.write_stdout("\r\nWaiting for the stand-in to finish.\r\n")
+  }
+
+  while cast.progress(:stand_in).status is :running and not tasks.is_canceled() { _ = cast.wait() }
+}
+
+// Tells the speaker how it went, and returns the exit code.
+pub fn report(demo: Demo, cast: Cast) -> u8 {
+  if cast.progress(:live).status is not :completed {
+    return io.report(
+      1,
+      "spare: the live command didn't complete, so nothing was saved. See speaker.log",
+    )
+  }
+
+  Console.print(demo.timings_report())
+  if cast.progress(:stand_in).status is not :completed {
+    return io.report(1, "spare: the stand-in didn't complete. See speaker.log")
+  }
+
+  0
+}
