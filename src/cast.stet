@@ -2,10 +2,12 @@
 // progress.
 import children { Children }
 import exec
+import sockets { SignalQueue }
 import system
 import tasks
 import ./demo { Plan }
 import ./handover { Progress, Status }
+import ./keys { Keys }
 import ./milestones { Piece, Tracker }
 import ./speaker_log { SpeakerLog }
 
@@ -18,13 +20,15 @@ pub table Role | label: Str {
 pub data Report { pieces: List<Piece>, progress: Progress }
 
 // What happened during a wait. A command that neither wrote nor ended has no report.
-pub data News { live: Report?, stand_in: Report? }
+pub data News { live: Report?, stand_in: Report?, keys: Keys }
 
 type Actor {
   tracker: Tracker,
   status: Status = :running,
   // None until the command writes or ends, and again once that has been reported.
   unreported: List<Piece>? = none,
+  // Input that the command has no room for yet.
+  unsent: List<u8> = [],
 }
 
 pub type Cast {
@@ -32,7 +36,12 @@ pub type Cast {
   children: Children<Role>,
   actors: [Actor; 2],
   started_at: MonotonicTime,
+  pub readonly is_input_open: Bool = true,
+  is_input_mid_line: Bool = false,
 }
+
+const input_chunk_bytes = 4096
+const max_queued_input_bytes = 1 << 20
 
 // How long a command has to clean up, between SIGTERM and SIGKILL.
 pub const grace = 2s
@@ -41,7 +50,7 @@ pub fn Cast.start(folder: Path, plan: Plan, take log: SpeakerLog) -> Cast {
   actor = Actor { tracker: Tracker.new(plan.milestones) }
   var cast = Cast {
     log,
-    children: Children<Role>.new(0),
+    children: Children<Role>.new(max_queued_input_bytes),
     actors: [actor, actor],
     started_at: Clock.monotonic(),
   }
@@ -52,13 +61,14 @@ pub fn Cast.start(folder: Path, plan: Plan, take log: SpeakerLog) -> Cast {
 }
 
 fn Cast.launch(edit self, role: Role, line: Str, folder: Path) {
+  (columns, rows) = window_size()
   options = exec.Start {
     // On a pipe, most programs would hold their output back, and so seem to have stalled.
     input: :terminal,
     output: :terminal,
     error: :pipe,
-    rows: 24,
-    columns: 80,
+    rows,
+    columns,
     folder,
     group: :tree(0s),
   }
@@ -69,6 +79,10 @@ fn Cast.launch(edit self, role: Role, line: Str, folder: Path) {
   }
 }
 
+fn window_size() -> (Int, Int) {
+  if Terminal.size(:output) is :ok(columns, rows) { (columns, rows) } else { (80, 24) }
+}
+
 // Returns the time since the commands were started.
 pub fn Cast.now(self) -> Duration { Clock.monotonic() - @started_at }
 
@@ -77,19 +91,77 @@ pub fn Cast.progress(self, role: Role) -> Progress {
   Progress { reached: actor.tracker.reached, status: actor.status }
 }
 
-// Waits until something happens.
-pub fn Cast.wait(edit self) -> News {
-  @children.wait()
+// Waits until something happens, and passes on what the speaker types to both commands.
+pub fn Cast.wait(edit self, resizes: SignalQueue) -> News {
+  wants_input = @wants_input()
+  (_, input, resize) =
+    tasks.race(() => @children.wait(), () => read_input(wants_input), () => resizes.next())
+
   while @children.next() is some(event) {
     match event {
       :output(role, bytes) => @hear_output(role, bytes)
       :error(role, bytes) => @log.add(role.label, bytes)
       :exited(role, result) => @hear_exit(role, result.status)
-      :writable(_) => {}
+      :writable(role) => @send_unsent(role)
     }
   }
 
-  News { live: @take_report(:live), stand_in: @take_report(:stand_in) }
+  if resize is not none {
+    (columns, rows) = window_size()
+    for role in Role.all { _ = @children.resize(role, rows, columns) }
+  }
+
+  pressed = @hear_input(input)
+  News { live: @take_report(:live), stand_in: @take_report(:stand_in), keys: pressed }
+}
+
+// One command that isn't reading mustn't keep input from the other. But if neither is, a pipe such
+// as `yes` has to wait.
+fn Cast.wants_input(self) -> Bool {
+  is_backed_up = @actors.any(actor => not actor.unsent.is_empty())
+  has_room = @actors.any(actor => actor.status is :running and actor.unsent.is_empty())
+  @is_input_open and (has_room or not is_backed_up)
+}
+
+fn read_input(is_wanted: Bool) -> Stdin.read {
+  if is_wanted { return Stdin.read(input_chunk_bytes) }
+  _ = tasks.sleep(forever)
+  :canceled
+}
+
+fn Cast.hear_input(edit self, input: Stdin.read) -> Keys {
+  match input {
+    :ok(bytes) => {
+      pressed = Keys.of(bytes)
+      if pressed.typed.last() is some(key) { @is_input_mid_line = key is not '\n' | '\r' }
+      @send(pressed.typed)
+      return pressed
+    }
+    :timed_out | :canceled => return Keys {}
+    :closed => {}
+    :failed(cause) => @log.note("input can't be read ({cause})")
+    :malformed => @log.note("input can't be read")
+  }
+
+  // In the middle of a line, a terminal takes the first Ctrl-D only as the end of that line.
+  if @is_input_mid_line { @send([keys.end_of_input]) }
+  @send([keys.end_of_input])
+  @is_input_open = false
+  Keys {}
+}
+
+fn Cast.send(edit self, typed: [u8]) {
+  for role in Role.all {
+    edit actor = @actors[Int(role)]
+    actor.tracker.hear_typing(typed)
+    actor.unsent.extend(typed)
+    @send_unsent(role)
+  }
+}
+
+fn Cast.send_unsent(edit self, role: Role) {
+  edit unsent = @actors[Int(role)].unsent
+  if @children.send(role, unsent) is not :full { unsent.clear() }
 }
 
 fn Cast.take_report(edit self, role: Role) -> Report? {
@@ -108,6 +180,7 @@ fn Cast.hear_exit(edit self, role: Role, status: exec.ExitStatus) {
   before = @progress(role).reached
   edit actor = @actors[Int(role)]
   actor.tracker.end_line()
+  actor.unsent.clear()
   actor.status = if status is :exited(0) and actor.tracker.has_reached_all() {
     :completed
   } else {

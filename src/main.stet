@@ -1,10 +1,11 @@
 // spare: runs a speaker's live command beside an offline stand-in that can take over from it.
 import cli
 import io
-import sockets
+import sockets { SignalQueue }
 import tasks
 import ./cast { Cast }
 import ./demo { Demo }
+import ./keys
 import ./rehearsal
 import ./speaker_log { SpeakerLog }
 
@@ -16,9 +17,11 @@ type Command =
 Command is cli.Cli
 
 // Starts both commands, runs `act`, and stops whatever is left, however `act` ends.
-fn perform<E>(folder: Path, plan: demo.Plan, act: fn(edit Cast) fails E) -> Cast {
+fn perform<E>(folder: Path, plan: demo.Plan, act: fn(edit Cast, SignalQueue) fails E) -> Cast {
   var running = Cast.start(folder, plan, SpeakerLog.open(folder))
-  act(edit running) catch e {
+  sockets.receive_signals([:winch], resizes => {
+    keys.with_raw_input(() => act(edit running, resizes))
+  }) catch e {
     running.stop_all()
 
     // A signal also makes writes fail, which isn't worth reporting.
@@ -32,7 +35,10 @@ fn perform<E>(folder: Path, plan: demo.Plan, act: fn(edit Cast) fails E) -> Cast
 
 fn rehearse(folder: Path) -> u8 {
   var talk = demo.load(folder)
-  ended = perform(folder, copy talk.plan, (edit running) => rehearsal.run(edit talk, edit running))
+  ended = perform(folder, copy talk.plan, (edit running, resizes) => {
+    rehearsal.run(edit talk, edit running, resizes)
+  })
+
   rehearsal.report(talk, ended)
 }
 

@@ -1,7 +1,7 @@
 // These tests run the real main on a simulated machine, with scripted commands and simulated time.
 import exec { Script, ScriptStep }
 import tasks
-import server/scenarios { CommandResult, read_file, run_command, write_file }
+import server/scenarios { CommandResult, read_file, run_command, start_command, write_file }
 
 with scenarios
 
@@ -106,5 +106,24 @@ test "two rehearsals at once are both saved" {
     for command in ["live", "offline"] { script(command, [:sleep(1s), :stdout("A\nB\n")]) }
     expect tasks.map_index(2, _ => run_command("rehearse talk").exit_code) == [0, 0]
     expect run_command("timings talk").stdout.contains("2 rehearsals")
+  })
+}
+
+test "both commands get what's typed, and then the end of the input" {
+  with_demo(() => {
+    script("live", [:read_until("Ada\n"), :stdout("A\nB\n"), :sleep(1s)])
+    script("offline", [:sleep(1m), :read_until("yes\u{4}\u{4}"), :stdout("A\nB\n")])
+    expect run_command("rehearse talk", input: "A\u{14}da\nyes").exit_code == 0
+    expect Exec.stdin_of(each(0, 1)) == "Ada\nyes\u{4}\u{4}"
+  })
+}
+
+test "a rehearsal that's given up on isn't saved" {
+  with_demo(() => {
+    for command in ["live", "offline"] { script(command, [:stdout("A\nB\n"), :sleep(1h)]) }
+    spare = start_command("rehearse talk")
+    _ = tasks.sleep(1m)
+    spare.type_text("\u{1c}")
+    expect spare.wait_for_exit(5s) == 1 and read_file("talk/rehearsals.json") is none
   })
 }

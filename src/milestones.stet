@@ -14,6 +14,9 @@ pub data Piece { section: Size, bytes: List<u8> }
 // A longer line isn't kept, so a command that never ends its line can't use up the memory.
 const max_line_bytes = 1 << 16
 
+// As much as a terminal holds of one line.
+const max_typed_bytes = 4096
+
 const backspace: u8 = 0x08
 
 // Follows one command's progress.
@@ -25,6 +28,8 @@ pub type Tracker {
   line: List<u8>? = some([]),
   // Whether a carriage return has come, so that any more text is written over the line.
   is_returned: Bool = false,
+  // The line that the speaker is typing, as a terminal echoes it.
+  typed: List<u8> = [],
 }
 
 pub fn Tracker.new(milestones: [Milestone]) -> Tracker {
@@ -48,17 +53,41 @@ pub fn Tracker.push(edit self, output: [u8]) -> List<Piece> {
   pieces
 }
 
+// Notes keys that were sent to the command. Its terminal echoes them at once, so if it's still busy
+// they land at the start of whatever it prints next, which may be a milestone.
+pub fn Tracker.hear_typing(edit self, keys: [u8]) {
+  for key in keys {
+    if key is '\r' | '\n' or @typed.size >= max_typed_bytes { @typed.clear() }
+    match key {
+      '\r' | '\n' => {}
+      0x7f => erase_character(edit @typed)  // The backspace key sends this.
+      '\t' | ' '..=0xff => @typed.push(key)
+      else => @typed.extend(['^', key + '@'])
+    }
+  }
+}
+
 // Ends the current line. Call it when the output ends, since the last line may have no line feed.
 //
 // A later milestone counts for those before it. Otherwise a command that left one out would seem
 // to be stuck there, and a switch would repeat every section since.
 pub fn Tracker.end_line(edit self) {
   if @line is some(line) {
-    ahead = @milestones[@reached..].find_where(milestone => matches(milestone, line))
+    ahead = @milestones[@reached..].find_where(milestone => @is_line_of(milestone, line))
     if ahead is some(skipped) { @reached += skipped + 1 }
   }
 
   @line = some([])
+}
+
+// Whether the line is this milestone's, perhaps after the echo of some typing.
+fn Tracker.is_line_of(self, milestone: Str, line: [u8]) -> Bool {
+  for start in 0..=line.size {
+    if not @typed.contains(line[..start]) { break }
+    if matches(milestone, line[start..]) { return true }
+  }
+
+  false
 }
 
 fn Tracker.add_text(edit self, byte: u8) {

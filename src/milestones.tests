@@ -35,6 +35,16 @@ test "the last line counts without a line feed, once the output ends" {
   expect tracker.has_reached_all()
 }
 
+test "the echo of typing doesn't hide a milestone, and other text still does" {
+  var tracker = Tracker.new(["A", "B", "C"])
+  tracker.hear_typing("yx\u{7f}es\u{1b}[D")
+  _ = tracker.push("yx\u{8} \u{8}eA\r\ns^[[DB\r\nnot C\r\n")
+  expect tracker.reached == 2
+  tracker.hear_typing("\r")
+  _ = tracker.push("yesC\r\n")
+  expect tracker.reached == 2
+}
+
 test "a huge line is no milestone, and the next line can be" {
   expect reached_after(["x*", "x*"], "x".repeat(max_line_bytes + 1) + "\nx\n") == 1
 }

@@ -1,23 +1,26 @@
 // A rehearsal shows the live command, measures its pauses, and checks that the stand-in keeps up.
 import io
+import sockets { SignalQueue }
 import tasks
 import ./cast { Cast }
 import ./demo { Demo }
 import ./timings { Rehearsal }
 
 // Runs until both commands have ended. The timings are saved as soon as the live one completes.
-pub fn run(edit demo: Demo, edit cast: Cast) {
+pub fn run(edit demo: Demo, edit cast: Cast, resizes: SignalQueue) {
   cast.log.note("rehearsal started")
   var rehearsal = Rehearsal.new(demo.plan.milestones.size), quiet_since = 0s
   while cast.progress(:live).status is :running {
-    if tasks.is_canceled() { return }
     section = cast.progress(:live).reached
-    news = cast.wait()
-    report = news.live else continue
+    news = cast.wait(resizes)
+    if news.keys.asks_to_quit or tasks.is_canceled() { return }
+    if news.live is none and news.keys.typed.is_empty() { continue }
     now = cast.now()
     rehearsal.add_pause(section, now - quiet_since)
     quiet_since = now
-    for piece in report.pieces { io.write_stdout(piece.bytes) }
+    if news.live is some(live) {
+      for piece in live.pieces { io.write_stdout(piece.bytes) }
+    }
   }
 
   if cast.progress(:live).status is :broken { return }
@@ -26,7 +29,9 @@ pub fn run(edit demo: Demo, edit cast: Cast) {
     io.write_stdout("\r\nWaiting for the stand-in to finish.\r\n")
   }
 
-  while cast.progress(:stand_in).status is :running and not tasks.is_canceled() { _ = cast.wait() }
+  while cast.progress(:stand_in).status is :running {
+    if cast.wait(resizes).keys.asks_to_quit or tasks.is_canceled() { return }
+  }
 }
 
 // Tells the speaker how it went, and returns the exit code.

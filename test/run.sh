@@ -17,3 +17,9 @@ grep -q '1 rehearsal' out
 test "$(cat out err | grep -c private)" = 0
 grep -q 'live: private' talk/speaker.log
 grep -q 'stand-in: private' talk/speaker.log
+
+echo 'echo Connected; read name; echo "got $name" >&2; echo "Hello $name"; cat; echo Done' > talk/live.sh
+cp talk/live.sh talk/offline.sh
+echo Ada | "$PROGRAM" rehearse talk > out
+grep -q 'Hello Ada' out
+grep -q 'stand-in: got Ada' talk/speaker.log

@@ -1,0 +1,39 @@
+// The two keys that this program keeps for itself. Every other key belongs to the demo.
+
+const switch_key: u8 = 0x14  // Ctrl-T
+const quit_key: u8 = 0x1c    // Ctrl-\
+
+pub const interrupt: u8 = 0x03     // Ctrl-C
+pub const end_of_input: u8 = 0x04  // Ctrl-D
+
+pub data Keys { typed: List<u8> = [], asks_to_switch: Bool = false, asks_to_quit: Bool = false }
+
+pub fn Keys.of(input: [u8]) -> Keys {
+  Keys {
+    typed: input.filter(key => key != switch_key and key != quit_key),
+    asks_to_switch: input.has(switch_key),
+    asks_to_quit: input.has(quit_key),
+  }
+}
+
+// Runs `f` with each key arriving as it's typed. The commands' own terminals do the echoing and
+// the line editing, and turn Ctrl-C into a signal.
+pub fn with_raw_input<E>(f: fn() fails E) {
+  if not Terminal.is_terminal(:input) { return f() }
+  :done(previous) = Terminal.set_input_mode(:raw) else fail NoKeyboard {}
+  f() catch e {
+    _ = Terminal.set_input_mode(previous)
+    fail e
+  }
+
+  _ = Terminal.set_input_mode(previous)
+}
+
+pub data NoKeyboard {}
+
+pub NoKeyboard is Shown {
+  fn text(self) -> LogLine { "can't read keys from the terminal" }
+}
+
+expect Keys.of("a\u{14}\u{3}") == Keys { typed: ['a', interrupt], asks_to_switch: true }
+expect Keys.of("\u{1c}") == Keys { asks_to_quit: true }
