@@ -91,11 +91,16 @@ pub fn Cast.progress(self, role: Role) -> Progress {
   Progress { reached: actor.tracker.reached, status: actor.status }
 }
 
-// Waits until something happens, and passes on what the speaker types to both commands.
-pub fn Cast.wait(edit self, resizes: SignalQueue) -> News {
+// Waits until something happens, or `until` comes, and sends the speaker's typing to both commands.
+pub fn Cast.wait(edit self, resizes: SignalQueue, until: Duration? = none) -> News {
+  time_left = if until is some(deadline) { deadline - @now() } else { forever }
   wants_input = @wants_input()
-  (_, input, resize) =
-    tasks.race(() => @children.wait(), () => read_input(wants_input), () => resizes.next())
+  (_, input, resize, _) = tasks.race(
+    () => @children.wait(),
+    () => read_input(wants_input),
+    () => resizes.next(),
+    () => tasks.sleep(time_left),
+  )
 
   while @children.next() is some(event) {
     match event {
@@ -218,6 +223,12 @@ fn describe(status: exec.ExitStatus) -> Text {
     :canceled | :timed_out | :needs_terminal | :too_large => "was stopped"
   }
 }
+
+// While this is on, the stand-in's output isn't read, so it waits once its terminal is full.
+pub fn Cast.hold_stand_in(edit self, on: Bool) { @children.pause(:stand_in, :output, on) }
+
+// Begins to end the live command and all that it started.
+pub fn Cast.stop_live(edit self) { @children.stop(:live) }
 
 // Ends both commands and all that they started, and waits until they're gone.
 pub fn Cast.stop_all(edit self) { @children.stop_all() }

@@ -7,11 +7,13 @@ import ./cast { Cast }
 import ./demo { Demo }
 import ./keys
 import ./rehearsal
+import ./show
 import ./speaker_log { SpeakerLog }
 
 // Runs a live demo beside a stand-in that can take over from it. FOLDER has the demo's demo.json.
 type Command =
   | rehearse(folder: cli.File)  // run the demo, and measure its pauses
+  | show(folder: cli.File)      // present it: Ctrl-T switches, and Ctrl-\ quits
   | timings(folder: cli.File)   // list the pauses that rehearsals have seen
 
 Command is cli.Cli
@@ -42,9 +44,20 @@ fn rehearse(folder: Path) -> u8 {
   rehearsal.report(talk, ended)
 }
 
+fn present(folder: Path) -> u8 {
+  talk = demo.load(folder)
+  var is_complete = false
+  _ = perform(folder, talk.plan, (edit running, resizes) => {
+    is_complete = show.run(talk, edit running, resizes)
+  })
+
+  if is_complete { 0 } else { 1 }
+}
+
 fn run(command: Command) -> u8 {
   match command {
     :rehearse(folder) => rehearse(folder.path())
+    :show(folder) => present(folder.path())
     :timings(folder) => {
       Console.print(demo.load(folder.path()).timings_report())
       0

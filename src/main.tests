@@ -1,7 +1,9 @@
 // These tests run the real main on a simulated machine, with scripted commands and simulated time.
 import exec { Script, ScriptStep }
 import tasks
-import server/scenarios { CommandResult, read_file, run_command, start_command, write_file }
+import server/scenarios {
+  CommandResult, HostProcess, read_file, run_command, start_command, write_file,
+}
 
 with scenarios
 
@@ -125,5 +127,168 @@ test "a rehearsal that's given up on isn't saved" {
     _ = tasks.sleep(1m)
     spare.type_text("\u{1c}")
     expect spare.wait_for_exit(5s) == 1 and read_file("talk/rehearsals.json") is none
+  })
+}
+
+const switch_key = "\u{14}"
+const closing = "\r\n=== That was the offline stand-in ===\r\n"
+
+fn notice(place: Str) -> Text {
+  "\r\n=== The offline stand-in has taken over, {place} ===\r\n"
+}
+
+fn pass(time: Duration) { _ = tasks.sleep(time) }
+
+fn start_show(live: [ScriptStep], offline: [ScriptStep], live_code: Int = 0) -> HostProcess {
+  write_file("talk/rehearsals.json", rehearsed)
+  script("live", live, live_code)
+  script("offline", offline)
+  start_command("show talk")
+}
+
+const canned: List<ScriptStep> = [:stdout("canned 0\nA\ncanned 1\nB\ncanned 2\n")]
+
+test "a show that goes well has only the live command's output" {
+  with_demo(() => {
+    live: List<ScriptStep> = [
+      :stderr("oops\n"),
+      :sleep(2s),
+      :stdout("A\n"),
+      :sleep(2s),
+      :stdout("B"),
+    ]
+    spare = start_show(live, [:stderr("psst\n"), :stdout("canned\n"), :sleep(1h)])
+    expect spare.wait_for_exit(5s) == 0
+    expect spare.stdout() == "A\nB" and spare.stderr() == ""
+    expect speaker_log().contains("live: oops") and speaker_log().contains("stand-in: psst")
+    expect not speaker_log().contains("OFFER")
+  })
+}
+
+test "a stall prompts an offer, whatever errors come, and the switch goes on from the milestone" {
+  with_demo(() => {
+    live: List<ScriptStep> = [
+      :stdout("real 0\nA\nreal"),
+      :sleep(3s),
+      :stderr("retry\n"),
+      :sleep(1h),
+    ]
+    spare = start_show(live, canned)
+    pass(3.9s)
+    expect not speaker_log().contains("OFFER")
+    pass(200ms)
+    expect speaker_log().count("OFFER") == 1
+    pass(10m)
+    expect spare.stdout() == "real 0\nA\nreal"
+    spare.type_text(switch_key + switch_key)
+    expect spare.wait_for_exit(5s) == 0
+    expect spare.stdout()
+      == "real 0\nA\nreal" + notice(`after "A"`) + "canned 1\nB\ncanned 2\n" + closing
+  })
+}
+
+test "an offer is taken back if the live command wakes up" {
+  with_demo(() => {
+    spare = start_show([:sleep(10s), :stdout("A\n"), :sleep(1s), :stdout("B\n")], canned)
+    expect spare.wait_for_exit(1m) == 0 and spare.stdout() == "A\nB\n"
+    expect speaker_log().count("OFFER") == 1 and speaker_log().contains("no need to switch")
+  })
+}
+
+test "a switch waits for a slow stand-in, which then gets the typing alone" {
+  with_demo(() => {
+    offline: List<ScriptStep> = [:sleep(1m), :stdout("A\n"), :read_until("go\n"), :stdout("B\n")]
+    spare = start_show([:stdout("A\n"), :sleep(1h)], offline)
+    pass(1s)
+    spare.type_text(switch_key)
+    pass(58s)
+    expect spare.stdout() == "A\n" and speaker_log().contains("waiting for the stand-in")
+    pass(2s)
+    expect spare.stdout() == "A\n" + notice(`after "A"`)
+    spare.type_text("go\n")
+    expect spare.wait_for_exit(5s) == 0 and Exec.stdin_of(0) == ""
+  })
+}
+
+test "a live command that crashes prompts an offer at once" {
+  with_demo(() => {
+    spare = start_show([], canned, live_code: 1)
+    pass(100ms)
+    expect speaker_log().contains("OFFER: the live command has stopped short")
+    spare.type_text(switch_key)
+    expect spare.wait_for_exit(5s) == 0
+    expect spare.stdout().starts_with(notice("from the start") + "canned 0\n")
+  })
+}
+
+test "after a crash, Ctrl-C, Ctrl-\\ or the end of the input declines the offer" {
+  with_demo(() => {
+    spare = start_show([:stdout("A\n")], canned, live_code: 1)
+    pass(1s)
+    if each(some("\u{3}"), some("\u{1c}"), none) is some(key) {
+      spare.type_text(key)
+    } else {
+      spare.close_input()
+    }
+
+    expect spare.wait_for_exit(5s) == 1 and spare.stdout() == "A\n"
+  })
+}
+
+test "a stand-in that stopped short isn't switched to, and the live command goes on" {
+  with_demo(() => {
+    spare = start_show([:stdout("A\n"), :sleep(1m), :stdout("B\n")], [:stdout("canned\n")])
+    pass(30s)
+    spare.type_text(switch_key)
+    expect spare.wait_for_exit(1m) == 0 and spare.stdout() == "A\nB\n"
+    expect speaker_log().contains("can't take over") and not speaker_log().contains("OFFER")
+  })
+}
+
+test "SIGTERM stops both commands, and ends the show" {
+  with_demo(() => {
+    spare = start_show([:sleep(1h)], [:sleep(1h)])
+    pass(1s)
+    spare.signal(:term)
+    expect spare.wait_for_exit(5s) == 143 and Exec.signals.count(signal => signal is :term) >= 2
+  })
+}
+
+// Writes three sections, with a pause of up to 6s before each section's text and its last line.
+fn timed_sections(name: Str, pauses: [u8; 6]) -> List<ScriptStep> {
+  lines = ["{name} 0", "A", "{name} 1", "B", "{name} 2", "end"]
+  var steps = List<ScriptStep>()
+  for at, line in lines {
+    steps.push(:sleep(Int(pauses[at] % 7) * 1s))
+    steps.push(:stdout("{line}\n"))
+  }
+
+  steps
+}
+
+test "whenever the switch comes, each milestone is seen once, and the stand-in after its notice" (
+  live: [u8; 6],
+  offline: [u8; 6],
+  delay: u8,
+) {
+  with_demo(() => {
+    spare = start_show(timed_sections("real", live), timed_sections("canned", offline))
+    pass(Int(delay % 20) * 1s)
+    spare.type_text(switch_key)
+    expect spare.wait_for_exit(2m) == 0
+    seen = spare.stdout()
+    expect seen.lines().filter(line => line is "A" | "B").join("") == "AB"
+      and seen.contains("end\n")
+    (before, after) = seen.cut_text("has taken over")
+    expect not before.contains("canned") and not (after else "").contains("real")
+  })
+}
+
+test "a show that pauses just as its rehearsal did prompts no offer" (pauses: [u8; 6]) {
+  with_demo(() => {
+    script("live", timed_sections("real", pauses))
+    script("offline", canned)
+    expect run_command("rehearse talk").exit_code == 0 and run_command("show talk").exit_code == 0
+    expect not speaker_log().contains("OFFER")
   })
 }

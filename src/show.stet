@@ -1,0 +1,107 @@
+// The show itself: it carries out what the Handover decides, and keeps the speaker informed.
+import io
+import sockets { SignalQueue }
+import tasks
+import ./cast { Cast, News }
+import ./demo { Demo }
+import ./handover { Handover, Trouble }
+import ./keys
+import ./screen { Screen }
+
+// What the speaker needs to know about the switch.
+type Advice = all_well | offer(Trouble) | waiting | no_stand_in | switched
+
+type Show { handover: Handover, screen: Screen, advice: Advice = :all_well }
+
+// Runs until the audience has seen all that there is, or the speaker quits. Returns whether they
+// saw the demo complete.
+pub fn run(talk: Demo, edit cast: Cast, resizes: SignalQueue) -> Bool {
+  cast.log.note(
+    if talk.timings.patience() is some(patience) {
+      "show started. A switch is offered after a silence of more than {demo.seconds(patience)}"
+    } else {
+      "show started. There's no rehearsal, so no silence will prompt an offer. Ctrl-T still switches"
+    }
+  )
+
+  var show = Show { handover: Handover.new(), screen: Screen.new() }, now = 0s
+  while show.handover.outcome() is :running and not show.is_stranded(cast) {
+    news = cast.wait(resizes, until: show.handover.next_deadline(talk.timings, now))
+    if show.is_quit(news) or tasks.is_canceled() { break }
+    now = cast.now()
+    show.hear(news, now)
+    show.play_cues(talk, edit cast, now)
+    show.advise(talk, edit cast, now)
+    cast.hold_stand_in(show.handover.is_backlog_full())
+    io.write_stdout(show.screen.flush())
+  }
+
+  if show.handover.phase is :taken_over { show.screen.announce_end() }
+  as_cleanup(() => io.write_stdout(show.screen.flush()))
+  is_complete = show.handover.outcome() is :completed
+  cast.log.note(if is_complete { "show completed" } else { "show ended early" })
+  is_complete
+}
+
+// Whether the live command has broken, and nobody is left to ask for the switch.
+fn Show.is_stranded(self, cast: Cast) -> Bool {
+  @handover.phase is :live and @handover.live.status is :broken and not cast.is_input_open
+}
+
+// Ctrl-C belongs to the demo, unless the command that the audience sees is already gone.
+fn Show.is_quit(self, news: News) -> Bool {
+  is_live_gone = @handover.phase is not :taken_over and @handover.live.status is :broken
+  news.keys.asks_to_quit or (is_live_gone and news.keys.typed.has(keys.interrupt))
+}
+
+fn Show.hear(edit self, news: News, now: Duration) {
+  if news.live is some(live) and @handover.hear_live(live.progress, now) {
+    for piece in live.pieces { @screen.add_output(piece.bytes) }
+  }
+
+  if news.stand_in is some(stand_in) {
+    @handover.hear_stand_in(stand_in.pieces, stand_in.progress, now)
+  }
+
+  if not news.keys.typed.is_empty() { @handover.hear_typing(now) }
+  if news.keys.asks_to_switch { @handover.request() }
+}
+
+fn Show.play_cues(edit self, talk: Demo, edit cast: Cast, now: Duration) {
+  while @handover.next_cue(now) is some(cue) {
+    match cue {
+      :notice => {
+        @screen.announce_takeover(talk.plan.milestones.get(@handover.live.reached - 1))
+
+        // Left running, it might wake up and act on typing that's meant for the stand-in.
+        cast.stop_live()
+      }
+      :output(piece) => @screen.add_output(piece.bytes)
+    }
+  }
+}
+
+fn Show.advise(edit self, talk: Demo, edit cast: Cast, now: Duration) {
+  advice = @current_advice(talk, now)
+  if advice == @advice { return }
+  @advice = advice
+  cast.log.note(match advice {
+    :all_well => "the live command is going on, so there's no need to switch"
+    :offer(:silent) => "OFFER: the live command is unusually silent. Press Ctrl-T to switch"
+    :offer(:stopped) => "OFFER: the live command has stopped short. Press Ctrl-T to switch"
+    :waiting => "the switch is waiting for the stand-in to catch up"
+    :no_stand_in => "the stand-in has stopped short, so it can't take over"
+    :switched => "the stand-in has taken over"
+  })
+}
+
+fn Show.current_advice(self, talk: Demo, now: Duration) -> Advice {
+  if @handover.phase is :taken_over { return :switched }
+  if @handover.is_stand_in_lost() { return :no_stand_in }
+  if @handover.offer(talk.timings, now) is some(trouble) { return :offer(trouble) }
+  if @handover.phase is :requested and @handover.live.status is not :completed {
+    :waiting
+  } else {
+    :all_well
+  }
+}
