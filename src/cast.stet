@@ -9,6 +9,7 @@ import ./demo { Plan }
 import ./handover { Progress, Status }
 import ./keys { Keys }
 import ./milestones { Piece, Tracker }
+import ./screen
 import ./speaker_log { SpeakerLog }
 
 pub table Role | label: Str {
@@ -20,7 +21,7 @@ pub table Role | label: Str {
 pub data Report { pieces: List<Piece>, progress: Progress }
 
 // What happened during a wait. A command that neither wrote nor ended has no report.
-pub data News { live: Report?, stand_in: Report?, keys: Keys }
+pub data News { live: Report?, stand_in: Report?, keys: Keys, is_resized: Bool }
 
 type Actor {
   tracker: Tracker,
@@ -61,7 +62,7 @@ pub fn Cast.start(folder: Path, plan: Plan, take log: SpeakerLog) -> Cast {
 }
 
 fn Cast.launch(edit self, role: Role, line: Str, folder: Path) {
-  (columns, rows) = window_size()
+  (columns, rows) = window_size(role)
   options = exec.Start {
     // On a pipe, most programs would hold their output back, and so seem to have stalled.
     input: :terminal,
@@ -79,8 +80,10 @@ fn Cast.launch(edit self, role: Role, line: Str, folder: Path) {
   }
 }
 
-fn window_size() -> (Int, Int) {
-  if Terminal.size(:output) is :ok(columns, rows) { (columns, rows) } else { (80, 24) }
+// The stand-in's window leaves out the row that its label takes.
+fn window_size(role: Role) -> (Int, Int) {
+  window = screen.window() else return (80, 24)
+  (window.columns, if role is :stand_in { window.rows - 1 } else { window.rows })
 }
 
 // Returns the time since the commands were started.
@@ -112,12 +115,19 @@ pub fn Cast.wait(edit self, resizes: SignalQueue, until: Duration? = none) -> Ne
   }
 
   if resize is not none {
-    (columns, rows) = window_size()
-    for role in Role.all { _ = @children.resize(role, rows, columns) }
+    for role in Role.all {
+      (columns, rows) = window_size(role)
+      _ = @children.resize(role, rows, columns)
+    }
   }
 
   pressed = @hear_input(input)
-  News { live: @take_report(:live), stand_in: @take_report(:stand_in), keys: pressed }
+  News {
+    live: @take_report(:live),
+    stand_in: @take_report(:stand_in),
+    keys: pressed,
+    is_resized: resize is not none,
+  }
 }
 
 // One command that isn't reading mustn't keep input from the other. But if neither is, a pipe such

@@ -292,3 +292,20 @@ test "a show that pauses just as its rehearsal did prompts no offer" (pauses: [u
     expect not speaker_log().contains("OFFER")
   })
 }
+
+test "on a terminal, the offer is hinted at, and the stand-in is labeled" {
+  with_demo(() => {
+    write_file("talk/rehearsals.json", rehearsed)
+    script("live", [:sleep(1h)])
+    script("offline", [:sleep(1h)])
+    spare = start_command("show talk", has_terminal: true)
+    pass(5s)
+    expect spare.terminal_output().contains("[Ctrl-T to switch]")
+    spare.type_text(switch_key)
+    pass(1s)
+    expect spare.terminal_output().contains("OFFLINE STAND-IN")
+    spare.resize(100, 30)
+    pass(1s)
+    expect Exec.resize.calls.last()?.args.rows == 29
+  })
+}

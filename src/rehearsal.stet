@@ -4,27 +4,17 @@ import sockets { SignalQueue }
 import tasks
 import ./cast { Cast }
 import ./demo { Demo }
+import ./screen { Screen }
 import ./timings { Rehearsal }
 
 // Runs until both commands have ended. The timings are saved as soon as the live one completes.
 pub fn run(edit demo: Demo, edit cast: Cast, resizes: SignalQueue) {
   cast.log.note("rehearsal started")
-  var rehearsal = Rehearsal.new(demo.plan.milestones.size), quiet_since = 0s
-  while cast.progress(:live).status is :running {
-    section = cast.progress(:live).reached
-    news = cast.wait(resizes)
-    if news.keys.asks_to_quit or tasks.is_canceled() { return }
-    if news.live is none and news.keys.typed.is_empty() { continue }
-    now = cast.now()
-    rehearsal.add_pause(section, now - quiet_since)
-    quiet_since = now
-    if news.live is some(live) {
-      for piece in live.pieces { io.write_stdout(piece.bytes) }
-    }
-  }
-
-  if cast.progress(:live).status is :broken { return }
-  demo.add_rehearsal(rehearsal)
+  var display = Screen.new(screen.window())
+  measured = measure(demo, edit cast, resizes, edit display)
+  display.close()
+  as_cleanup(() => io.write_stdout(display.flush()))
+  demo.add_rehearsal(measured else return)
   if cast.progress(:stand_in).status is :running {
     io.write_stdout("\r\nWaiting for the stand-in to finish.\r\n")
   }
@@ -32,6 +22,26 @@ pub fn run(edit demo: Demo, edit cast: Cast, resizes: SignalQueue) {
   while cast.progress(:stand_in).status is :running {
     if cast.wait(resizes).keys.asks_to_quit or tasks.is_canceled() { return }
   }
+}
+
+// Shows the live command until it ends. Returns its pauses, or none unless it completed.
+fn measure(demo: Demo, edit cast: Cast, resizes: SignalQueue, edit display: Screen) -> Rehearsal? {
+  var rehearsal = Rehearsal.new(demo.plan.milestones.size), quiet_since = 0s
+  while cast.progress(:live).status is :running {
+    section = cast.progress(:live).reached
+    news = cast.wait(resizes)
+    if news.keys.asks_to_quit or tasks.is_canceled() { return none }
+    if news.live is none and news.keys.typed.is_empty() { continue }
+    now = cast.now()
+    rehearsal.add_pause(section, now - quiet_since)
+    quiet_since = now
+    if news.live is some(live) {
+      for piece in live.pieces { display.add_output(piece.bytes) }
+      io.write_stdout(display.flush())
+    }
+  }
+
+  if cast.progress(:live).status is :completed { rehearsal } else { none }
 }
 
 // Tells the speaker how it went, and returns the exit code.

@@ -4,12 +4,20 @@ import sockets { SignalQueue }
 import tasks
 import ./cast { Cast, News }
 import ./demo { Demo }
-import ./handover { Handover, Trouble }
+import ./handover { Handover, Phase, Trouble }
 import ./keys
 import ./screen { Screen }
 
 // What the speaker needs to know about the switch.
 type Advice = all_well | offer(Trouble) | waiting | no_stand_in | switched
+
+// A speaker may have no second screen for the log, so this much is shown beside the cursor too.
+table hint(advice: Advice, phase: Phase) -> Literal {
+  :offer(_)    | _          => "Ctrl-T to switch"
+  :waiting     | _          => "switching soon"
+  :no_stand_in | :requested => "no stand-in"
+  _            | _          => ""
+}
 
 type Show { handover: Handover, screen: Screen, advice: Advice = :all_well }
 
@@ -24,7 +32,7 @@ pub fn run(talk: Demo, edit cast: Cast, resizes: SignalQueue) -> Bool {
     }
   )
 
-  var show = Show { handover: Handover.new(), screen: Screen.new() }, now = 0s
+  var show = Show { handover: Handover.new(), screen: Screen.new(screen.window()) }, now = 0s
   while show.handover.outcome() is :running and not show.is_stranded(cast) {
     news = cast.wait(resizes, until: show.handover.next_deadline(talk.timings, now))
     if show.is_quit(news) or tasks.is_canceled() { break }
@@ -36,7 +44,7 @@ pub fn run(talk: Demo, edit cast: Cast, resizes: SignalQueue) -> Bool {
     io.write_stdout(show.screen.flush())
   }
 
-  if show.handover.phase is :taken_over { show.screen.announce_end() }
+  show.screen.close()
   as_cleanup(() => io.write_stdout(show.screen.flush()))
   is_complete = show.handover.outcome() is :completed
   cast.log.note(if is_complete { "show completed" } else { "show ended early" })
@@ -55,6 +63,7 @@ fn Show.is_quit(self, news: News) -> Bool {
 }
 
 fn Show.hear(edit self, news: News, now: Duration) {
+  if news.is_resized { @screen.resize(screen.window()) }
   if news.live is some(live) and @handover.hear_live(live.progress, now) {
     for piece in live.pieces { @screen.add_output(piece.bytes) }
   }
@@ -83,6 +92,7 @@ fn Show.play_cues(edit self, talk: Demo, edit cast: Cast, now: Duration) {
 
 fn Show.advise(edit self, talk: Demo, edit cast: Cast, now: Duration) {
   advice = @current_advice(talk, now)
+  @screen.set_hint(hint(advice, @handover.phase))
   if advice == @advice { return }
   @advice = advice
   cast.log.note(match advice {

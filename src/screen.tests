@@ -1,0 +1,94 @@
+// These tests play the screen's bytes on a terminal emulator, and read what it shows.
+import extra/tui
+
+type Projector { screen: Screen, pane: tui.Pane }
+
+fn Projector.new() -> Projector {
+  Projector { screen: Screen.new(Window { columns: 70, rows: 6 }), pane: tui.Pane.new(70, 6, 0) }
+}
+
+fn Projector.show(edit self, output: [u8]) -> List<Text> {
+  @screen.add_output(output)
+  @rows()
+}
+
+fn Projector.rows(edit self) -> List<Text> {
+  _ = @pane.push(@screen.flush())
+  @pane.frame(0).text().split('\n').map(row => copy row.trim_end())
+}
+
+table Leftover | output: Str {
+  nothing      | ""
+  half_a_code  | "\u{1b}[3"
+  half_a_title | "\u{1b}]0;tit"
+  full_screen  | "\u{1b}[?1049h\u{1b}[2;3rmenu"
+  line_drawing | "\u{1b}(0"
+  many_lines   | "1\r\n2\r\n3\r\n4\r\n5\r\n6\r\n7"
+}
+
+test "the notice is seen, whatever the live command left behind" {
+  var projector = Projector()
+  _ = projector.show(each(Leftover.all).output)
+  projector.screen.announce_takeover("A")
+  rows = projector.show("next")
+  at = rows.find(`=== The offline stand-in has taken over, after "A" ===`) else panic("no notice")
+  expect rows[at + 1] == "next" and rows[5] == label
+}
+
+table Action   | output: Str {
+  line         | "text\r\n"
+  long_line    | "é123456789012345678901234567890123456789012345678901234567890123456789012345"
+  clear        | "\u{1b}[H\u{1b}[2J"
+  clear_below  | "\u{1b}[J"
+  no_margins   | "\u{1b}[r"
+  reset        | "\u{1b}c"
+  enter_screen | "\u{1b}[?1049h"
+  leave_screen | "\u{1b}[?1049l"
+}
+
+test "the label stays, however the stand-in scrolls or clears" (actions: List<Action>, split: u8) {
+  var projector = Projector()
+  projector.screen.announce_takeover(none)
+  output = actions.map(action => action.output).join("")
+  for chunk in output.bytes.chunks(Int(split) % 40 + 1) { expect projector.show(chunk)[5] == label }
+}
+
+test "the label moves when the window is resized" {
+  var projector = Projector()
+  projector.screen.announce_takeover(none)
+  _ = projector.show("1\r\n2\r\n3\r\n4\r\n5")
+  rows = each(4, 9)
+  projector.pane.resize(70, rows)
+  projector.screen.resize(Window { columns: 70, rows })
+  seen = projector.rows()
+  expect seen.find(label) == rows - 1 and seen.has("5")
+}
+
+test "at the end, a reminder replaces the label, and the shell gets every row" {
+  var projector = Projector()
+  projector.screen.announce_takeover(none)
+  projector.screen.close()
+  rows = projector.rows()
+  expect rows.has("=== That was the offline stand-in ===") and not rows.has(label)
+  expect projector.show("\r\n".repeat(6) + "$")[5] == "$"
+}
+
+test "a hint leaves no trace in the output" {
+  var projector = Projector()
+  _ = projector.show("45%\r")
+  projector.screen.set_hint("hint")
+  expect projector.rows()[0] == " [hint] 45%"
+  expect projector.show("5")[0] == "5 [hint] 5%"
+  projector.screen.set_hint("")
+  expect projector.rows()[0] == "55%"
+}
+
+test "a pipe gets no hint, label or codes" {
+  var screen = Screen.new(none)
+  screen.set_hint("hint")
+  expect screen.flush().is_empty()
+  screen.announce_takeover(none)
+  screen.add_output("\u{1b}[2J")
+  expect screen.flush()
+    == "\r\n=== The offline stand-in has taken over, from the start ===\r\n\u{1b}[2J"
+}
