@@ -1,0 +1,126 @@
+#!/usr/bin/env python3
+"""Plays a speaker at a real terminal, with the built program, $PROGRAM, and real commands."""
+import fcntl, json, os, select, signal, struct, subprocess, tempfile, termios, time
+
+SWITCH, QUIT, INTERRUPT = "\x14", "\x1c", "\x03"
+NOTICE = "stand-in has taken over"
+
+
+class Show:
+    """One run of `show`, for a demo with the milestones A and B and a patience of one second."""
+
+    def __init__(self, live, stand_in):
+        self.folder = tempfile.mkdtemp(dir=".")
+        plan = {"live": live, "stand_in": stand_in, "milestones": ["A", "B"]}
+        timings = {"rehearsals": [{"longest_pauses_ms": [0]}]}
+        for name, value in [("demo.json", plan), ("rehearsals.json", timings)]:
+            with open(f"{self.folder}/{name}", "w") as file:
+                json.dump(value, file)
+        self.seen = ""
+        self.keyboard, self.terminal = os.openpty()
+        self.resize(24, 80)
+        self.modes = termios.tcgetattr(self.terminal)
+        self.process = subprocess.Popen(
+            [os.environ["PROGRAM"], "show", self.folder],
+            stdin=self.terminal, stdout=self.terminal, stderr=self.terminal,
+            start_new_session=True, preexec_fn=lambda: fcntl.ioctl(0, termios.TIOCSCTTY, 0))
+
+    def resize(self, rows, columns):
+        fcntl.ioctl(self.keyboard, termios.TIOCSWINSZ, struct.pack("4H", rows, columns, 0, 0))
+
+    def type(self, keys):
+        os.write(self.keyboard, keys.encode())
+
+    def file(self, name):
+        path = f"{self.folder}/{name}"
+        return open(path).read() if os.path.exists(path) else ""
+
+    def read(self):
+        while select.select([self.keyboard], [], [], 0.02)[0]:
+            self.seen += os.read(self.keyboard, 65536).decode(errors="replace")
+
+    def wait_until(self, condition):
+        deadline = time.monotonic() + 30
+        while not condition():
+            if time.monotonic() > deadline:
+                self.process.kill()
+                raise AssertionError(f"timed out: {self.seen!r}\n{self.file('speaker.log')}")
+            self.read()
+
+    def wait_to_see(self, text):
+        self.wait_until(lambda: text in self.seen)
+
+    def wait_for_log(self, text):
+        self.wait_until(lambda: text in self.file("speaker.log"))
+
+    def finish(self, code):
+        self.wait_until(lambda: self.process.poll() is not None)
+        self.read()
+        assert self.process.returncode == code, (self.process.returncode, self.seen)
+        assert termios.tcgetattr(self.terminal) == self.modes, "the terminal wasn't restored"
+
+
+def is_running(pid):
+    return os.path.exists(f"/proc/{int(pid)}")
+
+
+def test_a_stall_is_offered_and_switched():
+    show = Show(
+        'echo A; read x; echo "real $x"; echo private >&2; setsid sleep 60 & echo $! > pid; wait',
+        'echo early; echo A; read x; echo "canned $x"; read y; echo "then $y"; echo B')
+    show.wait_to_see("A\r\n")
+    show.type("onx\x7fe\r")
+    show.wait_until(lambda: show.file("pid") and "Ctrl-T to switch" in show.seen.partition("real one")[2])
+    assert "canned" not in show.seen
+    show.type(SWITCH)
+    show.wait_to_see("canned one")
+    show.wait_until(lambda: not is_running(show.file("pid")))
+    show.type("two\r")
+    show.finish(0)
+    assert show.seen.index(NOTICE) < show.seen.index("canned one") < show.seen.index("then two")
+    assert "early" not in show.seen and "private" not in show.seen
+
+
+def test_typing_ahead_does_not_hide_a_slow_stand_ins_milestone():
+    show = Show("echo A; sleep 60", "until test -e go; do sleep 0.05; done; echo A; read x; echo B")
+    show.wait_to_see("A\r\n")
+    show.type("ye" + SWITCH)
+    show.wait_for_log("waiting for the stand-in")
+    assert NOTICE not in show.seen
+    open(f"{show.folder}/go", "w").close()
+    show.wait_to_see(NOTICE)
+    show.type("s\r")
+    show.finish(0)
+
+
+def test_ctrl_c_and_the_window_size_reach_both_commands():
+    command = 'trap "stty size >&2; echo B; exit" INT; trap "echo resized >&2" WINCH; echo A; ' \
+        "while :; do sleep 0.05; done"
+    show = Show(command.replace("exit", "read x; exit 0"), command)
+    show.wait_to_see("A\r\n")
+    show.wait_for_log("stand-in reached 1")
+    show.resize(30, 100)
+    show.wait_for_log("live: resized")
+    show.wait_for_log("stand-in: resized")
+    show.type(INTERRUPT)
+    show.wait_for_log("live: 30 100")
+    show.wait_for_log("stand-in: 29 100")
+    show.type("\r")
+    show.finish(0)
+
+
+def test_no_process_is_left_however_it_ends():
+    for ending in [QUIT, signal.SIGTERM, signal.SIGHUP]:
+        command = "trap '' TERM HUP; sleep 60 & echo $! > {}; wait"
+        show = Show(command.format("one"), command.format("two"))
+        show.wait_until(lambda: show.file("one") and show.file("two"))
+        show.wait_for_log("show started")
+        show.type(QUIT) if ending == QUIT else show.process.send_signal(ending)
+        show.finish(1 if ending == QUIT else -ending)
+        assert not is_running(show.file("one")) and not is_running(show.file("two"))
+
+
+for name, test in list(globals().items()):
+    if name.startswith("test_"):
+        print(name, flush=True)
+        test()
