@@ -39,7 +39,12 @@ pub type Cast {
   started_at: MonotonicTime,
   pub readonly is_input_open: Bool = true,
   is_input_mid_line: Bool = false,
+  // When to turn the stand-in's echo back on, if this program has turned it off.
+  unmute_at: Duration? = none,
 }
+
+// Long enough for a terminal to take in the keys that were sent to it.
+const mute_time = 100ms
 
 const input_chunk_bytes = 4096
 const max_queued_input_bytes = 1 << 20
@@ -96,7 +101,7 @@ pub fn Cast.progress(self, role: Role) -> Progress {
 
 // Waits until something happens, or `until` comes, and sends the speaker's typing to both commands.
 pub fn Cast.wait(edit self, resizes: SignalQueue, until: Duration? = none) -> News {
-  time_left = if until is some(deadline) { deadline - @now() } else { forever }
+  time_left = min(until else forever, @unmute_at else forever) - @now()
   wants_input = @wants_input()
   (_, input, resize, _) = tasks.race(
     () => @children.wait(),
@@ -121,6 +126,7 @@ pub fn Cast.wait(edit self, resizes: SignalQueue, until: Duration? = none) -> Ne
     }
   }
 
+  @unmute_if_due()
   pressed = @hear_input(input)
   News {
     live: @take_report(:live),
@@ -149,6 +155,7 @@ fn Cast.hear_input(edit self, input: Stdin.read) -> Keys {
     :ok(bytes) => {
       pressed = Keys.of(bytes)
       if pressed.typed.last() is some(key) { @is_input_mid_line = key is not '\n' | '\r' }
+      @hide_password()
       @send(pressed.typed)
       return pressed
     }
@@ -163,6 +170,34 @@ fn Cast.hear_input(edit self, input: Stdin.read) -> Keys {
   @send([keys.end_of_input])
   @is_input_open = false
   Keys {}
+}
+
+// A stand-in that hasn't got as far as its own password prompt would echo the password, and a
+// switch would then show it to the audience. So its echo is off while such keys arrive. It's only
+// off briefly, since turning it on later could undo what the stand-in has since asked for.
+fn Cast.hide_password(edit self) {
+  if not @children.is_reading_password(:live) { return }
+  if @set_stand_in_echo(false) or @unmute_at is not none { @unmute_at = @now() + mute_time }
+}
+
+fn Cast.unmute_if_due(edit self) {
+  if @unmute_at is some(due) and due <= @now() {
+    _ = @set_stand_in_echo(true)
+    @unmute_at = none
+  }
+}
+
+// Returns whether it changed anything. A stand-in that reads single keys does its own echoing.
+fn Cast.set_stand_in_echo(edit self, on: Bool) -> Bool {
+  stand_in = @children.child(:stand_in) else return false
+  terminal = Exec.stream(stand_in, :input) else return false
+  :ok(found) = Exec.modes(terminal) else return false
+  if not found.has(:icanon) or found.has(:echo) == on { return false }
+  var modes = copy found
+  modes.set([:echo], on)
+  :failed(cause) = Exec.set_modes(terminal, modes) else return true
+  @log.note("the stand-in's echo can't be changed ({cause})")
+  false
 }
 
 fn Cast.send(edit self, typed: [u8]) {

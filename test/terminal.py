@@ -93,6 +93,27 @@ def test_typing_ahead_does_not_hide_a_slow_stand_ins_milestone():
     show.finish(0)
 
 
+def test_a_slow_stand_in_does_not_echo_a_password():
+    show = Show(
+        "stty -echo; echo Password; read x; stty echo; echo Checking; sleep 60",
+        'until test -e go; do sleep 0.05; done; read x; echo "$x" > got; '
+        "echo Name; read y; stty -echo; echo Again; read z; echo B")
+    show.wait_to_see("Password")
+    show.type("hunter2\r")
+    show.wait_to_see("Checking")
+    # The offer comes a second later, by when the stand-in's echo is on again.
+    show.wait_until(lambda: "Ctrl-T to switch" in show.seen.partition("Checking")[2])
+    open(f"{show.folder}/go", "w").close()
+    show.type(SWITCH)
+    show.wait_to_see("Name")
+    show.type("visible\r")
+    show.wait_to_see("Again")
+    show.type("hunter2\r")
+    show.finish(0)
+    assert show.file("got") == "hunter2\n"
+    assert "hunter2" not in show.seen and "visible" in show.seen, show.seen
+
+
 def test_ctrl_c_and_the_window_size_reach_both_commands():
     command = 'trap "stty size >&2; echo B; exit" INT; trap "echo resized >&2" WINCH; echo A; ' \
         "while :; do sleep 0.05; done"
