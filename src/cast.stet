@@ -39,6 +39,7 @@ pub type Cast {
   started_at: MonotonicTime,
   pub readonly is_input_open: Bool = true,
   is_input_mid_line: Bool = false,
+  is_live_dismissed: Bool = false,
   // When to turn the stand-in's echo back on, if this program has turned it off.
   unmute_at: Duration? = none,
 }
@@ -176,7 +177,7 @@ fn Cast.hear_input(edit self, input: Stdin.read) -> Keys {
 // switch would then show it to the audience. So its echo is off while such keys arrive. It's only
 // off briefly, since turning it on later could undo what the stand-in has since asked for.
 fn Cast.hide_password(edit self) {
-  if not @children.is_reading_password(:live) { return }
+  if @is_live_dismissed or not @children.is_reading_password(:live) { return }
   if @set_stand_in_echo(false) or @unmute_at is not none { @unmute_at = @now() + mute_time }
 }
 
@@ -202,6 +203,7 @@ fn Cast.set_stand_in_echo(edit self, on: Bool) -> Bool {
 
 fn Cast.send(edit self, typed: [u8]) {
   for role in Role.all {
+    if role is :live and @is_live_dismissed { continue }
     edit actor = @actors[Int(role)]
     actor.tracker.hear_typing(typed)
     actor.unsent.extend(typed)
@@ -272,8 +274,11 @@ fn describe(status: exec.ExitStatus) -> Text {
 // While this is on, the stand-in's output isn't read, so it waits once its terminal is full.
 pub fn Cast.hold_stand_in(edit self, on: Bool) { @children.pause(:stand_in, :output, on) }
 
-// Begins to end the live command and all that it started.
-pub fn Cast.stop_live(edit self) { @children.stop(:live) }
+// Begins to end the live command and all that it started. It gets no more typing meanwhile.
+pub fn Cast.stop_live(edit self) {
+  @is_live_dismissed = true
+  @children.stop(:live)
+}
 
 // Ends both commands and all that they started, and waits until they're gone.
 pub fn Cast.stop_all(edit self) { @children.stop_all() }

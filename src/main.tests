@@ -210,6 +210,21 @@ test "a switch waits for a slow stand-in, which then gets the typing alone" {
   })
 }
 
+test "a live command that outlasts SIGTERM is neither seen nor typed at after the switch" {
+  with_demo(() => {
+    stubborn: List<ScriptStep> = [:sleep(2s), :stdout("late\nA\n"), :read_to_end]
+    Exec.register("sh", Script { steps: stubborn, ignores_signals: true }, ["live"])
+    script("offline", [:read_until("go\n"), :sleep(5s), :stdout("A\nB\n")])
+    spare = start_command("show talk")
+    pass(1s)
+    spare.type_text(switch_key)
+    pass(100ms)
+    spare.type_text("go\n")
+    expect spare.wait_for_exit(1m) == 0 and Exec.stdin_of(0) == ""
+    expect spare.stdout() == notice("from the start") + "A\nB\n" + closing
+  })
+}
+
 test "a live command that crashes prompts an offer at once" {
   with_demo(() => {
     spare = start_show([], canned, live_code: 1)
