@@ -46,6 +46,12 @@ fn rehearse(folder: Path) -> u8 {
 
 fn present(folder: Path) -> u8 {
   talk = demo.load(folder)
+
+  // The speaker may be counting on an offer, so they hear of this while there's time to rehearse.
+  if talk.timings.patience() is none {
+    Log.line("spare: not rehearsed, so no silence will prompt an offer. Ctrl-T still switches")
+  }
+
   var is_complete = false
   _ = perform(folder, talk.plan, (edit running, resizes) => {
     is_complete = show.run(talk, edit running, resizes)

@@ -187,6 +187,16 @@ test "a stall prompts an offer, whatever errors come, and the switch goes on fro
   })
 }
 
+test "with no rehearsal, the speaker is warned, and no silence prompts an offer" {
+  with_demo(() => {
+    script("live", [:sleep(10m), :stdout("A\nB\n")])
+    script("offline", canned)
+    spare = start_command("show talk")
+    expect spare.wait_for_exit(1h) == 0 and spare.stderr().contains("not rehearsed")
+    expect not speaker_log().contains("OFFER")
+  })
+}
+
 test "an offer is taken back if the live command wakes up" {
   with_demo(() => {
     spare = start_show([:sleep(10s), :stdout("A\n"), :sleep(1s), :stdout("B\n")], canned)
