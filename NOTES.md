@@ -11,3 +11,20 @@
 4. A pause no longer than one seen in rehearsal never prompts a switch.
 5. Nothing switches unless I ask for it.
 6. Both commands get what I type, and their errors go to my log and not to the audience.
+
+## Other rules
+- A switch shows the unfinished section again from its start, and stops the live command for good.
+- While a switch waits, the audience still sees the live command, and any milestone that it reaches moves the place to switch at. A request can't be taken back, but lapses if the live command completes.
+- A later milestone counts for any that a command left out before it.
+- A line counts as a milestone once it ends, or its command does. The echo of typing counts like any other line, and a line of over 64 KiB never counts.
+- A pause ends when the live command prints or the speaker types, in a rehearsal and in a show. Errors don't end one. An offer is taken back when its pause ends.
+- A live command that ends without completing prompts an offer at once. Ctrl-C, Ctrl-\ or the end of the input then ends the show.
+- With no rehearsal, a show warns the speaker as it starts, and no silence prompts an offer.
+- A stand-in that has ended without completing can take over only if it got to a later milestone than the live command.
+- What the stand-in has already printed is replayed at its own pace, with each wait cut to a second. Typing skips to its latest output. If it gets about 16 MiB ahead, it's made to wait.
+- The stand-in's terminal doesn't echo what's typed at the live command's password prompt. A stand-in that does its own echoing isn't prevented.
+- When piped input ends, each command gets the end of input once, as from Ctrl-D.
+- A rehearsal has no switch. It's saved if the live command completes, and then waits for the stand-in, and exits with 1 unless that completes too.
+- When a command ends or is stopped, so does every process that it started. One that's stopped gets SIGTERM, and is killed two seconds later.
+- A log that can't be written to doesn't end a show. That's reported afterward.
+- Output that's piped has a terminal's CR LF line ends, and the notices, but no label or hint.
