@@ -48,6 +48,16 @@ pub type Handover {
   }
   claim every method except [next_cue] { (@phase is :taken_over) == (old @phase is :taken_over) }
 
+  // A request is never forgotten.
+  claim every method {
+    if old @phase is not :live { @phase is not :live }
+  }
+
+  // The progress and the silence that these rules go by are the ones that were reported.
+  claim every method except [hear_live] { @live == old @live }
+  claim every method except [hear_stand_in] { @stand_in == old @stand_in }
+  claim every method except [hear_live, hear_typing] { @quiet_since == old @quiet_since }
+
   // A completed section stays completed.
   claim every method { @live.reached >= old @live.reached }
 
@@ -99,6 +109,8 @@ fn weight(piece: Piece) -> Int { piece.bytes.size + overhead_bytes }
 
 // Typing after a switch skips to the stand-in's latest output, so the speaker doesn't type blind.
 pub fn Handover.hear_typing(edit self, now: Duration) {
+  claim @quiet_since == now
+
   @quiet_since = now
   @last_due_at = none
 }
