@@ -4,14 +4,16 @@ import fcntl, json, os, select, signal, struct, subprocess, tempfile, termios, t
 
 SWITCH, QUIT, INTERRUPT = "\x14", "\x1c", "\x03"
 NOTICE = "stand-in has taken over"
+ASK = "printf 'Site: '; read s"
+LATE = "until test -e go; do sleep 0.05; done"
 
 
 class Show:
-    """One run of `show`, for a demo with the milestones A and B and a patience of one second."""
+    """One run of `show`, for a demo with a patience of one second."""
 
-    def __init__(self, live, stand_in):
+    def __init__(self, live, stand_in, milestones=("A", "B")):
         self.folder = tempfile.mkdtemp(dir=".")
-        plan = {"live": live, "stand_in": stand_in, "milestones": ["A", "B"]}
+        plan = {"live": live, "stand_in": stand_in, "milestones": milestones}
         timings = {"rehearsals": [{"longest_pauses_ms": [0]}]}
         for name, value in [("demo.json", plan), ("rehearsals.json", timings)]:
             with open(f"{self.folder}/{name}", "w") as file:
@@ -112,6 +114,67 @@ def test_a_slow_stand_in_does_not_echo_a_password():
     show.finish(0)
     assert show.file("got") == "hunter2\n"
     assert "hunter2" not in show.seen and "visible" in show.seen, show.seen
+
+
+def answer_before_the_stand_in_asks(stand_in):
+    show = Show(
+        f"echo Connected; {ASK}; sleep 0.2; touch go; sleep 60", stand_in, ["Connected", "Deployed"])
+    show.wait_to_see("Site: ")
+    show.type("blog\r")
+    show.wait_for_log("stand-in exited")
+    show.type(SWITCH)
+    return show
+
+
+def test_a_milestone_counts_straight_after_a_late_question():
+    for start in [f"echo Connected; {LATE}", f"{LATE}; echo Connected"]:
+        show = answer_before_the_stand_in_asks(f"{start}; {ASK}; echo Deployed")
+        show.finish(0)
+        after = show.seen.partition(f'{NOTICE}, after "Connected"')[2]
+        assert "Deployed" in after and "Connected" not in after, show.seen
+
+
+def test_a_line_that_only_ends_in_a_milestone_does_not_count_after_a_late_question():
+    show = answer_before_the_stand_in_asks(f"echo Connected; {LATE}; {ASK}; echo Not Deployed")
+    show.wait_to_see("no stand-in")
+    show.type(QUIT)
+    show.finish(1)
+    assert NOTICE not in show.seen
+
+
+def test_a_stand_in_that_asked_late_goes_on_from_the_matching_place():
+    show = Show(
+        f"echo Connected; {ASK}; echo Created; sleep 60",
+        f"echo Connected; {LATE}; {ASK}; echo Created; echo uploading; "
+        "printf 'Publish? '; read a; echo publishing; echo Deployed",
+        ["Connected", "Created", "Deployed"])
+    show.wait_to_see("Site: ")
+    show.type("blog\r")
+    show.wait_to_see("Created")
+    show.type(SWITCH)
+    show.wait_to_see("switching soon")
+    open(f"{show.folder}/go", "w").close()
+    show.wait_to_see("Publish? ")
+    show.type("y\r")
+    show.finish(0)
+    after = show.seen.partition(f'{NOTICE}, after "Created"')[2]
+    assert "uploading\r\nPublish? y\r\npublishing\r\nDeployed" in after.replace("\r\r", "\r"), after
+    assert "Site: " not in after and "Created" not in after, after
+
+
+def test_a_milestone_counts_straight_after_a_password():
+    show = Show(
+        "echo Connected; stty -echo; printf 'Password: '; read p; stty echo; echo; sleep 60",
+        "echo Connected; printf 'Password: '; echo asked >&2; read p; echo Deployed",
+        ["Connected", "Deployed"])
+    show.wait_to_see("Password: ")
+    show.wait_for_log("stand-in: asked")
+    show.type("hunter2\r")
+    show.wait_for_log("stand-in exited")
+    show.type(SWITCH)
+    show.finish(0)
+    assert "Deployed" in show.seen.partition(NOTICE)[2]
+    assert "hunter2" not in show.seen + show.file("speaker.log")
 
 
 def test_ctrl_c_and_the_window_size_reach_both_commands():
