@@ -309,6 +309,93 @@ test "whenever the switch comes, each milestone is seen once, and the stand-in a
   })
 }
 
+table Question | words: Str                 | answer: Str | is_echoed: Bool {
+  plain        | "Site: "                   | "blog"      | true
+  colored      | "\u{1b}[1mGo on?\u{1b}[m " | ""          | true
+  password     | "Password: "               | "hunter2"   | false
+  misleading   | "Title:"                   | "End"       | true
+}
+
+// What a command prints once it has its answer. Only the first of these is a milestone.
+type Reply = milestone | nothing | other_line | longer_line | question_again
+data Round { question: Question, reply: Reply }
+type Rounds = List<Round> where it.size <= 5
+
+// A command writes this text only once it has read so many answers.
+data Write { answers: Size, text: Text, is_milestone: Bool = false }
+
+fn dialogue(rounds: [Round]) -> List<Write> {
+  var writes: List<Write> = [Write { answers: 0, text: "Start\r\n", is_milestone: true }]
+  for at, round in rounds {
+    words = "{at}. {round.question.words}"
+    text = match round.reply {
+      :milestone => "Step {at}\r\n"
+      :nothing => ""
+      :other_line => "working\r\n"
+      :longer_line => "Not End\r\n"
+      :question_again => "working\r\n{words}End\r\n"
+    }
+
+    writes.push(Write { answers: at, text: words })
+    writes.push(Write { answers: at + 1, text, is_milestone: round.reply is :milestone })
+  }
+
+  writes
+}
+
+// Plays a command and its terminal, which echoes each key at once. The command only gets through
+// `pace[n]` writes before the nth key, and catches up after the last.
+fn play(writes: [Write], rounds: [Round], pace: [Size]) -> List<ScriptStep> {
+  var steps = List<ScriptStep>(), written = 0, pressed = 0
+  for answers, round in rounds {
+    for key in "{round.question.answer}\r".char_list() {
+      steps.push(:sleep(100ms))
+      for write in writes[written..].first_items(pace[pressed % pace.size]) {
+        if write.answers > answers { break }
+        steps.push(:stdout(write.text))
+        written += 1
+      }
+
+      pressed += 1
+      steps.push(:read_until("{key}"))
+      if round.question.is_echoed {
+        steps.push(:stdout(if key == '\r' { "\r\n" } else { "{key}" }))
+      }
+    }
+  }
+
+  steps + writes[written..].map(write => ScriptStep.stdout(write.text))
+}
+
+type Pace = Int where 0 <= it <= 2
+
+test "a stand-in takes over at the matching place, however early or late it asks" (
+  rounds: Rounds,
+  drawn_pace: [Pace; 16],
+) {
+  pace = each([Size(0)].list(), drawn_pace.map(writes => Size(writes)))
+  writes = dialogue(rounds)
+  reached = writes.filter(write => write.is_milestone).map(write => "{write.text.trim()}")
+  place = reached[reached.size - 1]
+  offline = play(writes, rounds, pace) + [:stdout("End\r\n")]
+  output = offline.map(step => if step is :stdout(text) { "{text}" } else { "" }).join("")
+  with_demo(() => {
+    write_file("talk/demo.json", plan.replace(`A", "B`, (reached + ["End"]).join(`", "`)))
+    spare = start_show(play(writes, rounds, [writes.size]) + [:sleep(1h)], offline)
+    for key in (
+      rounds.map(round => "{round.question.answer}\r").join("") + switch_key
+    ).char_list() {
+      pass(1s)
+      spare.type_text("{key}")
+    }
+
+    expect spare.wait_for_exit(2m) == 0
+    expect spare.stdout().cut_text(notice("after \"{place}\"")).1
+      == (output + closing).cut_text("{place}\r\n").1
+    expect speaker_log().count("stand-in reached") == reached.size + 1
+  })
+}
+
 test "a show that pauses just as its rehearsal did prompts no offer" (pauses: [u8; 6]) {
   with_demo(() => {
     script("live", timed_sections("real", pauses))
