@@ -11,12 +11,15 @@
 4. A pause no longer than one seen in rehearsal never prompts a switch.
 5. Nothing switches unless I ask for it.
 6. Both commands get what I type, and their errors go to my log and not to the audience.
+7. A stand-in that asks the same questions and prints the same milestones can take over at the matching place, whether it asks before or after I answer, so long as it doesn't throw my answer away.
 
 ## Other rules
 - A switch shows the unfinished section again from its start, and stops the live command for good.
 - While a switch waits, the audience still sees the live command, and any milestone that it reaches moves the place to switch at. A request can't be taken back, but lapses if the live command completes.
 - A later milestone counts for any that a command left out before it.
-- A line counts as a milestone once it ends, or its command does. The echo of typing counts like any other line, and a line of over 64 KiB never counts.
+- A line counts as a milestone once it ends, or its command does. The echo of an answer to a question isn't one by itself, but that of other typing counts like any other line. A line of over 64 KiB never counts.
+- A question is answered by Enter or Ctrl-D, or by any key if the command reads single keys. One that the live command leaves on the screen when it ends can still be answered, and after a switch the stand-in's own questions count too.
+- Only the latest 1,000 answered questions that a command hasn't asked are remembered.
 - A pause ends when the live command prints or the speaker types, in a rehearsal and in a show. Errors don't end one. An offer is taken back when its pause ends.
 - A live command that ends without completing prompts an offer at once. Ctrl-C, Ctrl-\ or the end of the input then ends the show.
 - With no rehearsal, a show warns the speaker as it starts, and no silence prompts an offer.

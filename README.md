@@ -24,6 +24,7 @@ Make a folder with a demo.json. Your rehearsals.json and speaker.log are kept be
 Each command is a shell line, which runs in that folder on a terminal of its own. A milestone is a whole line that both commands print, in this order, and `*` stands for any text. Colors and surrounding spaces don't matter. A *section* is the output up to and including a milestone's line.
 
 - Have the stand-in ask the same questions in the same order. Keep it at least as fast as the live command, since some password prompts throw away what was typed early.
+- A milestone may come straight after a question on the same line, as in `Site: Deployed`. That happens when the stand-in asks after you've answered, or the answer is a password. The question is the unfinished line that the live command shows as you answer, and each answer lets each command print those words once in front of a milestone. So if the stand-in words its question differently, or you answer before the live command has asked, as piped input does, such a milestone doesn't count. Printing a line feed before the milestone always works.
 - Some programs, such as an interactive shell, write their prompts to standard error. Add `2>&1` to show those, along with their errors.
 - Full-screen programs suit it poorly: a switch replays text, and not the screen that was drawn before the milestone.
 - A switch is offered after a silence of more than 1.5 times the longest rehearsed pause, plus a second. To forget the rehearsals, delete rehearsals.json.
@@ -39,4 +40,4 @@ These are proved of the code that makes the decisions, in src/handover.stet and 
 - While the live command runs, a silence no longer than a saved pause never prompts an offer.
 
 ## What's only tested
-Finding the milestones and cutting the output into sections; measuring and saving pauses; that a long silence or a crash does prompt an offer; that none of the stand-in's later output is lost; drawing the notice and the label; passing on typing; keeping errors and passwords off the screen; and stopping the processes. src/main.tests runs whole shows in simulated time, src/screen.tests uses a terminal emulator, and test/ uses real commands, terminals and signals.
+Finding the milestones, also after a question, and cutting the output into sections; measuring and saving pauses; that a long silence or a crash does prompt an offer; that none of the stand-in's later output is lost; drawing the notice and the label; passing on typing; keeping errors and passwords off the screen; and stopping the processes. src/main.tests runs whole shows in simulated time, src/screen.tests uses a terminal emulator, and test/ uses real commands, terminals and signals.

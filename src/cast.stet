@@ -6,6 +6,7 @@ import sockets { SignalQueue }
 import system
 import tasks
 import ./demo { Plan }
+import ./dialogue { Question }
 import ./handover { Progress, Status }
 import ./keys { Keys }
 import ./milestones { Piece, Tracker }
@@ -40,6 +41,8 @@ pub type Cast {
   pub readonly is_input_open: Bool = true,
   is_input_mid_line: Bool = false,
   is_live_dismissed: Bool = false,
+  // What the live command was asking when it ended or was dismissed, until the next answer.
+  abandoned_question: Question? = none,
   // When to turn the stand-in's echo back on, if this program has turned it off.
   unmute_at: Duration? = none,
 }
@@ -157,7 +160,7 @@ fn Cast.hear_input(edit self, input: Stdin.read) -> Keys {
       pressed = Keys.of(bytes)
       if pressed.typed.last() is some(key) { @is_input_mid_line = key is not '\n' | '\r' }
       @hide_password()
-      @send(pressed.typed)
+      if not pressed.typed.is_empty() { @send(pressed.typed, @answered_by(pressed)) }
       return pressed
     }
     :timed_out | :canceled => return Keys {}
@@ -171,6 +174,28 @@ fn Cast.hear_input(edit self, input: Stdin.read) -> Keys {
   @send([keys.end_of_input])
   @is_input_open = false
   Keys {}
+}
+
+// Returns the question on the screen, if these keys finish answering it.
+fn Cast.answered_by(edit self, pressed: Keys) -> Question? {
+  shown = if @is_live_dismissed { Role.stand_in } else { Role.live }
+  if not pressed.ends_line() and not @reads_single_keys(shown) { return none }
+  abandoned = @abandoned_question.take()
+  @actors[Int(shown)].tracker.question() else abandoned
+}
+
+fn Cast.reads_single_keys(self, role: Role) -> Bool {
+  child = @children.child(role) else return false
+  terminal = Exec.stream(child, :input) else return false
+  Exec.modes(terminal) is :ok(modes) and not modes.has(:icanon)
+}
+
+// The live command's question stays on the screen when it goes, so the speaker may yet answer it.
+fn Cast.keep_live_question(edit self) {
+  live = @actors[Int(Role.live)]
+  if live.status is :running and not @is_live_dismissed {
+    @abandoned_question = live.tracker.question()
+  }
 }
 
 // A stand-in that hasn't got as far as its own password prompt would echo the password, and a
@@ -201,11 +226,11 @@ fn Cast.set_stand_in_echo(edit self, on: Bool) -> Bool {
   false
 }
 
-fn Cast.send(edit self, typed: [u8]) {
+fn Cast.send(edit self, typed: [u8], answered: Question? = none) {
   for role in Role.all {
     if role is :live and @is_live_dismissed { continue }
     edit actor = @actors[Int(role)]
-    actor.tracker.hear_typing(typed)
+    actor.tracker.hear_typing(typed, answered)
     actor.unsent.extend(typed)
     @send_unsent(role)
   }
@@ -229,6 +254,7 @@ fn Cast.hear_output(edit self, role: Role, bytes: [u8]) {
 }
 
 fn Cast.hear_exit(edit self, role: Role, status: exec.ExitStatus) {
+  if role is :live { @keep_live_question() }
   before = @progress(role).reached
   edit actor = @actors[Int(role)]
   actor.tracker.end_line()
@@ -276,6 +302,7 @@ pub fn Cast.hold_stand_in(edit self, on: Bool) { @children.pause(:stand_in, :out
 
 // Begins to end the live command and all that it started. It gets no more typing meanwhile.
 pub fn Cast.stop_live(edit self) {
+  @keep_live_question()
   @is_live_dismissed = true
   @children.stop(:live)
 }

@@ -309,6 +309,44 @@ test "whenever the switch comes, each milestone is seen once, and the stand-in a
   })
 }
 
+test "a question can be answered after the live command has crashed or been switched from" {
+  has_crashed = each(true, false)
+  with_demo(() => {
+    live: List<ScriptStep> = [:stdout("A\nSite: "), :sleep(if has_crashed { 0s } else { 1h })]
+    spare = start_show(live, [:stdout("A\n"), :read_until("\r"), :stdout("x\r\nSite: B\n")], 1)
+    for typed in if has_crashed { ["x\r", switch_key] } else { [switch_key, "x\r"] } {
+      pass(1s)
+      spare.type_text(typed)
+    }
+
+    expect spare.wait_for_exit(5s) == 0 and spare.stdout().ends_with("Site: B\n" + closing)
+  })
+}
+
+test "after the switch, a milestone counts straight after the stand-in's own password" {
+  with_demo(() => {
+    spare = start_show([:sleep(1h)], [:stdout("A\nPassword: "), :read_until("\r"), :stdout("B\n")])
+    for typed in [switch_key, "hunter2\r"] {
+      pass(1s)
+      spare.type_text(typed)
+    }
+
+    expect spare.wait_for_exit(5s) == 0
+  })
+}
+
+test "typing ahead doesn't make a question of an unfinished line" {
+  with_demo(() => {
+    spare = start_show([:stdout("Not "), :read_until("x"), :stdout("xA\n"), :sleep(1h)], canned)
+    for typed in ["x", switch_key] {
+      pass(1s)
+      spare.type_text(typed)
+    }
+
+    expect spare.wait_for_exit(5s) == 0 and spare.stdout().contains(notice("from the start"))
+  })
+}
+
 table Question | words: Str                 | answer: Str | is_echoed: Bool {
   plain        | "Site: "                   | "blog"      | true
   colored      | "\u{1b}[1mGo on?\u{1b}[m " | ""          | true

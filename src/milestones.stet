@@ -3,6 +3,7 @@
 // Section 0 runs from the start through the first milestone's line, section 1 from there through
 // the second's, and so on. So a command that has reached n milestones has completed the sections
 // below n, and is writing section n.
+import ./dialogue { Dialogue, Question, erase_character }
 import ./escapes
 
 // A whole line as the audience reads it, in which * stands for any text.
@@ -13,9 +14,6 @@ pub data Piece { section: Size, bytes: List<u8> }
 
 // A longer line isn't kept, so a command that never ends its line can't use up the memory.
 const max_line_bytes = 1 << 16
-
-// As much as a terminal holds of one line.
-const max_typed_bytes = 4096
 
 const backspace: u8 = 0x08
 
@@ -28,12 +26,11 @@ pub type Tracker {
   line: List<u8>? = some([]),
   // Whether a carriage return has come, so that any more text is written over the line.
   is_returned: Bool = false,
-  // The line that the speaker is typing, as a terminal echoes it.
-  typed: List<u8> = [],
+  dialogue: Dialogue,
 }
 
 pub fn Tracker.new(milestones: [Milestone]) -> Tracker {
-  Tracker { milestones, parser: escapes.Parser.new() }
+  Tracker { milestones, parser: escapes.Parser.new(), dialogue: Dialogue.new() }
 }
 
 pub fn Tracker.has_reached_all(self) -> Bool { @reached == @milestones.size }
@@ -53,18 +50,12 @@ pub fn Tracker.push(edit self, output: [u8]) -> List<Piece> {
   pieces
 }
 
-// Notes keys that were sent to the command. Its terminal echoes them at once, so if it's still busy
-// they land at the start of whatever it prints next, which may be a milestone.
-pub fn Tracker.hear_typing(edit self, keys: [u8]) {
-  for key in keys {
-    if key is '\r' | '\n' or @typed.size >= max_typed_bytes { @typed.clear() }
-    match key {
-      '\r' | '\n' => {}
-      0x7f => erase_character(edit @typed)  // The backspace key sends this.
-      '\t' | ' '..=0xff => @typed.push(key)
-      else => @typed.extend(['^', key + '@'])
-    }
-  }
+// Returns the question that the command is showing, which is the line that it has left unfinished.
+pub fn Tracker.question(self) -> Question? { @dialogue.question(try @line, @reached) }
+
+// Notes keys that were sent to the command, and the question that they finish answering, if any.
+pub fn Tracker.hear_typing(edit self, keys: [u8], answered: Question? = none) {
+  @dialogue.hear_typing(@line else [], keys, answered)
 }
 
 // Ends the current line. Call it when the output ends, since the last line may have no line feed.
@@ -72,22 +63,17 @@ pub fn Tracker.hear_typing(edit self, keys: [u8]) {
 // A later milestone counts for those before it. Otherwise a command that left one out would seem
 // to be stuck there, and a switch would repeat every section since.
 pub fn Tracker.end_line(edit self) {
+  section = @reached
   if @line is some(line) {
-    ahead = @milestones[@reached..].find_where(milestone => @is_line_of(milestone, line))
+    starts = @dialogue.text_starts(line)
+    ahead = @milestones[@reached..].find_where(milestone => {
+      starts.any(start => matches(milestone, line[start..]))
+    })
+
     if ahead is some(skipped) { @reached += skipped + 1 }
   }
 
-  @line = some([])
-}
-
-// Whether the line is this milestone's, perhaps after the echo of some typing.
-fn Tracker.is_line_of(self, milestone: Str, line: [u8]) -> Bool {
-  for start in 0..=line.size {
-    if not @typed.contains(line[..start]) { break }
-    if matches(milestone, line[start..]) { return true }
-  }
-
-  false
+  @dialogue.end_line(replace(edit @line, some([])) else [], @reached, @reached > section)
 }
 
 fn Tracker.add_text(edit self, byte: u8) {
@@ -107,10 +93,6 @@ fn Tracker.add_text(edit self, byte: u8) {
   } else {
     @line = none
   }
-}
-
-fn erase_character(edit text: List<u8>) {
-  while text.pop() is some(0x80..=0xbf) {}
 }
 
 // Whether the line is this milestone's, apart from the spaces around either.

@@ -45,6 +45,86 @@ test "the echo of typing doesn't hide a milestone, and other text still does" {
   expect tracker.reached == 2
 }
 
+// Two commands with the milestones A and B.
+type Pair { live: Tracker, stand_in: Tracker }
+
+fn Pair.new() -> Pair {
+  Pair { live: Tracker.new(["A", "B"]), stand_in: Tracker.new(["A", "B"]) }
+}
+
+fn Pair.answer(edit self, live_output: Str, keys: Str = "blog\r") {
+  _ = @live.push(live_output)
+  question = @live.question()
+  @live.hear_typing(keys, question)
+  @stand_in.hear_typing(keys, question)
+}
+
+fn Pair.stand_in_reaches(edit self, output: Str) -> Size {
+  _ = @stand_in.push(output)
+  @stand_in.reached
+}
+
+fn reached_late(live_output: Str, before_answer: Str, after_answer: Str) -> Size {
+  var pair = Pair.new()
+  _ = pair.stand_in_reaches(before_answer)
+  pair.answer(live_output)
+  pair.stand_in_reaches("blog\r\n{after_answer}")
+}
+
+test "a late question has to be in the same words, apart from colors and surrounding spaces" {
+  expect reached_late("Site: ", "", each("Site: A\n", " \u{1b}[1mSite:\u{1b}[mA\n")) == 1
+  expect reached_late("Site: ", "", each("Name: A\n", "My Site: A\n", "ite: A\n", "Site: blog A\n"))
+    == 0
+}
+
+test "an answer that's typed before the live command asks has no question" {
+  expect reached_late("", "", "Site: A\n") == 0
+}
+
+test "a question that's answered once is asked once" {
+  expect reached_late("Site: ", "Site: ", "Site: A\n") == 0
+  expect reached_late("Site: ", "", each("Site: Site: A\n", "Site: ok\nSite: A\n")) == 0
+  expect reached_late("Site: ", "", "Site: A\nSite: B\n") == 1
+}
+
+test "an answer that ends in a milestone's words is no milestone, however its keys arrive" {
+  answer = each("A", "Not A")
+  split = each(0..=answer.size)
+  var pair = Pair.new()
+  _ = pair.live.push("Title: ")
+  pair.live.hear_typing(answer.bytes[..split])
+  pair.answer(answer[..split], "{answer[split..]}\r")
+  _ = pair.live.push("{answer[split..]}\r\n")
+  expect pair.live.reached == 0
+}
+
+test "an earlier line that starts like the question isn't taken for it" {
+  expect reached_late("A\nSite: ", "", "Site: none\nA\nSite: B\n") == 2
+  expect reached_late("Site: old\nSite: ", "", "Site: canned\nSite: A\nSite: B\n") == 1
+}
+
+test "a question may come in another section, or be broken by the answer's echo" {
+  expect reached_late("A\nSite: ", "", "Site: A\n") == 1
+  expect reached_late("Site: ", "", "A\nSite: B\n") == 2
+  expect reached_late("Loading... Site: ", "Loading... ", "Site: A\n") == 1
+}
+
+test "as many questions as are kept may share a line" {
+  extra = each(0, 1)
+  var pair = Pair.new()
+  for _ in 0..1000 + extra { pair.answer("\r\n> ", "\r") }
+  expect pair.stand_in_reaches("> ".repeat(1000 + extra) + "A\n") == 1 - extra
+}
+
+test "a question that's drawn again at each key is still one question" {
+  var pair = Pair.new()
+  for (output, key) in [("Site: ", "A"), ("\rSite: A", "x"), ("\rSite: Ax", "\r")] {
+    pair.answer(output, key)
+  }
+
+  expect pair.stand_in_reaches("Ax\r\nSite: A\r\nSite: AB\r\n") == 1
+}
+
 test "a huge line is no milestone, and the next line can be" {
   expect reached_after(["x*", "x*"], "x".repeat(max_line_bytes + 1) + "\nx\n") == 1
 }

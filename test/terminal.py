@@ -177,6 +177,18 @@ def test_a_milestone_counts_straight_after_a_password():
     assert "hunter2" not in show.seen + show.file("speaker.log")
 
 
+def test_a_milestone_counts_straight_after_a_question_that_one_key_answers():
+    ask = "stty -icanon; printf 'Go on? '; head -c 1 > /dev/null; echo A"
+    show = Show(f"{ask}; sleep 0.2; touch go; sleep 60", f"{LATE}; {ask}; echo B")
+    show.wait_to_see("Go on? ")
+    show.type("y")
+    show.wait_for_log("stand-in exited")
+    show.type(SWITCH)
+    show.finish(0)
+    after = show.seen.partition(f'{NOTICE}, after "A"')[2]
+    assert "B\r" in after and "Go on?" not in after, show.seen
+
+
 def test_ctrl_c_and_the_window_size_reach_both_commands():
     command = 'trap "stty size >&2; echo B; exit" INT; trap "echo resized >&2" WINCH; echo A; ' \
         "while :; do sleep 0.05; done"

@@ -1,0 +1,167 @@
+// Tells a command's questions, and the echo of the speaker's typing, from the rest of its line.
+//
+// A terminal echoes keys at once, so if the command is still busy they land at the start of
+// whatever it prints next. And a question's line is usually ended by the echo of Enter. If that
+// came before the question, or was hidden, whatever the command prints next shares the line.
+
+// As much as a terminal holds of one line.
+const max_typed_bytes = 4096
+
+// A stand-in may never ask a question, and each line that it prints is compared with all of them.
+const max_unasked = 1000
+
+// How far back to look for a line that could be mistaken for a question.
+const max_recent_lines = 100
+
+pub type Question {
+  words: List<u8>,
+  // Before this section, a line that starts with the words may not be the question itself.
+  certain_from: Int,
+  // How much of it the command had printed when the echo of an answer broke its line.
+  printed_bytes: Size = 0,
+}
+
+// Follows one command's side of the dialogue. Each `line` here is what it has printed of its
+// current line, without escape sequences.
+pub type Dialogue {
+  // The line that the speaker is typing, as a terminal echoes it.
+  typed: List<u8> = [],
+  // The questions that have been answered, but that this command hasn't been seen to ask.
+  unasked: List<Question> = [],
+  // The section's latest lines, apart from those that were typed on.
+  recent_lines: Deque<List<u8>> = Deque(),
+  // None until a key is typed on the current line.
+  exchange: Exchange? = none,
+}
+
+type Exchange {
+  // The start of the line, as far as it was questions and echo when one was last answered.
+  settled: List<u8> = [],
+  // What followed that when the speaker began on their next answer.
+  asking: List<u8> = [],
+  // None until a question is answered on this line, and then empty until Enter.
+  answer: List<u8>? = none,
+}
+
+// Where a line's own text may start, from first to last, and which of the unasked questions come
+// before that.
+data Opening { starts: List<Int>, asked: List<Int> }
+
+pub fn Dialogue.new() -> Dialogue { Dialogue {} }
+
+// Returns the question that the command is showing, if its line has anything but old ones and echo.
+pub fn Dialogue.question(self, line: [u8], section: Size) -> Question? {
+  words = @open_words(line)
+  if words.is_empty() { return none }
+  has_lookalike = @recent_lines.any(earlier => earlier.trim_start().starts_with(words))
+  Question { words, certain_from: if has_lookalike { section + 1 } else { section } }
+}
+
+fn Dialogue.open_words(self, line: [u8]) -> List<u8> {
+  exchange = @exchange else return line.trim()
+  if exchange.asking.is_empty() { line[@opening(line).end()..].trim() } else { exchange.asking }
+}
+
+// Notes keys that were sent to the command, and the question that they finish answering, if any.
+pub fn Dialogue.hear_typing(edit self, line: [u8], keys: [u8], answered: Question?) {
+  if answered is some(question) {
+    @hear_answer(line, question)
+  } else {
+    asking = @open_words(line)
+    @exchange = Exchange { ..(@exchange.take() else Exchange {}), asking }
+  }
+
+  for key in keys {
+    if @typed.size >= max_typed_bytes { @typed.clear() }
+    match key {
+      '\r' | '\n' => {
+        entered = replace(edit @typed, [])
+        if edit @exchange is some(exchange) and exchange.answer is some([]) {
+          exchange.answer = entered
+        }
+      }
+      0x7f => erase_character(edit @typed)  // The backspace key sends this.
+      '\t' | ' '..=0xff => @typed.push(key)
+      else => @typed.extend(['^', key + '@'])
+    }
+  }
+}
+
+fn Dialogue.hear_answer(edit self, line: [u8], answered: Question) {
+  printed = @open_words(line)
+  if @unasked.size == max_unasked { _ = @unasked.remove(0) }
+  @unasked.push(answered)
+  opening = @opening(line)
+  for at in reverse opening.asked { _ = @unasked.remove(at) }
+  @exchange = Exchange { settled: line[..opening.end()], answer: some([]) }
+  for edit question in @unasked {
+    if not printed.is_empty() and question.words.starts_with(printed) {
+      question.printed_bytes = printed.size
+    }
+  }
+}
+
+// Returns each place where the command's own text may start, in a line that has ended. The echo of
+// an answer isn't its own text.
+pub fn Dialogue.text_starts(self, line: [u8]) -> List<Int> {
+  starts = @opening(line).starts
+  some(answer) = @exchange?.answer else return starts
+  before_echo = line.trim_end().strip_suffix(answer.trim()) else return starts
+  starts.filter(start => start < before_echo.trim_end().size)
+}
+
+// Notes that the line has ended, and has left the command in this section.
+pub fn Dialogue.end_line(edit self, take line: List<u8>, section: Size, is_milestone: Bool) {
+  for at in reverse @opening(line).asked {
+    if is_milestone or section >= @unasked[at].certain_from { _ = @unasked.remove(at) }
+  }
+
+  if @exchange.take() is none { @recent_lines.push_back(line) }
+  if @recent_lines.size > max_recent_lines { _ = @recent_lines.pop_front() }
+  if is_milestone { @recent_lines.clear() }
+}
+
+// Reads past the questions, in their order, and the echo that the line starts with.
+fn Dialogue.opening(self, line: [u8]) -> Opening {
+  var opening = Opening { starts: [0], asked: [] }
+  if @exchange is some(exchange) and line.starts_with(exchange.settled) {
+    opening.starts.push(exchange.settled.size)
+  }
+
+  var echo_start = opening.end(), next = 0
+  loop {
+    at = opening.end()
+    if @find_question(line[at..], next) is some((found, rest)) {
+      next = found + 1
+      echo_start = line.size - rest.size
+      opening.asked.push(found)
+      opening.starts.push(echo_start)
+    } else if at < line.size and @typed.contains(line[echo_start..at + 1]) {
+      opening.starts.push(at + 1)
+    } else {
+      return opening
+    }
+  }
+}
+
+fn Opening.end(self) -> Int { @starts[@starts.size - 1] }
+
+// Returns the oldest unasked question from `first` on that the text starts with, and what follows.
+fn Dialogue.find_question(self, text: [u8], first: Int) -> (Int, [u8])? {
+  trimmed = text.trim_start()
+  for at in first..@unasked.size {
+    if @unasked[at].strip_from(trimmed) is some(rest) { return (at, rest.trim_start()) }
+  }
+
+  none
+}
+
+fn Question.strip_from(self, text: [u8]) -> [u8]? {
+  if text.strip_prefix(@words) is some(rest) { return rest }
+  if not (0 < @printed_bytes < @words.size) { return none }
+  text.strip_prefix(@words[@printed_bytes..].trim_start())
+}
+
+pub fn erase_character(edit text: List<u8>) {
+  while text.pop() is some(0x80..=0xbf) {}
+}
