@@ -103,6 +103,64 @@ test "a rehearsal waits for the stand-in, and says if it falls short" {
   })
 }
 
+fn declare(milestones: [Text]) {
+  write_file("talk/demo.json", plan.replace(`A", "B`, milestones.join(`", "`)))
+}
+
+fn rehearse_with(milestones: [Text], live: Str, offline: Str) -> CommandResult {
+  declare(milestones)
+  for (command, output) in [("live", live), ("offline", offline)] {
+    script(
+      command,
+      output.lines().flat_map(line => [ScriptStep.stdout("{line}\n"), :sleep(1s)].list()),
+    )
+  }
+
+  run_command("rehearse talk")
+}
+
+fn complaint(command: Str, due: Str, printed: Str) -> Text {
+  "spare: the {command} passed over \"{due}\", and printed \"{printed}\" in its place\n"
+}
+
+const early_done = "Done\nBuilt\nUploaded\nDone\n"
+
+test "a rehearsal is refused if a later milestone's line also comes early" {
+  with_demo(() => {
+    result = rehearse_with(["Built", "Uploaded", "Done"], early_done, early_done)
+    expect result.exit_code == 1 and result.stdout == early_done
+    expect result.stderr.contains(complaint("live command", "Built", "Done"))
+    expect run_command("timings talk").stdout == "This demo hasn't been rehearsed.\n"
+  })
+}
+
+test "a rehearsal passes if the early line is a milestone too" {
+  with_demo(() => {
+    expect rehearse_with(["Done", "Built", "Uploaded", "Done"], early_done, early_done).exit_code
+      == 0
+    expect run_command("timings talk").stdout.contains("1 rehearsal")
+  })
+}
+
+test "a rehearsal is refused if a middle milestone is misspelled" {
+  with_demo(() => {
+    output = "Built\nUploaded\nDone\n"
+    result = rehearse_with(["Built", "Uplaoded", "Done"], output, output)
+    expect result.exit_code == 1 and read_file("talk/rehearsals.json") is none
+    expect result.stderr.contains(complaint("live command", "Uplaoded", "Done"))
+    expect not speaker_log().contains(`reached 2/3, "Uplaoded"`)
+  })
+}
+
+test "a rehearsal is refused, but saved, if only the stand-in passes over a milestone" {
+  with_demo(() => {
+    live = "Built\nUploaded\nBuilt\nDone\n"
+    result = rehearse_with(["Built", "Uploaded", "Done"], live, "Built\nDone\n")
+    expect result.exit_code == 1 and result.stderr == complaint("stand-in", "Uploaded", "Done")
+    expect run_command("timings talk").stdout.contains("1 rehearsal")
+  })
+}
+
 test "two rehearsals at once are both saved" {
   with_demo(() => {
     for command in ["live", "offline"] { script(command, [:sleep(1s), :stdout("A\nB\n")]) }
@@ -418,7 +476,7 @@ test "a stand-in takes over at the matching place, however early or late it asks
   offline = play(writes, rounds, pace) + [:stdout("End\r\n")]
   output = offline.map(step => if step is :stdout(text) { "{text}" } else { "" }).join("")
   with_demo(() => {
-    write_file("talk/demo.json", plan.replace(`A", "B`, (reached + ["End"]).join(`", "`)))
+    declare(reached + ["End"])
     spare = start_show(play(writes, rounds, [writes.size]) + [:sleep(1h)], offline)
     for key in (
       rounds.map(round => "{round.question.answer}\r").join("") + switch_key
