@@ -161,6 +161,68 @@ test "a rehearsal is refused, but saved, if only the stand-in passes over a mile
   })
 }
 
+type Step = built | uploaded | done
+type Steps = List<Step> where it.size <= 6
+
+fn lines_of(steps: [Step]) -> Text { steps.map(step => "{step.name}\n").join("") }
+
+// Returns the first line that's this milestone or a later one.
+fn line_for(due: Step, printed: [Step]) -> Step? {
+  printed.first_where(step => Int(step) >= Int(due))
+}
+
+fn is_in_order(printed: [Step]) -> Bool { Step.all.all(due => line_for(due, printed) == due) }
+
+fn expect_true_log(label: Str, printed: [Step]) {
+  for due in Step.all {
+    place = "{Int(due) + 1}/3, \"{due.name}\""
+    line = line_for(due, printed)
+    expect speaker_log().contains("{label} reached {place}") == (line == due)
+    expect speaker_log().contains("{label} passed over {place}")
+      == (line is not none and line != due)
+  }
+}
+
+test "a rehearsal passes just if both commands print every milestone in order" (
+  live_start: Steps,
+  offline_start: Steps,
+) {
+  live = live_start + Step.all[each(0, 3)..]
+  offline = offline_start + Step.all[each(0, 3)..]
+  with_demo(() => {
+    result = rehearse_with(Step.all.map(step => "{step.name}"), lines_of(live), lines_of(offline))
+    expect result.exit_code == if is_in_order(live) and is_in_order(offline) { 0 } else { 1 }
+    expect (read_file("talk/rehearsals.json") is not none) == is_in_order(live)
+    expect result.stdout.starts_with(lines_of(live))
+    for (label, name, printed) in [
+      ("live", "live command", live),
+      ("stand-in", "stand-in", offline),
+    ] {
+      expect_true_log(label, printed)
+      expect speaker_log().contains("{label} exited with 0")
+      missed = Step.all.first_where(due => line_for(due, printed) != due)
+      if missed is some(due) and line_for(due, printed) is some(line) {
+        expect result.stderr.contains(complaint(name, due.name, line.name))
+      } else {
+        expect not result.stderr.contains("{name} passed over")
+      }
+
+      // The stand-in may be cut short once the live command has failed.
+      if not is_in_order(live) { break }
+    }
+  })
+}
+
+test "a show carries on past a milestone that's passed over, and logs it as that" (start: Steps) {
+  printed = start + [Step.done]
+  with_demo(() => {
+    declare(Step.all.map(step => "{step.name}"))
+    spare = start_show([:sleep(1s), :stdout(lines_of(printed))], [:stdout(lines_of(printed))])
+    expect spare.wait_for_exit(5s) == 0
+    for label in ["live", "stand-in"] { expect_true_log(label, printed) }
+  })
+}
+
 test "two rehearsals at once are both saved" {
   with_demo(() => {
     for command in ["live", "offline"] { script(command, [:sleep(1s), :stdout("A\nB\n")]) }
