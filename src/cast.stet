@@ -9,13 +9,13 @@ import ./demo { Plan }
 import ./dialogue { Question }
 import ./handover { Progress, Status }
 import ./keys { Keys }
-import ./milestones { Piece, Tracker }
+import ./milestones { Piece, Skip, Tracker }
 import ./screen
 import ./speaker_log { SpeakerLog }
 
-pub table Role | label: Str {
-  live         | "live"
-  stand_in     | "stand-in"
+pub table Role | label: Str | title: Str {
+  live         | "live"     | "the live command"
+  stand_in     | "stand-in" | "the stand-in"
 }
 
 // What one command has written since the last wait, and where that leaves it.
@@ -102,6 +102,8 @@ pub fn Cast.progress(self, role: Role) -> Progress {
   actor = @actors[Int(role)]
   Progress { reached: actor.tracker.reached, status: actor.status }
 }
+
+pub fn Cast.first_skip(self, role: Role) -> Skip? { @actors[Int(role)].tracker.skips.first() }
 
 // Waits until something happens, or `until` comes, and sends the speaker's typing to both commands.
 pub fn Cast.wait(edit self, resizes: SignalQueue, until: Duration? = none) -> News {
@@ -281,8 +283,9 @@ fn Cast.hear_exit(edit self, role: Role, status: exec.ExitStatus) {
 fn Cast.log_milestones(edit self, role: Role, before: Size) {
   tracker = @actors[Int(role)].tracker
   for at in before..tracker.reached {
+    verb = if tracker.skips.any(skip => skip.due == at) { "passed over" } else { "reached" }
     @log.note(
-      "{role.label} reached {at + 1}/{tracker.milestones.size}, \"{tracker.milestones[at]}\""
+      "{role.label} {verb} {at + 1}/{tracker.milestones.size}, \"{tracker.milestones[at]}\""
     )
   }
 }

@@ -109,10 +109,10 @@ fn declare(milestones: [Text]) {
 
 fn rehearse_with(milestones: [Text], live: Str, offline: Str) -> CommandResult {
   declare(milestones)
-  for (command, output) in [("live", live), ("offline", offline)] {
+  for (command, output, pause) in [("live", live, 1s), ("offline", offline, 900ms)] {
     script(
       command,
-      output.lines().flat_map(line => [ScriptStep.stdout("{line}\n"), :sleep(1s)].list()),
+      output.lines().flat_map(line => [ScriptStep.stdout("{line}\n"), :sleep(pause)].list()),
     )
   }
 
@@ -158,6 +158,14 @@ test "a rehearsal is refused, but saved, if only the stand-in passes over a mile
     result = rehearse_with(["Built", "Uploaded", "Done"], live, "Built\nDone\n")
     expect result.exit_code == 1 and result.stderr == complaint("stand-in", "Uploaded", "Done")
     expect run_command("timings talk").stdout.contains("1 rehearsal")
+  })
+}
+
+test "a stand-in that passes over a milestone runs to its end, though the live command failed" {
+  with_demo(() => {
+    result = rehearse_with(["A", "B"], each("B\n", "A\n"), "B\nslow\nslow\n")
+    expect result.exit_code == 1 and result.stderr.contains(complaint("stand-in", "A", "B"))
+    expect speaker_log().contains("stand-in exited with 0")
   })
 }
 

@@ -12,6 +12,10 @@ pub type Milestone = Text where not it.is_blank(), "can't be blank"
 // Some output, all from one section.
 pub data Piece { section: Size, bytes: List<u8> }
 
+// A milestone that a command passed over, and the later one that it printed in its place. Both are
+// positions in the list of milestones.
+pub data Skip { due: Size, printed: Size }
+
 // A longer line isn't kept, so a command that never ends its line can't use up the memory.
 const max_line_bytes = 1 << 16
 
@@ -21,6 +25,7 @@ const backspace: u8 = 0x08
 pub type Tracker {
   pub readonly milestones: List<Milestone>,
   pub readonly reached: Size = 0,
+  pub readonly skips: List<Skip> = [],
   parser: escapes.Parser,
   // The current line without its escape sequences, or none if it's too long.
   line: List<u8>? = some([]),
@@ -70,10 +75,15 @@ pub fn Tracker.end_line(edit self) {
       starts.any(start => matches(milestone, line[start..]))
     })
 
-    if ahead is some(skipped) { @reached += skipped + 1 }
+    if ahead is some(skipped) { @reach(@reached + skipped) }
   }
 
   @dialogue.end_line(replace(edit @line, some([])) else [], @reached, @reached > section)
+}
+
+fn Tracker.reach(edit self, printed: Size) {
+  for due in @reached..printed { @skips.push(Skip { due, printed }) }
+  @reached = printed + 1
 }
 
 fn Tracker.add_text(edit self, byte: u8) {

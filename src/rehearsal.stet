@@ -1,20 +1,28 @@
 // A rehearsal shows the live command, measures its pauses, and checks that the stand-in keeps up.
 import io
 import sockets { SignalQueue }
+import system
 import tasks
-import ./cast { Cast }
+import ./cast { Cast, Role }
 import ./demo { Demo }
 import ./screen { Screen }
 import ./timings { Rehearsal }
 
-// Runs until both commands have ended. The timings are saved as soon as the live one completes.
+// Runs until both commands have ended. The timings are saved as soon as the live one succeeds. If
+// it fails, the stand-in is only waited for if that has passed over a milestone.
 pub fn run(edit demo: Demo, edit cast: Cast, resizes: SignalQueue) {
   cast.log.note("rehearsal started")
   var display = Screen.new(screen.window())
   measured = measure(demo, edit cast, resizes, edit display)
   display.close()
   as_cleanup(() => io.write_stdout(display.flush()))
-  demo.add_rehearsal(measured else return)
+  rehearsal = measured else return
+  if cast.progress(:live).status is :completed and cast.first_skip(:live) is none {
+    demo.add_rehearsal(rehearsal)
+  } else if cast.first_skip(:stand_in) is none {
+    return
+  }
+
   if cast.progress(:stand_in).status is :running {
     io.write_stdout("\r\nWaiting for the stand-in to finish.\r\n")
   }
@@ -24,7 +32,7 @@ pub fn run(edit demo: Demo, edit cast: Cast, resizes: SignalQueue) {
   }
 }
 
-// Shows the live command until it ends. Returns its pauses, or none unless it completed.
+// Shows the live command until it ends. Returns its pauses, or none if the speaker gave up.
 fn measure(demo: Demo, edit cast: Cast, resizes: SignalQueue, edit display: Screen) -> Rehearsal? {
   var rehearsal = Rehearsal.new(demo.plan.milestones.size), quiet_since = 0s
   while cast.progress(:live).status is :running {
@@ -41,11 +49,21 @@ fn measure(demo: Demo, edit cast: Cast, resizes: SignalQueue, edit display: Scre
     }
   }
 
-  if cast.progress(:live).status is :completed { rehearsal } else { none }
+  rehearsal
 }
 
-// Tells the speaker how it went, and returns the exit code.
+// Tells the speaker how it went, and returns the exit code. A show can't tell a stray line from a
+// skipped step, so a rehearsal has to refuse both.
 pub fn report(demo: Demo, cast: Cast) -> u8 {
+  for role in Role.all {
+    skip = cast.first_skip(role) else continue
+    due = demo.plan.milestones[skip.due]
+    printed = demo.plan.milestones[skip.printed]
+    complaint = "{role.title} passed over \"{due}\", and printed \"{printed}\" in its place"
+    Log.line("spare: {system.unquoted_line(complaint)}")
+  }
+
+  if cast.first_skip(:live) is not none { return io.report(1, "spare: nothing was saved") }
   if cast.progress(:live).status is not :completed {
     return io.report(
       1,
@@ -54,6 +72,7 @@ pub fn report(demo: Demo, cast: Cast) -> u8 {
   }
 
   Console.print(demo.timings_report())
+  if cast.first_skip(:stand_in) is not none { return 1 }
   if cast.progress(:stand_in).status is not :completed {
     return io.report(1, "spare: the stand-in didn't complete. See speaker.log")
   }
