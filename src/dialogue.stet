@@ -112,8 +112,10 @@ pub fn Dialogue.text_starts(self, line: [u8]) -> List<Int> {
 
 // Notes that the line has ended, and has left the command in this section.
 pub fn Dialogue.end_line(edit self, take line: List<u8>, section: Size, is_milestone: Bool) {
-  for at in reverse @opening(line).asked {
-    if is_milestone or section >= @unasked[at].certain_from { _ = @unasked.remove(at) }
+  if not @unasked.is_empty() {
+    for at in reverse @opening(line).asked {
+      if is_milestone or section >= @unasked[at].certain_from { _ = @unasked.remove(at) }
+    }
   }
 
   if @exchange.take() is none { @recent_lines.push_back(line) }
