@@ -17,6 +17,9 @@ pub type Question {
   words: List<u8>,
   // Before this section, a line that starts with the words may not be the question itself.
   certain_from: Int,
+  // Lines that read like this question and then a milestone, but that the live command printed
+  // before it asked. Each is dropped once this command has printed it too, in the same section.
+  decoys: List<PastLine>,
   // How much of it the command had printed when the echo of an answer broke its line.
   printed_bytes: Size = 0,
 }
@@ -28,14 +31,16 @@ pub type Dialogue {
   typed: List<u8> = [],
   // The questions that have been answered, but that this command hasn't been seen to ask.
   unasked: List<Question> = [],
-  // The section's latest lines, apart from those that were typed on.
-  recent_lines: Deque<List<u8>> = Deque(),
+  // The latest lines, apart from milestones and those that were typed on.
+  recent_lines: Deque<PastLine> = Deque(),
   // None until a key is typed on the current line.
   exchange: Exchange? = none,
 }
 
+data PastLine { section: Size, text: List<u8> }
+
 type Exchange {
-  // The start of the line, as far as it was questions and echo when one was last answered.
+  // The start of the line, as far as it was questions and echo at the last answer or Enter.
   settled: List<u8> = [],
   // What followed that when the speaker began on their next answer.
   asking: List<u8> = [],
@@ -50,11 +55,25 @@ data Opening { starts: List<Int>, asked: List<Int> }
 pub fn Dialogue.new() -> Dialogue { Dialogue {} }
 
 // Returns the question that the command is showing, if its line has anything but old ones and echo.
-pub fn Dialogue.question(self, line: [u8], section: Size) -> Question? {
+pub fn Dialogue.question(
+  self,
+  line: [u8],
+  section: Size,
+  is_milestone: fn([u8]) -> Bool,
+) -> Question? {
   words = @open_words(line)
   if words.is_empty() { return none }
-  has_lookalike = @recent_lines.any(earlier => earlier.trim_start().starts_with(words))
-  Question { words, certain_from: if has_lookalike { section + 1 } else { section } }
+  var certain_from: Int = section, decoys = List<PastLine>()
+  for earlier in @recent_lines {
+    rest = earlier.text.trim_start().strip_prefix(words) else continue
+    if is_milestone(rest) {
+      decoys.push(earlier)
+    } else if earlier.section == section {
+      certain_from = section + 1
+    }
+  }
+
+  Question { words, certain_from, decoys }
 }
 
 fn Dialogue.open_words(self, line: [u8]) -> List<u8> {
@@ -66,6 +85,8 @@ fn Dialogue.open_words(self, line: [u8]) -> List<u8> {
 pub fn Dialogue.hear_typing(edit self, line: [u8], keys: [u8], answered: Question?) {
   if answered is some(question) {
     @hear_answer(line, question)
+  } else if keys.any(key => key is '\r' | '\n') {
+    @exchange = Exchange { settled: @settle(line) }
   } else {
     asking = @open_words(line)
     @exchange = Exchange { ..(@exchange.take() else Exchange {}), asking }
@@ -87,13 +108,12 @@ pub fn Dialogue.hear_typing(edit self, line: [u8], keys: [u8], answered: Questio
   }
 }
 
-fn Dialogue.hear_answer(edit self, line: [u8], answered: Question) {
+fn Dialogue.hear_answer(edit self, line: [u8], take answered: Question) {
   printed = @open_words(line)
+  for earlier in @recent_lines { answered.drop_decoy(earlier.text, [0], earlier.section) }
   if @unasked.size == max_unasked { _ = @unasked.remove(0) }
   @unasked.push(answered)
-  opening = @opening(line)
-  for at in reverse opening.asked { _ = @unasked.remove(at) }
-  @exchange = Exchange { settled: line[..opening.end()], answer: some([]) }
+  @exchange = Exchange { settled: @settle(line), answer: some([]) }
   for edit question in @unasked {
     if not printed.is_empty() and question.words.starts_with(printed) {
       question.printed_bytes = printed.size
@@ -101,26 +121,49 @@ fn Dialogue.hear_answer(edit self, line: [u8], answered: Question) {
   }
 }
 
+// Returns the questions and the echo that the line starts with, and counts those questions as
+// asked. It can't wait for the line to end, since Enter forgets the typing that the echo is known
+// by.
+fn Dialogue.settle(edit self, line: [u8]) -> List<u8> {
+  opening = @opening(line)
+  for at in reverse opening.asked { _ = @unasked.remove(at) }
+  line[..opening.end()]
+}
+
 // Returns each place where the command's own text may start, in a line that has ended. The echo of
-// an answer isn't its own text.
-pub fn Dialogue.text_starts(self, line: [u8]) -> List<Int> {
+// an answer isn't its own text, and a decoy is its own text from the start.
+pub fn Dialogue.text_starts(self, line: [u8], section: Size) -> List<Int> {
   starts = @opening(line).starts
-  some(answer) = @exchange?.answer else return starts
-  before_echo = line.trim_end().strip_suffix(answer.trim()) else return starts
-  starts.filter(start => start < before_echo.trim_end().size)
+  if @end_before_answer(line) is some(end) { return starts.filter(start => start < end) }
+  is_decoy = starts.size > 1
+    and @unasked.any(question => question.find_decoy(line, starts, section) is not none)
+  if is_decoy { [0] } else { starts }
+}
+
+// If the line ends in the echo of an answer, returns where the text before that ends.
+fn Dialogue.end_before_answer(self, line: [u8]) -> Size? {
+  some(answer) = @exchange?.answer else return none
+  (try line.trim_end().strip_suffix(answer.trim())).trim_end().size
 }
 
 // Notes that the line has ended, and has left the command in this section.
 pub fn Dialogue.end_line(edit self, take line: List<u8>, section: Size, is_milestone: Bool) {
   if not @unasked.is_empty() {
-    for at in reverse @opening(line).asked {
-      if is_milestone or section >= @unasked[at].certain_from { _ = @unasked.remove(at) }
+    opening = @opening(line)
+    for at in reverse opening.asked {
+      if is_milestone or @unasked[at].is_certain_in(section) { _ = @unasked.remove(at) }
+    }
+
+    if not is_milestone and @end_before_answer(line) is none {
+      for edit question in @unasked { question.drop_decoy(line, opening.starts, section) }
     }
   }
 
-  if @exchange.take() is none { @recent_lines.push_back(line) }
+  if @exchange.take() is none and not is_milestone {
+    @recent_lines.push_back(PastLine { section, text: line })
+  }
+
   if @recent_lines.size > max_recent_lines { _ = @recent_lines.pop_front() }
-  if is_milestone { @recent_lines.clear() }
 }
 
 // Reads past the questions, in their order, and the echo that the line starts with.
@@ -162,6 +205,22 @@ fn Question.strip_from(self, text: [u8]) -> [u8]? {
   if text.strip_prefix(@words) is some(rest) { return rest }
   if not (0 < @printed_bytes < @words.size) { return none }
   text.strip_prefix(@words[@printed_bytes..].trim_start())
+}
+
+// Whether a line of this section that starts with the words has to be the question itself.
+fn Question.is_certain_in(self, section: Size) -> Bool {
+  section >= @certain_from and @decoys.all(decoy => decoy.section != section)
+}
+
+// Finds a decoy that the line reads as, from one of these starts.
+fn Question.find_decoy(self, line: [u8], starts: [Int], section: Size) -> Int? {
+  @decoys.find_where(decoy => {
+    decoy.section == section and starts.any(start => line[start..].trim() == decoy.text.trim())
+  })
+}
+
+fn Question.drop_decoy(edit self, line: [u8], starts: [Int], section: Size) {
+  if @find_decoy(line, starts, section) is some(at) { _ = @decoys.remove(at) }
 }
 
 pub fn erase_character(edit text: List<u8>) {

@@ -480,11 +480,15 @@ table Question | words: Str                 | answer: Str | is_echoed: Bool {
   colored      | "\u{1b}[1mGo on?\u{1b}[m " | ""          | true
   password     | "Password: "               | "hunter2"   | false
   misleading   | "Title:"                   | "End"       | true
+  shell        | "$ "                       | "ls"        | true
+  own_line     | "Your name?\r\n"           | "Ada"       | true
+  own_line_pin | "Your PIN?\r\n"            | "12"        | false
+  menu         | "Pick one:\r\n$ "          | "2"         | true
 }
 
 // What a command prints once it has its answer. Only the first of these is a milestone.
-type Reply = milestone | nothing | other_line | longer_line | question_again
-data Round { question: Question, reply: Reply }
+type Reply = milestone | nothing | other_line | longer_line | question_again | decoy
+data Round { question: Question, reply: Reply, is_numbered: Bool = false }
 type Rounds = List<Round> where it.size <= 5
 
 // A command writes this text only once it has read so many answers.
@@ -493,13 +497,16 @@ data Write { answers: Size, text: Text, is_milestone: Bool = false }
 fn dialogue(rounds: [Round]) -> List<Write> {
   var writes: List<Write> = [Write { answers: 0, text: "Start\r\n", is_milestone: true }]
   for at, round in rounds {
-    words = "{at}. {round.question.words}"
+    words = (if round.is_numbered { "{at}. " } else { "" }) + round.question.words
+    next = rounds[at..].find_where(later => later.reply is :milestone)
+    due = if next is some(ahead) { "Step {at + ahead}" } else { "End" }
     text = match round.reply {
       :milestone => "Step {at}\r\n"
       :nothing => ""
       :other_line => "working\r\n"
       :longer_line => "Not End\r\n"
-      :question_again => "working\r\n{words}End\r\n"
+      :question_again => "working\r\n{words.trim_suffix("\r\n")}End\r\n"
+      :decoy => "working\r\n{words.trim_suffix("\r\n")}{due}\r\n"
     }
 
     writes.push(Write { answers: at, text: words })
@@ -557,7 +564,7 @@ test "a stand-in takes over at the matching place, however early or late it asks
 
     expect spare.wait_for_exit(2m) == 0
     expect spare.stdout().cut_text(notice("after \"{place}\"")).1
-      == (output + closing).cut_text("{place}\r\n").1
+      == (output + closing).split_text("{place}\r\n").last()
     expect speaker_log().count("stand-in reached") == reached.size + 1
   })
 }

@@ -56,7 +56,13 @@ pub fn Tracker.push(edit self, output: [u8]) -> List<Piece> {
 }
 
 // Returns the question that the command is showing, which is the line that it has left unfinished.
-pub fn Tracker.question(self) -> Question? { @dialogue.question(try @line, @reached) }
+pub fn Tracker.question(self) -> Question? {
+  @dialogue.question(
+    try @line,
+    @reached,
+    text => @milestones.any(milestone => matches(milestone, text)),
+  )
+}
 
 // Notes keys that were sent to the command, and the question that they finish answering, if any.
 pub fn Tracker.hear_typing(edit self, keys: [u8], answered: Question? = none) {
@@ -70,7 +76,7 @@ pub fn Tracker.hear_typing(edit self, keys: [u8], answered: Question? = none) {
 pub fn Tracker.end_line(edit self) {
   section = @reached
   if @line is some(line) {
-    starts = @dialogue.text_starts(line)
+    starts = @dialogue.text_starts(line, section)
     ahead = @milestones[@reached..].find_where(milestone => {
       starts.any(start => matches(milestone, line[start..]))
     })

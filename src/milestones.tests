@@ -103,6 +103,30 @@ test "an earlier line that starts like the question isn't taken for it" {
   expect reached_late("Site: old\nSite: ", "", "Site: canned\nSite: A\nSite: B\n") == 1
 }
 
+test "a line that the live command printed as no milestone isn't one behind a later question" {
+  expect reached_late("$ A\n$ ", "", "$ A\n") == 0
+  expect reached_late("$ A\n$ ", "", "$ A\n$ A\n") == 1
+  expect reached_late("$ A\n$ ", "$ A\n", "$ A\n") == 1
+  expect reached_late("$ B\nA\n$ ", "", "$ B\nA\n") == 1
+  expect reached_late("$ B\nA\n$ ", "", "A\n$ B\n") == 2
+}
+
+test "prompts that read the same are each asked once, whatever comes between them" {
+  var pair = Pair.new()
+  for output in ["$ ", "\r\nok\n$ B\n$ ", "\r\nok\nno $ B\n$ B\n$ "] { pair.answer(output, "\r") }
+  expect pair.stand_in_reaches("\r\n\r\n\r\n$ ok\n$ B\n$ ok\nno $ B\n$ B\n") == 0
+  expect pair.stand_in_reaches("$ A\n$ B\n") == 1
+}
+
+test "a question that comes amid the answer to one on a line of its own is asked once" {
+  var pair = Pair.new()
+  pair.answer("Site: ")
+  for (key, output) in [("x", "blog\r\nxSite: "), ("\r", "\r\nok\nSite: A\n")] {
+    pair.stand_in.hear_typing(key)
+    expect pair.stand_in_reaches(output) == 0
+  }
+}
+
 test "a question may come in another section, or be broken by the answer's echo" {
   expect reached_late("A\nSite: ", "", "Site: A\n") == 1
   expect reached_late("Site: ", "", "A\nSite: B\n") == 2
