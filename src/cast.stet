@@ -10,6 +10,7 @@ import ./dialogue { Question }
 import ./handover { Progress, Status }
 import ./keys { Keys }
 import ./milestones { Piece, Skip, Tracker }
+import ./muffler { Muffler, settle_time }
 import ./screen
 import ./speaker_log { SpeakerLog }
 
@@ -43,12 +44,16 @@ pub type Cast {
   is_live_dismissed: Bool = false,
   // What the live command was asking when it ended or was dismissed, until the next answer.
   abandoned_question: Question? = none,
-  // When to turn the stand-in's echo back on, if this program has turned it off.
-  unmute_at: Duration? = none,
+  // Whether the live command is asking for a password, or went while it was, until that's answered.
+  is_password_due: Bool = false,
+  // Whether the last key ended a password.
+  was_password_answered: Bool = false,
+  // When to look at its echo again, since it may turn that off just after a prompt.
+  look_again_at: Duration? = none,
+  muffler: Muffler,
+  // How this program left the stand-in's terminal, if it has turned its echo off.
+  muted_modes: exec.TerminalModes? = none,
 }
-
-// Long enough for a terminal to take in the keys that were sent to it.
-const mute_time = 100ms
 
 const input_chunk_bytes = 4096
 const max_queued_input_bytes = 1 << 20
@@ -63,6 +68,7 @@ pub fn Cast.start(folder: Path, plan: Plan, take log: SpeakerLog) -> Cast {
     children: Children<Role>.new(max_queued_input_bytes),
     actors: [actor, actor],
     started_at: Clock.monotonic(),
+    muffler: Muffler.new(),
   }
 
   cast.launch(:live, plan.live, folder)
@@ -107,7 +113,11 @@ pub fn Cast.first_skip(self, role: Role) -> Skip? { @actors[Int(role)].tracker.s
 
 // Waits until something happens, or `until` comes, and sends the speaker's typing to both commands.
 pub fn Cast.wait(edit self, resizes: SignalQueue, until: Duration? = none) -> News {
-  time_left = min(until else forever, @unmute_at else forever) - @now()
+  // Keys are only written during a wait, so this is the time to look at the echo that they'll meet.
+  @feed_stand_in()
+  @watch_live_echo()
+  own_deadline = min(@muffler.next_deadline() else forever, @look_again_at else forever)
+  time_left = min(until else forever, own_deadline) - @now()
   wants_input = @wants_input()
   (_, input, resize, _) = tasks.race(
     () => @children.wait(),
@@ -117,6 +127,8 @@ pub fn Cast.wait(edit self, resizes: SignalQueue, until: Duration? = none) -> Ne
   )
 
   while @children.next() is some(event) {
+    if event is :output(:stand_in, _) | :error(:stand_in, _) { @muffler.hear_stand_in(@now()) }
+    if event is :output(:live, _) | :error(:live, _) { @look_again_at = @now() + settle_time }
     match event {
       :output(role, bytes) => @hear_output(role, bytes)
       :error(role, bytes) => @log.add(role.label, bytes)
@@ -132,7 +144,6 @@ pub fn Cast.wait(edit self, resizes: SignalQueue, until: Duration? = none) -> Ne
     }
   }
 
-  @unmute_if_due()
   pressed = @hear_input(input)
   News {
     live: @take_report(:live),
@@ -161,7 +172,6 @@ fn Cast.hear_input(edit self, input: Stdin.read) -> Keys {
     :ok(bytes) => {
       pressed = Keys.of(bytes)
       if pressed.typed.last() is some(key) { @is_input_mid_line = key is not '\n' | '\r' }
-      @hide_password()
       if not pressed.typed.is_empty() { @send(pressed.typed, @answered_by(pressed)) }
       return pressed
     }
@@ -187,55 +197,88 @@ fn Cast.answered_by(edit self, pressed: Keys) -> Question? {
 }
 
 fn Cast.reads_single_keys(self, role: Role) -> Bool {
-  child = @children.child(role) else return false
-  terminal = Exec.stream(child, :input) else return false
-  Exec.modes(terminal) is :ok(modes) and not modes.has(:icanon)
+  @modes(role) is some(modes) and not modes.has(:icanon)
 }
 
 // The live command's question stays on the screen when it goes, so the speaker may yet answer it.
 fn Cast.keep_live_question(edit self) {
-  live = @actors[Int(Role.live)]
-  if live.status is :running and not @is_live_dismissed {
-    @abandoned_question = live.tracker.question()
+  if not @is_live_listening() { return }
+  @abandoned_question = @actors[Int(Role.live)].tracker.question()
+
+  // It may have had its password, and just not turned its echo back on.
+  if @abandoned_question is none and @was_password_answered { @is_password_due = false }
+}
+
+fn Cast.is_live_listening(self) -> Bool {
+  @progress(:live).status is :running and not @is_live_dismissed
+}
+
+fn Cast.watch_live_echo(edit self) {
+  if @is_live_listening() { @is_password_due = @children.is_reading_password(:live) }
+  if @look_again_at is some(due) and due <= @now() { @look_again_at = none }
+}
+
+fn Cast.modes(self, role: Role) -> exec.TerminalModes? {
+  :ok(modes) = Exec.modes(try Exec.stream(try @children.child(role), :input)) else return none
+  modes
+}
+
+// Gives the stand-in whatever keys it may have by now.
+fn Cast.feed_stand_in(edit self) {
+  while not @muffler.is_idle() {
+    match @muffler.next_action(@is_echoing(:stand_in), @now()) else return {
+      :mute => if not @mute_stand_in() { return }
+      :unmute => @unmute_stand_in()
+      :send(typed) => @send_to(:stand_in, typed)
+    }
   }
 }
 
-// A stand-in that hasn't got as far as its own password prompt would echo the password, and a
-// switch would then show it to the audience. So its echo is off while such keys arrive. It's only
-// off briefly, since turning it on later could undo what the stand-in has since asked for.
-fn Cast.hide_password(edit self) {
-  if @is_live_dismissed or not @children.is_reading_password(:live) { return }
-  if @set_stand_in_echo(false) or @unmute_at is not none { @unmute_at = @now() + mute_time }
+fn Cast.is_echoing(self, role: Role) -> Bool { @modes(role) is some(modes) and modes.has(:echo) }
+
+fn Cast.mute_stand_in(edit self) -> Bool {
+  var modes = @modes(:stand_in) else return false
+  modes.set([:echo], false)
+  @muted_modes = modes
+  @set_stand_in_modes(modes)
 }
 
-fn Cast.unmute_if_due(edit self) {
-  if @unmute_at is some(due) and due <= @now() {
-    _ = @set_stand_in_echo(true)
-    @unmute_at = none
-  }
+// A stand-in that has changed its modes meanwhile may be doing its own echoing.
+fn Cast.unmute_stand_in(edit self) {
+  var modes = @muted_modes.take() else return
+  if @modes(:stand_in) != modes { return }
+  modes.set([:echo], true)
+  _ = @set_stand_in_modes(modes)
 }
 
-// Returns whether it changed anything. A stand-in that reads single keys does its own echoing.
-fn Cast.set_stand_in_echo(edit self, on: Bool) -> Bool {
+fn Cast.set_stand_in_modes(edit self, modes: exec.TerminalModes) -> Bool {
   stand_in = @children.child(:stand_in) else return false
   terminal = Exec.stream(stand_in, :input) else return false
-  :ok(found) = Exec.modes(terminal) else return false
-  if not found.has(:icanon) or found.has(:echo) == on { return false }
-  var modes = copy found
-  modes.set([:echo], on)
   :failed(cause) = Exec.set_modes(terminal, modes) else return true
   @log.note("the stand-in's echo can't be changed ({cause})")
   false
 }
 
 fn Cast.send(edit self, typed: [u8], answered: Question? = none) {
-  for role in Role.all {
-    if role is :live and @is_live_dismissed { continue }
-    edit actor = @actors[Int(role)]
-    actor.tracker.hear_typing(typed, answered)
-    actor.unsent.extend(typed)
-    @send_unsent(role)
+  @watch_live_echo()
+  if not @is_live_dismissed {
+    if answered is not none and @is_echoing(:live) and @muffler.end_doubt(@now()) {
+      @unmute_stand_in()
+    }
+
+    @actors[Int(Role.live)].tracker.hear_typing(typed, answered)
+    @send_to(:live, typed)
   }
+
+  @actors[Int(Role.stand_in)].tracker.hear_typing(typed, answered)
+  @muffler.add(typed, @is_password_due)
+  @was_password_answered = @is_password_due and typed.last() is some(key) and keys.ends_answer(key)
+  if @was_password_answered { @is_password_due = false }
+}
+
+fn Cast.send_to(edit self, role: Role, typed: [u8]) {
+  @actors[Int(role)].unsent.extend(typed)
+  @send_unsent(role)
 }
 
 fn Cast.send_unsent(edit self, role: Role) {
@@ -305,6 +348,7 @@ pub fn Cast.hold_stand_in(edit self, on: Bool) { @children.pause(:stand_in, :out
 
 // Begins to end the live command and all that it started. It gets no more typing meanwhile.
 pub fn Cast.stop_live(edit self) {
+  @watch_live_echo()
   @keep_live_question()
   @is_live_dismissed = true
   @children.stop(:live)

@@ -19,6 +19,11 @@ pub fn Keys.of(input: [u8]) -> Keys {
 // Whether a command that reads whole lines gets one from these keys.
 pub fn Keys.ends_line(self) -> Bool { @typed.any(key => key is '\r' | '\n' or key == end_of_input) }
 
+// Whether this key ends an answer, or gives up on it.
+pub fn ends_answer(key: u8) -> Bool {
+  key is '\r' | '\n' or key == end_of_input or key == interrupt
+}
+
 // Runs `f` with each key arriving as it's typed. The commands' own terminals do the echoing and
 // the line editing, and turn Ctrl-C into a signal.
 pub fn with_raw_input<E>(f: fn() fails E) {

@@ -475,15 +475,18 @@ test "typing ahead doesn't make a question of an unfinished line" {
   })
 }
 
-table Question | words: Str                 | answer: Str | is_echoed: Bool {
-  plain        | "Site: "                   | "blog"      | true
-  colored      | "\u{1b}[1mGo on?\u{1b}[m " | ""          | true
-  password     | "Password: "               | "hunter2"   | false
-  misleading   | "Title:"                   | "End"       | true
-  shell        | "$ "                       | "ls"        | true
-  own_line     | "Your name?\r\n"           | "Ada"       | true
-  own_line_pin | "Your PIN?\r\n"            | "12"        | false
-  menu         | "Pick one:\r\n$ "          | "2"         | true
+type Echo = all | enter | nothing
+
+table Question | words: Str                 | answer: Str | echo: Echo {
+  plain        | "Site: "                   | "blog"      | :all
+  colored      | "\u{1b}[1mGo on?\u{1b}[m " | ""          | :all
+  password     | "Password: "               | "hunter2"   | :nothing
+  muffled      | "Password: "               | "hunter2"   | :enter
+  misleading   | "Title:"                   | "End"       | :all
+  shell        | "$ "                       | "ls"        | :all
+  own_line     | "Your name?\r\n"           | "Ada"       | :all
+  own_line_pin | "Your PIN?\r\n"            | "12"        | :nothing
+  menu         | "Pick one:\r\n$ "          | "2"         | :all
 }
 
 // What a command prints once it has its answer. Only the first of these is a milestone.
@@ -531,9 +534,8 @@ fn play(writes: [Write], rounds: [Round], pace: [Size]) -> List<ScriptStep> {
 
       pressed += 1
       steps.push(:read_until("{key}"))
-      if round.question.is_echoed {
-        steps.push(:stdout(if key == '\r' { "\r\n" } else { "{key}" }))
-      }
+      if key == '\r' and round.question.echo is not :nothing { steps.push(:stdout("\r\n")) }
+      if key != '\r' and round.question.echo is :all { steps.push(:stdout("{key}")) }
     }
   }
 

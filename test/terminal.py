@@ -1,6 +1,6 @@
 #!/usr/bin/env python3
 """Plays a speaker at a real terminal, with the built program, $PROGRAM, and real commands."""
-import fcntl, json, os, select, signal, struct, subprocess, tempfile, termios, time
+import fcntl, json, os, select, signal, struct, subprocess, sys, tempfile, termios, time
 
 SWITCH, QUIT, INTERRUPT = "\x14", "\x1c", "\x03"
 NOTICE = "stand-in has taken over"
@@ -32,6 +32,9 @@ class Show:
 
     def type(self, keys):
         os.write(self.keyboard, keys.encode())
+
+    def let_go(self, name="go"):
+        open(f"{self.folder}/{name}", "w").close()
 
     def file(self, name):
         path = f"{self.folder}/{name}"
@@ -89,7 +92,7 @@ def test_typing_ahead_does_not_hide_a_slow_stand_ins_milestone():
     show.type("ye" + SWITCH)
     show.wait_for_log("waiting for the stand-in")
     assert NOTICE not in show.seen
-    open(f"{show.folder}/go", "w").close()
+    show.let_go()
     show.wait_to_see(NOTICE)
     show.type("s\r")
     show.finish(0)
@@ -105,7 +108,7 @@ def test_a_slow_stand_in_does_not_echo_a_password():
     show.wait_to_see("Checking")
     # The offer comes a second later, by when the stand-in's echo is on again.
     show.wait_until(lambda: "Ctrl-T to switch" in show.seen.partition("Checking")[2])
-    open(f"{show.folder}/go", "w").close()
+    show.let_go()
     show.type(SWITCH)
     show.wait_to_see("Name")
     show.type("visible\r")
@@ -114,6 +117,87 @@ def test_a_slow_stand_in_does_not_echo_a_password():
     show.finish(0)
     assert show.file("got") == "hunter2\n"
     assert "hunter2" not in show.seen and "visible" in show.seen, show.seen
+
+
+SECRETS = ["QZQZ", "XWXW"]
+LOG_IN = "stty -echo; printf 'Password: '; read p; stty echo; echo; echo Checking; sleep 60"
+KEEP = 'echo "$p $c" > got; printf "Name: "; read n; echo; echo B'
+
+# Ways for a stand-in to ask for a password, and then for a code that the live command never gets to.
+TWO_SECRETS = [
+    "stty -echo; touch asked; printf 'Password: '; read p; printf 'Code: '; read c; stty echo",
+    "stty -echo; touch asked; read p; printf 'Code: '; read c; stty echo",
+    "printf 'Password: '; touch asked; read p; stty -echo; printf 'Code: '; read c; stty echo",
+    "m=$(stty -g); stty -echo; touch asked; read p; stty $m; "
+    "stty -echo; printf 'Code: '; read c; stty $m",
+]
+
+
+def finish_without_secrets(show, got):
+    show.wait_to_see("Name: ")
+    show.type("visible\r")
+    show.finish(0)
+    assert show.file("got").split() == got, show.file("got")
+    assert not set("".join(SECRETS)) & set(show.seen) and "visible" in show.seen, show.seen
+
+
+def test_two_secrets_stay_hidden_whenever_the_stand_in_turns_its_echo_off():
+    password, code = SECRETS
+    for ask in TWO_SECRETS:
+        for early_keys in [0, 2, 4]:
+            show = Show(LOG_IN, f"until test -e go; do :; done; {ask}; {KEEP}")
+            show.wait_to_see("Password: ")
+            show.type(password[:early_keys])
+            show.read()
+            show.let_go()
+            show.wait_until(lambda: os.path.exists(f"{show.folder}/asked"))
+            show.type(password[early_keys:] + "\r")
+            show.wait_to_see("Checking")
+            show.type(SWITCH)
+            show.wait_to_see("Code: ")
+            time.sleep(0.2)  # An echo that's wrongly turned back on is on by now.
+            show.type(code + "\r")
+            finish_without_secrets(show, SECRETS)
+
+
+def test_a_password_stays_hidden_if_the_live_command_goes_while_asking_for_it():
+    password = SECRETS[0]
+    live = "printf 'Password: '; stty -echo; until test -e crash; do sleep 0.05; done; exit 1"
+    for crashes in [False, True]:
+        for early_keys in [0, 2]:
+            show = Show(live, f"{LATE}; read p; {KEEP}")
+            show.wait_until(lambda: "Ctrl-T to switch" in show.seen.partition("Password: ")[2])
+            show.type(password[:early_keys])
+            if crashes:
+                show.let_go("crash")
+                show.wait_for_log("live exited")
+            show.type(SWITCH)
+            show.wait_to_see(NOTICE)
+            time.sleep(0.2)  # So that no muting for the earlier keys hides these.
+            show.type(password[early_keys:] + "\r")
+            show.wait_until(lambda: "\r\n" in show.seen.partition("live demo")[2])
+            show.let_go()
+            finish_without_secrets(show, [password])
+
+
+def test_typing_shows_again_if_the_live_command_goes_with_its_echo_off_after_a_password():
+    for ending, note in [("exit 1", "live exited"), ("echo sent >&2; sleep 60", "live: sent")]:
+        show = Show(f"stty -echo; printf 'Password: '; read p; {ending}", f"read p; {KEEP}")
+        show.wait_to_see("Password: ")
+        show.type(SECRETS[0] + "\r")
+        show.wait_for_log(note)
+        show.type(SWITCH)
+        finish_without_secrets(show, SECRETS[:1])
+
+
+def test_a_stand_in_that_reads_single_keys_does_not_echo_a_password():
+    show = Show(LOG_IN, f"stty -icanon; echo ready >&2; read p; {KEEP}")
+    show.wait_for_log("stand-in: ready")
+    show.wait_to_see("Password: ")
+    show.type(SECRETS[0] + "\r")
+    show.wait_to_see("Checking")
+    show.type(SWITCH)
+    finish_without_secrets(show, SECRETS[:1])
 
 
 def answer_before_the_stand_in_asks(stand_in):
@@ -153,7 +237,7 @@ def test_a_stand_in_that_asked_late_goes_on_from_the_matching_place():
     show.wait_to_see("Created")
     show.type(SWITCH)
     show.wait_to_see("switching soon")
-    open(f"{show.folder}/go", "w").close()
+    show.let_go()
     show.wait_to_see("Publish? ")
     show.type("y\r")
     show.finish(0)
@@ -217,6 +301,6 @@ def test_no_process_is_left_however_it_ends():
 
 
 for name, test in list(globals().items()):
-    if name.startswith("test_"):
+    if name.startswith("test_") and all(word in name for word in sys.argv[1:]):
         print(name, flush=True)
         test()
