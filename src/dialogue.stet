@@ -36,6 +36,7 @@ pub type Dialogue {
   // None until a key is typed on the current line.
   exchange: Exchange? = none,
 }
+  claim @unasked.size <= max_unasked
 
 data PastLine { section: Size, text: List<u8> }
 
@@ -133,6 +134,15 @@ fn Dialogue.settle(edit self, line: [u8]) -> List<u8> {
 // Returns each place where the command's own text may start, in a line that has ended. The echo of
 // an answer isn't its own text, and a decoy is its own text from the start.
 pub fn Dialogue.text_starts(self, line: [u8], section: Size) -> List<Int> {
+  claim every start in result { 0 <= start <= line.size }
+
+  // A whole line is only ever discounted if a question was answered on it.
+  claim if @exchange is none { result.has(0) }
+  claim if @exchange is some(exchange) and exchange.answer is none { result.has(0) }
+
+  // With no typing and no question to account for it, no start of a line is read past.
+  claim if @exchange is none and @typed.is_empty() and @unasked.is_empty() { result == [0] }
+
   starts = @opening(line).starts
   if @end_before_answer(line) is some(end) { return starts.filter(start => start < end) }
   is_decoy = starts.size > 1
@@ -168,6 +178,10 @@ pub fn Dialogue.end_line(edit self, take line: List<u8>, section: Size, is_miles
 
 // Reads past the questions, in their order, and the echo that the line starts with.
 fn Dialogue.opening(self, line: [u8]) -> Opening {
+  claim result.starts.first() == 0
+  claim every start in result.starts { 0 <= start <= line.size }
+  claim if @exchange is none and @typed.is_empty() and @unasked.is_empty() { result.starts == [0] }
+
   var opening = Opening { starts: [0], asked: [] }
   if @exchange is some(exchange) and line.starts_with(exchange.settled) {
     opening.starts.push(exchange.settled.size)

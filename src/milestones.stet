@@ -12,6 +12,20 @@ pub type Milestone = Text where not it.is_blank(), "can't be blank"
 // Some output, all from one section.
 pub data Piece { section: Size, bytes: List<u8> }
 
+pub spec fn joined(pieces: [Piece]) -> [u8] { pieces.flat_map(piece => piece.bytes) }
+
+// Whether the pieces' sections never fall, and stay within these limits.
+pub spec fn rise_between(pieces: [Piece], low: Int, high: Int) -> Bool {
+  every at, piece in pieces {
+    low <= piece.section <= high and (at == 0 or pieces[at - 1].section <= piece.section)
+  }
+}
+
+// The section that each of the pieces' bytes is labeled with.
+spec fn labels(pieces: [Piece]) -> [Int] {
+  pieces.flat_map(piece => piece.bytes.map(_ => Int(piece.section)))
+}
+
 // A milestone that a command passed over, and the later one that it printed in its place. Both are
 // positions in the list of milestones.
 pub data Skip { due: Size, printed: Size }
@@ -32,9 +46,15 @@ pub type Tracker {
   // Whether a carriage return has come, so that any more text is written over the line.
   is_returned: Bool = false,
   dialogue: Dialogue,
+  // For each byte so far, how many milestones had been reached before it.
+  reached_before: ProofOnly<List<Int>> = proof_only([]),
 }
+  claim @reached <= @milestones.size
+  claim every method { @reached >= old @reached and @milestones == old @milestones }
 
 pub fn Tracker.new(milestones: [Milestone]) -> Tracker {
+  claim result.milestones == milestones and result.reached == 0
+
   Tracker { milestones, parser: escapes.Parser.new(), dialogue: Dialogue.new() }
 }
 
@@ -42,10 +62,24 @@ pub fn Tracker.has_reached_all(self) -> Bool { @reached == @milestones.size }
 
 // Reads the command's next output, and returns it cut at the end of each milestone's line.
 pub fn Tracker.push(edit self, output: [u8]) -> List<Piece> {
+  // Nothing is lost, added or reordered.
+  claim joined(result) == output
+  claim rise_between(result, old @reached, @reached)
+
+  // Each byte's section is the number of milestones that were reached before it.
+  claim @reached_before == old @reached_before + labels(result)
+
   var pieces = List<Piece>(), start = 0
   for at, byte in output {
+    invariant start <= at and (start == at or at < output.size)
+    invariant joined(pieces) == output[..start]
+    invariant @reached >= old @reached and @milestones == old @milestones
+    invariant rise_between(pieces, old @reached, @reached)
+    invariant @reached_before
+      == old @reached_before + labels(pieces) + output[start..at].map(_ => Int(@reached))
+
     section = @reached
-    if @parser.push(byte) is :text { @add_text(byte) }
+    @read_byte(byte)
     if @reached != section or at + 1 == output.size {
       pieces.push(Piece { section, bytes: output[start..at + 1] })
       start = at + 1
@@ -53,6 +87,16 @@ pub fn Tracker.push(edit self, output: [u8]) -> List<Piece> {
   }
 
   pieces
+}
+
+fn Tracker.read_byte(edit self, byte: u8) {
+  claim @reached_before == old @reached_before + [Int(old @reached)]
+
+  // A section never ends in the middle of a line.
+  claim byte == '\n' or @reached == old @reached
+
+  @reached_before = proof_only(@reached_before + [Int(@reached)])
+  if @parser.push(byte) is :text { @add_text(byte) }
 }
 
 // Returns the question that the command is showing, which is the line that it has left unfinished.
@@ -66,6 +110,8 @@ pub fn Tracker.question(self) -> Question? {
 
 // Notes keys that were sent to the command, and the question that they finish answering, if any.
 pub fn Tracker.hear_typing(edit self, keys: [u8], answered: Question? = none) {
+  claim @reached == old @reached
+
   @dialogue.hear_typing(@line else [], keys, answered)
 }
 
@@ -88,6 +134,8 @@ pub fn Tracker.end_line(edit self) {
 }
 
 fn Tracker.reach(edit self, printed: Size) {
+  require @reached <= printed < @milestones.size
+
   for due in @reached..printed { @skips.push(Skip { due, printed }) }
   @reached = printed + 1
 }
