@@ -33,6 +33,7 @@ type Actor {
   // Input that the command has no room for yet.
   unsent: List<u8> = [],
 }
+  claim if @status is :completed { @tracker.reached == @tracker.milestones.size }
 
 pub type Cast {
   pub log: SpeakerLog,
@@ -110,6 +111,12 @@ pub fn Cast.progress(self, role: Role) -> Progress {
 }
 
 pub fn Cast.first_skip(self, role: Role) -> Skip? { @actors[Int(role)].tracker.skips.first() }
+
+// Whether the command has printed every milestone in order, and then exited with 0.
+pub spec fn Cast.kept_to_plan(self, role: Role) -> Bool {
+  actor = @actors[Int(role)]
+  actor.tracker.has_printed_all_in_order() and actor.status is :completed
+}
 
 // Waits until something happens, or `until` comes, and sends the speaker's typing to both commands.
 pub fn Cast.wait(edit self, resizes: SignalQueue, until: Duration? = none) -> News {
@@ -299,6 +306,10 @@ fn Cast.hear_output(edit self, role: Role, bytes: [u8]) {
 }
 
 fn Cast.hear_exit(edit self, role: Role, status: exec.ExitStatus) {
+  claim @progress(role).status is not :running
+  claim (@progress(role).status is :completed)
+    == (status is :exited(0) and @actors[Int(role)].tracker.has_reached_all())
+
   if role is :live { @keep_live_question() }
   before = @progress(role).reached
   edit actor = @actors[Int(role)]

@@ -61,6 +61,10 @@ fn present(folder: Path) -> u8 {
 }
 
 fn run(command: Command) -> u8 {
+  claim if succeeds and command is :rehearse(_) {
+    last rehearsal.report returned code and code == result
+  }
+
   match command {
     :rehearse(folder) => rehearse(folder.path())
     :show(folder) => present(folder.path())
@@ -72,6 +76,9 @@ fn run(command: Command) -> u8 {
 }
 
 fn main() -> u8 {
+  claim every run(_) returned code { result == code }
+  claim if run failed _ { result == 2 }
+
   command = cli.read<Command>("spare") catch e { return cli.report(e) }
   (exit_code, received) = sockets.until_signal([:int, :term, :hup, :quit], cast.grace * 3, () => {
     run(command) catch e { io.report(2, "spare: {e}") }

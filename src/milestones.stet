@@ -48,9 +48,20 @@ pub type Tracker {
   dialogue: Dialogue,
   // For each byte so far, how many milestones had been reached before it.
   reached_before: ProofOnly<List<Int>> = proof_only([]),
+  // The milestone that each line so far has counted as, if it counted.
+  printed: ProofOnly<List<Int>> = proof_only([]),
 }
   claim @reached <= @milestones.size
   claim every method { @reached >= old @reached and @milestones == old @milestones }
+
+  // Each milestone that's been reached was printed, or else is recorded as passed over.
+  claim every due in 0..@reached { @printed.has(due) or @skips.any(skip => skip.due == due) }
+  claim @printed.size + @skips.size == @reached
+  claim if @skips.is_empty() { @printed == range_list(0, @reached) }
+
+pub spec fn Tracker.has_printed_all_in_order(self) -> Bool {
+  @printed == range_list(0, @milestones.size)
+}
 
 pub fn Tracker.new(milestones: [Milestone]) -> Tracker {
   claim result.milestones == milestones and result.reached == 0
@@ -120,17 +131,34 @@ pub fn Tracker.hear_typing(edit self, keys: [u8], answered: Question? = none) {
 // A later milestone counts for those before it. Otherwise a command that left one out would seem
 // to be stuck there, and a switch would repeat every section since.
 pub fn Tracker.end_line(edit self) {
-  section = @reached
-  if @line is some(line) {
-    starts = @dialogue.text_starts(line, section)
-    ahead = @milestones[@reached..].find_where(milestone => {
-      starts.any(start => matches(milestone, line[start..]))
-    })
-
-    if ahead is some(skipped) { @reach(@reached + skipped) }
+  claim match (old self).find_milestone() {
+    some(found) => @reached == found + 1 and @printed == old @printed + [Int(found)]
+    none => @reached == old @reached and @printed == old @printed
   }
 
+  section = @reached
+  if @find_milestone() is some(printed) { @reach(printed) }
   @dialogue.end_line(replace(edit @line, some([])) else [], @reached, @reached > section)
+}
+
+// Returns the first milestone still to come that the current line reads as.
+fn Tracker.find_milestone(self) -> Size? {
+  claim if result is some(found) { @reached <= found < @milestones.size and @line is not none }
+  claim if @line is some(line) and @dialogue.text_starts(line, @reached) returns starts {
+    every at in @reached..@milestones.size {
+      if at <= (result else at) {
+        (result == at) == starts.any(start => matches(@milestones[at], line[start..]))
+      }
+    }
+  }
+
+  line = try @line
+  starts = @dialogue.text_starts(line, @reached)
+  skipped = try @milestones[@reached..].find_where(milestone => {
+    starts.any(start => matches(milestone, line[start..]))
+  })
+
+  @reached + skipped
 }
 
 fn Tracker.reach(edit self, printed: Size) {
@@ -138,6 +166,7 @@ fn Tracker.reach(edit self, printed: Size) {
 
   for due in @reached..printed { @skips.push(Skip { due, printed }) }
   @reached = printed + 1
+  @printed = proof_only(@printed + [Int(printed)])
 }
 
 fn Tracker.add_text(edit self, byte: u8) {
@@ -161,6 +190,8 @@ fn Tracker.add_text(edit self, byte: u8) {
 
 // Whether the line is this milestone's, apart from the spaces around either.
 fn matches(milestone: Str, line: [u8]) -> Bool {
+  claim if not milestone.has('*') { result == (line.trim() == milestone.trim()) }
+
   (head, after_star) = milestone.trim().cut('*')
   var rest = line.trim().strip_prefix(head) else return false
   starred = after_star else return rest.is_empty()

@@ -20,6 +20,33 @@ test "a star stands for any text" {
   expect not matches("ab*ba", "aba") and not matches("*a*b*", "ba")
 }
 
+// A slow model, which tries each length for each star.
+fn fits(pattern: [u8], line: [u8]) -> Bool {
+  first = pattern.first() else return line.is_empty()
+  if first != '*' {
+    return line.first() == first and fits(pattern[1..], line[1..])
+  }
+
+  fits(pattern[1..], line) or (not line.is_empty() and fits(pattern, line[1..]))
+}
+
+fn words_of(letters: Str, max_size: Int) -> List<Text> {
+  var words: List<Text> = [""]
+  if max_size == 0 { return words }
+  for rest in words_of(letters, max_size - 1) {
+    for letter in letters.chars { words.push("{letter}{rest}") }
+  }
+
+  words
+}
+
+test "every short pattern matches the lines that a slow model says" {
+  lines = words_of("ab", 5)
+  for pattern in words_of("ab*", 5) {
+    for line in lines { expect matches(pattern, line) == fits(pattern, line) }
+  }
+}
+
 test "milestones that read the same are reached one at a time" {
   expect reached_after(["ok", "ok", "ok"], "ok\nok\n") == 2
 }

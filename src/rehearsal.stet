@@ -55,6 +55,8 @@ fn measure(demo: Demo, edit cast: Cast, resizes: SignalQueue, edit display: Scre
 // Tells the speaker how it went, and returns the exit code. A show can't tell a stray line from a
 // skipped step, so a rehearsal has to refuse both.
 pub fn report(demo: Demo, cast: Cast) -> u8 {
+  claim result == if cast.kept_to_plan(:live) and cast.kept_to_plan(:stand_in) { 0 } else { 1 }
+
   for role in Role.all {
     skip = cast.first_skip(role) else continue
     due = demo.plan.milestones[skip.due]
