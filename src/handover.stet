@@ -35,7 +35,17 @@ pub type Handover {
   last_held_at: Duration = 0s,
   // When the last piece was due, or none if output is shown as soon as it comes.
   last_due_at: Duration? = none,
+  // All that the stand-in has written, and all of it that has been given out.
+  pub readonly heard: ProofOnly<List<Piece>> = proof_only([]),
+  pub readonly given: ProofOnly<List<Piece>> = proof_only([]),
 }
+  // From the matching place on, each piece has been given out or is waiting, once and in order.
+  claim @given + pieces_of(@backlog.items()) == from_section(@heard, @live.reached)
+  claim @given.is_empty() or @phase is :taken_over
+
+  claim @held_bytes == @backlog.items().sum(held => weight(held.piece))
+  claim every held in @backlog { held.gap <= max_gap }
+
   // Nothing that's waiting to be shown is from a section that the live command completed.
   claim every held in @backlog { held.piece.section >= @live.reached }
 
@@ -55,14 +65,21 @@ pub type Handover {
 
   // The progress and the silence that these rules go by are the ones that were reported.
   claim every method except [hear_live] { @live == old @live }
-  claim every method except [hear_stand_in] { @stand_in == old @stand_in }
+  claim every method except [hear_stand_in] { @stand_in == old @stand_in and @heard == old @heard }
+  claim every method except [next_cue] { @given == old @given }
   claim every method except [hear_live, hear_typing] { @quiet_since == old @quiet_since }
 
   // A completed section stays completed.
   claim every method { @live.reached >= old @live.reached }
 
+spec fn pieces_of(backlog: [Held]) -> [Piece] { backlog.map(held => held.piece) }
+
+pub spec fn from_section(pieces: [Piece], first: Int) -> [Piece] {
+  pieces.filter(piece => piece.section >= first)
+}
+
 pub fn Handover.new() -> Handover {
-  claim result.phase is :live
+  claim result.phase is :live and result.quiet_since == 0s and result.heard.is_empty()
 
   Handover {}
 }
@@ -75,6 +92,7 @@ pub fn Handover.hear_live(edit self, progress: Progress, now: Duration) -> Bool 
 
   if @phase is :taken_over { return false }
   if progress.reached > @live.reached {
+    proof later_place(@backlog.items(), @heard, @live.reached, progress.reached)
     @backlog.retain(held => held.piece.section >= progress.reached)
     @held_bytes = 0
     for held in @backlog { @held_bytes += weight(held.piece) }
@@ -85,6 +103,13 @@ pub fn Handover.hear_live(edit self, progress: Progress, now: Duration) -> Bool 
   true
 }
 
+proof fn later_place(backlog: [Held], heard: [Piece], was: Int, place: Int) {
+  require was <= place
+  claim pieces_of(backlog.filter(held => held.piece.section >= place))
+    == from_section(pieces_of(backlog), place)
+  claim from_section(from_section(heard, was), place) == from_section(heard, place)
+}
+
 // Notes that the stand-in has written or ended, and holds what the audience may yet need.
 pub fn Handover.hear_stand_in(
   edit self,
@@ -93,9 +118,13 @@ pub fn Handover.hear_stand_in(
   now: Duration,
 ) {
   require progress.reached >= @stand_in.reached
-  claim @stand_in == progress
+  claim @stand_in == progress and @heard == old @heard + pieces
 
-  for piece in take pieces {
+  @heard = proof_only(@heard + pieces)
+  for at, piece in take pieces {
+    invariant pieces_of(@backlog.items())
+      == pieces_of((old @backlog).items()) + from_section((old pieces)[..at], @live.reached)
+
     if piece.section < @live.reached { continue }
     @held_bytes += weight(piece)
     @backlog.push_back(Held { piece, gap: min(now - @last_held_at, max_gap) })
@@ -115,7 +144,17 @@ pub fn Handover.hear_typing(edit self, now: Duration) {
   @last_due_at = none
 }
 
-pub fn Handover.is_backlog_full(self) -> Bool { @held_bytes > max_held_bytes }
+pub fn Handover.is_backlog_full(self) -> Bool {
+  // A stand-in that's still writing sections that won't be shown is never kept from catching up.
+  claim if @heard.all(piece => piece.section < @live.reached) { not result }
+
+  // Nor is one whose output has all been given out.
+  claim if @is_all_given() { not result }
+
+  @held_bytes > max_held_bytes
+}
+
+pub spec fn Handover.is_all_given(self) -> Bool { @given == from_section(@heard, @live.reached) }
 
 // Whether the stand-in has broken with nothing to show beyond where the live command is.
 pub fn Handover.is_stand_in_lost(self) -> Bool {
@@ -162,6 +201,15 @@ pub fn Handover.next_cue(edit self, now: Duration) -> Cue? {
     }
   }
 
+  claim @given == if result is some(:output(piece)) { old @given + [piece] } else { old @given }
+
+  // After the switch, a piece is only kept back until it's due, at most a second after the last.
+  claim if result is none and @phase is :taken_over and not @is_all_given() {
+    @next_due_at() is some(due) and @last_due_at is some(last) and now < due <= last + 1s
+  }
+
+  claim if @last_due_at is some(last) { last <= now or @last_due_at == old @last_due_at }
+
   if @phase is :requested and @can_take_over() {
     @phase = :taken_over
     @last_due_at = now
@@ -173,6 +221,7 @@ pub fn Handover.next_cue(edit self, now: Duration) -> Cue? {
   held = try @backlog.pop_front()
   @held_bytes -= weight(held.piece)
   @last_due_at = @last_due_at.map(last => last + held.gap)
+  @given = proof_only(@given + [held.piece])
   :output(held.piece)
 }
 
@@ -184,6 +233,8 @@ fn Handover.next_due_at(self) -> Duration? { (try @last_due_at) + (try @backlog.
 
 // Returns when `offer` or `next_cue` may have news even though nothing else has happened.
 pub fn Handover.next_deadline(self, timings: Timings, now: Duration) -> Duration? {
+  claim if @phase is :taken_over { result == @next_due_at() }
+
   match @phase {
     :live => {
       deadline = @quiet_since + (try timings.patience()) + 1ms
@@ -196,6 +247,17 @@ pub fn Handover.next_deadline(self, timings: Timings, now: Duration) -> Duration
 
 // Returns :running for as long as the audience may have more to see.
 pub fn Handover.outcome(self) -> Status {
+  claim if @phase is :taken_over {
+    result == if @is_all_given() { @stand_in.status } else { :running }
+  }
+
+  claim if @phase is not :taken_over { (result is :completed) == (@live.status is :completed) }
+
+  // The show doesn't end while either command could carry it on.
+  claim if @phase is not :taken_over and result is :broken {
+    @live.status is :broken and @stand_in.status is :broken
+  }
+
   if @phase is :taken_over {
     return if @backlog.is_empty() { @stand_in.status } else { :running }
   }
