@@ -170,6 +170,16 @@ pub fn Handover.offer(self, timings: Timings, now: Duration) -> Trouble? {
     }
   }
 
+  // Until the speaker asks, a crash or a long silence prompts one, if the stand-in could help.
+  claim if @phase is :live
+      and (@stand_in.status is not :broken or @stand_in.reached > @live.reached) {
+    match @live.status {
+      :broken => result == :stopped
+      :running => (result == :silent) == timings.is_far_exceeded_by(now - @quiet_since)
+      :completed => result is none
+    }
+  }
+
   if @phase is not :live or @is_stand_in_lost() { return none }
   match @live.status {
     :running => if timings.is_unusual(now - @quiet_since) { :silent } else { none }
@@ -234,6 +244,15 @@ fn Handover.next_due_at(self) -> Duration? { (try @last_due_at) + (try @backlog.
 // Returns when `offer` or `next_cue` may have news even though nothing else has happened.
 pub fn Handover.next_deadline(self, timings: Timings, now: Duration) -> Duration? {
   claim if @phase is :taken_over { result == @next_due_at() }
+
+  // The show is woken within a millisecond of a silence becoming too long.
+  claim every later: Duration {
+    if @phase is :live and 0s <= @quiet_since <= now <= later {
+      if timings.is_unusual(later - @quiet_since) and not timings.is_unusual(now - @quiet_since) {
+        result is some(deadline) and deadline <= later + 1ms
+      }
+    }
+  }
 
   match @phase {
     :live => {

@@ -32,6 +32,10 @@ fn Timings.longest_pause(self) -> Pause? {
     every pause in rehearsal.longest_pauses { result is some(longest) and pause <= longest }
   }
 
+  claim if result is some(longest) {
+    @rehearsals.any(rehearsal => rehearsal.longest_pauses.has(longest))
+  }
+
   @rehearsals.filter_map(rehearsal => rehearsal.longest_pauses.max()).max()
 }
 
@@ -39,7 +43,17 @@ fn Timings.longest_pause(self) -> Pause? {
 // A stage is slower than a desk, so it's half as much again as the longest pause, and a second.
 pub fn Timings.patience(self) -> Duration? { @longest_pause().map(pause => pause + pause / 2 + 1s) }
 
+// Whether something was rehearsed, and the silence is over 1.5 times each pause, plus a second.
+pub spec fn Timings.is_far_exceeded_by(self, silence: Duration) -> Bool {
+  @rehearsals.any(rehearsal => not rehearsal.longest_pauses.is_empty())
+    and every rehearsal in @rehearsals {
+      every pause in rehearsal.longest_pauses { silence > pause + pause / 2 + 1s }
+    }
+}
+
 pub fn Timings.is_unusual(self, silence: Duration) -> Bool {
+  claim result == @is_far_exceeded_by(silence)
+
   // A pause that's no longer than one seen in rehearsal is never unusual.
   claim every rehearsal in @rehearsals {
     every pause in rehearsal.longest_pauses {
