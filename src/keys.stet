@@ -9,6 +9,9 @@ pub const end_of_input: u8 = 0x04  // Ctrl-D
 pub data Keys { typed: List<u8> = [], asks_to_switch: Bool = false, asks_to_quit: Bool = false }
 
 pub fn Keys.of(input: [u8]) -> Keys {
+  claim result.asks_to_switch == input.has(0x14)
+  claim result.typed == input.filter(key => key is not 0x14 | 0x1c)
+
   Keys {
     typed: input.filter(key => key != switch_key and key != quit_key),
     asks_to_switch: input.has(switch_key),

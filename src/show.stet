@@ -2,11 +2,13 @@
 import io
 import sockets { SignalQueue }
 import tasks
-import ./cast { Cast, News }
+import ./cast { Cast, News, Report }
 import ./demo { Demo }
 import ./handover { Handover, Phase, Trouble }
 import ./keys
+import ./milestones { Piece, joined }
 import ./screen { Screen }
+import ./speaker_log { SpeakerLog }
 
 // What the speaker needs to know about the switch.
 type Advice = all_well | offer(Trouble) | waiting | no_stand_in | switched
@@ -20,10 +22,59 @@ table hint(advice: Advice, phase: Phase) -> Literal {
 }
 
 type Show { handover: Handover, screen: Screen, advice: Advice = :all_well }
+  // The notice comes with the switch, and what follows it is just what the Handover has given out.
+  claim @screen.has_notice == (@handover.phase is :taken_over)
+  claim @screen.after_notice == joined(@handover.given)
+
+spec fn pieces_in(report: Report?) -> [Piece] {
+  if report is some(heard) { heard.pieces } else { [] }
+}
 
 // Runs until the audience has seen all that there is, or the speaker quits. Returns whether they
 // saw the demo complete.
 pub fn run(talk: Demo, edit cast: Cast, resizes: SignalQueue) -> Bool {
+  // Each wait's news is heard once, at the time that it came.
+  claim before Show.hear(_, news, now) {
+    last Cast.wait returned latest
+      and latest == news
+      and last Cast.now returned time
+      and time == now
+  }
+
+  claim before Cast.wait { Show.hear.calls.size == Cast.wait.calls.size }
+
+  // Only the speaker's key asks for a switch, and only a switch stops the live command.
+  claim before Handover.request { last Cast.wait returned news and news.keys.asks_to_switch }
+  claim before Cast.stop_live { last Handover.next_cue returned some(:notice) }
+
+  // Before it waits again, it has played the cues, advised the speaker and written the screen.
+  claim before Cast.wait {
+    rounds = Cast.wait.calls.size
+    Show.play_cues.calls.size == rounds
+      and Show.advise.calls.size == rounds
+      and io.write_stdout.calls.size == rounds
+  }
+
+  claim before Cast.wait(_, _, until) { last Handover.next_deadline returned due and due == until }
+  claim before Show.play_cues(now: now) {
+    last Show.hear(now: heard_at) returned _ and heard_at == now
+  }
+
+  claim before Show.advise(now: now) {
+    last Show.hear(now: heard_at) returned _ and heard_at == now
+  }
+
+  claim before Handover.next_deadline(_, timings, now) {
+    timings == talk.timings
+      and (now == 0s or last Show.advise(now: advised_at) returned _ and advised_at == now)
+  }
+
+  // The audience gets all that the Screen gives out, and nothing else.
+  claim never uses Stdout except [io.write_stdout]
+  claim never uses Log
+  claim before io.write_stdout(bytes) { last Screen.flush returned flushed and flushed == bytes }
+  claim before Screen.flush { Screen.flush.calls.size == io.write_stdout.calls.size }
+
   cast.log.note(
     if talk.timings.patience() is some(patience) {
       "show started. A switch is offered after a silence of more than {demo.seconds(patience)}"
@@ -63,6 +114,21 @@ fn Show.is_quit(self, news: News) -> Bool {
 }
 
 fn Show.hear(edit self, news: News, now: Duration) {
+  // Until the switch, the audience gets all of the live command's output, and nothing else.
+  claim @screen.before_notice
+    == old @screen.before_notice
+      + if @screen.has_notice { [] } else { joined(pieces_in(news.live)) }
+  claim @handover.heard == old @handover.heard + pieces_in(news.stand_in)
+
+  // The Handover goes by each command's own progress.
+  claim @handover.stand_in == (news.stand_in?.progress else old @handover.stand_in)
+  claim if not @screen.has_notice {
+    @handover.live == (news.live?.progress else old @handover.live)
+  }
+
+  claim (@handover.phase is :live)
+    == (old @handover.phase is :live and not news.keys.asks_to_switch)
+
   if news.is_resized { @screen.resize(screen.window()) }
   if news.live is some(live) and @handover.hear_live(live.progress, now) {
     for piece in live.pieces { @screen.add_output(piece.bytes) }
@@ -77,6 +143,9 @@ fn Show.hear(edit self, news: News, now: Duration) {
 }
 
 fn Show.play_cues(edit self, talk: Demo, edit cast: Cast, now: Duration) {
+  claim last Handover.next_cue(now: asked_at) returned none and asked_at == now
+  claim @screen.before_notice == old @screen.before_notice
+
   while @handover.next_cue(now) is some(cue) {
     match cue {
       :notice => {
@@ -91,6 +160,11 @@ fn Show.play_cues(edit self, talk: Demo, edit cast: Cast, now: Duration) {
 }
 
 fn Show.advise(edit self, talk: Demo, edit cast: Cast, now: Duration) {
+  // The speaker is offered a switch exactly when the Handover says so.
+  claim (@screen.hint == "Ctrl-T to switch") == (@handover.offer(talk.timings, now) is not none)
+  claim (@advice is :offer(_)) == (@handover.offer(talk.timings, now) is not none)
+  claim if @advice != old @advice { SpeakerLog.note called }
+
   advice = @current_advice(talk, now)
   @screen.set_hint(hint(advice, @handover.phase))
   if advice == @advice { return }
