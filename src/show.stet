@@ -55,6 +55,7 @@ pub fn run(talk: Demo, edit cast: Cast, resizes: SignalQueue) -> Bool {
       and io.write_stdout.calls.size == rounds
   }
 
+  // It goes by that same time throughout, and wakes when the Handover says.
   claim before Cast.wait(_, _, until) { last Handover.next_deadline returned due and due == until }
   claim before Show.play_cues(now: now) {
     last Show.hear(now: heard_at) returned _ and heard_at == now
@@ -75,6 +76,17 @@ pub fn run(talk: Demo, edit cast: Cast, resizes: SignalQueue) -> Bool {
   claim before io.write_stdout(bytes) { last Screen.flush returned flushed and flushed == bytes }
   claim before Screen.flush { Screen.flush.calls.size == io.write_stdout.calls.size }
 
+  // The stand-in is only made to wait for a full backlog, and the show never ends without cause.
+  claim before Cast.hold_stand_in(_, on) {
+    last Handover.is_backlog_full returned full and on == full
+  }
+
+  claim before Screen.close {
+    last Handover.outcome returned :completed | :broken
+      or Show.is_stranded returned true
+      or Show.is_quit returned true
+  }
+
   cast.log.note(
     if talk.timings.patience() is some(patience) {
       "show started. A switch is offered after a silence of more than {demo.seconds(patience)}"
@@ -86,7 +98,7 @@ pub fn run(talk: Demo, edit cast: Cast, resizes: SignalQueue) -> Bool {
   var show = Show { handover: Handover.new(), screen: Screen.new(screen.window()) }, now = 0s
   while show.handover.outcome() is :running and not show.is_stranded(cast) {
     news = cast.wait(resizes, until: show.handover.next_deadline(talk.timings, now))
-    if show.is_quit(news) or tasks.is_canceled() { break }
+    if show.is_quit(news) { break }
     now = cast.now()
     show.hear(news, now)
     show.play_cues(talk, edit cast, now)
@@ -110,7 +122,9 @@ fn Show.is_stranded(self, cast: Cast) -> Bool {
 // Ctrl-C belongs to the demo, unless the command that the audience sees is already gone.
 fn Show.is_quit(self, news: News) -> Bool {
   is_live_gone = @handover.phase is not :taken_over and @handover.live.status is :broken
-  news.keys.asks_to_quit or (is_live_gone and news.keys.typed.has(keys.interrupt))
+  news.keys.asks_to_quit
+    or tasks.is_canceled()
+    or (is_live_gone and news.keys.typed.has(keys.interrupt))
 }
 
 fn Show.hear(edit self, news: News, now: Duration) {
