@@ -25,6 +25,10 @@ pub data Report { pieces: List<Piece>, progress: Progress }
 // What happened during a wait. A command that neither wrote nor ended has no report.
 pub data News { live: Report?, stand_in: Report?, keys: Keys, is_resized: Bool }
 
+// A pause ends when the live command prints or ends, or the speaker types. A rehearsal and a show
+// both claim to measure by this.
+pub spec fn News.ends_pause(self) -> Bool { @live is not none or not @keys.typed.is_empty() }
+
 type Actor {
   tracker: Tracker,
   status: Status = :running,

@@ -580,6 +580,59 @@ test "a show that pauses just as its rehearsal did prompts no offer" (pauses: [u
   })
 }
 
+type Event = live_output | live_error | stand_in_output | typing
+type Seconds = Int where 1 <= it <= 9
+type Timeline = List<(Seconds, Event)> where it.size <= 6
+
+// Runs this command to its end, with each event coming so many seconds after the last.
+fn act_out(command: Str, timeline: Timeline) {
+  var live = List<ScriptStep>(), offline = List<ScriptStep>()
+  for (wait, event) in timeline {
+    live.push(:sleep(wait * 1s))
+    offline.push(:sleep(wait * 1s))
+    match event {
+      :live_output => live.push(:stdout("."))
+      :live_error => live.push(:stderr("retry\n"))
+      :stand_in_output => offline.push(:stdout("."))
+      :typing => {}
+    }
+  }
+
+  script("live", live + [:stdout("\nA\nB\n")])
+  script("offline", offline + [:stdout("\nA\nB\n")])
+  spare = start_command(command)
+  for (wait, event) in timeline {
+    pass(wait * 1s)
+    if event is :typing { spare.type_text("x") }
+  }
+
+  expect spare.wait_for_exit(5s) == 0
+}
+
+fn silences(timeline: Timeline) -> List<Int> {
+  var lengths: List<Int> = [0]
+  for (wait, event) in timeline {
+    lengths[lengths.size - 1] += wait
+    if event is :live_output | :typing { lengths.push(0) }
+  }
+
+  lengths
+}
+
+test "a show offers once for each silence that's far longer than its rehearsal's" (
+  practice: Timeline,
+  on_stage: Timeline,
+) {
+  longest = silences(practice).max() else 0
+  timeline = each(practice, on_stage)
+  with_demo(() => {
+    act_out("rehearse talk", practice)
+    act_out("show talk", timeline)
+    expect speaker_log().count("OFFER")
+      == silences(timeline).count(length => 2 * length > 3 * longest + 2)
+  })
+}
+
 test "on a terminal, the offer is hinted at, and the stand-in is labeled" {
   with_demo(() => {
     write_file("talk/rehearsals.json", rehearsed)

@@ -3,14 +3,20 @@ import io
 import sockets { SignalQueue }
 import system
 import tasks
-import ./cast { Cast, Role }
+import ./cast { Cast, News, Role }
 import ./demo { Demo }
 import ./screen { Screen }
 import ./timings { Rehearsal }
 
+type Stopwatch { rehearsal: Rehearsal, quiet_since: Duration = 0s }
+
 // Runs until both commands have ended. The timings are saved as soon as the live one succeeds. If
 // it fails, the stand-in is only waited for if that has passed over a milestone.
 pub fn run(edit demo: Demo, edit cast: Cast, resizes: SignalQueue) {
+  claim before Demo.add_rehearsal(_, saved) {
+    last measure returned some(pauses) and saved == pauses
+  }
+
   cast.log.note("rehearsal started")
   var display = Screen.new(screen.window())
   measured = measure(demo, edit cast, resizes, edit display)
@@ -34,22 +40,48 @@ pub fn run(edit demo: Demo, edit cast: Cast, resizes: SignalQueue) {
 
 // Shows the live command until it ends. Returns its pauses, or none if the speaker gave up.
 fn measure(demo: Demo, edit cast: Cast, resizes: SignalQueue, edit display: Screen) -> Rehearsal? {
-  var rehearsal = Rehearsal.new(demo.plan.milestones.size), quiet_since = 0s
+  // As in a show, each wait's news is heard once, at the time that it came.
+  claim before Stopwatch.hear(_, _, news, now) {
+    last Cast.wait returned latest
+      and latest == news
+      and last Cast.now returned time
+      and time == now
+  }
+
+  claim if succeeds and result is not none { Stopwatch.hear.calls.size == Cast.wait.calls.size }
+
+  // No pause is left out of the result.
+  claim if succeeds and result is some(rehearsal) {
+    every Rehearsal.add_pause(_, section, pause) returned _ { rehearsal.covers(section, pause) }
+  }
+
+  var stopwatch = Stopwatch { rehearsal: Rehearsal.new(demo.plan.milestones.size) }
   while cast.progress(:live).status is :running {
+    invariant every Rehearsal.add_pause(_, at, pause) returned _ {
+      stopwatch.rehearsal.covers(at, pause)
+    }
+
     section = cast.progress(:live).reached
     news = cast.wait(resizes)
     if news.keys.asks_to_quit or tasks.is_canceled() { return none }
-    if news.live is none and news.keys.typed.is_empty() { continue }
-    now = cast.now()
-    rehearsal.add_pause(section, now - quiet_since)
-    quiet_since = now
+    stopwatch.hear(section, news, cast.now())
     if news.live is some(live) {
       for piece in live.pieces { display.add_output(piece.bytes) }
       io.write_stdout(display.flush())
     }
   }
 
-  rehearsal
+  stopwatch.rehearsal
+}
+
+fn Stopwatch.hear(edit self, section: Size, news: News, now: Duration) {
+  claim @quiet_since == if news.ends_pause() { now } else { old @quiet_since }
+  claim Rehearsal.add_pause.calls.size == if news.ends_pause() { 1 } else { 0 }
+  claim before Rehearsal.add_pause(_, _, pause) { pause == now - old @quiet_since }
+
+  if news.live is none and news.keys.typed.is_empty() { return }
+  @rehearsal.add_pause(section, now - @quiet_since)
+  @quiet_since = now
 }
 
 // Tells the speaker how it went, and returns the exit code. A show can't tell a stray line from a

@@ -143,6 +143,11 @@ fn Show.hear(edit self, news: News, now: Duration) {
   claim (@handover.phase is :live)
     == (old @handover.phase is :live and not news.keys.asks_to_switch)
 
+  // A silence is measured just as a rehearsal measures a pause.
+  claim if not @screen.has_notice {
+    @handover.quiet_since == if news.ends_pause() { now } else { old @handover.quiet_since }
+  }
+
   if news.is_resized { @screen.resize(screen.window()) }
   if news.live is some(live) and @handover.hear_live(live.progress, now) {
     for piece in live.pieces { @screen.add_output(piece.bytes) }
@@ -159,6 +164,7 @@ fn Show.hear(edit self, news: News, now: Duration) {
 fn Show.play_cues(edit self, talk: Demo, edit cast: Cast, now: Duration) {
   claim last Handover.next_cue(now: asked_at) returned none and asked_at == now
   claim @screen.before_notice == old @screen.before_notice
+  claim @handover.quiet_since == old @handover.quiet_since
 
   while @handover.next_cue(now) is some(cue) {
     match cue {
@@ -177,6 +183,7 @@ fn Show.advise(edit self, talk: Demo, edit cast: Cast, now: Duration) {
   // The speaker is offered a switch exactly when the Handover says so.
   claim (@screen.hint == "Ctrl-T to switch") == (@handover.offer(talk.timings, now) is not none)
   claim (@advice is :offer(_)) == (@handover.offer(talk.timings, now) is not none)
+  claim identical(@handover, old @handover)
   claim if @advice != old @advice { SpeakerLog.note called }
 
   advice = @current_advice(talk, now)

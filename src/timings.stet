@@ -16,6 +16,10 @@ pub fn Rehearsal.new(milestone_count: Size) -> Rehearsal {
   Rehearsal { longest_pauses: List.filled(milestone_count + 1, 0s) }
 }
 
+pub spec fn Rehearsal.covers(self, section: Int, pause: Duration) -> Bool {
+  @longest_pauses.get(section) is some(longest) and pause <= longest
+}
+
 pub fn Rehearsal.add_pause(edit self, section: Size, pause: Pause) {
   require section < @longest_pauses.size
   claim @longest_pauses.size == old @longest_pauses.size
