@@ -9,7 +9,7 @@ import ./demo { Plan }
 import ./dialogue { Question }
 import ./handover { Progress, Status }
 import ./keys { Keys }
-import ./milestones { Piece, Skip, Tracker }
+import ./milestones { Piece, Skip, Tracker, joined, rise_between }
 import ./muffler { Muffler, settle_time }
 import ./screen
 import ./speaker_log { SpeakerLog }
@@ -38,6 +38,7 @@ type Actor {
   unsent: List<u8> = [],
 }
   claim if @status is :completed { @tracker.reached == @tracker.milestones.size }
+  claim rise_between(@unreported else [], 0, @tracker.reached)
 
 pub type Cast {
   pub log: SpeakerLog,
@@ -124,6 +125,20 @@ pub spec fn Cast.kept_to_plan(self, role: Role) -> Bool {
 
 // Waits until something happens, or `until` comes, and sends the speaker's typing to both commands.
 pub fn Cast.wait(edit self, resizes: SignalQueue, until: Duration? = none) -> News {
+  // Only a command's own output is reported as that, so its errors never reach the audience.
+  claim before Cast.hear_output(_, role, bytes) {
+    last Children<Role>.next returned some(:output(writer, output))
+      and role == writer
+      and bytes == output
+  }
+
+  claim never uses Tracker.push except [Cast.hear_output]
+
+  // The news is up to date.
+  claim every actor in @actors { actor.unreported is none }
+  claim if result.live is some(report) { report.progress == @progress(:live) }
+  claim if result.stand_in is some(report) { report.progress == @progress(:stand_in) }
+
   // Keys are only written during a wait, so this is the time to look at the echo that they'll meet.
   @feed_stand_in()
   @watch_live_echo()
@@ -298,11 +313,17 @@ fn Cast.send_unsent(edit self, role: Role) {
 }
 
 fn Cast.take_report(edit self, role: Role) -> Report? {
+  claim result?.pieces == (old @actors)[Int(role)].unreported
+  claim if result is some(report) { rise_between(report.pieces, 0, report.progress.reached) }
+
   pieces = try @actors[Int(role)].unreported.take()
   Report { pieces, progress: @progress(role) }
 }
 
 fn Cast.hear_output(edit self, role: Role, bytes: [u8]) {
+  claim @actors[Int(role)].unreported is some(pieces)
+    and joined(pieces) == joined((old @actors)[Int(role)].unreported else []) + bytes
+
   before = @progress(role).reached
   edit actor = @actors[Int(role)]
   actor.unreported = (actor.unreported.take() else []) + actor.tracker.push(bytes)
