@@ -133,6 +133,7 @@ pub fn Cast.wait(edit self, resizes: SignalQueue, until: Duration? = none) -> Ne
   }
 
   claim never uses Tracker.push except [Cast.hear_output]
+  claim never uses Cast.send_to except [Cast.send, Cast.feed_stand_in]
 
   // The news is up to date.
   claim every actor in @actors { actor.unreported is none }
@@ -251,6 +252,12 @@ fn Cast.modes(self, role: Role) -> exec.TerminalModes? {
 
 // Gives the stand-in whatever keys it may have by now.
 fn Cast.feed_stand_in(edit self) {
+  claim before Cast.send_to(_, role, typed) {
+    role is :stand_in
+      and last Muffler.next_action returned some(:send(allowed))
+      and typed == allowed
+  }
+
   while not @muffler.is_idle() {
     match @muffler.next_action(@is_echoing(:stand_in), @now()) else return {
       :mute => if not @mute_stand_in() { return }
@@ -286,6 +293,11 @@ fn Cast.set_stand_in_modes(edit self, modes: exec.TerminalModes) -> Bool {
 }
 
 fn Cast.send(edit self, typed: [u8], answered: Question? = none) {
+  // Both commands get the same keys, and the stand-in only by way of the Muffler.
+  claim Muffler.add(typed: typed).calls.size == 1
+  claim Cast.send_to.calls.size == if @is_live_dismissed { 0 } else { 1 }
+  claim before Cast.send_to(_, role, sent) { role is :live and sent == typed }
+
   @watch_live_echo()
   if not @is_live_dismissed {
     if answered is not none and @is_echoing(:live) and @muffler.end_doubt(@now()) {

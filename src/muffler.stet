@@ -34,11 +34,20 @@ pub type Muffler {
   // When it was last sent a secret key.
   secret_sent_at: Duration = 0s,
 }
+  claim every method except [add, next_action, send] { @waiting == old @waiting }
+  claim every method except [next_action, send] { @secret_sent_at == old @secret_sent_at }
+
+spec fn bytes_of(waiting: [Key]) -> [u8] { waiting.map(key => key.byte) }
 
 pub fn Muffler.new() -> Muffler { Muffler {} }
 
 // Adds keys for the stand-in. They're `hidden` if they were typed at a password prompt.
 pub fn Muffler.add(edit self, typed: [u8], is_hidden: Bool) {
+  // Every key of a password is secret, but for Enter, Ctrl-C and Ctrl-D.
+  claim @waiting
+    == old @waiting
+      + typed.map(byte => Key { byte, is_secret: is_hidden and byte is not '\r' | '\n' | 3 | 4 })
+
   for byte in typed {
     @waiting.push(Key { byte, is_secret: is_hidden and not keys.ends_answer(byte) })
   }
@@ -49,6 +58,8 @@ pub fn Muffler.hear_stand_in(edit self, now: Duration) { @wrote_at = now }
 // Notes that the live command has echoed an answer, so the passwords are over. Returns whether to
 // turn the stand-in's echo back on.
 pub fn Muffler.end_doubt(edit self, now: Duration) -> Bool {
+  claim if result { now >= @secret_sent_at + 100ms }
+
   if @echo is not :left_off or now < @secret_sent_at + settle_time { return false }
   @echo = :untouched
   true
@@ -58,6 +69,27 @@ pub fn Muffler.is_idle(self) -> Bool { @waiting.is_empty() and @echo is :untouch
 
 // Returns the next thing to do, given whether the stand-in's terminal is echoing now.
 pub fn Muffler.next_action(edit self, is_echoing: Bool, now: Duration) -> Action? {
+  // The keys are sent once each, in order, and never a secret one while the terminal echoes.
+  claim if result is some(:send(sent)) {
+    sent + bytes_of(@waiting) == bytes_of(old @waiting)
+      and @waiting == (old @waiting)[sent.size..]
+      and every key in (old @waiting)[..sent.size] {
+        if key.is_secret { not is_echoing and @secret_sent_at == now }
+      }
+  } else {
+    @waiting == old @waiting
+  }
+
+  // The terminal is given time to take a secret in, and isn't unmuted if the stand-in has stirred.
+  claim if result is some(:unmute) {
+    @wrote_at + 100ms <= @secret_sent_at and @secret_sent_at + 100ms <= now
+  }
+
+  // Only a password that's still being typed waits with no deadline.
+  claim if result is none and @waiting.any(key => not key.is_secret) {
+    @next_deadline() is some(due) and due > now
+  }
+
   // The stand-in may have turned its echo on or off itself.
   if is_echoing and @echo is :muting | :muted | :left_off { @echo = :untouched }
   if not is_echoing and @echo is :settling(_) { @echo = :untouched }
