@@ -133,7 +133,13 @@ pub fn Cast.wait(edit self, resizes: SignalQueue, until: Duration? = none) -> Ne
   }
 
   claim never uses Tracker.push except [Cast.hear_output]
+  claim after Children<Role>.next returned some(:output(_, _)) { Cast.hear_output called }
+
+  // No key gets around the Muffler, and it hears whenever the stand-in writes.
   claim never uses Cast.send_to except [Cast.send, Cast.feed_stand_in]
+  claim after Children<Role>.next returned some(:output(:stand_in, _) | :error(:stand_in, _)) {
+    Muffler.hear_stand_in called
+  }
 
   // The news is up to date.
   claim every actor in @actors { actor.unreported is none }

@@ -160,6 +160,38 @@ def test_two_secrets_stay_hidden_whenever_the_stand_in_turns_its_echo_off():
             finish_without_secrets(show, SECRETS)
 
 
+def test_two_secrets_stay_hidden_if_the_stand_in_turns_its_echo_on_amid_them():
+    password, code = SECRETS
+    live = "stty -echo; printf 'Password: '; read p; printf 'Code: '; read c; echo Checking; sleep 60"
+    for early_keys in [0, 2, 4]:
+        show = Show(live, f"stty -echo; read p; {LATE}; stty echo; echo on >&2; read c; {KEEP}")
+        show.wait_to_see("Password: ")
+        show.type(password + "\r")
+        show.wait_to_see("Code: ")
+        show.type(code[:early_keys])
+        time.sleep(0.3)  # Nothing can hide a key that's on its way in just as the echo comes on.
+        show.let_go()
+        show.wait_for_log("stand-in: on")
+        show.type(code[early_keys:] + "\r")
+        show.wait_to_see("Checking")
+        show.type(SWITCH)
+        finish_without_secrets(show, SECRETS)
+
+
+def test_a_stand_in_that_is_never_quiet_gets_its_echo_back_at_an_open_answer():
+    show = Show(
+        LOG_IN.replace("sleep 60", "sleep 2; printf 'Name: '; read n; echo Thanks; sleep 60"),
+        f"while :; do printf . >&2; sleep 0.02; done & read p; {KEEP}")
+    show.wait_to_see("Password: ")
+    show.type(SECRETS[0] + "\r")
+    show.wait_until(lambda: show.file("got") and "Name: " in show.seen)
+    show.type("visible\r")
+    show.wait_to_see("Thanks")
+    show.type(SWITCH)
+    show.finish(0)
+    assert SECRETS[0] not in show.seen and "visible" in show.seen.partition(NOTICE)[2], show.seen
+
+
 def test_a_password_stays_hidden_if_the_live_command_goes_while_asking_for_it():
     password = SECRETS[0]
     live = "printf 'Password: '; stty -echo; until test -e crash; do sleep 0.05; done; exit 1"
