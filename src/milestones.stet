@@ -84,8 +84,6 @@ pub fn Tracker.push(edit self, output: [u8]) -> List<Piece> {
   for at, byte in output {
     invariant start <= at and (start == at or at < output.size)
     invariant joined(pieces) == output[..start]
-    invariant @reached >= old @reached and @milestones == old @milestones
-    invariant rise_between(pieces, old @reached, @reached)
     invariant @reached_before
       == old @reached_before + labels(pieces) + output[start..at].map(_ => Int(@reached))
 

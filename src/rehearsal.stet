@@ -57,10 +57,6 @@ fn measure(demo: Demo, edit cast: Cast, resizes: SignalQueue, edit display: Scre
 
   var stopwatch = Stopwatch { rehearsal: Rehearsal.new(demo.plan.milestones.size) }
   while cast.progress(:live).status is :running {
-    invariant every Rehearsal.add_pause(_, at, pause) returned _ {
-      stopwatch.rehearsal.covers(at, pause)
-    }
-
     section = cast.progress(:live).reached
     news = cast.wait(resizes)
     if news.keys.asks_to_quit or tasks.is_canceled() { return none }

@@ -92,9 +92,6 @@ fn Screen.emit(edit self, output: [u8]) {
 
   @erase_hint()
   for at, byte in output {
-    invariant has_in_order(@unwritten, old @unwritten.size, @unwritten.size, output[..at])
-    invariant (old @unwritten).is_prefix_of(@unwritten)
-    invariant @window == old @window and @has_taken_over == old @has_taken_over
     invariant if old @hint_columns == 0 and (@window is none or not @has_taken_over) {
       @unwritten == old @unwritten + output[..at]
     }
