@@ -31,6 +31,8 @@ pub type Dialogue {
   typed: List<u8> = [],
   // The questions that have been answered, but that this command hasn't been seen to ask.
   unasked: List<Question> = [],
+  // Few questions have decoys, so this saves looking through them all at each line.
+  has_had_decoys: Bool = false,
   // The latest lines, apart from milestones and those that were typed on.
   recent_lines: Deque<PastLine> = Deque(),
   // None until a key is typed on the current line.
@@ -113,6 +115,7 @@ fn Dialogue.hear_answer(edit self, line: [u8], take answered: Question) {
   printed = @open_words(line)
   for earlier in @recent_lines { answered.drop_decoy(earlier.text, [0], earlier.section) }
   if @unasked.size == max_unasked { _ = @unasked.remove(0) }
+  if not answered.decoys.is_empty() { @has_had_decoys = true }
   @unasked.push(answered)
   @exchange = Exchange { settled: @settle(line), answer: some([]) }
   for edit question in @unasked {
@@ -145,7 +148,7 @@ pub fn Dialogue.text_starts(self, line: [u8], section: Size) -> List<Int> {
 
   starts = @opening(line).starts
   if @end_before_answer(line) is some(end) { return starts.filter(start => start < end) }
-  is_decoy = starts.size > 1
+  is_decoy = @has_had_decoys
     and @unasked.any(question => question.find_decoy(line, starts, section) is not none)
   if is_decoy { [0] } else { starts }
 }
@@ -164,7 +167,7 @@ pub fn Dialogue.end_line(edit self, take line: List<u8>, section: Size, is_miles
       if is_milestone or @unasked[at].is_certain_in(section) { _ = @unasked.remove(at) }
     }
 
-    if not is_milestone and @end_before_answer(line) is none {
+    if @has_had_decoys and not is_milestone and @end_before_answer(line) is none {
       for edit question in @unasked { question.drop_decoy(line, opening.starts, section) }
     }
   }
