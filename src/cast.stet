@@ -60,6 +60,12 @@ pub type Cast {
   // How this program left the stand-in's terminal, if it has turned its echo off.
   muted_modes: exec.TerminalModes? = none,
 }
+  // Output is kept as it is from when it's heard until it's reported.
+  claim every method except [wait, hear_output, take_report] {
+    every at, actor in @actors {
+      (actor.unreported else []) == ((old @actors)[at].unreported else [])
+    }
+  }
 
 const input_chunk_bytes = 4096
 const max_queued_input_bytes = 1 << 20
@@ -141,7 +147,11 @@ pub fn Cast.wait(edit self, resizes: SignalQueue, until: Duration? = none) -> Ne
     Muffler.hear_stand_in called
   }
 
-  // The news is up to date.
+  // The news is whole, and up to date.
+  claim every Cast.take_report(_, role) returned report {
+    report == if role is :live { result.live } else { result.stand_in }
+  }
+
   claim every actor in @actors { actor.unreported is none }
   claim if result.live is some(report) { report.progress == @progress(:live) }
   claim if result.stand_in is some(report) { report.progress == @progress(:stand_in) }
