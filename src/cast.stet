@@ -256,8 +256,15 @@ fn Cast.is_live_listening(self) -> Bool {
   @progress(:live).status is :running and not @is_live_dismissed
 }
 
+// A prompt that draws stars sets the same modes as a shell does, so only its words can tell.
+fn Cast.is_live_asking_password(self) -> Bool {
+  modes = @modes(:live) else return false
+  not modes.has(:echo)
+    and (modes.has(:icanon) or @actors[Int(Role.live)].tracker.mentions_password())
+}
+
 fn Cast.watch_live_echo(edit self) {
-  if @is_live_listening() { @is_password_due = @children.is_reading_password(:live) }
+  if @is_live_listening() { @is_password_due = @is_live_asking_password() }
   if @look_again_at is some(due) and due <= @now() { @look_again_at = none }
 }
 

@@ -117,6 +117,11 @@ pub fn Tracker.question(self) -> Question? {
   )
 }
 
+pub fn Tracker.mentions_password(self) -> Bool {
+  line = (@line else []).lower_ascii()
+  line.contains("password") or line.contains("passphrase")
+}
+
 // Notes keys that were sent to the command, and the question that they finish answering, if any.
 pub fn Tracker.hear_typing(edit self, keys: [u8], answered: Question? = none) {
   claim @reached == old @reached

@@ -222,6 +222,18 @@ def test_typing_shows_again_if_the_live_command_goes_with_its_echo_off_after_a_p
         finish_without_secrets(show, SECRETS[:1])
 
 
+def test_a_prompt_that_reads_single_keys_is_a_password_if_it_says_so():
+    for prompt, is_secret in [("Password: ", True), ("Your passphrase: ", True), ("Site: ", False)]:
+        live = LOG_IN.replace("-echo", "-echo -icanon").replace("Password: ", prompt)
+        show = Show(live, "read p; echo; echo B")
+        show.wait_to_see(prompt)
+        show.type(SECRETS[0] + "\r")
+        show.wait_for_log("stand-in exited")
+        show.type(SWITCH)
+        show.finish(0)
+        assert (SECRETS[0] in show.seen) != is_secret, show.seen
+
+
 def test_a_stand_in_that_reads_single_keys_does_not_echo_a_password():
     show = Show(LOG_IN, f"stty -icanon; echo ready >&2; read p; {KEEP}")
     show.wait_for_log("stand-in: ready")
