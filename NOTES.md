@@ -3,6 +3,8 @@
 ## Open questions about the spec
 - Is a repeated line harmless if it reads like both an earlier milestone and a later one, as a second early "Done" does with "Done", "Built", "Done"? A show would take it for the later one, so a rehearsal refuses it.
 - Has a command "printed" a milestone that I type as a whole line, when no question is showing? Its terminal's echo counts for it, even in a rehearsal.
+- Should all that the live command reads key by key with its echo off be kept from the stand-in's echo? That would hide a starred "Token:", but also what I type at a shell or over ssh. Today it takes the word "password" or "passphrase".
+- If the live command prints "$ Done" as ordinary output and then prompts with "$ ", is a late stand-in's first "$ Done" that output, or the prompt and then the milestone? Nothing can tell. It's taken as the output, which keeps rule 2 at the cost of rule 7.
 
 ## Rules that must always hold
 1. The audience is told that the stand-in has taken over, before they see any of its output.
@@ -13,6 +15,7 @@
 6. Both commands get what I type, and their errors go to my log and not to the audience.
 7. A stand-in that asks the same questions and prints the same milestones can take over at the matching place, whether it asks before or after I answer, so long as it doesn't throw my answer away.
 8. A rehearsal exits with 0 only if both commands printed every milestone, in order.
+9. A password never shows, within the limits that README.md gives.
 
 ## Other rules
 - A switch shows the unfinished section again from its start, and stops the live command for good.

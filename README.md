@@ -32,13 +32,41 @@ Each command is a shell line, which runs in that folder on a terminal of its own
 
 The exit code is 0 if the demo completed, 1 if it didn't, and 2 if the arguments are wrong or a file or the screen can't be used. A command has completed once it has reached its last milestone and exited with 0. A rehearsal exits with 0 only if both commands completed, and printed every milestone in order.
 
+## Passwords
+What you type at the live command's password prompt isn't echoed by the stand-in's terminal, even if you switch halfway through. It's safest if the stand-in turns its own echo off, and does so before you press Enter. Otherwise its echo is turned off for it, for a tenth of a second. These can still be shown by a switch:
+- A secret that the live command reads key by key, as prompts that draw stars do, unless its line says "password" or "passphrase".
+- One that you type before the live command asks, or that the stand-in prints itself.
+- One that meets the stand-in just as it turns its echo on, or behind 4 KiB of input that it hasn't read.
+- A later one that you type after the switch, if the stand-in turned its echo off in that very tenth of a second, and printed nothing. If it did print, the echo is left off, so you may have to type blind.
+
 ## What's proved
-These are proved of the code that makes the decisions, in src/handover.stet and src/timings.stet, given each command's progress and the time:
-- Nothing switches unless the speaker has asked.
-- Every switch gives out one notice, and none of the stand-in's output is given out before it. After it, the live command's output is refused.
-- Nothing that's given out from the stand-in belongs to a section that the live command completed.
-- A switch is never made while the stand-in is behind. A requested one is made as soon as a stand-in that hasn't failed catches up, unless the live command has completed.
+The proofs start from the output, keys, exits and times that the system reports, and end at the bytes that are written to the screen. They don't rule out a crash.
+
+**Sections**
+- A command's output is cut into pieces that join up to it exactly. Each byte's section is the number of milestones reached before it, so sections never fall, and none is above the number reached.
+- A line counts as the first milestone still to come that it matches. One with no star matches just the same text, apart from surrounding spaces. *Only tested:* what a star matches, putting a line together from colors and redrawing, and telling a question or an echo from the rest of its line.
+
+**The switch**
+- Nothing switches unless you ask. A switch is never made while the stand-in is behind, and a requested one is made as soon as a stand-in that hasn't failed catches up, unless the live command has completed.
+- Until then the audience gets all of the live command's output, and none of the stand-in's. Then they get a notice, and no more of the live command's.
+- After the notice they get the stand-in's output from the first section that the live command didn't complete, with nothing lost, repeated or reordered. A waiting piece falls due within a second of the last. Unless you quit or the screen fails, the show doesn't end before the last is given out.
+- What either command writes to standard error is never taken for its output.
+- *Only tested:* how the notice, the label and the hint look on a terminal.
+
+**Offers**
 - While the live command runs, a silence no longer than a saved pause never prompts an offer.
+- A silence of more than 1.5 times the longest saved pause plus a second does prompt one, and so does a live command that ends without completing, unless you've already asked or the stand-in has failed without getting further. The show asks to be woken in time, sets the hint and adds to your log.
+- A rehearsal and a show end a pause at the same events, and what a rehearsal hands over to be saved covers every pause that it measured. *Only tested:* writing and reading rehearsals.json, and the log's words.
+
+**Rehearsals**
+- Each milestone that a command reaches was either printed or recorded as passed over.
+- A rehearsal exits with 0 only if both commands printed every milestone in order and exited with 0, and then it does, unless a file, the screen or a signal stops it. "Printed" means that a line counted, as above.
+
+**Typing**
+- The keys that are passed on go to both commands, or after a switch to the stand-in alone, once each and in order. Only an unfinished password is kept back from the stand-in with no deadline.
+- A key that's marked as a password's is never released to the stand-in while its terminal reports that it echoes. *Only tested:* knowing a password prompt, reading and changing a terminal's echo, and delivering the keys. So it's tested, and not proved, that a password stays off the screen.
 
 ## What's only tested
-Finding the milestones, also after a question, and cutting the output into sections; measuring and saving pauses; refusing a rehearsal that passes over a milestone; that a long silence or a crash does prompt an offer; that none of the stand-in's later output is lost; drawing the notice and the label; passing on typing; keeping errors and passwords off the screen; and stopping the processes. src/main.tests runs whole shows in simulated time, src/screen.tests uses a terminal emulator, and test/ uses real commands, terminals and signals.
+Besides what's marked above: that a stand-in takes over at the matching place however early or late it asks its questions, which rehearsals are saved, and stopping the processes. That a command's reported progress never falls is also checked on every call.
+
+src/main.tests runs whole shows in simulated time, with drawn questions, pauses and milestones. src/muffler.tests draws when the stand-in changes its echo, and src/screen.tests uses a terminal emulator. test/ uses real commands, terminals and signals.
