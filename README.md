@@ -63,7 +63,7 @@ The proofs start from the output, keys, exits and times that the system reports,
 - A rehearsal exits with 0 only if both commands printed every milestone in order and exited with 0, and then it does, unless a file, the screen or a signal stops it. "Printed" means that a line counted, as above.
 
 **Typing**
-- The keys that are passed on go to both commands, or after a switch to the stand-in alone, once each and in order. Only an unfinished password is kept back from the stand-in with no deadline.
+- The same keys are queued for the stand-in and, until a switch, for the live command. The stand-in's are released once each and in order. Only an unfinished password is kept back from the stand-in with no deadline.
 - A key that's marked as a password's is never released to the stand-in while its terminal reports that it echoes. *Only tested:* knowing a password prompt, reading and changing a terminal's echo, and delivering the keys. So it's tested, and not proved, that a password stays off the screen.
 
 ## What's only tested

@@ -60,6 +60,8 @@ pub type Cast {
   // How this program left the stand-in's terminal, if it has turned its echo off.
   muted_modes: exec.TerminalModes? = none,
 }
+  claim every method except [stop_live] { @is_live_dismissed == old @is_live_dismissed }
+
   // Output is kept as it is from when it's heard until it's reported.
   claim every method except [wait, hear_output, take_report] {
     every at, actor in @actors {
@@ -142,12 +144,14 @@ pub fn Cast.wait(edit self, resizes: SignalQueue, until: Duration? = none) -> Ne
   claim after Children<Role>.next returned some(:output(_, _)) { Cast.hear_output called }
 
   // No key gets around the Muffler, and it hears whenever the stand-in writes.
+  claim Cast.feed_stand_in called
   claim never uses Cast.send_to except [Cast.send, Cast.feed_stand_in]
   claim after Children<Role>.next returned some(:output(:stand_in, _) | :error(:stand_in, _)) {
     Muffler.hear_stand_in called
   }
 
   // The news is whole, and up to date.
+  claim Cast.take_report(role: Role.live) called and Cast.take_report(role: Role.stand_in) called
   claim every Cast.take_report(_, role) returned report {
     report == if role is :live { result.live } else { result.stand_in }
   }
@@ -275,6 +279,10 @@ fn Cast.modes(self, role: Role) -> exec.TerminalModes? {
 
 // Gives the stand-in whatever keys it may have by now.
 fn Cast.feed_stand_in(edit self) {
+  claim after Muffler.next_action returned some(:send(allowed)) {
+    Cast.send_to(typed: allowed) called
+  }
+
   claim before Cast.send_to(_, role, typed) {
     role is :stand_in
       and last Muffler.next_action returned some(:send(allowed))

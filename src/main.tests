@@ -1,5 +1,6 @@
 // These tests run the real main on a simulated machine, with scripted commands and simulated time.
 import exec { Script, ScriptStep }
+import sim
 import tasks
 import server/scenarios {
   CommandResult, HostProcess, read_file, run_command, start_command, write_file,
@@ -619,18 +620,27 @@ fn silences(timeline: Timeline) -> List<Int> {
   lengths
 }
 
-test "a show offers once for each silence that's far longer than its rehearsal's" (
-  practice: Timeline,
-  on_stage: Timeline,
-) {
+fn expect_offers(practice: Timeline, timeline: Timeline) {
+  // A silence may be exactly as long as the patience, so the fakes mustn't add to it.
+  sim.set_max_delay(0ms)
   longest = silences(practice).max() else 0
-  timeline = each(practice, on_stage)
   with_demo(() => {
     act_out("rehearse talk", practice)
     act_out("show talk", timeline)
     expect speaker_log().count("OFFER")
       == silences(timeline).count(length => 2 * length > 3 * longest + 2)
   })
+}
+
+test "a show offers once for each silence that's far longer than its rehearsal's" (
+  practice: Timeline,
+  on_stage: Timeline,
+) {
+  expect_offers(practice, each(practice, on_stage))
+}
+
+test "a silence that's exactly as long as the patience prompts no offer" {
+  expect_offers([(6, :live_error), (2, :typing)], [(9, :stand_in_output), (4, :live_output)])
 }
 
 test "on a terminal, the offer is hinted at, and the stand-in is labeled" {
