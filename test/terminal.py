@@ -234,6 +234,19 @@ def test_a_prompt_that_reads_single_keys_is_a_password_if_it_says_so():
         assert (SECRETS[0] in show.seen) != is_secret, show.seen
 
 
+def test_a_password_stays_hidden_if_its_prompt_moves_the_cursor_to_draw_stars():
+    show = Show(
+        r"stty -echo -icanon; printf 'Password: \r\033[10C'; "
+        "while head -c 1 > /dev/null; do printf '*'; done",
+        f"read p; {KEEP}")
+    show.wait_to_see("Password: ")
+    for count, key in enumerate(SECRETS[0] + "\r", 1):
+        show.type(key)
+        show.wait_until(lambda: show.seen.count("*") == count)
+    show.type(SWITCH)
+    finish_without_secrets(show, SECRETS[:1])
+
+
 def test_a_stand_in_that_reads_single_keys_does_not_echo_a_password():
     show = Show(LOG_IN, f"stty -icanon; echo ready >&2; read p; {KEEP}")
     show.wait_for_log("stand-in: ready")
