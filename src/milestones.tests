@@ -176,6 +176,31 @@ test "a question that's drawn again at each key is still one question" {
   expect pair.stand_in_reaches("Ax\r\nSite: A\r\nSite: AB\r\n") == 1
 }
 
+table Drawing | output: Str {
+  star        | "*"
+  back        | "\u{8}\u{8}\u{8}"
+  to_start    | "\r"
+  right       | "\u{1b}[10C"
+  elsewhere   | "\u{1b}[12;1H"
+  erase       | "\u{1b}[2K"
+}
+
+test "a password prompt is one until it's answered, whatever is drawn over it" (
+  drawings: List<Drawing>,
+) {
+  var tracker = Tracker.new(["A"])
+  _ = tracker.push(each("Password: ", "Your PASS\u{1b}[1mPHRASE"))
+  for drawing in drawings {
+    tracker.hear_typing("s")
+    _ = tracker.push(drawing.output)
+    expect tracker.mentions_password()
+  }
+
+  if each(true, false) { tracker.hear_typing("\r") } else { _ = tracker.push("\n") }
+  _ = tracker.push("\rName: ")
+  expect not tracker.mentions_password()
+}
+
 test "a huge line is no milestone, and the next line can be" {
   expect reached_after(["x*", "x*"], "x".repeat(max_line_bytes + 1) + "\nx\n") == 1
 }
