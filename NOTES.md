@@ -31,7 +31,7 @@
 - With no rehearsal, a show warns the speaker as it starts, and no silence prompts an offer.
 - A stand-in that has ended without completing can take over only if it got to a later milestone than the live command.
 - What the stand-in has already printed is replayed at its own pace, with each wait cut to a second. Typing skips to its latest output. If it gets about 16 MiB ahead, it's made to wait.
-- A password prompt is one that reads a line with its echo off, or reads single keys with its echo off on a line that says "password" or "passphrase". The stand-in's terminal doesn't echo what's typed at the live command's, apart from Enter, Ctrl-C and Ctrl-D. That lasts until it's answered, even if the live command ends or I switch first. A stand-in that does its own echoing isn't prevented.
+- A password prompt is one that reads a line with its echo off, or reads single keys with its echo off on a line that says "password" or "passphrase", even if the word is then drawn over. The stand-in's terminal doesn't echo what's typed at the live command's, apart from Enter, Ctrl-C and Ctrl-D. That lasts until it's answered, even if the live command ends or I switch first. A stand-in that does its own echoing isn't prevented.
 - A stand-in whose echo is on gets a password once it's complete and the stand-in has been quiet for a tenth of a second, or else a second later. If it writes just then, it may have asked for no echo, so that stays off until it turns it on, or I answer a question that the live command echoes.
 - When piped input ends, each command gets the end of input once, as from Ctrl-D.
 - A rehearsal has no switch. It's saved only if the live command completes without passing over a milestone, and then waits for the stand-in. Otherwise the stand-in is stopped when the live command ends, unless it has passed over a milestone by then.

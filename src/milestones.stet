@@ -5,6 +5,7 @@
 // below n, and is writing section n.
 import ./dialogue { Dialogue, Question, erase_character }
 import ./escapes
+import ./keys { ends_answer }
 
 // A whole line as the audience reads it, in which * stands for any text.
 pub type Milestone = Text where not it.is_blank(), "can't be blank"
@@ -34,6 +35,7 @@ pub data Skip { due: Size, printed: Size }
 const max_line_bytes = 1 << 16
 
 const backspace: u8 = 0x08
+const password_words: List<Text> = ["password", "passphrase"]
 
 // Follows one command's progress.
 pub type Tracker {
@@ -45,6 +47,8 @@ pub type Tracker {
   line: List<u8>? = some([]),
   // Whether a carriage return has come, so that any more text is written over the line.
   is_returned: Bool = false,
+  // Whether the line has named a password since the last answer, even if that's now drawn over.
+  has_named_password: Bool = false,
   dialogue: Dialogue,
   // For each byte so far, how many milestones had been reached before it.
   reached_before: ProofOnly<List<Int>> = proof_only([]),
@@ -119,13 +123,18 @@ pub fn Tracker.question(self) -> Question? {
 
 pub fn Tracker.mentions_password(self) -> Bool {
   line = (@line else []).lower_ascii()
-  line.contains("password") or line.contains("passphrase")
+  @has_named_password or password_words.any(word => line.contains(word))
+}
+
+fn ends_in_password_word(line: [u8]) -> Bool {
+  password_words.any(word => line.last_items(word.size).equals_no_case_ascii(word))
 }
 
 // Notes keys that were sent to the command, and the question that they finish answering, if any.
 pub fn Tracker.hear_typing(edit self, keys: [u8], answered: Question? = none) {
   claim @reached == old @reached
 
+  if keys.any(ends_answer) { @has_named_password = false }
   @dialogue.hear_typing(@line else [], keys, answered)
 }
 
@@ -141,6 +150,7 @@ pub fn Tracker.end_line(edit self) {
 
   section = @reached
   if @find_milestone() is some(printed) { @reach(printed) }
+  @has_named_password = false
   @dialogue.end_line(replace(edit @line, some([])) else [], @reached, @reached > section)
 }
 
@@ -186,6 +196,7 @@ fn Tracker.add_text(edit self, byte: u8) {
     erase_character(edit line)
   } else if line.size < max_line_bytes {
     line.push(byte)
+    if ends_in_password_word(line) { @has_named_password = true }
   } else {
     @line = none
   }
