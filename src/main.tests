@@ -476,6 +476,15 @@ test "typing ahead doesn't make a question of an unfinished line" {
   })
 }
 
+test "a milestone counts if it's drawn over a spinner, in the way that Node does it" {
+  with_demo(() => {
+    spare = start_show([:stdout("- working\u{1b}[1G\u{1b}[0KA\n"), :sleep(1h)], canned)
+    pass(1s)
+    spare.type_text(switch_key)
+    expect spare.wait_for_exit(5s) == 0 and spare.stdout().contains(notice(`after "A"`))
+  })
+}
+
 type Echo = all | enter | nothing
 
 table Question | words: Str                 | answer: Str | echo: Echo {
