@@ -1,3 +1,5 @@
+import extra/tui
+
 fn reached_after(milestones: [Milestone], output: Str) -> Size {
   var tracker = Tracker.new(milestones)
   _ = tracker.push(output)
@@ -12,6 +14,35 @@ test "a milestone is a whole line" {
 test "a line is matched as the audience reads it" {
   output = each("\u{1b}[32mReady\u{1b}[0m\n", "99%\r\u{1b}[KReady\n", "é\u{8} \u{8}Ready\u{7}\n")
   expect reached_after(["Ready"], output) == 1
+}
+
+table Move    | output: Str {
+  none_at_all | ""
+  to_start    | "\r"
+  first       | "\u{1b}[G"
+  third       | "\u{1b}[3G"
+  left        | "\u{1b}[D"
+  far_left    | "\u{1b}[1000D"
+  right       | "\u{1b}[2C"
+  home        | "\u{1b}[H"
+  place       | "\u{1b}[1;4f"
+  wipe        | "\u{1b}[2K"
+  wipe_left   | "\u{1b}[1K"
+  clear       | "\u{1b}[2J"
+  reset       | "\u{1b}c"
+  spin        | "\u{1b}[sspin\u{1b}[u"
+  status_line | "\u{1b}7\u{1b}[2;1H\u{1b}[Kstatus\u{1b}8"
+}
+
+type Redraws = List<(Move, Move)> where it.size <= 6
+
+test "a line that's erased and redrawn reads as it does on a terminal" (redraws: Redraws) {
+  var output = "début"
+  for at, (first, second) in redraws { output += "{first.output}{second.output}\u{1b}[Ké{at}" }
+  var pane = tui.Pane.new(80, 2, 0)
+  _ = pane.push(output)
+  seen = pane.frame(0).text().cut('\n').0
+  expect reached_after([seen], "{output}\r\n") == 1
 }
 
 test "a star stands for any text" {
