@@ -21,7 +21,7 @@ Make a folder with a demo.json. Your rehearsals.json and speaker.log are kept be
 }
 ```
 
-Each command is a shell line, which runs in that folder on a terminal of its own. A milestone is a whole line that both commands print, in this order, and `*` stands for any text. Colors and surrounding spaces don't matter. A *section* is the output up to and including a milestone's line.
+Each command is a shell line, which runs in that folder on a terminal of its own. A milestone is a whole line that both commands print, in this order, and `*` stands for any text. Colors, surrounding spaces and a spinner that it's drawn over don't matter. A *section* is the output up to and including a milestone's line.
 
 - Have the stand-in ask the same questions in the same order. Keep it at least as fast as the live command, since some password prompts throw away what was typed early.
 - A milestone may come straight after a question on the same line, as in `Site: Deployed`. That happens when the stand-in asks after you've answered, or the answer is a password. The question is the unfinished line that the live command shows as you answer, and each answer lets each command print those words once in front of a milestone. So if the stand-in words its question differently, or you answer before the live command has asked, as piped input does, such a milestone doesn't count. Printing a line feed before the milestone always works.

@@ -3,6 +3,7 @@
 // A terminal echoes keys at once, so if the command is still busy they land at the start of
 // whatever it prints next. And a question's line is usually ended by the echo of Enter. If that
 // came before the question, or was hidden, whatever the command prints next shares the line.
+import ./line { erase_character }
 
 // As much as a terminal holds of one line.
 const max_typed_bytes = 4096
@@ -238,8 +239,4 @@ fn Question.find_decoy(self, line: [u8], starts: [Int], section: Size) -> Int? {
 
 fn Question.drop_decoy(edit self, line: [u8], starts: [Int], section: Size) {
   if @find_decoy(line, starts, section) is some(at) { _ = @decoys.remove(at) }
-}
-
-pub fn erase_character(edit text: List<u8>) {
-  while text.pop() is some(0x80..=0xbf) {}
 }

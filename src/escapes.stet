@@ -69,3 +69,15 @@ fn Parser.extend_sequence(edit self, byte: u8) -> Token {
 
   :hidden
 }
+
+// Returns one of the numbers in a sequence such as "[3;1H", or 0 if it's left out, as a terminal
+// reads it. A huge one is cut to what any terminal's screen would fit in.
+pub fn number(sequence: [u8], position: Int) -> Int {
+  var at = 0, value = 0
+  for byte in sequence {
+    if byte == ';' { at += 1 }
+    if at == position and byte.to_digit(10) is some(digit) { value = min(value * 10 + digit, 9999) }
+  }
+
+  value
+}

@@ -3,9 +3,10 @@
 // Section 0 runs from the start through the first milestone's line, section 1 from there through
 // the second's, and so on. So a command that has reached n milestones has completed the sections
 // below n, and is writing section n.
-import ./dialogue { Dialogue, Question, erase_character }
+import ./dialogue { Dialogue, Question }
 import ./escapes
 import ./keys { ends_answer }
+import ./line { Line }
 
 // A whole line as the audience reads it, in which * stands for any text.
 pub type Milestone = Text where not it.is_blank(), "can't be blank"
@@ -31,10 +32,6 @@ spec fn labels(pieces: [Piece]) -> [Int] {
 // positions in the list of milestones.
 pub data Skip { due: Size, printed: Size }
 
-// A longer line isn't kept, so a command that never ends its line can't use up the memory.
-const max_line_bytes = 1 << 16
-
-const backspace: u8 = 0x08
 const password_words: List<Text> = ["password", "passphrase"]
 
 // Follows one command's progress.
@@ -43,10 +40,7 @@ pub type Tracker {
   pub readonly reached: Size = 0,
   pub readonly skips: List<Skip> = [],
   parser: escapes.Parser,
-  // The current line without its escape sequences, or none if it's too long.
-  line: List<u8>? = some([]),
-  // Whether a carriage return has come, so that any more text is written over the line.
-  is_returned: Bool = false,
+  line: Line,
   // Whether the line has named a password since the last answer, even if that's now drawn over.
   has_named_password: Bool = false,
   dialogue: Dialogue,
@@ -70,7 +64,7 @@ pub spec fn Tracker.has_printed_all_in_order(self) -> Bool {
 pub fn Tracker.new(milestones: [Milestone]) -> Tracker {
   claim result.milestones == milestones and result.reached == 0
 
-  Tracker { milestones, parser: escapes.Parser.new(), dialogue: Dialogue.new() }
+  Tracker { milestones, parser: escapes.Parser.new(), line: Line.new(), dialogue: Dialogue.new() }
 }
 
 pub fn Tracker.has_reached_all(self) -> Bool { @reached == @milestones.size }
@@ -109,20 +103,24 @@ fn Tracker.read_byte(edit self, byte: u8) {
   claim byte == '\n' or @reached == old @reached
 
   @reached_before = proof_only(@reached_before + [Int(@reached)])
-  if @parser.push(byte) is :text { @add_text(byte) }
+  match @parser.push(byte) {
+    :text => @add_text(byte)
+    :sequence(sequence) => @line.follow(sequence)
+    :hidden => {}
+  }
 }
 
 // Returns the question that the command is showing, which is the line that it has left unfinished.
 pub fn Tracker.question(self) -> Question? {
   @dialogue.question(
-    try @line,
+    try @line.text,
     @reached,
     text => @milestones.any(milestone => matches(milestone, text)),
   )
 }
 
 pub fn Tracker.mentions_password(self) -> Bool {
-  line = (@line else []).lower_ascii()
+  line = (@line.text else []).lower_ascii()
   @has_named_password or password_words.any(word => line.contains(word))
 }
 
@@ -135,7 +133,7 @@ pub fn Tracker.hear_typing(edit self, keys: [u8], answered: Question? = none) {
   claim @reached == old @reached
 
   if keys.any(ends_answer) { @has_named_password = false }
-  @dialogue.hear_typing(@line else [], keys, answered)
+  @dialogue.hear_typing(@line.text else [], keys, answered)
 }
 
 // Ends the current line. Call it when the output ends, since the last line may have no line feed.
@@ -151,13 +149,16 @@ pub fn Tracker.end_line(edit self) {
   section = @reached
   if @find_milestone() is some(printed) { @reach(printed) }
   @has_named_password = false
-  @dialogue.end_line(replace(edit @line, some([])) else [], @reached, @reached > section)
+  @dialogue.end_line(@line.end() else [], @reached, @reached > section)
 }
 
 // Returns the first milestone still to come that the current line reads as.
 fn Tracker.find_milestone(self) -> Size? {
-  claim if result is some(found) { @reached <= found < @milestones.size and @line is not none }
-  claim if @line is some(line) and @dialogue.text_starts(line, @reached) returns starts {
+  claim if result is some(found) {
+    @reached <= found < @milestones.size and @line.text is not none
+  }
+
+  claim if @line.text is some(line) and @dialogue.text_starts(line, @reached) returns starts {
     every at in @reached..@milestones.size {
       if at <= (result else at) {
         (result == at) == starts.any(start => matches(@milestones[at], line[start..]))
@@ -165,7 +166,7 @@ fn Tracker.find_milestone(self) -> Size? {
     }
   }
 
-  line = try @line
+  line = try @line.text
   starts = @dialogue.text_starts(line, @reached)
   skipped = try @milestones[@reached..].find_where(milestone => {
     starts.any(start => matches(milestone, line[start..]))
@@ -184,22 +185,8 @@ fn Tracker.reach(edit self, printed: Size) {
 
 fn Tracker.add_text(edit self, byte: u8) {
   if byte == '\n' { return @end_line() }
-  if byte == '\r' {
-    @is_returned = true
-    return
-  }
-
-  if byte < ' ' and byte != '\t' and byte != backspace { return }
-  if replace(edit @is_returned, false) { @line = some([]) }
-  edit line = @line else return
-  if byte == backspace {
-    erase_character(edit line)
-  } else if line.size < max_line_bytes {
-    line.push(byte)
-    if ends_in_password_word(line) { @has_named_password = true }
-  } else {
-    @line = none
-  }
+  @line.add_text(byte)
+  if byte.is_letter() and ends_in_password_word(@line.text else []) { @has_named_password = true }
 }
 
 // Whether the line is this milestone's, apart from the spaces around either.

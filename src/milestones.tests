@@ -1,4 +1,5 @@
 import extra/tui
+import ./line { max_line_bytes }
 
 fn reached_after(milestones: [Milestone], output: Str) -> Size {
   var tracker = Tracker.new(milestones)
@@ -236,14 +237,14 @@ test "a huge line is no milestone, and the next line can be" {
   expect reached_after(["x*", "x*"], "x".repeat(max_line_bytes + 1) + "\nx\n") == 1
 }
 
-table Line | text: Str        | milestone: Size {
-  first    | "A\r\n"          | 1
-  second   | "\u{1b}[1mB\r\n" | 2
-  third    | "C\n"            | 3
-  other    | "A B\r\n"        | 0
+table Printed | text: Str        | milestone: Size {
+  first       | "A\r\n"          | 1
+  second      | "\u{1b}[1mB\r\n" | 2
+  third       | "C\n"            | 3
+  other       | "A B\r\n"        | 0
 }
 
-test "every byte gets its section, however the output is split" (lines: List<Line>, split: u8) {
+test "every byte gets its section, however the output is split" (lines: List<Printed>, split: u8) {
   var output = List<u8>(), expected = List<(Size, u8)>(), section: Size = 0
   for line in lines {
     output.extend(line.text)

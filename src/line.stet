@@ -1,0 +1,95 @@
+// The line that a command is writing, as the audience reads it after any redrawing.
+//
+// Text that's written over a line replaces all of it from there on. Rows aren't followed, and each
+// character is taken to fill one column.
+import ./escapes { number }
+
+// A longer line isn't kept, so a command that never ends its line can't use up the memory.
+pub const max_line_bytes = 1 << 16
+
+const backspace: u8 = 0x08
+
+pub type Line {
+  // The line without its escape sequences, or none if it's too long.
+  pub readonly text: List<u8>? = some([]),
+  // The cursor's column, from 0, if it has moved since the last text.
+  moved_to: Int? = none,
+  // What came before the cursor when the command last saved it.
+  saved: List<u8> = [],
+}
+
+pub fn Line.new() -> Line { Line {} }
+
+// Returns the line's text, and starts on the next.
+pub fn Line.end(edit self) -> List<u8>? {
+  @moved_to = none
+  replace(edit @text, some([]))
+}
+
+pub fn Line.add_text(edit self, byte: u8) {
+  if byte == '\r' { @moved_to = 0 }
+  if byte < ' ' and byte != '\t' and byte != backspace { return }
+  @cut_at_cursor()
+  edit text = @text else return
+  if byte == backspace {
+    erase_character(edit text)
+  } else if text.size < max_line_bytes {
+    text.push(byte)
+  } else {
+    @text = none
+  }
+}
+
+// Keeps up with an escape sequence that moves the cursor or erases.
+pub fn Line.follow(edit self, sequence: [u8]) {
+  match sequence {
+    ['[', .., 'G'] => @move_to(number(sequence, 0) - 1)
+    ['[', .., 'H' | 'f'] => @move_to(number(sequence, 1) - 1)
+    ['[', .., 'C'] => @move_to(@column() + max(number(sequence, 0), 1))
+    ['[', .., 'D'] => @move_to(@column() - max(number(sequence, 0), 1))
+    ['[', .., 'E' | 'F'] => @move_to(0)
+    ['c'] => _ = @end()
+    ['[', .., 'J' | 'K'] => if number(sequence, 0) is 1 | 2 {
+      @move_to(@column())
+      @text = some([])
+    } else {
+      @cut_at_cursor()
+    }
+    ['7'] | ['[', 's'] => @saved = fit(@text else [], @column())
+    ['8'] | ['[', 'u'] => @restore_cursor()
+    else => {}
+  }
+}
+
+// Whatever has been written to the left of the saved place was likely on another row.
+fn Line.restore_cursor(edit self) {
+  if not (@text else []).starts_with(@saved) { @text = @saved }
+  @move_to(@saved.count(starts_character))
+}
+
+fn Line.move_to(edit self, column: Int) { @moved_to = column.clamp(0, max_line_bytes) }
+
+fn Line.column(self) -> Int { @moved_to else (@text else []).count(starts_character) }
+
+fn Line.cut_at_cursor(edit self) {
+  column = @moved_to.take() else return
+  @text = if column == 0 { some([]) } else { @text.map(text => fit(text, column)) }
+}
+
+// Cuts or pads the text to this many characters.
+fn fit(text: [u8], width: Int) -> List<u8> {
+  var missing = width
+  for at, byte in text {
+    if not starts_character(byte) { continue }
+    if missing == 0 { return text[..at] }
+    missing -= 1
+  }
+
+  concat([text, " ".repeat(missing)])
+}
+
+fn starts_character(byte: u8) -> Bool { byte is not 0x80..=0xbf }
+
+pub fn erase_character(edit text: List<u8>) {
+  while text.pop() is some(byte) and not starts_character(byte) {}
+}
