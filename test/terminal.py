@@ -98,6 +98,24 @@ def test_typing_ahead_does_not_hide_a_slow_stand_ins_milestone():
     show.finish(0)
 
 
+def test_a_line_that_starts_like_earlier_typing_is_no_milestone():
+    for ask, keys, lines, milestone in [
+        ("echo ready", "run", "echo unhealthy; echo unhealthy", "healthy"),
+        ("stty -echo -icanon; printf ready; head -c 1 >&2", "1", "echo; echo 10 failed", "0 failed"),
+    ]:
+        show = Show(
+            f"{ask}; {LATE}; {lines}; echo stuck; sleep 60",
+            f"echo {milestone}; echo B", [milestone, "B"])
+        show.wait_to_see("ready")
+        show.type(keys)
+        show.wait_until(lambda: keys in show.seen or f"live: {keys}" in show.file("speaker.log"))
+        show.let_go()
+        show.wait_to_see("stuck")
+        show.type(SWITCH)
+        show.finish(0)
+        assert f"{NOTICE}, from the start" in show.seen, show.seen
+
+
 def test_a_slow_stand_in_does_not_echo_a_password():
     show = Show(
         "stty -echo; echo Password; read x; stty echo; echo Checking; sleep 60",
