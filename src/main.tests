@@ -581,6 +581,43 @@ test "a stand-in takes over at the matching place, however early or late it asks
   })
 }
 
+table Press | key: Str   | echo: Str {
+  one       | "1"        | "1"
+  letter    | "é"        | "é"
+  arrow     | "\u{1b}[D" | "^[[D"
+}
+
+// One line of a command's own, and what the speaker types ahead of it.
+data Turn { is_milestone: Bool, presses: Presses }
+type Presses = List<Press> where it.size <= 3
+type Turns = List<Turn> where it.size <= 4
+
+test "typing ahead doesn't change which lines are milestones" (turns: Turns) {
+  var steps = List<ScriptStep>(), typed = List<Text>()
+  for turn in turns {
+    for press in turn.presses {
+      steps += [:read_until(press.key), :stdout(press.echo)]
+      typed.push(press.key)
+    }
+
+    steps.push(:stdout(if turn.is_milestone { "0 failed\r\n" } else { "10 failed\r\n" }))
+  }
+
+  with_demo(() => {
+    declare(List.filled(4, "0 failed"))
+    spare = start_show(steps, steps)
+    for key in typed {
+      pass(1s)
+      spare.type_text(key)
+    }
+
+    pass(1s)
+    for label in ["live", "stand-in"] {
+      expect speaker_log().count("{label} reached") == turns.count(turn => turn.is_milestone)
+    }
+  })
+}
+
 test "a show that pauses just as its rehearsal did prompts no offer" (pauses: [u8; 6]) {
   with_demo(() => {
     script("live", timed_sections("real", pauses))
