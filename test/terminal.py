@@ -255,12 +255,14 @@ def test_a_prompt_that_reads_single_keys_is_a_password_if_it_says_so():
 def test_a_password_stays_hidden_if_its_prompt_moves_the_cursor_to_draw_stars():
     show = Show(
         r"stty -echo -icanon; printf 'Password: \r\033[10C'; "
-        "while head -c 1 > /dev/null; do printf '*'; done",
+        "for n in 1 2 3 4; do head -c 1 > /dev/null; printf '*'; done; read p; echo; echo Checking",
         f"read p; {KEEP}")
     show.wait_to_see("Password: ")
-    for count, key in enumerate(SECRETS[0] + "\r", 1):
+    for count, key in enumerate(SECRETS[0], 1):
         show.type(key)
         show.wait_until(lambda: show.seen.count("*") == count)
+    show.type("\r")
+    show.wait_to_see("Checking")
     show.type(SWITCH)
     finish_without_secrets(show, SECRETS[:1])
 
