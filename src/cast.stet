@@ -346,6 +346,8 @@ fn Cast.send(edit self, typed: [u8], answered: Question? = none) {
 }
 
 fn Cast.send_to(edit self, role: Role, typed: [u8]) {
+  is_echoing = @is_echoing(role)
+  @actors[Int(role)].tracker.await_echo(typed, is_echoing)
   @actors[Int(role)].unsent.extend(typed)
   @send_unsent(role)
 }

@@ -3,10 +3,8 @@
 // A terminal echoes keys at once, so if the command is still busy they land at the start of
 // whatever it prints next. And a question's line is usually ended by the echo of Enter. If that
 // came before the question, or was hidden, whatever the command prints next shares the line.
+import ./echo { add_echo, max_typed_bytes }
 import ./line { erase_character }
-
-// As much as a terminal holds of one line.
-const max_typed_bytes = 4096
 
 // A stand-in may never ask a question, and each line that it prints is compared with all of them.
 const max_unasked = 1000
@@ -30,6 +28,8 @@ pub type Question {
 pub type Dialogue {
   // The line that the speaker is typing, as a terminal echoes it.
   typed: List<u8> = [],
+  // How much of that belongs to earlier lines.
+  spent_bytes: Size = 0,
   // The questions that have been answered, but that this command hasn't been seen to ask.
   unasked: List<Question> = [],
   // Few questions have decoys, so this saves looking through them all at each line.
@@ -97,7 +97,11 @@ pub fn Dialogue.hear_typing(edit self, line: [u8], keys: [u8], answered: Questio
   }
 
   for key in keys {
-    if @typed.size >= max_typed_bytes { @typed.clear() }
+    if @typed.size >= max_typed_bytes {
+      @typed.clear()
+      @spent_bytes = 0
+    }
+
     match key {
       '\r' | '\n' => {
         entered = replace(edit @typed, [])
@@ -106,9 +110,10 @@ pub fn Dialogue.hear_typing(edit self, line: [u8], keys: [u8], answered: Questio
         }
       }
       0x7f => erase_character(edit @typed)  // The backspace key sends this.
-      '\t' | ' '..=0xff => @typed.push(key)
-      else => @typed.extend(['^', key + '@'])
+      else => add_echo(edit @typed, key)
     }
+
+    @spent_bytes = min(@spent_bytes, @typed.size)
   }
 }
 
@@ -180,6 +185,11 @@ pub fn Dialogue.end_line(edit self, take line: List<u8>, section: Size, is_miles
   if @recent_lines.size > max_recent_lines { _ = @recent_lines.pop_front() }
 }
 
+// Notes that only this much of the typing may yet be echoed, on the next line.
+pub fn Dialogue.start_line(edit self, awaited_bytes: Size) {
+  @spent_bytes = max(@typed.size - awaited_bytes, 0)
+}
+
 // Reads past the questions, in their order, and the echo that the line starts with.
 fn Dialogue.opening(self, line: [u8]) -> Opening {
   claim result.starts.first() == 0
@@ -199,7 +209,7 @@ fn Dialogue.opening(self, line: [u8]) -> Opening {
       echo_start = line.size - rest.size
       opening.asked.push(found)
       opening.starts.push(echo_start)
-    } else if at < line.size and @typed.contains(line[echo_start..at + 1]) {
+    } else if at < line.size and @typed[@spent_bytes..].contains(line[echo_start..at + 1]) {
       opening.starts.push(at + 1)
     } else {
       return opening

@@ -4,6 +4,7 @@
 // the second's, and so on. So a command that has reached n milestones has completed the sections
 // below n, and is writing section n.
 import ./dialogue { Dialogue, Question }
+import ./echo { EchoWatch }
 import ./escapes
 import ./keys { ends_answer }
 import ./line { Line }
@@ -44,6 +45,7 @@ pub type Tracker {
   // Whether the line has named a password since the last answer, even if that's now drawn over.
   has_named_password: Bool = false,
   dialogue: Dialogue,
+  echo: EchoWatch,
   // For each byte so far, how many milestones had been reached before it.
   reached_before: ProofOnly<List<Int>> = proof_only([]),
   // The milestone that each line so far has counted as, if it counted.
@@ -64,7 +66,13 @@ pub spec fn Tracker.has_printed_all_in_order(self) -> Bool {
 pub fn Tracker.new(milestones: [Milestone]) -> Tracker {
   claim result.milestones == milestones and result.reached == 0
 
-  Tracker { milestones, parser: escapes.Parser.new(), line: Line.new(), dialogue: Dialogue.new() }
+  Tracker {
+    milestones,
+    parser: escapes.Parser.new(),
+    line: Line.new(),
+    dialogue: Dialogue.new(),
+    echo: EchoWatch.new(),
+  }
 }
 
 pub fn Tracker.has_reached_all(self) -> Bool { @reached == @milestones.size }
@@ -136,6 +144,14 @@ pub fn Tracker.hear_typing(edit self, keys: [u8], answered: Question? = none) {
   @dialogue.hear_typing(@line.text else [], keys, answered)
 }
 
+// Notes that keys have now gone to the command's terminal, which may be a while after they're
+// typed.
+pub fn Tracker.await_echo(edit self, keys: [u8], is_echoing: Bool) {
+  claim @reached == old @reached
+
+  @echo.add_keys(keys, is_echoing)
+}
+
 // Ends the current line. Call it when the output ends, since the last line may have no line feed.
 //
 // A later milestone counts for those before it. Otherwise a command that left one out would seem
@@ -150,6 +166,7 @@ pub fn Tracker.end_line(edit self) {
   if @find_milestone() is some(printed) { @reach(printed) }
   @has_named_password = false
   @dialogue.end_line(@line.end() else [], @reached, @reached > section)
+  @dialogue.start_line(@echo.awaited_bytes())
 }
 
 // Returns the first milestone still to come that the current line reads as.
@@ -184,6 +201,7 @@ fn Tracker.reach(edit self, printed: Size) {
 }
 
 fn Tracker.add_text(edit self, byte: u8) {
+  _ = @echo.read_byte(byte)
   if byte == '\n' { return @end_line() }
   @line.add_text(byte)
   if byte.is_letter() and ends_in_password_word(@line.text else []) { @has_named_password = true }

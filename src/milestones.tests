@@ -94,9 +94,15 @@ test "the last line counts without a line feed, once the output ends" {
   expect tracker.has_reached_all()
 }
 
+// Types at a terminal whose echo is on.
+fn Tracker.send(edit self, keys: [u8], answered: Question? = none) {
+  @hear_typing(keys, answered)
+  @await_echo(keys, is_echoing: true)
+}
+
 test "the echo of typing doesn't hide a milestone, and other text still does" {
   var tracker = Tracker.new(["A", "B", "C"])
-  tracker.hear_typing("yx\u{7f}es\u{1b}[D")
+  tracker.send("yx\u{7f}es\u{1b}[D")
   _ = tracker.push("yx\u{8} \u{8}eA\r\ns^[[DB\r\nnot C\r\n")
   expect tracker.reached == 2
   tracker.hear_typing("\r")
@@ -114,8 +120,8 @@ fn Pair.new() -> Pair {
 fn Pair.answer(edit self, live_output: Str, keys: Str = "blog\r") {
   _ = @live.push(live_output)
   question = @live.question()
-  @live.hear_typing(keys, question)
-  @stand_in.hear_typing(keys, question)
+  @live.send(keys, question)
+  @stand_in.send(keys, question)
 }
 
 fn Pair.stand_in_reaches(edit self, output: Str) -> Size {
@@ -181,7 +187,7 @@ test "a question that comes amid the answer to one on a line of its own is asked
   var pair = Pair.new()
   pair.answer("Site: ")
   for (key, output) in [("x", "blog\r\nxSite: "), ("\r", "\r\nok\nSite: A\n")] {
-    pair.stand_in.hear_typing(key)
+    pair.stand_in.send(key)
     expect pair.stand_in_reaches(output) == 0
   }
 }

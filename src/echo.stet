@@ -1,0 +1,77 @@
+// Picks the echo of the speaker's keys out of a command's output.
+//
+// A terminal echoes each key once, as it arrives. So the echo is the very next output, unless some
+// of the command's own lines were still on their way.
+
+// As much as a terminal holds of one line.
+pub const max_typed_bytes = 4096
+
+// Backspace, Ctrl-U and Ctrl-W are each expected as this byte, which stands for any number of
+// rubouts.
+const erase: u8 = 0x7f
+const rubout = "\u{8} \u{8}"
+
+pub type EchoWatch {
+  // The echo of the latest keys, and how much of it has come.
+  expected: List<u8> = [],
+  seen: Size = 0,
+  rubout_bytes_seen: Size = 0,
+  // Whether the terminal was echoing. If not, the command may do that itself, on the same line.
+  is_promised: Bool = false,
+  // The last byte of the command's own, if any has come since those keys.
+  overtaken_by: u8? = none,
+}
+  claim @seen <= @expected.size
+
+pub fn EchoWatch.new() -> EchoWatch { EchoWatch {} }
+
+pub fn EchoWatch.awaited_bytes(self) -> Size { @expected.size - @seen }
+
+// Notes keys that are being written to the command's terminal.
+pub fn EchoWatch.add_keys(edit self, keys: [u8], is_echoing: Bool) {
+  // An echo that was missed, or never came, mustn't stand in the way of these.
+  if @overtaken_by is not none or is_echoing != @is_promised or @awaited_bytes() > max_typed_bytes {
+    @seen = @expected.size
+  }
+
+  self = EchoWatch { expected: copy @expected[@seen..], is_promised: is_echoing }
+  for key in keys {
+    if key is 0x7f | 0x15 | 0x17 { @expected.push(erase) } else { add_echo(edit @expected, key) }
+  }
+}
+
+// Reads the next byte of text, and returns whether it's echo.
+pub fn EchoWatch.read_byte(edit self, byte: u8) -> Bool {
+  // Only the echo of a key is taken for echo, and only once.
+  claim if result and byte is not ' ' | 0x08 { @awaited_bytes() < (old self).awaited_bytes() }
+
+  if @overtaken_by is none | some('\n') and @advance(byte) { return true }
+  @overtaken_by = byte
+  if byte == '\n' and not @is_promised { @seen = @expected.size }
+  false
+}
+
+// Moves past this byte, if it's the next one that's expected.
+fn EchoWatch.advance(edit self, byte: u8) -> Bool {
+  while @expected.get(@seen) == erase {
+    if byte == rubout[@rubout_bytes_seen] {
+      @rubout_bytes_seen = (@rubout_bytes_seen + 1) % rubout.size
+      return true
+    }
+
+    @seen += 1
+  }
+
+  if @expected.get(@seen) != byte { return false }
+  @seen += 1
+  true
+}
+
+// Adds what a terminal shows for this key.
+pub fn add_echo(edit text: List<u8>, key: u8) {
+  match key {
+    '\r' | '\n' => text.extend("\r\n")
+    '\t' | ' '..=0xff => text.push(key)
+    else => text.extend(['^', key + '@'])
+  }
+}
