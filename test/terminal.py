@@ -98,6 +98,25 @@ def test_typing_ahead_does_not_hide_a_slow_stand_ins_milestone():
     show.finish(0)
 
 
+def test_a_milestone_counts_if_typing_breaks_into_its_line():
+    slow = f"printf 'Building... '; echo begun >&2; {LATE}; echo done"
+    fast = "echo Building... done"
+    for live, stand_in, shown, keys in [
+        (f"{fast}; {ASK}", f"{slow}; {ASK}", "Site: ", "blog\r"),
+        (slow, fast, "Building... ", "\r"),
+    ]:
+        show = Show(f"{live}; sleep 60", f"{stand_in}; echo copying; echo B", ["Building... done", "B"])
+        show.wait_for_log("begun")
+        show.wait_to_see(shown)
+        show.type(keys)
+        show.wait_to_see(f"{shown}{keys}\n")
+        show.let_go()
+        show.wait_for_log("live reached 1")
+        show.type(SWITCH)
+        show.finish(0)
+        assert "copying" in show.seen.partition(f'{NOTICE}, after "Building... done"')[2], show.seen
+
+
 def test_a_line_that_starts_like_earlier_typing_is_no_milestone():
     for ask, keys, lines, milestone in [
         ("echo ready", "run", "echo unhealthy; echo unhealthy", "healthy"),
