@@ -581,26 +581,31 @@ test "a stand-in takes over at the matching place, however early or late it asks
   })
 }
 
-table Press | key: Str   | echo: Str {
-  one       | "1"        | "1"
-  letter    | "é"        | "é"
-  arrow     | "\u{1b}[D" | "^[[D"
+table Press  | key: Str   | echo: Str {
+  one        | "1"        | "1"
+  letter     | "é"        | "é"
+  arrow      | "\u{1b}[D" | "^[[D"
+  enter      | "\r"       | "\r\n"
+  typo       | "x\u{7f}"  | "x\u{8} \u{8}"
+  start_over | "xy\u{15}" | "xy\u{8} \u{8}\u{8} \u{8}"
 }
 
-// One line of a command's own, and what the speaker types ahead of it.
-data Turn { is_milestone: Bool, presses: Presses }
+// One line of a command's own, and what the speaker types ahead of each of its three parts.
+data Turn { is_milestone: Bool, presses: [Presses; 3] }
 type Presses = List<Press> where it.size <= 3
 type Turns = List<Turn> where it.size <= 4
 
 test "typing ahead doesn't change which lines are milestones" (turns: Turns) {
   var steps = List<ScriptStep>(), typed = List<Text>()
   for turn in turns {
-    for press in turn.presses {
-      steps += [:read_until(press.key), :stdout(press.echo)]
-      typed.push(press.key)
-    }
+    for at, part in [if turn.is_milestone { "0 " } else { "10 " }, "fail", "ed\r\n"] {
+      for press in turn.presses[at] {
+        steps += [:read_until(press.key), :stdout(press.echo)]
+        typed.push(press.key)
+      }
 
-    steps.push(:stdout(if turn.is_milestone { "0 failed\r\n" } else { "10 failed\r\n" }))
+      steps.push(:stdout(part))
+    }
   }
 
   with_demo(() => {
