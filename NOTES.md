@@ -22,6 +22,8 @@
 - While a switch waits, the audience still sees the live command, and any milestone that it reaches moves the place to switch at. A request can't be taken back, but lapses if the live command completes.
 - A line counts as a milestone once it ends, or its command does. The echo of an answer to a question isn't one by itself, but that of other typing counts like any other line. A line of over 64 KiB never counts.
 - Text that's written over a line replaces all of it from there on. The cursor's column is followed, at one to a character, but not its row.
+- A line that my typing breaks into, even with Enter, also counts as it would read without the echo. But what I've answered isn't joined to the next line if it has a "?", or ends in one of `: > $ # %`.
+- A key's echo is discounted once. If the terminal wasn't echoing, that's only on the line where I typed it.
 - A question is answered by Enter or Ctrl-D, or by any key if the command reads single keys. One that the live command leaves on the screen when it ends can still be answered, and after a switch the stand-in's own questions count too.
 - A late command is taken to ask a question on the first line that starts with its words. If that line is no milestone, the question stays open when the line is in an earlier section, or the live command printed such a line in the last 100 of that section before asking.
 - If one of the live command's last 100 lines before a question read like that question and then a milestone, and didn't count, the same line doesn't count for a late command either, the first time that it prints it in that section.

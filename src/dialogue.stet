@@ -82,8 +82,11 @@ pub fn Dialogue.question(
 
 fn Dialogue.open_words(self, line: [u8]) -> List<u8> {
   exchange = @exchange else return line.trim()
-  if exchange.asking.is_empty() { line[@opening(line).end()..].trim() } else { exchange.asking }
+  if exchange.asking.is_empty() { @own_text(line).trim() } else { exchange.asking }
 }
+
+// Returns what follows the questions and the echo that the line starts with.
+pub fn Dialogue.own_text(self, line: [u8]) -> [u8] { line[@opening(line).end()..] }
 
 // Notes keys that were sent to the command, and the question that they finish answering, if any.
 pub fn Dialogue.hear_typing(edit self, line: [u8], keys: [u8], answered: Question?) {
@@ -227,6 +230,13 @@ fn Dialogue.find_question(self, text: [u8], first: Int) -> (Int, [u8])? {
   }
 
   none
+}
+
+// Any unfinished line is taken for a question, though it may be one like "Building... ". Returns
+// whether the text ends in this one, and that plainly is one.
+pub fn Question.plainly_ends(self, text: [u8]) -> Bool {
+  text.trim_end().ends_with(@words)
+    and (@words.has('?') or @words.last() is some(':' | '>' | '$' | '#' | '%'))
 }
 
 fn Question.strip_from(self, text: [u8]) -> [u8]? {

@@ -18,7 +18,7 @@ pub type Line {
   saved: List<u8> = [],
 }
 
-pub fn Line.new() -> Line { Line {} }
+pub fn Line.new(text: [u8] = "") -> Line { Line { text } }
 
 // Returns the line's text, and starts on the next.
 pub fn Line.end(edit self) -> List<u8>? {

@@ -42,6 +42,8 @@ pub type Tracker {
   pub readonly skips: List<Skip> = [],
   parser: escapes.Parser,
   line: Line,
+  // If typing has broken into the command's own text, how that would read without the echo.
+  unbroken: Line? = none,
   // Whether the line has named a password since the last answer, even if that's now drawn over.
   has_named_password: Bool = false,
   dialogue: Dialogue,
@@ -113,7 +115,10 @@ fn Tracker.read_byte(edit self, byte: u8) {
   @reached_before = proof_only(@reached_before + [Int(@reached)])
   match @parser.push(byte) {
     :text => @add_text(byte)
-    :sequence(sequence) => @line.follow(sequence)
+    :sequence(sequence) => {
+      @line.follow(sequence)
+      if edit @unbroken is some(unbroken) { unbroken.follow(sequence) }
+    }
     :hidden => {}
   }
 }
@@ -141,6 +146,11 @@ pub fn Tracker.hear_typing(edit self, keys: [u8], answered: Question? = none) {
   claim @reached == old @reached
 
   if keys.any(ends_answer) { @has_named_password = false }
+  @keep_own_text()
+  if answered is some(question) and question.plainly_ends(@unbroken?.text else []) {
+    @unbroken = none
+  }
+
   @dialogue.hear_typing(@line.text else [], keys, answered)
 }
 
@@ -149,7 +159,14 @@ pub fn Tracker.hear_typing(edit self, keys: [u8], answered: Question? = none) {
 pub fn Tracker.await_echo(edit self, keys: [u8], is_echoing: Bool) {
   claim @reached == old @reached
 
+  @keep_own_text()
   @echo.add_keys(keys, is_echoing)
+}
+
+fn Tracker.keep_own_text(edit self) {
+  if @unbroken is not none { return }
+  text = @dialogue.own_text(@line.text else return)
+  if not text.trim().is_empty() { @unbroken = Line.new(text) }
 }
 
 // Ends the current line. Call it when the output ends, since the last line may have no line feed.
@@ -165,8 +182,17 @@ pub fn Tracker.end_line(edit self) {
   section = @reached
   if @find_milestone() is some(printed) { @reach(printed) }
   @has_named_password = false
+  @unbroken = none
   @dialogue.end_line(@line.end() else [], @reached, @reached > section)
   @dialogue.start_line(@echo.awaited_bytes())
+}
+
+// The echo of Enter ends the line on the screen, but the command's own line goes on.
+fn Tracker.break_line(edit self) {
+  section = @reached
+  unbroken = @unbroken.take()
+  @end_line()
+  if @reached == section { @unbroken = unbroken }
 }
 
 // Returns the first milestone still to come that the current line reads as.
@@ -178,7 +204,9 @@ fn Tracker.find_milestone(self) -> Size? {
   claim if @line.text is some(line) and @dialogue.text_starts(line, @reached) returns starts {
     every at in @reached..@milestones.size {
       if at <= (result else at) {
-        (result == at) == starts.any(start => matches(@milestones[at], line[start..]))
+        (result == at)
+          == (starts.any(start => matches(@milestones[at], line[start..]))
+            or (@unbroken?.text is some(own) and matches(@milestones[at], own)))
       }
     }
   }
@@ -187,6 +215,7 @@ fn Tracker.find_milestone(self) -> Size? {
   starts = @dialogue.text_starts(line, @reached)
   skipped = try @milestones[@reached..].find_where(milestone => {
     starts.any(start => matches(milestone, line[start..]))
+      or (@unbroken?.text is some(own) and matches(milestone, own))
   })
 
   @reached + skipped
@@ -201,8 +230,12 @@ fn Tracker.reach(edit self, printed: Size) {
 }
 
 fn Tracker.add_text(edit self, byte: u8) {
-  _ = @echo.read_byte(byte)
-  if byte == '\n' { return @end_line() }
+  is_echo = @echo.read_byte(byte)
+  if byte == '\n' {
+    return if is_echo { @break_line() } else { @end_line() }
+  }
+
+  if not is_echo and edit @unbroken is some(unbroken) { unbroken.add_text(byte) }
   @line.add_text(byte)
   if byte.is_letter() and ends_in_password_word(@line.text else []) { @has_named_password = true }
 }

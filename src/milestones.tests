@@ -198,6 +198,26 @@ test "a question may come in another section, or be broken by the answer's echo"
   expect reached_late("Loading... Site: ", "Loading... ", "Site: A\n") == 1
 }
 
+test "a plain question isn't joined to the line after its answer" {
+  (shown, reached) = each(("Upload now? [Y/n] ", 0), ("Upload to: ", 0), ("Upload begun... ", 1))
+  var tracker = Tracker.new(["Upload * files"])
+  _ = tracker.push(shown)
+  tracker.send("y\r", tracker.question())
+  _ = tracker.push("y\r\n3 files\r\n")
+  expect tracker.reached == reached
+}
+
+test "a milestone that a hidden answer breaks into counts once" {
+  (start, end) = each(("Built", ""), ("Bui", "lt"))
+  var tracker = Tracker.new(["Built", "Built"])
+  tracker.hear_typing("secret\r")
+  _ = tracker.push(start)
+  tracker.await_echo("secret", is_echoing: false)
+  tracker.await_echo("\r", is_echoing: true)
+  _ = tracker.push("\r\n{end}\r\n")
+  expect tracker.reached == 1
+}
+
 test "as many questions as are kept may share a line" {
   extra = each(0, 1)
   var pair = Pair.new()
