@@ -53,6 +53,12 @@ test "the label stays, however the stand-in scrolls or clears" (actions: List<Ac
   for chunk in output.bytes.chunks(Int(split) % 40 + 1) { expect projector.show(chunk)[5] == label }
 }
 
+test "the label stays if the stand-in is a recording of the whole window" {
+  var projector = Projector()
+  projector.screen.announce_takeover(none)
+  expect projector.show("\u{1b}[1;6r" + "text\r\n".repeat(9))[5] == label
+}
+
 test "the label moves when the window is resized" {
   var projector = Projector()
   projector.screen.announce_takeover(none)
