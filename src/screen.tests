@@ -14,7 +14,11 @@ fn Projector.show(edit self, output: [u8]) -> List<Text> {
 
 fn Projector.rows(edit self) -> List<Text> {
   _ = @pane.push(@screen.flush())
-  @pane.frame(0).text().split('\n').map(row => copy row.trim_end())
+  rows_of(@pane)
+}
+
+fn rows_of(pane: tui.Pane) -> List<Text> {
+  pane.frame(0).text().split('\n').map(row => copy row.trim_end())
 }
 
 table Leftover | output: Str {
@@ -23,6 +27,7 @@ table Leftover | output: Str {
   half_a_title | "\u{1b}]0;tit"
   full_screen  | "\u{1b}[?1049h\u{1b}[2;3rmenu"
   line_drawing | "\u{1b}(0"
+  origin_mode  | "\u{1b}[?6h"
   many_lines   | "1\r\n2\r\n3\r\n4\r\n5\r\n6\r\n7"
 }
 
@@ -44,13 +49,45 @@ table Action   | output: Str {
   reset        | "\u{1b}c"
   enter_screen | "\u{1b}[?1049h"
   leave_screen | "\u{1b}[?1049l"
+  enter_old    | "\u{1b}[?47h"
+  leave_old    | "\u{1b}[?47l"
+  enter_hidden | "\u{1b}[?25;1047h"
+  all_rows     | "\u{1b}[1;6r"
+  from_second  | "\u{1b}[2r"
+  few_rows     | "\u{1b}[1;3r"
+  to_last_row  | "\u{1b}[5;1H"
+  to_bottom    | "\u{1b}[999;3H"
+  to_row       | "\u{1b}[6d"
+  down         | "\u{1b}[9B"
+  erase_line   | "\u{1b}[2K"
+  delete_line  | "\u{1b}[M"
 }
 
 test "the label stays, however the stand-in scrolls or clears" (actions: List<Action>, split: u8) {
   var projector = Projector()
+  _ = projector.show(each(Leftover.all).output)
   projector.screen.announce_takeover(none)
   output = actions.map(action => action.output).join("")
-  for chunk in output.bytes.chunks(Int(split) % 40 + 1) { expect projector.show(chunk)[5] == label }
+  for chunk in output.bytes.chunks(Int(split) % 40 + 1) {
+    rows = projector.show(chunk)
+
+    // Text from below narrow margins can only be drawn over, which has to wait for a sequence's
+    // end.
+    if actions.has(:few_rows) and not projector.screen.parser.is_at_boundary() { continue }
+    expect rows[5] == label
+  }
+}
+
+test "above the label, the stand-in looks as it would in a window of its own" (
+  actions: List<Action>,
+) {
+  // From below its margins, a cursor can go on to the label's row, and no program is told of that.
+  drawing = actions.filter(action => action is not :few_rows).map(action => action.output).join("")
+  output = "\u{1b}cone\r\n\u{1b}7\u{1b}[r\u{1b}8two{drawing}end"
+  var projector = Projector(), alone = tui.Pane.new(70, 5, 0)
+  projector.screen.announce_takeover(none)
+  _ = alone.push(output)
+  expect projector.show(output)[..5] == rows_of(alone)[..5]
 }
 
 test "the label stays if the stand-in is a recording of the whole window" {
