@@ -2,7 +2,7 @@
 //
 // On a terminal, a switch also puts a label on the bottom row. The stand-in could scroll a notice
 // away or clear it, so that row is kept out of its window, and is drawn again whenever it's erased.
-import ./escapes
+import ./escapes { number }
 
 pub data Window { columns: Int, rows: Int } where columns >= 1, rows >= 3
 
@@ -16,14 +16,21 @@ pub fn window() -> Window? {
   }
 }
 
+// The rows that a command has asked to scroll between. A 0 stands for the window's edge.
+data Margins { top: Int = 0, bottom: Int = 0 }
+
 pub type Screen {
   window: Window?,
   parser: escapes.Parser,
   unwritten: List<u8> = [],
-  is_on_alternate_screen: Bool = false,
+  // The mode by which a command has gone to the alternate screen.
+  alternate_screen: Int? = none,
   has_taken_over: Bool = false,
   // Whether the bottom row has yet to be set aside, in a window of this size.
   needs_label_row: Bool = false,
+  margins: Margins = Margins {},
+  // Whether the label has been exposed since it was last drawn.
+  needs_label: Bool = false,
   // A few words for the speaker, beside the cursor, and how many columns they take up now.
   pub readonly hint: Literal = "",
   hint_columns: Size = 0,
@@ -62,6 +69,8 @@ pub fn Screen.flush(edit self) -> List<u8> {
 
   if @window is not none and @parser.is_at_boundary() {
     if @needs_label_row { @make_label_row() }
+    if @needs_label { @draw_label() }
+    @needs_label = @is_label_exposed()
     if @hint_columns == 0 and not @hint.is_empty() { @draw_hint() }
   }
 
@@ -121,11 +130,59 @@ fn Screen.emit(edit self, output: [u8]) {
 
 // Keeps up with what a command's escape sequence has just done to the terminal.
 fn Screen.follow(edit self, sequence: [u8]) {
-  changes_screen = sequence == "[?1049h" or sequence == "[?1049l"
-  if changes_screen { @is_on_alternate_screen = sequence.ends_with("h") }
-  resets_margins = ["[r", "[;r", "[!p", "c"].any(reset => sequence == reset)
-  if changes_screen or resets_margins { @set_margins() }
-  if changes_screen or resets_margins or sequence.ends_with("J") { @draw_label() }
+  match sequence {
+    ['[', '?', .., 'h' | 'l'] => @follow_modes(sequence)
+    ['[', '?', .., 'r'] => {}
+    ['[', .., 'r'] => @narrow_margins(number(sequence, 0), number(sequence, 1))
+    ['[', .., 'H' | 'f' | 'd'] => @keep_cursor_above_label(number(sequence, 0))
+    ['[', .., 'J'] => @draw_label()
+    ['[', '!', 'p'] | ['c'] => {
+      @margins = Margins {}
+      @set_margins()
+      @draw_label()
+    }
+    else => {}
+  }
+}
+
+fn Screen.follow_modes(edit self, sequence: [u8]) {
+  for position in 0..=sequence.count(byte => byte == ';') {
+    mode = number(sequence, position)
+    if mode is not 47 | 1047 | 1049 { continue }
+    @alternate_screen = if sequence.ends_with("h") { mode } else { none }
+    @set_margins()
+    @draw_label()
+  }
+}
+
+// Returns the last row above the label, if there is a label.
+fn Screen.last_row(self) -> Int? {
+  if @has_taken_over { (try @window).rows - 1 } else { none }
+}
+
+// Takes the label's row out of the margins that a command has just set. That sent the cursor home,
+// so there's no need to save it, which would lose the place that the command may have saved.
+fn Screen.narrow_margins(edit self, top: Int, bottom: Int) {
+  @margins = Margins { top, bottom }
+  if @margins_code() is some(code) { @unwritten.extend(code) }
+  if @is_label_exposed() { @needs_label = true }
+}
+
+// Returns what sets the stand-in's margins, as far as they fit above the label.
+fn Screen.margins_code(self) -> Text? {
+  last_row = try @last_row()
+  bottom = if 1 < @margins.bottom < last_row { @margins.bottom } else { last_row }
+  top = if 0 < @margins.top < bottom { @margins.top } else { 1 }
+  "{csi}{top};{bottom}r"
+}
+
+// A cursor that's below the stand-in's margins can run on to the label's row.
+fn Screen.is_label_exposed(self) -> Bool {
+  @last_row() is some(last_row) and 0 < @margins.bottom < last_row
+}
+
+fn Screen.keep_cursor_above_label(edit self, row: Int) {
+  if @last_row() is some(last_row) and row > last_row { @unwritten.extend("{csi}{last_row}d") }
 }
 
 // Tells the audience that the stand-in takes over, after this milestone or else from the start.
@@ -158,7 +215,7 @@ fn Screen.reset(edit self) {
   @set_hint("")
   if not @parser.is_at_boundary() { @emit([escapes.cancel]) }
   if @window is none { return }
-  if @is_on_alternate_screen { @emit("{csi}?1049l") }
+  if @alternate_screen is some(mode) { @emit("{csi}?{mode}l") }
   @add_aside("{csi}r")
 
   // Plain letters, a visible cursor, wrapped lines and no reports of the mouse.
@@ -185,18 +242,21 @@ fn Screen.make_label_row(edit self) {
   // bottom row.
   @add_aside("{csi}r")
   @unwritten.extend("{csi}J\u{1b}D{csi}A")
+  @margins = Margins {}
   @set_margins()
   @draw_label()
 }
 
 fn Screen.set_margins(edit self) {
-  if @has_taken_over and @window is some(size) { @add_aside("{csi}1;{size.rows - 1}r") }
+  if @margins_code() is some(code) { @add_aside(code) }
 }
 
 fn Screen.draw_label(edit self) {
   if @has_taken_over and @window is some(size) {
     text = label.first_bytes(size.columns).pad_end(size.columns)
-    @add_aside("{csi}{size.rows};1H{csi}0;1;7m\u{1b}(B{text}")
+
+    // In origin mode, the cursor couldn't leave the margins.
+    @add_aside("{csi}?6l{csi}{size.rows};1H{csi}0;1;7m\u{1b}(B{text}")
   }
 }
 
