@@ -385,6 +385,25 @@ def test_ctrl_c_and_the_window_size_reach_both_commands():
     show.finish(0)
 
 
+# Like the README's "sh live.sh", this is a program that the command's shell line starts.
+TIDY = """sh -c '
+trap "sleep 0.2; echo tidied >&2; echo; echo B; exit 0" INT TERM
+echo A; while :; do sleep 0.05; done'"""
+
+
+def start_both(live, stand_in):
+    show = Show(live, stand_in)
+    show.wait_for_log("live reached 1")
+    show.wait_for_log("stand-in reached 1")
+    return show
+
+
+def test_a_program_that_handles_ctrl_c_can_complete():
+    show = start_both(TIDY, TIDY)
+    show.type(INTERRUPT)
+    show.finish(0)
+
+
 def test_no_process_is_left_however_it_ends():
     for ending in [QUIT, signal.SIGTERM, signal.SIGHUP]:
         command = "trap '' TERM HUP; sleep 60 & echo $! > {}; wait"
