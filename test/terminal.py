@@ -404,6 +404,31 @@ def test_a_program_that_handles_ctrl_c_can_complete():
     show.finish(0)
 
 
+def test_the_program_decides_what_a_signal_does_however_its_line_is_written():
+    for line in ["{}", "exec {}", "cd . && MODE=live {}", "{}; true", "({}) # a comment"]:
+        show = start_both(line.format(TIDY), TIDY)
+        show.type(INTERRUPT)
+        show.finish(0)
+
+        show = start_both(line.format(TIDY), "echo A; read x; echo B")
+        show.type(SWITCH)
+        show.wait_for_log("live was stopped")
+        show.type("\r")
+        show.finish(0)
+        assert "live: tidied" in show.file("speaker.log"), line
+
+
+def test_a_signal_that_is_not_handled_ends_the_whole_line():
+    for wait in ["sleep 60", "read x", "sleep 60 & wait", "x=$(sleep 60)"]:
+        for key in [INTERRUPT, QUIT]:
+            command = f"echo A; {wait}; echo on > went"
+            show = start_both(command, command)
+            time.sleep(0.1)  # So that each is in its wait.
+            show.type(key)
+            show.finish(1)
+            assert not show.file("went"), wait
+
+
 def test_no_process_is_left_however_it_ends():
     for ending in [QUIT, signal.SIGTERM, signal.SIGHUP]:
         command = "trap '' TERM HUP; sleep 60 & echo $! > {}; wait"
