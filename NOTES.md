@@ -38,6 +38,7 @@
 - A stand-in whose echo is on gets a password once it's complete and the stand-in has been quiet for a tenth of a second, or else a second later. If it writes just then, it may have asked for no echo, so that stays off until it turns it on, or I answer a question that the live command echoes.
 - When piped input ends, each command gets the end of input once, as from Ctrl-D.
 - A rehearsal has no switch. It's saved only if the live command completes without passing over a milestone, and then waits for the stand-in. Otherwise the stand-in is stopped when the live command ends, unless it has passed over a milestone by then.
-- When a command ends or is stopped, so does every process that it started. One that's stopped gets SIGTERM, and is killed two seconds later.
+- When a command ends or is stopped, so does every process that it started. One that's stopped gets SIGTERM, and is killed two seconds later. A script that exits sooner hangs up on its own programs.
+- Ctrl-C ends a command's whole line, unless the program that's running handles it and exits with 0. Where sh is bash, any exit code will do.
 - A log that can't be written to doesn't end a show. That's reported afterward.
 - Output that's piped has a terminal's CR LF line ends, and the notices, but no label or hint.

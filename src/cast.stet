@@ -75,6 +75,14 @@ const max_queued_input_bytes = 1 << 20
 // How long a command has to clean up, between SIGTERM and SIGKILL.
 pub const grace = 2s
 
+// Runs the line in $1. Left to itself, a shell dies of a signal that its program handles, and so
+// hangs up on that program or hides its exit code. Only bash gets that right for Ctrl-C.
+const launcher = """
+  trap 'wait; exit 143' TERM
+  test "$BASH_VERSION" || trap 'if test $? != 0; then trap - INT; kill -INT $$; fi' INT
+  eval "shift; $1"
+  """
+
 pub fn Cast.start(folder: Path, plan: Plan, take log: SpeakerLog) -> Cast {
   actor = Actor { tracker: Tracker.new(plan.milestones) }
   var cast = Cast {
@@ -103,7 +111,7 @@ fn Cast.launch(edit self, role: Role, line: Str, folder: Path) {
     group: :tree(0s),
   }
 
-  started = exec.start(exec.any_program("sh", ["-c", line]), options)
+  started = exec.start(exec.any_program("sh", ["-c", launcher, "sh", line]), options)
   if not @children.add(role, started, stop: exec.StopOptions { grace }) {
     panic("each role is launched once")
   }
