@@ -429,6 +429,13 @@ def test_a_signal_that_is_not_handled_ends_the_whole_line():
             assert not show.file("went"), wait
 
 
+def test_errors_are_logged_while_the_commands_are_stopped():
+    show = start_both(TIDY, "echo A; echo B")
+    show.type(SWITCH)
+    show.finish(0)
+    assert "live: tidied" in show.file("speaker.log")
+
+
 def test_no_process_is_left_however_it_ends():
     for ending in [QUIT, signal.SIGTERM, signal.SIGHUP]:
         command = "trap '' TERM HUP; sleep 60 & echo $! > {}; wait"
