@@ -436,6 +436,14 @@ def test_errors_are_logged_while_the_commands_are_stopped():
     assert "live: tidied" in show.file("speaker.log")
 
 
+def test_the_last_errors_are_logged_however_it_ends():
+    for ending, code in [(QUIT, 1), (signal.SIGTERM, -15), (signal.SIGHUP, -1), ("\r", 0)]:
+        show = start_both("echo A; read x; echo tidied >&2; echo B" if code == 0 else TIDY, TIDY)
+        show.type(ending) if code >= 0 else show.process.send_signal(ending)
+        show.finish(code)
+        assert show.file("speaker.log").count("tidied") == 2 and "tidied" not in show.seen, ending
+
+
 def test_no_process_is_left_however_it_ends():
     for ending in [QUIT, signal.SIGTERM, signal.SIGHUP]:
         command = "trap '' TERM HUP; sleep 60 & echo $! > {}; wait"
