@@ -444,4 +444,18 @@ pub fn Cast.stop_live(edit self) {
 }
 
 // Ends both commands and all that they started, and waits until they're gone.
-pub fn Cast.stop_all(edit self) { @children.stop_all() }
+pub fn Cast.stop_all(edit self) {
+  @hold_stand_in(false)
+  for role in Role.all { @children.stop(role) }
+  as_cleanup(() => @log_last_errors())
+  @children.stop_all()
+}
+
+fn Cast.log_last_errors(edit self) {
+  while not @children.is_empty() and not tasks.is_canceled() {
+    @children.wait()
+    while @children.next() is some(event) {
+      if event is :error(role, bytes) { @log.add(role.label, bytes) }
+    }
+  }
+}
