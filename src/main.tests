@@ -623,6 +623,19 @@ test "typing ahead doesn't change which lines are milestones" (turns: Turns) {
   })
 }
 
+test "the terminal's reply to the live command isn't part of the stand-in's answer" {
+  with_demo(() => {
+    spare = start_show([:stdout("\u{1b}[6nSite: "), :sleep(1h)], [:stdout("Site: "), :read_to_end])
+    for input in ["\u{1b}[1;1R", "blog\r"] {
+      pass(1s)
+      spare.type_text(input)
+    }
+
+    pass(1s)
+    expect Exec.stdin_of(1) == "blog\r"
+  })
+}
+
 test "a show that pauses just as its rehearsal did prompts no offer" (pauses: [u8; 6]) {
   with_demo(() => {
     script("live", timed_sections("real", pauses))
