@@ -636,6 +636,61 @@ test "the terminal's reply to the live command isn't part of the stand-in's answ
   })
 }
 
+table Query  | text: Str             | reply: Str {
+  cursor     | "\u{1b}[6n"           | "\u{1b}[12;40R"
+  status     | "\u{1b}[5n"           | "\u{1b}[0n"
+  features   | "\u{1b}[c"            | "\u{1b}[?62;4c"
+  features_0 | "\u{1b}[0c"           | "\u{1b}[?62;4c"
+  version    | "\u{1b}[>c"           | "\u{1b}[>84;0;0c"
+  keyboard   | "\u{1b}[?u"           | "\u{1b}[?0u"
+  foreground | "\u{1b}]10;?\u{7}"    | "\u{1b}]10;rgb:ffff/ffff/ffff\u{7}"
+  background | "\u{1b}]11;?\u{1b}\\" | "\u{1b}]11;rgb:0000/0000/0000\u{1b}\\"
+}
+
+// What the live command asks the terminal, and whether the stand-in does too.
+type Queries = List<(Query, Bool)> where it.size <= 5
+
+test "the stand-in gets what's typed, and just the replies that it asks for, early or late" (
+  queries: Queries,
+  is_late: Bool,
+) {
+  typed = "x\u{1b}[A"
+  var live = List<ScriptStep>(), offline = List<ScriptStep>(), sent = "", expected = ""
+  for (query, is_shared) in queries {
+    live += [:stdout(query.text), :read_until(typed)]
+    offline.push(:sleep(if is_late { 1500ms } else { 0s }))
+    if is_shared {
+      offline += [:stdout(query.text[..2]), :sleep(1ms), :stdout(query.text[2..])]
+      expected += query.reply
+    }
+
+    offline.push(:read_until(typed))
+    sent += query.reply + typed
+    expected += typed
+  }
+
+  with_demo(() => {
+    spare = start_show(live + [:read_to_end], offline + [:read_to_end])
+    for (query, _) in queries {
+      for input in [query.reply, typed] {
+        pass(1s)
+        spare.type_text(input)
+      }
+    }
+
+    // The switch replays the stand-in's queries, so the terminal replies to them again.
+    pass(1s)
+    spare.type_text(switch_key)
+    pass(1m)
+    for (query, is_shared) in queries {
+      if is_shared { spare.type_text(query.reply) }
+    }
+
+    pass(1s)
+    expect Exec.stdin_of(0) == sent and Exec.stdin_of(1) == expected
+  })
+}
+
 test "a show that pauses just as its rehearsal did prompts no offer" (pauses: [u8; 6]) {
   with_demo(() => {
     script("live", timed_sections("real", pauses))
