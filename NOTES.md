@@ -36,6 +36,7 @@
 - What the stand-in has already printed is replayed at its own pace, with each wait cut to a second. Typing skips to its latest output. If it gets about 16 MiB ahead, it's made to wait.
 - A password prompt is one that reads a line with its echo off, or reads single keys with its echo off on a line that says "password" or "passphrase", even if the word is then drawn over. The stand-in's terminal doesn't echo what's typed at the live command's, apart from Enter, Ctrl-C and Ctrl-D. That lasts until it's answered, even if the live command ends or I switch first. A stand-in that does its own echoing isn't prevented.
 - A stand-in whose echo is on gets a password once it's complete and the stand-in has been quiet for a tenth of a second, or else a second later. If it writes just then, it may have asked for no echo, so that stays off until it turns it on, or I answer a question that the live command echoes.
+- The terminal's replies about its cursor, status, features, version, keyboard and two main colors aren't typing. The stand-in gets one only for each such query of its own, which may be after keys that I typed later. Input that reads like one, as Shift-F3 may, is taken for one. Other replies go to both commands.
 - When piped input ends, each command gets the end of input once, as from Ctrl-D.
 - A rehearsal has no switch. It's saved only if the live command completes without passing over a milestone, and then waits for the stand-in. Otherwise the stand-in is stopped when the live command ends, unless it has passed over a milestone by then.
 - When a command ends or is stopped, so does every process that it started. One that's stopped gets SIGTERM, and is killed two seconds later. A script that exits sooner hangs up on its own programs.

@@ -11,6 +11,7 @@ import ./handover { Progress, Status }
 import ./keys { Keys }
 import ./milestones { Piece, Skip, Tracker, joined, rise_between }
 import ./muffler { Muffler, settle_time }
+import ./queries { Inbox, Reply }
 import ./screen
 import ./speaker_log { SpeakerLog }
 
@@ -56,6 +57,7 @@ pub type Cast {
   was_password_answered: Bool = false,
   // When to look at its echo again, since it may turn that off just after a prompt.
   look_again_at: Duration? = none,
+  inbox: Inbox,
   muffler: Muffler,
   // How this program left the stand-in's terminal, if it has turned its echo off.
   muted_modes: exec.TerminalModes? = none,
@@ -90,6 +92,7 @@ pub fn Cast.start(folder: Path, plan: Plan, take log: SpeakerLog) -> Cast {
     children: Children<Role>.new(max_queued_input_bytes),
     actors: [actor, actor],
     started_at: Clock.monotonic(),
+    inbox: Inbox.new(),
     muffler: Muffler.new(),
   }
 
@@ -153,7 +156,7 @@ pub fn Cast.wait(edit self, resizes: SignalQueue, until: Duration? = none) -> Ne
 
   // No key gets around the Muffler, and it hears whenever the stand-in writes.
   claim Cast.feed_stand_in called
-  claim never uses Cast.send_to except [Cast.send, Cast.feed_stand_in]
+  claim never uses Cast.send_to except [Cast.send, Cast.send_reply, Cast.feed_stand_in]
   claim after Children<Role>.next returned some(:output(:stand_in, _) | :error(:stand_in, _)) {
     Muffler.hear_stand_in called
   }
@@ -184,6 +187,7 @@ pub fn Cast.wait(edit self, resizes: SignalQueue, until: Duration? = none) -> Ne
   while @children.next() is some(event) {
     if event is :output(:stand_in, _) | :error(:stand_in, _) { @muffler.hear_stand_in(@now()) }
     if event is :output(:live, _) | :error(:live, _) { @look_again_at = @now() + settle_time }
+    if event is :output(:stand_in, bytes) { @muffler.add(@inbox.hear_output(bytes), false) }
     match event {
       :output(role, bytes) => @hear_output(role, bytes)
       :error(role, bytes) => @log.add(role.label, bytes)
@@ -225,7 +229,9 @@ fn read_input(is_wanted: Bool) -> Stdin.read {
 fn Cast.hear_input(edit self, input: Stdin.read) -> Keys {
   match input {
     :ok(bytes) => {
-      pressed = Keys.of(bytes)
+      (replies, typed) = queries.split_replies(bytes)
+      for reply in take replies { @send_reply(reply) }
+      pressed = Keys.of(typed)
       if pressed.typed.last() is some(key) { @is_input_mid_line = key is not '\n' | '\r' }
       if not pressed.typed.is_empty() { @send(pressed.typed, @answered_by(pressed)) }
       return pressed
@@ -351,6 +357,18 @@ fn Cast.send(edit self, typed: [u8], answered: Question? = none) {
   @muffler.add(typed, @is_password_due)
   @was_password_answered = @is_password_due and typed.last() is some(key) and keys.ends_answer(key)
   if @was_password_answered { @is_password_due = false }
+}
+
+// After a switch, a reply that the stand-in isn't waiting for is to a query that was replayed.
+fn Cast.send_reply(edit self, take reply: Reply) {
+  claim before Cast.send_to(_, role, _) { role is :live }
+
+  if not @is_live_dismissed { @send_to(:live, reply.bytes) }
+  if @inbox.answer(reply) {
+    @muffler.add(reply.bytes, is_hidden: false)
+  } else if not @is_live_dismissed {
+    @inbox.keep(reply)
+  }
 }
 
 fn Cast.send_to(edit self, role: Role, typed: [u8]) {
