@@ -40,6 +40,16 @@ test "the notice is seen, whatever the live command left behind" {
   expect rows[at + 1] == "next" and rows[5] == label
 }
 
+test "after a switch, pasting and focus send what they would in a new terminal" {
+  var projector = Projector()
+  _ = projector.show("\u{1b}[?{each(1004, 2004)}h")
+  projector.screen.announce_takeover(none)
+  _ = projector.rows()
+  event = each(tui.Event.paste("blog"), :focus_gained, :focus_lost)
+  expect projector.pane.encode_event(event, 0, 0)
+    == tui.Pane.new(70, 6, 0).encode_event(event, 0, 0)
+}
+
 table Action   | output: Str {
   line         | "text\r\n"
   long_line    | "é123456789012345678901234567890123456789012345678901234567890123456789012345"
