@@ -218,8 +218,10 @@ fn Screen.reset(edit self) {
   if @alternate_screen is some(mode) { @emit("{csi}?{mode}l") }
   @add_aside("{csi}r")
 
-  // Plain letters, a visible cursor, wrapped lines and no reports of the mouse.
-  @unwritten.extend("{csi}m\u{1b}(B\u{f}{csi}?25h{csi}?7h{csi}?1000l{csi}?1002l{csi}?1003l")
+  // Plain letters, a visible cursor, wrapped lines, and no reports of the mouse, the focus or
+  // pastes.
+  @unwritten.extend("{csi}m\u{1b}(B\u{f}{csi}?25h{csi}?7h")
+  @unwritten.extend("{csi}?1000l{csi}?1002l{csi}?1003l{csi}?1004l{csi}?2004l")
 }
 
 fn Screen.add_notice(edit self, message: Str) {
