@@ -29,8 +29,9 @@ pub type Screen {
   // Whether the bottom row has yet to be set aside, in a window of this size.
   needs_label_row: Bool = false,
   margins: Margins = Margins {},
-  // Whether the label has been exposed since it was last drawn.
-  needs_label: Bool = false,
+  // From below narrow margins, the cursor can run on to the label's row. So once the stand-in has
+  // set those, the label is drawn with each write.
+  is_label_exposed: Bool = false,
   // A few words for the speaker, beside the cursor, and how many columns they take up now.
   pub readonly hint: Literal = "",
   hint_columns: Size = 0,
@@ -69,8 +70,7 @@ pub fn Screen.flush(edit self) -> List<u8> {
 
   if @window is not none and @parser.is_at_boundary() {
     if @needs_label_row { @make_label_row() }
-    if @needs_label { @draw_label() }
-    @needs_label = @is_label_exposed()
+    if @is_label_exposed { @draw_label() }
     if @hint_columns == 0 and not @hint.is_empty() { @draw_hint() }
   }
 
@@ -133,7 +133,7 @@ fn Screen.follow(edit self, sequence: [u8]) {
   match sequence {
     ['[', '?', .., 'h' | 'l'] => @follow_modes(sequence)
     ['[', '?', .., 'r'] => {}
-    ['[', .., 'r'] => @narrow_margins(number(sequence, 0), number(sequence, 1))
+    ['[', .., 'r'] => @fit_margins(number(sequence, 0), number(sequence, 1))
     ['[', .., 'H' | 'f' | 'd'] => @keep_cursor_above_label(number(sequence, 0))
     ['[', .., 'J'] => @draw_label()
     ['[', '!', 'p'] | ['c'] => {
@@ -162,10 +162,10 @@ fn Screen.last_row(self) -> Int? {
 
 // Takes the label's row out of the margins that a command has just set. That sent the cursor home,
 // so there's no need to save it, which would lose the place that the command may have saved.
-fn Screen.narrow_margins(edit self, top: Int, bottom: Int) {
+fn Screen.fit_margins(edit self, top: Int, bottom: Int) {
   @margins = Margins { top, bottom }
   if @margins_code() is some(code) { @unwritten.extend(code) }
-  if @is_label_exposed() { @needs_label = true }
+  if @last_row() is some(last_row) and 0 < bottom < last_row { @is_label_exposed = true }
 }
 
 // Returns what sets the stand-in's margins, as far as they fit above the label.
@@ -174,11 +174,6 @@ fn Screen.margins_code(self) -> Text? {
   bottom = if 1 < @margins.bottom < last_row { @margins.bottom } else { last_row }
   top = if 0 < @margins.top < bottom { @margins.top } else { 1 }
   "{csi}{top};{bottom}r"
-}
-
-// A cursor that's below the stand-in's margins can run on to the label's row.
-fn Screen.is_label_exposed(self) -> Bool {
-  @last_row() is some(last_row) and 0 < @margins.bottom < last_row
 }
 
 fn Screen.keep_cursor_above_label(edit self, row: Int) {

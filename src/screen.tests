@@ -106,6 +106,22 @@ test "the label stays if the stand-in is a recording of the whole window" {
   expect projector.show("\u{1b}[1;6r" + "text\r\n".repeat(9))[5] == label
 }
 
+test "the label stays if a cursor that got on to its row is restored there later" {
+  var projector = Projector()
+  projector.screen.announce_takeover(none)
+  for action in [
+    Action.few_rows,
+    :to_last_row,
+    :down,
+    :enter_old,
+    :no_margins,
+    :leave_screen,
+    :line,
+  ] {
+    expect projector.show(action.output)[5] == label
+  }
+}
+
 test "the label moves when the window is resized" {
   var projector = Projector()
   projector.screen.announce_takeover(none)
