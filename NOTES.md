@@ -1,10 +1,14 @@
 # Notes
 
 ## Open questions about the spec
+- Should Ctrl-C reach the stand-in while a switch is on offer? It does, by rule 6, so pressing it at a hung live command kills the spare too. Ctrl-S likewise freezes both until Ctrl-Q.
+- Should typing end a pause in a rehearsal? It does, so if I tap Enter through a slow step, only short pauses are saved, and that same step prompts an offer on stage.
+- Should the stand-in get the terminal's replies before it asks for them? It doesn't, since they'd spoil a plain script's answers. But one that only asks after I've answered may throw my answer away as it looks for its reply.
+- Is a live command that hangs with its echo off, as some spinners do, asking for a password? It's taken to be, so after a switch my next answer is hidden, and may wait for Enter even at a one-key question.
 - Is a repeated line harmless if it reads like both an earlier milestone and a later one, as a second early "Done" does with "Done", "Built", "Done"? A show would take it for the later one, so a rehearsal refuses it.
 - Has a command "printed" a milestone that I type as a whole line, when no question is showing? Its terminal's echo counts for it, even in a rehearsal.
 - Should all that the live command reads key by key with its echo off be kept from the stand-in's echo? That would hide a starred "Token:", but also what I type at a shell or over ssh. Today it takes the word "password" or "passphrase".
-- If the live command prints "$ Done" as ordinary output and then prompts with "$ ", is a late stand-in's first "$ Done" that output, or the prompt and then the milestone? Nothing can tell. It's taken as the output, which keeps rule 2 at the cost of rule 7.
+- If the live command prints "$ Done" as ordinary output and then prompts with "$ ", is a late stand-in's first "$ Done" that output, or the prompt and then the milestone? Nothing can tell. It's taken as the output, which keeps rule 2 at the cost of rule 7. Nor can anything tell when a late stand-in echoes an answer itself, and that reads like a milestone. It counts as one.
 
 ## Rules that must always hold
 1. The audience is told that the stand-in has taken over, before they see any of its output.

@@ -6,7 +6,7 @@ Runs your live demo beside an offline stand-in, on Linux. Both get what you type
     tmp/spare timings example            # list them
     BAD_WIFI=1 tmp/spare show example    # this time it hangs: wait for the offer, and press Ctrl-T
 
-**Ctrl-T** switches, with or without an offer, and **Ctrl-\\** quits. Every other key goes to the demo.
+**Ctrl-T** switches, with or without an offer, and **Ctrl-\\** quits. Every other key goes to both commands, so Ctrl-C at a hung demo stops the stand-in too.
 
 An offer appears faintly beside the cursor, and in your log. A switch puts a notice on the screen, and labels the bottom row until the show ends. Both commands' errors go only to the log, so keep `tail -F example/speaker.log` open on your own screen.
 
@@ -28,6 +28,9 @@ Each command is a shell line, which runs in that folder on a terminal of its own
 - In a show, a later milestone counts for any that are still due, and your log says that those were "passed over". So a stray line that reads like a later milestone can make a switch repeat finished sections, or leave some out. A rehearsal refuses that: it names the command and both milestones, and exits with 1. If it was the live command, nothing is saved. Printing an earlier milestone again is harmless, unless a later one reads the same.
 - Some programs, such as an interactive shell, write their prompts to standard error. Add `2>&1` to show those, along with their errors.
 - Full-screen programs suit it poorly: a switch replays text, and not the screen that was drawn before the milestone.
+- The hint and the label use the terminal's one saved cursor, so a command that saves its own may then draw in the wrong place. The hint can also push the end of a full row off the screen.
+- Until a switch, a stand-in that asks the terminal something, such as where its cursor is, only gets a reply if the live command asks too.
+- Don't type during a slow step in a rehearsal, since each key ends a pause.
 - A switch is offered after a silence of more than 1.5 times the longest rehearsed pause, plus a second. To forget the rehearsals, delete rehearsals.json.
 
 The exit code is 0 if the demo completed, 1 if it didn't, and 2 if the arguments are wrong or a file or the screen can't be used. A command has completed once it has reached its last milestone and exited with 0. A rehearsal exits with 0 only if both commands completed, and printed every milestone in order.
@@ -44,14 +47,14 @@ The proofs start from the output, keys, exits and times that the system reports,
 
 **Sections**
 - A command's output is cut into pieces that join up to it exactly. Each byte's section is the number of milestones reached before it, so sections never fall, and none is above the number reached.
-- A line counts as the first milestone still to come that it matches. One with no star matches just the same text, apart from surrounding spaces. *Only tested:* what a star matches, putting a line together from colors and redrawing, and telling a question or an echo from the rest of its line.
+- A line counts as the first milestone still to come that it matches. One with no star matches just the same text, apart from surrounding spaces. *Only tested:* what a star matches, putting a line together from colors and redrawing, and telling a question or an echo from the command's own text, which decides what the line is.
 
 **The switch**
-- Nothing switches unless you ask. A switch is never made while the stand-in is behind, and a requested one is made as soon as a stand-in that hasn't failed catches up, unless the live command has completed.
+- Nothing switches unless you ask. A switch is never made while the stand-in is behind, going by the lines that counted, and a requested one is made as soon as a stand-in that hasn't failed catches up, unless the live command has completed.
 - Until then the audience gets all of the live command's output, and none of the stand-in's. Then they get a notice, and no more of the live command's.
 - After the notice they get the stand-in's output from the first section that the live command didn't complete, with nothing lost, repeated or reordered. A waiting piece falls due within a second of the last. Unless you quit or the screen fails, the show doesn't end before the last is given out.
 - What either command writes to standard error is never taken for its output.
-- *Only tested:* how the notice, the label and the hint look on a terminal.
+- *Only tested:* that errors reach your log, that the notice and the hint can be seen on a terminal, and that the label stays there.
 
 **Offers**
 - While the live command runs, a silence no longer than a saved pause never prompts an offer.
@@ -63,7 +66,7 @@ The proofs start from the output, keys, exits and times that the system reports,
 - A rehearsal exits with 0 only if both commands printed every milestone in order and exited with 0, and then it does, unless a file, the screen or a signal stops it. "Printed" means that a line counted, as above.
 
 **Typing**
-- The same keys are queued for the stand-in and, until a switch, for the live command. The stand-in's are released once each and in order. Only an unfinished password is kept back from the stand-in with no deadline.
+- The same keys are queued for the stand-in and, until a switch, for the live command. The stand-in's are released once each and in order. Only an unfinished password is kept back from the stand-in with no deadline. *Only tested:* that all your keys get as far as that queue, and telling them from the terminal's replies.
 - A key that's marked as a password's is never released to the stand-in while its terminal reports that it echoes. *Only tested:* knowing a password prompt, reading and changing a terminal's echo, and delivering the keys. So it's tested, and not proved, that a password stays off the screen.
 
 ## What's only tested
