@@ -1,0 +1,71 @@
+"""What the scripts share: a real terminal that runs the built program, $PROGRAM."""
+import fcntl, json, os, select, struct, subprocess, sys, tempfile, termios, time
+
+SWITCH, QUIT, INTERRUPT = "\x14", "\x1c", "\x03"
+NOTICE = "stand-in has taken over"
+ASK = "printf 'Site: '; read s"
+LATE = "until test -e go; do sleep 0.05; done"
+
+
+class Show:
+    """One run of `show`, for a demo with a patience of one second, or of `rehearse`."""
+
+    def __init__(self, live, stand_in, milestones=("A", "B"), command="show"):
+        self.folder = tempfile.mkdtemp(dir=".")
+        plan = {"live": live, "stand_in": stand_in, "milestones": milestones}
+        timings = {"rehearsals": [{"longest_pauses_ms": [0]}]}
+        for name, value in [("demo.json", plan), ("rehearsals.json", timings)]:
+            with open(f"{self.folder}/{name}", "w") as file:
+                json.dump(value, file)
+        self.seen = ""
+        self.keyboard, self.terminal = os.openpty()
+        self.resize(24, 80)
+        self.modes = termios.tcgetattr(self.terminal)
+        self.process = subprocess.Popen(
+            [os.environ["PROGRAM"], command, self.folder],
+            stdin=self.terminal, stdout=self.terminal, stderr=self.terminal,
+            start_new_session=True, preexec_fn=lambda: fcntl.ioctl(0, termios.TIOCSCTTY, 0))
+
+    def resize(self, rows, columns):
+        fcntl.ioctl(self.keyboard, termios.TIOCSWINSZ, struct.pack("4H", rows, columns, 0, 0))
+
+    def type(self, keys):
+        os.write(self.keyboard, keys.encode())
+
+    def let_go(self, name="go"):
+        open(f"{self.folder}/{name}", "w").close()
+
+    def file(self, name):
+        path = f"{self.folder}/{name}"
+        return open(path).read() if os.path.exists(path) else ""
+
+    def read(self):
+        while select.select([self.keyboard], [], [], 0.02)[0]:
+            self.seen += os.read(self.keyboard, 65536).decode(errors="replace")
+
+    def wait_until(self, condition):
+        deadline = time.monotonic() + 30
+        while not condition():
+            if time.monotonic() > deadline:
+                self.process.kill()
+                raise AssertionError(f"timed out: {self.seen!r}\n{self.file('speaker.log')}")
+            self.read()
+
+    def wait_to_see(self, text):
+        self.wait_until(lambda: text in self.seen)
+
+    def wait_for_log(self, text):
+        self.wait_until(lambda: text in self.file("speaker.log"))
+
+    def finish(self, code):
+        self.wait_until(lambda: self.process.poll() is not None)
+        self.read()
+        assert self.process.returncode == code, (self.process.returncode, self.seen)
+        assert termios.tcgetattr(self.terminal) == self.modes, "the terminal wasn't restored"
+
+
+def run_tests(names):
+    for name, test in list(names.items()):
+        if name.startswith("test_") and all(word in name for word in sys.argv[1:]):
+            print(name, flush=True)
+            test()
