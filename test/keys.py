@@ -1,0 +1,54 @@
+#!/usr/bin/env python3
+"""Presses keys that could harm the stand-in or mislead the show, at a real terminal."""
+import time
+from stage import ASK, INTERRUPT, LATE, NOTICE, SWITCH, Show, run_tests
+
+DEPLOY = ["Connected", "Deployed"]
+
+
+def serve(then):
+    return f"trap 'stopped=1' INT; echo Serving; until test $stopped; do sleep 0.05; done; {then}"
+
+
+def test_ctrl_c_at_a_hung_demo_spares_the_stand_in():
+    for trap in ["", "trap '' INT; "]:
+        for cue in ["Connected\r\n", "Ctrl-T to switch"]:
+            show = Show(
+                f"{trap}echo Connected; sleep 60",
+                f'echo Connected; {ASK}; echo "got $s"; echo Deployed', DEPLOY)
+            show.wait_to_see(cue)
+            for key in [INTERRUPT] * 3 + [SWITCH]:
+                show.type(key)
+                time.sleep(0.1)
+            show.type("blog\r")
+            show.finish(0)
+            after = show.seen.partition(NOTICE)[2]
+            assert "got blog\r" in after and "Deployed" in after, show.seen
+
+
+def test_a_ctrl_c_that_is_part_of_the_demo_reaches_the_stand_in_however_late_it_is():
+    for start in ["true", "sleep 2"]:
+        show = Show(
+            serve("echo Stopped; sleep 60"), f"{start}; {serve('echo Stopped; echo Deployed')}",
+            ["Serving", "Stopped", "Deployed"])
+        show.wait_to_see("Serving\r\n")
+        show.type(INTERRUPT)
+        show.wait_to_see("Stopped\r\n")
+        show.type(SWITCH)
+        show.finish(0)
+        assert show.seen.count("Stopped\r") == 1, show.seen
+        assert "Deployed" in show.seen.partition(NOTICE)[2], show.seen
+
+
+def test_a_rehearsal_that_ends_with_ctrl_c_is_saved():
+    for start in ["true", LATE]:
+        show = Show(serve("exit 0"), f"{start}; {serve('exit 0')}", ["Serving"], "rehearse")
+        show.wait_to_see("Serving\r\n")
+        show.type(INTERRUPT)
+        show.wait_for_log("live exited")
+        show.let_go()
+        show.finish(0)
+        assert "in 2 rehearsals" in show.seen, show.seen
+
+
+run_tests(globals())
