@@ -260,6 +260,7 @@ test "a rehearsal that's given up on isn't saved" {
 }
 
 const switch_key = "\u{14}"
+const ctrl_c = "\u{3}"
 const closing = "\r\n=== That was the offline stand-in ===\r\n"
 
 fn notice(place: Str) -> Text {
@@ -619,6 +620,71 @@ test "typing ahead doesn't change which lines are milestones" (turns: Turns) {
     pass(1s)
     for label in ["live", "stand-in"] {
       expect speaker_log().count("{label} reached") == turns.count(turn => turn.is_milestone)
+    }
+  })
+}
+
+type Beat = letter | ctrl_c | live_milestone | stand_in_milestone | live_crash | switch
+type Beats = List<Beat> where it.size <= 14
+
+// A key, and how many milestones the live command had reached, if it came before the switch.
+data Stroke { key: Text, live_reached: Int? }
+
+// Returns what the stand-in may have had. It stops at a Ctrl-C that either command isn't ready for.
+fn allowed(strokes: [Stroke], live: Int, stand_in: Int) -> [Stroke] {
+  stop = strokes.find_where(stroke => {
+    stroke.key == ctrl_c and stroke.live_reached is some(then) and (live == then or stand_in < then)
+  })
+
+  strokes[..(stop else strokes.size)]
+}
+
+// Plays a command that prints a milestone at each such beat. The beats are ten seconds apart.
+fn play_beats(beats: [Beat], milestone: Beat) -> List<ScriptStep> {
+  var steps = List<ScriptStep>()
+  for beat in beats {
+    if beat == milestone { steps.push(:stdout("\nStep\n")) }
+    if beat is :live_crash and milestone is :live_milestone { return steps }
+    steps.push(:sleep(10s))
+  }
+
+  steps + [:sleep(1h)]
+}
+
+test "the stand-in gets every key but those from a Ctrl-C that the live command doesn't get past" (
+  beats: Beats,
+) {
+  with_demo(() => {
+    declare(List.filled(beats.size + 1, "Step"))
+    spare =
+      start_show(play_beats(beats, :live_milestone), play_beats(beats, :stand_in_milestone), 1)
+    var strokes = List<Stroke>(), for_live = "", live = 0, stand_in = 0
+    var has_crashed = false, has_asked = false, has_switched = false
+    for at, beat in beats {
+      is_live = not has_crashed and not has_switched
+      match beat {
+        :letter | :ctrl_c => {
+          key: Text = if beat is :ctrl_c { ctrl_c } else { "{at} " }
+          spare.type_text(key)
+          if is_live { for_live += key }
+          strokes.push(Stroke { key, live_reached: if has_switched { none } else { live } })
+        }
+        :live_milestone => if is_live { live += 1 }
+        :stand_in_milestone => stand_in += 1
+        :live_crash => has_crashed = true
+        :switch => {
+          spare.type_text(switch_key)
+          has_asked = true
+        }
+      }
+
+      has_switched = has_asked and stand_in >= live
+      if has_switched { strokes.truncate(allowed(strokes, live, stand_in).size) }
+      pass(9s)
+      expect Exec.stdin_of(0) == for_live
+      expect Exec.stdin_of(1) == allowed(strokes, live, stand_in).map(stroke => stroke.key).join("")
+      expect spare.stdout().contains("has taken over") == has_switched
+      pass(1s)
     }
   })
 }
