@@ -1,7 +1,7 @@
 # Notes
 
 ## Open questions about the spec
-- Should Ctrl-C reach the stand-in while a switch is on offer? It does, by rule 6, so pressing it at a hung live command kills the spare too. Ctrl-S likewise freezes both until Ctrl-Q.
+- Should Ctrl-C end a rehearsal that's "Waiting for the stand-in to finish"? It doesn't if the stand-in is stuck before its last milestone, since by rule 10 it's held until then. Ctrl-\ does.
 - Should typing end a pause in a rehearsal? It does, so if I tap Enter through a slow step, only short pauses are saved, and that same step prompts an offer on stage.
 - Should the stand-in get the terminal's replies before it asks for them? It doesn't, since they'd spoil a plain script's answers. But one that only asks after I've answered may throw my answer away as it looks for its reply.
 - Is a live command that hangs with its echo off, as some spinners do, asking for a password? It's taken to be, so after a switch my next answer is hidden, and may wait for Enter even at a one-key question.
@@ -16,10 +16,11 @@
 3. A switch waits until the stand-in has reached the milestone that the live command has.
 4. A pause no longer than one seen in rehearsal never prompts a switch.
 5. Nothing switches unless I ask for it.
-6. Both commands get what I type, and their errors go to my log and not to the audience.
+6. Both commands get what I type, except that a switch drops the keys that are held back with a Ctrl-C. Their errors go to my log and not to the audience.
 7. A stand-in that asks the same questions and prints the same milestones can take over at the matching place, whether it asks before or after I answer, so long as it doesn't throw my answer away.
 8. A rehearsal exits with 0 only if both commands printed every milestone, in order.
 9. A password never shows, within the limits that README.md gives.
+10. A Ctrl-C that I press before a switch never reaches the stand-in unless the live command gets past it, nor before the stand-in has reached the milestone that the live command had when I pressed it.
 
 ## Other rules
 - A switch shows the unfinished section again from its start, and stops the live command for good.
@@ -34,7 +35,11 @@
 - Only the latest 1,000 answered questions that a command hasn't asked are remembered.
 - A silence is compared with the longest rehearsed pause of the whole demo, even one spent waiting for me to type.
 - A pause ends when the live command prints or the speaker types, in a rehearsal and in a show. Errors don't end one. An offer is taken back when its pause ends.
-- A live command that ends without completing prompts an offer at once. Ctrl-C, Ctrl-\ or the end of the input then ends the show.
+- A live command that ends without completing prompts an offer at once. Ctrl-\ or the end of the input then ends the show.
+- Held keys are dropped when the switch is made, and not when I ask for it. So they include what I type while it waits, and the live command may still get past them meanwhile.
+- A live command that dies isn't past a Ctrl-C just because of a milestone that it was showing, with no line feed, when I pressed it.
+- Until a switch, the stand-in gets a Ctrl-C as far apart from the keys beside it as I typed it, up to a quarter of a second, and as long after its own latest milestone.
+- A question or a password prompt whose answer a switch drops is still open, and an end of input that it drops is sent again.
 - With no rehearsal, a show warns the speaker as it starts, and no silence prompts an offer.
 - A stand-in that has ended without completing can take over only if it got to a later milestone than the live command.
 - What the stand-in has already printed is replayed at its own pace, with each wait cut to a second. Typing skips to its latest output. If it gets about 16 MiB ahead, it's made to wait.
@@ -42,7 +47,7 @@
 - A stand-in whose echo is on gets a password once it's complete and the stand-in has been quiet for a tenth of a second, or else a second later. If it writes just then, it may have asked for no echo, so that stays off until it turns it on, or I answer a question that the live command echoes.
 - The terminal's replies about its cursor, status, features, version, keyboard and two main colors aren't typing. The stand-in gets one only for each such query of its own, which may be after keys that I typed later. Input that reads like one, as Shift-F3 may, is taken for one. Other replies go to both commands.
 - When piped input ends, each command gets the end of input once, as from Ctrl-D.
-- A rehearsal has no switch. It's saved only if the live command completes without passing over a milestone, and then waits for the stand-in. Otherwise the stand-in is stopped when the live command ends, unless it has passed over a milestone by then.
+- A rehearsal has no switch. It's saved only if the live command completes without passing over a milestone, and then waits for the stand-in. Otherwise the stand-in is stopped when the live command ends, unless it has passed over a milestone by then and no Ctrl-C is held back from it.
 - When a command ends or is stopped, so does every process that it started. One that's stopped gets SIGTERM, and is killed two seconds later. A script that exits sooner hangs up on its own programs.
 - Ctrl-C ends a command's whole line, unless the program that's running handles it and exits with 0. Where sh is bash, any exit code will do.
 - A log that can't be written to doesn't end a show. That's reported afterward.

@@ -6,7 +6,12 @@ Runs your live demo beside an offline stand-in, on Linux. Both get what you type
     tmp/spare timings example            # list them
     BAD_WIFI=1 tmp/spare show example    # this time it hangs: wait for the offer, and press Ctrl-T
 
-**Ctrl-T** switches, with or without an offer, and **Ctrl-\\** quits. Every other key goes to both commands, so Ctrl-C at a hung demo stops the stand-in too.
+**Ctrl-T** switches, with or without an offer, and **Ctrl-\\** quits. Every other key goes to both commands, but for Ctrl-C.
+
+**Ctrl-C** at a hung demo doesn't kill your spare. Until a switch, and in a rehearsal, it goes to the live command at once, and is held back from the stand-in along with all that you type after it.
+- If the live command then reaches another milestone, or completes, those keys were part of the demo, even if it only ignored them. The stand-in gets them in order, and each Ctrl-C only once it has reached the milestone that the live command had when you pressed it.
+- If you switch first, they're dropped, and you go on from the stand-in's screen. After that, Ctrl-C goes straight to the stand-in.
+- So Ctrl-C doesn't end a show whose stand-in can take over, or a rehearsal's wait for a stand-in that's stuck before a milestone. Use Ctrl-\\.
 
 An offer appears faintly beside the cursor, and in your log. A switch puts a notice on the screen, and labels the bottom row until the show ends. Both commands' errors go only to the log, so keep `tail -F example/speaker.log` open on your own screen.
 
@@ -66,7 +71,8 @@ The proofs start from the output, keys, exits and times that the system reports,
 - A rehearsal exits with 0 only if both commands printed every milestone in order and exited with 0, and then it does, unless a file, the screen or a signal stops it. "Printed" means that a line counted, as above.
 
 **Typing**
-- The same keys are queued for the stand-in and, until a switch, for the live command. The stand-in's are released once each and in order. Only an unfinished password is kept back from the stand-in with no deadline. *Only tested:* that all your keys get as far as that queue, and telling them from the terminal's replies.
+- The same keys are queued for the stand-in and, until a switch, for the live command. The stand-in's are released once each and in order, but for those that a switch drops. *Only tested:* that all your keys get as far as that queue, telling them from the terminal's replies, and waking in time to release them.
+- Until a switch, a Ctrl-C isn't released to the stand-in unless the live command has reached a later milestone or completed, and the stand-in has reached the milestone at which it was pressed. A switch drops the keys from the first Ctrl-C that the live command hasn't got past, and none before it. *Only tested:* that the show drops them at its switch, and parting keys that come in together.
 - A key that's marked as a password's is never released to the stand-in while its terminal reports that it echoes. *Only tested:* knowing a password prompt, reading and changing a terminal's echo, and delivering the keys. So it's tested, and not proved, that a password stays off the screen.
 
 ## What's only tested

@@ -8,6 +8,7 @@ import tasks
 import ./demo { Plan }
 import ./dialogue { Question }
 import ./handover { Progress, Status }
+import ./holdback { Holdback, Typing }
 import ./keys { Keys }
 import ./milestones { Piece, Skip, Tracker, joined, rise_between }
 import ./muffler { Muffler, settle_time }
@@ -48,6 +49,8 @@ pub type Cast {
   started_at: MonotonicTime,
   pub readonly is_input_open: Bool = true,
   is_input_mid_line: Bool = false,
+  // Keys that came in along with a Ctrl-T. They wait a turn, so that the switch can come first.
+  deferred_keys: List<u8> = [],
   is_live_dismissed: Bool = false,
   // What the live command was asking when it ended or was dismissed, until the next answer.
   abandoned_question: Question? = none,
@@ -58,6 +61,7 @@ pub type Cast {
   // When to look at its echo again, since it may turn that off just after a prompt.
   look_again_at: Duration? = none,
   inbox: Inbox,
+  holdback: Holdback,
   muffler: Muffler,
   // How this program left the stand-in's terminal, if it has turned its echo off.
   muted_modes: exec.TerminalModes? = none,
@@ -93,6 +97,7 @@ pub fn Cast.start(folder: Path, plan: Plan, take log: SpeakerLog) -> Cast {
     actors: [actor, actor],
     started_at: Clock.monotonic(),
     inbox: Inbox.new(),
+    holdback: Holdback.new(),
     muffler: Muffler.new(),
   }
 
@@ -161,6 +166,11 @@ pub fn Cast.wait(edit self, resizes: SignalQueue, until: Duration? = none) -> Ne
     Muffler.hear_stand_in called
   }
 
+  // Nor does any get around the Holdback, which only a switch opens.
+  claim Cast.release_typing called
+  claim never uses Muffler.add except [Cast.release_typing, Cast.send_reply, Cast.answer_queries]
+  claim Holdback.switch never called
+
   // The news is whole, and up to date.
   claim Cast.take_report(role: Role.live) called and Cast.take_report(role: Role.stand_in) called
   claim every Cast.take_report(_, role) returned report {
@@ -171,12 +181,16 @@ pub fn Cast.wait(edit self, resizes: SignalQueue, until: Duration? = none) -> Ne
   claim if result.live is some(report) { report.progress == @progress(:live) }
   claim if result.stand_in is some(report) { report.progress == @progress(:stand_in) }
 
+  release_due = @release_typing()
+
   // Keys are only written during a wait, so this is the time to look at the echo that they'll meet.
   @feed_stand_in()
   @watch_live_echo()
-  own_deadline = min(@muffler.next_deadline() else forever, @look_again_at else forever)
-  time_left = min(until else forever, own_deadline) - @now()
-  wants_input = @wants_input()
+  deadlines: [Duration?; 4] = [until, release_due, @muffler.next_deadline(), @look_again_at]
+  deadline = deadlines.filter_map(due => due).min() else forever
+  deferred = replace(edit @deferred_keys, [])
+  time_left = if deferred.is_empty() { deadline - @now() } else { 0s }
+  wants_input = deferred.is_empty() and @wants_input()
   (_, input, resize, _) = tasks.race(
     () => @children.wait(),
     () => read_input(wants_input),
@@ -187,7 +201,7 @@ pub fn Cast.wait(edit self, resizes: SignalQueue, until: Duration? = none) -> Ne
   while @children.next() is some(event) {
     if event is :output(:stand_in, _) | :error(:stand_in, _) { @muffler.hear_stand_in(@now()) }
     if event is :output(:live, _) | :error(:live, _) { @look_again_at = @now() + settle_time }
-    if event is :output(:stand_in, bytes) { @muffler.add(@inbox.hear_output(bytes), false) }
+    if event is :output(:stand_in, bytes) { @answer_queries(bytes) }
     match event {
       :output(role, bytes) => @hear_output(role, bytes)
       :error(role, bytes) => @log.add(role.label, bytes)
@@ -203,7 +217,7 @@ pub fn Cast.wait(edit self, resizes: SignalQueue, until: Duration? = none) -> Ne
     }
   }
 
-  pressed = @hear_input(input)
+  pressed = if deferred.is_empty() { @hear_input(input) } else { @hear_keys(deferred) }
   News {
     live: @take_report(:live),
     stand_in: @take_report(:stand_in),
@@ -215,10 +229,17 @@ pub fn Cast.wait(edit self, resizes: SignalQueue, until: Duration? = none) -> Ne
 // One command that isn't reading mustn't keep input from the other. But if neither is, a pipe such
 // as `yes` has to wait.
 fn Cast.wants_input(self) -> Bool {
-  is_backed_up = @actors.any(actor => not actor.unsent.is_empty())
-  has_room = @actors.any(actor => actor.status is :running and actor.unsent.is_empty())
-  @is_input_open and (has_room or not is_backed_up)
+  has_room = Role.all.any(role => @progress(role).status is :running and not @is_backed_up(role))
+  @is_input_open and (has_room or not Role.all.any(role => @is_backed_up(role)))
 }
+
+fn Cast.is_backed_up(self, role: Role) -> Bool {
+  is_holding_too_much = role is :stand_in and @holdback.held_bytes > max_queued_input_bytes
+  not @actors[Int(role)].unsent.is_empty() or (is_holding_too_much and not @is_typing_futile())
+}
+
+// Whether, short of a switch, no more keys can reach either command.
+pub fn Cast.is_typing_futile(self) -> Bool { @holdback.is_stuck(@progress(:live)) }
 
 fn read_input(is_wanted: Bool) -> Stdin.read {
   if is_wanted { return Stdin.read(input_chunk_bytes) }
@@ -231,10 +252,9 @@ fn Cast.hear_input(edit self, input: Stdin.read) -> Keys {
     :ok(bytes) => {
       (replies, typed) = queries.split_replies(bytes)
       for reply in take replies { @send_reply(reply) }
-      pressed = Keys.of(typed)
-      if pressed.typed.last() is some(key) { @is_input_mid_line = key is not '\n' | '\r' }
-      if not pressed.typed.is_empty() { @send(pressed.typed, @answered_by(pressed)) }
-      return pressed
+      (first, rest) = keys.cut_after_switch(typed)
+      @deferred_keys = rest
+      return @hear_keys(first)
     }
     :timed_out | :canceled => return Keys {}
     :closed => {}
@@ -242,17 +262,35 @@ fn Cast.hear_input(edit self, input: Stdin.read) -> Keys {
     :malformed => @log.note("input can't be read")
   }
 
-  // In the middle of a line, a terminal takes the first Ctrl-D only as the end of that line.
-  if @is_input_mid_line { @send([keys.end_of_input]) }
-  @send([keys.end_of_input])
+  @send_end_of_input()
   @is_input_open = false
   Keys {}
 }
 
+fn Cast.hear_keys(edit self, input: [u8]) -> Keys {
+  pressed = Keys.of(input)
+
+  // What comes before a Ctrl-C isn't held back with it.
+  cut = pressed.typed.find_or_end(keys.interrupt)
+  for typed in [pressed.typed[..cut], pressed.typed[cut..]] {
+    if typed.is_empty() or @is_typing_futile() { continue }
+    @send(typed, @answered_by(typed))
+    @is_input_mid_line = typed.last() is not some('\n' | '\r')
+  }
+
+  pressed
+}
+
+fn Cast.send_end_of_input(edit self) {
+  // In the middle of a line, a terminal takes the first Ctrl-D only as the end of that line.
+  if @is_input_mid_line { @send([keys.end_of_input]) }
+  @send([keys.end_of_input])
+}
+
 // Returns the question on the screen, if these keys finish answering it.
-fn Cast.answered_by(edit self, pressed: Keys) -> Question? {
+fn Cast.answered_by(edit self, typed: [u8]) -> Question? {
   shown = if @is_live_dismissed { Role.stand_in } else { Role.live }
-  if not pressed.ends_line() and not @reads_single_keys(shown) { return none }
+  if not keys.ends_line(typed) and not @reads_single_keys(shown) { return none }
   abandoned = @abandoned_question.take()
   @actors[Int(shown)].tracker.question() else abandoned
 }
@@ -338,25 +376,78 @@ fn Cast.set_stand_in_modes(edit self, modes: exec.TerminalModes) -> Bool {
 }
 
 fn Cast.send(edit self, typed: [u8], answered: Question? = none) {
-  // Both commands get the same keys, and the stand-in only by way of the Muffler.
-  claim Muffler.add(typed: typed).calls.size == 1
+  // Both commands get the same keys, and the stand-in only by way of the Holdback.
+  claim Holdback.add.calls.size == 1
+  claim before Holdback.add(_, typing, _) {
+    typing.keys == typed and typing.live_reached == (old self).progress(:live).reached
+  }
+
   claim Cast.send_to.calls.size == if @is_live_dismissed { 0 } else { 1 }
   claim before Cast.send_to(_, role, sent) { role is :live and sent == typed }
 
   @watch_live_echo()
   if not @is_live_dismissed {
-    if answered is not none and @is_echoing(:live) and @muffler.end_doubt(@now()) {
-      @unmute_stand_in()
-    }
-
     @actors[Int(Role.live)].tracker.hear_typing(typed, answered)
     @send_to(:live, typed)
   }
 
-  @actors[Int(Role.stand_in)].tracker.hear_typing(typed, answered)
-  @muffler.add(typed, @is_password_due)
+  typing = Typing {
+    keys: typed,
+    answered,
+    is_password: @is_password_due,
+    is_echoed_by_live: not @is_live_dismissed and @is_echoing(:live),
+    starts_mid_line: @is_input_mid_line,
+    live_reached: @progress(:live).reached,
+    live_showing: @actors[Int(Role.live)].tracker.showing(),
+  }
+
+  @holdback.add(typing, @now())
   @was_password_answered = @is_password_due and typed.last() is some(key) and keys.ends_answer(key)
   if @was_password_answered { @is_password_due = false }
+}
+
+// Passes on the typing that the stand-in may have by now. Returns when to try again.
+fn Cast.release_typing(edit self) -> Duration? {
+  claim before Holdback.next(_, live, stand_in_reached, _) {
+    live == (old self).progress(:live)
+      and stand_in_reached == (old self).progress(:stand_in).reached
+  }
+
+  claim after Holdback.next returned some(typing) { Muffler.add(typed: typing.keys) called }
+  claim before Muffler.add(_, typed, is_hidden) {
+    last Holdback.next returned some(typing)
+      and typed == typing.keys
+      and is_hidden == typing.is_password
+      and Muffler.add.calls.size + 1 == Holdback.next.calls.size
+  }
+
+  now = @now()
+  while @holdback.next(@progress(:live), @progress(:stand_in).reached, now) is some(typing) {
+    if typing.answered is not none and typing.is_echoed_by_live and @muffler.end_doubt(now) {
+      @unmute_stand_in()
+    }
+
+    @actors[Int(Role.stand_in)].tracker.hear_typing(typing.keys, typing.answered)
+    @muffler.add(typing.keys, typing.is_password)
+  }
+
+  @holdback.next_deadline(now)
+}
+
+// The stand-in never saw this typing, so whatever it answered or ended is still open.
+fn Cast.undo_typing(edit self, dropped: [Typing]) {
+  first = dropped.first() else return
+  @is_input_mid_line = first.starts_mid_line
+  if dropped.any(typing => typing.is_password) { @is_password_due = true }
+  if dropped.first_where(typing => typing.answered is not none) is some(typing) {
+    @abandoned_question = typing.answered
+  }
+
+  if not @is_input_open { @send_end_of_input() }
+}
+
+fn Cast.answer_queries(edit self, stand_in_output: [u8]) {
+  @muffler.add(@inbox.hear_output(stand_in_output), is_hidden: false)
 }
 
 // After a switch, a reply that the stand-in isn't waiting for is to a query that was replayed.
@@ -459,6 +550,7 @@ pub fn Cast.stop_live(edit self) {
   @keep_live_question()
   @is_live_dismissed = true
   @children.stop(:live)
+  @undo_typing(@holdback.switch(@progress(:live)))
 }
 
 // Ends both commands and all that they started, and waits until they're gone.

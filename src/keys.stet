@@ -19,8 +19,16 @@ pub fn Keys.of(input: [u8]) -> Keys {
   }
 }
 
+// Returns the input up to and including its first Ctrl-T, and the rest.
+pub fn cut_after_switch(input: [u8]) -> ([u8], [u8]) {
+  end = input.find(switch_key).map(at => at + 1) else input.size
+  (input[..end], input[end..])
+}
+
 // Whether a command that reads whole lines gets one from these keys.
-pub fn Keys.ends_line(self) -> Bool { @typed.any(key => key is '\r' | '\n' or key == end_of_input) }
+pub fn ends_line(typed: [u8]) -> Bool {
+  typed.any(key => key is '\r' | '\n' or key == end_of_input)
+}
 
 // Whether this key ends an answer, or gives up on it.
 pub fn ends_answer(key: u8) -> Bool {

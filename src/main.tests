@@ -376,15 +376,11 @@ test "a live command that crashes prompts an offer at once" {
   })
 }
 
-test "after a crash, Ctrl-C, Ctrl-\\ or the end of the input declines the offer" {
+test "after a crash, Ctrl-\\ or the end of the input declines the offer" {
   with_demo(() => {
     spare = start_show([:stdout("A\n")], canned, live_code: 1)
     pass(1s)
-    if each(some("\u{3}"), some("\u{1c}"), none) is some(key) {
-      spare.type_text(key)
-    } else {
-      spare.close_input()
-    }
+    if each(some("\u{1c}"), none) is some(key) { spare.type_text(key) } else { spare.close_input() }
 
     expect spare.wait_for_exit(5s) == 1 and spare.stdout() == "A\n"
   })
@@ -686,6 +682,65 @@ test "the stand-in gets every key but those from a Ctrl-C that the live command 
       expect spare.stdout().contains("has taken over") == has_switched
       pass(1s)
     }
+  })
+}
+
+test "keys that come in together are held, dropped and passed on just as if they came apart" {
+  with_demo(() => {
+    spare = start_show([:sleep(1h)], [:sleep(1h)])
+    spare.type_text("a{ctrl_c}b{switch_key}c{ctrl_c}d")
+    pass(100ms)
+    expect Exec.stdin_of(1) == "ac{ctrl_c}d"
+  })
+}
+
+test "the stand-in gets the end of the input once, whatever a switch drops" {
+  (input, expected) = each(("a\n\u{3}b", "a\n\u{4}"), ("a\u{3}b\n", "a\u{4}\u{4}"))
+  with_demo(() => {
+    offline: List<ScriptStep> = [:sleep(each(0s, 5s)), :stdout("A\n"), :sleep(1h)]
+    spare = start_show([:stdout("A\n"), :sleep(1h)], offline)
+    pass(1s)
+    spare.type_text(input + switch_key)
+    spare.close_input()
+    pass(1m)
+    expect Exec.stdin_of(1) == expected
+  })
+}
+
+test "a live command isn't past Ctrl-C just because its last line ends when it dies" {
+  (before, after, expected) = each(("A", "^C", ""), ("", "^CA", ctrl_c))
+  with_demo(() => {
+    live: List<ScriptStep> = [:stdout(before), :read_until(ctrl_c), :stdout(after)]
+    spare = start_show(live, [:sleep(1h)], live_code: 130)
+    pass(1s)
+    spare.type_text(ctrl_c)
+    pass(1s)
+    expect speaker_log().contains("live reached 1") and Exec.stdin_of(1) == expected
+  })
+}
+
+test "a question whose answer was dropped can be answered again before a late stand-in asks" {
+  with_demo(() => {
+    offline: List<ScriptStep> = [:stdout("A\n"), :read_until("\r"), :stdout("x\r\nSite: B\n")]
+    live: List<ScriptStep> = [:stdout("A\nSite: "), :read_until("\r"), :stdout("\r\n"), :sleep(1h)]
+    spare = start_show(live, offline)
+    for typed in [ctrl_c, "\r", switch_key, "x\r"] {
+      pass(1s)
+      spare.type_text(typed)
+    }
+
+    expect spare.wait_for_exit(5s) == 0
+  })
+}
+
+test "a rehearsal that has failed doesn't wait for a stand-in that's cut off by Ctrl-C" {
+  with_demo(() => {
+    script("live", [each(ScriptStep.read_until(ctrl_c), ScriptStep.sleep(500ms))], 130)
+    script("offline", [:stdout("B\n"), :sleep(1h)])
+    spare = start_command("rehearse talk")
+    pass(1s)
+    spare.type_text(ctrl_c)
+    expect spare.wait_for_exit(5s) == 1 and Exec.stdin_of(1) == ""
   })
 }
 

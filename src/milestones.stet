@@ -79,6 +79,9 @@ pub fn Tracker.new(milestones: [Milestone]) -> Tracker {
 
 pub fn Tracker.has_reached_all(self) -> Bool { @reached == @milestones.size }
 
+// Returns how many milestones it would have reached if its current line ended here.
+pub fn Tracker.showing(self) -> Size { @find_milestone().map(found => found + 1) else @reached }
+
 // Reads the command's next output, and returns it cut at the end of each milestone's line.
 pub fn Tracker.push(edit self, output: [u8]) -> List<Piece> {
   // Nothing is lost, added or reordered.

@@ -11,7 +11,7 @@ import ./timings { Rehearsal }
 type Stopwatch { rehearsal: Rehearsal, quiet_since: Duration = 0s }
 
 // Runs until both commands have ended. The timings are saved as soon as the live one succeeds. If
-// it fails, the stand-in is only waited for if that has passed over a milestone.
+// it fails, the stand-in is only waited for if that has passed over a milestone, and can get keys.
 pub fn run(edit demo: Demo, edit cast: Cast, resizes: SignalQueue) {
   claim before Demo.add_rehearsal(_, saved) {
     last measure returned some(pauses) and saved == pauses
@@ -33,7 +33,7 @@ pub fn run(edit demo: Demo, edit cast: Cast, resizes: SignalQueue) {
     io.write_stdout("\r\nWaiting for the stand-in to finish.\r\n")
   }
 
-  while cast.progress(:stand_in).status is :running {
+  while cast.progress(:stand_in).status is :running and not cast.is_typing_futile() {
     if cast.wait(resizes).keys.asks_to_quit or tasks.is_canceled() { return }
   }
 }

@@ -5,7 +5,6 @@ import tasks
 import ./cast { Cast, News, Report }
 import ./demo { Demo }
 import ./handover { Handover, Phase, Trouble }
-import ./keys
 import ./milestones { Piece, joined }
 import ./screen { Screen }
 import ./speaker_log { SpeakerLog }
@@ -84,7 +83,7 @@ pub fn run(talk: Demo, edit cast: Cast, resizes: SignalQueue) -> Bool {
   claim before Screen.close {
     last Handover.outcome returned :completed | :broken
       or Show.is_stranded returned true
-      or Show.is_quit returned true
+      or is_quit returned true
   }
 
   cast.log.note(
@@ -98,7 +97,7 @@ pub fn run(talk: Demo, edit cast: Cast, resizes: SignalQueue) -> Bool {
   var show = Show { handover: Handover.new(), screen: Screen.new(screen.window()) }, now = 0s
   while show.handover.outcome() is :running and not show.is_stranded(cast) {
     news = cast.wait(resizes, until: show.handover.next_deadline(talk.timings, now))
-    if show.is_quit(news) { break }
+    if is_quit(news) { break }
     now = cast.now()
     show.hear(news, now)
     show.play_cues(talk, edit cast, now)
@@ -119,13 +118,7 @@ fn Show.is_stranded(self, cast: Cast) -> Bool {
   @handover.phase is :live and @handover.live.status is :broken and not cast.is_input_open
 }
 
-// Ctrl-C belongs to the demo, unless the command that the audience sees is already gone.
-fn Show.is_quit(self, news: News) -> Bool {
-  is_live_gone = @handover.phase is not :taken_over and @handover.live.status is :broken
-  news.keys.asks_to_quit
-    or tasks.is_canceled()
-    or (is_live_gone and news.keys.typed.has(keys.interrupt))
-}
+fn is_quit(news: News) -> Bool { news.keys.asks_to_quit or tasks.is_canceled() }
 
 fn Show.hear(edit self, news: News, now: Duration) {
   // Until the switch, the audience gets all of the live command's output, and nothing else.

@@ -51,4 +51,20 @@ def test_a_rehearsal_that_ends_with_ctrl_c_is_saved():
         assert "in 2 rehearsals" in show.seen, show.seen
 
 
+def test_a_late_stand_in_loses_neither_of_two_ctrl_cs_nor_the_answers_beside_them():
+    twice = "n=0; trap 'n=$((n+1)); echo got $n' INT; echo Serving; read a; echo waiting; " \
+        'until test $n = 2; do sleep 0.05; done; read b; echo "$a $b" >&2; echo Stopped'
+    show = Show(twice, f"{LATE}; {twice}", ["Serving", "Stopped"], "rehearse")
+    for cue, keys in [
+        ("Serving", "one\r"), ("waiting", INTERRUPT), ("got 1", INTERRUPT), ("got 2", "two\r"),
+    ]:
+        show.wait_to_see(cue)
+        time.sleep(0.25)  # The stand-in gets them no further apart than they're typed.
+        show.type(keys)
+    show.wait_for_log("live exited")
+    show.let_go()
+    show.finish(0)
+    assert "stand-in: one two" in show.file("speaker.log")
+
+
 run_tests(globals())

@@ -188,6 +188,18 @@ def test_a_password_stays_hidden_if_the_live_command_goes_while_asking_for_it():
             finish_without_secrets(show, [password])
 
 
+def test_a_password_stays_hidden_if_ctrl_c_at_its_prompt_is_dropped():
+    for trap in ["", "trap '' INT; "]:
+        show = Show(trap + LOG_IN, f"read p; {KEEP}")
+        show.wait_to_see("Password: ")
+        show.type(INTERRUPT)
+        time.sleep(0.2)  # If that kills the live command, it has by now.
+        show.type("\r" + SWITCH)
+        show.wait_to_see(NOTICE)
+        show.type(SECRETS[0] + "\r")
+        finish_without_secrets(show, SECRETS[:1])
+
+
 def test_typing_shows_again_if_the_live_command_goes_with_its_echo_off_after_a_password():
     for ending, note in [("exit 1", "live exited"), ("echo sent >&2; sleep 60", "live: sent")]:
         show = Show(f"stty -echo; printf 'Password: '; read p; {ending}", f"read p; {KEEP}")
@@ -364,6 +376,9 @@ def test_a_signal_that_is_not_handled_ends_the_whole_line():
             show = start_both(command, command)
             time.sleep(0.1)  # So that each is in its wait.
             show.type(key)
+            if key == INTERRUPT:
+                show.wait_for_log("stopped short")
+                show.type(SWITCH + INTERRUPT)
             show.finish(1)
             assert not show.file("went"), wait
 
