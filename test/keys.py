@@ -3,6 +3,7 @@
 import time
 from stage import ASK, INTERRUPT, LATE, NOTICE, SWITCH, Show, run_tests
 
+STOP, START = "\x13", "\x11"
 DEPLOY = ["Connected", "Deployed"]
 
 
@@ -65,6 +66,16 @@ def test_a_late_stand_in_loses_neither_of_two_ctrl_cs_nor_the_answers_beside_the
     show.let_go()
     show.finish(0)
     assert "stand-in: one two" in show.file("speaker.log")
+
+
+def test_a_switch_unfreezes_the_stand_in():
+    show = Show("echo Connected; sleep 60", "echo Connected; sleep 1; echo Deployed", DEPLOY)
+    show.wait_to_see("Connected\r\n")
+    show.type(STOP)
+    time.sleep(2)
+    show.type(SWITCH)
+    show.finish(0)
+    assert "Deployed" in show.seen.partition(NOTICE)[2], show.seen
 
 
 run_tests(globals())
