@@ -78,4 +78,55 @@ def test_a_switch_unfreezes_the_stand_in():
     assert "Deployed" in show.seen.partition(NOTICE)[2], show.seen
 
 
+def test_a_stray_ctrl_s_is_undone_wherever_it_has_got_to_when_the_switch_comes():
+    for modes in ["echo", "-echo"]:  # With no echo, it's held as a password's key until Enter.
+        for presses in [
+            [STOP, SWITCH], [STOP + SWITCH], [SWITCH, STOP], [STOP, START, STOP, SWITCH],
+            [STOP, INTERRUPT, START, SWITCH], [INTERRUPT, STOP, SWITCH],
+        ]:
+            show = Show(f"stty {modes}; echo A; sleep 60", f'{LATE}; echo A; {ASK}; echo "<$s>"; echo B')
+            show.wait_to_see("A\r\n")
+            for keys in presses:
+                show.type(keys)
+                show.read()
+            show.let_go()
+            show.wait_to_see("Site: ")
+            show.type("blog\r")
+            show.finish(0)
+            assert "<blog>" in show.seen, (presses, show.seen)
+
+
+def test_ctrl_c_undoes_a_stray_ctrl_s_for_a_late_stand_in_as_it_does_for_the_live_command():
+    show = Show(serve("exit 0"), f"{LATE}; {serve('exit 0')}", ["Serving"], "rehearse")
+    show.wait_to_see("Serving\r\n")
+    show.type(STOP + INTERRUPT)
+    show.wait_for_log("live exited")
+    show.let_go()
+    show.finish(0)
+
+
+def test_a_stand_in_that_reads_ctrl_s_as_a_key_gets_no_ctrl_q():
+    show = Show("echo A; sleep 60", 'stty -ixon; echo A; read s; echo "$s" > got; echo; echo B')
+    show.wait_for_log("stand-in reached 1")
+    show.type(STOP + SWITCH)
+    show.wait_to_see(NOTICE)
+    show.type("\r")
+    show.finish(0)
+    assert show.file("got") == STOP + "\n"
+
+
+def test_ctrl_s_after_the_switch_pauses_the_stand_in():
+    for key in [START, SWITCH]:
+        show = Show("sleep 60", f"{LATE}; echo B")
+        show.wait_for_log("show started")
+        show.type(SWITCH + STOP)
+        show.wait_to_see(NOTICE)
+        show.wait_for_log("live was stopped")
+        show.let_go()
+        time.sleep(0.3)
+        assert "stand-in reached" not in show.file("speaker.log")
+        show.type(key)
+        show.finish(0)
+
+
 run_tests(globals())
