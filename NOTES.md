@@ -40,6 +40,7 @@
 - A live command that dies isn't past a Ctrl-C just because of a milestone that it was showing, with no line feed, when I pressed it.
 - Until a switch, the stand-in gets a Ctrl-C as far apart from the keys beside it as I typed it, up to a quarter of a second, and as long after its own latest milestone.
 - A question or a password prompt whose answer a switch drops is still open, and an end of input that it drops is sent again.
+- A Ctrl-C that's held back unfreezes the stand-in too, and Ctrl-S doesn't freeze it while a switch waits. After the switch, Ctrl-S does, until Ctrl-Q or Ctrl-T.
 - With no rehearsal, a show warns the speaker as it starts, and no silence prompts an offer.
 - A stand-in that has ended without completing can take over only if it got to a later milestone than the live command.
 - What the stand-in has already printed is replayed at its own pace, with each wait cut to a second. Typing skips to its latest output. If it gets about 16 MiB ahead, it's made to wait.

@@ -13,6 +13,8 @@ Runs your live demo beside an offline stand-in, on Linux. Both get what you type
 - If you switch first, they're dropped, and you go on from the stand-in's screen. After that, Ctrl-C goes straight to the stand-in.
 - So Ctrl-C doesn't end a show whose stand-in can take over, or a rehearsal's wait for a stand-in that's stuck before a milestone. Use Ctrl-\\.
 
+If a stray **Ctrl-S** has frozen the stand-in, asking for a switch unfreezes it.
+
 An offer appears faintly beside the cursor, and in your log. A switch puts a notice on the screen, and labels the bottom row until the show ends. Both commands' errors go only to the log, so keep `tail -F example/speaker.log` open on your own screen.
 
 ## Your own demo
@@ -76,6 +78,6 @@ The proofs start from the output, keys, exits and times that the system reports,
 - A key that's marked as a password's is never released to the stand-in while its terminal reports that it echoes. *Only tested:* knowing a password prompt, reading and changing a terminal's echo, and delivering the keys. So it's tested, and not proved, that a password stays off the screen.
 
 ## What's only tested
-Besides what's marked above: that a stand-in takes over at the matching place however early or late it asks its questions, which rehearsals are saved, and stopping the processes. That a command's reported progress never falls is also checked on every call.
+Besides what's marked above: that a stand-in takes over at the matching place however early or late it asks its questions, unfreezing it, which rehearsals are saved, and stopping the processes. That a command's reported progress never falls is also checked on every call.
 
 src/main.tests runs whole shows in simulated time, with drawn questions, pauses and milestones. src/muffler.tests draws when the stand-in changes its echo, and src/screen.tests uses a terminal emulator. test/ uses real commands, terminals and signals.

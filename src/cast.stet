@@ -65,6 +65,10 @@ pub type Cast {
   muffler: Muffler,
   // How this program left the stand-in's terminal, if it has turned its echo off.
   muted_modes: exec.TerminalModes? = none,
+  // Whether the stand-in has been sent a Ctrl-S, and no Ctrl-Q since.
+  is_stand_in_frozen: Bool = false,
+  // From a request for a switch, until Ctrl-S is pressed at the stand-in's own screen.
+  is_freezing_unwanted: Bool = false,
 }
   claim every method except [stop_live] { @is_live_dismissed == old @is_live_dismissed }
 
@@ -161,7 +165,12 @@ pub fn Cast.wait(edit self, resizes: SignalQueue, until: Duration? = none) -> Ne
 
   // No key gets around the Muffler, and it hears whenever the stand-in writes.
   claim Cast.feed_stand_in called
-  claim never uses Cast.send_to except [Cast.send, Cast.send_reply, Cast.feed_stand_in]
+  claim never uses Cast.send_to except [
+    Cast.send,
+    Cast.send_reply,
+    Cast.feed_stand_in,
+    Cast.unfreeze_stand_in,
+  ]
   claim after Children<Role>.next returned some(:output(:stand_in, _) | :error(:stand_in, _)) {
     Muffler.hear_stand_in called
   }
@@ -185,6 +194,9 @@ pub fn Cast.wait(edit self, resizes: SignalQueue, until: Duration? = none) -> Ne
 
   // Keys are only written during a wait, so this is the time to look at the echo that they'll meet.
   @feed_stand_in()
+
+  // Ctrl-C unfreezes a terminal, but a frozen stand-in would never get far enough to be sent it.
+  if @is_freezing_unwanted or @holdback.held_bytes > 0 { @unfreeze_stand_in() }
   @watch_live_echo()
   deadlines: [Duration?; 4] = [until, release_due, @muffler.next_deadline(), @look_again_at]
   deadline = deadlines.filter_map(due => due).min() else forever
@@ -269,6 +281,8 @@ fn Cast.hear_input(edit self, input: Stdin.read) -> Keys {
 
 fn Cast.hear_keys(edit self, input: [u8]) -> Keys {
   pressed = Keys.of(input)
+  if @is_live_dismissed and pressed.typed.has(keys.freeze) { @is_freezing_unwanted = false }
+  if pressed.asks_to_switch { @is_freezing_unwanted = true }
 
   // What comes before a Ctrl-C isn't held back with it.
   cut = pressed.typed.find_or_end(keys.interrupt)
@@ -345,8 +359,28 @@ fn Cast.feed_stand_in(edit self) {
     match @muffler.next_action(@is_echoing(:stand_in), @now()) else return {
       :mute => if not @mute_stand_in() { return }
       :unmute => @unmute_stand_in()
-      :send(typed) => @send_to(:stand_in, typed)
+      :send(typed) => {
+        @send_to(:stand_in, typed)
+        if typed.last_where(key => key == keys.freeze or key == keys.unfreeze) is some(key) {
+          @is_stand_in_frozen = key == keys.freeze
+        }
+      }
     }
+  }
+}
+
+fn Cast.unfreeze_stand_in(edit self) {
+  // It only sends Ctrl-Q, and only to a terminal that keeps that key from its command.
+  claim before Cast.send_to(_, role, typed) {
+    role is :stand_in
+      and typed == [0x11]
+      and last Cast.modes(role: Role.stand_in) returned some(found)
+      and found.has(:ixon)
+  }
+
+  was_frozen = replace(edit @is_stand_in_frozen, false)
+  if was_frozen and @modes(:stand_in) is some(modes) and modes.has(:ixon) {
+    @send_to(:stand_in, [keys.unfreeze])
   }
 }
 

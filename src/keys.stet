@@ -5,6 +5,8 @@ const quit_key: u8 = 0x1c    // Ctrl-\
 
 pub const interrupt: u8 = 0x03     // Ctrl-C
 pub const end_of_input: u8 = 0x04  // Ctrl-D
+pub const freeze: u8 = 0x13        // Ctrl-S
+pub const unfreeze: u8 = 0x11      // Ctrl-Q
 
 pub data Keys { typed: List<u8> = [], asks_to_switch: Bool = false, asks_to_quit: Bool = false }
 
