@@ -129,4 +129,21 @@ def test_ctrl_s_after_the_switch_pauses_the_stand_in():
         show.finish(0)
 
 
+def test_tapping_through_a_rehearsed_step_does_not_make_it_prompt_an_offer():
+    step = "echo Connected; sleep 4; echo; echo Deployed"
+    rehearsals = {key: Show(step, step, DEPLOY, "rehearse") for key in "\r "}
+    for _ in range(7):
+        time.sleep(0.5)
+        for key, rehearsal in rehearsals.items():
+            rehearsal.type(key)
+    shows = []
+    for rehearsal in rehearsals.values():
+        rehearsal.finish(0)
+        assert 3500 < rehearsal.saved_pauses()[1] < 5000, rehearsal.seen
+        shows.append(Show(step, step, DEPLOY, pauses=rehearsal.saved_pauses()))
+    for show in shows:
+        show.finish(0)
+        assert "OFFER" not in show.file("speaker.log")
+
+
 run_tests(globals())

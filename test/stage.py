@@ -8,12 +8,12 @@ LATE = "until test -e go; do sleep 0.05; done"
 
 
 class Show:
-    """One run of `show`, for a demo with a patience of one second, or of `rehearse`."""
+    """One run of `show`, by default with a patience of one second, or of `rehearse`."""
 
-    def __init__(self, live, stand_in, milestones=("A", "B"), command="show"):
+    def __init__(self, live, stand_in, milestones=("A", "B"), command="show", pauses=(0,)):
         self.folder = tempfile.mkdtemp(dir=".")
         plan = {"live": live, "stand_in": stand_in, "milestones": milestones}
-        timings = {"rehearsals": [{"longest_pauses_ms": [0]}]}
+        timings = {"rehearsals": [{"longest_pauses_ms": pauses}]}
         for name, value in [("demo.json", plan), ("rehearsals.json", timings)]:
             with open(f"{self.folder}/{name}", "w") as file:
                 json.dump(value, file)
@@ -38,6 +38,9 @@ class Show:
     def file(self, name):
         path = f"{self.folder}/{name}"
         return open(path).read() if os.path.exists(path) else ""
+
+    def saved_pauses(self):
+        return json.loads(self.file("rehearsals.json"))["rehearsals"][-1]["longest_pauses_ms"]
 
     def read(self):
         while select.select([self.keyboard], [], [], 0.02)[0]:
