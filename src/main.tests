@@ -850,11 +850,11 @@ fn act_out(command: Str, timeline: Timeline) {
   expect spare.wait_for_exit(5s) == 0
 }
 
-fn silences(timeline: Timeline) -> List<Int> {
+fn silences(timeline: Timeline, ended_by: [Event]) -> List<Int> {
   var lengths: List<Int> = [0]
   for (wait, event) in timeline {
     lengths[lengths.size - 1] += wait
-    if event is :live_output | :typing { lengths.push(0) }
+    if ended_by.has(event) { lengths.push(0) }
   }
 
   lengths
@@ -863,12 +863,12 @@ fn silences(timeline: Timeline) -> List<Int> {
 fn expect_offers(practice: Timeline, timeline: Timeline) {
   // A silence may be exactly as long as the patience, so the fakes mustn't add to it.
   sim.set_max_delay(0ms)
-  longest = silences(practice).max() else 0
+  longest = silences(practice, [:live_output]).max() else 0
   with_demo(() => {
     act_out("rehearse talk", practice)
     act_out("show talk", timeline)
     expect speaker_log().count("OFFER")
-      == silences(timeline).count(length => 2 * length > 3 * longest + 2)
+      == silences(timeline, [:live_output, :typing]).count(length => 2 * length > 3 * longest + 2)
   })
 }
 

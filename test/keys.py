@@ -1,6 +1,6 @@
 #!/usr/bin/env python3
 """Presses keys that could harm the stand-in or mislead the show, at a real terminal."""
-import time
+import random, time
 from stage import ASK, INTERRUPT, LATE, NOTICE, SWITCH, Show, run_tests
 
 STOP, START = "\x13", "\x11"
@@ -144,6 +144,52 @@ def test_tapping_through_a_rehearsed_step_does_not_make_it_prompt_an_offer():
     for show in shows:
         show.finish(0)
         assert "OFFER" not in show.file("speaker.log")
+
+
+# Each key that a terminal treats in its own way, and a few that it doesn't.
+KEYS = [*"ab _.é\t\r\n\x7f\x7f\x00\x01\x03\x04\x08\x11\x12\x13\x15\x16\x17\x1a", "\x1b[A"]
+MODES = "-echo echonl -icanon -isig -iexten -ixon -icrnl -onlcr -opost -echoctl -echoe -echok " \
+    "-echoke noflsh".split()
+
+
+def test_no_key_ends_a_rehearsed_pause_whatever_the_terminal_makes_of_it():
+    draw = random.Random(1)
+    runs = []
+    for count in range(32):
+        modes = " ".join(["echo"] + draw.sample(MODES, count % 4))
+        live = f"stty {modes}; trap '' INT TSTP; echo A; {LATE}; echo; echo B"
+        presses = ["".join(draw.choices(KEYS, k=draw.choice([1, 1, 4]))) for _ in range(30)]
+        runs.append((Show(live, "echo A; echo B", command="rehearse"), modes, presses + [START * 2]))
+    for show, _, _ in runs:
+        show.wait_to_see("A")
+        show.wait_for_log("stand-in exited")
+    start = time.monotonic()
+    time.sleep(0.3)
+    for at in range(31):
+        for show, _, presses in runs:
+            show.type(presses[at])
+        time.sleep(0.05)
+    time.sleep(0.3)
+    quiet_ms = int((time.monotonic() - start) * 1000)
+    for show, _, _ in runs:
+        show.let_go()
+    for show, modes, presses in runs:
+        show.finish(0)
+        assert show.saved_pauses()[1] >= quiet_ms, (show.saved_pauses(), modes, presses, show.seen)
+
+
+def test_a_commands_own_echoing_ends_a_rehearsed_pause():
+    for modes in ["echo", "-echo"]:
+        show = Show(f"stty {modes}; echo A; head -n 1; {LATE}; echo B", "echo A; echo B", command="rehearse")
+        show.wait_to_see("A\r\n")
+        start = time.monotonic()
+        time.sleep(0.5)
+        show.type("x\r")
+        time.sleep(0.5)
+        whole_ms = (time.monotonic() - start) * 1000
+        show.let_go()
+        show.finish(0)
+        assert show.saved_pauses()[1] < whole_ms, show.seen
 
 
 run_tests(globals())
