@@ -2,7 +2,6 @@
 
 ## Open questions about the spec
 - Should Ctrl-C end a rehearsal that's "Waiting for the stand-in to finish"? It doesn't if the stand-in is stuck before its last milestone, since by rule 10 it's held until then. Ctrl-\ does.
-- Should typing end a pause in a rehearsal? It does, so if I tap Enter through a slow step, only short pauses are saved, and that same step prompts an offer on stage.
 - Should the stand-in get the terminal's replies before it asks for them? It doesn't, since they'd spoil a plain script's answers. But one that only asks after I've answered may throw my answer away as it looks for its reply.
 - Is a live command that hangs with its echo off, as some spinners do, asking for a password? It's taken to be, so after a switch my next answer is hidden, and may wait for Enter even at a one-key question.
 - Is a repeated line harmless if it reads like both an earlier milestone and a later one, as a second early "Done" does with "Done", "Built", "Done"? A show would take it for the later one, so a rehearsal refuses it.
@@ -14,7 +13,7 @@
 1. The audience is told that the stand-in has taken over, before they see any of its output.
 2. A switch never repeats a section that the live command completed.
 3. A switch waits until the stand-in has reached the milestone that the live command has.
-4. A pause no longer than one seen in rehearsal never prompts a switch.
+4. A pause no longer than one seen in rehearsal never prompts a switch, whatever I typed during it.
 5. Nothing switches unless I ask for it.
 6. Both commands get what I type, except that a switch drops the keys that are held back with a Ctrl-C. Their errors go to my log and not to the audience.
 7. A stand-in that asks the same questions and prints the same milestones can take over at the matching place, whether it asks before or after I answer, so long as it doesn't throw my answer away.
@@ -34,7 +33,7 @@
 - If one of the live command's last 100 lines before a question read like that question and then a milestone, and didn't count, the same line doesn't count for a late command either, the first time that it prints it in that section.
 - Only the latest 1,000 answered questions that a command hasn't asked are remembered.
 - A silence is compared with the longest rehearsed pause of the whole demo, even one spent waiting for me to type.
-- A pause ends when the live command prints or the speaker types, in a rehearsal and in a show. Errors don't end one. An offer is taken back when its pause ends.
+- Errors don't end a pause. An offer is taken back when its pause ends.
 - A live command that ends without completing prompts an offer at once. Ctrl-\ or the end of the input then ends the show.
 - Held keys are dropped when the switch is made, and not when I ask for it. So they include what I type while it waits, and the live command may still get past them meanwhile.
 - A live command that dies isn't past a Ctrl-C just because of a milestone that it was showing, with no line feed, when I pressed it.

@@ -37,7 +37,7 @@ Each command is a shell line, which runs in that folder on a terminal of its own
 - Full-screen programs suit it poorly: a switch replays text, and not the screen that was drawn before the milestone.
 - The hint and the label use the terminal's one saved cursor, so a command that saves its own may then draw in the wrong place. The hint can also push the end of a full row off the screen.
 - Until a switch, a stand-in that asks the terminal something, such as where its cursor is, only gets a reply if the live command asks too.
-- Don't type during a slow step in a rehearsal, since each key ends a pause.
+- In a rehearsal, only the live command's own output ends a pause, and not your keys or its terminal's echo of them. A command's own echoing, as over ssh, still counts as output, so don't type through a slow step there. In a show, typing restarts the clock.
 - A switch is offered after a silence of more than 1.5 times the longest rehearsed pause, plus a second. To forget the rehearsals, delete rehearsals.json.
 
 The exit code is 0 if the demo completed, 1 if it didn't, and 2 if the arguments are wrong or a file or the screen can't be used. A command has completed once it has reached its last milestone and exited with 0. A rehearsal exits with 0 only if both commands completed, and printed every milestone in order.
@@ -66,7 +66,7 @@ The proofs start from the output, keys, exits and times that the system reports,
 **Offers**
 - While the live command runs, a silence no longer than a saved pause never prompts an offer.
 - A silence of more than 1.5 times the longest saved pause plus a second does prompt one, and so does a live command that ends without completing, unless you've already asked or the stand-in has failed without getting further. The show asks to be woken in time, sets the hint and adds to your log.
-- A rehearsal and a show end a pause at the same events, and what a rehearsal hands over to be saved covers every pause that it measured. *Only tested:* writing and reading rehearsals.json, and the log's words.
+- Whatever ends a pause in a rehearsal ends one in a show, and a key by itself ends none in a rehearsal. What a rehearsal hands over to be saved covers every pause that it measured. *Only tested:* that a terminal's echo ends none there, writing and reading rehearsals.json, and the log's words.
 
 **Rehearsals**
 - Each milestone that a command reaches was either printed or recorded as passed over.

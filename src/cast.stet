@@ -21,21 +21,30 @@ pub table Role | label: Str | title: Str {
   stand_in     | "stand-in" | "the stand-in"
 }
 
-// What one command has written since the last wait, and where that leaves it.
-pub data Report { pieces: List<Piece>, progress: Progress }
+// What one command has written since the last wait, and where that leaves it. It `has_acted` if
+// it ended, or wrote anything but its terminal's echo.
+pub data Report { pieces: List<Piece>, progress: Progress, has_acted: Bool }
 
 // What happened during a wait. A command that neither wrote nor ended has no report.
 pub data News { live: Report?, stand_in: Report?, keys: Keys, is_resized: Bool }
 
-// A pause ends when the live command prints or ends, or the speaker types. A rehearsal and a show
-// both claim to measure by this.
+// In a show, a pause ends when the live command prints or ends, or the speaker types.
 pub spec fn News.ends_pause(self) -> Bool { @live is not none or not @keys.typed.is_empty() }
+
+// In a rehearsal typing doesn't end one, since the speaker may keep still on stage.
+pub spec fn News.ends_rehearsed_pause(self) -> Bool {
+  // So a show never measures the same pause as longer.
+  claim if result { @ends_pause() }
+
+  @live is some(report) and report.has_acted
+}
 
 type Actor {
   tracker: Tracker,
   status: Status = :running,
   // None until the command writes or ends, and again once that has been reported.
   unreported: List<Piece>? = none,
+  has_acted: Bool = false,
   // Input that the command has no room for yet.
   unsent: List<u8> = [],
 }
@@ -497,8 +506,8 @@ fn Cast.send_reply(edit self, take reply: Reply) {
 }
 
 fn Cast.send_to(edit self, role: Role, typed: [u8]) {
-  is_echoing = @is_echoing(role)
-  @actors[Int(role)].tracker.await_echo(typed, is_echoing)
+  modes = @modes(role)
+  @actors[Int(role)].tracker.await_echo(typed, modes)
   @actors[Int(role)].unsent.extend(typed)
   @send_unsent(role)
 }
@@ -513,7 +522,8 @@ fn Cast.take_report(edit self, role: Role) -> Report? {
   claim if result is some(report) { rise_between(report.pieces, 0, report.progress.reached) }
 
   pieces = try @actors[Int(role)].unreported.take()
-  Report { pieces, progress: @progress(role) }
+  has_acted = replace(edit @actors[Int(role)].has_acted, false)
+  Report { pieces, progress: @progress(role), has_acted }
 }
 
 fn Cast.hear_output(edit self, role: Role, bytes: [u8]) {
@@ -522,7 +532,9 @@ fn Cast.hear_output(edit self, role: Role, bytes: [u8]) {
 
   before = @progress(role).reached
   edit actor = @actors[Int(role)]
+  own_bytes = actor.tracker.own_bytes
   actor.unreported = (actor.unreported.take() else []) + actor.tracker.push(bytes)
+  if actor.tracker.own_bytes > own_bytes { actor.has_acted = true }
   @log_milestones(role, before)
 }
 
@@ -536,6 +548,7 @@ fn Cast.hear_exit(edit self, role: Role, status: exec.ExitStatus) {
   edit actor = @actors[Int(role)]
   actor.tracker.end_line()
   actor.unsent.clear()
+  actor.has_acted = true
   actor.status = if status is :exited(0) and actor.tracker.has_reached_all() {
     :completed
   } else {

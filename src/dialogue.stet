@@ -3,7 +3,8 @@
 // A terminal echoes keys at once, so if the command is still busy they land at the start of
 // whatever it prints next. And a question's line is usually ended by the echo of Enter. If that
 // came before the question, or was hidden, whatever the command prints next shares the line.
-import ./echo { add_echo, max_typed_bytes }
+import ./discipline { max_typed_bytes }
+import ./echo { add_echo }
 import ./line { erase_character }
 
 // A stand-in may never ask a question, and each line that it prints is compared with all of them.

@@ -1,23 +1,17 @@
-// Picks the echo of the speaker's keys out of a command's output.
+// Picks a command's own echo of the speaker's keys out of its text.
 //
-// A terminal echoes each key once, as it arrives. So the echo is the very next output, unless some
-// of the command's own lines were still on their way.
-
-// As much as a terminal holds of one line.
-pub const max_typed_bytes = 4096
+// If its terminal isn't echoing, a command may do that itself, on the line where they're typed.
+import ./discipline { max_typed_bytes, rubout }
 
 // Backspace, Ctrl-U and Ctrl-W are each expected as this byte, which stands for any number of
 // rubouts.
 const erase: u8 = 0x7f
-const rubout = "\u{8} \u{8}"
 
 pub type EchoWatch {
   // The echo of the latest keys, and how much of it has come.
   expected: List<u8> = [],
   seen: Size = 0,
   rubout_bytes_seen: Size = 0,
-  // Whether the terminal was echoing. If not, the command may do that itself, on the same line.
-  is_promised: Bool = false,
   // The last byte of the command's own, if any has come since those keys.
   overtaken_by: u8? = none,
 }
@@ -27,14 +21,12 @@ pub fn EchoWatch.new() -> EchoWatch { EchoWatch {} }
 
 pub fn EchoWatch.awaited_bytes(self) -> Size { @expected.size - @seen }
 
-// Notes keys that are being written to the command's terminal.
-pub fn EchoWatch.add_keys(edit self, keys: [u8], is_echoing: Bool) {
+// Notes keys that are being written to a terminal that won't echo them.
+pub fn EchoWatch.add_keys(edit self, keys: [u8]) {
   // An echo that was missed, or never came, mustn't stand in the way of these.
-  if @overtaken_by is not none or is_echoing != @is_promised or @awaited_bytes() > max_typed_bytes {
-    @seen = @expected.size
-  }
+  if @overtaken_by is not none or @awaited_bytes() > max_typed_bytes { @seen = @expected.size }
 
-  self = EchoWatch { expected: copy @expected[@seen..], is_promised: is_echoing }
+  self = EchoWatch { expected: copy @expected[@seen..] }
   for key in keys {
     if key is 0x7f | 0x15 | 0x17 { @expected.push(erase) } else { add_echo(edit @expected, key) }
   }
@@ -47,7 +39,7 @@ pub fn EchoWatch.read_byte(edit self, byte: u8) -> Bool {
 
   if @overtaken_by is none | some('\n') and @advance(byte) { return true }
   @overtaken_by = byte
-  if byte == '\n' and not @is_promised { @seen = @expected.size }
+  if byte == '\n' { @seen = @expected.size }
   false
 }
 

@@ -3,11 +3,13 @@
 // Section 0 runs from the start through the first milestone's line, section 1 from there through
 // the second's, and so on. So a command that has reached n milestones has completed the sections
 // below n, and is writing section n.
+import exec { TerminalModes }
 import ./dialogue { Dialogue, Question }
 import ./echo { EchoWatch }
 import ./escapes
 import ./keys { ends_answer }
 import ./line { Line }
+import ./terminal_echo { TerminalEcho }
 
 // A whole line as the audience reads it, in which * stands for any text.
 pub type Milestone = Text where not it.is_blank(), "can't be blank"
@@ -40,6 +42,8 @@ pub type Tracker {
   pub readonly milestones: List<Milestone>,
   pub readonly reached: Size = 0,
   pub readonly skips: List<Skip> = [],
+  // How much it has written, apart from its terminal's echo.
+  pub readonly own_bytes: Int = 0,
   parser: escapes.Parser,
   line: Line,
   // If typing has broken into the command's own text, how that would read without the echo.
@@ -47,7 +51,8 @@ pub type Tracker {
   // Whether the line has named a password since the last answer, even if that's now drawn over.
   has_named_password: Bool = false,
   dialogue: Dialogue,
-  echo: EchoWatch,
+  terminal_echo: TerminalEcho,
+  own_echo: EchoWatch,
   // For each byte so far, how many milestones had been reached before it.
   reached_before: ProofOnly<List<Int>> = proof_only([]),
   // The milestone that each line so far has counted as, if it counted.
@@ -73,7 +78,8 @@ pub fn Tracker.new(milestones: [Milestone]) -> Tracker {
     parser: escapes.Parser.new(),
     line: Line.new(),
     dialogue: Dialogue.new(),
-    echo: EchoWatch.new(),
+    terminal_echo: TerminalEcho.new(),
+    own_echo: EchoWatch.new(),
   }
 }
 
@@ -99,7 +105,7 @@ pub fn Tracker.push(edit self, output: [u8]) -> List<Piece> {
       == old @reached_before + labels(pieces) + output[start..at].map(_ => Int(@reached))
 
     section = @reached
-    @read_byte(byte)
+    @read_byte(byte, is_from_terminal: @terminal_echo.read_byte(output[at..]))
     if @reached != section or at + 1 == output.size {
       pieces.push(Piece { section, bytes: output[start..at + 1] })
       start = at + 1
@@ -109,15 +115,16 @@ pub fn Tracker.push(edit self, output: [u8]) -> List<Piece> {
   pieces
 }
 
-fn Tracker.read_byte(edit self, byte: u8) {
+fn Tracker.read_byte(edit self, byte: u8, is_from_terminal: Bool) {
   claim @reached_before == old @reached_before + [Int(old @reached)]
 
   // A section never ends in the middle of a line.
   claim byte == '\n' or @reached == old @reached
 
   @reached_before = proof_only(@reached_before + [Int(@reached)])
+  if not is_from_terminal { @own_bytes += 1 }
   match @parser.push(byte) {
-    :text => @add_text(byte)
+    :text => @add_text(byte, is_from_terminal)
     :sequence(sequence) => {
       @line.follow(sequence)
       if edit @unbroken is some(unbroken) { unbroken.follow(sequence) }
@@ -159,11 +166,12 @@ pub fn Tracker.hear_typing(edit self, keys: [u8], answered: Question? = none) {
 
 // Notes that keys have now gone to the command's terminal, which may be a while after they're
 // typed.
-pub fn Tracker.await_echo(edit self, keys: [u8], is_echoing: Bool) {
+pub fn Tracker.await_echo(edit self, keys: [u8], terminal: TerminalModes?) {
   claim @reached == old @reached
 
   @keep_own_text()
-  @echo.add_keys(keys, is_echoing)
+  if terminal is some(modes) { @terminal_echo.add_keys(keys, modes) }
+  if terminal?.has(:echo) == true { @own_echo = EchoWatch.new() } else { @own_echo.add_keys(keys) }
 }
 
 fn Tracker.keep_own_text(edit self) {
@@ -187,7 +195,7 @@ pub fn Tracker.end_line(edit self) {
   @has_named_password = false
   @unbroken = none
   @dialogue.end_line(@line.end() else [], @reached, @reached > section)
-  @dialogue.start_line(@echo.awaited_bytes())
+  @dialogue.start_line(@terminal_echo.awaited_bytes() + @own_echo.awaited_bytes())
 }
 
 // The echo of Enter ends the line on the screen, but the command's own line goes on.
@@ -232,8 +240,8 @@ fn Tracker.reach(edit self, printed: Size) {
   @printed = proof_only(@printed + [Int(printed)])
 }
 
-fn Tracker.add_text(edit self, byte: u8) {
-  is_echo = @echo.read_byte(byte)
+fn Tracker.add_text(edit self, byte: u8, is_from_terminal: Bool) {
+  is_echo = is_from_terminal or @own_echo.read_byte(byte)
   if byte == '\n' {
     return if is_echo { @break_line() } else { @end_line() }
   }

@@ -97,7 +97,7 @@ test "the last line counts without a line feed, once the output ends" {
 // Types at a terminal whose echo is on.
 fn Tracker.send(edit self, keys: [u8], answered: Question? = none) {
   @hear_typing(keys, answered)
-  @await_echo(keys, is_echoing: true)
+  @await_echo(keys, TerminalModes {})
 }
 
 test "the echo of typing doesn't hide a milestone, and other text still does" {
@@ -212,8 +212,8 @@ test "a milestone that a hidden answer breaks into counts once" {
   var tracker = Tracker.new(["Built", "Built"])
   tracker.hear_typing("secret\r")
   _ = tracker.push(start)
-  tracker.await_echo("secret", is_echoing: false)
-  tracker.await_echo("\r", is_echoing: true)
+  tracker.await_echo("secret", terminal: none)
+  tracker.await_echo("\r", TerminalModes {})
   _ = tracker.push("\r\n{end}\r\n")
   expect tracker.reached == 1
 }

@@ -71,11 +71,11 @@ fn measure(demo: Demo, edit cast: Cast, resizes: SignalQueue, edit display: Scre
 }
 
 fn Stopwatch.hear(edit self, section: Size, news: News, now: Duration) {
-  claim @quiet_since == if news.ends_pause() { now } else { old @quiet_since }
-  claim Rehearsal.add_pause.calls.size == if news.ends_pause() { 1 } else { 0 }
+  claim @quiet_since == if news.ends_rehearsed_pause() { now } else { old @quiet_since }
+  claim Rehearsal.add_pause.calls.size == if news.ends_rehearsed_pause() { 1 } else { 0 }
   claim before Rehearsal.add_pause(_, _, pause) { pause == now - old @quiet_since }
 
-  if news.live is none and news.keys.typed.is_empty() { return }
+  if news.live?.has_acted != true { return }
   @rehearsal.add_pause(section, now - @quiet_since)
   @quiet_since = now
 }
