@@ -192,4 +192,26 @@ def test_a_commands_own_echoing_ends_a_rehearsed_pause():
         assert show.saved_pauses()[1] < whole_ms, show.seen
 
 
+def test_typing_a_line_that_reads_like_a_milestone_repeats_no_section():
+    start = "echo Commit message:; read m; echo Committed; echo Built"
+    show = Show(f"{start}; sleep 60", f"{start}; echo Deploy finished", ["Committed", "Built", "Deploy *"])
+    show.wait_to_see("Commit message:\r\n")
+    show.type("Deploy the blog\r")
+    show.wait_to_see("Built\r\n")
+    show.type(SWITCH)
+    show.finish(0)
+    assert show.seen.count("Committed\r") == show.seen.count("Built\r") == 1, show.seen
+    assert "Deploy finished" in show.seen.partition(f'{NOTICE}, after "Built"')[2], show.seen
+
+
+def test_a_typed_milestone_counts_only_if_each_command_prints_it_back():
+    quiet = "echo Built; echo 'Status?'; read s"
+    parrot = f'{quiet}; echo "$s"'
+    for live, stand_in, code in [(quiet, quiet, 1), (parrot, quiet, 1), (parrot, parrot, 0)]:
+        show = Show(live, stand_in, ["Built", "Done"], "rehearse")
+        show.wait_to_see("Status?\r\n")
+        show.type("Done\r")
+        show.finish(code)
+
+
 run_tests(globals())
