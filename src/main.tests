@@ -620,6 +620,61 @@ test "typing ahead doesn't change which lines are milestones" (turns: Turns) {
   })
 }
 
+// A milestone, and two lines of a command's own. Each is written in two parts, either side of a |.
+table Shape  | milestone: Str  | matching: Str      | other: Str {
+  exact      | "Done"          | "Do|ne"            | "Un|Done"
+  open_end   | "Deploy *"      | "Depl|oy finished" | "Depl|oying"
+  open_start | "* Done"        | "Copying... |Done" | "Message: |"
+  both_ends  | "Deploy * Done" | "Depl|oy is Done"  | "|Done"
+}
+
+table Phrase | keys: Str             | echo: Str {
+  done       | "Done"                | "Done"
+  deploy     | "Deploy "             | "Deploy "
+  space      | " "                   | " "
+  enter      | "\r"                  | "\r\n"
+  pasted     | "Done\rDeploy Done\r" | "Done\r\nDeploy Done\r\n"
+  reworded   | " x\u{17}Done"        | " x\u{8} \u{8}Done"
+  paused     | "Do\u{13}\u{11}ne"    | "Done"
+}
+
+data TypedLine { is_milestone: Bool, phrases: [Phrases; 2] }
+type Phrases = List<Phrase> where it.size <= 3
+type TypedLines = List<TypedLine> where it.size <= 3
+
+test "only a command's own lines are milestones, whatever its terminal echoes among them" (
+  shape: Shape,
+  lines: TypedLines,
+) {
+  var steps = List<ScriptStep>(), typed = List<Text>()
+  for line in lines {
+    text = if line.is_milestone { shape.matching } else { shape.other }
+    for at, part in "{text}\r\n".split('|').list() {
+      for phrase in line.phrases[at] {
+        steps += [:read_until(phrase.keys), :stdout(phrase.echo)]
+        typed.push(phrase.keys)
+      }
+
+      steps.push(:stdout(part))
+    }
+  }
+
+  with_demo(() => {
+    Exec.terminal = exec.TerminalModes {}
+    declare(List.filled(4, shape.milestone))
+    spare = start_show(steps + [:sleep(1h)], steps + [:sleep(1h)])
+    for phrase in typed {
+      pass(1s)
+      spare.type_text(phrase)
+    }
+
+    pass(1s)
+    for label in ["live", "stand-in"] {
+      expect speaker_log().count("{label} reached") == lines.count(line => line.is_milestone)
+    }
+  })
+}
+
 type Beat = letter | ctrl_c | live_milestone | stand_in_milestone | live_crash | switch
 type Beats = List<Beat> where it.size <= 14
 
