@@ -5,13 +5,13 @@
 - Should the stand-in get the terminal's replies before it asks for them? It doesn't, since they'd spoil a plain script's answers. But one that only asks after I've answered may throw my answer away as it looks for its reply.
 - Is a live command that hangs with its echo off, as some spinners do, asking for a password? It's taken to be, so after a switch my next answer is hidden, and may wait for Enter even at a one-key question.
 - Is a repeated line harmless if it reads like both an earlier milestone and a later one, as a second early "Done" does with "Done", "Built", "Done"? A show would take it for the later one, so a rehearsal refuses it.
-- Has a command "printed" a milestone that I type as a whole line, when no question is showing? Its terminal's echo counts for it, even in a rehearsal.
 - Should all that the live command reads key by key with its echo off be kept from the stand-in's echo? That would hide a starred "Token:", but also what I type at a shell or over ssh. Today it takes the word "password" or "passphrase".
 - If the live command prints "$ Done" as ordinary output and then prompts with "$ ", is a late stand-in's first "$ Done" that output, or the prompt and then the milestone? Nothing can tell. It's taken as the output, which keeps rule 2 at the cost of rule 7. Nor can anything tell when a late stand-in echoes an answer itself, and that reads like a milestone. It counts as one.
+- If my Enter cuts a command's own line in two, as in "Not ", Enter, "Deployed", should a half that reads like a milestone count? It does, since nothing can tell that from a prompt and the line after it. That keeps rule 7, but the milestone may come too early, which can break rule 2.
 
 ## Rules that must always hold
 1. The audience is told that the stand-in has taken over, before they see any of its output.
-2. A switch never repeats a section that the live command completed.
+2. A switch never repeats a section that the live command completed, not even because of the terminal's echo of my typing.
 3. A switch waits until the stand-in has reached the milestone that the live command has.
 4. A pause no longer than one seen in rehearsal never prompts a switch, whatever I typed during it.
 5. Nothing switches unless I ask for it.
@@ -24,7 +24,7 @@
 ## Other rules
 - A switch shows the unfinished section again from its start, and stops the live command for good.
 - While a switch waits, the audience still sees the live command, and any milestone that it reaches moves the place to switch at. A request can't be taken back, but lapses if the live command completes.
-- A line counts as a milestone once it ends, or its command does. The echo of an answer to a question isn't one by itself, but that of other typing counts like any other line. A line of over 64 KiB never counts.
+- A line counts as a milestone once it ends, or its command does. A command's own echo of an answer to a question isn't one by itself, but that of other typing counts like any other line. A line of over 64 KiB never counts.
 - Text that's written over a line replaces all of it from there on. The cursor's column is followed, at one to a character, but not its row.
 - A line that my typing breaks into, even with Enter, also counts as it would read without the echo. But what I've answered isn't joined to the next line if it has a "?", or ends in one of `: > $ # %`.
 - A key's echo is discounted once. If the terminal wasn't echoing, that's only on the line where I typed it.

@@ -32,6 +32,7 @@ Each command is a shell line, which runs in that folder on a terminal of its own
 
 - Have the stand-in ask the same questions in the same order. Keep it at least as fast as the live command, since some password prompts throw away what was typed early.
 - A milestone may come straight after a question on the same line, as in `Site: Deployed`. That happens when the stand-in asks after you've answered, or the answer is a password. The question is the unfinished line that the live command shows as you answer, and each answer lets each command print those words once in front of a milestone. So if the stand-in words its question differently, or you answer before the live command has asked, as piped input does, such a milestone doesn't count. Printing a line feed before the milestone always works.
+- A line that's only the terminal's echo of your typing is never a milestone, but the same words count if the command then prints them. The echo is part of a milestone only as the answer to a question that the milestone spells out, as `Site: *` does. If your Enter cuts the command's own line in two, it's read as a prompt and then a line, so either half can count. The first can only be the milestone that's due.
 - In a show, a later milestone counts for any that are still due, and your log says that those were "passed over". So a stray line that reads like a later milestone can make a switch repeat finished sections, or leave some out. A rehearsal refuses that: it names the command and both milestones, and exits with 1. If it was the live command, nothing is saved. Printing an earlier milestone again is harmless, unless a later one reads the same.
 - Some programs, such as an interactive shell, write their prompts to standard error. Add `2>&1` to show those, along with their errors.
 - Full-screen programs suit it poorly: a switch replays text, and not the screen that was drawn before the milestone.
@@ -54,7 +55,7 @@ The proofs start from the output, keys, exits and times that the system reports,
 
 **Sections**
 - A command's output is cut into pieces that join up to it exactly. Each byte's section is the number of milestones reached before it, so sections never fall, and none is above the number reached.
-- A line counts as the first milestone still to come that it matches. One with no star matches just the same text, apart from surrounding spaces. *Only tested:* what a star matches, putting a line together from colors and redrawing, and telling a question or an echo from the command's own text, which decides what the line is.
+- A line counts as the first milestone still to come that it matches. One with no star matches just the same text, apart from surrounding spaces. But a line that's all taken for the terminal's echo never counts, and one that the echo of Enter ends passes over no milestone. *Only tested:* what a star matches, when a line that's partly echo matches, putting a line together from colors and redrawing, and telling a question or an echo from the command's own text, which decides what the line is.
 
 **The switch**
 - Nothing switches unless you ask. A switch is never made while the stand-in is behind, going by the lines that counted, and a requested one is made as soon as a stand-in that hasn't failed catches up, unless the live command has completed.

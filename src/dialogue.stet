@@ -3,7 +3,7 @@
 // A terminal echoes keys at once, so if the command is still busy they land at the start of
 // whatever it prints next. And a question's line is usually ended by the echo of Enter. If that
 // came before the question, or was hidden, whatever the command prints next shares the line.
-import ./discipline { max_typed_bytes }
+import ./discipline { last_word_start, max_typed_bytes }
 import ./echo { add_echo }
 import ./line { erase_character }
 
@@ -113,7 +113,9 @@ pub fn Dialogue.hear_typing(edit self, line: [u8], keys: [u8], answered: Questio
           exchange.answer = entered
         }
       }
-      0x7f => erase_character(edit @typed)  // The backspace key sends this.
+      0x7f => erase_character(edit @typed)              // The backspace key sends this.
+      0x15 => @typed.clear()                            // Ctrl-U
+      0x17 => @typed.truncate(last_word_start(@typed))  // Ctrl-W
       else => add_echo(edit @typed, key)
     }
 
@@ -126,8 +128,13 @@ fn Dialogue.hear_answer(edit self, line: [u8], take answered: Question) {
   for earlier in @recent_lines { answered.drop_decoy(earlier.text, [0], earlier.section) }
   if @unasked.size == max_unasked { _ = @unasked.remove(0) }
   if not answered.decoys.is_empty() { @has_had_decoys = true }
+  is_asked = printed == answered.words
+  earlier_count = @unasked.size
   @unasked.push(answered)
   @exchange = Exchange { settled: @settle(line), answer: some([]) }
+
+  // Erasing what was typed ahead of a question garbles its line, but it has still been asked.
+  if is_asked { @unasked.truncate(earlier_count) }
   for edit question in @unasked {
     if not printed.is_empty() and question.words.starts_with(printed) {
       question.printed_bytes = printed.size

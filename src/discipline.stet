@@ -66,8 +66,8 @@ pub fn Discipline.press(edit self, keys: [u8], modes: TerminalModes) -> Echo {
         echo.add_key(key, modes)
       }
       :erase_word => {
-        while @line.last() is some(last) and not is_in_word(last) { @rub_out(edit echo, modes) }
-        while @line.last() is some(last) and is_in_word(last) { @rub_out(edit echo, modes) }
+        start = last_word_start(@line)
+        while @line.size > start { @rub_out(edit echo, modes) }
       }
       :erase_line => @erase_line(key, edit echo, modes)
       :quote => {
@@ -111,6 +111,12 @@ fn is_control(key: u8) -> Bool { key is 0..=0x1f | 0x7f and key != '\t' }
 
 fn is_in_word(byte: u8) -> Bool {
   byte.is_letter() or byte.is_digit() or byte is '_' | 0x80..=0xff
+}
+
+// Returns how much of the line Ctrl-W leaves.
+pub fn last_word_start(line: [u8]) -> Int {
+  end = line.find_last_where(is_in_word) else 0
+  line[..end].find_last_where(byte => not is_in_word(byte)).map(at => at + 1) else 0
 }
 
 fn Discipline.erase_line(edit self, key: u8, edit echo: Echo, modes: TerminalModes) {

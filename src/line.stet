@@ -9,9 +9,15 @@ pub const max_line_bytes = 1 << 16
 
 const backspace: u8 = 0x08
 
+// A line's text from the first of the terminal's echo to the last. It `is_mixed` if some of the
+// command's own comes between them.
+pub data Span { start: Size, end: Size, is_mixed: Bool = false }
+
 pub type Line {
   // The line without its escape sequences, or none if it's too long.
   pub readonly text: List<u8>? = some([]),
+  // None until the terminal echoes on this line.
+  pub readonly echo: Span? = none,
   // The cursor's column, from 0, if it has moved since the last text.
   moved_to: Int? = none,
   // What came before the cursor when the command last saved it.
@@ -23,6 +29,7 @@ pub fn Line.new(text: [u8] = "") -> Line { Line { text } }
 // Returns the line's text, and starts on the next.
 pub fn Line.end(edit self) -> List<u8>? {
   @moved_to = none
+  @echo = none
   replace(edit @text, some([]))
 }
 
@@ -33,10 +40,30 @@ pub fn Line.add_text(edit self, byte: u8) {
   edit text = @text else return
   if byte == backspace {
     erase_character(edit text)
+    @trim_echo()
   } else if text.size < max_line_bytes {
     text.push(byte)
   } else {
     @text = none
+  }
+}
+
+// Adds a byte that the terminal echoed. Enter only counts as echo on a line that has nothing else.
+pub fn Line.add_echo(edit self, byte: u8) {
+  if byte is '\r' | '\n' and @size() > 0 { return @add_text(byte) }
+  @cut_at_cursor()
+  start = @echo?.start else @size()
+  is_mixed = @echo is some(echo) and (echo.is_mixed or echo.end < @size())
+  @add_text(byte)
+  @echo = Span { start: min(start, @size()), end: @size(), is_mixed }
+}
+
+fn Line.size(self) -> Size { @text?.size else 0 }
+
+// Forgets the echo that has been erased or written over.
+fn Line.trim_echo(edit self) {
+  if @echo is some(echo) and echo.end > @size() {
+    @echo = if echo.start < @size() { Span { ..echo, end: @size() } } else { none }
   }
 }
 
@@ -59,6 +86,8 @@ pub fn Line.follow(edit self, sequence: [u8]) {
     ['8'] | ['[', 'u'] => @restore_cursor()
     else => {}
   }
+
+  @trim_echo()
 }
 
 // Whatever has been written to the left of the saved place was likely on another row.
@@ -74,6 +103,7 @@ fn Line.column(self) -> Int { @moved_to else (@text else []).count(starts_charac
 fn Line.cut_at_cursor(edit self) {
   column = @moved_to.take() else return
   @text = if column == 0 { some([]) } else { @text.map(text => fit(text, column)) }
+  @trim_echo()
 }
 
 // Cuts or pads the text to this many characters.

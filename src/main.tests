@@ -593,12 +593,22 @@ type Presses = List<Press> where it.size <= 3
 type Turns = List<Turn> where it.size <= 4
 
 test "typing ahead doesn't change which lines are milestones" (turns: Turns) {
-  var steps = List<ScriptStep>(), typed = List<Text>()
+  commands_echo = each(true, false)
+  var steps = List<ScriptStep>(), typed = List<Text>(), columns = 0
   for turn in turns {
     for at, part in [if turn.is_milestone { "0 " } else { "10 " }, "fail", "ed\r\n"] {
       for press in turn.presses[at] {
         steps += [:read_until(press.key), :stdout(press.echo)]
         typed.push(press.key)
+
+        // Ctrl-U also rubs out what was typed before.
+        if press is :start_over { steps.push(:stdout("\u{8} \u{8}".repeat(columns))) }
+
+        match press {
+          :enter | :start_over => columns = 0
+          :one | :letter | :arrow => columns += press.echo.char_count()
+          :typo => {}
+        }
       }
 
       steps.push(:stdout(part))
@@ -606,6 +616,7 @@ test "typing ahead doesn't change which lines are milestones" (turns: Turns) {
   }
 
   with_demo(() => {
+    if not commands_echo { Exec.terminal = exec.TerminalModes {} }
     declare(List.filled(4, "0 failed"))
     spare = start_show(steps, steps)
     for key in typed {
@@ -659,6 +670,11 @@ test "only a command's own lines are milestones, whatever its terminal echoes am
     }
   }
 
+  // Nothing can tell "Un", Enter and "Done" from a prompt, its answer and then the milestone.
+  printed = lines.count(line => {
+    line.is_milestone or (shape is :exact and line.phrases[1].any(phrase => phrase.keys.has('\r')))
+  })
+
   with_demo(() => {
     Exec.terminal = exec.TerminalModes {}
     declare(List.filled(4, shape.milestone))
@@ -669,9 +685,7 @@ test "only a command's own lines are milestones, whatever its terminal echoes am
     }
 
     pass(1s)
-    for label in ["live", "stand-in"] {
-      expect speaker_log().count("{label} reached") == lines.count(line => line.is_milestone)
-    }
+    for label in ["live", "stand-in"] { expect speaker_log().count("{label} reached") == printed }
   })
 }
 

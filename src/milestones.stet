@@ -8,7 +8,7 @@ import ./dialogue { Dialogue, Question }
 import ./echo { EchoWatch }
 import ./escapes
 import ./keys { ends_answer }
-import ./line { Line }
+import ./line { Line, Span }
 import ./terminal_echo { TerminalEcho }
 
 // A whole line as the audience reads it, in which * stands for any text.
@@ -169,14 +169,14 @@ pub fn Tracker.hear_typing(edit self, keys: [u8], answered: Question? = none) {
 pub fn Tracker.await_echo(edit self, keys: [u8], terminal: TerminalModes?) {
   claim @reached == old @reached
 
-  @keep_own_text()
   if terminal is some(modes) { @terminal_echo.add_keys(keys, modes) }
   if terminal?.has(:echo) == true { @own_echo = EchoWatch.new() } else { @own_echo.add_keys(keys) }
 }
 
 fn Tracker.keep_own_text(edit self) {
   if @unbroken is not none { return }
-  text = @dialogue.own_text(@line.text else return)
+  line = @line.text else return
+  text = @dialogue.own_text(line).last_items(line.size - (@line.echo?.end else 0))
   if not text.trim().is_empty() { @unbroken = Line.new(text) }
 }
 
@@ -192,17 +192,34 @@ pub fn Tracker.end_line(edit self) {
 
   section = @reached
   if @find_milestone() is some(printed) { @reach(printed) }
+  @start_line(was_milestone: @reached > section)
+}
+
+fn Tracker.start_line(edit self, was_milestone: Bool) {
   @has_named_password = false
   @unbroken = none
-  @dialogue.end_line(@line.end() else [], @reached, @reached > section)
+  @dialogue.end_line(@line.end() else [], @reached, was_milestone)
   @dialogue.start_line(@terminal_echo.awaited_bytes() + @own_echo.awaited_bytes())
 }
 
-// The echo of Enter ends the line on the screen, but the command's own line goes on.
-fn Tracker.break_line(edit self) {
+// The echo of Enter ends the line on the screen, but the command's own line goes on. So a line that
+// the terminal has cut short may be the milestone that's due, but is no reason to pass over that.
+fn Tracker.break_line(edit self, is_from_terminal: Bool) {
+  claim if is_from_terminal { @skips == old @skips }
+
+  // A line that's only the terminal's echo never counts.
+  claim if old @line.text is some(line) and old @line.echo == Span { start: 0, end: line.size } {
+    @reached == old @reached
+  }
+
   section = @reached
   unbroken = @unbroken.take()
-  @end_line()
+  if is_from_terminal and @find_milestone() != section {
+    @start_line(was_milestone: false)
+  } else {
+    @end_line()
+  }
+
   if @reached == section { @unbroken = unbroken }
 }
 
@@ -212,24 +229,55 @@ fn Tracker.find_milestone(self) -> Size? {
     @reached <= found < @milestones.size and @line.text is not none
   }
 
-  claim if @line.text is some(line) and @dialogue.text_starts(line, @reached) returns starts {
+  claim if @line.text is some(line) and @text_starts(line) returns starts {
     every at in @reached..@milestones.size {
       if at <= (result else at) {
         (result == at)
-          == (starts.any(start => matches(@milestones[at], line[start..]))
+          == (starts.any(start => reads_as(@milestones[at], line, start, @line.echo))
             or (@unbroken?.text is some(own) and matches(@milestones[at], own)))
       }
     }
   }
 
+  // A line that's only the terminal's echo counts for nothing by itself.
+  claim if @line.text is some(line) and @line.echo == Span { start: 0, end: line.size } {
+    result is none or @unbroken is not none
+  }
+
   line = try @line.text
-  starts = @dialogue.text_starts(line, @reached)
+  starts = @text_starts(line)
   skipped = try @milestones[@reached..].find_where(milestone => {
-    starts.any(start => matches(milestone, line[start..]))
+    starts.any(start => reads_as(milestone, line, start, @line.echo))
       or (@unbroken?.text is some(own) and matches(milestone, own))
   })
 
   @reached + skipped
+}
+
+// Returns each place where the command's own text may start, in a line that has ended.
+fn Tracker.text_starts(self, line: [u8]) -> List<Int> {
+  claim every start in result { 0 <= start <= line.size }
+  claim if @line.echo is none { result == @dialogue.text_starts(line, @reached) }
+
+  var starts = @dialogue.text_starts(line, @reached)
+  if @line.echo is some(echo) and echo.end < line.size and not echo.is_mixed {
+    if starts.has(echo.start) { starts.push(echo.end) }
+  }
+
+  starts
+}
+
+// Whether the line is this milestone's from `start` on. The terminal's echo can be part of that
+// only as the answer to a question that the milestone spells out, as "Site: *" does.
+fn reads_as(milestone: Str, line: [u8], start: Int, echoed: Span?) -> Bool {
+  if not matches(milestone, line[start..]) { return false }
+  echo = echoed else return true
+  if start >= echo.end { return start < line.size }
+  if start >= echo.start or echo.end < line.size { return false }
+  question = line[start..echo.start]
+  not question.trim().is_empty()
+    and (milestone.trim().bytes.starts_with(question.trim())
+      or matches(milestone, concat([question, "*"])))
 }
 
 fn Tracker.reach(edit self, printed: Size) {
@@ -242,12 +290,18 @@ fn Tracker.reach(edit self, printed: Size) {
 
 fn Tracker.add_text(edit self, byte: u8, is_from_terminal: Bool) {
   is_echo = is_from_terminal or @own_echo.read_byte(byte)
+  if is_from_terminal {
+    // Some of the command's own text may have come since the keys were typed.
+    if (@line.echo?.end else 0) != @line.text?.size { @keep_own_text() }
+    @line.add_echo(byte)
+  }
+
   if byte == '\n' {
-    return if is_echo { @break_line() } else { @end_line() }
+    return if is_echo { @break_line(is_from_terminal) } else { @end_line() }
   }
 
   if not is_echo and edit @unbroken is some(unbroken) { unbroken.add_text(byte) }
-  @line.add_text(byte)
+  if not is_from_terminal { @line.add_text(byte) }
   if byte.is_letter() and ends_in_password_word(@line.text else []) { @has_named_password = true }
 }
 

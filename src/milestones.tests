@@ -207,6 +207,74 @@ test "a plain question isn't joined to the line after its answer" {
   expect tracker.reached == reached
 }
 
+test "an answer is part of a milestone only if that spells out its question" {
+  (milestone, reached) =
+    each(("Site: blog", 1), ("Site: *", 1), ("S*: *", 1), ("* blog", 0), ("S* blog", 0))
+  var tracker = Tracker.new([milestone])
+  _ = tracker.push("Site: ")
+  tracker.send("blog\r", tracker.question())
+  _ = tracker.push("blog\r\n")
+  expect tracker.reached == reached
+}
+
+test "a line that Enter cuts short passes over no milestone" {
+  var tracker = Tracker.new(["Built", "Deploy *"])
+  _ = tracker.push("Deploy pending")
+  tracker.send("\r", tracker.question())
+  _ = tracker.push("\r\n\r\u{1b}[KBuilt\r\n")
+  expect tracker.reached == 1 and tracker.skips.is_empty()
+}
+
+test "a milestone counts after any unfinished line that Enter may have answered" {
+  shown = each("Press Enter", "Un")
+  var tracker = Tracker.new(["Done"])
+  _ = tracker.push(shown)
+  tracker.send("\r", tracker.question())
+  _ = tracker.push("\r\n")
+  (keys, echo) = each(("", ""), (" x\u{17}y", " x\u{8} \u{8}y"), ("x\u{11}y", "xy"))
+  tracker.send(keys)
+  _ = tracker.push("{echo}Done\r\n")
+  expect tracker.reached == 1
+}
+
+test "typing that has been erased isn't discounted from the command's own line" {
+  var tracker = Tracker.new(["0 failed"])
+  tracker.send("1" + each("\u{7f}", "\u{15}", "\u{17}"))
+  _ = tracker.push("1\u{8} \u{8}10 failed\r\n")
+  expect tracker.reached == 0
+}
+
+test "a question that erasing has garbled isn't asked again" {
+  var tracker = Tracker.new(["A"])
+  for (keys, output) in [("x", "xSite:"), ("\u{15}", "\u{8} \u{8}")] {
+    tracker.send(keys)
+    _ = tracker.push(output)
+  }
+
+  tracker.send("\r", tracker.question())
+  _ = tracker.push("\r\nSite: A\r\n")
+  expect tracker.reached == 0
+}
+
+test "not even a lone star matches a line that's only echo" {
+  (keys, echo) = each(("\r", "\r\n"), ("x\r", "x\r\n"), ("x\u{7f}\r", "x\u{8} \u{8}\r\n"))
+  var tracker = Tracker.new(["*"])
+  tracker.send(keys + "y")
+  _ = tracker.push(echo + "y")
+  tracker.end_line()
+  expect tracker.reached == 0
+}
+
+test "a milestone counts if it's drawn over the echo, or was on its way as the keys were sent" {
+  var tracker = Tracker.new(["Built *"])
+  tracker.send("Bye")
+  for piece in each(["Bye", "\rBuilt it\r\n"], ["Built itBye", "\r\n"], ["Built it\r\n", "Bye"]) {
+    _ = tracker.push(piece)
+  }
+
+  expect tracker.reached == 1
+}
+
 test "a milestone that a hidden answer breaks into counts once" {
   (start, end) = each(("Built", ""), ("Bui", "lt"))
   var tracker = Tracker.new(["Built", "Built"])
