@@ -214,4 +214,19 @@ def test_a_typed_milestone_counts_only_if_each_command_prints_it_back():
         show.finish(code)
 
 
+HANG_WITH_NO_ECHO = "echo Connected; stty -echo; printf Uploading...; sleep 60"
+
+
+def test_a_one_key_answer_needs_no_enter_after_a_hang_with_no_echo():
+    show = Show(
+        HANG_WITH_NO_ECHO,
+        "echo Connected; stty -icanon; printf 'Publish? '; head -c 1 >&2; echo; echo Deployed", DEPLOY)
+    show.wait_to_see("Uploading...")
+    show.type(SWITCH)
+    show.wait_to_see("Publish? ")
+    show.type("y")
+    show.finish(0)
+    assert "Deployed" in show.seen.partition(NOTICE)[2], show.seen
+
+
 run_tests(globals())
