@@ -229,4 +229,25 @@ def test_a_one_key_answer_needs_no_enter_after_a_hang_with_no_echo():
     assert "Deployed" in show.seen.partition(NOTICE)[2], show.seen
 
 
+def test_each_hidden_key_reaches_a_stand_in_once_it_reads_single_keys():
+    for noise in ["", "while :; do printf . >&2; sleep 0.02; done &"]:
+        for modes in ["-icanon", "-icanon -echo"]:
+            for steps in [("go", SWITCH, "Q"), (SWITCH, "Q", "go"), ("Q", "go")]:
+                show = Show(
+                    HANG_WITH_NO_ECHO,
+                    f"{noise} echo Connected; {LATE}; stty {modes}; head -c 1 > one; head -c 1 > two; "
+                    "echo Deployed", DEPLOY)
+                show.wait_to_see("Uploading...")
+                for step in steps:
+                    show.let_go() if step == "go" else show.type(step)
+                    time.sleep(0.1)
+                show.wait_until(lambda: show.file("one") == "Q")
+                show.type("Z")
+                show.wait_until(lambda: show.file("two") == "Z")
+                if SWITCH not in steps:
+                    show.type(SWITCH)
+                show.finish(0)
+                assert not set("QZ") & set(show.seen), show.seen
+
+
 run_tests(globals())
