@@ -3,7 +3,6 @@
 ## Open questions about the spec
 - Should Ctrl-C end a rehearsal that's "Waiting for the stand-in to finish"? It doesn't if the stand-in is stuck before its last milestone, since by rule 10 it's held until then. Ctrl-\ does.
 - Should the stand-in get the terminal's replies before it asks for them? It doesn't, since they'd spoil a plain script's answers. But one that only asks after I've answered may throw my answer away as it looks for its reply.
-- Is a live command that hangs with its echo off, as some spinners do, asking for a password? It's taken to be, so after a switch my next answer is hidden, and may wait for Enter even at a one-key question.
 - Is a repeated line harmless if it reads like both an earlier milestone and a later one, as a second early "Done" does with "Done", "Built", "Done"? A show would take it for the later one, so a rehearsal refuses it.
 - Should all that the live command reads key by key with its echo off be kept from the stand-in's echo? That would hide a starred "Token:", but also what I type at a shell or over ssh. Today it takes the word "password" or "passphrase".
 - If the live command prints "$ Done" as ordinary output and then prompts with "$ ", is a late stand-in's first "$ Done" that output, or the prompt and then the milestone? Nothing can tell. It's taken as the output, which keeps rule 2 at the cost of rule 7. Nor can anything tell when a late stand-in echoes an answer itself, and that reads like a milestone. It counts as one.
@@ -44,7 +43,7 @@
 - A stand-in that has ended without completing can take over only if it got to a later milestone than the live command.
 - What the stand-in has already printed is replayed at its own pace, with each wait cut to a second. Typing skips to its latest output. If it gets about 16 MiB ahead, it's made to wait.
 - A password prompt is one that reads a line with its echo off, or reads single keys with its echo off on a line that says "password" or "passphrase", even if the word is then drawn over. The stand-in's terminal doesn't echo what's typed at the live command's, apart from Enter, Ctrl-C and Ctrl-D. That lasts until it's answered, even if the live command ends or I switch first. A stand-in that does its own echoing isn't prevented.
-- A stand-in whose echo is on gets a password once it's complete and the stand-in has been quiet for a tenth of a second, or else a second later. If it writes just then, it may have asked for no echo, so that stays off until it turns it on, or I answer a question that the live command echoes.
+- A stand-in whose echo is on gets a password once it's complete, or key by key if it reads single keys, when the stand-in has been quiet for a tenth of a second, or else a second later. If it writes just then, it may have asked for no echo, so that stays off until it turns it on, or I answer a question that the live command echoes.
 - The terminal's replies about its cursor, status, features, version, keyboard and two main colors aren't typing. The stand-in gets one only for each such query of its own, which may be after keys that I typed later. Input that reads like one, as Shift-F3 may, is taken for one. Other replies go to both commands.
 - When piped input ends, each command gets the end of input once, as from Ctrl-D.
 - A rehearsal has no switch. It's saved only if the live command completes without passing over a milestone, and then waits for the stand-in. Otherwise the stand-in is stopped when the live command ends, unless it has passed over a milestone by then and no Ctrl-C is held back from it.

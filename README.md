@@ -50,6 +50,8 @@ What you type at the live command's password prompt isn't echoed by the stand-in
 - One that meets the stand-in just as it turns its echo on, or behind 4 KiB of input that it hasn't read.
 - A later one that you type after the switch, if the stand-in turned its echo off in that very tenth of a second, and printed nothing. If it did print, the echo is left off, so you may have to type blind.
 
+Nothing can tell a live command that hangs with its echo off from one that's asking for a password. So after a switch your next answer may stay hidden, as does all that you type until you press Enter, and the echo may then be left off, as above. A stand-in that reads single keys still gets each within about a second.
+
 ## What's proved
 The proofs start from the output, keys, exits and times that the system reports, and end at the bytes that are written to the screen. They don't rule out a crash.
 
@@ -76,6 +78,7 @@ The proofs start from the output, keys, exits and times that the system reports,
 **Typing**
 - The same keys are queued for the stand-in and, until a switch, for the live command. The stand-in's are released once each and in order, but for those that a switch drops. *Only tested:* that all your keys get as far as that queue, telling them from the terminal's replies, and waking in time to release them.
 - Until a switch, a Ctrl-C isn't released to the stand-in unless the live command has reached a later milestone or completed, and the stand-in has reached the milestone at which it was pressed. A switch drops the keys from the first Ctrl-C that the live command hasn't got past, and none before it. *Only tested:* that the show drops them at its switch, and parting keys that come in together.
+- After that, only an unfinished password, for a stand-in that reads whole lines, is kept back for anything but turning the echo off and on. *Only tested:* that this comes to about a second.
 - A key that's marked as a password's is never released to the stand-in while its terminal reports that it echoes. *Only tested:* knowing a password prompt, reading and changing a terminal's echo, and delivering the keys. So it's tested, and not proved, that a password stays off the screen.
 
 ## What's only tested

@@ -365,7 +365,12 @@ fn Cast.feed_stand_in(edit self) {
   }
 
   while not @muffler.is_idle() {
-    match @muffler.next_action(@is_echoing(:stand_in), @now()) else return {
+    modes = muffler.Modes {
+      is_echoing: @is_echoing(:stand_in),
+      reads_single_keys: @reads_single_keys(:stand_in),
+    }
+
+    match @muffler.next_action(modes, @now()) else return {
       :mute => if not @mute_stand_in() { return }
       :unmute => @unmute_stand_in()
       :send(typed) => {

@@ -3,10 +3,14 @@
 // A stand-in that has turned its own echo off can have them at once. Otherwise the echo has to be
 // turned off for it, and on again. If it asked for no echo itself meanwhile, nothing would show
 // that, and its next password would be echoed. So that's done once for a whole password, while the
-// stand-in is quiet, and the Enter that would set it going only comes afterward.
+// stand-in is quiet, and the Enter that would set it going only comes afterward. One that reads
+// single keys can't wait for Enter, so for that it's done key by key.
 import ./keys
 
 pub type Action = mute | unmute | send(List<u8>)
+
+// How the stand-in's terminal is set.
+pub data Modes { is_echoing: Bool, reads_single_keys: Bool }
 
 data Key { byte: u8, is_secret: Bool }
 
@@ -33,6 +37,8 @@ pub type Muffler {
   wrote_at: Duration = 0s,
   // When it was last sent a secret key.
   secret_sent_at: Duration = 0s,
+  // When its modes were last looked at.
+  looked_at: Duration = 0s,
 }
   claim every method except [add, next_action, send] { @waiting == old @waiting }
   claim every method except [next_action, send] { @secret_sent_at == old @secret_sent_at }
@@ -67,14 +73,14 @@ pub fn Muffler.end_doubt(edit self, now: Duration) -> Bool {
 
 pub fn Muffler.is_idle(self) -> Bool { @waiting.is_empty() and @echo is :untouched }
 
-// Returns the next thing to do, given whether the stand-in's terminal is echoing now.
-pub fn Muffler.next_action(edit self, is_echoing: Bool, now: Duration) -> Action? {
+// Returns the next thing to do, given the stand-in's modes now.
+pub fn Muffler.next_action(edit self, modes: Modes, now: Duration) -> Action? {
   // The keys are sent once each, in order, and never a secret one while the terminal echoes.
   claim if result is some(:send(sent)) {
     sent + bytes_of(@waiting) == bytes_of(old @waiting)
       and @waiting == (old @waiting)[sent.size..]
       and every key in (old @waiting)[..sent.size] {
-        if key.is_secret { not is_echoing and @secret_sent_at == now }
+        if key.is_secret { not modes.is_echoing and @secret_sent_at == now }
       }
   } else {
     @waiting == old @waiting
@@ -85,14 +91,23 @@ pub fn Muffler.next_action(edit self, is_echoing: Bool, now: Duration) -> Action
     @wrote_at + 100ms <= @secret_sent_at and @secret_sent_at + 100ms <= now
   }
 
-  // Only a password that's still being typed waits with no deadline.
-  claim if result is none and @waiting.any(key => not key.is_secret) {
+  // No key waits without a time to look again.
+  claim if result is none and not @waiting.is_empty() {
     @next_deadline() is some(due) and due > now
   }
 
+  // Only a password that's still being typed, for a stand-in that reads lines, waits for more than
+  // the muting.
+  claim if result is none and @waiting.any(key => modes.reads_single_keys or not key.is_secret) {
+    (@echo is :settling(since) and now < since + 1s and (since == now or @echo == old @echo))
+      or (@echo is :muted and now < @secret_sent_at + 100ms)
+  }
+
+  @looked_at = now
+
   // The stand-in may have turned its echo on or off itself.
-  if is_echoing and @echo is :muting | :muted | :left_off { @echo = :untouched }
-  if not is_echoing and @echo is :settling(_) { @echo = :untouched }
+  if modes.is_echoing and @echo is :muting | :muted | :left_off { @echo = :untouched }
+  if not modes.is_echoing and @echo is :settling(_) { @echo = :untouched }
 
   if @echo is :muting {
     @echo = :muted
@@ -105,12 +120,13 @@ pub fn Muffler.next_action(edit self, is_echoing: Bool, now: Duration) -> Action
     if @echo is :untouched { return :unmute }
   }
 
-  ready = if is_echoing { @waiting.find_where(key => key.is_secret) } else { none }
+  ready = if modes.is_echoing { @waiting.find_where(key => key.is_secret) } else { none }
   if ready != 0 {
     return if @waiting.is_empty() { none } else { @send(ready else @waiting.size, now) }
   }
 
-  if @echo is :untouched and @secret_size() is not none { @echo = :settling(now) }
+  is_wanted = modes.reads_single_keys or @secret_size() is not none
+  if @echo is :untouched and is_wanted { @echo = :settling(now) }
   if now < try @next_deadline() { return none }
   @echo = :muting
   :mute
@@ -129,11 +145,13 @@ fn Muffler.send(edit self, count: Int, now: Duration) -> Action {
   :send(sent.map(key => key.byte))
 }
 
-// Returns when `next_action` will have more to do, even if nothing else happens.
+// Returns when `next_action` may have more to do, even if nothing else happens.
 pub fn Muffler.next_deadline(self) -> Duration? {
   match @echo {
     :settling(since) => min(max(since, @wrote_at) + settle_time, since + max_settle_time)
     :muted => @secret_sent_at + settle_time
-    :untouched | :muting | :left_off => none
+    // Nothing announces that the stand-in has begun to read single keys.
+    :untouched => if @waiting.is_empty() { none } else { @looked_at + settle_time }
+    :muting | :left_off => none
   }
 }

@@ -4,15 +4,20 @@ type Rig {
   muffler: Muffler = Muffler {},
   now: Duration = 1s,
   is_echoing: Bool = true,
+  reads_single_keys: Bool = false,
   // What the stand-in last asked for.
   wants_echo: Bool = true,
   received: List<u8> = [],
   echoed: List<u8> = [],
 }
 
+fn Rig.modes(self) -> Modes {
+  Modes { is_echoing: @is_echoing, reads_single_keys: @reads_single_keys }
+}
+
 fn Rig.act(edit self) {
   var sent = List<u8>()
-  while @muffler.next_action(@is_echoing, @now) is some(action) {
+  while @muffler.next_action(@modes(), @now) is some(action) {
     match action {
       :mute => @is_echoing = false
       :unmute => @is_echoing = true
@@ -104,6 +109,21 @@ test "every key arrives and no secret is echoed, whenever the stand-in changes i
 
   rig.pass(1m)
   expect rig.received == typed and not rig.echoed.has('s')
+}
+
+test "a stand-in that begins to read single keys gets each in about a second, and echoes none" {
+  is_noisy = each(true, false)
+  var rig = Rig {}
+  for at, key in "yes".bytes {
+    rig.type_keys([key])
+    rig.reads_single_keys = true
+    for _ in 0..(if is_noisy { 22 } else { 5 }) {
+      rig.pass(50ms)
+      if is_noisy { rig.print() }
+    }
+
+    expect rig.received == "yes"[..at + 1] and rig.echoed.is_empty()
+  }
 }
 
 test "a quiet stand-in's echo ends up as it was" (steps: Steps) {
