@@ -105,7 +105,8 @@ pub fn Tracker.push(edit self, output: [u8]) -> List<Piece> {
       == old @reached_before + labels(pieces) + output[start..at].map(_ => Int(@reached))
 
     section = @reached
-    @read_byte(byte, is_from_terminal: @terminal_echo.read_byte(output[at..]))
+    is_from_terminal = not @terminal_echo.is_idle() and @terminal_echo.read_byte(output[at..])
+    @read_byte(byte, is_from_terminal)
     if @reached != section or at + 1 == output.size {
       pieces.push(Piece { section, bytes: output[start..at + 1] })
       start = at + 1
@@ -124,7 +125,7 @@ fn Tracker.read_byte(edit self, byte: u8, is_from_terminal: Bool) {
   @reached_before = proof_only(@reached_before + [Int(@reached)])
   if not is_from_terminal { @own_bytes += 1 }
   match @parser.push(byte) {
-    :text => @add_text(byte, is_from_terminal)
+    :text => if is_from_terminal { @add_terminal_echo(byte) } else { @add_text(byte) }
     :sequence(sequence) => {
       @line.follow(sequence)
       if edit @unbroken is some(unbroken) { unbroken.follow(sequence) }
@@ -245,6 +246,7 @@ fn Tracker.find_milestone(self) -> Size? {
   }
 
   line = try @line.text
+  if @unbroken is none and @line.echo == Span { start: 0, end: line.size } { return none }
   starts = @text_starts(line)
   skipped = try @milestones[@reached..].find_where(milestone => {
     starts.any(start => reads_as(milestone, line, start, @line.echo))
@@ -288,20 +290,21 @@ fn Tracker.reach(edit self, printed: Size) {
   @printed = proof_only(@printed + [Int(printed)])
 }
 
-fn Tracker.add_text(edit self, byte: u8, is_from_terminal: Bool) {
-  is_echo = is_from_terminal or @own_echo.read_byte(byte)
-  if is_from_terminal {
-    // Some of the command's own text may have come since the keys were typed.
-    if (@line.echo?.end else 0) != @line.text?.size { @keep_own_text() }
-    @line.add_echo(byte)
-  }
+fn Tracker.add_terminal_echo(edit self, byte: u8) {
+  // Some of the command's own text may have come since the keys were typed.
+  if (@line.echo?.end else 0) != @line.text?.size { @keep_own_text() }
+  @line.add_echo(byte)
+  if byte == '\n' { @break_line(is_from_terminal: true) }
+}
 
+fn Tracker.add_text(edit self, byte: u8) {
+  is_echo = @own_echo.read_byte(byte)
   if byte == '\n' {
-    return if is_echo { @break_line(is_from_terminal) } else { @end_line() }
+    return if is_echo { @break_line(is_from_terminal: false) } else { @end_line() }
   }
 
   if not is_echo and edit @unbroken is some(unbroken) { unbroken.add_text(byte) }
-  if not is_from_terminal { @line.add_text(byte) }
+  @line.add_text(byte)
   if byte.is_letter() and ends_in_password_word(@line.text else []) { @has_named_password = true }
 }
 

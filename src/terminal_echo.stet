@@ -29,6 +29,9 @@ pub fn TerminalEcho.new() -> TerminalEcho { TerminalEcho { discipline: Disciplin
 
 pub fn TerminalEcho.awaited_bytes(self) -> Size { @expected.size - @seen }
 
+// While this holds, all output is the command's own, and needn't be read.
+pub fn TerminalEcho.is_idle(self) -> Bool { @awaited_bytes() == 0 and @latest is :own(_) }
+
 // Notes keys that are being written to a terminal that's in these modes.
 pub fn TerminalEcho.add_keys(edit self, keys: [u8], modes: TerminalModes) {
   if not echoes(modes) or @awaited_bytes() > max_awaited_bytes { @seen = @expected.size }
