@@ -263,7 +263,7 @@ fn Tracker.text_starts(self, line: [u8]) -> List<Int> {
 
   var starts = @dialogue.text_starts(line, @reached)
   if @line.echo is some(echo) and echo.end < line.size and not echo.is_mixed {
-    if starts.has(echo.start) { starts.push(echo.end) }
+    if @unbroken is none or echo.start == 0 { starts.push(echo.end) }
   }
 
   starts
@@ -272,6 +272,9 @@ fn Tracker.text_starts(self, line: [u8]) -> List<Int> {
 // Whether the line is this milestone's from `start` on. The terminal's echo can be part of that
 // only as the answer to a question that the milestone spells out, as "Site: *" does.
 fn reads_as(milestone: Str, line: [u8], start: Int, echoed: Span?) -> Bool {
+  require 0 <= start <= line.size
+  claim if echoed is none or result { result == matches(milestone, line[start..]) }
+
   if not matches(milestone, line[start..]) { return false }
   echo = echoed else return true
   if start >= echo.end { return start < line.size }

@@ -256,6 +256,14 @@ test "a question that erasing has garbled isn't asked again" {
   expect tracker.reached == 0
 }
 
+test "a command's own text isn't read past because the same is typed after it" {
+  var tracker = Tracker.new(["0 failed"])
+  _ = tracker.push("1")
+  tracker.send("1")
+  _ = tracker.push("10 failed\r\n")
+  expect tracker.reached == 0
+}
+
 test "not even a lone star matches a line that's only echo" {
   (keys, echo) = each(("\r", "\r\n"), ("x\r", "x\r\n"), ("x\u{7f}\r", "x\u{8} \u{8}\r\n"))
   var tracker = Tracker.new(["*"])
