@@ -2,10 +2,6 @@
 
 ## Open questions about the spec
 - Should Ctrl-C end a rehearsal that's "Waiting for the stand-in to finish"? It doesn't if the stand-in is stuck before its last milestone, since by rule 10 it's held until then. Ctrl-\ does.
-- Should the stand-in get the terminal's replies before it asks for them? It doesn't, since they'd spoil a plain script's answers. But one that only asks after I've answered may throw my answer away as it looks for its reply.
-- Is a repeated line harmless if it reads like both an earlier milestone and a later one, as a second early "Done" does with "Done", "Built", "Done"? A show would take it for the later one, so a rehearsal refuses it.
-- Should all that the live command reads key by key with its echo off be kept from the stand-in's echo? That would hide a starred "Token:", but also what I type at a shell or over ssh. Today it takes the word "password" or "passphrase".
-- If the live command prints "$ Done" as ordinary output and then prompts with "$ ", is a late stand-in's first "$ Done" that output, or the prompt and then the milestone? Nothing can tell. It's taken as the output, which keeps rule 2 at the cost of rule 7. Nor can anything tell when a late stand-in echoes an answer itself, and that reads like a milestone. It counts as one.
 - If my Enter cuts a command's own line in two, as in "Not ", Enter, "Deployed", should a half that reads like a milestone count? It does, since nothing can tell that from a prompt and the line after it. That keeps rule 7, but the milestone may come too early, which can break rule 2.
 
 ## Rules that must always hold
@@ -37,7 +33,7 @@
 - Held keys are dropped when the switch is made, and not when I ask for it. So they include what I type while it waits, and the live command may still get past them meanwhile.
 - A live command that dies isn't past a Ctrl-C just because of a milestone that it was showing, with no line feed, when I pressed it.
 - Until a switch, the stand-in gets a Ctrl-C as far apart from the keys beside it as I typed it, up to a quarter of a second, and as long after its own latest milestone.
-- A question or a password prompt whose answer a switch drops is still open, and an end of input that it drops is sent again.
+- A question or a password prompt whose answer a switch drops is still open, with whatever I'd typed before the Ctrl-C. An end of input that it drops is sent again.
 - A Ctrl-C that's held back unfreezes the stand-in too, and Ctrl-S doesn't freeze it while a switch waits. After the switch, Ctrl-S does, until Ctrl-Q or Ctrl-T.
 - With no rehearsal, a show warns the speaker as it starts, and no silence prompts an offer.
 - A stand-in that has ended without completing can take over only if it got to a later milestone than the live command.

@@ -33,11 +33,13 @@ Each command is a shell line, which runs in that folder on a terminal of its own
 - Have the stand-in ask the same questions in the same order. Keep it at least as fast as the live command, since some password prompts throw away what was typed early.
 - A milestone may come straight after a question on the same line, as in `Site: Deployed`. That happens when the stand-in asks after you've answered, or the answer is a password. The question is the unfinished line that the live command shows as you answer, and each answer lets each command print those words once in front of a milestone. So if the stand-in words its question differently, or you answer before the live command has asked, as piped input does, such a milestone doesn't count. Printing a line feed before the milestone always works.
 - A line that's only the terminal's echo of your typing is never a milestone, but the same words count if the command then prints them. The echo is part of a milestone only as the answer to a question that the milestone spells out, as `Site: *` does. If your Enter cuts the command's own line in two, it's read as a prompt and then a line, so either half can count. The first can only be the milestone that's due.
-- In a show, a later milestone counts for any that are still due, and your log says that those were "passed over". So a stray line that reads like a later milestone can make a switch repeat finished sections, or leave some out. A rehearsal refuses that: it names the command and both milestones, and exits with 1. If it was the live command, nothing is saved. Printing an earlier milestone again is harmless, unless a later one reads the same.
+- The echo can be mistaken for the command's own output, or the other way round, if keys arrive just as it turns its echo off or on, or you paste more than 4 KiB while it's printing.
+- In a show, a later milestone counts for any that are still due, and your log says that those were "passed over". So a stray line that reads like a later milestone can make a switch repeat finished sections, or leave some out. A rehearsal refuses that: it names the command and both milestones, and exits with 1. If it was the live command, nothing is saved. Printing an earlier milestone again is harmless, unless a later one reads the same, as a second early "Done" does with "Done", "Built", "Done". That's taken for the later one.
+- If the live command prints `$ Done` as ordinary output and then prompts with `$ `, a late stand-in's first `$ Done` is taken as that output, and not as the prompt and the milestone. And if a late stand-in does its own echoing, an answer that reads like a milestone counts as one.
 - Some programs, such as an interactive shell, write their prompts to standard error. Add `2>&1` to show those, along with their errors.
 - Full-screen programs suit it poorly: a switch replays text, and not the screen that was drawn before the milestone.
 - The hint and the label use the terminal's one saved cursor, so a command that saves its own may then draw in the wrong place. The hint can also push the end of a full row off the screen.
-- Until a switch, a stand-in that asks the terminal something, such as where its cursor is, only gets a reply if the live command asks too.
+- Until a switch, a stand-in that asks the terminal something, such as where its cursor is, only gets a reply if the live command asks too. One that asks after you've answered may lose your answer as it looks for its reply.
 - In a rehearsal, only the live command's own output ends a pause, and not your keys or its terminal's echo of them. A command's own echoing, as over ssh, still counts as output, so don't type through a slow step there. In a show, typing restarts the clock.
 - A switch is offered after a silence of more than 1.5 times the longest rehearsed pause, plus a second. To forget the rehearsals, delete rehearsals.json.
 
@@ -45,7 +47,7 @@ The exit code is 0 if the demo completed, 1 if it didn't, and 2 if the arguments
 
 ## Passwords
 What you type at the live command's password prompt isn't echoed by the stand-in's terminal, even if you switch halfway through. It's safest if the stand-in turns its own echo off, and does so before you press Enter. Otherwise its echo is turned off for it, for a tenth of a second. These can still be shown by a switch:
-- A secret that the live command reads key by key, as prompts that draw stars do, unless its line says "password" or "passphrase".
+- A secret that the live command reads key by key, as prompts that draw stars do, unless its line says "password" or "passphrase". So a starred "Token:" isn't hidden.
 - One that you type before the live command asks, or that the stand-in prints itself.
 - One that meets the stand-in just as it turns its echo on, or behind 4 KiB of input that it hasn't read.
 - A later one that you type after the switch, if the stand-in turned its echo off in that very tenth of a second, and printed nothing. If it did print, the echo is left off, so you may have to type blind.
@@ -69,7 +71,7 @@ The proofs start from the output, keys, exits and times that the system reports,
 **Offers**
 - While the live command runs, a silence no longer than a saved pause never prompts an offer.
 - A silence of more than 1.5 times the longest saved pause plus a second does prompt one, and so does a live command that ends without completing, unless you've already asked or the stand-in has failed without getting further. The show asks to be woken in time, sets the hint and adds to your log.
-- Whatever ends a pause in a rehearsal ends one in a show, and a key by itself ends none in a rehearsal. What a rehearsal hands over to be saved covers every pause that it measured. *Only tested:* that a terminal's echo ends none there, writing and reading rehearsals.json, and the log's words.
+- Whatever ends a pause in a rehearsal ends one in a show. What a rehearsal hands over to be saved covers every pause that it measured. *Only tested:* that your keys and their echo end none in a rehearsal, writing and reading rehearsals.json, and the log's words.
 
 **Rehearsals**
 - Each milestone that a command reaches was either printed or recorded as passed over.
@@ -78,10 +80,10 @@ The proofs start from the output, keys, exits and times that the system reports,
 **Typing**
 - The same keys are queued for the stand-in and, until a switch, for the live command. The stand-in's are released once each and in order, but for those that a switch drops. *Only tested:* that all your keys get as far as that queue, telling them from the terminal's replies, and waking in time to release them.
 - Until a switch, a Ctrl-C isn't released to the stand-in unless the live command has reached a later milestone or completed, and the stand-in has reached the milestone at which it was pressed. A switch drops the keys from the first Ctrl-C that the live command hasn't got past, and none before it. *Only tested:* that the show drops them at its switch, and parting keys that come in together.
-- After that, only an unfinished password, for a stand-in that reads whole lines, is kept back for anything but turning the echo off and on. *Only tested:* that this comes to about a second.
+- Of the keys that aren't held with a Ctrl-C, only an unfinished password, for a stand-in that reads whole lines, is kept back for anything but turning the echo off and on. *Only tested:* that this comes to about a second.
 - A key that's marked as a password's is never released to the stand-in while its terminal reports that it echoes. *Only tested:* knowing a password prompt, reading and changing a terminal's echo, and delivering the keys. So it's tested, and not proved, that a password stays off the screen.
 
 ## What's only tested
 Besides what's marked above: that a stand-in takes over at the matching place however early or late it asks its questions, unfreezing it, which rehearsals are saved, and stopping the processes. That a command's reported progress never falls is also checked on every call.
 
-src/main.tests runs whole shows in simulated time, with drawn questions, pauses and milestones. src/muffler.tests draws when the stand-in changes its echo, and src/screen.tests uses a terminal emulator. test/ uses real commands, terminals and signals.
+src/main.tests runs whole shows in simulated time, with drawn questions, keys, pauses and milestones. src/muffler.tests draws when the stand-in changes its echo, and src/screen.tests uses a terminal emulator. test/ uses real commands, terminals and signals, and test/keys.py draws keys and modes to check the expected echo against a real terminal's.

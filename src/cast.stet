@@ -160,7 +160,7 @@ pub spec fn Cast.kept_to_plan(self, role: Role) -> Bool {
   actor.tracker.has_printed_all_in_order() and actor.status is :completed
 }
 
-// Waits until something happens, or `until` comes, and sends the speaker's typing to both commands.
+// Waits until something happens, or `until` comes, and passes the speaker's typing on.
 pub fn Cast.wait(edit self, resizes: SignalQueue, until: Duration? = none) -> News {
   // Only a command's own output is reported as that, so its errors never reach the audience.
   claim before Cast.hear_output(_, role, bytes) {

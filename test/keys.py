@@ -180,7 +180,8 @@ def test_no_key_ends_a_rehearsed_pause_whatever_the_terminal_makes_of_it():
 
 def test_a_commands_own_echoing_ends_a_rehearsed_pause():
     for modes in ["echo", "-echo"]:
-        show = Show(f"stty {modes}; echo A; head -n 1; {LATE}; echo B", "echo A; echo B", command="rehearse")
+        live = f"stty {modes}; echo A; head -n 1; {LATE}; echo B"
+        show = Show(live, "echo A; echo B", command="rehearse")
         show.wait_to_see("A\r\n")
         start = time.monotonic()
         time.sleep(0.5)
@@ -194,7 +195,8 @@ def test_a_commands_own_echoing_ends_a_rehearsed_pause():
 
 def test_typing_a_line_that_reads_like_a_milestone_repeats_no_section():
     start = "echo Commit message:; read m; echo Committed; echo Built"
-    show = Show(f"{start}; sleep 60", f"{start}; echo Deploy finished", ["Committed", "Built", "Deploy *"])
+    show = Show(
+        f"{start}; sleep 60", f"{start}; echo Deploy finished", ["Committed", "Built", "Deploy *"])
     show.wait_to_see("Commit message:\r\n")
     show.type("Deploy the blog\r")
     show.wait_to_see("Built\r\n")
