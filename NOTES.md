@@ -1,20 +1,22 @@
 # Notes
 
 ## Open questions about the spec
-- Should Ctrl-C end a rehearsal that's "Waiting for the stand-in to finish"? It doesn't if the stand-in is stuck before its last milestone, since by rule 10 it's held until then. Ctrl-\ does.
-- If my Enter cuts a command's own line in two, as in "Not ", Enter, "Deployed", should a half that reads like a milestone count? It does, since nothing can tell that from a prompt and the line after it. That keeps rule 7, but the milestone may come too early, which can break rule 2.
+None.
 
 ## Rules that must always hold
-1. The audience is told that the stand-in has taken over, before they see any of its output.
+1. The audience is told that the stand-in has taken over, and if it's a recording, before they see any of its output.
 2. A switch never repeats a section that the live command completed, not even because of the terminal's echo of my typing.
 3. A switch waits until the stand-in has reached the milestone that the live command has.
 4. A pause no longer than one seen in rehearsal never prompts a switch, whatever I typed during it.
 5. Nothing switches unless I ask for it.
 6. Both commands get what I type, except that a switch drops the keys that are held back with a Ctrl-C. Their errors go to my log and not to the audience.
 7. A stand-in that asks the same questions and prints the same milestones can take over at the matching place, whether it asks before or after I answer, so long as it doesn't throw my answer away.
-8. A rehearsal exits with 0 only if both commands printed every milestone, in order.
+8. A rehearsal exits with 0 only if the live command, and the stand-in if there is one, printed every milestone, in order.
 9. A password never shows, within the limits that README.md gives.
 10. A Ctrl-C that I press before a switch never reaches the stand-in unless the live command gets past it, nor before the stand-in has reached the milestone that the live command had when I pressed it.
+11. After a recording's notice, the audience gets exactly the recorded output from the matching place on, whatever I type.
+12. A recording never holds a password that the screen didn't show, nor the length of one that showed nothing.
+13. A `record` that fails, or is killed at any moment, never leaves me without a whole recording if I had one.
 
 ## Other rules
 - A switch shows the unfinished section again from its start, and stops the live command for good.
@@ -47,3 +49,5 @@
 - Ctrl-C ends a command's whole line, unless the program that's running handles it and exits with 0. Where sh is bash, any exit code will do.
 - A log that can't be written to doesn't end a show. That's reported afterward.
 - Output that's piped has a terminal's CR LF line ends, and the notices, but no label or hint.
+- A demo with no `stand_in` is rehearsed alone, and a show switches to its recording at once. Only `record` changes the recording, and only if the rehearsal passes.
+- A recording waits wherever I typed, and plays through one answer in its first section for each that I've finished since the live command's last milestone.
