@@ -41,7 +41,8 @@ pub spec fn News.ends_rehearsed_pause(self) -> Bool {
 
 type Actor {
   tracker: Tracker,
-  status: Status = :running,
+  // A command that's never started is as good as broken.
+  status: Status = :broken,
   // None until the command writes or ends, and again once that has been reported.
   unreported: List<Piece>? = none,
   has_acted: Bool = false,
@@ -115,7 +116,7 @@ pub fn Cast.start(folder: Path, plan: Plan, take log: SpeakerLog) -> Cast {
   }
 
   cast.launch(:live, plan.live, folder)
-  cast.launch(:stand_in, plan.stand_in, folder)
+  if plan.stand_in is some(line) { cast.launch(:stand_in, line, folder) }
   cast
 }
 
@@ -136,6 +137,8 @@ fn Cast.launch(edit self, role: Role, line: Str, folder: Path) {
   if not @children.add(role, started, stop: exec.StopOptions { grace }) {
     panic("each role is launched once")
   }
+
+  @actors[Int(role)].status = :running
 }
 
 // The stand-in's window leaves out the row that its label takes.

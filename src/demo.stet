@@ -5,7 +5,8 @@ import json { Json }
 import ./milestones { Milestone }
 import ./timings { Rehearsal, Timings }
 
-pub data Plan is Json { live: ShellLine, stand_in: ShellLine, milestones: Milestones }
+// With no `stand_in`, a recording of the live command takes its place.
+pub data Plan is Json { live: ShellLine, stand_in: ShellLine?, milestones: Milestones }
 
 type ShellLine = Text where not it.is_blank(), "can't be blank"
 type Milestones = List<Milestone> where not it.is_empty(), "can't be empty"

@@ -968,3 +968,27 @@ test "on a terminal, the offer is hinted at, and the stand-in is labeled" {
     expect Exec.resize.calls.last()?.args.rows == 29
   })
 }
+
+const lone_plan = `{"live": "live", "milestones": ["Connected", "Uploaded", "Deployed"]}`
+
+fn with_lone_demo(scene: fn()) {
+  scenarios.run(main, autostart: false, files: [("talk/demo.json", lone_plan)], scene)
+}
+
+const straight_through = "Connected\nUploaded\nDeployed\n"
+
+test "with no stand-in, a rehearsal runs the live command alone" {
+  (output, code, is_saved) = each(
+    (straight_through, 0, true),
+    (straight_through, 3, false),
+    ("Connected\nDeployed\n", 0, false),
+  )
+
+  with_lone_demo(() => {
+    script("live", [:stdout(output)], code)
+    result = run_command("rehearse talk")
+    expect result.exit_code == if is_saved { 0 } else { 1 }
+    expect (read_file("talk/rehearsals.json") is not none) == is_saved
+    expect Exec.calls.size == 1 and not (result.stdout + result.stderr).contains("stand-in")
+  })
+}

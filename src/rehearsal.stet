@@ -83,7 +83,8 @@ fn Stopwatch.hear(edit self, section: Size, news: News, now: Duration) {
 // Tells the speaker how it went, and returns the exit code. A show can't tell a stray line from a
 // skipped step, so a rehearsal has to refuse both.
 pub fn report(demo: Demo, cast: Cast) -> u8 {
-  claim result == if cast.kept_to_plan(:live) and cast.kept_to_plan(:stand_in) { 0 } else { 1 }
+  spec stand_in_passed = demo.plan.stand_in is none or cast.kept_to_plan(:stand_in)
+  claim result == if cast.kept_to_plan(:live) and stand_in_passed { 0 } else { 1 }
 
   for role in Role.all {
     skip = cast.first_skip(role) else continue
@@ -102,6 +103,7 @@ pub fn report(demo: Demo, cast: Cast) -> u8 {
   }
 
   Console.print(demo.timings_report())
+  if demo.plan.stand_in is none { return 0 }
   if cast.first_skip(:stand_in) is not none { return 1 }
   if cast.progress(:stand_in).status is not :completed {
     return io.report(1, "spare: the stand-in didn't complete. See speaker.log")
