@@ -25,6 +25,10 @@ pub table Role | label: Str | title: Str {
 // it ended, or wrote anything but its terminal's echo.
 pub data Report { pieces: List<Piece>, progress: Progress, has_acted: Bool }
 
+pub spec fn pieces_in(report: Report?) -> [Piece] {
+  if report is some(heard) { heard.pieces } else { [] }
+}
+
 // What happened during a wait. A command that neither wrote nor ended has no report.
 pub data News { live: Report?, stand_in: Report?, keys: Keys, is_resized: Bool }
 

@@ -3,6 +3,7 @@
 import io
 import json { Json }
 import ./milestones { Milestone }
+import ./recording { Frame, Recording }
 import ./timings { Rehearsal, Timings }
 
 // With no `stand_in`, a recording of the live command takes its place.
@@ -18,6 +19,14 @@ pub data BadFile { name: Literal, problem: json.Error }
 
 pub BadFile is Shown {
   fn text(self) -> LogLine { "{@name}: {@problem}" }
+}
+
+pub table Refusal | message: LogLine {
+  has_stand_in    | "this demo has a stand_in, so it can't have a recording"
+}
+
+pub Refusal is Shown {
+  fn text(self) -> LogLine { @message }
 }
 
 pub fn load(folder: Path) -> Demo {
@@ -43,6 +52,18 @@ pub fn Demo.add_rehearsal(edit self, rehearsal: Rehearsal) {
 
   @timings = timings
 }
+
+// Replaces the recording, and saves its rehearsal. That's done between writing the new recording
+// and putting it in place, so that if either has no room, neither is saved.
+pub fn Demo.add_recording(edit self, rehearsal: Rehearsal, take frames: List<Frame>) {
+  saved = Recording { milestones: @plan.milestones, frames }.encode()
+  io.save_with(recording_file(@folder), add => {
+    add(saved)
+    @add_rehearsal(rehearsal)
+  })
+}
+
+fn recording_file(folder: Path) -> Path { "{folder}/recording.bin" }
 
 fn timings_file(folder: Path) -> Path { "{folder}/rehearsals.json" }
 

@@ -13,6 +13,7 @@ import ./speaker_log { SpeakerLog }
 // Runs a live demo beside a stand-in that can take over from it. FOLDER has the demo's demo.json.
 type Command =
   | rehearse(folder: cli.File)  // run the demo, and measure its pauses
+  | record(folder: cli.File)    // rehearse a demo that has no stand_in, and keep a recording of it
   | show(folder: cli.File)      // present it: Ctrl-T switches, and Ctrl-\ quits
   | timings(folder: cli.File)   // list the pauses that rehearsals have seen
 
@@ -35,10 +36,11 @@ fn perform<E>(folder: Path, plan: demo.Plan, act: fn(edit Cast, SignalQueue) fai
   running
 }
 
-fn rehearse(folder: Path) -> u8 {
+fn rehearse(folder: Path, is_recording: Bool) -> u8 {
   var talk = demo.load(folder)
+  if is_recording and talk.plan.stand_in is not none { fail demo.Refusal.has_stand_in }
   ended = perform(folder, copy talk.plan, (edit running, resizes) => {
-    rehearsal.run(edit talk, edit running, resizes)
+    rehearsal.run(edit talk, edit running, resizes, is_recording)
   })
 
   rehearsal.report(talk, ended)
@@ -61,12 +63,13 @@ fn present(folder: Path) -> u8 {
 }
 
 fn run(command: Command) -> u8 {
-  claim if succeeds and command is :rehearse(_) {
+  claim if succeeds and command is :rehearse(_) | :record(_) {
     last rehearsal.report returned code and code == result
   }
 
   match command {
-    :rehearse(folder) => rehearse(folder.path())
+    :rehearse(folder) => rehearse(folder.path(), is_recording: false)
+    :record(folder) => rehearse(folder.path(), is_recording: true)
     :show(folder) => present(folder.path())
     :timings(folder) => {
       Console.print(demo.load(folder.path()).timings_report())

@@ -2,8 +2,9 @@
 import exec { Script, ScriptStep }
 import sim
 import tasks
+import ./recording { Recording }
 import server/scenarios {
-  CommandResult, HostProcess, read_file, run_command, start_command, write_file,
+  CommandResult, HostProcess, read_file, read_file_bytes, run_command, start_command, write_file,
 }
 
 with scenarios
@@ -990,5 +991,95 @@ test "with no stand-in, a rehearsal runs the live command alone" {
     expect result.exit_code == if is_saved { 0 } else { 1 }
     expect (read_file("talk/rehearsals.json") is not none) == is_saved
     expect Exec.calls.size == 1 and not (result.stdout + result.stderr).contains("stand-in")
+  })
+}
+
+const recording_file = "talk/recording.bin"
+
+fn recorded_output() -> Text? {
+  recording = try Recording.decode(try read_file_bytes(recording_file))
+  recording.frames.flat_map(frame => frame.output).utf8_lossy()
+}
+
+fn record(steps: [ScriptStep], code: Int = 0) -> Int {
+  script("live", steps, code)
+  run_command("record talk").exit_code
+}
+
+test "record saves the pauses and the output, and not the errors" {
+  with_lone_demo(() => {
+    for name in ["first", "second"] {
+      expect record([:stdout(straight_through), :stderr("retrying\n"), :stdout(name)]) == 0
+      expect recorded_output() == straight_through + name
+    }
+
+    expect run_command("timings talk").stdout.contains("2 rehearsals")
+    expect speaker_log().contains("live: retrying")
+  })
+}
+
+type Mishap = fails_at_end | leaves_one_out | quit | killed | terminated | only_rehearsed
+
+test "only a record that passes replaces the recording" {
+  mishap = each(Mishap.all)
+  with_lone_demo(() => {
+    expect record([:stdout(straight_through)]) == 0
+    output = if mishap is :leaves_one_out { "Connected\nDeployed\n" } else { straight_through }
+    script(
+      "live",
+      [:stdout("new\n{output}"), :sleep(2s)],
+      if mishap is :fails_at_end { 3 } else { 0 },
+    )
+    spare = start_command(if mishap is :only_rehearsed { "rehearse talk" } else { "record talk" })
+    pass(1s)
+    match mishap {
+      :quit => spare.type_text("\u{1c}")
+      :killed => spare.signal(:kill)
+      :terminated => spare.signal(:term)
+      :fails_at_end | :leaves_one_out | :only_rehearsed => {}
+    }
+
+    expect spare.wait_for_exit(5s) == match mishap {
+      :fails_at_end | :leaves_one_out | :quit => 1
+      :killed => 137
+      :terminated => 143
+      :only_rehearsed => 0
+    }
+
+    expect recorded_output() == straight_through
+    expect run_command("timings talk").stdout.contains("2 rehearsals")
+      == (mishap is :only_rehearsed)
+  })
+}
+
+test "a record that's quit just as it ends exits with 0 only if it's saved" {
+  sim.set_max_delay(0ms)
+  with_lone_demo(() => {
+    script("live", [:stdout(straight_through), :sleep(1s)])
+    spare = start_command("record talk")
+    pass(each(999ms, 1s, 1001ms))
+    spare.type_text("\u{1c}")
+    expect (spare.wait_for_exit(5s) == 0) == (recorded_output() is not none)
+  })
+}
+
+test "two records at once leave one whole recording, and both rehearsals" {
+  with_lone_demo(() => {
+    for name in ["one", "two"] {
+      steps: List<ScriptStep> = [:sleep(1s), :stdout(straight_through + name)]
+      Exec.register_once("sh", Script { steps }, ["live"])
+    }
+
+    expect tasks.map_index(2, _ => run_command("record talk").exit_code) == [0, 0]
+    expect recorded_output()?.strip_prefix(straight_through) is some("one" | "two")
+    expect run_command("timings talk").stdout.contains("2 rehearsals")
+  })
+}
+
+test "a demo with a stand-in can't be recorded" {
+  with_demo(() => {
+    result = run_command("record talk")
+    expect result.exit_code == 2 and result.stderr.contains("has a stand_in")
+    expect Exec.calls.is_empty()
   })
 }

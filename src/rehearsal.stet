@@ -5,6 +5,7 @@ import system
 import tasks
 import ./cast { Cast, News, Role }
 import ./demo { Demo }
+import ./recorder { Recorder }
 import ./screen { Screen }
 import ./timings { Rehearsal }
 
@@ -12,19 +13,31 @@ type Stopwatch { rehearsal: Rehearsal, quiet_since: Duration = 0s }
 
 // Runs until both commands have ended. The timings are saved as soon as the live one succeeds. If
 // it fails, the stand-in is only waited for if that has passed over a milestone, and can get keys.
-pub fn run(edit demo: Demo, edit cast: Cast, resizes: SignalQueue) {
+pub fn run(edit demo: Demo, edit cast: Cast, resizes: SignalQueue, is_recording: Bool) {
   claim before Demo.add_rehearsal(_, saved) {
     last measure returned some(pauses) and saved == pauses
   }
 
+  // Only a take that was asked for, and went to plan, replaces the recording.
+  claim before Demo.add_recording {
+    is_recording
+      and last Cast.progress(role: Role.live) returned live
+      and live.status is :completed
+      and last Cast.first_skip(role: Role.live) returned none
+  }
+
   cast.log.note("rehearsal started")
+  var recorder: Recorder? = if is_recording { Recorder.new() } else { none }
   var display = Screen.new(screen.window())
-  measured = measure(demo, edit cast, resizes, edit display)
+  measured = measure(demo, edit cast, resizes, edit display, edit recorder)
   display.close()
   as_cleanup(() => io.write_stdout(display.flush()))
   rehearsal = measured else return
   if cast.progress(:live).status is :completed and cast.first_skip(:live) is none {
-    demo.add_rehearsal(rehearsal)
+    match take recorder {
+      some(finished) => demo.add_recording(rehearsal, finished.frames)
+      none => demo.add_rehearsal(rehearsal)
+    }
   } else if cast.first_skip(:stand_in) is none {
     return
   }
@@ -39,7 +52,13 @@ pub fn run(edit demo: Demo, edit cast: Cast, resizes: SignalQueue) {
 }
 
 // Shows the live command until it ends. Returns its pauses, or none if the speaker gave up.
-fn measure(demo: Demo, edit cast: Cast, resizes: SignalQueue, edit display: Screen) -> Rehearsal? {
+fn measure(
+  demo: Demo,
+  edit cast: Cast,
+  resizes: SignalQueue,
+  edit display: Screen,
+  edit recorder: Recorder?,
+) -> Rehearsal? {
   // As in a show, each wait's news is heard once, at the time that it came.
   claim before Stopwatch.hear(_, _, news, now) {
     last Cast.wait returned latest
@@ -59,8 +78,14 @@ fn measure(demo: Demo, edit cast: Cast, resizes: SignalQueue, edit display: Scre
   while cast.progress(:live).status is :running {
     section = cast.progress(:live).reached
     news = cast.wait(resizes)
-    if news.keys.asks_to_quit or tasks.is_canceled() { return none }
-    stopwatch.hear(section, news, cast.now())
+
+    // If nothing is left to quit, the rehearsal will be reported as it ended, so it has to be
+    // saved.
+    is_running = Role.all.any(role => cast.progress(role).status is :running)
+    if (news.keys.asks_to_quit and is_running) or tasks.is_canceled() { return none }
+    now = cast.now()
+    stopwatch.hear(section, news, now)
+    if edit recorder is some(recording) { recording.hear(news, now) }
     if news.live is some(live) {
       for piece in live.pieces { display.add_output(piece.bytes) }
       io.write_stdout(display.flush())

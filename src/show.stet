@@ -2,10 +2,10 @@
 import io
 import sockets { SignalQueue }
 import tasks
-import ./cast { Cast, News, Report }
+import ./cast { Cast, News, pieces_in }
 import ./demo { Demo }
 import ./handover { Handover, Phase, Trouble }
-import ./milestones { Piece, joined }
+import ./milestones { joined }
 import ./screen { Screen }
 import ./speaker_log { SpeakerLog }
 
@@ -24,10 +24,6 @@ type Show { handover: Handover, screen: Screen, advice: Advice = :all_well }
   // The notice comes with the switch, and what follows it is just what the Handover has given out.
   claim @screen.has_notice == (@handover.phase is :taken_over)
   claim @screen.after_notice == joined(@handover.given)
-
-spec fn pieces_in(report: Report?) -> [Piece] {
-  if report is some(heard) { heard.pieces } else { [] }
-}
 
 // Runs until the audience has seen all that there is, or the speaker quits. Returns whether they
 // saw the demo complete.
