@@ -107,9 +107,10 @@ const launcher = """
   eval "shift; $1"
   """
 
-pub fn Cast.start(folder: Path, plan: Plan, take log: SpeakerLog) -> Cast {
+// Until its commands are started, it only hears the speaker.
+pub fn Cast.new(plan: Plan, take log: SpeakerLog) -> Cast {
   actor = Actor { tracker: Tracker.new(plan.milestones) }
-  var cast = Cast {
+  Cast {
     log,
     children: Children<Role>.new(max_queued_input_bytes),
     actors: [actor, actor],
@@ -118,7 +119,10 @@ pub fn Cast.start(folder: Path, plan: Plan, take log: SpeakerLog) -> Cast {
     holdback: Holdback.new(),
     muffler: Muffler.new(),
   }
+}
 
+pub fn Cast.start(folder: Path, plan: Plan) -> Cast {
+  var cast = Cast.new(plan, SpeakerLog.open(folder))
   cast.launch(:live, plan.live, folder)
   if plan.stand_in is some(line) { cast.launch(:stand_in, line, folder) }
   cast

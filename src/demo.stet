@@ -23,6 +23,9 @@ pub BadFile is Shown {
 
 pub table Refusal | message: LogLine {
   has_stand_in    | "this demo has a stand_in, so it can't have a recording"
+  not_recorded    | "there's no recording. Make one with spare record"
+  damaged         | "the recording is damaged. Make another with spare record"
+  outdated        | "the recording was made for other milestones. Make another with spare record"
 }
 
 pub Refusal is Shown {
@@ -61,6 +64,21 @@ pub fn Demo.add_recording(edit self, rehearsal: Rehearsal, take frames: List<Fra
     add(saved)
     @add_rehearsal(rehearsal)
   })
+}
+
+pub fn Demo.load_recording(self) -> Recording {
+  claim if succeeds {
+    @plan.stand_in is none and result.milestones == @plan.milestones
+  }
+
+  if @plan.stand_in is not none { fail Refusal.has_stand_in }
+  saved = io.read(recording_file(@folder)) catch io.Error { reason: :missing, .. } {
+    fail Refusal.not_recorded
+  }
+
+  recording = Recording.decode(saved) else fail Refusal.damaged
+  if recording.milestones != @plan.milestones { fail Refusal.outdated }
+  recording
 }
 
 fn recording_file(folder: Path) -> Path { "{folder}/recording.bin" }

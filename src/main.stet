@@ -1,11 +1,13 @@
 // spare: runs a speaker's live command beside an offline stand-in that can take over from it.
 import cli
+import exec
 import io
 import sockets { SignalQueue }
 import tasks
 import ./cast { Cast }
 import ./demo { Demo }
 import ./keys
+import ./playback { Opening }
 import ./rehearsal
 import ./show
 import ./speaker_log { SpeakerLog }
@@ -15,13 +17,13 @@ type Command =
   | rehearse(folder: cli.File)  // run the demo, and measure its pauses
   | record(folder: cli.File)    // rehearse a demo that has no stand_in, and keep a recording of it
   | show(folder: cli.File)      // present it: Ctrl-T switches, and Ctrl-\ quits
+  | play(folder: cli.File)      // play its recording, and start no command
   | timings(folder: cli.File)   // list the pauses that rehearsals have seen
 
 Command is cli.Cli
 
-// Starts both commands, runs `act`, and stops whatever is left, however `act` ends.
-fn perform<E>(folder: Path, plan: demo.Plan, act: fn(edit Cast, SignalQueue) fails E) -> Cast {
-  var running = Cast.start(folder, plan, SpeakerLog.open(folder))
+// Runs `act`, and stops whatever is left of the commands, however `act` ends.
+fn perform<E>(take running: Cast, act: fn(edit Cast, SignalQueue) fails E) -> Cast {
   sockets.receive_signals([:winch], resizes => {
     keys.with_raw_input(() => act(edit running, resizes))
   }) catch e {
@@ -39,7 +41,7 @@ fn perform<E>(folder: Path, plan: demo.Plan, act: fn(edit Cast, SignalQueue) fai
 fn rehearse(folder: Path, is_recording: Bool) -> u8 {
   var talk = demo.load(folder)
   if is_recording and talk.plan.stand_in is not none { fail demo.Refusal.has_stand_in }
-  ended = perform(folder, copy talk.plan, (edit running, resizes) => {
+  ended = perform(Cast.start(folder, talk.plan), (edit running, resizes) => {
     rehearsal.run(edit talk, edit running, resizes, is_recording)
   })
 
@@ -55,8 +57,22 @@ fn present(folder: Path) -> u8 {
   }
 
   var is_complete = false
-  _ = perform(folder, talk.plan, (edit running, resizes) => {
+  _ = perform(Cast.start(folder, talk.plan), (edit running, resizes) => {
     is_complete = show.run(talk, edit running, resizes)
+  })
+
+  if is_complete { 0 } else { 1 }
+}
+
+fn play_recording(folder: Path) -> u8 {
+  claim exec.start never called
+
+  talk = demo.load(folder)
+  recording = talk.load_recording()
+  var is_complete = false
+  _ = perform(Cast.new(talk.plan, SpeakerLog.open(folder)), (edit idle, resizes) => {
+    var opening = Opening.from_the_start()
+    is_complete = playback.run(recording.frames, edit opening, edit idle, resizes)
   })
 
   if is_complete { 0 } else { 1 }
@@ -71,6 +87,7 @@ fn run(command: Command) -> u8 {
     :rehearse(folder) => rehearse(folder.path(), is_recording: false)
     :record(folder) => rehearse(folder.path(), is_recording: true)
     :show(folder) => present(folder.path())
+    :play(folder) => play_recording(folder.path())
     :timings(folder) => {
       Console.print(demo.load(folder.path()).timings_report())
       0

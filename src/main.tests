@@ -4,7 +4,8 @@ import sim
 import tasks
 import ./recording { Recording }
 import server/scenarios {
-  CommandResult, HostProcess, read_file, read_file_bytes, run_command, start_command, write_file,
+  CommandResult, HostProcess, check_all_or_nothing, read_file, read_file_bytes, run_command,
+  start_command, write_file,
 }
 
 with scenarios
@@ -1076,10 +1077,89 @@ test "two records at once leave one whole recording, and both rehearsals" {
   })
 }
 
-test "a demo with a stand-in can't be recorded" {
+test "a demo with a stand-in can't be recorded or played" {
   with_demo(() => {
-    result = run_command("record talk")
+    result = run_command(each("record talk", "play talk"))
     expect result.exit_code == 2 and result.stderr.contains("has a stand_in")
     expect Exec.calls.is_empty()
+  })
+}
+
+const recording_closing = "\r\n=== That was a recording ===\r\n"
+
+fn recording_notice(place: Str) -> Text {
+  "\r\n=== This is a recording: the stand-in has taken over, {place} ===\r\n"
+}
+
+fn played(spare: HostProcess) -> Text {
+  spare.stdout().cut_text(" ===\r\n").1 else panic("no notice")
+}
+
+test "play starts no command, and keeps the recorded pace with each wait cut to a second" {
+  with_lone_demo(() => {
+    expect record([
+      :stdout("Connected\n"),
+      :sleep(400ms),
+      :stdout("Uploaded\n"),
+      :sleep(1m),
+      :stdout("Deployed\n"),
+    ]) == 0
+    spare = start_command("play talk")
+    pass(350ms)
+    expect played(spare) == "Connected\n"
+    pass(100ms)
+    expect played(spare) == "Connected\nUploaded\n"
+    pass(900ms)
+    expect played(spare) == "Connected\nUploaded\n"
+    expect spare.wait_for_exit(100ms) == 0 and Exec.calls.size == 1
+    expect spare.stdout()
+      == recording_notice("from the start") + straight_through + recording_closing
+  })
+}
+
+test "a recording is labeled on a terminal, and Ctrl-\\ quits it" {
+  with_lone_demo(() => {
+    expect record([:sleep(5s), :stdout(straight_through)]) == 0
+    spare = start_command("play talk", has_terminal: true)
+    pass(100ms)
+    expect spare.terminal_output().contains("OFFLINE STAND-IN: a recording")
+    spare.resize(100, 30)
+    pass(100ms)
+    expect spare.terminal_output().contains("\u{1b}[30;1H")
+    spare.type_text("\u{1c}")
+    expect spare.wait_for_exit(5s) == 1 and not spare.terminal_output().contains("Connected")
+  })
+}
+
+type Flaw = missing | empty | halved | altered | other_milestones
+
+test "a recording that's missing, damaged or for other milestones is refused" {
+  flaw = each(Flaw.all)
+  with_lone_demo(() => {
+    if flaw is not :missing { expect record([:stdout(straight_through + "done")]) == 0 }
+    saved = read_file_bytes(recording_file) else []
+    match flaw {
+      :missing => {}
+      :empty => write_file(recording_file, "")
+      :halved => write_file(recording_file, saved[..saved.size / 2])
+      :altered => write_file(recording_file, saved.replace("done", "dune"))
+      :other_milestones => write_file("talk/demo.json", lone_plan.replace("Uploaded", "Uploaded*"))
+    }
+
+    started = Exec.calls.size
+    result = run_command("play talk")
+    expect result.exit_code == 2 and result.stderr.contains("spare record")
+    expect result.stdout == "" and Exec.calls.size == started
+    expect record([:stdout(straight_through)]) == 0 and run_command("play talk").exit_code == 0
+  })
+}
+
+test "a kill, a power cut or a failing disk leaves the old recording or the new" {
+  with_lone_demo(() => {
+    expect record([:stdout(straight_through + "old")]) == 0
+    script("live", [:stdout(straight_through + "new")])
+    check_all_or_nothing("record talk", reads: ["play talk"], ignored_files: [
+      "talk/speaker.log", "talk/rehearsals.json",
+    ])
   })
 }

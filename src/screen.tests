@@ -40,6 +40,14 @@ test "the notice is seen, whatever the live command left behind" {
   expect rows[at + 1] == "next" and rows[5] == label
 }
 
+test "a recording's notice and label say so" {
+  var projector = Projector()
+  projector.screen.announce_takeover("A", is_recording: true)
+  rows = projector.show("next")
+  expect rows.has(`=== This is a recording: the stand-in has taken over, after "A" ===`)
+  expect rows[5].contains("a recording")
+}
+
 test "after a switch, pasting and focus send what they would in a new terminal" {
   var projector = Projector()
   _ = projector.show("\u{1b}[?{each(1004, 2004)}h")

@@ -1,0 +1,53 @@
+// Plays a recording to the audience.
+import io
+import sockets { SignalQueue }
+import tasks
+import ./cast { Cast }
+import ./player { Player }
+import ./recording { Frame, output_of }
+import ./screen { Screen }
+
+// A screen that has had its notice, and the section that the recording takes over at.
+pub data Opening { screen: Screen, section: Size = 0 }
+
+pub fn Opening.from_the_start() -> Opening {
+  claim result.screen.has_notice and result.screen.after_notice.is_empty() and result.section == 0
+
+  var display = Screen.new(screen.window())
+  display.announce_takeover(none, is_recording: true)
+  Opening { screen: display }
+}
+
+// Runs to the recording's end, or until the speaker quits. Returns whether it got to the end.
+pub fn run(frames: [Frame], edit opening: Opening, edit cast: Cast, resizes: SignalQueue) -> Bool {
+  proved require opening.screen.has_notice
+
+  // Whatever is typed, what follows the notice is the recording's output from that section on.
+  spec whole = old opening.screen.after_notice
+    + output_of(frames.filter(frame => frame.section >= old opening.section))
+  claim opening.screen.after_notice.is_prefix_of(whole)
+  claim if succeeds and result { opening.screen.after_notice == whole }
+
+  // The audience gets all that the Screen gives out, and nothing else.
+  claim never uses Stdout except [io.write_stdout]
+  claim never uses Log
+  claim before io.write_stdout(bytes) { last Screen.flush returned flushed and flushed == bytes }
+  claim before Screen.flush { Screen.flush.calls.size == io.write_stdout.calls.size }
+
+  edit display = opening.screen
+  var now = cast.now(), player = Player.new(frames, opening.section, now)
+  loop {
+    while player.next(now) is some(output) { display.add_output(output) }
+    io.write_stdout(display.flush())
+    if player.is_finished() { break }
+    news = cast.wait(resizes, until: player.next_deadline())
+    if news.keys.asks_to_quit or tasks.is_canceled() { break }
+    now = cast.now()
+    if news.is_resized { display.resize(screen.window()) }
+  }
+
+  display.close()
+  as_cleanup(() => io.write_stdout(display.flush()))
+  cast.log.note(if player.is_finished() { "recording completed" } else { "recording ended early" })
+  player.is_finished()
+}
