@@ -29,8 +29,15 @@ pub spec fn pieces_in(report: Report?) -> [Piece] {
   if report is some(heard) { heard.pieces } else { [] }
 }
 
-// What happened during a wait. A command that neither wrote nor ended has no report.
-pub data News { live: Report?, stand_in: Report?, keys: Keys, is_resized: Bool }
+// What happened during a wait. A command that neither wrote nor ended has no report. The
+// `typings` are those of the keys that were passed on, which was after that output.
+pub data News {
+  live: Report?,
+  stand_in: Report?,
+  keys: Keys,
+  typings: List<Typing>,
+  is_resized: Bool,
+}
 
 // In a show, a pause ends when the live command prints or ends, or the speaker types.
 pub spec fn News.ends_pause(self) -> Bool { @live is not none or not @keys.typed.is_empty() }
@@ -65,6 +72,7 @@ pub type Cast {
   is_input_mid_line: Bool = false,
   // Keys that came in along with a Ctrl-T. They wait a turn, so that the switch can come first.
   deferred_keys: List<u8> = [],
+  unreported_typings: List<Typing> = [],
   is_live_dismissed: Bool = false,
   // What the live command was asking when it ended or was dismissed, until the next answer.
   abandoned_question: Question? = none,
@@ -254,6 +262,7 @@ pub fn Cast.wait(edit self, resizes: SignalQueue, until: Duration? = none) -> Ne
     live: @take_report(:live),
     stand_in: @take_report(:stand_in),
     keys: pressed,
+    typings: replace(edit @unreported_typings, []),
     is_resized: resize is not none,
   }
 }
@@ -308,7 +317,8 @@ fn Cast.hear_keys(edit self, input: [u8]) -> Keys {
   cut = pressed.typed.find_or_end(keys.interrupt)
   for typed in [pressed.typed[..cut], pressed.typed[cut..]] {
     if typed.is_empty() or @is_typing_futile() { continue }
-    @send(typed, @answered_by(typed))
+    typing = @send(typed, @answered_by(typed))
+    @unreported_typings.push(typing)
     @is_input_mid_line = typed.last() is not some('\n' | '\r')
   }
 
@@ -317,8 +327,8 @@ fn Cast.hear_keys(edit self, input: [u8]) -> Keys {
 
 fn Cast.send_end_of_input(edit self) {
   // In the middle of a line, a terminal takes the first Ctrl-D only as the end of that line.
-  if @is_input_mid_line { @send([keys.end_of_input]) }
-  @send([keys.end_of_input])
+  if @is_input_mid_line { _ = @send([keys.end_of_input]) }
+  _ = @send([keys.end_of_input])
 }
 
 // Returns the question on the screen, if these keys finish answering it.
@@ -434,7 +444,7 @@ fn Cast.set_stand_in_modes(edit self, modes: exec.TerminalModes) -> Bool {
   false
 }
 
-fn Cast.send(edit self, typed: [u8], answered: Question? = none) {
+fn Cast.send(edit self, typed: [u8], answered: Question? = none) -> Typing {
   // Both commands get the same keys, and the stand-in only by way of the Holdback.
   claim Holdback.add.calls.size == 1
   claim before Holdback.add(_, typing, _) {
@@ -455,6 +465,7 @@ fn Cast.send(edit self, typed: [u8], answered: Question? = none) {
     answered,
     is_password: @is_password_due,
     is_echoed_by_live: not @is_live_dismissed and @is_echoing(:live),
+    is_read_singly: @reads_single_keys(:live),
     starts_mid_line: @is_input_mid_line,
     live_reached: @progress(:live).reached,
     live_showing: @actors[Int(Role.live)].tracker.showing(),
@@ -463,6 +474,7 @@ fn Cast.send(edit self, typed: [u8], answered: Question? = none) {
   @holdback.add(typing, @now())
   @was_password_answered = @is_password_due and typed.last() is some(key) and keys.ends_answer(key)
   if @was_password_answered { @is_password_due = false }
+  typing
 }
 
 // Passes on the typing that the stand-in may have by now. Returns when to try again.

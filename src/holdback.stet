@@ -11,6 +11,8 @@ pub data Typing {
   answered: Question? = none,
   is_password: Bool = false,
   is_echoed_by_live: Bool = false,
+  // Whether the live command was reading single keys.
+  is_read_singly: Bool = false,
   starts_mid_line: Bool = false,
   // How many milestones the live command had reached, and would have if its line had ended there.
   live_reached: Size = 0,

@@ -47,6 +47,6 @@ pub fn Player.next(edit self, now: Duration) -> List<u8>? {
 
 // Returns when the next frame is due.
 pub fn Player.next_deadline(self) -> Duration? {
-  :pause(pause) = (try @frames.get(@shown)).cue
+  :pause(pause) = (try @frames.get(@shown)).cue else return @shown_at
   @shown_at + min(pause, max_pause)
 }

@@ -8,8 +8,12 @@ pub data Recording { milestones: List<Milestone>, frames: List<Frame> }
 // One step of a recording, and how many milestones had been reached before it.
 pub data Frame { section: Size, cue: Cue, output: List<u8> = [] }
 
-// What a frame waits for.
-pub type Cue = pause(Pause)
+// What a frame waits for. One that waits for a key has no output, and doesn't say which key it was.
+pub type Cue =
+  | pause(Pause)
+  | key
+  | final_key  // It ended an answer to a command that reads single keys.
+  | enter      // Or Ctrl-C, or Ctrl-D.
 
 type Pause = Duration where it >= 0s
 
