@@ -1163,3 +1163,70 @@ test "a kill, a power cut or a failing disk leaves the old recording or the new"
     ])
   })
 }
+
+// Plays a terminal that echoes this answer key by key.
+fn echoed(answer: Str) -> List<ScriptStep> {
+  answer.char_list().flat_map(key => [ScriptStep.read_until("{key}"), :stdout("{key}")].list())
+    + [:read_until("\r"), :stdout("\n")]
+}
+
+fn deploy(site: Str) -> List<ScriptStep> {
+  [ScriptStep.stdout("Connected\nSite: ")].list()
+    + echoed(site)
+    + [:stdout("sending {site}\nUploaded\nPublish? ")]
+    + echoed("yes")
+    + [:stdout("publishing\nDeployed\n")]
+}
+
+const deployed =
+  "Connected\nSite: blog\nsending blog\nUploaded\nPublish? yes\npublishing\nDeployed\n"
+
+fn press_each(spare: HostProcess, keys: Str) {
+  for key in keys.char_list() {
+    pass(200ms)
+    spare.type_text("{key}")
+  }
+
+  pass(200ms)
+}
+
+fn record_typing(steps: [ScriptStep], keys: Str) {
+  script("live", steps)
+  spare = start_command("record talk")
+  press_each(spare, keys)
+  expect spare.wait_for_exit(1m) == 0
+}
+
+fn with_recording(scene: fn()) {
+  with_lone_demo(() => {
+    record_typing(deploy("blog"), "blog\ryes\r")
+    scene()
+  })
+}
+
+test "in play, my keys show the recorded ones, and Enter finishes the answer" {
+  with_recording(() => {
+    spare = start_command("play talk")
+    press_each(spare, "xq")
+    expect played(spare) == "Connected\nSite: bl"
+    press_each(spare, "abcde")
+    pass(1m)
+    expect played(spare) == "Connected\nSite: blog"
+    press_each(spare, "\r")
+    expect played(spare).ends_with("sending blog\nUploaded\nPublish? ")
+    spare.type_text("é\u{1b}[A\u{1b}[1;1R{switch_key}")
+    pass(1s)
+    expect played(spare).ends_with("Publish? ye")
+    spare.close_input()
+    expect spare.wait_for_exit(1s) == 0 and played(spare) == deployed + recording_closing
+    expect run_command("play talk").stdout.ends_with(deployed + recording_closing)
+  })
+}
+
+test "the terminal's replies, and the end of the input, aren't recorded as typing" {
+  with_lone_demo(() => {
+    script("live", [:stdout("\u{1b}[6n"), :sleep(1s), :stdout(straight_through)])
+    expect run_command("record talk", input: "\u{1b}[1;1R\u{1b}[8;24;80t").exit_code == 0
+    expect start_command("play talk").wait_for_exit(5s) == 0
+  })
+}

@@ -4,6 +4,7 @@ import sockets { SignalQueue }
 import tasks
 import ./cast { Cast }
 import ./player { Player }
+import ./presses
 import ./recording { Frame, output_of }
 import ./screen { Screen }
 
@@ -37,6 +38,7 @@ pub fn run(frames: [Frame], edit opening: Opening, edit cast: Cast, resizes: Sig
   edit display = opening.screen
   var now = cast.now(), player = Player.new(frames, opening.section, now)
   loop {
+    if not cast.is_input_open { player.end_input() }
     while player.next(now) is some(output) { display.add_output(output) }
     io.write_stdout(display.flush())
     if player.is_finished() { break }
@@ -44,6 +46,7 @@ pub fn run(frames: [Frame], edit opening: Opening, edit cast: Cast, resizes: Sig
     if news.keys.asks_to_quit or tasks.is_canceled() { break }
     now = cast.now()
     if news.is_resized { display.resize(screen.window()) }
+    for key in presses.split(news.keys.typed) { player.press(key[0]) }
   }
 
   display.close()

@@ -1,4 +1,5 @@
-// Decides when each frame of a recording is shown.
+// Decides when each frame of a recording is shown. The speaker's keys only ever change that.
+import ./keys { ends_answer }
 import ./recording { Frame, output_of }
 
 const max_pause = 1s
@@ -8,11 +9,17 @@ pub type Player {
   // How many frames have been shown, and when the last of them was due.
   shown: Size = 0,
   shown_at: Duration,
+  // How many frames the speaker's keys have called for. Those are shown at once.
+  released: Size = 0,
+  // Whether the speaker has begun on an answer, and not finished it.
+  is_answering: Bool = false,
+  is_input_open: Bool = true,
 }
   claim @shown <= @frames.size
 
   // Nothing is skipped or shown again. Only `next` moves on, and it gives out what it passes.
   claim every method { @frames == old @frames }
+  claim every method except [next] { @shown == old @shown }
 
 pub spec fn Player.unshown(self) -> [u8] { output_of(@frames[@shown..]) }
 
@@ -33,20 +40,77 @@ pub fn Player.is_finished(self) -> Bool {
 pub fn Player.next(edit self, now: Duration) -> List<u8>? {
   claim (result else []) + @unshown() == (old self).unshown()
 
-  // A frame is only kept back until it's due, at most a second after the last.
-  claim if result is none and not @is_finished() {
+  // Unless it waits for a key, a frame is due at most a second after the last.
+  claim if result is none and not @is_finished() and not @is_waiting() {
     @next_deadline() is some(due) and now < due <= @shown_at + 1s
   }
 
-  due = try @next_deadline()
+  if @is_finished() or @is_waiting() { return none }
+  due = @next_deadline() else now
   if due > now { return none }
   @shown_at = due
   @shown += 1
   @frames[@shown - 1].output
 }
 
-// Returns when the next frame is due.
+// Returns when the next frame is due, if it waits for a time.
 pub fn Player.next_deadline(self) -> Duration? {
-  :pause(pause) = (try @frames.get(@shown)).cue else return @shown_at
+  if @shown < @released { return none }
+  :pause(pause) = (try @frames.get(@shown)).cue else return none
   @shown_at + min(pause, max_pause)
+}
+
+fn Player.is_waiting(self) -> Bool {
+  claim if result { @is_input_open }
+
+  frame = @frames.get(@shown) else return false
+  frame.is_key() and @shown >= @released and @is_input_open
+}
+
+pub fn Player.end_input(edit self) { @is_input_open = false }
+
+// Notes that the speaker has pressed a key that starts with this byte.
+pub fn Player.press(edit self, key: u8) {
+  // A key that's pressed between answers, while it isn't waiting, does nothing.
+  claim if not (old self).is_waiting() and not old @is_answering { identical(self, old self) }
+
+  // Only Enter, Ctrl-C or Ctrl-D gets past one of those.
+  claim if key is not '\r' | '\n' | 3 | 4 {
+    every at in max(@shown, old @released)..@released { @frames[at].cue is not :enter }
+  }
+
+  first = @awaited_key() else return
+  last = if ends_answer(key) { @end_of_answer(first) } else { first }
+  if @frames[last].cue is :enter and not ends_answer(key) { return }
+  @released = last + 1
+  @is_answering = @frames[last].cue is :key and not ends_answer(key)
+}
+
+// Returns the recorded key that a press would stand for. The speaker may type faster than an answer
+// is shown, but mustn't skip a slow step just because something was typed ahead of it.
+fn Player.awaited_key(self) -> Size? {
+  if not @is_answering {
+    return if @is_waiting() { @shown } else { none }
+  }
+
+  var time = 0s, has_new_line = false
+  for at in max(@shown, @released)..@frames.size {
+    :pause(pause) = @frames[at].cue else return at
+    time += pause
+    if @frames[at].output.has('\n') { has_new_line = true }
+    if has_new_line and time >= max_pause { break }
+  }
+
+  none
+}
+
+// The recording's last answer may never have been finished.
+fn Player.end_of_answer(self, first: Size) -> Size {
+  var last = first
+  for at in first..@frames.size {
+    if @frames[at].is_key() { last = at }
+    if @frames[at].ends_answer() { break }
+  }
+
+  last
 }

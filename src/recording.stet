@@ -19,6 +19,10 @@ type Pause = Duration where it >= 0s
 
 pub Recording is Bytes { is_saved = true }
 
+pub fn Frame.is_key(self) -> Bool { @cue is not :pause(_) }
+
+pub fn Frame.ends_answer(self) -> Bool { @cue is :final_key | :enter }
+
 pub spec fn output_of(frames: [Frame]) -> [u8] { frames.flat_map(frame => frame.output) }
 
 const checksum_bytes = 4
