@@ -66,6 +66,8 @@ pub fn Demo.add_recording(edit self, rehearsal: Rehearsal, take frames: List<Fra
   })
 }
 
+pub fn Demo.is_recorded(self) -> Bool { @plan.stand_in is none }
+
 pub fn Demo.load_recording(self) -> Recording {
   claim if succeeds {
     @plan.stand_in is none and result.milestones == @plan.milestones

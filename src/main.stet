@@ -8,6 +8,7 @@ import ./cast { Cast }
 import ./demo { Demo }
 import ./keys
 import ./playback { Opening }
+import ./recording { Frame }
 import ./rehearsal
 import ./show
 import ./speaker_log { SpeakerLog }
@@ -50,6 +51,7 @@ fn rehearse(folder: Path, is_recording: Bool) -> u8 {
 
 fn present(folder: Path) -> u8 {
   talk = demo.load(folder)
+  frames: List<Frame> = if talk.is_recorded() { talk.load_recording().frames } else { [] }
 
   // The speaker may be counting on an offer, so they hear of this while there's time to rehearse.
   if talk.timings.patience() is none {
@@ -58,7 +60,11 @@ fn present(folder: Path) -> u8 {
 
   var is_complete = false
   _ = perform(Cast.start(folder, talk.plan), (edit running, resizes) => {
-    is_complete = show.run(talk, edit running, resizes)
+    is_complete = match show.run(talk, edit running, resizes) {
+      :completed => true
+      :ended_early => false
+      :switched_to_recording(opening) => playback.run(frames, opening, edit running, resizes)
+    }
   })
 
   if is_complete { 0 } else { 1 }
@@ -68,11 +74,10 @@ fn play_recording(folder: Path) -> u8 {
   claim exec.start never called
 
   talk = demo.load(folder)
-  recording = talk.load_recording()
+  recorded = talk.load_recording()
   var is_complete = false
   _ = perform(Cast.new(talk.plan, SpeakerLog.open(folder)), (edit idle, resizes) => {
-    var opening = Opening.from_the_start()
-    is_complete = playback.run(recording.frames, edit opening, edit idle, resizes)
+    is_complete = playback.run(recorded.frames, Opening.from_the_start(), edit idle, resizes)
   })
 
   if is_complete { 0 } else { 1 }

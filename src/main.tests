@@ -1147,7 +1147,7 @@ test "a recording that's missing, damaged or for other milestones is refused" {
     }
 
     started = Exec.calls.size
-    result = run_command("play talk")
+    result = run_command(each("play talk", "show talk"))
     expect result.exit_code == 2 and result.stderr.contains("spare record")
     expect result.stdout == "" and Exec.calls.size == started
     expect record([:stdout(straight_through)]) == 0 and run_command("play talk").exit_code == 0
@@ -1228,5 +1228,55 @@ test "the terminal's replies, and the end of the input, aren't recorded as typin
     script("live", [:stdout("\u{1b}[6n"), :sleep(1s), :stdout(straight_through)])
     expect run_command("record talk", input: "\u{1b}[1;1R\u{1b}[8;24;80t").exit_code == 0
     expect start_command("play talk").wait_for_exit(5s) == 0
+  })
+}
+
+fn start_lone_show(live: [ScriptStep], code: Int = 0) -> HostProcess {
+  script("live", live, code)
+  start_command("show talk")
+}
+
+test "a show switches to the recording at once, at the first section that wasn't completed" {
+  (live, place, rest) = each(
+    ("", "from the start", deployed),
+    ("Connected\nSi", `after "Connected"`, deployed.trim_prefix("Connected\n")),
+    ("Uploaded\n", `after "Uploaded"`, "Publish? yes\npublishing\nDeployed\n"),
+    (straight_through, `after "Deployed"`, ""),
+  )
+
+  has_crashed = each(true, false)
+  with_recording(() => {
+    write_file("talk/demo.json", lone_plan.replace(`: "live"`, `: "changed"`))
+    script("changed", [:stdout(live), :sleep(if has_crashed { 0s } else { 1h })], 1)
+    spare = start_command("show talk")
+    pass(1m)
+    expect speaker_log().count("OFFER") == 1 and spare.stdout() == live
+    spare.type_text(switch_key)
+    pass(50ms)
+    expect spare.stdout().starts_with(live + recording_notice(place))
+    spare.close_input()
+    expect spare.wait_for_exit(5s) == 0
+    expect spare.stdout() == live + recording_notice(place) + rest + recording_closing
+  })
+}
+
+test "a show that goes well has none of the recording" {
+  with_recording(() => {
+    spare = start_lone_show(deploy("shop"))
+    press_each(spare, "shop\ryes\r")
+    expect spare.wait_for_exit(5s) == 0 and spare.stdout() == deployed.replace("blog", "shop")
+  })
+}
+
+test "the live command is stopped and its errors are logged while the recording plays" {
+  with_recording(() => {
+    steps: List<ScriptStep> = [:sleep(1s), :stdout("late\n"), :stderr("oops\n"), :read_to_end]
+    Exec.register("sh", Script { steps, ignores_signals: true }, ["live"])
+    spare = start_command("show talk")
+    press_each(spare, "{switch_key}xxxxxxxxxxxxxxx")
+    expect speaker_log().contains("live: oops") and Exec.signals.has(:kill)
+    spare.type_text("\u{1c}")
+    expect spare.wait_for_exit(5s) == 1 and Exec.stdin_of(1) == ""
+    expect played(spare) == "Connected\nSite: blog" + recording_closing
   })
 }

@@ -20,14 +20,16 @@ pub fn Opening.from_the_start() -> Opening {
 }
 
 // Runs to the recording's end, or until the speaker quits. Returns whether it got to the end.
-pub fn run(frames: [Frame], edit opening: Opening, edit cast: Cast, resizes: SignalQueue) -> Bool {
+pub fn run(frames: [Frame], opening: Opening, edit cast: Cast, resizes: SignalQueue) -> Bool {
   proved require opening.screen.has_notice
 
   // Whatever is typed, what follows the notice is the recording's output from that section on.
-  spec whole = old opening.screen.after_notice
-    + output_of(frames.filter(frame => frame.section >= old opening.section))
-  claim opening.screen.after_notice.is_prefix_of(whole)
-  claim if succeeds and result { opening.screen.after_notice == whole }
+  spec whole = opening.screen.after_notice
+    + output_of(frames.filter(frame => frame.section >= opening.section))
+  claim before Screen.flush(display) { display.after_notice.is_prefix_of(whole) }
+  claim if succeeds and result {
+    last Screen.flush(display) returned _ and display.after_notice == whole
+  }
 
   // The audience gets all that the Screen gives out, and nothing else.
   claim never uses Stdout except [io.write_stdout]
@@ -35,8 +37,9 @@ pub fn run(frames: [Frame], edit opening: Opening, edit cast: Cast, resizes: Sig
   claim before io.write_stdout(bytes) { last Screen.flush returned flushed and flushed == bytes }
   claim before Screen.flush { Screen.flush.calls.size == io.write_stdout.calls.size }
 
-  edit display = opening.screen
-  var now = cast.now(), player = Player.new(frames, opening.section, now)
+  var display = copy opening.screen
+  var now = cast.now()
+  var player = Player.new(frames, opening.section, now)
   loop {
     if not cast.is_input_open { player.end_input() }
     while player.next(now) is some(output) { display.add_output(output) }

@@ -4,8 +4,9 @@ import sockets { SignalQueue }
 import tasks
 import ./cast { Cast, News, pieces_in }
 import ./demo { Demo }
-import ./handover { Handover, Phase, Trouble }
+import ./handover { Handover, Phase, Progress, Trouble }
 import ./milestones { joined }
+import ./playback { Opening }
 import ./screen { Screen }
 import ./speaker_log { SpeakerLog }
 
@@ -25,9 +26,13 @@ type Show { handover: Handover, screen: Screen, advice: Advice = :all_well }
   claim @screen.has_notice == (@handover.phase is :taken_over)
   claim @screen.after_notice == joined(@handover.given)
 
-// Runs until the audience has seen all that there is, or the speaker quits. Returns whether they
-// saw the demo complete.
-pub fn run(talk: Demo, edit cast: Cast, resizes: SignalQueue) -> Bool {
+pub type Ending = completed | ended_early | switched_to_recording(Opening)
+
+// Runs until the audience has seen all that there is, the speaker quits or a recording takes over.
+pub fn run(talk: Demo, edit cast: Cast, resizes: SignalQueue) -> Ending {
+  // A recording takes over only after a notice.
+  claim if succeeds and result is :switched_to_recording(opening) { opening.screen.has_notice }
+
   // Each wait's news is heard once, at the time that it came.
   claim before Show.hear(_, news, now) {
     last Cast.wait returned latest
@@ -91,6 +96,13 @@ pub fn run(talk: Demo, edit cast: Cast, resizes: SignalQueue) -> Bool {
   )
 
   var show = Show { handover: Handover.new(), screen: Screen.new(screen.window()) }, now = 0s
+
+  // A recording is a stand-in that has already finished, so it's never behind.
+  if talk.is_recorded() {
+    finished = Progress { reached: talk.plan.milestones.size, status: :completed }
+    show.handover.hear_stand_in([], finished, now)
+  }
+
   while show.handover.outcome() is :running and not show.is_stranded(cast) {
     news = cast.wait(resizes, until: show.handover.next_deadline(talk.timings, now))
     if is_quit(news) { break }
@@ -102,11 +114,22 @@ pub fn run(talk: Demo, edit cast: Cast, resizes: SignalQueue) -> Bool {
     io.write_stdout(show.screen.flush())
   }
 
+  if talk.is_recorded() and show.handover.phase is :taken_over {
+    return :switched_to_recording(show.opening())
+  }
+
   show.screen.close()
   as_cleanup(() => io.write_stdout(show.screen.flush()))
   is_complete = show.handover.outcome() is :completed
   cast.log.note(if is_complete { "show completed" } else { "show ended early" })
-  is_complete
+  if is_complete { :completed } else { :ended_early }
+}
+
+fn Show.opening(self) -> Opening {
+  // The recording starts at the first section that the live command didn't complete.
+  claim result.section == @handover.live.reached and identical(result.screen, @screen)
+
+  Opening { screen: @screen, section: @handover.live.reached }
 }
 
 // Whether the live command has broken, and nobody is left to ask for the switch.
@@ -158,7 +181,8 @@ fn Show.play_cues(edit self, talk: Demo, edit cast: Cast, now: Duration) {
   while @handover.next_cue(now) is some(cue) {
     match cue {
       :notice => {
-        @screen.announce_takeover(talk.plan.milestones.get(@handover.live.reached - 1))
+        place = talk.plan.milestones.get(@handover.live.reached - 1)
+        @screen.announce_takeover(place, talk.is_recorded())
 
         // Left running, it might wake up and act on typing that's meant for the stand-in.
         cast.stop_live()
