@@ -1280,3 +1280,128 @@ test "the live command is stopped and its errors are logged while the recording 
     expect played(spare) == "Connected\nSite: blog" + recording_closing
   })
 }
+
+test "I don't give an answer twice" {
+  with_recording(() => {
+    spare = start_lone_show(
+      [ScriptStep.stdout("Connected\nSite: ")].list() + echoed("shop") + [:sleep(1h)]
+    )
+    press_each(spare, "shop\r{switch_key}")
+    pass(3s)
+    expect played(spare) == "Site: blog\nsending blog\nUploaded\nPublish? "
+    spare.type_text("\r")
+    expect spare.wait_for_exit(1s) == 0
+    expect played(spare).ends_with("Publish? yes\npublishing\nDeployed\n" + recording_closing)
+  })
+}
+
+test "extra answers don't carry into a later section, and those after a Ctrl-C don't count" {
+  (keys, question) = each(("\r\r\r", "Publish? "), ("{ctrl_c}\r\r\r", "Site: "), ("shop", "Site: "))
+  with_recording(() => {
+    spare = start_lone_show([:stdout("Connected\n"), :sleep(each(0s, 1h))], 1)
+    press_each(spare, keys + switch_key)
+    pass(1m)
+    expect played(spare).ends_with(question)
+  })
+}
+
+test "an answer after a Ctrl-C doesn't count just because the command's last line ends as it dies" {
+  with_recording(() => {
+    spare = start_lone_show([:stdout("Connected"), :read_until(ctrl_c)], 130)
+    press_each(spare, "{ctrl_c}\r{switch_key}")
+    pass(1m)
+    expect played(spare) == "Site: "
+  })
+}
+
+table Move  | keys: Str   | output: Str {
+  letter    | "x"         | ""
+  enter     | "\r"        | ""
+  ctrl_c    | "\u{3}"     | ""
+  ctrl_d    | "\u{4}"     | ""
+  reply     | "\u{1b}[0n" | ""
+  text      | ""          | "."
+  new_line  | ""          | ".\n"
+  milestone | ""          | "\nStep\n"
+}
+
+type Moves = List<Move> where it.size <= 8
+
+// Starts this command with a live one that makes these moves, two seconds apart, and then `ending`.
+fn make_moves(command: Str, moves: [Move], ending: ScriptStep) -> HostProcess {
+  steps = moves.flat_map(move => [ScriptStep.stdout(move.output), :sleep(2s)].list())
+  script("live", steps + [ending])
+  spare = start_command(command)
+  for move in moves {
+    pass(1s)
+    spare.type_text(move.keys)
+    pass(1s)
+  }
+
+  spare
+}
+
+fn is_typing(move: Move) -> Bool { move is :letter | :enter | :ctrl_c | :ctrl_d }
+
+fn is_answer(moves: [Move], at: Int, reads_keys: Bool) -> Bool {
+  if moves[at] is not :letter { return is_typing(moves[at]) }
+  next = moves[at + 1..].first_where(move => is_typing(move) or move.output.has('\n'))
+  reads_keys and next is some(:new_line | :milestone)
+}
+
+fn output_of_moves(moves: [Move]) -> Text { moves.map(move => move.output).join("") }
+
+test "a recording goes on to the first answer that I haven't given, and then whatever I type" (
+  first: Moves,
+  second: Moves,
+  on_stage: Moves,
+  afterward: Moves,
+  reads_keys: Bool,
+) {
+  take_moves = first + [Move.milestone] + second + [Move.milestone]
+  sections = take_moves.count(move => move is :milestone)
+  reached = min(on_stage.count(move => move is :milestone), sections)
+  var start = 0
+  for _ in 0..reached {
+    start += (take_moves[start..].find(:milestone) else panic("counted")) + 1
+  }
+
+  rest = take_moves[start..]
+
+  // It stops at the first key that's in a later section, or past the answers that I've given.
+  recent = on_stage[on_stage.find_last_where(move => move is :milestone) else 0..]
+  kept = recent[..recent.find(:ctrl_c) else recent.size]
+  var given = 0, stop = rest.size
+  for at in 0..kept.size {
+    if is_answer(kept, at, reads_keys) { given += 1 }
+  }
+
+  for at, move in rest {
+    if move is :milestone { given = 0 }
+    if is_typing(move) and given == 0 {
+      stop = at
+      break
+    }
+
+    if is_answer(rest, at, reads_keys) { given -= 1 }
+  }
+
+  with_lone_demo(() => {
+    var modes = exec.TerminalModes {}
+    modes.set([:echo, :icanon], not reads_keys)
+    Exec.terminal = modes
+    write_file(
+      "talk/demo.json",
+      `{"live":"live","milestones":["Step"` + `,"Step"`.repeat(sections - 1) + "]}",
+    )
+    expect make_moves("record talk", take_moves, :sleep(0s)).wait_for_exit(5s) == 0
+    spare = make_moves("show talk", on_stage, :sleep(1h))
+    spare.type_text(switch_key)
+    pass(1m)
+    expect played(spare).trim_suffix(recording_closing) == output_of_moves(rest[..stop])
+    for move in afterward { press_each(spare, move.keys) }
+    spare.close_input()
+    expect spare.wait_for_exit(1m) == 0
+      and played(spare) == output_of_moves(rest) + recording_closing
+  })
+}

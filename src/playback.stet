@@ -8,8 +8,9 @@ import ./presses
 import ./recording { Frame, output_of }
 import ./screen { Screen }
 
-// A screen that has had its notice, and the section that the recording takes over at.
-pub data Opening { screen: Screen, section: Size = 0 }
+// A screen that has had its notice, the section that the recording takes over at, and how many
+// answers the speaker has already given there.
+pub data Opening { screen: Screen, section: Size = 0, answers: Int = 0 }
 
 pub fn Opening.from_the_start() -> Opening {
   claim result.screen.has_notice and result.screen.after_notice.is_empty() and result.section == 0
@@ -39,7 +40,7 @@ pub fn run(frames: [Frame], opening: Opening, edit cast: Cast, resizes: SignalQu
 
   var display = copy opening.screen
   var now = cast.now()
-  var player = Player.new(frames, opening.section, now)
+  var player = Player.new(frames, opening.section, opening.answers, now)
   loop {
     if not cast.is_input_open { player.end_input() }
     while player.next(now) is some(output) { display.add_output(output) }

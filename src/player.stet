@@ -14,6 +14,9 @@ pub type Player {
   // Whether the speaker has begun on an answer, and not finished it.
   is_answering: Bool = false,
   is_input_open: Bool = true,
+  // The first section, and how many more of its answers the speaker gave to the live command.
+  section: Size,
+  answers_given: Int,
 }
   claim @shown <= @frames.size
 
@@ -24,10 +27,11 @@ pub type Player {
 pub spec fn Player.unshown(self) -> [u8] { output_of(@frames[@shown..]) }
 
 // Starts at the beginning of this section.
-pub fn Player.new(frames: [Frame], section: Size, now: Duration) -> Player {
+pub fn Player.new(frames: [Frame], section: Size, answers_given: Int, now: Duration) -> Player {
   claim result.unshown() == output_of(frames.filter(frame => frame.section >= section))
 
-  Player { frames: frames.filter(frame => frame.section >= section), shown_at: now }
+  kept = frames.filter(frame => frame.section >= section)
+  Player { frames: kept, shown_at: now, section, answers_given }
 }
 
 pub fn Player.is_finished(self) -> Bool {
@@ -48,6 +52,7 @@ pub fn Player.next(edit self, now: Duration) -> List<u8>? {
   if @is_finished() or @is_waiting() { return none }
   due = @next_deadline() else now
   if due > now { return none }
+  if @answers_given > 0 and @frames[@shown].ends_answer() { @answers_given -= 1 }
   @shown_at = due
   @shown += 1
   @frames[@shown - 1].output
@@ -63,8 +68,14 @@ pub fn Player.next_deadline(self) -> Duration? {
 fn Player.is_waiting(self) -> Bool {
   claim if result { @is_input_open }
 
+  // An answer that was given to the live command never carries into a later section.
+  claim if @frames.get(@shown) is some(frame) and frame.section > @section and @is_input_open {
+    result == (frame.cue is not :pause(_) and @shown >= @released)
+  }
+
   frame = @frames.get(@shown) else return false
-  frame.is_key() and @shown >= @released and @is_input_open
+  is_given = @answers_given > 0 and frame.section == @section
+  frame.is_key() and @shown >= @released and @is_input_open and not is_given
 }
 
 pub fn Player.end_input(edit self) { @is_input_open = false }

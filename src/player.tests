@@ -30,7 +30,7 @@ fn Player.typed(edit self, keys: Str) -> Text {
 }
 
 fn waiting(outline: Str) -> Player {
-  var player = Player.new(frames_of(outline), 0, 0s)
+  var player = Player.new(frames_of(outline), 0, 0, 0s)
   _ = player.typed("")
   player
 }
@@ -69,4 +69,12 @@ test "what follows an answer keeps its pace, however long it was waited for" {
   var player = waiting("#~a~b")
   if each(true, false) { player.press('\r') } else { player.end_input() }
   expect player.due(1h) == "" and player.due(1h + 1010ms) == "a"
+}
+
+test "it plays through one answer for each that was given, but only in its first section" {
+  (given, expected) = each((0, ""), (1, "a."), (2, "a.b."), (3, "a.b.c\n"), (9, "a.b.c\n"))
+  var player = Player.new(frames_of("#\n|a#.|b!.|c\n|d#."), 1, given, 0s)
+  var seen = player.due(0s)
+  while player.next_deadline() is some(due) { seen += player.due(due) }
+  expect seen == expected and player.is_waiting()
 }

@@ -9,6 +9,7 @@ import ./milestones { joined }
 import ./playback { Opening }
 import ./screen { Screen }
 import ./speaker_log { SpeakerLog }
+import ./tally { Tally }
 
 // What the speaker needs to know about the switch.
 type Advice = all_well | offer(Trouble) | waiting | no_stand_in | switched
@@ -96,6 +97,7 @@ pub fn run(talk: Demo, edit cast: Cast, resizes: SignalQueue) -> Ending {
   )
 
   var show = Show { handover: Handover.new(), screen: Screen.new(screen.window()) }, now = 0s
+  var tally = Tally.new()
 
   // A recording is a stand-in that has already finished, so it's never behind.
   if talk.is_recorded() {
@@ -108,6 +110,7 @@ pub fn run(talk: Demo, edit cast: Cast, resizes: SignalQueue) -> Ending {
     if is_quit(news) { break }
     now = cast.now()
     show.hear(news, now)
+    if talk.is_recorded() { tally.hear(news) }
     show.play_cues(talk, edit cast, now)
     show.advise(talk, edit cast, now)
     cast.hold_stand_in(show.handover.is_backlog_full())
@@ -115,7 +118,7 @@ pub fn run(talk: Demo, edit cast: Cast, resizes: SignalQueue) -> Ending {
   }
 
   if talk.is_recorded() and show.handover.phase is :taken_over {
-    return :switched_to_recording(show.opening())
+    return :switched_to_recording(show.opening(tally.answers))
   }
 
   show.screen.close()
@@ -125,11 +128,11 @@ pub fn run(talk: Demo, edit cast: Cast, resizes: SignalQueue) -> Ending {
   if is_complete { :completed } else { :ended_early }
 }
 
-fn Show.opening(self) -> Opening {
+fn Show.opening(self, answers: Int) -> Opening {
   // The recording starts at the first section that the live command didn't complete.
   claim result.section == @handover.live.reached and identical(result.screen, @screen)
 
-  Opening { screen: @screen, section: @handover.live.reached }
+  Opening { screen: @screen, section: @handover.live.reached, answers }
 }
 
 // Whether the live command has broken, and nobody is left to ask for the switch.
