@@ -17,6 +17,9 @@ class Show:
         for name, value in [("demo.json", plan), ("rehearsals.json", timings)]:
             with open(f"{self.folder}/{name}", "w") as file:
                 json.dump(value, file)
+        self.start(command)
+
+    def start(self, command):
         self.seen = ""
         self.keyboard, self.terminal = os.openpty()
         self.resize(24, 80)
