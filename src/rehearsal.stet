@@ -5,7 +5,9 @@ import system
 import tasks
 import ./cast { Cast, News, Role }
 import ./demo { Demo }
+import ./milestones { joined }
 import ./recorder { Recorder }
+import ./recording { output_of }
 import ./screen { Screen }
 import ./timings { Rehearsal }
 
@@ -16,6 +18,13 @@ type Stopwatch { rehearsal: Rehearsal, quiet_since: Duration = 0s }
 pub fn run(edit demo: Demo, edit cast: Cast, resizes: SignalQueue, is_recording: Bool) {
   claim before Demo.add_rehearsal(_, saved) {
     last measure returned some(pauses) and saved == pauses
+  }
+
+  claim before Demo.add_recording(_, saved, frames) {
+    last measure returned some(pauses)
+      and saved == pauses
+      and last Screen.flush(display) returned _
+      and output_of(frames) == display.before_notice
   }
 
   // Only a take that was asked for, and went to plan, replaces the recording.
@@ -74,25 +83,51 @@ fn measure(
     every Rehearsal.add_pause(_, section, pause) returned _ { rehearsal.covers(section, pause) }
   }
 
+  // A recording holds just the bytes of output that the screen has been given.
+  claim (recorder is none) == (old recorder is none)
+  claim if succeeds and holds_shown(old recorder, old display) { holds_shown(recorder, display) }
+
   var stopwatch = Stopwatch { rehearsal: Rehearsal.new(demo.plan.milestones.size) }
   while cast.progress(:live).status is :running {
+    invariant (recorder is none) == (old recorder is none)
+    invariant if holds_shown(old recorder, old display) { holds_shown(recorder, display) }
+
     section = cast.progress(:live).reached
     news = cast.wait(resizes)
 
-    // If nothing is left to quit, the rehearsal will be reported as it ended, so it has to be
-    // saved.
+    // Once nothing is running it's too late to quit, since the rehearsal may be reported as passed.
     is_running = Role.all.any(role => cast.progress(role).status is :running)
     if (news.keys.asks_to_quit and is_running) or tasks.is_canceled() { return none }
     now = cast.now()
     stopwatch.hear(section, news, now)
-    if edit recorder is some(recording) { recording.hear(news, now) }
-    if news.live is some(live) {
-      for piece in live.pieces { display.add_output(piece.bytes) }
-      io.write_stdout(display.flush())
-    }
+    show_and_record(news, now, edit display, edit recorder)
   }
 
   stopwatch.rehearsal
+}
+
+fn show_and_record(news: News, now: Duration, edit display: Screen, edit recorder: Recorder?) {
+  claim (recorder is none) == (old recorder is none)
+  claim if succeeds and holds_shown(old recorder, old display) { holds_shown(recorder, display) }
+
+  if edit recorder is some(recording) { recording.hear(news, now) }
+  live = news.live else return
+  for at, piece in live.pieces {
+    invariant display.has_notice == old display.has_notice
+    invariant if not display.has_notice {
+      display.before_notice == old display.before_notice + joined(live.pieces[..at])
+    }
+
+    display.add_output(piece.bytes)
+  }
+
+  io.write_stdout(display.flush())
+}
+
+spec fn holds_shown(recorder: Recorder?, display: Screen) -> Bool {
+  not display.has_notice
+    and recorder is some(recording)
+    and output_of(recording.frames) == display.before_notice
 }
 
 fn Stopwatch.hear(edit self, section: Size, news: News, now: Duration) {
