@@ -1,7 +1,7 @@
 # Notes
 
 ## Open questions about the spec
-None.
+- Does a password count as shown if its prompt leaves the echo on, and only makes the text invisible, as with the "conceal" style? I took it that it does, since the screen was sent it, so a recording holds it. Leaving it out would keep rule 12 more strictly, but the recording would no longer be the exact output.
 
 ## Rules that must always hold
 1. The audience is told that the stand-in has taken over, and if it's a recording, before they see any of its output.
@@ -49,5 +49,10 @@ None.
 - Ctrl-C ends a command's whole line, unless the program that's running handles it and exits with 0. Where sh is bash, any exit code will do.
 - A log that can't be written to doesn't end a show. That's reported afterward.
 - Output that's piped has a terminal's CR LF line ends, and the notices, but no label or hint.
-- A demo with no `stand_in` is rehearsed alone, and a show switches to its recording at once. Only `record` changes the recording, and only if the rehearsal passes.
-- A recording waits wherever I typed, and plays through one answer in its first section for each that I've finished since the live command's last milestone.
+- If `record` can't write one of its files, it exits with 2 and keeps the old recording, though the pauses may have been saved. Of two at once, the last to finish leaves its recording.
+- A Ctrl-\ that comes just as a rehearsal's last command ends is too late to give it up.
+- An accented letter, an arrow or another escape sequence is one key. No reply of the terminal's is one, nor a change of focus, nor the end of piped input.
+- Recorded keys that showed nothing take no press of their own, unless they're all that I typed before the next output. At a password prompt, only a key that drew `*`, `•`, `●`, a rubout or itself counts as having shown something.
+- Pasted or piped keys are recorded where they came in, and are played one at a time if their echo came straight back.
+- Once I've begun on a recorded answer, a key skips ahead to the next recorded one, unless that's both a line and a second away. Until it's nearer, the recording isn't waiting.
+- An answer that's played through is typed at once, and the output around it keeps its pace. A recording ends at its last output or key, with no wait for the command's exit.

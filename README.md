@@ -1,5 +1,5 @@
 # spare
-Runs your live demo beside an offline stand-in, on Linux. Both get what you type, and the audience sees the live one. If it goes unusually quiet or crashes, you're offered a switch, and the stand-in carries on from the last milestone that the live one reached.
+Runs your live demo beside an offline stand-in, on Linux. Both get what you type, and the audience sees the live one. If it goes unusually quiet or crashes, you're offered a switch, and the stand-in carries on from the last milestone that the live one reached. If your demo has no offline mode, [record a rehearsal](#a-recording-as-your-stand-in) and use that.
 
     stet build -o tmp/spare
     tmp/spare rehearse example           # run it through, to measure its pauses
@@ -18,7 +18,7 @@ If a stray **Ctrl-S** has frozen the stand-in, asking for a switch unfreezes it.
 An offer appears faintly beside the cursor, and in your log. A switch puts a notice on the screen, and labels the bottom row until the show ends. Both commands' errors go only to the log, so keep `tail -F example/speaker.log` open on your own screen.
 
 ## Your own demo
-Make a folder with a demo.json. Your rehearsals.json and speaker.log are kept beside it.
+Make a folder with a demo.json. Your rehearsals.json, speaker.log and any recording.bin are kept beside it.
 
 ```json
 {
@@ -43,10 +43,36 @@ Each command is a shell line, which runs in that folder on a terminal of its own
 - In a rehearsal, only the live command's own output ends a pause, and not your keys or its terminal's echo of them. A command's own echoing, as over ssh, still counts as output, so don't type through a slow step there. In a show, typing restarts the clock.
 - A switch is offered after a silence of more than 1.5 times the longest rehearsed pause, plus a second. To forget the rehearsals, delete rehearsals.json.
 
-The exit code is 0 if the demo completed, 1 if it didn't, and 2 if the arguments are wrong or a file or the screen can't be used. A command has completed once it has reached its last milestone and exited with 0. A rehearsal exits with 0 only if both commands completed, and printed every milestone in order.
+The exit code is 0 if the demo completed, 1 if it didn't, and 2 if the arguments are wrong or a file or the screen can't be used. A command has completed once it has reached its last milestone and exited with 0. A rehearsal exits with 0 only if each command completed, and printed every milestone in order.
+
+## A recording as your stand-in
+Leave `stand_in` out of demo.json, as example/recorded does.
+
+    tmp/spare record example/recorded           # rehearse it, and answer "blog"
+    tmp/spare play example/recorded             # check the take: press any keys, and then Enter
+    BAD_WIFI=1 tmp/spare show example/recorded  # answer "shop", and press Ctrl-T when it hangs
+
+**The audience sees the answers that you recorded, even if you give others on stage.** Here they see "shop" until the switch, and "blog" after it.
+
+`record` rehearses the live command alone. If that prints every milestone in order and exits with 0, it saves the pauses and replaces recording.bin. Otherwise it saves neither, and even if it's killed you keep a whole recording. `rehearse` leaves the recording as it is. If the recording is missing, damaged or made for other milestones, `show` and `play` start nothing, and exit with 2. A changed `live` doesn't matter. `record` and `play` refuse a demo that has a `stand_in`, also with 2.
+
+Ctrl-T switches at once, to the start of the first section that the live command didn't complete, and the notice and the label say that it's a recording. `play` shows all of it, and starts no command. It keeps its recorded pace, with each wait cut to a second, and exits with 0 at its end. Ctrl-\ quits with 1.
+
+An *answer* ends at Enter, Ctrl-C or Ctrl-D, or at a key after which a command that reads single keys starts a new line.
+- The recording waits wherever you typed, even for a stray key. Each key that you press then shows what the next recorded key showed. Your own keys never show, and are ignored while it isn't waiting.
+- Enter, Ctrl-C or Ctrl-D finishes the answer at once. If it ended with one of those, no other key does.
+- You don't answer twice. For each answer that you've finished since the live command's last milestone, it plays through one in that section, and never in a later one. A Ctrl-C since that milestone doesn't count, and nor does anything after it.
+- Once the input has ended it no longer waits, so `play FOLDER < /dev/null` runs by itself.
+
+A recording holds the output that was sent to the screen, its timing, and where you typed. It holds no errors and no keys, and not even the length of a password that showed nothing. But it does hold:
+- Whatever the command or its terminal printed, even a secret that was then erased, or printed invisibly with the echo on.
+- The length of a secret whose prompt draws a star, or redraws itself, for each key.
+- Perhaps the length of a secret that's read key by key while the command prints something else, unless its line says "password" or "passphrase".
+
+Record in a window of the size that you'll present in, since the output isn't laid out again. A recording is kept in memory, at about twice the size of its output.
 
 ## Passwords
-What you type at the live command's password prompt isn't echoed by the stand-in's terminal, even if you switch halfway through. It's safest if the stand-in turns its own echo off, and does so before you press Enter. Otherwise its echo is turned off for it, for a tenth of a second. These can still be shown by a switch:
+With a `stand_in`, what you type at the live command's password prompt isn't echoed by the stand-in's terminal, even if you switch halfway through. It's safest if the stand-in turns its own echo off, and does so before you press Enter. Otherwise its echo is turned off for it, for a tenth of a second. These can still be shown by a switch:
 - A secret that the live command reads key by key, as prompts that draw stars do, unless its line says "password" or "passphrase". So a starred "Token:" isn't hidden.
 - One that you type before the live command asks, or that the stand-in prints itself.
 - One that meets the stand-in just as it turns its echo on, or behind 4 KiB of input that it hasn't read.
@@ -64,7 +90,7 @@ The proofs start from the output, keys, exits and times that the system reports,
 **The switch**
 - Nothing switches unless you ask. A switch is never made while the stand-in is behind, going by the lines that counted, and a requested one is made as soon as a stand-in that hasn't failed catches up, unless the live command has completed.
 - Until then the audience gets all of the live command's output, and none of the stand-in's. Then they get a notice, and no more of the live command's.
-- After the notice they get the stand-in's output from the first section that the live command didn't complete, with nothing lost, repeated or reordered. A waiting piece falls due within a second of the last. Unless you quit or the screen fails, the show doesn't end before the last is given out.
+- After the notice they get a `stand_in`'s output from the first section that the live command didn't complete, with nothing lost, repeated or reordered. A waiting piece falls due within a second of the last. Unless you quit or the screen fails, the show doesn't end before the last is given out.
 - What either command writes to standard error is never taken for its output.
 - *Only tested:* that errors reach your log, that the notice and the hint can be seen on a terminal, and that the label stays there.
 
@@ -75,7 +101,13 @@ The proofs start from the output, keys, exits and times that the system reports,
 
 **Rehearsals**
 - Each milestone that a command reaches was either printed or recorded as passed over.
-- A rehearsal exits with 0 only if both commands printed every milestone in order and exited with 0, and then it does, unless a file, the screen or a signal stops it. "Printed" means that a line counted, as above.
+- A rehearsal exits with 0 only if the live command and any `stand_in` printed every milestone in order and exited with 0, and then it does, unless a file, the screen or a signal stops it. "Printed" means that a line counted, as above.
+
+**Recordings**
+- What `record` hands over to be saved has just the bytes of output that the screen was given, in order, so your keys and the command's errors add none. It hands one over only if the live command completed and passed over no milestone, and `rehearse` never does. *Only tested:* each part's section and timing, where the keys are marked, that a password's length is left out, writing and reading recording.bin, and that a kill, a power cut or a failing disk leaves a whole one.
+- A recording is only loaded for the milestones that it was made for, and `play` starts no command. *Only tested:* noticing damage.
+- A recording plays only after a notice. From then on, whatever you type, the audience gets its output from the section that it's told to start at, with nothing lost, added or reordered, and it only counts as completed once they've had all of it. *Only tested:* that a show switches at once and starts it at the matching section, and that the notice says that it's a recording.
+- Unless it's waiting for a key, each part falls due within a second of the last. It doesn't wait once it's told that the input has ended. Only Enter, Ctrl-C or Ctrl-D takes you past one of those, and an answer that you gave the live command never carries into a later section. *Only tested:* counting those answers, what each key shows, and waking in time.
 
 **Typing**
 - The same keys are queued for the stand-in and, until a switch, for the live command. The stand-in's are released once each and in order, but for those that a switch drops. *Only tested:* that all your keys get as far as that queue, telling them from the terminal's replies, and waking in time to release them.
@@ -86,4 +118,4 @@ The proofs start from the output, keys, exits and times that the system reports,
 ## What's only tested
 Besides what's marked above: that a stand-in takes over at the matching place however early or late it asks its questions, unfreezing it, which rehearsals are saved, and stopping the processes. That a command's reported progress never falls is also checked on every call.
 
-src/main.tests runs whole shows in simulated time, with drawn questions, keys, pauses and milestones. src/muffler.tests draws when the stand-in changes its echo, and src/screen.tests uses a terminal emulator. test/ uses real commands, terminals and signals, and test/keys.py draws keys and modes to check the expected echo against a real terminal's.
+src/main.tests runs whole shows in simulated time, with drawn questions, keys, pauses and milestones, and checks recordings against a model. src/recorder.tests draws passwords of different lengths. src/muffler.tests draws when the stand-in changes its echo, and src/screen.tests uses a terminal emulator. test/ uses real commands, terminals and signals, and test/keys.py draws keys and modes to check the expected echo against a real terminal's.

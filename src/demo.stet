@@ -56,8 +56,8 @@ pub fn Demo.add_rehearsal(edit self, rehearsal: Rehearsal) {
   @timings = timings
 }
 
-// Replaces the recording, and saves its rehearsal. That's done between writing the new recording
-// and putting it in place, so that if either has no room, neither is saved.
+// Replaces the recording, and saves its rehearsal. The new recording only takes the old one's place
+// once both are written, so a failure of either leaves the old one.
 pub fn Demo.add_recording(edit self, rehearsal: Rehearsal, take frames: List<Frame>) {
   saved = Recording { milestones: @plan.milestones, frames }.encode()
   io.save_with(recording_file(@folder), add => {

@@ -1,0 +1,4 @@
+{
+  "live": "sh ../live.sh",
+  "milestones": ["Connected to *", "Uploaded * files", "Deployed"]
+}
