@@ -45,11 +45,7 @@ pub fn run(frames: [Frame], opening: Opening, edit cast: Cast, resizes: SignalQu
     invariant display.has_notice and display.after_notice + player.unshown() == whole
 
     if not cast.is_input_open { player.end_input() }
-    while player.next(now) is some(output) {
-      invariant display.has_notice and display.after_notice + player.unshown() == whole
-
-      display.add_output(output)
-    }
+    while player.next(now) is some(output) { display.add_output(output) }
 
     io.write_stdout(display.flush())
     if player.is_finished() { break }

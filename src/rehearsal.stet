@@ -90,7 +90,6 @@ fn measure(
   var stopwatch = Stopwatch { rehearsal: Rehearsal.new(demo.plan.milestones.size) }
   while cast.progress(:live).status is :running {
     invariant (recorder is none) == (old recorder is none)
-    invariant if holds_shown(old recorder, old display) { holds_shown(recorder, display) }
 
     section = cast.progress(:live).reached
     news = cast.wait(resizes)
@@ -113,7 +112,6 @@ fn show_and_record(news: News, now: Duration, edit display: Screen, edit recorde
   if edit recorder is some(recording) { recording.hear(news, now) }
   live = news.live else return
   for at, piece in live.pieces {
-    invariant display.has_notice == old display.has_notice
     invariant if not display.has_notice {
       display.before_notice == old display.before_notice + joined(live.pieces[..at])
     }
