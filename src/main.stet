@@ -88,6 +88,8 @@ fn run(command: Command) -> u8 {
     last rehearsal.report returned code and code == result
   }
 
+  claim before rehearse(_, is_recording) { is_recording == (command is :record(_)) }
+
   match command {
     :rehearse(folder) => rehearse(folder.path(), is_recording: false)
     :record(folder) => rehearse(folder.path(), is_recording: true)

@@ -24,11 +24,15 @@ pub type Player {
   claim every method { @frames == old @frames }
   claim every method except [next] { @shown == old @shown }
 
+  claim every method { @section == old @section }
+  claim every method except [end_input] { @is_input_open == old @is_input_open }
+
 pub spec fn Player.unshown(self) -> [u8] { output_of(@frames[@shown..]) }
 
 // Starts at the beginning of this section.
 pub fn Player.new(frames: [Frame], section: Size, answers_given: Int, now: Duration) -> Player {
   claim result.unshown() == output_of(frames.filter(frame => frame.section >= section))
+  claim result.section == section
 
   kept = frames.filter(frame => frame.section >= section)
   Player { frames: kept, shown_at: now, section, answers_given }
@@ -43,6 +47,7 @@ pub fn Player.is_finished(self) -> Bool {
 // Gives out the next frame's output, if it's due.
 pub fn Player.next(edit self, now: Duration) -> List<u8>? {
   claim (result else []) + @unshown() == (old self).unshown()
+  claim if (old self).is_waiting() { result is none }
 
   // Unless it waits for a key, a frame is due at most a second after the last.
   claim if result is none and not @is_finished() and not @is_waiting() {
@@ -78,7 +83,11 @@ fn Player.is_waiting(self) -> Bool {
   frame.is_key() and @shown >= @released and @is_input_open and not is_given
 }
 
-pub fn Player.end_input(edit self) { @is_input_open = false }
+pub fn Player.end_input(edit self) {
+  claim not @is_input_open
+
+  @is_input_open = false
+}
 
 // Notes that the speaker has pressed a key that starts with this byte.
 pub fn Player.press(edit self, key: u8) {
