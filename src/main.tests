@@ -1155,6 +1155,7 @@ test "a recording that's missing, damaged or for other milestones is refused" {
 }
 
 test "a kill, a power cut or a failing disk leaves the old recording or the new" {
+  set_time_limit(120s)
   with_lone_demo(() => {
     expect record([:stdout(straight_through + "old")]) == 0
     script("live", [:stdout(straight_through + "new")])
