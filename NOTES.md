@@ -1,7 +1,7 @@
 # Notes
 
 ## Open questions about the spec
-- Does a password count as shown if its prompt leaves the echo on, and only makes the text invisible, as with the "conceal" style? I took it that it does, since the screen was sent it, so a recording holds it. Leaving it out would keep rule 12 more strictly, but the recording would no longer be the exact output.
+- Should an `offer_after` that's shorter than a rehearsed pause win over that pause? The ticket has it replace the usual time, but SPEC.md and rule 4 say that such a pause never prompts a switch. I kept rule 4: with a rehearsed pause of 20 seconds, an `offer_after` of 10 acts as 20, and `timings` and the log name 20.0s. Letting it win would mean changing that sentence of SPEC.md.
 
 ## Rules that must always hold
 1. The audience is told that the stand-in has taken over, and if it's a recording, before they see any of its output.
@@ -15,8 +15,9 @@
 9. A password never shows, within the limits that README.md gives.
 10. A Ctrl-C that I press before a switch never reaches the stand-in unless the live command gets past it, nor before the stand-in has reached the milestone that the live command had when I pressed it.
 11. After a recording's notice, the audience gets exactly the recorded output from the matching place on, whatever I type.
-12. A recording never holds a password that the screen didn't show, nor the length of one that showed nothing.
+12. A recording never holds a password that the screen didn't show, nor the length of one that showed nothing. One that's printed invisibly with the echo on counts as shown.
 13. A `record` that fails, or is killed at any moment, never leaves me without a whole recording if I had one.
+14. The silence that `timings` and my log name is the one that the show goes by, to a tenth of a second.
 
 ## Other rules
 - A switch shows the unfinished section again from its start, and stops the live command for good.
@@ -37,7 +38,8 @@
 - Until a switch, the stand-in gets a Ctrl-C as far apart from the keys beside it as I typed it, up to a quarter of a second, and as long after its own latest milestone.
 - A question or a password prompt whose answer a switch drops is still open, with whatever I'd typed before the Ctrl-C. An end of input that it drops is sent again.
 - A Ctrl-C that's held back unfreezes the stand-in too, and Ctrl-S doesn't freeze it while a switch waits. After the switch, Ctrl-S does, until Ctrl-Q or Ctrl-T.
-- With no rehearsal, a show warns the speaker as it starts, and no silence prompts an offer.
+- With no rehearsal and no `offer_after`, a show warns the speaker as it starts, and no silence prompts an offer.
+- `offer_after` is read to the microsecond, and later digits are ignored. One that isn't JSON at all, such as `5s` or `.5`, is reported as a syntax error in demo.json, by its place and not its name.
 - A stand-in that has ended without completing can take over only if it got to a later milestone than the live command.
 - What the stand-in has already printed is replayed at its own pace, with each wait cut to a second. Typing skips to its latest output. If it gets about 16 MiB ahead, it's made to wait.
 - A password prompt is one that reads a line with its echo off, or reads single keys with its echo off on a line that says "password" or "passphrase", even if the word is then drawn over. The stand-in's terminal doesn't echo what's typed at the live command's, apart from Enter, Ctrl-C and Ctrl-D. That lasts until it's answered, even if the live command ends or I switch first. A stand-in that does its own echoing isn't prevented.
