@@ -2,15 +2,22 @@
 // them.
 import io
 import json { Json }
+import time
 import ./milestones { Milestone }
 import ./recording { Frame, Recording }
 import ./timings { Rehearsal, Timings }
 
 // With no `stand_in`, a recording of the live command takes its place.
-pub data Plan is Json { live: ShellLine, stand_in: ShellLine?, milestones: Milestones }
+pub data Plan is Json {
+  live: ShellLine,
+  stand_in: ShellLine?,
+  milestones: Milestones,
+  offer_after: OfferAfter?,
+}
 
 type ShellLine = Text where not it.is_blank(), "can't be blank"
 type Milestones = List<Milestone> where not it.is_empty(), "can't be empty"
+type OfferAfter = time.Seconds where 0.1s <= it <= 3600s, "must be from 0.1 to 3600 seconds"
 
 pub data Demo { folder: Path, plan: Plan, timings: Timings }
 
@@ -68,6 +75,9 @@ pub fn Demo.add_recording(edit self, rehearsal: Rehearsal, take frames: List<Fra
 
 pub fn Demo.is_recorded(self) -> Bool { @plan.stand_in is none }
 
+// Returns the longest silence that prompts no offer, or none if there's no limit.
+pub fn Demo.patience(self) -> Duration? { @timings.patience(@plan.offer_after) }
+
 pub fn Demo.load_recording(self) -> Recording {
   claim if succeeds {
     @plan.stand_in is none and result.milestones == @plan.milestones
@@ -95,17 +105,22 @@ fn decode_timings(saved: [u8]) -> Timings {
 
 // Describes the longest pause in each section, and the silence that would prompt a switch.
 pub fn Demo.timings_report(self) -> Text {
-  patience = @timings.patience() else return "This demo hasn't been rehearsed."
-  var report =
-    "Longest pauses in {@timings.rehearsals.size.with_noun("rehearsal", "rehearsals")}:\n"
+  pauses = @pauses_report()
+  patience = @patience() else return pauses
+  "{pauses}\nA switch is offered after a silence of more than {seconds(patience)}."
+}
+
+fn Demo.pauses_report(self) -> Text {
+  if @timings.longest_pause() is none { return "This demo hasn't been rehearsed." }
+  var report = "Longest pauses in {@timings.rehearsals.size.with_noun("rehearsal", "rehearsals")}:"
   for section in 0..=@plan.milestones.size {
     pauses = @timings.rehearsals.filter_map(rehearsal => rehearsal.longest_pauses.get(section))
     longest = pauses.max() else continue
     end = if @plan.milestones.get(section) is some(line) { "\"{line}\"" } else { "the end" }
-    report += "{seconds(longest).pad_start(8)}  before {end}\n"
+    report += "\n{seconds(longest).pad_start(8)}  before {end}"
   }
 
-  report + "A switch is offered after a silence of more than {seconds(patience)}."
+  report
 }
 
 pub fn seconds(time: Duration) -> Text { "{time.float_seconds().to_fixed(1)}s" }

@@ -162,7 +162,7 @@ pub fn Handover.is_stand_in_lost(self) -> Bool {
 }
 
 // Returns the reason to offer a switch now, if there is one.
-pub fn Handover.offer(self, timings: Timings, now: Duration) -> Trouble? {
+pub fn Handover.offer(self, timings: Timings, offer_after: Duration?, now: Duration) -> Trouble? {
   // While the live command runs, no pause that a rehearsal has matched prompts a switch.
   claim every rehearsal in timings.rehearsals {
     every pause in rehearsal.longest_pauses {
@@ -175,14 +175,14 @@ pub fn Handover.offer(self, timings: Timings, now: Duration) -> Trouble? {
       and (@stand_in.status is not :broken or @stand_in.reached > @live.reached) {
     match @live.status {
       :broken => result == :stopped
-      :running => (result == :silent) == timings.is_far_exceeded_by(now - @quiet_since)
+      :running => (result == :silent) == timings.calls_for_offer(offer_after, now - @quiet_since)
       :completed => result is none
     }
   }
 
   if @phase is not :live or @is_stand_in_lost() { return none }
   match @live.status {
-    :running => if timings.is_unusual(now - @quiet_since) { :silent } else { none }
+    :running => if timings.is_unusual(offer_after, now - @quiet_since) { :silent } else { none }
     :broken => :stopped
     :completed => none
   }
@@ -242,13 +242,19 @@ fn Handover.can_take_over(self) -> Bool {
 fn Handover.next_due_at(self) -> Duration? { (try @last_due_at) + (try @backlog.first()).gap }
 
 // Returns when `offer` or `next_cue` may have news even though nothing else has happened.
-pub fn Handover.next_deadline(self, timings: Timings, now: Duration) -> Duration? {
+pub fn Handover.next_deadline(
+  self,
+  timings: Timings,
+  offer_after: Duration?,
+  now: Duration,
+) -> Duration? {
   claim if @phase is :taken_over { result == @next_due_at() }
 
   // The show is woken within a millisecond of a silence becoming too long.
   claim every later: Duration {
     if @phase is :live and 0s <= @quiet_since <= now <= later {
-      if timings.is_unusual(later - @quiet_since) and not timings.is_unusual(now - @quiet_since) {
+      if timings.is_unusual(offer_after, later - @quiet_since)
+          and not timings.is_unusual(offer_after, now - @quiet_since) {
         result is some(deadline) and deadline <= later + 1ms
       }
     }
@@ -256,7 +262,7 @@ pub fn Handover.next_deadline(self, timings: Timings, now: Duration) -> Duration
 
   match @phase {
     :live => {
-      deadline = @quiet_since + (try timings.patience()) + 1ms
+      deadline = @quiet_since + (try timings.patience(offer_after)) + 1ms
       if deadline > now { deadline } else { none }
     }
     :requested => none

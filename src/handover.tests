@@ -39,7 +39,7 @@ test "held output keeps its pace, without its long waits, until the speaker type
   }
 
   handover.request()
-  expect handover.cues(60s) == "!a" and handover.next_deadline(rehearsed, 60s) == 60.3s
+  expect handover.cues(60s) == "!a" and handover.next_deadline(rehearsed, none, 60s) == 60.3s
   expect handover.cues(60.3s) == "b" and handover.cues(61.2s) == "" and handover.cues(61.3s) == "c"
   handover.hear_typing(61.4s)
   expect handover.cues(61.4s) == "d"
@@ -47,19 +47,19 @@ test "held output keeps its pace, without its long waits, until the speaker type
 
 test "an unusual silence prompts an offer, which output or typing takes back" {
   var handover = Handover.new()
-  expect handover.offer(rehearsed, 4s) is none
-  expect handover.next_deadline(rehearsed, 4s) == 4001ms
-  expect handover.offer(rehearsed, 4001ms) == :silent
+  expect handover.offer(rehearsed, none, 4s) is none
+  expect handover.next_deadline(rehearsed, none, 4s) == 4001ms
+  expect handover.offer(rehearsed, none, 4001ms) == :silent
   if each(true, false) { handover.hear_typing(5s) } else { _ = handover.hear_live(Progress {}, 5s) }
-  expect handover.offer(rehearsed, 9s) is none
+  expect handover.offer(rehearsed, none, 9s) is none
 }
 
 test "a live command that breaks prompts an offer at once, unless the stand-in is lost" {
   var handover = Handover.new()
   _ = handover.hear_live(Progress { reached: 1, status: :broken }, 0s)
-  expect handover.offer(rehearsed, 0s) == :stopped and handover.outcome() == :running
+  expect handover.offer(rehearsed, none, 0s) == :stopped and handover.outcome() == :running
   handover.hear_stand_in([], Progress { reached: 1, status: :broken }, 0s)
-  expect handover.offer(rehearsed, 0s) is none and handover.outcome() == :broken
+  expect handover.offer(rehearsed, none, 0s) is none and handover.outcome() == :broken
   handover.request()
   expect handover.cues() == ""
 }

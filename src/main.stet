@@ -54,7 +54,7 @@ fn present(folder: Path) -> u8 {
   frames: List<Frame> = if talk.is_recorded() { talk.load_recording().frames } else { [] }
 
   // The speaker may be counting on an offer, so they hear of this while there's time to rehearse.
-  if talk.timings.patience() is none {
+  if talk.patience() is none {
     Log.line("spare: not rehearsed, so no silence will prompt an offer. Ctrl-T still switches")
   }
 

@@ -1406,3 +1406,185 @@ test "a recording goes on to the first answer that I haven't given, and then wha
       and played(spare) == output_of_moves(rest) + recording_closing
   })
 }
+
+const short_plan =
+  `{"live": "live", "stand_in": "offline", "milestones": ["Connected", "Deployed"]}`
+
+const short_lone_plan = `{"live": "live", "milestones": ["Connected", "Deployed"]}`
+const at_once: List<ScriptStep> = [:stdout("Connected\nDeployed\n")]
+const hanging: List<ScriptStep> = [:stdout("Connected\n"), :sleep(24h)]
+
+fn set_offer_after(value: Str, base: Str = short_plan) {
+  write_file("talk/demo.json", base.replace("]", "], \"offer_after\": {value}"))
+}
+
+fn with_offer_after(value: Str?, longest_pause: Duration?, scene: fn()) {
+  scenarios.run(main, autostart: false, files: [("talk/demo.json", short_plan)], () => {
+    if value is some(written) { set_offer_after(written) }
+    if longest_pause is some(pause) {
+      write_file("talk/rehearsals.json", rehearsed.replace("500, 2000", "0, {pause.ms()}"))
+    }
+
+    script("offline", at_once)
+    scene()
+  })
+}
+
+fn start_on_terminal(live: [ScriptStep], code: Int = 0) -> HostProcess {
+  script("live", live, code)
+  start_command("show talk", has_terminal: true)
+}
+
+fn expect_offered(spare: HostProcess, is_offered: Bool) {
+  expect spare.terminal_output().contains("[Ctrl-T to switch]") == is_offered
+  expect speaker_log().contains("OFFER") == is_offered
+}
+
+// Both times are measured from now.
+fn expect_offer_between(spare: HostProcess, early: Duration, late: Duration) {
+  pass(early)
+  expect_offered(spare, false)
+  pass(late - early)
+  expect_offered(spare, true)
+}
+
+fn expect_switch(spare: HostProcess) {
+  spare.type_text(switch_key)
+  expect spare.wait_for_exit(5s) == 0
+  expect spare.terminal_output().cut_text("has taken over").1?.contains("Deployed") == true
+}
+
+// Returns the silence that `timings` ends with, which the log has to name too.
+fn named_silence() -> Text {
+  words = "A switch is offered after a silence of more than "
+  report = run_command("timings talk").stdout
+  silence = report.cut_text("\n{words}").1?.strip_suffix(".\n") else panic("no silence is named")
+  expect speaker_log().contains("show started. {words}{silence}\n")
+  silence
+}
+
+test "offer_after can bring the offer forward" {
+  with_offer_after("5", 4s, () => {
+    spare = start_on_terminal(hanging)
+    expect_offer_between(spare, 4.5s, 5.5s)
+    expect_switch(spare)
+    expect named_silence() == "5.0s"
+  })
+}
+
+test "offer_after can put the offer off" {
+  with_offer_after("9", 4s, () => {
+    spare = start_on_terminal([:stdout("Connected\n"), :sleep(8s), :stdout("Deployed\n")])
+    expect spare.wait_for_exit(1m) == 0
+    expect_offered(spare, false)
+  })
+}
+
+test "an offer_after of null is the same as none" {
+  with_offer_after(each(some("null"), none), 4s, () => {
+    spare = start_on_terminal([:stdout("Connected\n"), :sleep(8s), :stdout("Deployed\n")])
+    expect_offer_between(spare, 6.9s, 7.1s)
+    expect spare.wait_for_exit(1m) == 0 and speaker_log().contains("no need to switch")
+    expect named_silence() == "7.0s"
+  })
+}
+
+test "offer_after needs no rehearsal" {
+  with_offer_after("2.5", none, () => {
+    stdout = """
+      This demo hasn't been rehearsed.
+      A switch is offered after a silence of more than 2.5s.
+
+      """
+    expect run_command("timings talk") == CommandResult { stdout }
+    spare = start_on_terminal(hanging)
+    expect_offer_between(spare, 2s, 3s)
+    expect not (spare.terminal_output() + spare.stderr() + speaker_log()).contains("no silence")
+    expect named_silence() == "2.5s"
+  })
+}
+
+test "typing restarts offer_after's clock" {
+  with_offer_after("5", 4s, () => {
+    spare = start_on_terminal(hanging)
+    pass(3s)
+    spare.type_text("x")
+    expect_offer_between(spare, 4.5s, 5.5s)
+  })
+}
+
+test "a long offer_after delays neither the offer after a crash nor Ctrl-T" {
+  has_crashed = each(true, false)
+  with_offer_after("3600", 4s, () => {
+    spare =
+      start_on_terminal([:stdout("Connected\n"), :sleep(if has_crashed { 0s } else { 1h })], 3)
+    pass(if has_crashed { 100ms } else { 1m })
+    expect_switch(spare)
+    expect_offered(spare, has_crashed)
+  })
+}
+
+test "offer_after works with a recording that was made without it" {
+  with_offer_after(none, none, () => {
+    write_file("talk/demo.json", short_lone_plan)
+    expect record(at_once) == 0
+    saved = (read_file("talk/rehearsals.json"), read_file_bytes(recording_file))
+    report = run_command("timings talk").stdout
+    set_offer_after("3", short_lone_plan)
+    expect run_command("play talk").exit_code == 0
+    expect run_command("timings talk").stdout == report.replace("more than 1.0s", "more than 3.0s")
+    spare = start_on_terminal(hanging)
+    expect_offer_between(spare, 2.5s, 3.5s)
+    expect_switch(spare)
+    expect named_silence() == "3.0s"
+    expect (read_file("talk/rehearsals.json"), read_file_bytes(recording_file)) == saved
+  })
+}
+
+test "each command refuses an offer_after that isn't a number from 0.1 to 3600" {
+  value = each("0", "-1", "0.05", "0.0999", "3600.001", "3601", "1e999", `"5"`, "true", "[5]")
+  with_offer_after(none, none, () => {
+    write_file("talk/demo.json", short_lone_plan)
+    expect record(at_once) == 0
+    for command in ["show", "rehearse", "timings", "record", "play"] {
+      set_offer_after(
+        value,
+        if command is "record" | "play" { short_lone_plan } else { short_plan },
+      )
+      result = run_command("{command} talk")
+      expect result.exit_code == 2 and result.stderr.contains("offer_after")
+      expect result.stdout == "" and Exec.calls.size == 1
+    }
+  })
+}
+
+test "a rehearsed pause prompts no offer, however short offer_after is" {
+  sim.set_max_delay(0ms)
+  with_offer_after(each("0.1", "3.9", "4"), none, () => {
+    script("live", [:stdout("Connected\n"), :sleep(4s), :stdout("Deployed\n")])
+    expect run_command("rehearse talk").stdout.ends_with("more than 4.0s.\n")
+    expect run_command("show talk").exit_code == 0 and not speaker_log().contains("OFFER")
+    expect named_silence() == "4.0s"
+    expect_offer_between(start_on_terminal(hanging), 4s, 4.1s)
+  })
+}
+
+type ChosenMs = Int where 100 <= it <= 3_600_000
+type PauseMs = Int where 0 <= it <= 7_200_000
+
+test "a show goes by the silence that's named, whatever offer_after and the pauses are" (
+  chosen: ChosenMs,
+  pause: PauseMs?,
+) {
+  sim.set_max_delay(0ms)
+  expected = max(chosen, pause else 0) * 1ms
+  with_offer_after(
+    "{chosen / 1000}.{(chosen % 1000).zero_pad(3)}",
+    pause.map(ms => ms * 1ms),
+    () => {
+      expect_offer_between(start_on_terminal(hanging), expected, expected + 5ms)
+      tenths = named_silence().replace(".", "").trim_suffix("s").to_int() else panic("not a number")
+      expect (tenths * 100ms - expected).abs() <= 50ms
+    },
+  )
+}

@@ -66,8 +66,9 @@ pub fn run(talk: Demo, edit cast: Cast, resizes: SignalQueue) -> Ending {
     last Show.hear(now: heard_at) returned _ and heard_at == now
   }
 
-  claim before Handover.next_deadline(_, timings, now) {
+  claim before Handover.next_deadline(_, timings, offer_after, now) {
     timings == talk.timings
+      and offer_after == talk.plan.offer_after
       and (now == 0s or last Show.advise(now: advised_at) returned _ and advised_at == now)
   }
 
@@ -89,7 +90,7 @@ pub fn run(talk: Demo, edit cast: Cast, resizes: SignalQueue) -> Ending {
   }
 
   cast.log.note(
-    if talk.timings.patience() is some(patience) {
+    if talk.patience() is some(patience) {
       "show started. A switch is offered after a silence of more than {demo.seconds(patience)}"
     } else {
       "show started. There's no rehearsal, so no silence will prompt an offer. Ctrl-T still switches"
@@ -106,7 +107,10 @@ pub fn run(talk: Demo, edit cast: Cast, resizes: SignalQueue) -> Ending {
   }
 
   while show.handover.outcome() is :running and not show.is_stranded(cast) {
-    news = cast.wait(resizes, until: show.handover.next_deadline(talk.timings, now))
+    news = cast.wait(
+      resizes,
+      until: show.handover.next_deadline(talk.timings, talk.plan.offer_after, now),
+    )
     if is_quit(news) { break }
     now = cast.now()
     show.hear(news, now)
@@ -197,8 +201,10 @@ fn Show.play_cues(edit self, talk: Demo, edit cast: Cast, now: Duration) {
 
 fn Show.advise(edit self, talk: Demo, edit cast: Cast, now: Duration) {
   // The speaker is offered a switch exactly when the Handover says so.
-  claim (@screen.hint == "Ctrl-T to switch") == (@handover.offer(talk.timings, now) is not none)
-  claim (@advice is :offer(_)) == (@handover.offer(talk.timings, now) is not none)
+  claim (@screen.hint == "Ctrl-T to switch")
+    == (@handover.offer(talk.timings, talk.plan.offer_after, now) is not none)
+  claim (@advice is :offer(_))
+    == (@handover.offer(talk.timings, talk.plan.offer_after, now) is not none)
   claim identical(@handover, old @handover)
   claim if @advice != old @advice { SpeakerLog.note called }
 
@@ -219,7 +225,10 @@ fn Show.advise(edit self, talk: Demo, edit cast: Cast, now: Duration) {
 fn Show.current_advice(self, talk: Demo, now: Duration) -> Advice {
   if @handover.phase is :taken_over { return :switched }
   if @handover.is_stand_in_lost() { return :no_stand_in }
-  if @handover.offer(talk.timings, now) is some(trouble) { return :offer(trouble) }
+  if @handover.offer(talk.timings, talk.plan.offer_after, now) is some(trouble) {
+    return :offer(trouble)
+  }
+
   if @handover.phase is :requested and @handover.live.status is not :completed {
     :waiting
   } else {

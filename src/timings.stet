@@ -31,7 +31,7 @@ pub fn Rehearsal.add_pause(edit self, section: Size, pause: Pause) {
   @longest_pauses[section] = max(@longest_pauses[section], pause)
 }
 
-fn Timings.longest_pause(self) -> Pause? {
+pub fn Timings.longest_pause(self) -> Pause? {
   claim every rehearsal in @rehearsals {
     every pause in rehearsal.longest_pauses { result is some(longest) and pause <= longest }
   }
@@ -43,9 +43,30 @@ fn Timings.longest_pause(self) -> Pause? {
   @rehearsals.filter_map(rehearsal => rehearsal.longest_pauses.max()).max()
 }
 
-// Returns how long a silence may last and still be usual, or none if nothing has been rehearsed.
-// A stage is slower than a desk, so it's half as much again as the longest pause, and a second.
-pub fn Timings.patience(self) -> Duration? { @longest_pause().map(pause => pause + pause / 2 + 1s) }
+// Returns how long a silence may last and still be usual, or none if there's nothing to go by.
+pub fn Timings.patience(self, offer_after: Duration?) -> Duration? {
+  longest = @longest_pause() else return offer_after
+  match offer_after {
+    // A rehearsed pause never prompts an offer, whatever the speaker has chosen.
+    some(chosen) => max(chosen, longest)
+    // A stage is slower than a desk.
+    none => longest + longest / 2 + 1s
+  }
+}
+
+// Whether the silence is over what the speaker chose and each pause, or else far over each pause.
+pub spec fn Timings.calls_for_offer(self, offer_after: Duration?, silence: Duration) -> Bool {
+  match offer_after {
+    some(chosen) => silence > chosen and @is_exceeded_by(silence)
+    none => @is_far_exceeded_by(silence)
+  }
+}
+
+pub spec fn Timings.is_exceeded_by(self, silence: Duration) -> Bool {
+  every rehearsal in @rehearsals {
+    every pause in rehearsal.longest_pauses { silence > pause }
+  }
+}
 
 // Whether something was rehearsed, and the silence is over 1.5 times each pause, plus a second.
 pub spec fn Timings.is_far_exceeded_by(self, silence: Duration) -> Bool {
@@ -55,8 +76,8 @@ pub spec fn Timings.is_far_exceeded_by(self, silence: Duration) -> Bool {
     }
 }
 
-pub fn Timings.is_unusual(self, silence: Duration) -> Bool {
-  claim result == @is_far_exceeded_by(silence)
+pub fn Timings.is_unusual(self, offer_after: Duration?, silence: Duration) -> Bool {
+  claim result == @calls_for_offer(offer_after, silence)
 
   // A pause that's no longer than one seen in rehearsal is never unusual.
   claim every rehearsal in @rehearsals {
@@ -65,5 +86,5 @@ pub fn Timings.is_unusual(self, silence: Duration) -> Bool {
     }
   }
 
-  @patience() is some(patience) and silence > patience
+  @patience(offer_after) is some(patience) and silence > patience
 }

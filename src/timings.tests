@@ -4,13 +4,13 @@ fn rehearsed(runs: [List<Pause>]) -> Timings {
 
 test "the longest pause of any section of any rehearsal sets the patience" {
   timings = rehearsed([[1s, 2s], [10s, 0s], [3s, 3s]])
-  expect not timings.is_unusual(16s)
-  expect timings.is_unusual(16001ms)
+  expect not timings.is_unusual(none, 16s)
+  expect timings.is_unusual(none, 16001ms)
 }
 
-test "a demo with no pauses still gets a second" { expect rehearsed([[0s]]).patience() == 1s }
+test "a demo with no pauses still gets a second" { expect rehearsed([[0s]]).patience(none) == 1s }
 
-test "no silence is unusual before a rehearsal" { expect not rehearsed([]).is_unusual(24h) }
+test "no silence is unusual before a rehearsal" { expect not rehearsed([]).is_unusual(none, 24h) }
 
 test "a rehearsal keeps each section's longest pause" {
   var rehearsal = Rehearsal.new(2)
