@@ -10,9 +10,9 @@ LATE = "until test -e go; do sleep 0.05; done"
 class Show:
     """One run of `show`, by default with a patience of one second, or of `rehearse`."""
 
-    def __init__(self, live, stand_in, milestones=("A", "B"), command="show", pauses=(0,)):
+    def __init__(self, live, stand_in, milestones=("A", "B"), command="show", pauses=(0,), **rest):
         self.folder = tempfile.mkdtemp(dir=".")
-        plan = {"live": live, "stand_in": stand_in, "milestones": milestones}
+        plan = {"live": live, "stand_in": stand_in, "milestones": milestones, **rest}
         timings = {"rehearsals": [{"longest_pauses_ms": pauses}]}
         for name, value in [("demo.json", plan), ("rehearsals.json", timings)]:
             with open(f"{self.folder}/{name}", "w") as file:
