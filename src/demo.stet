@@ -76,7 +76,14 @@ pub fn Demo.add_recording(edit self, rehearsal: Rehearsal, take frames: List<Fra
 pub fn Demo.is_recorded(self) -> Bool { @plan.stand_in is none }
 
 // Returns the longest silence that prompts no offer, or none if there's no limit.
-pub fn Demo.patience(self) -> Duration? { @timings.patience(@plan.offer_after) }
+pub fn Demo.patience(self) -> Duration? {
+  claim every silence: Duration {
+    (result is some(patience) and silence > patience)
+      == @timings.calls_for_offer(@plan.offer_after, silence)
+  }
+
+  @timings.patience(@plan.offer_after)
+}
 
 pub fn Demo.load_recording(self) -> Recording {
   claim if succeeds {
@@ -105,6 +112,10 @@ fn decode_timings(saved: [u8]) -> Timings {
 
 // Describes the longest pause in each section, and the silence that would prompt a switch.
 pub fn Demo.timings_report(self) -> Text {
+  claim if @patience() is some(patience) {
+    last seconds(named) returned words and named == patience and result.ends_with(words + ".")
+  }
+
   pauses = @pauses_report()
   patience = @patience() else return pauses
   "{pauses}\nA switch is offered after a silence of more than {seconds(patience)}."

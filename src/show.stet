@@ -72,6 +72,9 @@ pub fn run(talk: Demo, edit cast: Cast, resizes: SignalQueue) -> Ending {
       and (now == 0s or last Show.advise(now: advised_at) returned _ and advised_at == now)
   }
 
+  // The silence that the log names is the one that it goes by.
+  claim before demo.seconds(named) { talk.patience() == named }
+
   // The audience gets all that the Screen gives out, and nothing else.
   claim never uses Stdout except [io.write_stdout]
   claim never uses Log
