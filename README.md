@@ -41,9 +41,25 @@ Each command is a shell line, which runs in that folder on a terminal of its own
 - The hint and the label use the terminal's one saved cursor, so a command that saves its own may then draw in the wrong place. The hint can also push the end of a full row off the screen.
 - Until a switch, a stand-in that asks the terminal something, such as where its cursor is, only gets a reply if the live command asks too. One that asks after you've answered may lose your answer as it looks for its reply.
 - In a rehearsal, only the live command's own output ends a pause, and not your keys or its terminal's echo of them. A command's own echoing, as over ssh, still counts as output, so don't type through a slow step there. In a show, typing restarts the clock.
-- A switch is offered after a silence of more than 1.5 times the longest rehearsed pause, plus a second. To forget the rehearsals, delete rehearsals.json.
+- A switch is offered after a silence of more than 1.5 times the longest rehearsed pause, plus a second, unless you [choose your own](#how-soon-a-switch-is-offered). To forget the rehearsals, delete rehearsals.json.
 
 The exit code is 0 if the demo completed, 1 if it didn't, and 2 if the arguments are wrong or a file or the screen can't be used. A command has completed once it has reached its last milestone and exited with 0. A rehearsal exits with 0 only if each command completed, and printed every milestone in order.
+
+## How soon a switch is offered
+Add `offer_after` to demo.json, and a switch is offered after a silence of more than that many seconds.
+
+```json
+{
+  "live": "sh live.sh",
+  "stand_in": "sh offline.sh",
+  "milestones": ["Connected to *", "Uploaded * files", "Deployed"],
+  "offer_after": 25
+}
+```
+
+It's a number from 0.1 to 3600, such as 25 or 2.5, and `null` is the same as leaving it out. For any other value, each command complains, starts nothing and exits with 2. It needs no rehearsal, and works with a `stand_in` or a recording. Changing it leaves your recording and saved pauses as they are.
+
+**A pause no longer than a rehearsed one still never prompts an offer.** So if your longest rehearsed pause is 20 seconds, an `offer_after` of 10 acts as 20. That includes a pause that you spent answering a question. `timings` and your log name the silence that the show goes by.
 
 ## A recording as your stand-in
 Leave `stand_in` out of demo.json, as example/recorded does.
@@ -65,7 +81,7 @@ An *answer* ends at Enter, Ctrl-C or Ctrl-D, or at a key after which a command t
 - Once the input has ended it no longer waits, so `play FOLDER < /dev/null` runs by itself.
 
 A recording holds the output that was sent to the screen, its timing, and where you typed. It holds no errors and no keys, and not even the length of a password that showed nothing. But it does hold:
-- Whatever the command or its terminal printed, even a secret that was then erased, or printed invisibly with the echo on.
+- Whatever the command or its terminal printed, even a secret that was then erased. A password that's printed invisibly with the echo on counts as shown.
 - The length of a secret whose prompt draws a star, or redraws itself, for each key.
 - Perhaps the length of a secret that's read key by key while the command prints something else, unless its line says "password" or "passphrase".
 
@@ -95,8 +111,9 @@ The proofs start from the output, keys, exits and times that the system reports,
 - *Only tested:* that errors reach your log, that the notice and the hint can be seen on a terminal, and that the label stays there.
 
 **Offers**
-- While the live command runs, a silence no longer than a saved pause never prompts an offer.
-- A silence of more than 1.5 times the longest saved pause plus a second does prompt one, and so does a live command that ends without completing, unless you've already asked or the stand-in has failed without getting further. The show asks to be woken in time, sets the hint and adds to your log.
+- While the live command runs, a silence no longer than a saved pause never prompts an offer, whatever `offer_after` is.
+- A silence prompts one just when it's longer than both `offer_after` and every saved pause or, with no `offer_after`, than 1.5 times the longest saved pause plus a second. So does a live command that ends without completing. Neither does if you've already asked, or the stand-in has failed without getting further. The show asks to be woken in time, sets the hint and adds to your log.
+- The silence that `timings` and your log are given to name is that same one. *Only tested:* reading `offer_after`, and printing the silence to a tenth of a second.
 - Whatever ends a pause in a rehearsal ends one in a show. What a rehearsal hands over to be saved covers every pause that it measured. *Only tested:* that your keys and their echo end none in a rehearsal, writing and reading rehearsals.json, and the log's words.
 
 **Rehearsals**
