@@ -97,42 +97,46 @@ With a `stand_in`, what you type at the live command's password prompt isn't ech
 Nothing can tell a live command that hangs with its echo off from one that's asking for a password. So after a switch your next answer may stay hidden, as does all that you type until you press Enter, and the echo may then be left off, as above. A stand-in that reads single keys still gets each within about a second.
 
 ## What's proved
-The proofs start from the output, keys, exits and times that the system reports, and end at the bytes that are written to the screen. They don't rule out a crash.
+The proofs start from the output, keys, exits and times that the system reports, and end at the bytes that are written to the screen. They don't rule out a crash. Several rules below rely on these jobs, which are *only tested*:
+- Starting each command with its errors kept apart from its output, picking Ctrl-T out of your typing, and waking when a timer is due.
+- Drawing on a terminal: that the hint, the notice and the label can be seen, that the label stays, and that nothing else is added to the output along with them.
 
 **Sections**
-- A command's output is cut into pieces that join up to it exactly. Each byte's section is the number of milestones reached before it, so sections never fall, and none is above the number reached.
-- A line counts as the first milestone still to come that it matches. One with no star matches just the same text, apart from surrounding spaces. But a line that's all taken for the terminal's echo never counts, and one that the echo of Enter ends passes over no milestone. *Only tested:* what a star matches, when a line that's partly echo matches, putting a line together from colors and redrawing, and telling a question or an echo from the command's own text, which decides what the line is.
+- No output is lost in cutting it into sections. Each byte's section is the number of milestones that were reached before it.
+- A line counts as the first milestone still to come that it matches. A milestone with no star matches only the same text, apart from surrounding spaces.
+- A line that's taken to be only the terminal's echo never counts, and one that the echo of Enter ends passes over no milestone.
+- *Only tested:* what a star matches, how a line reads after colors and redrawing, and which parts of it are a question, an echo or the command's own text.
 
 **The switch**
-- Nothing switches unless you ask. A switch is never made while the stand-in is behind, going by the lines that counted, and a requested one is made as soon as a stand-in that hasn't failed catches up, unless the live command has completed.
+- Nothing switches unless you ask. A switch is never made while the stand-in is behind, going by the lines that counted. Once you've asked, it's made as soon as a stand-in that hasn't failed catches up, unless the live command has completed.
 - Until then the audience gets all of the live command's output, and none of the stand-in's. Then they get a notice, and no more of the live command's.
-- After the notice they get a `stand_in`'s output from the first section that the live command didn't complete, with nothing lost, repeated or reordered. A waiting piece falls due within a second of the last. Unless you quit or the screen fails, the show doesn't end before the last is given out.
-- What either command writes to standard error is never taken for its output.
-- *Only tested:* that errors reach your log, that the notice and the hint can be seen on a terminal, and that the label stays there.
+- After the notice they get a `stand_in`'s output from the first section that the live command didn't complete, with nothing lost, repeated or reordered. Output that was held is replayed with no wait of over a second. *Only tested:* that the show doesn't end before they've had all of it, unless you quit.
+- What's read from a command's standard error is never taken for its output. *Only tested:* that it reaches your log.
 
 **Offers**
 - While the live command runs, a silence no longer than a saved pause never prompts an offer, whatever `offer_after` is.
-- A silence prompts one just when it's longer than both `offer_after` and every saved pause or, with no `offer_after`, than 1.5 times the longest saved pause plus a second. So does a live command that ends without completing. Neither does if you've already asked, or the stand-in has failed without getting further. The show asks to be woken in time, sets the hint and adds to your log.
-- The silence that `timings` and your log are given to name is that same one. *Only tested:* reading `offer_after`, and printing the silence to a tenth of a second.
-- Whatever ends a pause in a rehearsal ends one in a show. What a rehearsal hands over to be saved covers every pause that it measured. *Only tested:* that your keys and their echo end none in a rehearsal, writing and reading rehearsals.json, and the log's words.
+- A silence does prompt one when it's longer than both `offer_after` and every saved pause. With no `offer_after`, it has to be longer than 1.5 times the longest saved pause, plus a second. A live command that ends without completing prompts one too. This holds until you ask for a switch, or the stand-in fails without getting further than the live command. *Only tested:* that there's no offer at any other time.
+- For an offer, the show sets its timer in time, sets the hint and adds to your log. *Only tested:* the log's words.
+- `timings` and your log name the silence that the show goes by. *Only tested:* reading `offer_after`, and printing the silence to a tenth of a second.
+- Whatever ends a pause in a rehearsal ends one in a show, and what a rehearsal saves for a section is at least as long as each pause that it measured there. *Only tested:* that errors end no pause, that your keys and their echo end none in a rehearsal, and writing and reading rehearsals.json.
 
 **Rehearsals**
-- Each milestone that a command reaches was either printed or recorded as passed over.
-- A rehearsal exits with 0 only if the live command and any `stand_in` printed every milestone in order and exited with 0, and then it does, unless a file, the screen or a signal stops it. "Printed" means that a line counted, as above.
+- Each milestone that a command reaches was either printed or noted as passed over. "Printed" means that a line counted, as above.
+- A rehearsal exits with 0 only if the live command and any `stand_in` printed every milestone in order and exited with 0. If they did, so does the rehearsal, unless a file, the screen or a signal stops it.
 
 **Recordings**
-- What `record` hands over to be saved has just the bytes of output that the screen was given, in order, so your keys and the command's errors add none. It hands one over only if the live command completed and passed over no milestone, and `rehearse` never does. *Only tested:* each part's section and timing, where the keys are marked, that a password's length is left out, writing and reading recording.bin, and that a kill, a power cut or a failing disk leaves a whole one.
+- A recording is made of just the output that was sent to the screen, in order. It has none of the command's errors, and of your typing only what was echoed or printed. It's saved only if the live command completed and passed over no milestone. *Only tested:* its sections and timing, where your keys are marked, that a password's length is left out, that `rehearse` leaves it alone, writing and reading recording.bin, and that a kill, a power cut or a failing disk leaves a whole one.
 - A recording is only loaded for the milestones that it was made for, and `play` starts no command. *Only tested:* noticing damage.
-- A recording plays only after a notice. From then on, whatever you type, the audience gets its output from the section that it's told to start at, with nothing lost, added or reordered, and it only counts as completed once they've had all of it. *Only tested:* that a show switches at once and starts it at the matching section, and that the notice says that it's a recording.
-- Unless it's waiting for a key, each part falls due within a second of the last. It doesn't wait once it's told that the input has ended. Only Enter, Ctrl-C or Ctrl-D takes you past one of those, and an answer that you gave the live command never carries into a later section. *Only tested:* counting those answers, what each key shows, and waking in time.
+- A recording plays only after a notice. From then on, whatever you type, the audience gets its output from the section where it starts, with nothing lost, added or reordered. It only counts as completed once they've had all of it. *Only tested:* that a show switches at once and starts it at the matching section, and that the notice says that it's a recording.
+- If a recorded answer ended with Enter, Ctrl-C or Ctrl-D, no other key finishes it. An answer that you gave the live command never carries into a later section. *Only tested:* counting those answers, what each key shows, that it waits only where you typed and not once the input has ended, and its pace, with each wait cut to a second.
 
 **Typing**
-- The same keys are queued for the stand-in and, until a switch, for the live command. The stand-in's are released once each and in order, but for those that a switch drops. *Only tested:* that all your keys get as far as that queue, telling them from the terminal's replies, and waking in time to release them.
-- Until a switch, a Ctrl-C isn't released to the stand-in unless the live command has reached a later milestone or completed, and the stand-in has reached the milestone at which it was pressed. A switch drops the keys from the first Ctrl-C that the live command hasn't got past, and none before it. *Only tested:* that the show drops them at its switch, and parting keys that come in together.
-- Of the keys that aren't held with a Ctrl-C, only an unfinished password, for a stand-in that reads whole lines, is kept back for anything but turning the echo off and on. *Only tested:* that this comes to about a second.
-- A key that's marked as a password's is never released to the stand-in while its terminal reports that it echoes. *Only tested:* knowing a password prompt, reading and changing a terminal's echo, and delivering the keys. So it's tested, and not proved, that a password stays off the screen.
+- The same keys are queued for the stand-in and, until a switch, for the live command. The stand-in's leave that queue once each and in order, but for those that a switch drops. *Only tested:* that all your keys get as far as the queue, telling them from the terminal's replies, and passing them on in time.
+- Until a switch, a Ctrl-C is held back from the stand-in unless the live command has reached a later milestone or completed, and the stand-in has reached the milestone at which you pressed it. A switch drops the keys from the first Ctrl-C that the live command hasn't got past, and none before it. *Only tested:* that the show drops them at its switch, and splitting a paste at its Ctrl-C.
+- Other keys wait only behind a Ctrl-C, for a moment to space them out, or while the stand-in's echo is turned off and on. The exception is an unfinished password, which waits for its end if the stand-in reads whole lines. *Only tested:* that the wait for the echo comes to about a second.
+- A key that's taken for a password's is never passed to the stand-in while its terminal reports that it echoes. *Only tested:* knowing a password prompt, reading and changing a terminal's echo, and delivering the keys. So it's tested, and not proved, that a password stays off the screen.
 
 ## What's only tested
-Besides what's marked above: that a stand-in takes over at the matching place however early or late it asks its questions, unfreezing it, which rehearsals are saved, and stopping the processes. That a command's reported progress never falls is also checked on every call.
+Besides what's marked above: that a stand-in takes over at the matching place however early or late it asks its questions (REVIEWS.md has a case where it doesn't), unfreezing it, which rehearsals are saved, and stopping the processes. That a command's reported progress never falls is also checked on every call.
 
 src/main.tests runs whole shows in simulated time, with drawn questions, keys, pauses and milestones, and checks recordings against a model. src/recorder.tests draws passwords of different lengths. src/muffler.tests draws when the stand-in changes its echo, and src/screen.tests uses a terminal emulator. test/ uses real commands, terminals and signals, and test/keys.py draws keys and modes to check the expected echo against a real terminal's.
