@@ -1,7 +1,7 @@
 # Notes
 
 ## Open questions about the spec
-- Should an `offer_after` that's shorter than a rehearsed pause win over that pause? The ticket has it replace the usual time, but SPEC.md and rule 4 say that such a pause never prompts a switch. I kept rule 4: with a rehearsed pause of 20 seconds, an `offer_after` of 10 acts as 20, and `timings` and the log name 20.0s. Letting it win would mean changing that sentence of SPEC.md.
+None.
 
 ## Rules that must always hold
 1. The audience is told that the stand-in has taken over, and if it's a recording, before they see any of its output.
