@@ -1,6 +1,7 @@
 #!/usr/bin/env python3
 """Mistypes passwords at a real terminal, and checks which answers the stand-in gets."""
-from stage import ASK, LATE, NOTICE, SWITCH, Show, run_tests
+import random, time
+from stage import ASK, LATE, NOTICE, SWITCH, Show, run_at_once, run_tests
 
 ONCE = "stty -echo; printf 'Password: '; read p; stty echo; echo"
 UNTIL_RIGHT = f'until test "$p" = hunter2; do {ONCE}; done'
@@ -23,12 +24,12 @@ def answer_the_stand_in(show):
 
 
 def test_a_retry_only_reaches_a_stand_in_that_asks_again():
-    for log_in, got in [(ONCE, ["hunter3"]), (UNTIL_RIGHT, ["hunter3", "hunter2"])]:
+    for ask, got in [(ONCE, ["hunter3"]), (UNTIL_RIGHT, ["hunter3", "hunter2"])]:
         for start in ["true", LATE]:
             for then in ["true", ASK]:
                 show = Show(
                     f"{UNTIL_RIGHT}; echo A; {then}; sleep 60",
-                    f'{start}; {log_in.replace("read p", KEEP)}; echo A; {ASK}; echo "sending $s"; echo B')
+                    f'{start}; {ask.replace("read p", KEEP)}; echo A; {ASK}; echo "sending $s"; echo B')
                 mistype(show)
                 show.type("hunter2\r")
                 show.wait_for_log("live reached 1")
@@ -43,6 +44,69 @@ def test_a_retry_only_reaches_a_stand_in_that_asks_again():
                 show.finish(0)
                 assert "sending blog" in show.seen and show.file("got").split() == got, show.seen
                 expect_no_password(show)
+
+
+# Ways to ask for a password.
+PROMPTS = [
+    ONCE,
+    "stty -echo; printf 'Password: '; read p; stty echo",
+    "stty -echo; printf 'Type the password '; read p; stty echo; echo",
+    "stty -echo; printf 'PIN: '; read p; stty echo",
+    "stty -echo; echo 'Your password?'; read p; stty echo",
+    "stty -echo; printf 'Password: ' >&2; read p; stty echo; echo",
+    "stty -echo -icanon; printf '\\033[1mPassphrase:\\033[m '; read p; stty echo icanon; echo",
+    "stty -echo; printf '\\r\\033[KPassword: '; read p; stty echo",
+]
+WITH_ECHO = "printf 'Password: '; read p"
+REFUSALS = ["true", "echo Sorry", "printf 'Checking... '; sleep 0.5; echo no"]
+
+# What comes after the password, up to a question that mentions "Site".
+SEQUELS = [
+    ASK,
+    f"echo; echo A; {ASK}",
+    f"printf 'Checking... '; sleep 0.5; echo yes; {ASK}",
+    "echo; echo 'Site?'; read s",
+    "echo; printf 'Site name '; read s",
+    "stty -echo; printf 'Site Password: '; read s; stty echo",
+]
+
+
+def log_in(prompt, refusal, tries):
+    return f"for n in $(seq {tries}); do {prompt}; test $n = {tries} || {{ {refusal}; }}; done"
+
+
+def retype(live_prompt, prompt, refusal, sequel, live_tries, tries, start, switch):
+    """The stand-in starts, and I ask for the switch, after so many halves of a password."""
+    live = log_in(live_prompt.replace("read p", "echo > asked$n; read p"), refusal, live_tries)
+    show = Show(
+        f"{live}; {sequel}; sleep 60",
+        f'{LATE}; {log_in(prompt.replace("read p", KEEP), refusal, tries)}; {sequel}; '
+        'echo "$s" >> got; echo; echo B')
+    halves = [keys for n in range(live_tries) for keys in ["hunter", f"{n}\r"]]
+    for at, keys in enumerate(halves + ["blog\r", ""]):
+        if at == start:
+            show.let_go()
+        if keys == "hunter":
+            show.wait_until(lambda: show.file(f"asked{at // 2 + 1}"))
+        if keys == "blog\r" and (switch >= at or start <= at):
+            show.wait_to_see("Site")
+        time.sleep(0.2)
+        show.type(SWITCH + keys if at == switch else keys)
+    show.finish(0)
+    assert show.file("got").split() == [f"hunter{n}" for n in range(tries)] + ["blog"], show.file("got")
+    expect_no_password(show)
+
+
+def test_each_of_the_stand_ins_questions_gets_its_own_answer_however_often_i_retype():
+    draw = random.Random(1)
+    cases = []
+    for _ in range(64):
+        live_prompt, live_tries = draw.choice(PROMPTS), draw.randint(2, 3)
+        cases.append((
+            live_prompt, draw.choice([live_prompt, draw.choice(PROMPTS + [WITH_ECHO])]),
+            draw.choice(REFUSALS), draw.choice(SEQUELS), live_tries, draw.randint(1, live_tries),
+            draw.randint(0, 2 * live_tries + 1), 2 * live_tries + draw.randint(-2, 1)))
+    run_at_once(retype, cases)
 
 
 run_tests(globals())

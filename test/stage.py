@@ -1,5 +1,6 @@
 """What the scripts share: a real terminal that runs the built program, $PROGRAM."""
 import fcntl, json, os, select, struct, subprocess, sys, tempfile, termios, time
+from concurrent.futures import ThreadPoolExecutor
 
 SWITCH, QUIT, INTERRUPT = "\x14", "\x1c", "\x03"
 NOTICE = "stand-in has taken over"
@@ -68,6 +69,19 @@ class Show:
         self.read()
         assert self.process.returncode == code, (self.process.returncode, self.seen)
         assert termios.tcgetattr(self.terminal) == self.modes, "the terminal wasn't restored"
+
+
+def run_at_once(check, cases):
+    """Calls `check` with each case's arguments, several at a time, since a show mostly waits."""
+    def run(case):
+        try:
+            check(*case)
+        except AssertionError as error:
+            return f"{case}: {error}"
+
+    with ThreadPoolExecutor(8) as pool:
+        failures = [failure for failure in pool.map(run, cases) if failure]
+    assert not failures, "\n\n".join(failures)
 
 
 def run_tests(names):
