@@ -1,7 +1,7 @@
 # Notes
 
 ## Open questions about the spec
-None.
+- If I switch while the live command is asking for my password again, and the stand-in is already at another question, which am I answering? Nothing can tell. I took it for the retry, since rule 15 must hold across a switch. So an answer that was meant for the stand-in is dropped, and has to be typed again.
 
 ## Rules that must always hold
 1. The audience is told that the stand-in has taken over, and if it's a recording, before they see any of its output.
@@ -9,7 +9,7 @@ None.
 3. A switch waits until the stand-in has reached the milestone that the live command has.
 4. A pause no longer than one seen in rehearsal never prompts a switch, whatever I typed during it.
 5. Nothing switches unless I ask for it.
-6. Both commands get what I type, except that a switch drops the keys that are held back with a Ctrl-C. Their errors go to my log and not to the audience.
+6. Both commands get what I type, except that a switch drops the keys that are held back with a Ctrl-C, and the stand-in gets a retyped password only if it asks again too. Their errors go to my log and not to the audience.
 7. A stand-in that asks the same questions and prints the same milestones can take over at the matching place, whether it asks before or after I answer, so long as it doesn't throw my answer away.
 8. A rehearsal exits with 0 only if the live command, and the stand-in if there is one, printed every milestone, in order.
 9. A password never shows, within the limits that README.md gives.
@@ -18,6 +18,7 @@ None.
 12. A recording never holds a password that the screen didn't show, nor the length of one that showed nothing. One that's printed invisibly with the echo on counts as shown.
 13. A `record` that fails, or is killed at any moment, never leaves me without a whole recording if I had one.
 14. The silence that `timings` and my log name is the one that the show goes by, to a tenth of a second.
+15. A password that I retype is never given to the stand-in as the answer to a different question, within the limits that README.md gives.
 
 ## Other rules
 - A switch shows the unfinished section again from its start, and stops the live command for good.
@@ -44,6 +45,8 @@ None.
 - What the stand-in has already printed is replayed at its own pace, with each wait cut to a second. Typing skips to its latest output. If it gets about 16 MiB ahead, it's made to wait.
 - A password prompt is one that reads a line with its echo off, or reads single keys with its echo off on a line that says "password" or "passphrase", even if the word is then drawn over. The stand-in's terminal doesn't echo what's typed at the live command's, apart from Enter, Ctrl-C and Ctrl-D. That lasts until it's answered, even if the live command ends or I switch first. A stand-in that does its own echoing isn't prevented.
 - A stand-in whose echo is on gets a password once it's complete, or key by key if it reads single keys, when the stand-in has been quiet for a tenth of a second, or else a second later. If it writes just then, it may have asked for no echo, so that stays off until it turns it on, or I answer a question that the live command echoes.
+- A bare Enter between two tries at a password isn't another answer, unless it's at a line that reads like a question. A retry ends at its Enter or Ctrl-D, even in a paste, and the end of piped input is never one.
+- A line that the live command printed between two tries, such as "Checking:", is no sign that the stand-in has gone on to another question.
 - The terminal's replies about its cursor, status, features, version, keyboard and two main colors aren't typing. The stand-in gets one only for each such query of its own, which may be after keys that I typed later. Input that reads like one, as Shift-F3 may, is taken for one. Other replies go to both commands.
 - When piped input ends, each command gets the end of input once, as from Ctrl-D.
 - A rehearsal has no switch. It's saved only if the live command completes without passing over a milestone, and then waits for the stand-in. Otherwise the stand-in is stopped when the live command ends, unless it has passed over a milestone by then and no Ctrl-C is held back from it.

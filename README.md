@@ -6,7 +6,7 @@ Runs your live demo beside an offline stand-in, on Linux. Both get what you type
     tmp/spare timings example            # list them
     BAD_WIFI=1 tmp/spare show example    # this time it hangs: wait for the offer, and press Ctrl-T
 
-**Ctrl-T** switches, with or without an offer, and **Ctrl-\\** quits. Every other key goes to both commands, but for Ctrl-C.
+**Ctrl-T** switches, with or without an offer, and **Ctrl-\\** quits. Every other key goes to both commands, but for Ctrl-C and [a password that you retype](#a-password-that-you-retype).
 
 **Ctrl-C** at a hung demo doesn't kill your spare. Until a switch, and in a rehearsal, it goes to the live command at once, and is held back from the stand-in along with all that you type after it.
 - If the live command then reaches another milestone, or completes, those keys were part of the demo, even if it only ignored them. The stand-in gets them in order, and each Ctrl-C only once it has reached the milestone that the live command had when you pressed it.
@@ -96,6 +96,13 @@ With a `stand_in`, what you type at the live command's password prompt isn't ech
 
 Nothing can tell a live command that hangs with its echo off from one that's asking for a password. So after a switch your next answer may stay hidden, as does all that you type until you press Enter, and the echo may then be left off, as above. A stand-in that reads single keys still gets each within about a second.
 
+### A password that you retype
+When the live command asks for a password again, in the same words, with no milestone or other answer between, your new answer is a *retry*. **The stand-in gets a retry only if it asks again in that way too.** If it goes on to a milestone or another question instead, the retry is dropped, and your later keys reach it in order. They wait until it has done one or the other, however late it is, and across a switch.
+- If you switch while the live command is asking again, your next answer is still the retry, even if the stand-in is showing another question. Finish the password, or just press Enter, and then answer that.
+- The words are those of the last line that isn't blank, or of an unfinished line of errors. So it's no retry if they change, as from "Password (1/3):" to "Password (2/3):", if there are none, if you're asked for your name in between, or if you type it before you're asked. Nor is a secret that isn't known for a password, as above. **The stand-in gets those, and may take them for its next answer.**
+- The stand-in has asked again when it stops at a prompt that it has printed once more than you've answered. The words may be its own, if they say "password" or "passphrase", or if its echo is off and they *read like a question*: they have a "?", or end in one of `: > $ # %`. A prompt that's only drawn again can be mistaken for that, and over 16 KiB of output between two tries hides it.
+- Nothing says whether a command is asking or only busy, so another question is known by three signs: the stand-in has printed a password prompt, it has stopped at a line that reads like a question, and you've since typed at those words. Your later keys reach it once it has been quiet for a tenth of a second with all three, 2 seconds with two, or 10 seconds with one. A stand-in that was only busy for that long misses the retry. Ctrl-C drops a retry without waiting.
+
 ## What's proved
 The proofs start from the output, keys, exits and times that the system reports, and end at the bytes that are written to the screen. They don't rule out a crash. Several rules below rely on these jobs, which are *only tested*:
 - Starting each command with its errors kept apart from its output, picking Ctrl-T out of your typing, and waking when a timer is due.
@@ -132,11 +139,12 @@ The proofs start from the output, keys, exits and times that the system reports,
 
 **Typing**
 - The same keys are queued for the stand-in and, until a switch, for the live command. The stand-in's leave that queue once each and in order, but for those that a switch drops. *Only tested:* that all your keys get as far as the queue, telling them from the terminal's replies, and passing them on in time.
+- Of the keys that leave that queue, only those that are taken for a password's retry are ever dropped, and the rest stay in order. A stand-in that has reached a later milestone is never started on a retry. *Only tested:* knowing a retry, and whether the stand-in has asked again or gone on to another question.
 - Until a switch, a Ctrl-C is held back from the stand-in unless the live command has reached a later milestone or completed, and the stand-in has reached the milestone at which you pressed it. A switch drops the keys from the first Ctrl-C that the live command hasn't got past, and none before it. *Only tested:* that the show drops them at its switch, and splitting a paste at its Ctrl-C.
-- Other keys wait only behind a Ctrl-C, for a moment to space them out, or while the stand-in's echo is turned off and on. The exception is an unfinished password, which waits for its end if the stand-in reads whole lines. *Only tested:* that the wait for the echo comes to about a second.
+- Other keys wait only behind a Ctrl-C or a retry, for a moment to space them out, or while the stand-in's echo is turned off and on. The exception is an unfinished password, which waits for its end if the stand-in reads whole lines. *Only tested:* that the wait for the echo comes to about a second.
 - A key that's taken for a password's is never passed to the stand-in while its terminal reports that it echoes. *Only tested:* knowing a password prompt, reading and changing a terminal's echo, and delivering the keys. So it's tested, and not proved, that a password stays off the screen.
 
 ## What's only tested
 Besides what's marked above: that a stand-in takes over at the matching place however early or late it asks its questions (REVIEWS.md has a case where it doesn't), unfreezing it, which rehearsals are saved, and stopping the processes. That a command's reported progress never falls is also checked on every call.
 
-src/main.tests runs whole shows in simulated time, with drawn questions, keys, pauses and milestones, and checks recordings against a model. src/recorder.tests draws passwords of different lengths. src/muffler.tests draws when the stand-in changes its echo, and src/screen.tests uses a terminal emulator. test/ uses real commands, terminals and signals, and test/keys.py draws keys and modes to check the expected echo against a real terminal's.
+src/main.tests runs whole shows in simulated time, with drawn questions, keys, pauses and milestones, and checks recordings against a model. src/recorder.tests draws passwords of different lengths. src/muffler.tests draws when the stand-in changes its echo, and src/screen.tests uses a terminal emulator. test/ uses real commands, terminals and signals, and test/keys.py draws keys and modes to check the expected echo against a real terminal's. test/retries.py draws logins, with how each command asks and when the stand-in starts.

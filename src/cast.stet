@@ -13,8 +13,10 @@ import ./keys { Keys }
 import ./milestones { Piece, Skip, Tracker, joined, rise_between }
 import ./muffler { Muffler, settle_time }
 import ./queries { Inbox, Reply }
+import ./retries { Retries }
 import ./screen
 import ./speaker_log { SpeakerLog }
+import ./transcript { Prompt, Transcript }
 
 pub table Role | label: Str | title: Str {
   live         | "live"     | "the live command"
@@ -52,6 +54,7 @@ pub spec fn News.ends_rehearsed_pause(self) -> Bool {
 
 type Actor {
   tracker: Tracker,
+  transcript: Transcript,
   // A command that's never started is as good as broken.
   status: Status = :broken,
   // None until the command writes or ends, and again once that has been reported.
@@ -78,12 +81,15 @@ pub type Cast {
   abandoned_question: Question? = none,
   // Whether the live command is asking for a password, or went while it was, until that's answered.
   is_password_due: Bool = false,
+  // Its prompt at the latest key of a password, or when it went.
+  password_prompt: Prompt = Prompt {},
   // Whether the last key ended a password.
   was_password_answered: Bool = false,
   // When to look at its echo again, since it may turn that off just after a prompt.
   look_again_at: Duration? = none,
   inbox: Inbox,
   holdback: Holdback,
+  retries: Retries,
   muffler: Muffler,
   // How this program left the stand-in's terminal, if it has turned its echo off.
   muted_modes: exec.TerminalModes? = none,
@@ -117,7 +123,7 @@ const launcher = """
 
 // Until its commands are started, it only hears the speaker.
 pub fn Cast.new(plan: Plan, take log: SpeakerLog) -> Cast {
-  actor = Actor { tracker: Tracker.new(plan.milestones) }
+  actor = Actor { tracker: Tracker.new(plan.milestones), transcript: Transcript.new() }
   Cast {
     log,
     children: Children<Role>.new(max_queued_input_bytes),
@@ -125,6 +131,7 @@ pub fn Cast.new(plan: Plan, take log: SpeakerLog) -> Cast {
     started_at: Clock.monotonic(),
     inbox: Inbox.new(),
     holdback: Holdback.new(),
+    retries: Retries.new(),
     muffler: Muffler.new(),
   }
 }
@@ -203,9 +210,10 @@ pub fn Cast.wait(edit self, resizes: SignalQueue, until: Duration? = none) -> Ne
     Muffler.hear_stand_in called
   }
 
-  // Nor does any get around the Holdback, which only a switch opens.
-  claim Cast.release_typing called
-  claim never uses Muffler.add except [Cast.release_typing, Cast.send_reply, Cast.answer_queries]
+  // Nor does any get around the Holdback, which only a switch opens, or the Retries.
+  claim Cast.release_typing called and Cast.sift_typing called
+  claim never uses Retries.add except [Cast.release_typing]
+  claim never uses Muffler.add except [Cast.sift_typing, Cast.send_reply, Cast.answer_queries]
   claim Holdback.switch never called
 
   // The news is whole, and up to date.
@@ -219,6 +227,7 @@ pub fn Cast.wait(edit self, resizes: SignalQueue, until: Duration? = none) -> Ne
   claim if result.stand_in is some(report) { report.progress == @progress(:stand_in) }
 
   release_due = @release_typing()
+  @sift_typing()
 
   // Keys are only written during a wait, so this is the time to look at the echo that they'll meet.
   @feed_stand_in()
@@ -226,7 +235,13 @@ pub fn Cast.wait(edit self, resizes: SignalQueue, until: Duration? = none) -> Ne
   // Ctrl-C unfreezes a terminal, but a frozen stand-in would never get far enough to be sent it.
   if @is_freezing_unwanted or @holdback.held_bytes > 0 { @unfreeze_stand_in() }
   @watch_live_echo()
-  deadlines: [Duration?; 4] = [until, release_due, @muffler.next_deadline(), @look_again_at]
+  deadlines: [Duration?; 5] = [
+    until,
+    release_due,
+    @retries.next_deadline(),
+    @muffler.next_deadline(),
+    @look_again_at,
+  ]
   deadline = deadlines.filter_map(due => due).min() else forever
   deferred = replace(edit @deferred_keys, [])
   time_left = if deferred.is_empty() { deadline - @now() } else { 0s }
@@ -244,7 +259,10 @@ pub fn Cast.wait(edit self, resizes: SignalQueue, until: Duration? = none) -> Ne
     if event is :output(:stand_in, bytes) { @answer_queries(bytes) }
     match event {
       :output(role, bytes) => @hear_output(role, bytes)
-      :error(role, bytes) => @log.add(role.label, bytes)
+      :error(role, bytes) => {
+        @log.add(role.label, bytes)
+        @actors[Int(role)].transcript.add_errors(bytes)
+      }
       :exited(role, result) => @hear_exit(role, result.status)
       :writable(role) => @send_unsent(role)
     }
@@ -275,7 +293,8 @@ fn Cast.wants_input(self) -> Bool {
 }
 
 fn Cast.is_backed_up(self, role: Role) -> Bool {
-  is_holding_too_much = role is :stand_in and @holdback.held_bytes > max_queued_input_bytes
+  held_bytes = @holdback.held_bytes + @retries.held_bytes
+  is_holding_too_much = role is :stand_in and held_bytes > max_queued_input_bytes
   not @actors[Int(role)].unsent.is_empty() or (is_holding_too_much and not @is_typing_futile())
 }
 
@@ -303,8 +322,8 @@ fn Cast.hear_input(edit self, input: Stdin.read) -> Keys {
     :malformed => @log.note("input can't be read")
   }
 
-  @send_end_of_input()
   @is_input_open = false
+  @send_end_of_input()
   Keys {}
 }
 
@@ -331,9 +350,13 @@ fn Cast.send_end_of_input(edit self) {
   _ = @send([keys.end_of_input])
 }
 
+fn Cast.shown_role(self) -> Role {
+  if @is_live_dismissed { :stand_in } else { :live }
+}
+
 // Returns the question on the screen, if these keys finish answering it.
 fn Cast.answered_by(edit self, typed: [u8]) -> Question? {
-  shown = if @is_live_dismissed { Role.stand_in } else { Role.live }
+  shown = @shown_role()
   if not keys.ends_line(typed) and not @reads_single_keys(shown) { return none }
   abandoned = @abandoned_question.take()
   @actors[Int(shown)].tracker.question() else abandoned
@@ -347,9 +370,13 @@ fn Cast.reads_single_keys(self, role: Role) -> Bool {
 fn Cast.keep_live_question(edit self) {
   if not @is_live_listening() { return }
   @abandoned_question = @actors[Int(Role.live)].tracker.question()
+  earlier = replace(edit @password_prompt, @actors[Int(Role.live)].transcript.prompt())
+  asks_again = not earlier.words().is_empty() and earlier.words() == @password_prompt.words()
 
   // It may have had its password, and just not turned its echo back on.
-  if @abandoned_question is none and @was_password_answered { @is_password_due = false }
+  if @abandoned_question is none and @was_password_answered and not asks_again {
+    @is_password_due = false
+  }
 }
 
 fn Cast.is_live_listening(self) -> Bool {
@@ -386,12 +413,7 @@ fn Cast.feed_stand_in(edit self) {
   }
 
   while not @muffler.is_idle() {
-    modes = muffler.Modes {
-      is_echoing: @is_echoing(:stand_in),
-      reads_single_keys: @reads_single_keys(:stand_in),
-    }
-
-    match @muffler.next_action(modes, @now()) else return {
+    match @muffler.next_action(@stand_in_modes(), @now()) else return {
       :mute => if not @mute_stand_in() { return }
       :unmute => @unmute_stand_in()
       :send(typed) => {
@@ -401,6 +423,13 @@ fn Cast.feed_stand_in(edit self) {
         }
       }
     }
+  }
+}
+
+fn Cast.stand_in_modes(self) -> muffler.Modes {
+  muffler.Modes {
+    is_echoing: @is_echoing(:stand_in),
+    reads_single_keys: @reads_single_keys(:stand_in),
   }
 }
 
@@ -463,6 +492,7 @@ fn Cast.send(edit self, typed: [u8], answered: Question? = none) -> Typing {
   typing = Typing {
     keys: typed,
     answered,
+    prompt: @current_prompt(),
     is_password: @is_password_due,
     is_echoed_by_live: not @is_live_dismissed and @is_echoing(:live),
     is_read_singly: @reads_single_keys(:live),
@@ -472,28 +502,59 @@ fn Cast.send(edit self, typed: [u8], answered: Question? = none) -> Typing {
   }
 
   @holdback.add(typing, @now())
+  if @is_password_due { @password_prompt = typing.prompt }
+  if keys.ends_line(typed) { @actors[Int(Role.live)].transcript.restart() }
   @was_password_answered = @is_password_due and typed.last() is some(key) and keys.ends_answer(key)
   if @was_password_answered { @is_password_due = false }
   typing
 }
 
-// Passes on the typing that the stand-in may have by now. Returns when to try again.
+// A password is typed at the live command's prompt, even if that command has gone. The end of the
+// input is typed at none, so it's never dropped as a retry.
+fn Cast.current_prompt(self) -> Prompt {
+  if not @is_input_open { return Prompt {} }
+  if @is_password_due and not @is_live_listening() { return @password_prompt }
+  @actors[Int(@shown_role())].transcript.prompt()
+}
+
+// Passes on the typing that no Ctrl-C holds back any longer. Returns when to try again.
 fn Cast.release_typing(edit self) -> Duration? {
   claim before Holdback.next(_, live, stand_in_reached, _) {
     live == (old self).progress(:live)
       and stand_in_reached == (old self).progress(:stand_in).reached
   }
 
-  claim after Holdback.next returned some(typing) { Muffler.add(typed: typing.keys) called }
-  claim before Muffler.add(_, typed, is_hidden) {
-    last Holdback.next returned some(typing)
-      and typed == typing.keys
-      and is_hidden == typing.is_password
-      and Muffler.add.calls.size + 1 == Holdback.next.calls.size
+  claim after Holdback.next returned some(released) { Retries.add(typing: released) called }
+  claim before Retries.add(_, typing) {
+    last Holdback.next returned some(released)
+      and typing == released
+      and Retries.add.calls.size + 1 == Holdback.next.calls.size
   }
 
   now = @now()
   while @holdback.next(@progress(:live), @progress(:stand_in).reached, now) is some(typing) {
+    @retries.add(typing)
+  }
+
+  @holdback.next_deadline(now)
+}
+
+// Passes on the typing that the stand-in may have by now, without the retries that it has no use
+// for.
+fn Cast.sift_typing(edit self) {
+  claim after Retries.next returned some(typing) { Muffler.add(typed: typing.keys) called }
+  claim before Muffler.add(_, typed, is_hidden) {
+    last Retries.next returned some(typing)
+      and typed == typing.keys
+      and is_hidden == typing.is_password
+      and Muffler.add.calls.size + 1 == Retries.next.calls.size
+  }
+
+  now = @now()
+  while @retries.next_deadline() is not none {
+    modes = if @progress(:stand_in).status is :running { some(@stand_in_modes()) } else { none }
+    edit stand_in = @actors[Int(Role.stand_in)]
+    typing = @retries.next(stand_in.tracker, edit stand_in.transcript, modes, now) else return
     if typing.answered is not none and typing.is_echoed_by_live and @muffler.end_doubt(now) {
       @unmute_stand_in()
     }
@@ -501,15 +562,17 @@ fn Cast.release_typing(edit self) -> Duration? {
     @actors[Int(Role.stand_in)].tracker.hear_typing(typing.keys, typing.answered)
     @muffler.add(typing.keys, typing.is_password)
   }
-
-  @holdback.next_deadline(now)
 }
 
 // The stand-in never saw this typing, so whatever it answered or ended is still open.
 fn Cast.undo_typing(edit self, dropped: [Typing]) {
   first = dropped.first() else return
   @is_input_mid_line = first.starts_mid_line
-  if dropped.any(typing => typing.is_password) { @is_password_due = true }
+  if dropped.first_where(typing => typing.is_password) is some(typing) {
+    @is_password_due = true
+    @password_prompt = typing.prompt
+  }
+
   if dropped.first_where(typing => typing.answered is not none) is some(typing) {
     @abandoned_question = typing.answered
   }
@@ -561,7 +624,9 @@ fn Cast.hear_output(edit self, role: Role, bytes: [u8]) {
   before = @progress(role).reached
   edit actor = @actors[Int(role)]
   own_bytes = actor.tracker.own_bytes
-  actor.unreported = (actor.unreported.take() else []) + actor.tracker.push(bytes)
+  pieces = actor.tracker.push(bytes)
+  for piece in pieces { actor.transcript.add_output(piece) }
+  actor.unreported = (actor.unreported.take() else []) + pieces
   if actor.tracker.own_bytes > own_bytes { actor.has_acted = true }
   @log_milestones(role, before)
 }

@@ -15,6 +15,7 @@ const max_recent_lines = 100
 
 pub type Question {
   words: List<u8>,
+  section: Size,
   // Before this section, a line that starts with the words may not be the question itself.
   certain_from: Int,
   // Lines that read like this question and then a milestone, but that the live command printed
@@ -78,12 +79,16 @@ pub fn Dialogue.question(
     }
   }
 
-  Question { words, certain_from, decoys }
+  Question { words, section, certain_from, decoys }
 }
 
 fn Dialogue.open_words(self, line: [u8]) -> List<u8> {
   exchange = @exchange else return line.trim()
   if exchange.asking.is_empty() { @own_text(line).trim() } else { exchange.asking }
+}
+
+pub fn Dialogue.count_unasked(self, words: [u8], section: Size) -> Size {
+  @unasked.count(question => question.section == section and question.words.contains(words))
 }
 
 // Returns what follows the questions and the echo that the line starts with.
@@ -240,11 +245,14 @@ fn Dialogue.find_question(self, text: [u8], first: Int) -> (Int, [u8])? {
   none
 }
 
-// Any unfinished line is taken for a question, though it may be one like "Building... ". Returns
-// whether the text ends in this one, and that plainly is one.
+// Any unfinished line is taken for a question, though it may be one like "Building... ".
+pub fn is_plain_question(words: [u8]) -> Bool {
+  words.has('?') or words.last() is some(':' | '>' | '$' | '#' | '%')
+}
+
+// Whether the text ends in this question, and that plainly is one.
 pub fn Question.plainly_ends(self, text: [u8]) -> Bool {
-  text.trim_end().ends_with(@words)
-    and (@words.has('?') or @words.last() is some(':' | '>' | '$' | '#' | '%'))
+  text.trim_end().ends_with(@words) and is_plain_question(@words)
 }
 
 fn Question.strip_from(self, text: [u8]) -> [u8]? {

@@ -3,12 +3,15 @@
 import ./dialogue { Question }
 import ./handover { Progress }
 import ./keys { interrupt }
+import ./transcript { Prompt }
 
 // Some keys, and how things stood when they were typed.
 pub data Typing {
   keys: List<u8>,
   // The question that they finish answering.
   answered: Question? = none,
+  // What the command that they were typed at had written since the last answer.
+  prompt: Prompt = Prompt {},
   is_password: Bool = false,
   is_echoed_by_live: Bool = false,
   // Whether the live command was reading single keys.

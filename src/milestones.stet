@@ -143,9 +143,18 @@ pub fn Tracker.question(self) -> Question? {
   )
 }
 
+// Returns how many of a section's questions with these words have been answered, but not yet asked.
+pub fn Tracker.count_unasked(self, words: [u8], section: Size) -> Size {
+  @dialogue.count_unasked(words, section)
+}
+
 pub fn Tracker.mentions_password(self) -> Bool {
-  line = (@line.text else []).lower_ascii()
-  @has_named_password or password_words.any(word => line.contains(word))
+  @has_named_password or names_password(@line.text else [])
+}
+
+pub fn names_password(text: [u8]) -> Bool {
+  lower = text.lower_ascii()
+  password_words.any(word => lower.contains(word))
 }
 
 fn ends_in_password_word(line: [u8]) -> Bool {

@@ -1,7 +1,7 @@
 #!/usr/bin/env python3
 """Mistypes passwords at a real terminal, and checks which answers the stand-in gets."""
 import random, time
-from stage import ASK, LATE, NOTICE, SWITCH, Show, run_at_once, run_tests
+from stage import ASK, INTERRUPT, LATE, NOTICE, SWITCH, Show, run_at_once, run_tests
 
 ONCE = "stty -echo; printf 'Password: '; read p; stty echo; echo"
 UNTIL_RIGHT = f'until test "$p" = hunter2; do {ONCE}; done'
@@ -44,6 +44,52 @@ def test_a_retry_only_reaches_a_stand_in_that_asks_again():
                 show.finish(0)
                 assert "sending blog" in show.seen and show.file("got").split() == got, show.seen
                 expect_no_password(show)
+
+
+def test_a_retry_is_one_after_a_switch_though_the_live_command_has_gone():
+    for before, after in [("", "hunter2"), (INTERRUPT + "\r", "hunter2"), ("hun" + INTERRUPT, "ter2")]:
+        for ask in [ONCE, UNTIL_RIGHT]:
+            show = Show(UNTIL_RIGHT, f'{ask}; echo A; {ASK}; echo "sending $s"; echo B')
+            mistype(show)
+            show.type(before)
+            show.read()
+            show.type(f"{SWITCH}{after}\r")
+            answer_the_stand_in(show)
+            show.finish(0)
+            assert "sending blog" in show.seen, show.seen
+            expect_no_password(show)
+
+
+def answer_in_turn(live, stand_in, answers, got, start):
+    show = Show(f"{live.replace('read ', 'echo >> asked; read ')}; touch go; sleep 60",
+                f"{start}; {stand_in.replace('read p', KEEP)}; echo; echo B")
+    for count, keys in enumerate(answers, 1):
+        show.wait_until(lambda: len(show.file("asked")) >= count)
+        time.sleep(0.2)
+        show.type(keys)
+    show.wait_for_log("stand-in exited")
+    show.type(SWITCH)
+    show.finish(0)
+    assert show.file("got").splitlines() == got, show.file("got")
+
+
+def test_only_the_same_words_with_nothing_between_make_a_retry():
+    code, site = ONCE.replace("Password", "Code"), ASK.replace("read s", "read p")
+    run_at_once(answer_in_turn, [(*case, start) for start in ["true", LATE] for case in [
+        (f"{ONCE}; {code}", f"{ONCE}; {site}", ["1\r", "2\r"], ["1", "2"]),
+        (f"{site}; {site}", f"{site}; {code}", ["1\r", "2\r"], ["1", "2"]),
+        (f"{ONCE}; echo A; {ONCE}", f"{ONCE}; echo A; {code}", ["1\r", "2\r"], ["1", "2"]),
+        (f"{ONCE}; {site}; {ONCE}", f"{ONCE}; {site}; {code}", ["1\r", "2\r", "3\r"], ["1", "2", "3"]),
+        # Each of these stand-ins goes on, and has no use for the second answer.
+        (f"{ONCE}; {ONCE}; echo A; {ONCE}", f"{ONCE}; echo A; {ONCE}", ["1\r", "2\r", "3\r"], ["1", "3"]),
+        (f"{ONCE}; {ONCE}; {code}", f"{ONCE}; {site}", ["1\r", "2\r", "3\r"], ["1", "3"]),
+        (f"{ONCE}; {ONCE}; {site}", f"{ONCE}; {site}", ["1\r", "2\r3\r"], ["1", "3"]),
+        # And these have asked in the same words before.
+        *[(f"{ONCE}; {between}; {site}; {ONCE}; {ONCE}; {site}",
+           f"{ONCE}; {between}; {site}; {ONCE}; {again}; {site}",
+           [f"{n}\r" for n in "12345"], list(got))
+          for between in ["true", "echo A"] for again, got in [(ONCE, "12345"), ("true", "1235")]],
+    ]])
 
 
 # Ways to ask for a password.

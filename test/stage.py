@@ -79,7 +79,7 @@ def run_at_once(check, cases):
         except AssertionError as error:
             return f"{case}: {error}"
 
-    with ThreadPoolExecutor(8) as pool:
+    with ThreadPoolExecutor(16) as pool:
         failures = [failure for failure in pool.map(run, cases) if failure]
     assert not failures, "\n\n".join(failures)
 
