@@ -790,6 +790,66 @@ test "a live command isn't past Ctrl-C just because its last line ends when it d
   })
 }
 
+// Who shows the keys that are typed at the live command.
+type Echoer = terminal | command | redrawing_command
+type Reaction = dies | ends_line_and_dies | ignores_it
+
+table HalfLine | text: Str                 | is_milestone: Bool {
+  nothing      | ""                        | false
+  half_a_word  | "Si"                      | false
+  question     | "Site: "                  | false
+  colored      | "\u{1b}[1mSite:\u{1b}[m " | false
+  enough       | "Site: main"              | true
+}
+
+type Letters = Int where 0 <= it <= 8
+
+test "with Ctrl-C at a hang, the place to switch at depends only on what the live command printed" (
+  half: HalfLine,
+  echoer: Echoer,
+  reaction: Reaction,
+  letters: Letters,
+  is_impatient: Bool,
+) {
+  answer = "te: blog".first_bytes(letters)
+  afterward = if is_impatient { "x{ctrl_c}\r" } else { "" }
+  var live: List<ScriptStep> = [:stdout("A\r\n{half.text}")], line = copy half.text
+  for key in (answer + ctrl_c + if reaction is :ignores_it { afterward } else { "" }).char_list() {
+    if key >= ' ' { line.push_char(key) }
+    echo: Text = if key == '\r' {
+      "\r\n"
+    } else if echoer is :redrawing_command {
+      "\r{line}"
+    } else {
+      "{key}".replace(ctrl_c, "^C")
+    }
+
+    live += [:read_until("{key}"), :stdout(echo)]
+  }
+
+  match reaction {
+    :dies => {}
+    :ends_line_and_dies => live += [:stdout("\r\n"), :sleep(50ms)]
+    :ignores_it => live.push(:sleep(1h))
+  }
+
+  with_demo(() => {
+    var modes = exec.TerminalModes {}
+    modes.set([:echo, :icanon], echoer is :terminal)
+    Exec.terminal = modes
+    declare(["A", "Site: *", "B"])
+    spare = start_show(live, [:stdout("A\r\nSite: main\r\n"), :sleep(1h)], 130)
+    press_each(spare, answer + ctrl_c + afterward)
+    pass(1s)
+    press_each(spare, switch_key)
+    has_ended = reaction is not :ignores_it or is_impatient
+    place = if half.is_milestone and has_ended { "Site: *" } else { "A" }
+    expect spare.stdout().contains(notice("after \"{place}\""))
+    is_past = place != "A" and reaction is :ignores_it
+    expect Exec.stdin_of(1) == answer + if is_past { ctrl_c + afterward } else { "" }
+  })
+}
+
 test "a question whose answer was dropped can be answered again before a late stand-in asks" {
   with_demo(() => {
     offline: List<ScriptStep> = [:stdout("A\n"), :read_until("\r"), :stdout("x\r\nSite: B\n")]
