@@ -10,7 +10,7 @@
 4. A pause no longer than one seen in rehearsal never prompts a switch, whatever I typed during it.
 5. Nothing switches unless I ask for it.
 6. Both commands get what I type, except that a switch drops the keys that are held back with a Ctrl-C, and the stand-in gets a retyped password only if it asks again too. Their errors go to my log and not to the audience.
-7. A stand-in that asks the same questions and prints the same milestones can take over at the matching place, whether it asks before or after I answer, so long as it doesn't throw my answer away.
+7. A stand-in that asks the same questions and prints the same milestones can take over at the matching place, whether it asks before or after I answer, and even if I pressed Ctrl-C at the hang, so long as it doesn't throw my answer away.
 8. A rehearsal exits with 0 only if the live command, and the stand-in if there is one, printed every milestone, in order.
 9. A password never shows, within the limits that README.md gives.
 10. A Ctrl-C that I press before a switch never reaches the stand-in unless the live command gets past it, nor before the stand-in has reached the milestone that the live command had when I pressed it.
@@ -35,7 +35,8 @@
 - Errors don't end a pause. An offer is taken back when its pause ends.
 - A live command that ends without completing prompts an offer at once. Ctrl-\ or the end of the input then ends the show.
 - Held keys are dropped when the switch is made, and not when I ask for it. So they include what I type while it waits, and the live command may still get past them meanwhile.
-- A live command that dies isn't past a Ctrl-C just because of a milestone that it was showing, with no line feed, when I pressed it.
+- A live command that dies isn't past a Ctrl-C just because of a milestone that it was showing, with no line feed, when I pressed it. If it ends that line itself, it has a quarter of a second to die.
+- A line that a Ctrl-C has cut short can count with its echo again once I finish a new answer on it.
 - Until a switch, the stand-in gets a Ctrl-C as far apart from the keys beside it as I typed it, up to a quarter of a second, and as long after its own latest milestone.
 - A question or a password prompt whose answer a switch drops is still open, with whatever I'd typed before the Ctrl-C. An end of input that it drops is sent again.
 - A Ctrl-C that's held back unfreezes the stand-in too, and Ctrl-S doesn't freeze it while a switch waits. After the switch, Ctrl-S does, until Ctrl-Q or Ctrl-T.

@@ -11,6 +11,7 @@ Runs your live demo beside an offline stand-in, on Linux. Both get what you type
 **Ctrl-C** at a hung demo doesn't kill your spare. Until a switch, and in a rehearsal, it goes to the live command at once, and is held back from the stand-in along with all that you type after it.
 - If the live command then reaches another milestone, or completes, those keys were part of the demo, even if it only ignored them. The stand-in gets them in order, and each Ctrl-C only once it has reached the milestone that the live command had when you pressed it.
 - If you switch first, they're dropped, and you go on from the stand-in's screen. After that, Ctrl-C goes straight to the stand-in.
+- Neither its echo nor that of an answer that it cuts short makes a line a milestone, so `Site: bl^C` isn't `Site: *`. What the command printed itself still counts when the line or the command ends. So don't let a bare question match, as `Site:*` does, or the switch waits for a stand-in that can't be answered.
 - So Ctrl-C doesn't end a show whose stand-in can take over, or a rehearsal's wait for a stand-in that's stuck before a milestone. Use Ctrl-\\.
 
 If a stray **Ctrl-S** has frozen the stand-in, asking for a switch unfreezes it.

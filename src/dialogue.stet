@@ -3,9 +3,8 @@
 // A terminal echoes keys at once, so if the command is still busy they land at the start of
 // whatever it prints next. And a question's line is usually ended by the echo of Enter. If that
 // came before the question, or was hidden, whatever the command prints next shares the line.
-import ./discipline { last_word_start, max_typed_bytes }
-import ./echo { add_echo }
-import ./line { erase_character }
+import ./discipline { max_typed_bytes }
+import ./echo { type_key }
 
 // A stand-in may never ask a question, and each line that it prints is compared with all of them.
 const max_unasked = 1000
@@ -118,10 +117,7 @@ pub fn Dialogue.hear_typing(edit self, line: [u8], keys: [u8], answered: Questio
           exchange.answer = entered
         }
       }
-      0x7f => erase_character(edit @typed)              // The backspace key sends this.
-      0x15 => @typed.clear()                            // Ctrl-U
-      0x17 => @typed.truncate(last_word_start(@typed))  // Ctrl-W
-      else => add_echo(edit @typed, key)
+      else => type_key(edit @typed, key)
     }
 
     @spent_bytes = min(@spent_bytes, @typed.size)

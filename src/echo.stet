@@ -1,7 +1,8 @@
 // Picks a command's own echo of the speaker's keys out of its text.
 //
 // If its terminal isn't echoing, a command may do that itself, on the line where they're typed.
-import ./discipline { max_typed_bytes, rubout }
+import ./discipline { last_word_start, max_typed_bytes, rubout }
+import ./line { erase_character }
 
 // Backspace, Ctrl-U and Ctrl-W are each expected as this byte, which stands for any number of
 // rubouts.
@@ -57,6 +58,17 @@ fn EchoWatch.advance(edit self, byte: u8) -> Bool {
   if @expected.get(@seen) != byte { return false }
   @seen += 1
   true
+}
+
+// Edits the echo of a line that's being typed.
+pub fn type_key(edit typed: List<u8>, key: u8) {
+  match key {
+    0x7f => erase_character(edit typed)             // The backspace key sends this.
+    0x15 => typed.clear()                           // Ctrl-U
+    0x17 => typed.truncate(last_word_start(typed))  // Ctrl-W
+    0x04 | 0x11 | 0x13 => {}                        // Ctrl-D, Ctrl-Q and Ctrl-S show nothing.
+    else => add_echo(edit typed, key)
+  }
 }
 
 // Adds what a terminal shows for this key.

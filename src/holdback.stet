@@ -31,6 +31,10 @@ fn Typing.is_doubtful(self, live: Progress) -> Bool {
   }
 }
 
+fn Typing.interrupts_milestone(self) -> Bool {
+  @keys.has(interrupt) and @live_showing > @live_reached
+}
+
 // Typing, and how long to leave the stand-in alone before it.
 data Held { typing: Typing, gap: Duration }
 
@@ -45,6 +49,7 @@ pub type Holdback {
   // When keys were last typed, and whether they had a Ctrl-C.
   typed_at: Duration = 0s,
   was_interrupt: Bool = false,
+  live_reached: Size = 0,
   // The stand-in's progress, and when it last reached a milestone or was given keys.
   stand_in_reached: Size = 0,
   stirred_at: Duration = 0s,
@@ -69,7 +74,8 @@ pub fn Holdback.add(edit self, take typing: Typing, now: Duration) {
   claim typing_of(@queue.items()) == typing_of((old @queue).items()) + [old typing]
 
   is_interrupt = typing.keys.has(interrupt)
-  gap = if is_interrupt or @was_interrupt { min(now - @typed_at, max_gap) } else { 0s }
+  var gap = if is_interrupt or @was_interrupt { min(now - @typed_at, max_gap) } else { 0s }
+  if typing.interrupts_milestone() { gap = max_gap }
   @typed_at = now
   @was_interrupt = is_interrupt
   @held_bytes += typing.keys.size
@@ -99,7 +105,16 @@ pub fn Holdback.next(edit self, live: Progress, stand_in_reached: Size, now: Dur
   }
 
   if replace(edit @stand_in_reached, stand_in_reached) != stand_in_reached { @stirred_at = now }
+  has_live_moved = replace(edit @live_reached, live.reached) != live.reached
   held = try @queue.first()
+
+  // The live command may only have ended its line as it dies, so it's given a moment to do that.
+  if has_live_moved
+      and held.typing.interrupts_milestone()
+      and live.reached == held.typing.live_showing {
+    @stirred_at = now
+  }
+
   if not @has_switched {
     is_early = held.typing.keys.has(interrupt) and stand_in_reached < held.typing.live_reached
     if is_early or held.typing.is_doubtful(live) or now < @stirred_at + held.gap { return none }

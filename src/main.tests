@@ -842,11 +842,9 @@ test "with Ctrl-C at a hang, the place to switch at depends only on what the liv
     press_each(spare, answer + ctrl_c + afterward)
     pass(1s)
     press_each(spare, switch_key)
-    has_ended = reaction is not :ignores_it or is_impatient
-    place = if half.is_milestone and has_ended { "Site: *" } else { "A" }
+    place = if half.is_milestone and reaction is not :ignores_it { "Site: *" } else { "A" }
     expect spare.stdout().contains(notice("after \"{place}\""))
-    is_past = place != "A" and reaction is :ignores_it
-    expect Exec.stdin_of(1) == answer + if is_past { ctrl_c + afterward } else { "" }
+    expect Exec.stdin_of(1) == answer
   })
 }
 

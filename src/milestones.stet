@@ -7,6 +7,7 @@ import exec { TerminalModes }
 import ./dialogue { Dialogue, Question }
 import ./echo { EchoWatch }
 import ./escapes
+import ./interruption { Interruption }
 import ./keys { ends_answer }
 import ./line { Line, Span }
 import ./terminal_echo { TerminalEcho }
@@ -53,6 +54,7 @@ pub type Tracker {
   dialogue: Dialogue,
   terminal_echo: TerminalEcho,
   own_echo: EchoWatch,
+  interruption: Interruption,
   // For each byte so far, how many milestones had been reached before it.
   reached_before: ProofOnly<List<Int>> = proof_only([]),
   // The milestone that each line so far has counted as, if it counted.
@@ -80,6 +82,7 @@ pub fn Tracker.new(milestones: [Milestone]) -> Tracker {
     dialogue: Dialogue.new(),
     terminal_echo: TerminalEcho.new(),
     own_echo: EchoWatch.new(),
+    interruption: Interruption.new(),
   }
 }
 
@@ -179,6 +182,7 @@ pub fn Tracker.hear_typing(edit self, keys: [u8], answered: Question? = none) {
 pub fn Tracker.await_echo(edit self, keys: [u8], terminal: TerminalModes?) {
   claim @reached == old @reached
 
+  @interruption.hear_keys(@line.text else [], keys, terminal?.has(:icanon) == false)
   if terminal is some(modes) { @terminal_echo.add_keys(keys, modes) }
   if terminal?.has(:echo) == true { @own_echo = EchoWatch.new() } else { @own_echo.add_keys(keys) }
 }
@@ -209,6 +213,7 @@ fn Tracker.start_line(edit self, was_milestone: Bool) {
   @has_named_password = false
   @unbroken = none
   @dialogue.end_line(@line.end() else [], @reached, was_milestone)
+  @interruption.start_line(is_echo_awaited: @terminal_echo.awaited_bytes() > 0)
   @dialogue.start_line(@terminal_echo.awaited_bytes() + @own_echo.awaited_bytes())
 }
 
@@ -244,7 +249,7 @@ fn Tracker.find_milestone(self) -> Size? {
       if at <= (result else at) {
         (result == at)
           == (starts.any(start => reads_as(@milestones[at], line, start, @line.echo))
-            or (@unbroken?.text is some(own) and matches(@milestones[at], own)))
+            or (@unbroken_text() is some(own) and matches(@milestones[at], own)))
       }
     }
   }
@@ -259,17 +264,31 @@ fn Tracker.find_milestone(self) -> Size? {
   starts = @text_starts(line)
   skipped = try @milestones[@reached..].find_where(milestone => {
     starts.any(start => reads_as(milestone, line, start, @line.echo))
-      or (@unbroken?.text is some(own) and matches(milestone, own))
+      or (@unbroken_text() is some(own) and matches(milestone, own))
   })
 
   @reached + skipped
 }
 
-// Returns each place where the command's own text may start, in a line that has ended.
+// A command that redraws its line has drawn the answer that a Ctrl-C cut short as if it were its
+// own.
+fn Tracker.unbroken_text(self) -> [u8]? {
+  text = try @unbroken?.text
+  is_cut = @line.echo is none and @interruption.ends(@line.text else [])
+  if is_cut { @interruption.without_answer(text) } else { text }
+}
+
+// Returns each place where the command's own text may start, in a line that has ended. One that
+// ends in what a Ctrl-C left has none, so it only counts as it would read without the echo.
 fn Tracker.text_starts(self, line: [u8]) -> List<Int> {
   claim every start in result { 0 <= start <= line.size }
-  claim if @line.echo is none { result == @dialogue.text_starts(line, @reached) }
+  claim if @interruption.ends(line) {
+    result.is_empty()
+  } else if @line.echo is none {
+    result == @dialogue.text_starts(line, @reached)
+  }
 
+  if @interruption.ends(line) { return [] }
   var starts = @dialogue.text_starts(line, @reached)
   if @line.echo is some(echo) and echo.end < line.size and not echo.is_mixed {
     if @unbroken is none or echo.start == 0 { starts.push(echo.end) }
@@ -306,6 +325,7 @@ fn Tracker.add_terminal_echo(edit self, byte: u8) {
   // Some of the command's own text may have come since the keys were typed.
   if (@line.echo?.end else 0) != @line.text?.size { @keep_own_text() }
   @line.add_echo(byte)
+  @interruption.hear_echo(@line.text else [])
   if byte == '\n' { @break_line(is_from_terminal: true) }
 }
 
@@ -317,6 +337,7 @@ fn Tracker.add_text(edit self, byte: u8) {
 
   if not is_echo and edit @unbroken is some(unbroken) { unbroken.add_text(byte) }
   @line.add_text(byte)
+  if is_echo { @interruption.hear_echo(@line.text else []) }
   if byte.is_letter() and ends_in_password_word(@line.text else []) { @has_named_password = true }
 }
 

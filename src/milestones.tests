@@ -217,6 +217,25 @@ test "an answer is part of a milestone only if that spells out its question" {
   expect tracker.reached == reached
 }
 
+test "after a Ctrl-C, a new answer or the command's own text still makes a milestone" {
+  (keys, output) = each(("shop\r", "shop\r\n"), ("", "\rSite: none\r\n"), ("", " none\r\n"))
+  var tracker = Tracker.new(["Site: *"])
+  _ = tracker.push("Site: ")
+  tracker.send("\u{3}")
+  _ = tracker.push("^C")
+  tracker.send(keys)
+  _ = tracker.push(output)
+  expect tracker.reached == 1
+}
+
+test "the echo of a Ctrl-C makes no milestone of a line that was still on its way" {
+  var tracker = Tracker.new(["Site: *"])
+  tracker.send("\u{3}")
+  for output in [each("Site: ", "ok\r\nSite: "), "^C"] { _ = tracker.push(output) }
+  tracker.end_line()
+  expect tracker.reached == 0
+}
+
 test "a line that Enter cuts short passes over no milestone" {
   var tracker = Tracker.new(["Built", "Deploy *"])
   _ = tracker.push("Deploy pending")

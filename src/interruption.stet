@@ -1,0 +1,55 @@
+// Knows a line that ends in the echo of a Ctrl-C, or of an answer that one has cut short.
+//
+// A command that does its own echoing may redraw its whole line for each key. So this goes by
+// whether the line has changed, and not by which of its bytes are echo.
+import ./echo { type_key }
+import ./keys { interrupt }
+import ./line { max_line_bytes }
+
+pub type Interruption {
+  // The line as it was when it was first typed on.
+  untyped: List<u8>? = none,
+  // The line as it was at the Ctrl-C, or at the latest echo since. A new answer clears it.
+  cut: List<u8>? = none,
+  // What has been typed on the line, up to the latest Ctrl-C and since.
+  discarded: List<u8> = [],
+  answer: List<u8> = [],
+}
+
+pub fn Interruption.new() -> Interruption { Interruption {} }
+
+pub fn Interruption.hear_keys(edit self, line: [u8], typed: [u8], reads_single_keys: Bool) {
+  if @untyped is none { @untyped = line }
+  if typed.has(interrupt) { @cut = line }
+  for key in typed {
+    if key == interrupt {
+      @discarded.append(replace(edit @answer, []))
+    } else if @discarded.size + @answer.size < max_line_bytes {
+      type_key(edit @answer, key)
+    }
+  }
+
+  if not @answer.trim().is_empty() and (reads_single_keys or keys.ends_line(typed)) { @cut = none }
+}
+
+// Notes the line as some echo has just left it.
+pub fn Interruption.hear_echo(edit self, line: [u8]) {
+  if @cut is not none { @cut = line }
+}
+
+// Starts on the next line. The echo of a Ctrl-C may land there, if output was on its way.
+pub fn Interruption.start_line(edit self, is_echo_awaited: Bool) {
+  self = if @cut is not none and is_echo_awaited {
+    Interruption { untyped: some([]), cut: some([]) }
+  } else {
+    Interruption {}
+  }
+}
+
+pub fn Interruption.ends(self, line: [u8]) -> Bool {
+  @cut?.trim() == line.trim() and @untyped?.trim() != line.trim()
+}
+
+pub fn Interruption.without_answer(self, text: [u8]) -> [u8] {
+  text.trim_end().strip_suffix(@discarded.trim()) else text
+}
