@@ -1,7 +1,7 @@
 #!/usr/bin/env python3
 """Types at lines that read like milestones, at a real terminal, and checks where a switch goes on."""
 import time
-from stage import ASK, INTERRUPT, NOTICE, SWITCH, Show, run_at_once, run_tests
+from stage import ASK, INTERRUPT, LATE, NOTICE, SWITCH, Show, run_at_once, run_tests
 
 
 def interrupt_and_switch(show):
@@ -54,6 +54,53 @@ READLINE = """s=$(bash -c 'read -e -p "Site: " s 2> /dev/tty; echo $s')"""
 def test_ctrl_c_at_a_question_that_a_milestone_spells_out_leaves_it_open():
     run_at_once(interrupt_an_answer, [
         (ask, *keys) for ask in [ASK, READLINE] for keys in [("bl", "og"), ("", "blog")]])
+
+
+DEPLOY = ["Site: *", "Uploaded", "Deployed"]
+
+
+def switch_to_a_late_stand_in(live_ask, ask, last, then, expected):
+    show = Show(
+        f"{live_ask}; {last}; sleep 60",
+        f"{LATE}; {ask}; {last}; {then}; sleep 1; echo Deployed", DEPLOY)
+    show.wait_to_see("Site: ")
+    for key in "blog\r":
+        show.type(key)
+        show.read()
+    show.wait_for_log("live reached 1" if last == "true" else "live reached 2")
+    show.type(SWITCH)
+    show.wait_to_see("switching soon")
+    show.let_go()
+    show.wait_to_see(NOTICE)
+    show.wait_to_see(expected)
+    show.type("\r")
+    show.finish(0)
+    after = show.seen.partition("not the live demo")[2]
+    assert "Deployed" in after and not any(old in after for old in ["Site", "blog", "Uploaded"]), after
+
+
+def test_a_late_stand_in_takes_over_after_a_milestone_that_spells_out_its_question():
+    run_at_once(switch_to_a_late_stand_in, [
+        (live_ask, ask, last, *sequel)
+        for live_ask in [ASK, READLINE] for ask in [ASK, READLINE] for last in ["echo Uploaded", "true"]
+        for sequel in [
+            ("echo publishing", "publishing"), ("printf 'Publish? '; read a", "Publish? "), ("read a", ""),
+        ]])
+
+
+def rehearse_slow_typing(delay, milestone):
+    demo = f"{ASK}; echo Uploaded; echo publishing; sleep 1; echo Deployed"
+    show = Show(demo, f"sleep {delay}; {demo}", [milestone] + DEPLOY[1:], "rehearse")
+    show.wait_to_see("Site: ")
+    for pause, keys in [(0.5, "bl"), (1, "og\r")]:
+        time.sleep(pause)
+        show.type(keys)
+    show.finish(0)
+
+
+def test_a_rehearsal_passes_whether_the_stand_in_asks_before_during_or_after_my_answer():
+    run_at_once(rehearse_slow_typing, [
+        (delay, milestone) for delay in [0, 1, 3] for milestone in ["Site: *", "Site: blog"]])
 
 
 run_tests(globals())
