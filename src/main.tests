@@ -580,6 +580,80 @@ test "a stand-in takes over at the matching place, however early or late it asks
   })
 }
 
+// A question, its answer, and the line that they make on the live command's screen.
+table Spelled | question: Question | starred: Str | exact: Str {
+  site        | :plain             | "Site: *"    | "Site: blog"
+  go_on       | :colored           | "Go on?*"    | "Go on?"
+  title       | :misleading        | "Title:*"    | "Title:End"
+  shell       | :shell             | "$ *"        | "$ ls"
+  menu        | :menu              | "$ *"        | "$ 2"
+}
+
+table Sequel | text: Str {
+  nothing    | ""
+  milestone  | "Step\r\n"
+  other_line | "building\r\n"
+  indented   | "  working\r\n"
+  colored    | "\u{1b}[1mworking\u{1b}[m\r\n"
+}
+
+type SpelledRounds = List<(Spelled, Sequel)> where 1 <= it.size <= 5
+
+// Returns how many steps there are up to and including this occurrence of one, counting from 1.
+fn steps_through(steps: [ScriptStep], step: ScriptStep, occurrence: Int) -> Int {
+  var end = 0
+  for _ in 0..occurrence {
+    end += (steps[end..].find(step) else panic("it's played")) + 1
+  }
+
+  end
+}
+
+test "a milestone that spells out its question is reached once that's both asked and answered" (
+  spelled_rounds: SpelledRounds,
+  is_exact: Bool,
+  drawn_pace: [Pace; 16],
+) {
+  pace = each([Size(0)].list(), drawn_pace.map(writes => Size(writes)))
+  var writes = List<Write>(), milestones = List<Text>()
+  for at, (spelled, sequel) in spelled_rounds {
+    writes += [
+      Write { answers: at, text: spelled.question.words },
+      Write { answers: at + 1, text: sequel.text },
+    ]
+    milestones.push(if is_exact { spelled.exact } else { spelled.starred })
+    if sequel is :milestone { milestones.push("Step") }
+  }
+
+  rounds =
+    spelled_rounds.map(((spelled, _)) => Round { question: spelled.question, reply: :nothing })
+  offline = play(writes, rounds, pace)
+  (last, ending) = spelled_rounds[rounds.size - 1]
+  place = if ending is :milestone {
+    offline.size
+  } else {
+    max(
+      steps_through(
+        offline,
+        :stdout(last.question.words),
+        rounds.count(round => round.question == last.question),
+      ),
+      steps_through(offline, :read_until("\r"), rounds.size) + 1,
+    )
+  }
+
+  with_demo(() => {
+    Exec.terminal = exec.TerminalModes {}
+    declare(milestones + ["End"])
+    spare = start_show(play(writes, rounds, [writes.size]) + [:sleep(1h)], offline + [:sleep(1h)])
+    press_each(spare, rounds.map(round => "{round.question.answer}\r").join("") + switch_key)
+    pass(10s)
+    expect spare.stdout().cut_text(notice("after \"{milestones[milestones.size - 1]}\"")).1
+      == offline[place..].map(step => if step is :stdout(text) { "{text}" } else { "" }).join("")
+    expect speaker_log().count("stand-in reached") == milestones.size
+  })
+}
+
 table Press  | key: Str   | echo: Str {
   one        | "1"        | "1"
   letter     | "é"        | "é"
