@@ -10,7 +10,7 @@
 4. A pause no longer than one seen in rehearsal never prompts a switch, whatever I typed during it.
 5. Nothing switches unless I ask for it.
 6. Both commands get what I type, except that a switch drops the keys that are held back with a Ctrl-C, and the stand-in gets a retyped password only if it asks again too. Their errors go to my log and not to the audience.
-7. A stand-in that asks the same questions and prints the same milestones can take over at the matching place, whether it asks before or after I answer, and even if I pressed Ctrl-C at the hang, so long as it doesn't throw my answer away.
+7. A stand-in that asks the same questions and prints the same milestones can take over at the matching place, whether it asks before, while or after I answer, and even if I pressed Ctrl-C at the hang, so long as it doesn't throw my answer away.
 8. A rehearsal exits with 0 only if the live command, and the stand-in if there is one, printed every milestone, in order.
 9. A password never shows, within the limits that README.md gives.
 10. A Ctrl-C that I press before a switch never reaches the stand-in unless the live command gets past it, nor before the stand-in has reached the milestone that the live command had when I pressed it.
@@ -29,7 +29,8 @@
 - A key's echo is discounted once. If the terminal wasn't echoing, that's only on the line where I typed it.
 - A question is answered by Enter or Ctrl-D, or by any key if the command reads single keys. One that the live command leaves on the screen when it ends can still be answered, and after a switch the stand-in's own questions count too.
 - A late command is taken to ask a question on the first line that starts with its words. If that line is no milestone, the question stays open when the line is in an earlier section, or the live command printed such a line in the last 100 of that section before asking.
-- If one of the live command's last 100 lines before a question read like that question and then a milestone, and didn't count, the same line doesn't count for a late command either, the first time that it prints it in that section.
+- If one of the live command's last 100 lines before a question started like that question, and didn't count, the same line doesn't count for a late command either, the first time that it prints it in that section.
+- A late question only makes the milestone that's due, with the answer that I gave, or with none if that was a password. Its section ends where the stand-in goes on, or a tenth of a second after it asks. If it just prints the answer back on that line, that's taken for its own echo.
 - Only the latest 1,000 answered questions that a command hasn't asked are remembered.
 - A silence is compared with the longest rehearsed pause of the whole demo, even one spent waiting for me to type.
 - Errors don't end a pause. An offer is taken back when its pause ends.

@@ -33,8 +33,8 @@ Each command is a shell line, which runs in that folder on a terminal of its own
 
 - Have the stand-in ask the same questions in the same order. Keep it at least as fast as the live command, since some password prompts throw away what was typed early.
 - A milestone may come straight after a question on the same line, as in `Site: Deployed`. That happens when the stand-in asks after you've answered, or the answer is a password. The question is the unfinished line that the live command shows as you answer, and each answer lets each command print those words once in front of a milestone. So if the stand-in words its question differently, or you answer before the live command has asked, as piped input does, such a milestone doesn't count. Printing a line feed before the milestone always works.
-- A line that's only the terminal's echo of your typing is never a milestone, but the same words count if the command then prints them. The echo is part of a milestone only as the answer to a question that the milestone spells out, as `Site: *` does. If your Enter cuts the command's own line in two, it's read as a prompt and then a line, so either half can count. The first can only be the milestone that's due.
-- The echo can be mistaken for the command's own output, or the other way round, if keys arrive just as it turns its echo off or on, or you paste more than 4 KiB while it's printing.
+- A line that's only the terminal's echo of your typing is never a milestone, but the same words count if the command then prints them. The echo is part of a milestone only as the answer to a question that the milestone spells out, as `Site: *` does. The stand-in reaches such a milestone whether it asks before, during or after your answer, and what it prints next starts the next section, even on the same line. If your Enter cuts the command's own line in two, it's read as a prompt and then a line, so either half can count. The first can only be the milestone that's due.
+- The echo can be mistaken for the command's own output, or the other way round, if keys arrive just as it turns its echo off or on, or you paste more than 4 KiB while it's printing, or erase keys that a late stand-in has printed after.
 - In a show, a later milestone counts for any that are still due, and your log says that those were "passed over". So a stray line that reads like a later milestone can make a switch repeat finished sections, or leave some out. A rehearsal refuses that: it names the command and both milestones, and exits with 1. If it was the live command, nothing is saved. Printing an earlier milestone again is harmless, unless a later one reads the same, as a second early "Done" does with "Done", "Built", "Done". That's taken for the later one.
 - If the live command prints `$ Done` as ordinary output and then prompts with `$ `, a late stand-in's first `$ Done` is taken as that output, and not as the prompt and the milestone. And if a late stand-in does its own echoing, an answer that reads like a milestone counts as one.
 - Some programs, such as an interactive shell, write their prompts to standard error. Add `2>&1` to show those, along with their errors.
@@ -113,7 +113,7 @@ The proofs start from the output, keys, exits and times that the system reports,
 - No output is lost in cutting it into sections. Each byte's section is the number of milestones that were reached before it.
 - A line counts as the first milestone still to come that it matches. A milestone with no star matches only the same text, apart from surrounding spaces.
 - A line that's taken to be only the terminal's echo never counts, and one that the echo of Enter ends passes over no milestone.
-- *Only tested:* what a star matches, how a line reads after colors and redrawing, and which parts of it are a question, an echo or the command's own text.
+- *Only tested:* what a star matches, how a line reads after colors and redrawing, and which parts of it are a question, an echo or the command's own text. So is joining a late question to its answer, and ending its section there.
 
 **The switch**
 - Nothing switches unless you ask. A switch is never made while the stand-in is behind, going by the lines that counted. Once you've asked, it's made as soon as a stand-in that hasn't failed catches up, unless the live command has completed.
@@ -146,6 +146,6 @@ The proofs start from the output, keys, exits and times that the system reports,
 - A key that's taken for a password's is never passed to the stand-in while its terminal reports that it echoes. *Only tested:* knowing a password prompt, reading and changing a terminal's echo, and delivering the keys. So it's tested, and not proved, that a password stays off the screen.
 
 ## What's only tested
-Besides what's marked above: that a stand-in takes over at the matching place however early or late it asks its questions (REVIEWS.md has a case where it doesn't), unfreezing it, which rehearsals are saved, and stopping the processes. That a command's reported progress never falls is also checked on every call.
+Besides what's marked above: that a stand-in takes over at the matching place however early or late it asks its questions, unfreezing it, which rehearsals are saved, and stopping the processes. That a command's reported progress never falls is also checked on every call.
 
 src/main.tests runs whole shows in simulated time, with drawn questions, keys, pauses and milestones, and checks recordings against a model. src/recorder.tests draws passwords of different lengths. src/muffler.tests draws when the stand-in changes its echo, and src/screen.tests uses a terminal emulator. test/ uses real commands, terminals and signals, and test/keys.py draws keys and modes to check the expected echo against a real terminal's. test/retries.py draws logins, with how each command asks and when the stand-in starts.

@@ -6,7 +6,7 @@ import sockets { SignalQueue }
 import system
 import tasks
 import ./demo { Plan }
-import ./dialogue { Question }
+import ./dialogue { AnswerEcho, Question }
 import ./handover { Progress, Status }
 import ./holdback { Holdback, Typing }
 import ./keys { Keys }
@@ -87,6 +87,8 @@ pub type Cast {
   was_password_answered: Bool = false,
   // When to look at its echo again, since it may turn that off just after a prompt.
   look_again_at: Duration? = none,
+  // When to take it that the stand-in has no more to print of a late milestone's line.
+  late_line_ends_at: Duration? = none,
   inbox: Inbox,
   holdback: Holdback,
   retries: Retries,
@@ -235,12 +237,13 @@ pub fn Cast.wait(edit self, resizes: SignalQueue, until: Duration? = none) -> Ne
   // Ctrl-C unfreezes a terminal, but a frozen stand-in would never get far enough to be sent it.
   if @is_freezing_unwanted or @holdback.held_bytes > 0 { @unfreeze_stand_in() }
   @watch_live_echo()
-  deadlines: [Duration?; 5] = [
+  deadlines: [Duration?; 6] = [
     until,
     release_due,
     @retries.next_deadline(),
     @muffler.next_deadline(),
     @look_again_at,
+    @late_line_ends_at,
   ]
   deadline = deadlines.filter_map(due => due).min() else forever
   deferred = replace(edit @deferred_keys, [])
@@ -268,6 +271,7 @@ pub fn Cast.wait(edit self, resizes: SignalQueue, until: Duration? = none) -> Ne
     }
   }
 
+  @end_late_line()
   if resize is not none {
     for role in Role.all {
       (columns, rows) = window_size(role)
@@ -359,7 +363,10 @@ fn Cast.answered_by(edit self, typed: [u8]) -> Question? {
   shown = @shown_role()
   if not keys.ends_line(typed) and not @reads_single_keys(shown) { return none }
   abandoned = @abandoned_question.take()
-  @actors[Int(shown)].tracker.question() else abandoned
+  question = @actors[Int(shown)].tracker.question() else return abandoned
+
+  // The answer was begun at the live command, so that knows where it starts.
+  if abandoned?.words == question.words { abandoned } else { question }
 }
 
 fn Cast.reads_single_keys(self, role: Role) -> Bool {
@@ -473,7 +480,7 @@ fn Cast.set_stand_in_modes(edit self, modes: exec.TerminalModes) -> Bool {
   false
 }
 
-fn Cast.send(edit self, typed: [u8], answered: Question? = none) -> Typing {
+fn Cast.send(edit self, typed: [u8], take answered: Question? = none) -> Typing {
   // Both commands get the same keys, and the stand-in only by way of the Holdback.
   claim Holdback.add.calls.size == 1
   claim before Holdback.add(_, typing, _) {
@@ -484,6 +491,7 @@ fn Cast.send(edit self, typed: [u8], answered: Question? = none) -> Typing {
   claim before Cast.send_to(_, role, sent) { role is :live and sent == typed }
 
   @watch_live_echo()
+  if edit answered is some(question) { question.answer.echo = @answer_echo() }
   if not @is_live_dismissed {
     @actors[Int(Role.live)].tracker.hear_typing(typed, answered)
     @send_to(:live, typed)
@@ -492,6 +500,11 @@ fn Cast.send(edit self, typed: [u8], answered: Question? = none) -> Typing {
   typing = Typing {
     keys: typed,
     answered,
+    interrupted: if typed.has(keys.interrupt) {
+      @actors[Int(Role.live)].tracker.question()
+    } else {
+      none
+    },
     prompt: @current_prompt(),
     is_password: @is_password_due,
     is_echoed_by_live: not @is_live_dismissed and @is_echoing(:live),
@@ -507,6 +520,10 @@ fn Cast.send(edit self, typed: [u8], answered: Question? = none) -> Typing {
   @was_password_answered = @is_password_due and typed.last() is some(key) and keys.ends_answer(key)
   if @was_password_answered { @is_password_due = false }
   typing
+}
+
+fn Cast.answer_echo(self) -> AnswerEcho {
+  if @is_password_due { :hidden } else if @is_echoing(@shown_role()) { :terminal } else { :own }
 }
 
 // A password is typed at the live command's prompt, even if that command has gone. The end of the
@@ -573,8 +590,9 @@ fn Cast.undo_typing(edit self, dropped: [Typing]) {
     @password_prompt = typing.prompt
   }
 
-  if dropped.first_where(typing => typing.answered is not none) is some(typing) {
-    @abandoned_question = typing.answered
+  if dropped.filter_map(typing => typing.answered else typing.interrupted).first()
+      is some(question) {
+    @abandoned_question = question
   }
 
   if not @is_input_open { @send_end_of_input() }
@@ -629,6 +647,22 @@ fn Cast.hear_output(edit self, role: Role, bytes: [u8]) {
   actor.unreported = (actor.unreported.take() else []) + pieces
   if actor.tracker.own_bytes > own_bytes { actor.has_acted = true }
   @log_milestones(role, before)
+}
+
+fn Cast.end_late_line(edit self) {
+  now = @now()
+  due = @late_line_ends_at.take() else (now + settle_time)
+  before = @progress(:stand_in).reached
+  edit actor = @actors[Int(Role.stand_in)]
+  if not actor.tracker.is_at_late_milestone() { return }
+  if now < due {
+    @late_line_ends_at = due
+    return
+  }
+
+  actor.tracker.end_line()
+  if actor.unreported is none { actor.unreported = some([]) }
+  @log_milestones(:stand_in, before)
 }
 
 fn Cast.hear_exit(edit self, role: Role, status: exec.ExitStatus) {

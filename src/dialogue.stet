@@ -5,6 +5,7 @@
 // came before the question, or was hidden, whatever the command prints next shares the line.
 import ./discipline { max_typed_bytes }
 import ./echo { type_key }
+import ./keys { interrupt }
 
 // A stand-in may never ask a question, and each line that it prints is compared with all of them.
 const max_unasked = 1000
@@ -13,16 +14,35 @@ const max_unasked = 1000
 const max_recent_lines = 100
 
 pub type Question {
-  words: List<u8>,
+  pub readonly words: List<u8>,
+  pub answer: Answer,
   section: Size,
   // Before this section, a line that starts with the words may not be the question itself.
   certain_from: Int,
-  // Lines that read like this question and then a milestone, but that the live command printed
-  // before it asked. Each is dropped once this command has printed it too, in the same section.
+  // Lines that start like this question, but that the live command printed before it asked. Each
+  // is dropped once this command has printed it too, in the same section.
   decoys: List<PastLine>,
   // How much of it the command had printed when the echo of an answer broke its line.
   printed_bytes: Size = 0,
 }
+
+// Who shows the answer, on the screen where it's typed.
+pub type AnswerEcho = terminal | own | hidden
+
+pub data Answer {
+  // How many come between the question's words and the answer.
+  spaces: Size,
+  // How much of the typed line came before it, as keys that were read singly do.
+  start: Size,
+  echo: AnswerEcho = :terminal,
+  // Until it's entered, this has just the keys that were taken to answer the question.
+  text: List<u8> = [],
+  is_entered: Bool = false,
+}
+
+// An answered question, and where its words end in the line. It `is_late` if the answer was entered
+// before they came.
+pub data Asked { question: Question, end: Size, is_late: Bool }
 
 // Follows one command's side of the dialogue. Each `line` here is what it has printed of its
 // current line, without escape sequences.
@@ -31,6 +51,10 @@ pub type Dialogue {
   typed: List<u8> = [],
   // How much of that belongs to earlier lines.
   spent_bytes: Size = 0,
+  // How much of it a Ctrl-C has thrown away.
+  discarded_bytes: Size = 0,
+  // The answered question that the command's own text ends in, if it's known to.
+  pub readonly asked: Asked? = none,
   // The questions that have been answered, but that this command hasn't been seen to ask.
   unasked: List<Question> = [],
   // Few questions have decoys, so this saves looking through them all at each line.
@@ -66,7 +90,8 @@ pub fn Dialogue.question(
   section: Size,
   is_milestone: fn([u8]) -> Bool,
 ) -> Question? {
-  words = @open_words(line)
+  prompt = @open_text(line)
+  words = prompt.trim()
   if words.is_empty() { return none }
   var certain_from: Int = section, decoys = List<PastLine>()
   for earlier in @recent_lines {
@@ -74,16 +99,19 @@ pub fn Dialogue.question(
     if is_milestone(rest) {
       decoys.push(earlier)
     } else if earlier.section == section {
+      decoys.push(earlier)
       certain_from = section + 1
     }
   }
 
-  Question { words, section, certain_from, decoys }
+  answer = Answer { spaces: prompt.size - words.size, start: @spent_bytes }
+  Question { words, answer, section, certain_from, decoys }
 }
 
-fn Dialogue.open_words(self, line: [u8]) -> List<u8> {
-  exchange = @exchange else return line.trim()
-  if exchange.asking.is_empty() { @own_text(line).trim() } else { exchange.asking }
+// Returns the words of the question that's open, and any spaces after them.
+fn Dialogue.open_text(self, line: [u8]) -> List<u8> {
+  exchange = @exchange else return line.trim_start()
+  if exchange.asking.is_empty() { @own_text(line).trim_start() } else { exchange.asking }
 }
 
 pub fn Dialogue.count_unasked(self, words: [u8], section: Size) -> Size {
@@ -100,7 +128,7 @@ pub fn Dialogue.hear_typing(edit self, line: [u8], keys: [u8], answered: Questio
   } else if keys.any(key => key is '\r' | '\n') {
     @exchange = Exchange { settled: @settle(line) }
   } else {
-    asking = @open_words(line)
+    asking = @open_text(line)
     @exchange = Exchange { ..(@exchange.take() else Exchange {}), asking }
   }
 
@@ -108,10 +136,12 @@ pub fn Dialogue.hear_typing(edit self, line: [u8], keys: [u8], answered: Questio
     if @typed.size >= max_typed_bytes {
       @typed.clear()
       @spent_bytes = 0
+      @discarded_bytes = 0
     }
 
     match key {
       '\r' | '\n' => {
+        @update_answer(is_entered: true)
         entered = replace(edit @typed, [])
         if edit @exchange is some(exchange) and exchange.answer is some([]) {
           exchange.answer = entered
@@ -121,11 +151,63 @@ pub fn Dialogue.hear_typing(edit self, line: [u8], keys: [u8], answered: Questio
     }
 
     @spent_bytes = min(@spent_bytes, @typed.size)
+    if key == interrupt or @discarded_bytes > @typed.size { @discarded_bytes = @typed.size }
+  }
+
+  if answered is not none { @update_answer(is_entered: false) }
+}
+
+fn Dialogue.update_answer(edit self, is_entered: Bool) {
+  if edit @asked is some(asked) {
+    asked.question.answer.update(@typed, @discarded_bytes, is_entered)
+  }
+
+  if edit @unasked.last() is some(question) {
+    question.answer.update(@typed, @discarded_bytes, is_entered)
   }
 }
 
+fn Answer.update(edit self, typed: [u8], discarded_bytes: Size, is_entered: Bool) {
+  if @is_entered { return }
+  @is_entered = is_entered
+  start = min(max(@start, discarded_bytes), typed.size)
+  if @echo is not :hidden { @text = typed[start..] }
+}
+
+// Returns how the unasked questions with such a prompt will end, when they're asked.
+pub fn Dialogue.endings(self, is_wanted: fn([u8]) -> Bool) -> List<List<u8>> {
+  var found = List<List<u8>>()
+  for question in @unasked {
+    if not is_wanted(question.prompt()) { continue }
+    rest = question.words[question.printed_bytes..].trim_start()
+    found.push_unique(if rest.is_empty() { question.words } else { rest })
+  }
+
+  found
+}
+
+// Notes the unasked question that the line ends in, if it does.
+pub fn Dialogue.notice_asked(edit self, line: [u8], section: Size) {
+  opening = @opening(line)
+  if opening.end() < line.size { return }
+  first = opening.asked.last() else return
+
+  // The same words may be left over from an earlier section, if their line was garbled.
+  skipped = @unasked[first..].find_where(
+    later => later.words == @unasked[first].words and later.section >= section
+  )
+  @set_asked(@unasked[first + (skipped else 0)], line)
+}
+
+pub fn Dialogue.set_asked(edit self, question: Question, line: [u8]) {
+  @asked = Asked { question, end: line.size, is_late: question.answer.is_entered }
+}
+
+pub fn Dialogue.forget_asked(edit self) { @asked = none }
+
 fn Dialogue.hear_answer(edit self, line: [u8], take answered: Question) {
-  printed = @open_words(line)
+  open = @open_text(line)
+  printed = open.trim()
   for earlier in @recent_lines { answered.drop_decoy(earlier.text, [0], earlier.section) }
   if @unasked.size == max_unasked { _ = @unasked.remove(0) }
   if not answered.decoys.is_empty() { @has_had_decoys = true }
@@ -166,9 +248,13 @@ pub fn Dialogue.text_starts(self, line: [u8], section: Size) -> List<Int> {
 
   starts = @opening(line).starts
   if @end_before_answer(line) is some(end) { return starts.filter(start => start < end) }
-  is_decoy = @has_had_decoys
-    and @unasked.any(question => question.find_decoy(line, starts, section) is not none)
-  if is_decoy { [0] } else { starts }
+  if @is_decoy(line, section) { [0] } else { starts }
+}
+
+pub fn Dialogue.is_decoy(self, line: [u8], section: Size) -> Bool {
+  if not @has_had_decoys { return false }
+  starts = @opening(line).starts
+  @unasked.any(question => question.find_decoy(line, starts, section) is not none)
 }
 
 // If the line ends in the echo of an answer, returns where the text before that ends.
@@ -179,6 +265,7 @@ fn Dialogue.end_before_answer(self, line: [u8]) -> Size? {
 
 // Notes that the line has ended, and has left the command in this section.
 pub fn Dialogue.end_line(edit self, take line: List<u8>, section: Size, is_milestone: Bool) {
+  @asked = none
   if not @unasked.is_empty() {
     opening = @opening(line)
     for at in reverse opening.asked {
@@ -250,6 +337,8 @@ pub fn is_plain_question(words: [u8]) -> Bool {
 pub fn Question.plainly_ends(self, text: [u8]) -> Bool {
   text.trim_end().ends_with(@words) and is_plain_question(@words)
 }
+
+pub fn Question.prompt(self) -> List<u8> { concat([@words, " ".repeat(@answer.spaces)]) }
 
 fn Question.strip_from(self, text: [u8]) -> [u8]? {
   if text.strip_prefix(@words) is some(rest) { return rest }

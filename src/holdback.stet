@@ -10,6 +10,8 @@ pub data Typing {
   keys: List<u8>,
   // The question that they finish answering.
   answered: Question? = none,
+  // The one that the live command was asking, if they start with a Ctrl-C.
+  interrupted: Question? = none,
   // What the command that they were typed at had written since the last answer.
   prompt: Prompt = Prompt {},
   is_password: Bool = false,

@@ -33,6 +33,15 @@ pub fn Line.end(edit self) -> List<u8>? {
   replace(edit @text, some([]))
 }
 
+// Adds a byte of the command's own, which the parser took for this token.
+pub fn Line.add_token(edit self, token: escapes.Token, byte: u8) {
+  match token {
+    :text => @add_text(byte)
+    :sequence(sequence) => @follow(sequence)
+    :hidden => {}
+  }
+}
+
 pub fn Line.add_text(edit self, byte: u8) {
   if byte == '\r' { @moved_to = 0 }
   if byte < ' ' and byte != '\t' and byte != backspace { return }

@@ -922,6 +922,24 @@ test "with Ctrl-C at a hang, the place to switch at depends only on what the liv
   })
 }
 
+test "an answer that Ctrl-C cut short can be finished before a late stand-in asks" {
+  ending = each("^C", "^C\r\n")
+  with_demo(() => {
+    Exec.terminal = exec.TerminalModes {}
+    declare(["Site: blog", "B"])
+    begun: List<ScriptStep> = [:read_until("bl"), :stdout("bl")]
+    live = [ScriptStep.stdout("Site: ")].list() + begun + [:read_until(ctrl_c), :stdout(ending)]
+    offline = begun + [:read_until("og\r"), :stdout("og\r\n"), :sleep(1s), :stdout("Site: B\r\n")]
+    spare = start_show(live, offline, 130)
+    for typed in ["bl", ctrl_c, switch_key, "og\r"] {
+      pass(1s)
+      spare.type_text(typed)
+    }
+
+    expect spare.wait_for_exit(5s) == 0 and speaker_log().count("stand-in reached") == 2
+  })
+}
+
 test "a question whose answer was dropped can be answered again before a late stand-in asks" {
   with_demo(() => {
     offline: List<ScriptStep> = [:stdout("A\n"), :read_until("\r"), :stdout("x\r\nSite: B\n")]

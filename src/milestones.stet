@@ -3,12 +3,14 @@
 // Section 0 runs from the start through the first milestone's line, section 1 from there through
 // the second's, and so on. So a command that has reached n milestones has completed the sections
 // below n, and is writing section n.
+part spelled
+
 import exec { TerminalModes }
 import ./dialogue { Dialogue, Question }
 import ./echo { EchoWatch }
 import ./escapes
 import ./interruption { Interruption }
-import ./keys { ends_answer }
+import ./keys { ends_answer, ends_line }
 import ./line { Line, Span }
 import ./terminal_echo { TerminalEcho }
 
@@ -52,6 +54,8 @@ pub type Tracker {
   // Whether the line has named a password since the last answer, even if that's now drawn over.
   has_named_password: Bool = false,
   dialogue: Dialogue,
+  // How the unasked questions end that the due milestone may spell out.
+  cues: List<List<u8>> = [],
   terminal_echo: TerminalEcho,
   own_echo: EchoWatch,
   interruption: Interruption,
@@ -100,6 +104,7 @@ pub fn Tracker.push(edit self, output: [u8]) -> List<Piece> {
   // Each byte's section is the number of milestones that were reached before it.
   claim @reached_before == old @reached_before + labels(result)
 
+  @look_ahead(output)
   var pieces = List<Piece>(), start = 0
   for at, byte in output {
     invariant start <= at and (start == at or at < output.size)
@@ -110,6 +115,7 @@ pub fn Tracker.push(edit self, output: [u8]) -> List<Piece> {
     section = @reached
     is_from_terminal = not @terminal_echo.is_idle() and @terminal_echo.read_byte(output[at..])
     @read_byte(byte, is_from_terminal)
+    if @dialogue.asked is not none { @look_ahead(output[at + 1..]) }
     if @reached != section or at + 1 == output.size {
       pieces.push(Piece { section, bytes: output[start..at + 1] })
       start = at + 1
@@ -122,7 +128,7 @@ pub fn Tracker.push(edit self, output: [u8]) -> List<Piece> {
 fn Tracker.read_byte(edit self, byte: u8, is_from_terminal: Bool) {
   claim @reached_before == old @reached_before + [Int(old @reached)]
 
-  // A section never ends in the middle of a line.
+  // Only `look_ahead` ends a section in the middle of a line.
   claim byte == '\n' or @reached == old @reached
 
   @reached_before = proof_only(@reached_before + [Int(@reached)])
@@ -170,11 +176,13 @@ pub fn Tracker.hear_typing(edit self, keys: [u8], answered: Question? = none) {
 
   if keys.any(ends_answer) { @has_named_password = false }
   @keep_own_text()
+  if answered is some(question) and ends_line(keys) { @notice_shown(question) }
   if answered is some(question) and question.plainly_ends(@unbroken?.text else []) {
     @unbroken = none
   }
 
   @dialogue.hear_typing(@line.text else [], keys, answered)
+  if answered is not none { @update_cues() }
 }
 
 // Notes that keys have now gone to the command's terminal, which may be a while after they're
@@ -215,6 +223,7 @@ fn Tracker.start_line(edit self, was_milestone: Bool) {
   @dialogue.end_line(@line.end() else [], @reached, was_milestone)
   @interruption.start_line(is_echo_awaited: @terminal_echo.awaited_bytes() > 0)
   @dialogue.start_line(@terminal_echo.awaited_bytes() + @own_echo.awaited_bytes())
+  if was_milestone { @update_cues() }
 }
 
 // The echo of Enter ends the line on the screen, but the command's own line goes on. So a line that
@@ -244,7 +253,10 @@ fn Tracker.find_milestone(self) -> Size? {
     @reached <= found < @milestones.size and @line.text is not none
   }
 
-  claim if @line.text is some(line) and @text_starts(line) returns starts {
+  claim if @spells_due_milestone() { result == @reached }
+  claim if not @spells_due_milestone()
+      and @line.text is some(line)
+      and @text_starts(line) returns starts {
     every at in @reached..@milestones.size {
       if at <= (result else at) {
         (result == at)
@@ -261,6 +273,7 @@ fn Tracker.find_milestone(self) -> Size? {
 
   line = try @line.text
   if @unbroken is none and @line.echo == Span { start: 0, end: line.size } { return none }
+  if @spells_due_milestone() { return @reached }
   starts = @text_starts(line)
   skipped = try @milestones[@reached..].find_where(milestone => {
     starts.any(start => reads_as(milestone, line, start, @line.echo))
@@ -307,7 +320,10 @@ fn reads_as(milestone: Str, line: [u8], start: Int, echoed: Span?) -> Bool {
   echo = echoed else return true
   if start >= echo.end { return start < line.size }
   if start >= echo.start or echo.end < line.size { return false }
-  question = line[start..echo.start]
+  spells_out(milestone, line[start..echo.start])
+}
+
+fn spells_out(milestone: Str, question: [u8]) -> Bool {
   not question.trim().is_empty()
     and (milestone.trim().bytes.starts_with(question.trim())
       or matches(milestone, concat([question, "*"])))
@@ -337,7 +353,12 @@ fn Tracker.add_text(edit self, byte: u8) {
 
   if not is_echo and edit @unbroken is some(unbroken) { unbroken.add_text(byte) }
   @line.add_text(byte)
-  if is_echo { @interruption.hear_echo(@line.text else []) }
+  if is_echo {
+    @interruption.hear_echo(@line.text else [])
+  } else if byte > ' ' and (@dialogue.asked is not none or not @cues.is_empty()) {
+    @follow_question()
+  }
+
   if byte.is_letter() and ends_in_password_word(@line.text else []) { @has_named_password = true }
 }
 

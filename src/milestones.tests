@@ -110,11 +110,10 @@ test "the echo of typing doesn't hide a milestone, and other text still does" {
   expect tracker.reached == 2
 }
 
-// Two commands with the milestones A and B.
 type Pair { live: Tracker, stand_in: Tracker }
 
-fn Pair.new() -> Pair {
-  Pair { live: Tracker.new(["A", "B"]), stand_in: Tracker.new(["A", "B"]) }
+fn Pair.new(first: Str = "A") -> Pair {
+  Pair { live: Tracker.new([first, "B"]), stand_in: Tracker.new([first, "B"]) }
 }
 
 fn Pair.answer(edit self, live_output: Str, keys: Str = "blog\r") {
@@ -215,6 +214,49 @@ test "an answer is part of a milestone only if that spells out its question" {
   tracker.send("blog\r", tracker.question())
   _ = tracker.push("blog\r\n")
   expect tracker.reached == reached
+}
+
+// Returns what a late stand-in prints after its first milestone.
+fn after_late(milestone: Str, live_output: Str, keys: Str, output: Str) -> Text {
+  var pair = Pair.new(milestone)
+  pair.answer(live_output, keys)
+  _ = pair.stand_in.push(keys.replace("\r", "\r\n"))
+  later = pair.stand_in.push(output).filter(piece => piece.section > 0)
+  later.flat_map(piece => piece.bytes).utf8_lossy()
+}
+
+test "a late question is only a milestone with the answer that it spells out" {
+  expect after_late("Site: blog", "Site: ", "blog\r", "Site: ok\n") == "ok\n"
+  expect after_late("Site: blog", "Site: ", each("shop\r", "my blog\r"), "Site: ok\n") == ""
+  expect after_late("* blog", "Site: ", "blog\r", "Site: ok\n") == ""
+  expect after_late("Site: blog", "Site: ", "blog\r", "My Site: ok\n") == ""
+}
+
+test "a late question that one key answers is a milestone when its line ends" {
+  expect after_late(each("Go? y", "Go? *"), "Go? ", "y", "Go? \nok\n") == "ok\n"
+}
+
+test "a line that the live command printed first isn't taken for a milestone's late question" {
+  line = each("Site: old\n", "Site:\n")
+  expect after_late("Site: blog", "{line}Site: ", "blog\r", "{line}Site: ok\n") == "ok\n"
+}
+
+test "the milestone after a late question counts even if it reads like the answer" {
+  expect after_late("Site: *", "Site: ", "B\r", "Site: B\n") == "B\n"
+}
+
+test "a milestone's question counts if the answer's echo comes in the middle of it" {
+  (early, late) = each(("bl", "og\r"), ("blog\r", ""))
+  var pair = Pair.new("Site: blog")
+  _ = pair.live.push("Site: ")
+  _ = pair.stand_in.push("Si")
+  question = pair.live.question()
+  for (keys, output) in [(early, "te: "), (late, "ok")] {
+    pair.stand_in.send(keys, if keys.has('\r') { question } else { none })
+    for piece in [keys.replace("\r", "\r\n"), output] { _ = pair.stand_in.push(piece) }
+  }
+
+  expect pair.stand_in.reached == 1
 }
 
 test "after a Ctrl-C, a new answer or the command's own text still makes a milestone" {

@@ -62,12 +62,8 @@ pub fn Transcript.prompt(self) -> Prompt {
 fn read_lines(bytes: [u8]) -> Prompt {
   var parser = escapes.Parser.new(), line = Line.new(), text = List<u8>()
   for byte in bytes.last_items(max_read_bytes) {
-    match parser.push(byte) {
-      :text if byte == '\n' => text.extend(concat([line.end() else [], "\n"]))
-      :text => line.add_text(byte)
-      :sequence(sequence) => line.follow(sequence)
-      :hidden => {}
-    }
+    line.add_token(parser.push(byte), byte)
+    if byte == '\n' { text.extend(concat([line.end() else [], "\n"])) }
   }
 
   Prompt { text: concat([text, line.end() else []]).utf8_lossy() }
