@@ -1,0 +1,67 @@
+#!/usr/bin/env python3
+"""Runs shows in tmux, and reads what's on its screen."""
+import contextlib, json, os, subprocess, tempfile, time
+from stage import NOTICE, run_at_once, run_tests
+
+LABEL = "OFFLINE STAND-IN"
+
+
+class Projector:
+    def __init__(self):
+        self.folder = tempfile.mkdtemp(dir=".")
+
+    def tmux(self, *words):
+        return subprocess.run(
+            ["tmux", "-u", "-S", "./socket", "-f", "/dev/null", *words],
+            cwd=self.folder, capture_output=True, encoding="utf-8", check=True).stdout
+
+    def write(self, name, contents=b""):
+        with open(f"{self.folder}/{name}", "wb") as file:
+            file.write(contents)
+
+    def log(self):
+        with open(f"{self.folder}/speaker.log") as file:
+            return file.read()
+
+    def wait_until(self, condition):
+        deadline = time.monotonic() + 15
+        while not condition(screen := self.tmux("capture-pane", "-p")):
+            assert time.monotonic() < deadline, f"timed out:\n{screen.rstrip()}"
+            time.sleep(0.1)
+        return screen
+
+
+@contextlib.contextmanager
+def show(live, stand_in, output=b"", pipe=""):
+    """A show in 80 by 24, whose folder has `output` in a file of that name."""
+    projector = Projector()
+    plan = {"live": live, "stand_in": stand_in, "milestones": ["A", "B"], "offer_after": 0.5}
+    projector.write("demo.json", json.dumps(plan).encode())
+    projector.write("output", output)
+    projector.write("speaker.log")
+    projector.tmux(
+        "new-session", "-d", "-x", "80", "-y", "24",
+        "timeout", "--foreground", "60", "sh", "-c", f'"$0" show . {pipe}', os.environ["PROGRAM"])
+    try:
+        yield projector
+    finally:
+        projector.tmux("kill-server")
+
+
+IMAGE = r"printf '\033Pq#0~~~~\033\\'"
+
+
+def switch_after(output, drawing="true", pipe=""):
+    stand_in = f"echo A; {drawing}; echo offline; sleep 60"
+    with show("echo A; cat output; sleep 60", stand_in, output, pipe) as projector:
+        projector.wait_until(lambda _: "live reached 1" in projector.log().rpartition("OFFER")[0])
+        projector.tmux("send-keys", "C-t")
+        screen = projector.wait_until(lambda screen: "offline" in screen.splitlines())
+        assert "\noffline\n" in screen.partition(NOTICE)[2] and (pipe or LABEL in screen), screen
+
+
+def test_the_notice_is_seen_after_half_an_image():
+    run_at_once(switch_after, [(b"\x1bPq#0~~", drawing) for drawing in [IMAGE, "true"]])
+
+
+run_tests(globals())
