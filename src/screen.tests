@@ -28,6 +28,7 @@ table Leftover | output: Str {
   full_screen  | "\u{1b}[?1049h\u{1b}[2;3rmenu"
   line_drawing | "\u{1b}(0"
   origin_mode  | "\u{1b}[?6h"
+  half_a_frame | "\u{1b}[?2026hframe"
   many_lines   | "1\r\n2\r\n3\r\n4\r\n5\r\n6\r\n7"
 }
 
@@ -37,7 +38,7 @@ test "the notice is seen, whatever the live command left behind" {
   projector.screen.announce_takeover("A")
   rows = projector.show("next")
   at = rows.find(`=== The offline stand-in has taken over, after "A" ===`) else panic("no notice")
-  expect rows[at + 1] == "next" and rows[5] == label
+  expect rows[at + 1] == "next" and rows[5] == label and not projector.pane.is_updating()
 }
 
 test "a recording's notice and label say so" {

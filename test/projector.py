@@ -64,4 +64,18 @@ def test_the_notice_is_seen_after_half_an_image():
     run_at_once(switch_after, [(b"\x1bPq#0~~", drawing) for drawing in [IMAGE, "true"]])
 
 
+SEQUENCES = [
+    b"\x1bP0;1q#0~\n~\x07~\x1b\\",  # An image may hold what would end a title,
+    b"\x1bPq~\x1b[m\x1b]0;t\x07x",  # or be cut off by other output.
+    b"\x1bPtmux;\x1b\x1b_Ga\x1b\x1b\\\x1b\\",
+    b"\x1b]0;t\x07", b"\x1b]8;;\n\x1b\\", b"\x1b_G\x07\n\x1b\\", b"\x1b^p\n\x1b\\", b"\x1bXs\n\x1b\\",
+    b"\x1bkt\x1b\\", b"\x1b[3\n1m", b"\x1b(0", "€".encode(),
+]
+
+
+def test_the_notice_is_seen_at_whichever_byte_the_output_breaks_off():
+    outputs = {sequence[:size + 1] for sequence in SEQUENCES for size in range(len(sequence))}
+    run_at_once(switch_after, [(output, "true", pipe) for output in sorted(outputs) for pipe in ["", "| cat"]])
+
+
 run_tests(globals())
