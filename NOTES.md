@@ -4,7 +4,7 @@
 - If I switch while the live command is asking for my password again, and the stand-in is already at another question, which am I answering? Nothing can tell. I took it for the retry, since rule 15 must hold across a switch. So an answer that was meant for the stand-in is dropped, and has to be typed again.
 
 ## Rules that must always hold
-1. The audience is told that the stand-in has taken over, and if it's a recording, before they see any of its output.
+1. The audience is told that the stand-in has taken over, and if it's a recording, before they see any of its output, wherever the live command broke off.
 2. A switch never repeats a section that the live command completed, not even because of the terminal's echo of my typing.
 3. A switch waits until the stand-in has reached the milestone that the live command has.
 4. A pause no longer than one seen in rehearsal never prompts a switch, whatever I typed during it.
@@ -55,7 +55,7 @@
 - When a command ends or is stopped, so does every process that it started. One that's stopped gets SIGTERM, and is killed two seconds later. A script that exits sooner hangs up on its own programs.
 - Ctrl-C ends a command's whole line, unless the program that's running handles it and exits with 0. Where sh is bash, any exit code will do.
 - A log that can't be written to doesn't end a show. That's reported afterward.
-- Output that's piped has a terminal's CR LF line ends, and the notices, but no label or hint.
+- Output that's piped has a terminal's CR LF line ends, and the notices, but no label or hint. Like a terminal, it gets the codes that end a sequence or an image that was left unfinished.
 - If `record` can't write one of its files, it exits with 2 and keeps the old recording, though the pauses may have been saved. Of two at once, the last to finish leaves its recording.
 - A Ctrl-\ that comes just as a rehearsal's last command ends is too late to give it up.
 - An accented letter, an arrow or another escape sequence is one key. No reply of the terminal's is one, nor a change of focus, nor the end of piped input.

@@ -6,18 +6,27 @@ pub type Token = text | hidden | sequence(List<u8>)
 
 type State = ground | escape | parameters | string
 
+// What's sure to end a string. Only one like a window's title ends at a bell.
+type Ending = bell | terminator
+
 pub type Parser {
   state: State = :ground,
   sequence: List<u8> = [],
   // How many more bytes the current UTF-8 character needs.
   missing_bytes: Size = 0,
+  // What a terminal may still be waiting for, even if this has given up on the string.
+  awaited: Ending? = none,
+  // Within a string that tmux passes on, an ESC is doubled, and ends nothing.
+  is_escape_doubled: Bool = false,
 }
 
 const escape: u8 = 0x1b
 const bell: u8 = 0x07
 
-// Makes a terminal abandon the sequence that it's reading.
-pub const cancel: u8 = 0x18
+// Makes a terminal abandon the sequence that it's reading, though tmux reads an image on to its
+// terminator.
+const cancel: u8 = 0x18
+const terminator = "\u{1b}\\"
 
 // Far longer than any real sequence. Without it, one stray ESC could hide all that follows.
 const max_sequence_bytes = 256
@@ -26,6 +35,12 @@ pub fn Parser.new() -> Parser { Parser {} }
 
 // Whether other output can go here without splitting a character or a sequence.
 pub fn Parser.is_at_boundary(self) -> Bool { @state is :ground and @missing_bytes == 0 }
+
+// Returns what makes a terminal show the text that comes next, wherever the output has broken off.
+pub fn Parser.way_out(self) -> List<u8> {
+  if @awaited is not none { return concat([[cancel], terminator]) }
+  if @is_at_boundary() { [] } else { [cancel] }
+}
 
 pub fn Parser.push(edit self, byte: u8) -> Token {
   @missing_bytes = match byte {
@@ -37,17 +52,20 @@ pub fn Parser.push(edit self, byte: u8) -> Token {
   }
 
   if byte == escape {
+    @is_escape_doubled = @state is :escape and @sequence.is_empty()
     @state = :escape
     @sequence.clear()
     return :hidden
   }
 
   // A line feed ends a string too, so that a damaged one can't hide the later milestones.
+  if byte == '\n' and @state is :escape | :parameters { @awaited = :terminator }
   if byte == cancel or byte == '\n' { @state = :ground }
   match @state {
     :ground => :text
     :string => {
       if byte == bell { @state = :ground }
+      if byte == bell and @awaited == :bell { @awaited = none }
       :hidden
     }
     :escape | :parameters => @extend_sequence(byte)
@@ -57,6 +75,7 @@ pub fn Parser.push(edit self, byte: u8) -> Token {
 fn Parser.extend_sequence(edit self, byte: u8) -> Token {
   is_first = @sequence.is_empty()
   @sequence.push(byte)
+  if is_first { @follow_strings(byte) }
   first_final_byte: u8 = if @state is :parameters { '@' } else { '0' }
   if is_first and byte == '[' {
     @state = :parameters
@@ -68,6 +87,15 @@ fn Parser.extend_sequence(edit self, byte: u8) -> Token {
   }
 
   :hidden
+}
+
+fn Parser.follow_strings(edit self, after_escape: u8) {
+  match after_escape {
+    ']' => if @awaited is none { @awaited = :bell }
+    'P' | 'X' | '^' | '_' | 'k' => @awaited = :terminator
+    '\\' => if not @is_escape_doubled { @awaited = none }
+    else => {}
+  }
 }
 
 // Returns one of the numbers in a sequence such as "[3;1H", or 0 if it's left out, as a terminal

@@ -220,15 +220,15 @@ pub fn Screen.close(edit self) {
 // Undoes what a command that was cut off may have left, which could hide what comes next.
 fn Screen.reset(edit self) {
   @set_hint("")
-  if not @parser.is_at_boundary() { @emit([escapes.cancel]) }
+  @emit(@parser.way_out())
   if @window is none { return }
   if @alternate_screen is some(mode) { @emit("{csi}?{mode}l") }
   @add_aside("{csi}r")
 
-  // Plain letters, a visible cursor, wrapped lines, and no reports of the mouse, the focus or
-  // pastes.
+  // Plain letters, a visible cursor, wrapped lines, no reports of the mouse, the focus or pastes,
+  // and no wait for the end of a frame.
   @unwritten.extend("{csi}m\u{1b}(B\u{f}{csi}?25h{csi}?7h")
-  @unwritten.extend("{csi}?1000l{csi}?1002l{csi}?1003l{csi}?1004l{csi}?2004l")
+  @unwritten.extend("{csi}?1000l{csi}?1002l{csi}?1003l{csi}?1004l{csi}?2004l{csi}?2026l")
 }
 
 fn Screen.add_notice(edit self, message: Str) {
