@@ -1,7 +1,7 @@
 #!/usr/bin/env python3
 """Runs shows in tmux, and reads what's on its screen."""
 import contextlib, json, os, subprocess, tempfile, time
-from stage import NOTICE, run_at_once, run_tests
+from stage import LATE, NOTICE, run_at_once, run_tests
 
 LABEL = "OFFLINE STAND-IN"
 
@@ -76,6 +76,27 @@ SEQUENCES = [
 def test_the_notice_is_seen_at_whichever_byte_the_output_breaks_off():
     outputs = {sequence[:size + 1] for sequence in SEQUENCES for size in range(len(sequence))}
     run_at_once(switch_after, [(output, "true", pipe) for output in sorted(outputs) for pipe in ["", "| cat"]])
+
+
+# Shows nothing, and keeps another offer from coming.
+TICK = r"while sleep 0.1; do printf '\033[m'; done"
+
+
+def stall_and_go_on(lines, zeros, later):
+    live = f"echo A; seq {lines}; cat output; {LATE}; printf '{later}'; {TICK}"
+    with show(live, "echo A; echo B", b"0" * zeros) as projector:
+        projector.wait_until(lambda screen: "[Ctrl-T to switch]" in screen)
+        projector.write("go")
+        text = later.replace("\r", "") if "\r" in later else "0" * zeros + later
+        rows = ["A", *map(str, range(1, lines + 1))]
+        rows += [line[at:at + 80] for line in text.split("\n") for at in range(0, len(line), 80)]
+        projector.wait_until(lambda screen: screen.rstrip().splitlines() == rows[-24:])
+
+
+def test_the_whole_hint_is_seen_beside_a_stalled_progress_bar_and_leaves_no_trace():
+    run_at_once(stall_and_go_on, [
+        (lines, zeros, later) for lines in [0, 40] for zeros in [60, 61, 70, 78, 79, 80, 160]
+        for later in ["more", "\nmore"] + ["\r" + "1" * zeros + "\nmore"] * (zeros <= 80)])
 
 
 run_tests(globals())
