@@ -1,4 +1,5 @@
 // These tests play the screen's bytes on a terminal emulator, and read what it shows.
+import unicode
 import extra/tui
 
 type Projector { screen: Screen, pane: tui.Pane }
@@ -169,4 +170,60 @@ test "a pipe gets no hint, label or codes" {
   screen.add_output("\u{1b}[2J")
   expect screen.flush()
     == "\r\n=== The offline stand-in has taken over, from the start ===\r\n\u{1b}[2J"
+}
+
+table Stroke  | output: Str {
+  letter      | "x"
+  bar         | "###############"
+  accented    | "é"
+  wide        | "世界"
+  color       | "\u{1b}[32m"
+  tab         | "\t"
+  back        | "\u{8}"
+  to_start    | "\r"
+  new_line    | "\r\n"
+  left        | "\u{1b}[9D"
+  right       | "\u{1b}[30C"
+  to_column   | "\u{1b}[56G"
+  to_corner   | "\u{1b}[6;70H"
+  erase       | "\u{1b}[K"
+  status      | "\u{1b}7\u{1b}[Hstatus\u{1b}8"
+  no_wrapping | "\u{1b}[?7l"
+  wrapping    | "\u{1b}[?7h"
+}
+
+type Width = Int where 0 <= it <= 70
+
+test "the whole hint is seen wherever the cursor is, and later output lands where it would have" (
+  strokes: List<Stroke>,
+  drawn_width: Width,
+) {
+  bar = each("0".repeat(drawn_width), "", "\r" + "0".repeat(70), "\r{"0".repeat(70)}\u{1b}[m")
+  output = strokes.map(stroke => stroke.output).join("") + bar
+  var projector = Projector(), alone = tui.Pane.new(70, 6, 0)
+  _ = projector.show(output)
+  projector.screen.set_hint("Ctrl-T to switch")
+  expect projector.rows().any(row => row.contains("[Ctrl-T to switch]"))
+  projector.screen.set_hint("switching soon")
+  expect projector.rows().any(row => row.contains("[switching soon]") and not row.contains("Ctrl"))
+
+  // The end of a row may have been covered, so only that may be missing.
+  projector.screen.set_hint("")
+  _ = alone.push("{output}@")
+  for at, row in projector.show("@") {
+    wanted = rows_of(alone)[at]
+    expect column_of('@', row) == column_of('@', wanted)
+    kept = row.cut('@').0.trim_end()
+    expect row == wanted
+      or (wanted.starts_with(kept) and first_columns(row) == first_columns(wanted))
+  }
+}
+
+fn column_of(mark: u8, row: Str) -> Int? { unicode.display_width(row[..try row.bytes.find(mark)]) }
+
+// Returns the part of a row that no hint covers.
+fn first_columns(row: Str) -> Text {
+  var text = copy row
+  while unicode.display_width(text) > 50 { _ = text.pop() }
+  text.trim_end()
 }
