@@ -34,6 +34,7 @@
 - Only the latest 1,000 answered questions that a command hasn't asked are remembered.
 - A silence is compared with the longest rehearsed pause of the whole demo, even one spent waiting for me to type.
 - Errors don't end a pause. An offer is taken back when its pause ends.
+- If the hint covered a row that was exactly full, the next character still wraps, unless the cursor got there by a code that isn't followed, or the window was resized on that row.
 - A live command that ends without completing prompts an offer at once. Ctrl-\ or the end of the input then ends the show.
 - Held keys are dropped when the switch is made, and not when I ask for it. So they include what I type while it waits, and the live command may still get past them meanwhile.
 - A live command that dies isn't past a Ctrl-C just because of a milestone that it was showing, with no line feed, when I pressed it. If it ends that line itself, it has a quarter of a second to die.

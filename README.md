@@ -16,7 +16,7 @@ Runs your live demo beside an offline stand-in, on Linux. Both get what you type
 
 If a stray **Ctrl-S** has frozen the stand-in, asking for a switch unfreezes it.
 
-An offer appears faintly beside the cursor, and in your log. A switch puts a notice on the screen, and labels the bottom row until the show ends. Both commands' errors go only to the log, so keep `tail -F example/speaker.log` open on your own screen.
+An offer appears faintly beside the cursor, and in your log. Where there's no room, as at a full progress bar, it covers the last 20 columns of that row. A switch puts a notice on the screen, and labels the bottom row until the show ends. Both commands' errors go only to the log, so keep `tail -F example/speaker.log` open on your own screen.
 
 ## Your own demo
 Make a folder with a demo.json. Your rehearsals.json, speaker.log and any recording.bin are kept beside it.
@@ -39,7 +39,7 @@ Each command is a shell line, which runs in that folder on a terminal of its own
 - If the live command prints `$ Done` as ordinary output and then prompts with `$ `, a late stand-in's first `$ Done` is taken as that output, and not as the prompt and the milestone. And if a late stand-in does its own echoing, an answer that reads like a milestone counts as one.
 - Some programs, such as an interactive shell, write their prompts to standard error. Add `2>&1` to show those, along with their errors.
 - Full-screen programs suit it poorly: a switch replays text, and not the screen that was drawn before the milestone.
-- The hint and the label use the terminal's one saved cursor, so a command that saves its own may then draw in the wrong place. The hint can also push the end of a full row off the screen.
+- The hint and the label use the terminal's one saved cursor, so a command that saves its own may then draw in the wrong place. The hint can also push the end of a full row off the screen. Of what it covers, only the text since the last change of color or move of the cursor comes back, and the rest is blank until the command redraws it.
 - Until a switch, a stand-in that asks the terminal something, such as where its cursor is, only gets a reply if the live command asks too. One that asks after you've answered may lose your answer as it looks for its reply.
 - In a rehearsal, only the live command's own output ends a pause, and not your keys or its terminal's echo of them. A command's own echoing, as over ssh, still counts as output, so don't type through a slow step there. In a show, typing restarts the clock.
 - A switch is offered after a silence of more than 1.5 times the longest rehearsed pause, plus a second, unless you [choose your own](#how-soon-a-switch-is-offered). To forget the rehearsals, delete rehearsals.json.
@@ -148,4 +148,4 @@ The proofs start from the output, keys, exits and times that the system reports,
 ## What's only tested
 Besides what's marked above: that a stand-in takes over at the matching place however early or late it asks its questions, unfreezing it, which rehearsals are saved, and stopping the processes. That a command's reported progress never falls is also checked on every call.
 
-src/main.tests runs whole shows in simulated time, with drawn questions, keys, pauses and milestones, and checks recordings against a model. src/recorder.tests draws passwords of different lengths. src/muffler.tests draws when the stand-in changes its echo, and src/screen.tests uses a terminal emulator. test/ uses real commands, terminals and signals, and test/keys.py draws keys and modes to check the expected echo against a real terminal's. test/retries.py draws logins, with how each command asks and when the stand-in starts.
+src/main.tests runs whole shows in simulated time, with drawn questions, keys, pauses and milestones, and checks recordings against a model. src/recorder.tests draws passwords of different lengths. src/muffler.tests draws when the stand-in changes its echo, and src/screen.tests uses a terminal emulator. test/ uses real commands, terminals and signals, and test/keys.py draws keys and modes to check the expected echo against a real terminal's. test/retries.py draws logins, with how each command asks and when the stand-in starts. test/projector.py needs tmux, and reads the notice, the label and the hint from its screen.

@@ -2,6 +2,7 @@
 //
 // On a terminal, a switch also puts a label on the bottom row. The stand-in could scroll a notice
 // away or clear it, so that row is kept out of its window, and is drawn again whenever it's erased.
+import ./cursor { Cursor }
 import ./escapes { number }
 
 pub data Window { columns: Int, rows: Int } where columns >= 1, rows >= 3
@@ -33,9 +34,10 @@ pub type Screen {
   // From below narrow margins, the cursor can run on to the label's row. So once the stand-in has
   // set those, the label is drawn with each write.
   is_label_exposed: Bool = false,
-  // A few words for the speaker, beside the cursor, and how many columns they take up now.
+  // A few words for the speaker, beside the cursor, and what erases them once they're drawn.
   pub readonly hint: Literal = "",
-  hint_columns: Size = 0,
+  hint_eraser: Text = "",
+  cursor: Cursor,
   // Whether the notice of a switch has been added, and the commands' output before and after it.
   pub readonly has_notice: ProofOnly<Bool> = proof_only(false),
   pub readonly before_notice: ProofOnly<List<u8>> = proof_only([]),
@@ -58,11 +60,12 @@ const recording_label = " OFFLINE STAND-IN: a recording, not the live demo"
 pub fn Screen.new(size: Window?) -> Screen {
   claim not result.has_notice and result.before_notice.is_empty() and result.after_notice.is_empty()
 
-  Screen { window: size, parser: escapes.Parser.new() }
+  Screen { window: size, parser: escapes.Parser.new(), cursor: Cursor.new(size?.columns else 0) }
 }
 
 pub fn Screen.resize(edit self, size: Window?) {
   @window = size
+  @cursor.resize(size?.columns else 0)
   @needs_label_row = @has_taken_over
 }
 
@@ -70,10 +73,10 @@ pub fn Screen.resize(edit self, size: Window?) {
 pub fn Screen.flush(edit self) -> List<u8> {
   claim (old @unwritten).is_prefix_of(result) and @unwritten.is_empty()
 
-  if @window is not none and @parser.is_at_boundary() {
+  if @window is some(size) and @parser.is_at_boundary() {
     if @needs_label_row { @make_label_row() }
     if @is_label_exposed { @draw_label() }
-    if @hint_columns == 0 and not @hint.is_empty() { @draw_hint() }
+    if @hint_eraser.is_empty() and not @hint.is_empty() { @draw_hint(size) }
   }
 
   replace(edit @unwritten, [])
@@ -86,7 +89,7 @@ pub fn Screen.add_output(edit self, output: [u8]) {
 
   // All of it is to be written, in order. Only a hint or a label can add anything to it.
   claim has_in_order(@unwritten, old @unwritten.size, @unwritten.size, output)
-  claim if old @hint_columns == 0 and (@window is none or not @has_taken_over) {
+  claim if old @hint_eraser == "" and (@window is none or not @has_taken_over) {
     @unwritten == old @unwritten + output
   }
 
@@ -97,20 +100,25 @@ pub fn Screen.add_output(edit self, output: [u8]) {
 
 fn Screen.emit(edit self, output: [u8]) {
   claim has_in_order(@unwritten, old @unwritten.size, @unwritten.size, output)
-  claim if old @hint_columns == 0 and (@window is none or not @has_taken_over) {
+  claim if old @hint_eraser == "" and (@window is none or not @has_taken_over) {
     @unwritten == old @unwritten + output
   }
 
   @erase_hint()
   for at, byte in output {
-    invariant if old @hint_columns == 0 and (@window is none or not @has_taken_over) {
+    invariant if old @hint_eraser == "" and (@window is none or not @has_taken_over) {
       @unwritten == old @unwritten + output[..at]
     }
 
     spec before = @unwritten
     @unwritten.push(byte)
     spec pushed = @unwritten
-    if @parser.push(byte) is :sequence(sequence) { @follow(sequence) }
+    match @parser.push(byte) {
+      :text => if @window is not none { @cursor.add_text(byte) }
+      :sequence(sequence) => @follow(sequence)
+      :hidden => {}
+    }
+
     proof stays_in_order(
       before,
       pushed,
@@ -132,6 +140,7 @@ fn Screen.emit(edit self, output: [u8]) {
 
 // Keeps up with what a command's escape sequence has just done to the terminal.
 fn Screen.follow(edit self, sequence: [u8]) {
+  @cursor.follow(sequence)
   match sequence {
     ['[', '?', .., 'h' | 'l'] => @follow_modes(sequence)
     ['[', '?', .., 'r'] => {}
@@ -276,17 +285,25 @@ pub fn Screen.set_hint(edit self, hint: Literal) {
   @hint = hint
 }
 
-// The hint is inserted and later deleted, so that any text after the cursor survives it.
-fn Screen.draw_hint(edit self) {
-  text = " [{@hint}] "
-  @hint_columns = text.size
-  @add_aside("{csi}?7l{csi}{text.size}@{csi}0;2m{text}{csi}?7h")
+// The hint is inserted and later deleted, so that any text after the cursor survives it. With no
+// room there, it covers the end of the row.
+fn Screen.draw_hint(edit self, size: Window) {
+  text = " [{@hint}] ".first_bytes(size.columns)
+  is_covering = @cursor.lacks_room(text.size)
+
+  // Going right stops at the edge, so coming back leaves room even if the column isn't known.
+  place = if is_covering {
+    "{csi}{size.columns - text.size + 1}G"
+  } else {
+    "{csi}{text.size - 1}C{csi}{text.size - 1}D"
+  }
+
+  @add_aside("{place}{csi}{text.size}@{csi}0;2m\u{1b}(B{text}")
+  @hint_eraser = "{save_cursor}{place}{csi}{text.size}P{restore_cursor}"
+  if is_covering { @hint_eraser += @cursor.rewrite() }
 }
 
-fn Screen.erase_hint(edit self) {
-  if @hint_columns > 0 { @unwritten.extend("{csi}{@hint_columns}P") }
-  @hint_columns = 0
-}
+fn Screen.erase_hint(edit self) { @unwritten.extend(replace(edit @hint_eraser, "")) }
 
 // Whether `bytes[start..end]` has each of the wanted bytes in turn, perhaps with others between.
 spec fn has_in_order(bytes: [u8], start: Int, end: Int, wanted: [u8]) -> Bool {

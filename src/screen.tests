@@ -189,6 +189,7 @@ table Stroke  | output: Str {
   erase       | "\u{1b}[K"
   status      | "\u{1b}7\u{1b}[Hstatus\u{1b}8"
   no_wrapping | "\u{1b}[?7l"
+  paste_marks | "\u{1b}[?2004h"
   wrapping    | "\u{1b}[?7h"
 }
 
@@ -211,19 +212,32 @@ test "the whole hint is seen wherever the cursor is, and later output lands wher
   projector.screen.set_hint("")
   _ = alone.push("{output}@")
   for at, row in projector.show("@") {
-    wanted = rows_of(alone)[at]
-    expect column_of('@', row) == column_of('@', wanted)
-    kept = row.cut('@').0.trim_end()
-    expect row == wanted
-      or (wanted.starts_with(kept) and first_columns(row) == first_columns(wanted))
+    seen = cells_of(row)
+    for column, wanted in cells_of(rows_of(alone)[at]) {
+      is_covered = column + unicode.char_width(wanted) > 50 and wanted != '@'
+      expect seen[column] == wanted or (is_covered and seen[column] == ' ')
+    }
   }
 }
 
-fn column_of(mark: u8, row: Str) -> Int? { unicode.display_width(row[..try row.bytes.find(mark)]) }
+fn cells_of(row: Str) -> List<Char> {
+  var cells = List<Char>()
+  for character in row.chars {
+    cells.push(character)
+    if unicode.char_width(character) == 2 { cells.push(' ') }
+  }
 
-// Returns the part of a row that no hint covers.
-fn first_columns(row: Str) -> Text {
-  var text = copy row
-  while unicode.display_width(text) > 50 { _ = text.pop() }
-  text.trim_end()
+  cells.grow_to(70, ' ')
+  cells
+}
+
+test "a hint at the end of a row is taken back even if the window has been widened" {
+  var projector = Projector()
+  _ = projector.show("é".repeat(68))
+  projector.screen.set_hint("hint")
+  expect projector.rows()[0] == "é".repeat(62) + " [hint]"
+  projector.pane.resize(90, 6)
+  projector.screen.resize(Window { columns: 90, rows: 6 })
+  projector.screen.set_hint("")
+  expect projector.show("more")[0] == "é".repeat(68) + "more"
 }
