@@ -922,6 +922,32 @@ test "with Ctrl-C at a hang, the place to switch at depends only on what the liv
   })
 }
 
+test "a question that Ctrl-C kills stays open, even if it reads as a milestone by itself" {
+  (question, milestone, delay) = each(
+    ("Go on? [y/n] ", "Go on? *", 0s),
+    ("Site: ", "Site:*", 5s),
+    ("Press Enter", "Press Enter", 0s),
+  )
+
+  with_demo(() => {
+    Exec.terminal = exec.TerminalModes {}
+    declare([milestone, "B"])
+    live: List<ScriptStep> = [:stdout(question), :read_until(ctrl_c), :stdout("^C")]
+    offline: List<ScriptStep> = [
+      :sleep(delay),
+      :stdout(question),
+      :read_until("\r"),
+      :stdout("\r\nB\r\n"),
+    ]
+    spare = start_show(live, offline, 130)
+    press_each(spare, ctrl_c + switch_key)
+    pass(1m)
+    expect spare.stdout().ends_with(notice("from the start") + question)
+    spare.type_text("\r")
+    expect spare.wait_for_exit(5s) == 0
+  })
+}
+
 test "an answer that Ctrl-C cut short can be finished before a late stand-in asks" {
   ending = each("^C", "^C\r\n")
   with_demo(() => {
