@@ -2,6 +2,7 @@
 
 ## Open questions about the spec
 - If I switch while the live command is asking for my password again, and the stand-in is already at another question, which am I answering? Nothing can tell. I took it for the retry, since rule 15 must hold across a switch. So an answer that was meant for the stand-in is dropped, and has to be typed again.
+- Should a question that matches its milestone unanswered, as "Site: " does `Site:*`, count if I press Ctrl-C and the live command then prints a line feed? It does, since a Ctrl-C that's part of the demo has to work as before. But if the command then dies, the switch never comes, which is a gap in rule 7.
 
 ## Rules that must always hold
 1. The audience is told that the stand-in has taken over, and if it's a recording, before they see any of its output, wherever the live command broke off.
@@ -38,6 +39,7 @@
 - A live command that ends without completing prompts an offer at once. Ctrl-\ or the end of the input then ends the show.
 - Held keys are dropped when the switch is made, and not when I ask for it. So they include what I type while it waits, and the live command may still get past them meanwhile.
 - A live command that dies isn't past a Ctrl-C just because of a milestone that it was showing, with no line feed, when I pressed it. If it ends that line itself, it has a quarter of a second to die.
+- The line that the live command fails at after a Ctrl-C doesn't count if the stand-in has yet to reach that milestone, and either is showing it unfinished too, or the line reads like a question.
 - A line that a Ctrl-C has cut short can count with its echo again once I finish a new answer on it.
 - Until a switch, the stand-in gets a Ctrl-C as far apart from the keys beside it as I typed it, up to a quarter of a second, and as long after its own latest milestone.
 - A question or a password prompt whose answer a switch drops is still open, with whatever I'd typed before the Ctrl-C. An end of input that it drops is sent again.

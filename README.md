@@ -11,7 +11,7 @@ Runs your live demo beside an offline stand-in, on Linux. Both get what you type
 **Ctrl-C** at a hung demo doesn't kill your spare. Until a switch, and in a rehearsal, it goes to the live command at once, and is held back from the stand-in along with all that you type after it.
 - If the live command then reaches another milestone, or completes, those keys were part of the demo, even if it only ignored them. The stand-in gets them in order, and each Ctrl-C only once it has reached the milestone that the live command had when you pressed it.
 - If you switch first, they're dropped, and you go on from the stand-in's screen. After that, Ctrl-C goes straight to the stand-in.
-- Neither its echo nor that of an answer that it cuts short makes a line a milestone, so `Site: bl^C` isn't `Site: *`. What the command printed itself still counts when the line or the command ends. So don't let a bare question match, as `Site:*` does, or the switch waits for a stand-in that can't be answered.
+- Neither its echo nor that of an answer that it cuts short makes a line a milestone, so `Site: bl^C` isn't `Site: *`. What the command printed itself still counts when the line or the command ends, but for a question that it dies at. So if a bare question matches its milestone, as with `Site:*`, and the command prints a line feed as it dies, the switch waits for a stand-in that can't be answered.
 - So Ctrl-C doesn't end a show whose stand-in can take over, or a rehearsal's wait for a stand-in that's stuck before a milestone. Use Ctrl-\\.
 
 If a stray **Ctrl-S** has frozen the stand-in, asking for a switch unfreezes it.
@@ -101,7 +101,7 @@ Nothing can tell a live command that hangs with its echo off from one that's ask
 When the live command asks for a password again, in the same words, with no milestone or other answer between, your new answer is a *retry*. **The stand-in gets a retry only if it asks again in that way too.** If it goes on to a milestone or another question instead, the retry is dropped, and your later keys reach it in order. They wait until it has done one or the other, however late it is, and across a switch.
 - If you switch while the live command is asking again, your next answer is still the retry, even if the stand-in is showing another question. Finish the password, or just press Enter, and then answer that.
 - The words are those of the last line that isn't blank, or of an unfinished line of errors. So it's no retry if they change, as from "Password (1/3):" to "Password (2/3):", if there are none, if you're asked for your name in between, or if you type it before you're asked. Nor is a secret that isn't known for a password, as above. **The stand-in gets those, and may take them for its next answer.**
-- The stand-in has asked again when it stops at a prompt that it has printed once more than you've answered. The words may be its own, if they say "password" or "passphrase", or if its echo is off and they *read like a question*: they have a "?", or end in one of `: > $ # %`. A prompt that's only drawn again can be mistaken for that, and over 16 KiB of output between two tries hides it.
+- The stand-in has asked again when it stops at a prompt that it has printed once more than you've answered. The words may be its own, if they say "password" or "passphrase", or if its echo is off and they *read like a question*: they have a "?", or end in one of `: > $ # %`. With its echo on, the prompt's line has to be unfinished. A prompt that's redrawn in place can be missed or counted twice, and over 16 KiB of output between two tries hides the first.
 - Nothing says whether a command is asking or only busy, so another question is known by three signs: the stand-in has printed a password prompt, it has stopped at a line that reads like a question, and you've since typed at those words. Your later keys reach it once it has been quiet for a tenth of a second with all three, 2 seconds with two, or 10 seconds with one. A stand-in that was only busy for that long misses the retry. Ctrl-C drops a retry without waiting.
 
 ## What's proved

@@ -6,7 +6,7 @@ import sockets { SignalQueue }
 import system
 import tasks
 import ./demo { Plan }
-import ./dialogue { AnswerEcho, Question }
+import ./dialogue { AnswerEcho, Question, is_plain_question }
 import ./handover { Progress, Status }
 import ./holdback { Holdback, Typing }
 import ./keys { Keys }
@@ -672,8 +672,9 @@ fn Cast.hear_exit(edit self, role: Role, status: exec.ExitStatus) {
 
   if role is :live { @keep_live_question() }
   before = @progress(role).reached
+  is_unanswered = role is :live and status is not :exited(0) and @is_question_interrupted()
   edit actor = @actors[Int(role)]
-  actor.tracker.end_line()
+  if not is_unanswered { actor.tracker.end_line() }
   actor.unsent.clear()
   actor.has_acted = true
   actor.status = if status is :exited(0) and actor.tracker.has_reached_all() {
@@ -693,6 +694,16 @@ fn Cast.hear_exit(edit self, role: Role, status: exec.ExitStatus) {
   }
 
   @log.note("{role.label} {describe(status)}{place}")
+}
+
+// A question may read as a milestone by itself. If that counted when a Ctrl-C killed the live
+// command, a switch would wait for a stand-in that no answer can reach.
+fn Cast.is_question_interrupted(self) -> Bool {
+  live = @actors[Int(Role.live)].tracker
+  stand_in = @actors[Int(Role.stand_in)].tracker
+  text = live.interrupted_text() else return false
+  stand_in.reached < live.showing()
+    and (is_plain_question(text) or stand_in.showing() == live.showing())
 }
 
 fn Cast.log_milestones(edit self, role: Role, before: Size) {

@@ -46,8 +46,13 @@ pub fn Interruption.start_line(edit self, is_echo_awaited: Bool) {
   }
 }
 
+// If the command has printed nothing since a Ctrl-C, returns the line as it was before any typing.
+pub fn Interruption.interrupted_text(self, line: [u8]) -> [u8]? {
+  if @cut?.trim() == line.trim() { @untyped?.trim() } else { none }
+}
+
 pub fn Interruption.ends(self, line: [u8]) -> Bool {
-  @cut?.trim() == line.trim() and @untyped?.trim() != line.trim()
+  @interrupted_text(line) is some(text) and text != line.trim()
 }
 
 pub fn Interruption.without_answer(self, text: [u8]) -> [u8] {

@@ -157,6 +157,9 @@ pub fn Tracker.count_unasked(self, words: [u8], section: Size) -> Size {
   @dialogue.count_unasked(words, section)
 }
 
+// Returns the unfinished line at which a Ctrl-C has stopped the command, if one has.
+pub fn Tracker.interrupted_text(self) -> [u8]? { @interruption.interrupted_text(try @line.text) }
+
 pub fn Tracker.mentions_password(self) -> Bool {
   @has_named_password or names_password(@line.text else [])
 }
