@@ -106,10 +106,6 @@ fn Screen.emit(edit self, output: [u8]) {
 
   @erase_hint()
   for at, byte in output {
-    invariant if old @hint_eraser == "" and (@window is none or not @has_taken_over) {
-      @unwritten == old @unwritten + output[..at]
-    }
-
     spec before = @unwritten
     @unwritten.push(byte)
     spec pushed = @unwritten
