@@ -42,6 +42,11 @@ pub fn Retries.new() -> Retries { Retries {} }
 
 pub fn Retries.add(edit self, take typing: Typing) {
   claim keys_of(@queue.items()) == keys_of((old @queue).items()) + (old typing).keys
+  claim (old @queue).items().is_prefix_of(@queue.items())
+  claim every at in old @queue.size..@queue.size {
+    @queue[at].typing.is_password == (old typing).is_password
+      and @queue[at].typing.live_reached == (old typing).live_reached
+  }
 
   @held_bytes += typing.keys.size
   var entry = @classify(typing)
