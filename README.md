@@ -148,4 +148,4 @@ The proofs start from the output, keys, exits and times that the system reports,
 ## What's only tested
 Besides what's marked above: that a stand-in takes over at the matching place however early or late it asks its questions, unfreezing it, which rehearsals are saved, and stopping the processes. That a command's reported progress never falls is also checked on every call.
 
-src/main.tests runs whole shows in simulated time, with drawn questions, keys, pauses and milestones, and checks recordings against a model. src/recorder.tests draws passwords of different lengths. src/muffler.tests draws when the stand-in changes its echo, and src/screen.tests uses a terminal emulator. test/ uses real commands, terminals and signals, and test/keys.py draws keys and modes to check the expected echo against a real terminal's. test/retries.py draws logins, with how each command asks and when the stand-in starts. test/projector.py needs tmux, and reads the notice, the label and the hint from its screen.
+src/main.tests runs whole shows in simulated time, with drawn questions, keys, pauses and milestones, and checks recordings against a model. src/recorder.tests draws passwords of different lengths. src/muffler.tests draws when the stand-in changes its echo, and src/screen.tests uses a terminal emulator. test/ uses real commands, terminals and signals, and test/keys.py draws keys and modes to check the expected echo against a real terminal's. test/retries.py draws logins, with how each command asks and when the stand-in starts. test/projector.py reads the notice, the label and the hint from tmux's screen, and is skipped without tmux.

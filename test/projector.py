@@ -1,6 +1,6 @@
 #!/usr/bin/env python3
 """Runs shows in tmux, and reads what's on its screen."""
-import contextlib, json, os, subprocess, tempfile, time
+import contextlib, json, os, shutil, subprocess, tempfile, time
 from stage import LATE, NOTICE, run_at_once, run_tests
 
 LABEL = "OFFLINE STAND-IN"
@@ -99,4 +99,7 @@ def test_the_whole_hint_is_seen_beside_a_stalled_progress_bar_and_leaves_no_trac
         for later in ["more", "\nmore"] + ["\r" + "1" * zeros + "\nmore"] * (zeros <= 80)])
 
 
-run_tests(globals())
+if shutil.which("tmux"):
+    run_tests(globals())
+else:
+    print("skipped, since tmux isn't installed")
