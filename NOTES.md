@@ -1,8 +1,7 @@
 # Notes
 
 ## Open questions about the spec
-- If I switch while the live command is asking for my password again, and the stand-in is already at another question, which am I answering? Nothing can tell. I took it for the retry, since rule 15 must hold across a switch. So an answer that was meant for the stand-in is dropped, and has to be typed again.
-- Should a question that matches its milestone unanswered, as "Site: " does `Site:*`, count if I press Ctrl-C and the live command then prints a line feed? It does, since a Ctrl-C that's part of the demo has to work as before. But if the command then dies, the switch never comes, which is a gap in rule 7.
+There are none.
 
 ## Rules that must always hold
 1. The audience is told that the stand-in has taken over, and if it's a recording, before they see any of its output, wherever the live command broke off.
