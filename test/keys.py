@@ -1,10 +1,10 @@
 #!/usr/bin/env python3
 """Presses keys that could harm the stand-in or mislead the show, at a real terminal."""
 import random, time
-from stage import ASK, INTERRUPT, LATE, NOTICE, SWITCH, Show, run_tests
+from stage import ASK, INTERRUPT, LATE, NOTICE, SWITCH, run_tests, start_show
 
 STOP, START = "\x13", "\x11"
-DEPLOY = ["Connected", "Deployed"]
+CONNECTED_DEPLOYED = ["Connected", "Deployed"]
 
 
 def serve(then):
@@ -14,9 +14,9 @@ def serve(then):
 def test_ctrl_c_at_a_hung_demo_spares_the_stand_in():
     for trap in ["", "trap '' INT; "]:
         for cue in ["Connected\r\n", "Ctrl-T to switch"]:
-            show = Show(
+            show = start_show(
                 f"{trap}echo Connected; sleep 60",
-                f'echo Connected; {ASK}; echo "got $s"; echo Deployed', DEPLOY)
+                f'echo Connected; {ASK}; echo "got $s"; echo Deployed', CONNECTED_DEPLOYED)
             show.wait_to_see(cue)
             for key in [INTERRUPT] * 3 + [SWITCH]:
                 show.type(key)
@@ -29,7 +29,7 @@ def test_ctrl_c_at_a_hung_demo_spares_the_stand_in():
 
 def test_a_ctrl_c_that_is_part_of_the_demo_reaches_the_stand_in_however_late_it_is():
     for start in ["true", "sleep 2"]:
-        show = Show(
+        show = start_show(
             serve("echo Stopped; sleep 60"), f"{start}; {serve('echo Stopped; echo Deployed')}",
             ["Serving", "Stopped", "Deployed"])
         show.wait_to_see("Serving\r\n")
@@ -43,7 +43,7 @@ def test_a_ctrl_c_that_is_part_of_the_demo_reaches_the_stand_in_however_late_it_
 
 def test_a_rehearsal_that_ends_with_ctrl_c_is_saved():
     for start in ["true", LATE]:
-        show = Show(serve("exit 0"), f"{start}; {serve('exit 0')}", ["Serving"], "rehearse")
+        show = start_show(serve("exit 0"), f"{start}; {serve('exit 0')}", ["Serving"], "rehearse")
         show.wait_to_see("Serving\r\n")
         show.type(INTERRUPT)
         show.wait_for_log("live exited")
@@ -55,7 +55,7 @@ def test_a_rehearsal_that_ends_with_ctrl_c_is_saved():
 def test_a_late_stand_in_loses_neither_of_two_ctrl_cs_nor_the_answers_beside_them():
     twice = "n=0; trap 'n=$((n+1)); echo got $n' INT; echo Serving; read a; echo waiting; " \
         'until test $n = 2; do sleep 0.05; done; read b; echo "$a $b" >&2; echo Stopped'
-    show = Show(twice, f"{LATE}; {twice}", ["Serving", "Stopped"], "rehearse")
+    show = start_show(twice, f"{LATE}; {twice}", ["Serving", "Stopped"], "rehearse")
     for cue, keys in [
         ("Serving", "one\r"), ("waiting", INTERRUPT), ("got 1", INTERRUPT), ("got 2", "two\r"),
     ]:
@@ -69,7 +69,7 @@ def test_a_late_stand_in_loses_neither_of_two_ctrl_cs_nor_the_answers_beside_the
 
 
 def test_a_switch_unfreezes_the_stand_in():
-    show = Show("echo Connected; sleep 60", "echo Connected; sleep 1; echo Deployed", DEPLOY)
+    show = start_show("echo Connected; sleep 60", "echo Connected; sleep 1; echo Deployed", CONNECTED_DEPLOYED)
     show.wait_to_see("Connected\r\n")
     show.type(STOP)
     time.sleep(2)
@@ -84,7 +84,7 @@ def test_a_stray_ctrl_s_is_undone_wherever_it_has_got_to_when_the_switch_comes()
             [STOP, SWITCH], [STOP + SWITCH], [SWITCH, STOP], [STOP, START, STOP, SWITCH],
             [STOP, INTERRUPT, START, SWITCH], [INTERRUPT, STOP, SWITCH],
         ]:
-            show = Show(f"stty {modes}; echo A; sleep 60", f'{LATE}; echo A; {ASK}; echo "<$s>"; echo B')
+            show = start_show(f"stty {modes}; echo A; sleep 60", f'{LATE}; echo A; {ASK}; echo "<$s>"; echo B')
             show.wait_to_see("A\r\n")
             for keys in presses:
                 show.type(keys)
@@ -97,7 +97,7 @@ def test_a_stray_ctrl_s_is_undone_wherever_it_has_got_to_when_the_switch_comes()
 
 
 def test_ctrl_c_undoes_a_stray_ctrl_s_for_a_late_stand_in_as_it_does_for_the_live_command():
-    show = Show(serve("exit 0"), f"{LATE}; {serve('exit 0')}", ["Serving"], "rehearse")
+    show = start_show(serve("exit 0"), f"{LATE}; {serve('exit 0')}", ["Serving"], "rehearse")
     show.wait_to_see("Serving\r\n")
     show.type(STOP + INTERRUPT)
     show.wait_for_log("live exited")
@@ -106,7 +106,7 @@ def test_ctrl_c_undoes_a_stray_ctrl_s_for_a_late_stand_in_as_it_does_for_the_liv
 
 
 def test_a_stand_in_that_reads_ctrl_s_as_a_key_gets_no_ctrl_q():
-    show = Show("echo A; sleep 60", 'stty -ixon; echo A; read s; echo "$s" > got; echo; echo B')
+    show = start_show("echo A; sleep 60", 'stty -ixon; echo A; read s; echo "$s" > got; echo; echo B')
     show.wait_for_log("stand-in reached 1")
     show.type(STOP + SWITCH)
     show.wait_to_see(NOTICE)
@@ -117,7 +117,7 @@ def test_a_stand_in_that_reads_ctrl_s_as_a_key_gets_no_ctrl_q():
 
 def test_ctrl_s_after_the_switch_pauses_the_stand_in():
     for key in [START, SWITCH]:
-        show = Show("sleep 60", f"{LATE}; echo B")
+        show = start_show("sleep 60", f"{LATE}; echo B")
         show.wait_for_log("show started")
         show.type(SWITCH + STOP)
         show.wait_to_see(NOTICE)
@@ -131,7 +131,7 @@ def test_ctrl_s_after_the_switch_pauses_the_stand_in():
 
 def test_tapping_through_a_rehearsed_step_does_not_make_it_prompt_an_offer():
     step = "echo Connected; sleep 4; echo; echo Deployed"
-    rehearsals = {key: Show(step, step, DEPLOY, "rehearse") for key in "\r "}
+    rehearsals = {key: start_show(step, step, CONNECTED_DEPLOYED, "rehearse") for key in "\r "}
     for _ in range(7):
         time.sleep(0.5)
         for key, rehearsal in rehearsals.items():
@@ -140,7 +140,7 @@ def test_tapping_through_a_rehearsed_step_does_not_make_it_prompt_an_offer():
     for rehearsal in rehearsals.values():
         rehearsal.finish(0)
         assert 3500 < rehearsal.saved_pauses()[1] < 5000, rehearsal.seen
-        shows.append(Show(step, step, DEPLOY, pauses=rehearsal.saved_pauses()))
+        shows.append(start_show(step, step, CONNECTED_DEPLOYED, pauses=rehearsal.saved_pauses()))
     for show in shows:
         show.finish(0)
         assert "OFFER" not in show.file("speaker.log")
@@ -159,7 +159,7 @@ def test_no_key_ends_a_rehearsed_pause_whatever_the_terminal_makes_of_it():
         modes = " ".join(["echo"] + draw.sample(MODES, count % 4))
         live = f"stty {modes}; trap '' INT TSTP; echo A; {LATE}; echo; echo B"
         presses = ["".join(draw.choices(KEYS, k=draw.choice([1, 1, 4]))) for _ in range(30)]
-        runs.append((Show(live, "echo A; echo B", command="rehearse"), modes, presses + [START * 2]))
+        runs.append((start_show(live, "echo A; echo B", command="rehearse"), modes, presses + [START * 2]))
     for show, _, _ in runs:
         show.wait_to_see("A")
         show.wait_for_log("stand-in exited")
@@ -181,7 +181,7 @@ def test_no_key_ends_a_rehearsed_pause_whatever_the_terminal_makes_of_it():
 def test_a_commands_own_echoing_ends_a_rehearsed_pause():
     for modes in ["echo", "-echo"]:
         live = f"stty {modes}; echo A; head -n 1; {LATE}; echo B"
-        show = Show(live, "echo A; echo B", command="rehearse")
+        show = start_show(live, "echo A; echo B", command="rehearse")
         show.wait_to_see("A\r\n")
         start = time.monotonic()
         time.sleep(0.5)
@@ -195,7 +195,7 @@ def test_a_commands_own_echoing_ends_a_rehearsed_pause():
 
 def test_typing_a_line_that_reads_like_a_milestone_repeats_no_section():
     start = "echo Commit message:; read m; echo Committed; echo Built"
-    show = Show(
+    show = start_show(
         f"{start}; sleep 60", f"{start}; echo Deploy finished", ["Committed", "Built", "Deploy *"])
     show.wait_to_see("Commit message:\r\n")
     show.type("Deploy the blog\r")
@@ -210,7 +210,7 @@ def test_a_typed_milestone_counts_only_if_each_command_prints_it_back():
     quiet = "echo Built; echo 'Status?'; read s"
     parrot = f'{quiet}; echo "$s"'
     for live, stand_in, code in [(quiet, quiet, 1), (parrot, quiet, 1), (parrot, parrot, 0)]:
-        show = Show(live, stand_in, ["Built", "Done"], "rehearse")
+        show = start_show(live, stand_in, ["Built", "Done"], "rehearse")
         show.wait_to_see("Status?\r\n")
         show.type("Done\r")
         show.finish(code)
@@ -220,9 +220,9 @@ HANG_WITH_NO_ECHO = "echo Connected; stty -echo; printf Uploading...; sleep 60"
 
 
 def test_a_one_key_answer_needs_no_enter_after_a_hang_with_no_echo():
-    show = Show(
+    show = start_show(
         HANG_WITH_NO_ECHO,
-        "echo Connected; stty -icanon; printf 'Publish? '; head -c 1 >&2; echo; echo Deployed", DEPLOY)
+        "echo Connected; stty -icanon; printf 'Publish? '; head -c 1 >&2; echo; echo Deployed", CONNECTED_DEPLOYED)
     show.wait_to_see("Uploading...")
     show.type(SWITCH)
     show.wait_to_see("Publish? ")
@@ -235,10 +235,10 @@ def test_each_hidden_key_reaches_a_stand_in_once_it_reads_single_keys():
     for noise in ["", "while :; do printf . >&2; sleep 0.02; done &"]:
         for modes in ["-icanon", "-icanon -echo"]:
             for steps in [("go", SWITCH, "Q"), (SWITCH, "Q", "go"), ("Q", "go")]:
-                show = Show(
+                show = start_show(
                     HANG_WITH_NO_ECHO,
                     f"{noise} echo Connected; {LATE}; stty {modes}; head -c 1 > one; head -c 1 > two; "
-                    "echo Deployed", DEPLOY)
+                    "echo Deployed", CONNECTED_DEPLOYED)
                 show.wait_to_see("Uploading...")
                 for step in steps:
                     show.let_go() if step == "go" else show.type(step)

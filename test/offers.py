@@ -1,7 +1,7 @@
 #!/usr/bin/env python3
 """Times the offer that offer_after sets, at a real terminal and by a real clock."""
 from datetime import datetime
-from stage import NOTICE, SWITCH, Show, run_tests
+from stage import NOTICE, SWITCH, run_tests, start_show
 
 
 def logged_at(show, text):
@@ -10,8 +10,7 @@ def logged_at(show, text):
 
 
 def expect_offer(seconds, offer_after, pauses):
-    show = Show("echo A; sleep 60", "echo A; echo canned; echo B",
-                pauses=pauses, offer_after=offer_after)
+    show = start_show("echo A; sleep 60", "echo A; echo canned; echo B", pauses=pauses, offer_after=offer_after)
     show.wait_to_see("Ctrl-T to switch")
     show.type(SWITCH)
     show.finish(0)

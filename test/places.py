@@ -1,7 +1,7 @@
 #!/usr/bin/env python3
 """Types at lines that read like milestones, at a real terminal, and checks where a switch goes on."""
 import time
-from stage import ASK, INTERRUPT, LATE, NOTICE, SWITCH, Show, run_at_once, run_tests
+from stage import ASK, INTERRUPT, LATE, NOTICE, SWITCH, run_at_once, run_tests, start_show
 
 
 def interrupt_and_switch(show):
@@ -16,14 +16,14 @@ def interrupt_a_half_printed_line(trap, is_recorded):
     hang = f"{trap}; echo A; printf 'Connected to '; sleep 60"
     milestones = ["A", "Connected to *", "B"]
     if is_recorded:
-        show = Show(f"if test -e go; then {hang}; fi; {whole}", None, milestones, "record")
+        show = start_show(f"if test -e go; then {hang}; fi; {whole}", None, milestones, "record")
         show.wait_to_see("Site: ")
         show.type("blog\r")
         show.finish(0)
         show.let_go()
         show.start("show")
     else:
-        show = Show(hang, whole, milestones)
+        show = start_show(hang, whole, milestones)
     show.wait_to_see("Connected to ")
     interrupt_and_switch(show)
     show.type("blog\r")
@@ -38,7 +38,7 @@ def test_ctrl_c_at_a_half_printed_milestone_spares_the_stand_in():
 
 def interrupt_an_answer(ask, before, after):
     demo = f'echo A; {ask}; echo "sending $s"; echo B'
-    show = Show(demo, demo, ["A", "Site: *", "B"])
+    show = start_show(demo, demo, ["A", "Site: *", "B"])
     show.wait_to_see("Site: ")
     show.type(before)
     show.wait_to_see(f"Site: {before}")
@@ -56,13 +56,13 @@ def test_ctrl_c_at_a_question_that_a_milestone_spells_out_leaves_it_open():
         (ask, *keys) for ask in [ASK, READLINE] for keys in [("bl", "og"), ("", "blog")]])
 
 
-DEPLOY = ["Site: *", "Uploaded", "Deployed"]
+SITE_UPLOADED_DEPLOYED = ["Site: *", "Uploaded", "Deployed"]
 
 
 def switch_to_a_late_stand_in(live_ask, ask, last, then, expected):
-    show = Show(
+    show = start_show(
         f"{live_ask}; {last}; sleep 60",
-        f"{LATE}; {ask}; {last}; {then}; sleep 1; echo Deployed", DEPLOY)
+        f"{LATE}; {ask}; {last}; {then}; sleep 1; echo Deployed", SITE_UPLOADED_DEPLOYED)
     show.wait_to_see("Site: ")
     for key in "blog\r":
         show.type(key)
@@ -90,7 +90,7 @@ def test_a_late_stand_in_takes_over_after_a_milestone_that_spells_out_its_questi
 
 def rehearse_slow_typing(delay, milestone):
     demo = f"{ASK}; echo Uploaded; echo publishing; sleep 1; echo Deployed"
-    show = Show(demo, f"sleep {delay}; {demo}", [milestone] + DEPLOY[1:], "rehearse")
+    show = start_show(demo, f"sleep {delay}; {demo}", [milestone] + SITE_UPLOADED_DEPLOYED[1:], "rehearse")
     show.wait_to_see("Site: ")
     for pause, keys in [(0.5, "bl"), (1, "og\r")]:
         time.sleep(pause)

@@ -1,27 +1,18 @@
 #!/usr/bin/env python3
 """Runs shows in tmux, and reads what's on its screen."""
-import contextlib, json, os, shutil, subprocess, tempfile, time
-from stage import LATE, NOTICE, run_at_once, run_tests
+import contextlib, os, shutil, subprocess, time
+from stage import LATE, NOTICE, Demo, run_at_once, run_tests
 
 LABEL = "OFFLINE STAND-IN"
 
 
-class Projector:
-    def __init__(self):
-        self.folder = tempfile.mkdtemp(dir=".")
+class Projector(Demo):
+    """A demo, and a tmux of its own."""
 
     def tmux(self, *words):
         return subprocess.run(
             ["tmux", "-u", "-S", "./socket", "-f", "/dev/null", *words],
             cwd=self.folder, capture_output=True, encoding="utf-8", check=True).stdout
-
-    def write(self, name, contents=b""):
-        with open(f"{self.folder}/{name}", "wb") as file:
-            file.write(contents)
-
-    def log(self):
-        with open(f"{self.folder}/speaker.log") as file:
-            return file.read()
 
     def wait_until(self, condition):
         deadline = time.monotonic() + 15
@@ -32,13 +23,11 @@ class Projector:
 
 
 @contextlib.contextmanager
-def show(live, stand_in, output=b"", pipe=""):
+def show_in_tmux(live, stand_in, output=b"", pipe=""):
     """A show in 80 by 24, whose folder has `output` in a file of that name."""
     projector = Projector()
-    plan = {"live": live, "stand_in": stand_in, "milestones": ["A", "B"], "offer_after": 0.5}
-    projector.write("demo.json", json.dumps(plan).encode())
+    projector.declare(live, stand_in=stand_in, offer_after=0.5)
     projector.write("output", output)
-    projector.write("speaker.log")
     projector.tmux(
         "new-session", "-d", "-x", "80", "-y", "24",
         "timeout", "--foreground", "60", "sh", "-c", f'"$0" show . {pipe}', os.environ["PROGRAM"])
@@ -53,8 +42,8 @@ IMAGE = r"printf '\033Pq#0~~~~\033\\'"
 
 def switch_after(output, drawing="true", pipe=""):
     stand_in = f"echo A; {drawing}; echo offline; sleep 60"
-    with show("echo A; cat output; sleep 60", stand_in, output, pipe) as projector:
-        projector.wait_until(lambda _: "live reached 1" in projector.log().rpartition("OFFER")[0])
+    with show_in_tmux("echo A; cat output; sleep 60", stand_in, output, pipe) as projector:
+        projector.wait_until(lambda _: "live reached 1" in projector.file("speaker.log").rpartition("OFFER")[0])
         projector.tmux("send-keys", "C-t")
         screen = projector.wait_until(lambda screen: "offline" in screen.splitlines())
         assert "\noffline\n" in screen.partition(NOTICE)[2] and (pipe or LABEL in screen), screen
@@ -84,9 +73,9 @@ TICK = r"while sleep 0.1; do printf '\033[m'; done"
 
 def stall_and_go_on(lines, zeros, later):
     live = f"echo A; seq {lines}; cat output; {LATE}; printf '{later}'; {TICK}"
-    with show(live, "echo A; echo B", b"0" * zeros) as projector:
+    with show_in_tmux(live, "echo A; echo B", b"0" * zeros) as projector:
         projector.wait_until(lambda screen: "[Ctrl-T to switch]" in screen)
-        projector.write("go")
+        projector.let_go()
         text = later.replace("\r", "") if "\r" in later else "0" * zeros + later
         rows = ["A", *map(str, range(1, lines + 1))]
         rows += [line[at:at + 80] for line in text.split("\n") for at in range(0, len(line), 80)]

@@ -1,42 +1,24 @@
 #!/usr/bin/env python3
 """Records real commands at a real terminal, and plays them back."""
-import json, os, shutil, subprocess, tempfile, time
+import os, shutil, time
 from stage import INTERRUPT, QUIT, SWITCH, Show, run_tests
 
-NOTICE = "This is a recording"
+RECORDING_NOTICE = "This is a recording"
 MILESTONES = ["Connected", "Uploaded", "Deployed"]
 HANG = "sleep 60"
 ASK_SITE = "touch started; echo Connected; printf 'Site: '; read s"
-DEPLOY = f'{ASK_SITE}; echo "sending $s"; echo Uploaded; ' \
+DEPLOY_SCRIPT = f'{ASK_SITE}; echo "sending $s"; echo Uploaded; ' \
     "printf 'Publish? '; read a; echo publishing; echo Deployed"
 
 
 class Talk(Show):
-    """A demo with no stand-in, and the latest run in its folder."""
-
-    def __init__(self, live, milestones=MILESTONES):
-        self.folder = tempfile.mkdtemp(dir=".")
-        self.declare(live, milestones)
-
-    def declare(self, live, milestones=MILESTONES):
-        with open(f"{self.folder}/demo.json", "w") as file:
-            json.dump({"live": live, "milestones": milestones}, file)
-        if self.has_started():
-            os.remove(f"{self.folder}/started")
-
-    def has_started(self):
-        return os.path.exists(f"{self.folder}/started")
+    """A demo with no stand-in, whose prompts and recording are read from the screen."""
 
     def answer(self, prompt, keys):
         self.wait_until(lambda: self.played().endswith(prompt))
         for key in keys:
             self.type(key)
             self.read()
-
-    def piped(self, command, keys=""):
-        return subprocess.run(
-            [os.environ["PROGRAM"], command, self.folder],
-            input=keys, capture_output=True, text=True, timeout=60)
 
     def played(self):
         """What has been shown since the notice and the label, or all of it if there are none."""
@@ -49,23 +31,29 @@ class Talk(Show):
         assert self.played() == text and self.process.poll() is None, self.seen
 
 
+def new_talk(live, milestones=MILESTONES):
+    talk = Talk()
+    talk.declare(live, milestones)
+    return talk
+
+
 def recorded():
-    talk = Talk(DEPLOY)
+    talk = new_talk(DEPLOY_SCRIPT)
     talk.start("record")
     talk.answer("Site: ", "blog\r")
     talk.answer("Publish? ", "yes\r")
     talk.finish(0)
-    talk.declare(DEPLOY)
+    os.remove(f"{talk.folder}/started")
     return talk
 
 
 def test_a_switch_plays_through_the_answer_that_i_gave():
     talk = recorded()
     assert "in 1 rehearsal:" in talk.piped("timings").stdout
-    talk.declare(f"{ASK_SITE}; {HANG}")
+    talk.declare(f"{ASK_SITE}; {HANG}", MILESTONES)
     talk.start("show")
     talk.answer("Site: ", "shop\r" + SWITCH)
-    talk.wait_to_see(NOTICE)
+    talk.wait_to_see(RECORDING_NOTICE)
     talk.expect_wait("Site: blog\nsending blog\nUploaded\nPublish? ", 3)
     talk.type("\r")
     talk.finish(0)
@@ -85,16 +73,16 @@ def test_play_shows_a_recorded_key_for_each_of_mine():
     talk.finish(1)
     unattended = talk.piped("play")
     assert unattended.returncode == 0 and "Deployed" in unattended.stdout
-    assert not talk.has_started()
+    assert not talk.has("started")
 
 
 def test_taps_at_a_hung_demo_answer_one_section_unless_they_follow_ctrl_c():
     talk = recorded()
-    talk.declare(f"echo Connected; {HANG}")
+    talk.declare(f"echo Connected; {HANG}", MILESTONES)
     for first, text in [("", "Site: blog\nsending blog\nUploaded\nPublish? "), (INTERRUPT, "Site: ")]:
         talk.start("show")
         talk.answer("Connected\n", first + "\r\r\r" + SWITCH)
-        talk.wait_to_see(NOTICE)
+        talk.wait_to_see(RECORDING_NOTICE)
         talk.expect_wait(text)
         talk.type(QUIT)
         talk.finish(1)
@@ -104,7 +92,7 @@ def test_a_recording_holds_no_password_and_no_errors():
     for modes in ["-echo", "-echo -icanon"]:
         sizes = set()
         for password in ["hunter2", "hunter2" * 8]:
-            talk = Talk(
+            talk = new_talk(
                 f"stty {modes}; printf 'Password: '; read p; printf 'retry%s' ing >&2; "
                 r"printf '\nConnected\n'", ["Connected"])
             talk.start("record")
@@ -126,13 +114,13 @@ def test_a_recording_holds_no_password_and_no_errors():
 def test_only_a_record_that_passes_replaces_the_recording():
     talk = recorded()
     for command, live, keys, code, count in [
-        ("record", f"{DEPLOY}; exit 3", "yes\r", 1, 1),
-        ("record", DEPLOY.replace("echo Uploaded; ", ""), "yes\r", 1, 1),
-        ("record", DEPLOY, QUIT, 1, 1),
-        ("record", DEPLOY, "", -9, 1),
-        ("rehearse", DEPLOY, "yes\r", 0, 2),
+        ("record", f"{DEPLOY_SCRIPT}; exit 3", "yes\r", 1, 1),
+        ("record", DEPLOY_SCRIPT.replace("echo Uploaded; ", ""), "yes\r", 1, 1),
+        ("record", DEPLOY_SCRIPT, QUIT, 1, 1),
+        ("record", DEPLOY_SCRIPT, "", -9, 1),
+        ("rehearse", DEPLOY_SCRIPT, "yes\r", 0, 2),
     ]:
-        talk.declare(live)
+        talk.declare(live, MILESTONES)
         talk.start(command)
         talk.answer("Site: ", "shop\r")
         talk.answer("Publish? ", keys)
@@ -149,17 +137,17 @@ def test_a_show_starts_nothing_without_a_fit_recording():
     for spoil in [
         lambda talk, path: os.remove(path),
         lambda talk, path: os.truncate(path, os.path.getsize(path) // 2),
-        lambda talk, path: talk.declare(DEPLOY, ["Connected", "Uploaded*", "Deployed"]),
+        lambda talk, path: talk.declare(DEPLOY_SCRIPT, ["Connected", "Uploaded*", "Deployed"]),
     ]:
         talk = recorded()
         spoil(talk, f"{talk.folder}/recording.bin")
         refused = talk.piped("show")
         assert refused.returncode == 2 and "spare record" in refused.stderr, refused
-        assert not talk.has_started()
+        assert not talk.has("started")
 
 
 def test_ctrl_c_and_a_single_key_are_answers():
-    talk = Talk(
+    talk = new_talk(
         "trap 'stopped=1' INT; echo Serving; until test $stopped; do sleep 0.05; done; echo; "
         "echo Stopped; stty -icanon -echo; printf 'Publish? '; head -c 1 >&2; echo; echo Deployed",
         ["Serving", "Stopped", "Deployed"])
@@ -179,7 +167,7 @@ def test_ctrl_c_and_a_single_key_are_answers():
 
 def test_an_interactive_shell_waits_at_its_prompt():
     for shell in ["sh -i", "bash --norc -i"]:
-        talk = Talk(f"PS1='$ ' TERM=dumb HISTFILE= {shell} 2>&1", ["Built", "Deployed"])
+        talk = new_talk(f"PS1='$ ' TERM=dumb HISTFILE= {shell} 2>&1", ["Built", "Deployed"])
         talk.start("record")
         talk.answer("$ ", "echo Built\r")
         talk.answer("Built\n$ ", ["sleep 5; echo Deployed\r"])
@@ -188,7 +176,7 @@ def test_an_interactive_shell_waits_at_its_prompt():
         talk.start("show")
         talk.answer("$ ", "echo Built\r")
         talk.answer("Built\n$ ", SWITCH)
-        talk.wait_to_see(NOTICE)
+        talk.wait_to_see(RECORDING_NOTICE)
         talk.expect_wait("$ ")
         talk.type("xx")
         talk.expect_wait("$ sl")
@@ -203,8 +191,7 @@ def test_an_interactive_shell_waits_at_its_prompt():
 
 def test_the_example_runs():
     shutil.copytree(os.path.join(os.path.dirname(__file__), "..", "example"), "example")
-    talk = Talk(DEPLOY)
-    talk.folder = "example/recorded"
+    talk = Talk("example/recorded")
     talk.start("record")
     talk.answer("Name of the site: ", "blog\r")
     talk.finish(0)
@@ -218,7 +205,7 @@ def test_the_example_runs():
 
 
 def test_a_large_recording_plays_back_exactly():
-    talk = Talk("echo Connected; seq 1000000; echo Deployed", ["Connected", "Deployed"])
+    talk = new_talk("echo Connected; seq 1000000; echo Deployed", ["Connected", "Deployed"])
     assert talk.piped("record").returncode == 0
     lines = talk.piped("play").stdout.split("===\n")[1].split()[:1000002]
     assert lines == ["Connected", *map(str, range(1, 1000001)), "Deployed"]

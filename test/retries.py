@@ -1,11 +1,11 @@
 #!/usr/bin/env python3
 """Mistypes passwords at a real terminal, and checks which answers the stand-in gets."""
 import random, time
-from stage import ASK, INTERRUPT, LATE, NOTICE, SWITCH, Show, run_at_once, run_tests
+from stage import ASK, INTERRUPT, LATE, NOTICE, SWITCH, run_at_once, run_tests, start_show
 
 ONCE = "stty -echo; printf 'Password: '; read p; stty echo; echo"
 UNTIL_RIGHT = f'until test "$p" = hunter2; do {ONCE}; done'
-KEEP = 'read p; echo "$p" >> got'
+READ_AND_SAVE = 'read p; echo "$p" >> got'
 
 
 def expect_no_password(show):
@@ -27,9 +27,9 @@ def test_a_retry_only_reaches_a_stand_in_that_asks_again():
     for ask, got in [(ONCE, ["hunter3"]), (UNTIL_RIGHT, ["hunter3", "hunter2"])]:
         for start in ["true", LATE]:
             for then in ["true", ASK]:
-                show = Show(
+                show = start_show(
                     f"{UNTIL_RIGHT}; echo A; {then}; sleep 60",
-                    f'{start}; {ask.replace("read p", KEEP)}; echo A; {ASK}; echo "sending $s"; echo B')
+                    f'{start}; {ask.replace("read p", READ_AND_SAVE)}; echo A; {ASK}; echo "sending $s"; echo B')
                 mistype(show)
                 show.type("hunter2\r")
                 show.wait_for_log("live reached 1")
@@ -49,7 +49,7 @@ def test_a_retry_only_reaches_a_stand_in_that_asks_again():
 def test_a_retry_is_one_after_a_switch_though_the_live_command_has_gone():
     for before, after in [("", "hunter2"), (INTERRUPT + "\r", "hunter2"), ("hun" + INTERRUPT, "ter2")]:
         for ask in [ONCE, UNTIL_RIGHT]:
-            show = Show(UNTIL_RIGHT, f'{ask}; echo A; {ASK}; echo "sending $s"; echo B')
+            show = start_show(UNTIL_RIGHT, f'{ask}; echo A; {ASK}; echo "sending $s"; echo B')
             mistype(show)
             show.type(before)
             show.read()
@@ -61,8 +61,8 @@ def test_a_retry_is_one_after_a_switch_though_the_live_command_has_gone():
 
 
 def answer_in_turn(live, stand_in, answers, got, start):
-    show = Show(f"{live.replace('read ', 'echo >> asked; read ')}; touch go; sleep 60",
-                f"{start}; {stand_in.replace('read p', KEEP)}; echo; echo B")
+    show = start_show(f"{live.replace('read ', 'echo >> asked; read ')}; touch go; sleep 60",
+                      f"{start}; {stand_in.replace('read p', READ_AND_SAVE)}; echo; echo B")
     for count, keys in enumerate(answers, 1):
         show.wait_until(lambda: len(show.file("asked")) >= count)
         time.sleep(0.2)
@@ -124,9 +124,9 @@ def log_in(prompt, refusal, tries):
 def retype(live_prompt, prompt, refusal, sequel, live_tries, tries, start, switch):
     """The stand-in starts, and I ask for the switch, after so many halves of a password."""
     live = log_in(live_prompt.replace("read p", "echo > asked$n; read p"), refusal, live_tries)
-    show = Show(
+    show = start_show(
         f"{live}; {sequel}; sleep 60",
-        f'{LATE}; {log_in(prompt.replace("read p", KEEP), refusal, tries)}; {sequel}; '
+        f'{LATE}; {log_in(prompt.replace("read p", READ_AND_SAVE), refusal, tries)}; {sequel}; '
         'echo "$s" >> got; echo; echo B')
     halves = [keys for n in range(live_tries) for keys in ["hunter", f"{n}\r"]]
     for at, keys in enumerate(halves + ["blog\r", ""]):

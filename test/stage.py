@@ -1,4 +1,4 @@
-"""What the scripts share: a real terminal that runs the built program, $PROGRAM."""
+"""What the scripts share: a demo's folder, and a real terminal that runs the built program, $PROGRAM."""
 import fcntl, json, os, select, struct, subprocess, sys, tempfile, termios, time
 from concurrent.futures import ThreadPoolExecutor
 
@@ -8,17 +8,44 @@ ASK = "printf 'Site: '; read s"
 LATE = "until test -e go; do sleep 0.05; done"
 
 
-class Show:
-    """One run of `show`, by default with a patience of one second, or of `rehearse`."""
+class Demo:
+    """A demo's folder, which is a new one unless it's given."""
 
-    def __init__(self, live, stand_in, milestones=("A", "B"), command="show", pauses=(0,), **rest):
-        self.folder = tempfile.mkdtemp(dir=".")
-        plan = {"live": live, "stand_in": stand_in, "milestones": milestones, **rest}
-        timings = {"rehearsals": [{"longest_pauses_ms": pauses}]}
-        for name, value in [("demo.json", plan), ("rehearsals.json", timings)]:
-            with open(f"{self.folder}/{name}", "w") as file:
-                json.dump(value, file)
-        self.start(command)
+    def __init__(self, folder=None):
+        self.folder = folder or tempfile.mkdtemp(dir=".")
+
+    def declare(self, live, milestones=("A", "B"), **settings):
+        self.write("demo.json", json.dumps({"live": live, "milestones": milestones, **settings}).encode())
+
+    def set_pauses(self, pauses):
+        self.write("rehearsals.json", json.dumps({"rehearsals": [{"longest_pauses_ms": pauses}]}).encode())
+
+    def saved_pauses(self):
+        return json.loads(self.file("rehearsals.json"))["rehearsals"][-1]["longest_pauses_ms"]
+
+    def write(self, name, contents):
+        with open(f"{self.folder}/{name}", "wb") as file:
+            file.write(contents)
+
+    def let_go(self, name="go"):
+        """Lets a command get past LATE."""
+        self.write(name, b"")
+
+    def has(self, name):
+        return os.path.exists(f"{self.folder}/{name}")
+
+    def file(self, name):
+        return open(f"{self.folder}/{name}").read() if self.has(name) else ""
+
+    def piped(self, command, keys="", **options):
+        """Runs one of the program's commands to its end, with no terminal."""
+        return subprocess.run(
+            [os.environ["PROGRAM"], command, self.folder],
+            input=keys, capture_output=True, text=True, timeout=60, **options)
+
+
+class Show(Demo):
+    """A demo, and the latest run of the program in its folder, on a terminal of 80 by 24."""
 
     def start(self, command):
         self.seen = ""
@@ -35,16 +62,6 @@ class Show:
 
     def type(self, keys):
         os.write(self.keyboard, keys.encode())
-
-    def let_go(self, name="go"):
-        open(f"{self.folder}/{name}", "w").close()
-
-    def file(self, name):
-        path = f"{self.folder}/{name}"
-        return open(path).read() if os.path.exists(path) else ""
-
-    def saved_pauses(self):
-        return json.loads(self.file("rehearsals.json"))["rehearsals"][-1]["longest_pauses_ms"]
 
     def read(self):
         while select.select([self.keyboard], [], [], 0.02)[0]:
@@ -69,6 +86,15 @@ class Show:
         self.read()
         assert self.process.returncode == code, (self.process.returncode, self.seen)
         assert termios.tcgetattr(self.terminal) == self.modes, "the terminal wasn't restored"
+
+
+def start_show(live, stand_in, milestones=("A", "B"), command="show", pauses=(0,), **settings):
+    """Starts a new demo. By default it has been rehearsed, so that a second's silence is unusual."""
+    show = Show()
+    show.declare(live, milestones, stand_in=stand_in, **settings)
+    show.set_pauses(pauses)
+    show.start(command)
+    return show
 
 
 def run_at_once(check, cases):

@@ -1,7 +1,7 @@
 #!/usr/bin/env python3
 """Plays a speaker at a real terminal, with the built program, $PROGRAM, and real commands."""
 import os, signal, time
-from stage import ASK, INTERRUPT, LATE, NOTICE, QUIT, SWITCH, Show, run_tests
+from stage import ASK, INTERRUPT, LATE, NOTICE, QUIT, SWITCH, run_tests, start_show
 
 
 def is_running(pid):
@@ -9,7 +9,7 @@ def is_running(pid):
 
 
 def test_a_stall_is_offered_and_switched():
-    show = Show(
+    show = start_show(
         'echo A; read x; echo "real $x"; echo private >&2; setsid sleep 60 & echo $! > pid; wait',
         'echo early; echo A; read x; echo "canned $x"; read y; echo "then $y"; echo B')
     show.wait_to_see("A\r\n")
@@ -26,7 +26,7 @@ def test_a_stall_is_offered_and_switched():
 
 
 def test_typing_ahead_does_not_hide_a_slow_stand_ins_milestone():
-    show = Show("echo A; sleep 60", "until test -e go; do sleep 0.05; done; echo A; read x; echo B")
+    show = start_show("echo A; sleep 60", "until test -e go; do sleep 0.05; done; echo A; read x; echo B")
     show.wait_to_see("A\r\n")
     show.type("ye" + SWITCH)
     show.wait_for_log("waiting for the stand-in")
@@ -44,7 +44,7 @@ def test_a_milestone_counts_if_typing_breaks_into_its_line():
         (f"{fast}; {ASK}", f"{slow}; {ASK}", "Site: ", "blog\r"),
         (slow, fast, "Building... ", "\r"),
     ]:
-        show = Show(f"{live}; sleep 60", f"{stand_in}; echo copying; echo B", ["Building... done", "B"])
+        show = start_show(f"{live}; sleep 60", f"{stand_in}; echo copying; echo B", ["Building... done", "B"])
         show.wait_for_log("begun")
         show.wait_to_see(shown)
         show.type(keys)
@@ -61,7 +61,7 @@ def test_a_line_that_starts_like_earlier_typing_is_no_milestone():
         ("echo ready", "run", "echo unhealthy; echo unhealthy", "healthy"),
         ("stty -echo -icanon; printf ready; head -c 1 >&2", "1", "echo; echo 10 failed", "0 failed"),
     ]:
-        show = Show(
+        show = start_show(
             f"{ask}; {LATE}; {lines}; echo stuck; sleep 60",
             f"echo {milestone}; echo B", [milestone, "B"])
         show.wait_to_see("ready")
@@ -75,7 +75,7 @@ def test_a_line_that_starts_like_earlier_typing_is_no_milestone():
 
 
 def test_a_slow_stand_in_does_not_echo_a_password():
-    show = Show(
+    show = start_show(
         "stty -echo; echo Password; read x; stty echo; echo Checking; sleep 60",
         'until test -e go; do sleep 0.05; done; read x; echo "$x" > got; '
         "echo Name; read y; stty -echo; echo Again; read z; echo B")
@@ -97,7 +97,7 @@ def test_a_slow_stand_in_does_not_echo_a_password():
 
 SECRETS = ["QZQZ", "XWXW"]
 LOG_IN = "stty -echo; printf 'Password: '; read p; stty echo; echo; echo Checking; sleep 60"
-KEEP = 'echo "$p $c" > got; printf "Name: "; read n; echo; echo B'
+SAVE_AND_ASK_NAME = 'echo "$p $c" > got; printf "Name: "; read n; echo; echo B'
 
 # Ways for a stand-in to ask for a password, and then for a code that the live command never gets to.
 TWO_SECRETS = [
@@ -121,12 +121,12 @@ def test_two_secrets_stay_hidden_whenever_the_stand_in_turns_its_echo_off():
     password, code = SECRETS
     for ask in TWO_SECRETS:
         for early_keys in [0, 2, 4]:
-            show = Show(LOG_IN, f"until test -e go; do :; done; {ask}; {KEEP}")
+            show = start_show(LOG_IN, f"until test -e go; do :; done; {ask}; {SAVE_AND_ASK_NAME}")
             show.wait_to_see("Password: ")
             show.type(password[:early_keys])
             show.read()
             show.let_go()
-            show.wait_until(lambda: os.path.exists(f"{show.folder}/asked"))
+            show.wait_until(lambda: show.has("asked"))
             show.type(password[early_keys:] + "\r")
             show.wait_to_see("Checking")
             show.type(SWITCH)
@@ -140,7 +140,7 @@ def test_two_secrets_stay_hidden_if_the_stand_in_turns_its_echo_on_amid_them():
     password, code = SECRETS
     live = "stty -echo; printf 'Password: '; read p; printf 'Code: '; read c; echo Checking; sleep 60"
     for early_keys in [0, 2, 4]:
-        show = Show(live, f"stty -echo; read p; {LATE}; stty echo; echo on >&2; read c; {KEEP}")
+        show = start_show(live, f"stty -echo; read p; {LATE}; stty echo; echo on >&2; read c; {SAVE_AND_ASK_NAME}")
         show.wait_to_see("Password: ")
         show.type(password + "\r")
         show.wait_to_see("Code: ")
@@ -155,9 +155,9 @@ def test_two_secrets_stay_hidden_if_the_stand_in_turns_its_echo_on_amid_them():
 
 
 def test_a_stand_in_that_is_never_quiet_gets_its_echo_back_at_an_open_answer():
-    show = Show(
+    show = start_show(
         LOG_IN.replace("sleep 60", "sleep 2; printf 'Name: '; read n; echo Thanks; sleep 60"),
-        f"while :; do printf . >&2; sleep 0.02; done & read p; {KEEP}")
+        f"while :; do printf . >&2; sleep 0.02; done & read p; {SAVE_AND_ASK_NAME}")
     show.wait_to_see("Password: ")
     show.type(SECRETS[0] + "\r")
     show.wait_until(lambda: show.file("got") and "Name: " in show.seen)
@@ -173,7 +173,7 @@ def test_a_password_stays_hidden_if_the_live_command_goes_while_asking_for_it():
     live = "printf 'Password: '; stty -echo; until test -e crash; do sleep 0.05; done; exit 1"
     for crashes in [False, True]:
         for early_keys in [0, 2]:
-            show = Show(live, f"{LATE}; read p; {KEEP}")
+            show = start_show(live, f"{LATE}; read p; {SAVE_AND_ASK_NAME}")
             show.wait_until(lambda: "Ctrl-T to switch" in show.seen.partition("Password: ")[2])
             show.type(password[:early_keys])
             if crashes:
@@ -190,7 +190,7 @@ def test_a_password_stays_hidden_if_the_live_command_goes_while_asking_for_it():
 
 def test_a_password_stays_hidden_if_ctrl_c_at_its_prompt_is_dropped():
     for trap in ["", "trap '' INT; "]:
-        show = Show(trap + LOG_IN, f"read p; {KEEP}")
+        show = start_show(trap + LOG_IN, f"read p; {SAVE_AND_ASK_NAME}")
         show.wait_to_see("Password: ")
         show.type(INTERRUPT)
         time.sleep(0.2)  # If that kills the live command, it has by now.
@@ -202,7 +202,7 @@ def test_a_password_stays_hidden_if_ctrl_c_at_its_prompt_is_dropped():
 
 def test_typing_shows_again_if_the_live_command_goes_with_its_echo_off_after_a_password():
     for ending, note in [("exit 1", "live exited"), ("echo sent >&2; sleep 60", "live: sent")]:
-        show = Show(f"stty -echo; printf 'Password: '; read p; {ending}", f"read p; {KEEP}")
+        show = start_show(f"stty -echo; printf 'Password: '; read p; {ending}", f"read p; {SAVE_AND_ASK_NAME}")
         show.wait_to_see("Password: ")
         show.type(SECRETS[0] + "\r")
         show.wait_for_log(note)
@@ -213,7 +213,7 @@ def test_typing_shows_again_if_the_live_command_goes_with_its_echo_off_after_a_p
 def test_a_prompt_that_reads_single_keys_is_a_password_if_it_says_so():
     for prompt, is_secret in [("Password: ", True), ("Your passphrase: ", True), ("Site: ", False)]:
         live = LOG_IN.replace("-echo", "-echo -icanon").replace("Password: ", prompt)
-        show = Show(live, "read p; echo; echo B")
+        show = start_show(live, "read p; echo; echo B")
         show.wait_to_see(prompt)
         show.type(SECRETS[0] + "\r")
         show.wait_for_log("stand-in exited")
@@ -223,10 +223,10 @@ def test_a_prompt_that_reads_single_keys_is_a_password_if_it_says_so():
 
 
 def test_a_password_stays_hidden_if_its_prompt_moves_the_cursor_to_draw_stars():
-    show = Show(
+    show = start_show(
         r"stty -echo -icanon; printf 'Password: \r\033[10C'; "
         "for n in 1 2 3 4; do head -c 1 > /dev/null; printf '*'; done; read p; echo; echo Checking",
-        f"read p; {KEEP}")
+        f"read p; {SAVE_AND_ASK_NAME}")
     show.wait_to_see("Password: ")
     for count, key in enumerate(SECRETS[0], 1):
         show.type(key)
@@ -238,7 +238,7 @@ def test_a_password_stays_hidden_if_its_prompt_moves_the_cursor_to_draw_stars():
 
 
 def test_a_stand_in_that_reads_single_keys_does_not_echo_a_password():
-    show = Show(LOG_IN, f"stty -icanon; echo ready >&2; read p; {KEEP}")
+    show = start_show(LOG_IN, f"stty -icanon; echo ready >&2; read p; {SAVE_AND_ASK_NAME}")
     show.wait_for_log("stand-in: ready")
     show.wait_to_see("Password: ")
     show.type(SECRETS[0] + "\r")
@@ -248,7 +248,7 @@ def test_a_stand_in_that_reads_single_keys_does_not_echo_a_password():
 
 
 def answer_before_the_stand_in_asks(stand_in):
-    show = Show(
+    show = start_show(
         f"echo Connected; {ASK}; sleep 0.2; touch go; sleep 60", stand_in, ["Connected", "Deployed"])
     show.wait_to_see("Site: ")
     show.type("blog\r")
@@ -274,7 +274,7 @@ def test_a_line_that_only_ends_in_a_milestone_does_not_count_after_a_late_questi
 
 
 def test_a_stand_in_that_asked_late_goes_on_from_the_matching_place():
-    show = Show(
+    show = start_show(
         f"echo Connected; {ASK}; echo Created; sleep 60",
         f"echo Connected; {LATE}; {ASK}; echo Created; echo uploading; "
         "printf 'Publish? '; read a; echo publishing; echo Deployed",
@@ -294,7 +294,7 @@ def test_a_stand_in_that_asked_late_goes_on_from_the_matching_place():
 
 
 def test_a_milestone_counts_straight_after_a_password():
-    show = Show(
+    show = start_show(
         "echo Connected; stty -echo; printf 'Password: '; read p; stty echo; echo; sleep 60",
         "echo Connected; printf 'Password: '; echo asked >&2; read p; echo Deployed",
         ["Connected", "Deployed"])
@@ -310,7 +310,7 @@ def test_a_milestone_counts_straight_after_a_password():
 
 def test_a_milestone_counts_straight_after_a_question_that_one_key_answers():
     ask = "stty -icanon; printf 'Go on? '; head -c 1 > /dev/null; echo A"
-    show = Show(f"{ask}; sleep 0.2; touch go; sleep 60", f"{LATE}; {ask}; echo B")
+    show = start_show(f"{ask}; sleep 0.2; touch go; sleep 60", f"{LATE}; {ask}; echo B")
     show.wait_to_see("Go on? ")
     show.type("y")
     show.wait_for_log("stand-in exited")
@@ -323,7 +323,7 @@ def test_a_milestone_counts_straight_after_a_question_that_one_key_answers():
 def test_ctrl_c_and_the_window_size_reach_both_commands():
     command = 'trap "stty size >&2; echo B; exit" INT; trap "echo resized >&2" WINCH; echo A; ' \
         "while :; do sleep 0.05; done"
-    show = Show(command.replace("exit", "read x; exit 0"), command)
+    show = start_show(command.replace("exit", "read x; exit 0"), command)
     show.wait_to_see("A\r\n")
     show.wait_for_log("stand-in reached 1")
     show.resize(30, 100)
@@ -343,7 +343,7 @@ echo A; while :; do sleep 0.05; done'"""
 
 
 def start_both(live, stand_in):
-    show = Show(live, stand_in)
+    show = start_show(live, stand_in)
     show.wait_for_log("live reached 1")
     show.wait_for_log("stand-in reached 1")
     return show
@@ -401,7 +401,7 @@ def test_the_last_errors_are_logged_however_it_ends():
 def test_no_process_is_left_however_it_ends():
     for ending in [QUIT, signal.SIGTERM, signal.SIGHUP]:
         command = "trap '' TERM HUP; sleep 60 & echo $! > {}; wait"
-        show = Show(command.format("one"), command.format("two"))
+        show = start_show(command.format("one"), command.format("two"))
         show.wait_until(lambda: show.file("one") and show.file("two"))
         show.wait_for_log("show started")
         show.type(QUIT) if ending == QUIT else show.process.send_signal(ending)
