@@ -43,7 +43,8 @@ IMAGE = r"printf '\033Pq#0~~~~\033\\'"
 def switch_after(output, drawing="true", pipe=""):
     stand_in = f"echo A; {drawing}; echo offline; sleep 60"
     with show_in_tmux("echo A; cat output; sleep 60", stand_in, output, pipe) as projector:
-        projector.wait_until(lambda _: "live reached 1" in projector.file("speaker.log").rpartition("OFFER")[0])
+        projector.wait_until(
+            lambda _: "live reached 1" in projector.file("speaker.log").rpartition("OFFER")[0])
         projector.tmux("send-keys", "C-t")
         screen = projector.wait_until(lambda screen: "offline" in screen.splitlines())
         assert "\noffline\n" in screen.partition(NOTICE)[2] and (pipe or LABEL in screen), screen

@@ -3,9 +3,18 @@ import fcntl, json, os, select, struct, subprocess, sys, tempfile, termios, time
 from concurrent.futures import ThreadPoolExecutor
 
 SWITCH, QUIT, INTERRUPT = "\x14", "\x1c", "\x03"
+FREEZE, UNFREEZE = "\x13", "\x11"
 NOTICE = "stand-in has taken over"
+
+# Parts of a command: two ways to ask a question, and a wait until the test calls `let_go`.
 ASK = "printf 'Site: '; read s"
+READLINE = """s=$(bash -c 'read -e -p "Site: " s 2> /dev/tty; echo $s')"""
 LATE = "until test -e go; do sleep 0.05; done"
+
+# Like the README's "sh live.sh", this is a program that the command's shell line starts.
+TIDY = """sh -c '
+trap "sleep 0.2; echo tidied >&2; echo; echo B; exit 0" INT TERM
+echo A; while :; do sleep 0.05; done'"""
 
 
 class Demo:
@@ -36,6 +45,9 @@ class Demo:
 
     def file(self, name):
         return open(f"{self.folder}/{name}").read() if self.has(name) else ""
+
+    def is_running(self, pid_file):
+        return os.path.exists(f"/proc/{int(self.file(pid_file))}")
 
     def piped(self, command, keys="", **options):
         """Runs one of the program's commands to its end, with no terminal."""
@@ -94,6 +106,14 @@ def start_show(live, stand_in, milestones=("A", "B"), command="show", pauses=(0,
     show.declare(live, milestones, stand_in=stand_in, **settings)
     show.set_pauses(pauses)
     show.start(command)
+    return show
+
+
+def start_both(live, stand_in):
+    """Starts a show, and waits until both commands have reached the first milestone."""
+    show = start_show(live, stand_in)
+    show.wait_for_log("live reached 1")
+    show.wait_for_log("stand-in reached 1")
     return show
 
 

@@ -29,7 +29,8 @@ def test_a_retry_only_reaches_a_stand_in_that_asks_again():
             for then in ["true", ASK]:
                 show = start_show(
                     f"{UNTIL_RIGHT}; echo A; {then}; sleep 60",
-                    f'{start}; {ask.replace("read p", READ_AND_SAVE)}; echo A; {ASK}; echo "sending $s"; echo B')
+                    f'{start}; {ask.replace("read p", READ_AND_SAVE)}; echo A; {ASK}; '
+                    'echo "sending $s"; echo B')
                 mistype(show)
                 show.type("hunter2\r")
                 show.wait_for_log("live reached 1")
