@@ -56,6 +56,14 @@ test "a mistake in the folder's files is reported" {
   })
 }
 
+test "a wrong command line is refused" {
+  with_demo(() => {
+    result = run_command(each("", "show", "show talk talk", "dance", "dance talk"))
+    expect result.exit_code == 2 and result.stdout == "" and not result.stderr.is_blank()
+    expect Exec.calls.is_empty()
+  })
+}
+
 test "a missing folder is reported" {
   with_demo(() => {
     stderr = "spare: \"other/demo.json\": no such file or folder\n"

@@ -156,4 +156,20 @@ def test_each_of_the_stand_ins_questions_gets_its_own_answer_however_often_i_ret
     run_at_once(retype, cases)
 
 
+def test_after_a_switch_my_next_answer_is_the_retry_whatever_the_stand_in_is_asking():
+    show = start_show(
+        f"while :; do {ONCE}; done", f'{ONCE}; echo A; {ASK}; echo "sending $s"; echo B', offer_after=0.5)
+    mistype(show)
+    show.type(SWITCH)
+    show.wait_until(lambda: "Site: " in show.seen.partition(NOTICE)[2])
+    show.type("shop\r")
+    time.sleep(1)
+    show.read()
+    assert show.seen.endswith("Site: ") and show.process.poll() is None, show.seen
+    show.type("blog\r")
+    show.finish(0)
+    assert "sending blog\r\nB\r\n" in show.seen and "shop" not in show.seen, show.seen
+    expect_no_password(show)
+
+
 run_tests(globals())

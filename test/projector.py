@@ -1,9 +1,7 @@
 #!/usr/bin/env python3
 """Runs shows in tmux, and reads what's on its screen."""
 import contextlib, os, shutil, subprocess, time
-from stage import LATE, NOTICE, Demo, run_at_once, run_tests
-
-LABEL = "OFFLINE STAND-IN"
+from stage import LABEL, LATE, NOTICE, Demo, run_at_once, run_tests
 
 
 class Projector(Demo):

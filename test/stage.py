@@ -5,6 +5,7 @@ from concurrent.futures import ThreadPoolExecutor
 SWITCH, QUIT, INTERRUPT = "\x14", "\x1c", "\x03"
 FREEZE, UNFREEZE = "\x13", "\x11"
 NOTICE = "stand-in has taken over"
+LABEL = "OFFLINE STAND-IN"
 
 # Parts of a command: two ways to ask a question, and a wait until the test calls `let_go`.
 ASK = "printf 'Site: '; read s"

@@ -1,7 +1,7 @@
 #!/usr/bin/env python3
 """Ends real commands by keys and signals, and checks what they get to do and leave behind."""
 import signal, time
-from stage import INTERRUPT, QUIT, SWITCH, TIDY, run_tests, start_both, start_show
+from stage import INTERRUPT, QUIT, SWITCH, TIDY, Show, run_tests, start_both, start_show
 
 
 def test_the_program_decides_what_a_signal_does_however_its_line_is_written():
@@ -56,6 +56,17 @@ def test_no_process_is_left_however_it_ends():
         show.type(QUIT) if ending == QUIT else show.process.send_signal(ending)
         show.finish(1 if ending == QUIT else -ending)
         assert not show.is_running("one") and not show.is_running("two")
+
+
+def test_quitting_the_wait_for_the_stand_in_keeps_the_rehearsal():
+    show = Show()
+    show.declare("echo A; echo B", stand_in="sleep 60", offer_after=0.5)
+    show.start("rehearse")
+    show.wait_to_see("Waiting for the stand-in to finish.")
+    show.type(QUIT)
+    show.finish(1)
+    assert "the stand-in didn't complete" in show.seen, show.seen
+    assert "in 1 rehearsal:" in show.piped("timings").stdout
 
 
 run_tests(globals())
