@@ -4,4 +4,4 @@ stet 55 sha384:26ddffcae810c9e652173bd82c143449b901fbec22662ef3d37be99e9c436ea6b
 limits src/main.stet
   may edit args
   may run sh -c *
-  only src/cast may use exec.any_program
+  only src/processes may use exec.any_program

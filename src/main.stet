@@ -8,6 +8,7 @@ import ./cast { Cast }
 import ./demo { Demo }
 import ./keys
 import ./playback { Opening }
+import ./processes
 import ./recording { Frame }
 import ./rehearsal
 import ./show
@@ -35,7 +36,7 @@ fn perform<E>(take running: Cast, act: fn(edit Cast, SignalQueue) fails E) -> Ca
   }
 
   running.stop_all()
-  if running.log.failure is some(e) { Log.line("spare: the log is incomplete: {e}") }
+  if running.log_failure() is some(e) { Log.line("spare: the log is incomplete: {e}") }
   running
 }
 
@@ -107,9 +108,13 @@ fn main() -> u8 {
   claim if run failed _ { result == 2 }
 
   command = cli.read<Command>("spare") catch e { return cli.report(e) }
-  (exit_code, received) = sockets.until_signal([:int, :term, :hup, :quit], cast.grace * 3, () => {
-    run(command) catch e { io.report(2, "spare: {e}") }
-  })
+  (exit_code, received) = sockets.until_signal(
+    [:int, :term, :hup, :quit],
+    processes.grace * 3,
+    () => {
+      run(command) catch e { io.report(2, "spare: {e}") }
+    },
+  )
 
   if received is some(signal) { Signals.exit_with_signal(signal) }
   exit_code

@@ -58,6 +58,6 @@ pub fn run(frames: [Frame], opening: Opening, edit cast: Cast, resizes: SignalQu
 
   display.close()
   as_cleanup(() => io.write_stdout(display.flush()))
-  cast.log.note(if player.is_finished() { "recording completed" } else { "recording ended early" })
+  cast.note(if player.is_finished() { "recording completed" } else { "recording ended early" })
   player.is_finished()
 }

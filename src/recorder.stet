@@ -2,7 +2,8 @@
 //
 // A key gets a frame just before the output that it showed. Keys with no output between them share
 // one, so nothing says how many showed nothing, or when they were pressed.
-import ./cast { News, pieces_in }
+import ./actor { pieces_in }
+import ./cast { News }
 import ./discipline { rubout }
 import ./echo { add_echo }
 import ./holdback { Typing }

@@ -3,7 +3,8 @@ import io
 import sockets { SignalQueue }
 import system
 import tasks
-import ./cast { Cast, News, Role }
+import ./actor { Role }
+import ./cast { Cast, News }
 import ./demo { Demo }
 import ./milestones { joined }
 import ./recorder { Recorder }
@@ -35,7 +36,7 @@ pub fn run(edit demo: Demo, edit cast: Cast, resizes: SignalQueue, is_recording:
       and last Cast.first_skip(role: Role.live) returned none
   }
 
-  cast.log.note("rehearsal started")
+  cast.note("rehearsal started")
   var recorder: Recorder? = if is_recording { Recorder.new() } else { none }
   var display = Screen.new(screen.window())
   measured = measure(demo, edit cast, resizes, edit display, edit recorder)

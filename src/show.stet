@@ -2,7 +2,8 @@
 import io
 import sockets { SignalQueue }
 import tasks
-import ./cast { Cast, News, pieces_in }
+import ./actor { pieces_in }
+import ./cast { Cast, News }
 import ./demo { Demo }
 import ./handover { Handover, Phase, Progress, Trouble }
 import ./milestones { joined }
@@ -92,7 +93,7 @@ pub fn run(talk: Demo, edit cast: Cast, resizes: SignalQueue) -> Ending {
       or is_quit returned true
   }
 
-  cast.log.note(
+  cast.note(
     if talk.patience() is some(patience) {
       "show started. A switch is offered after a silence of more than {demo.seconds(patience)}"
     } else {
@@ -131,7 +132,7 @@ pub fn run(talk: Demo, edit cast: Cast, resizes: SignalQueue) -> Ending {
   show.screen.close()
   as_cleanup(() => io.write_stdout(show.screen.flush()))
   is_complete = show.handover.outcome() is :completed
-  cast.log.note(if is_complete { "show completed" } else { "show ended early" })
+  cast.note(if is_complete { "show completed" } else { "show ended early" })
   if is_complete { :completed } else { :ended_early }
 }
 
@@ -215,7 +216,7 @@ fn Show.advise(edit self, talk: Demo, edit cast: Cast, now: Duration) {
   @screen.set_hint(hint(advice, @handover.phase))
   if advice == @advice { return }
   @advice = advice
-  cast.log.note(match advice {
+  cast.note(match advice {
     :all_well => "the live command is going on, so there's no need to switch"
     :offer(:silent) => "OFFER: the live command is unusually silent. Press Ctrl-T to switch"
     :offer(:stopped) => "OFFER: the live command has stopped short. Press Ctrl-T to switch"

@@ -1,5 +1,6 @@
 // Counts the answers that the speaker has finished since the live command's last milestone.
-import ./cast { News, Report }
+import ./actor { Report }
+import ./cast { News }
 import ./holdback { Typing }
 import ./keys { ends_answer, interrupt }
 import ./presses
