@@ -10,7 +10,8 @@ import ./demo { Plan }
 import ./dialogue { AnswerEcho, Question }
 import ./handover { Progress }
 import ./holdback { Holdback, Typing }
-import ./keys { Keys }
+import ./keyboard { Input, Keyboard, Keys }
+import ./keys
 import ./milestones { Skip, Tracker }
 import ./muffler { Muffler, settle_time }
 import ./processes { Processes, max_queued_input_bytes }
@@ -42,10 +43,8 @@ pub spec fn News.ends_rehearsed_pause(self) -> Bool {
 
 pub type Cast {
   processes: Processes,
-  pub readonly is_input_open: Bool = true,
+  keyboard: Keyboard,
   is_input_mid_line: Bool = false,
-  // Keys that came in along with a Ctrl-T. They wait a turn, so that the switch can come first.
-  deferred_keys: List<u8> = [],
   unreported_typings: List<Typing> = [],
   // What the live command was asking when it ended or was dismissed, until the next answer.
   abandoned_question: Question? = none,
@@ -79,12 +78,11 @@ pub type Cast {
     }
   }
 
-const input_chunk_bytes = 4096
-
 // Until its commands are started, it only hears the speaker.
 pub fn Cast.new(plan: Plan, take log: SpeakerLog) -> Cast {
   Cast {
     processes: Processes.new(plan.milestones, log),
+    keyboard: Keyboard.new(),
     inbox: Inbox.new(),
     holdback: Holdback.new(),
     retries: Retries.new(),
@@ -103,6 +101,8 @@ pub fn Cast.start(folder: Path, plan: Plan) -> Cast {
 pub fn Cast.now(self) -> Duration { @processes.now() }
 
 pub fn Cast.progress(self, role: Role) -> Progress { @processes.progress(role) }
+
+pub fn Cast.is_input_open(self) -> Bool { @keyboard.is_open }
 
 pub fn Cast.first_skip(self, role: Role) -> Skip? { @processes.actor(role).tracker.skips.first() }
 
@@ -171,12 +171,11 @@ pub fn Cast.wait(edit self, resizes: SignalQueue, until: Duration? = none) -> Ne
     @processes.actor(:stand_in).late_line_ends_at,
   ]
   deadline = deadlines.filter_map(due => due).min() else forever
-  deferred = replace(edit @deferred_keys, [])
-  time_left = if deferred.is_empty() { deadline - @now() } else { 0s }
-  wants_input = deferred.is_empty() and @wants_input()
-  (_, input, resize, _) = tasks.race(
+  time_left = if @keyboard.has_deferred_keys() { 0s } else { deadline - @now() }
+  wants_input = @wants_input()
+  (_, keyboard_read, resize, _) = tasks.race(
     () => @processes.wait(),
-    () => read_input(wants_input),
+    () => @keyboard.read(wants_input),
     () => resizes.next(),
     () => tasks.sleep(time_left),
   )
@@ -192,11 +191,12 @@ pub fn Cast.wait(edit self, resizes: SignalQueue, until: Duration? = none) -> Ne
   @processes.end_late_line()
   if resize is not none { @processes.resize() }
 
-  pressed = if deferred.is_empty() { @hear_input(input) } else { @hear_keys(deferred) }
+  input = @keyboard.hear(keyboard_read, edit @processes.log)
+  @pass_on(input)
   News {
     live: @processes.take_report(:live),
     stand_in: @processes.take_report(:stand_in),
-    keys: pressed,
+    keys: input.keys,
     typings: replace(edit @unreported_typings, []),
     is_resized: resize is not none,
   }
@@ -206,7 +206,7 @@ pub fn Cast.wait(edit self, resizes: SignalQueue, until: Duration? = none) -> Ne
 // as `yes` has to wait.
 fn Cast.wants_input(self) -> Bool {
   has_room = Role.all.any(role => @progress(role).status is :running and not @is_backed_up(role))
-  @is_input_open and (has_room or not Role.all.any(role => @is_backed_up(role)))
+  has_room or not Role.all.any(role => @is_backed_up(role))
 }
 
 fn Cast.is_backed_up(self, role: Role) -> Bool {
@@ -218,34 +218,13 @@ fn Cast.is_backed_up(self, role: Role) -> Bool {
 // Whether, short of a switch, no more keys can reach either command.
 pub fn Cast.is_typing_futile(self) -> Bool { @holdback.is_stuck(@progress(:live)) }
 
-fn read_input(is_wanted: Bool) -> Stdin.read {
-  if is_wanted { return Stdin.read(input_chunk_bytes) }
-  _ = tasks.sleep(forever)
-  :canceled
+fn Cast.pass_on(edit self, input: Input) {
+  for reply in input.replies { @send_reply(reply) }
+  @send_keys(input.keys)
+  if input.has_ended { @send_end_of_input() }
 }
 
-fn Cast.hear_input(edit self, input: Stdin.read) -> Keys {
-  match input {
-    :ok(bytes) => {
-      (replies, typed) = queries.split_replies(bytes)
-      for reply in take replies { @send_reply(reply) }
-      (first, rest) = keys.cut_after_switch(typed)
-      @deferred_keys = rest
-      return @hear_keys(first)
-    }
-    :timed_out | :canceled => return Keys {}
-    :closed => {}
-    :failed(cause) => @processes.log.note("input can't be read ({cause})")
-    :malformed => @processes.log.note("input can't be read")
-  }
-
-  @is_input_open = false
-  @send_end_of_input()
-  Keys {}
-}
-
-fn Cast.hear_keys(edit self, input: [u8]) -> Keys {
-  pressed = Keys.of(input)
+fn Cast.send_keys(edit self, pressed: Keys) {
   if @processes.is_live_dismissed and pressed.typed.has(keys.freeze) {
     @is_freezing_unwanted = false
   }
@@ -260,8 +239,6 @@ fn Cast.hear_keys(edit self, input: [u8]) -> Keys {
     @unreported_typings.push(typing)
     @is_input_mid_line = typed.last() is not some('\n' | '\r')
   }
-
-  pressed
 }
 
 fn Cast.send_end_of_input(edit self) {
@@ -424,7 +401,7 @@ fn Cast.answer_echo(self) -> AnswerEcho {
 // A password is typed at the live command's prompt, even if that command has gone. The end of the
 // input is typed at none, so it's never dropped as a retry.
 fn Cast.current_prompt(self) -> Prompt {
-  if not @is_input_open { return Prompt {} }
+  if not @keyboard.is_open { return Prompt {} }
   if @is_password_due and not @processes.is_live_listening() { return @password_prompt }
   @processes.actor(@processes.shown_role()).transcript.prompt()
 }
@@ -490,7 +467,7 @@ fn Cast.undo_typing(edit self, dropped: [Typing]) {
     @abandoned_question = question
   }
 
-  if not @is_input_open { @send_end_of_input() }
+  if not @keyboard.is_open { @send_end_of_input() }
 }
 
 fn Cast.answer_queries(edit self, stand_in_output: [u8]) {

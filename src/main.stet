@@ -6,7 +6,7 @@ import sockets { SignalQueue }
 import tasks
 import ./cast { Cast }
 import ./demo { Demo }
-import ./keys
+import ./keyboard
 import ./playback { Opening }
 import ./processes
 import ./recording { Frame }
@@ -27,7 +27,7 @@ Command is cli.Cli
 // Runs `act`, and stops whatever is left of the commands, however `act` ends.
 fn perform<E>(take running: Cast, act: fn(edit Cast, SignalQueue) fails E) -> Cast {
   sockets.receive_signals([:winch], resizes => {
-    keys.with_raw_input(() => act(edit running, resizes))
+    keyboard.with_raw_input(() => act(edit running, resizes))
   }) catch e {
     running.stop_all()
 

@@ -44,7 +44,7 @@ pub fn run(frames: [Frame], opening: Opening, edit cast: Cast, resizes: SignalQu
   loop {
     invariant display.has_notice and display.after_notice + player.unshown() == whole
 
-    if not cast.is_input_open { player.end_input() }
+    if not cast.is_input_open() { player.end_input() }
     while player.next(now) is some(output) { display.add_output(output) }
 
     io.write_stdout(display.flush())

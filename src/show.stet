@@ -145,7 +145,7 @@ fn Show.opening(self, answers: Int) -> Opening {
 
 // Whether the live command has broken, and nobody is left to ask for the switch.
 fn Show.is_stranded(self, cast: Cast) -> Bool {
-  @handover.phase is :live and @handover.live.status is :broken and not cast.is_input_open
+  @handover.phase is :live and @handover.live.status is :broken and not cast.is_input_open()
 }
 
 fn is_quit(news: News) -> Bool { news.keys.asks_to_quit or tasks.is_canceled() }
