@@ -13,7 +13,8 @@ import ./holdback { Holdback, Typing }
 import ./keyboard { Input, Keyboard, Keys }
 import ./keys
 import ./milestones { Skip, Tracker }
-import ./muffler { Muffler, settle_time }
+import ./muffler { Muffler }
+import ./password_watch { PasswordWatch }
 import ./processes { Processes, max_queued_input_bytes }
 import ./queries { Inbox, Reply }
 import ./retries { Retries }
@@ -48,14 +49,7 @@ pub type Cast {
   unreported_typings: List<Typing> = [],
   // What the live command was asking when it ended or was dismissed, until the next answer.
   abandoned_question: Question? = none,
-  // Whether the live command is asking for a password, or went while it was, until that's answered.
-  is_password_due: Bool = false,
-  // Its prompt at the latest key of a password, or when it went.
-  password_prompt: Prompt = Prompt {},
-  // Whether the last key ended a password.
-  was_password_answered: Bool = false,
-  // When to look at its echo again, since it may turn that off just after a prompt.
-  look_again_at: Duration? = none,
+  password: PasswordWatch,
   inbox: Inbox,
   holdback: Holdback,
   retries: Retries,
@@ -83,6 +77,7 @@ pub fn Cast.new(plan: Plan, take log: SpeakerLog) -> Cast {
   Cast {
     processes: Processes.new(plan.milestones, log),
     keyboard: Keyboard.new(),
+    password: PasswordWatch.new(),
     inbox: Inbox.new(),
     holdback: Holdback.new(),
     retries: Retries.new(),
@@ -161,13 +156,13 @@ pub fn Cast.wait(edit self, resizes: SignalQueue, until: Duration? = none) -> Ne
 
   // Ctrl-C unfreezes a terminal, but a frozen stand-in would never get far enough to be sent it.
   if @is_freezing_unwanted or @holdback.held_bytes > 0 { @unfreeze_stand_in() }
-  @watch_live_echo()
+  @look_for_password()
   deadlines: [Duration?; 6] = [
     until,
     release_due,
     @retries.next_deadline(),
     @muffler.next_deadline(),
-    @look_again_at,
+    @password.look_again_at,
     @processes.actor(:stand_in).late_line_ends_at,
   ]
   deadline = deadlines.filter_map(due => due).min() else forever
@@ -182,7 +177,7 @@ pub fn Cast.wait(edit self, resizes: SignalQueue, until: Duration? = none) -> Ne
 
   while @processes.next_event() is some(event) {
     if event is :output(:stand_in, _) | :error(:stand_in, _) { @muffler.hear_stand_in(@now()) }
-    if event is :output(:live, _) | :error(:live, _) { @look_again_at = @now() + settle_time }
+    if event is :output(:live, _) | :error(:live, _) { @password.hear_live_write(@now()) }
     if event is :output(:stand_in, bytes) { @answer_queries(bytes) }
     if event is :exited(:live, _) { @keep_live_question() }
     @processes.hear(event)
@@ -262,25 +257,18 @@ fn Cast.answered_by(edit self, typed: [u8]) -> Question? {
 fn Cast.keep_live_question(edit self) {
   if not @processes.is_live_listening() { return }
   @abandoned_question = @processes.actor(:live).tracker.question()
-  earlier = replace(edit @password_prompt, @processes.actor(:live).transcript.prompt())
-  asks_again = not earlier.words().is_empty() and earlier.words() == @password_prompt.words()
+  prompt = @processes.actor(:live).transcript.prompt()
+  @password.hear_live_go(prompt, shows_question: @abandoned_question is not none)
+}
 
-  // It may have had its password, and just not turned its echo back on.
-  if @abandoned_question is none and @was_password_answered and not asks_again {
-    @is_password_due = false
+fn Cast.look_for_password(edit self) {
+  is_asking: Bool? = if @processes.is_live_listening() {
+    password_watch.is_asking(@processes.actor(:live).tracker, @processes.modes(:live))
+  } else {
+    none
   }
-}
 
-// A prompt that draws stars sets the same modes as a shell does, so only its words can tell.
-fn Cast.is_live_asking_password(self) -> Bool {
-  modes = @processes.modes(:live) else return false
-  not modes.has(:echo)
-    and (modes.has(:icanon) or @processes.actor(:live).tracker.mentions_password())
-}
-
-fn Cast.watch_live_echo(edit self) {
-  if @processes.is_live_listening() { @is_password_due = @is_live_asking_password() }
-  if @look_again_at is some(due) and due <= @now() { @look_again_at = none }
+  @password.look(is_asking, @now())
 }
 
 // Gives the stand-in whatever keys it may have by now.
@@ -356,7 +344,7 @@ fn Cast.send(edit self, typed: [u8], take answered: Question? = none) -> Typing 
   claim Processes.send.calls.size == if @processes.is_live_dismissed { 0 } else { 1 }
   claim before Processes.send(_, role, sent) { role is :live and sent == typed }
 
-  @watch_live_echo()
+  @look_for_password()
   if edit answered is some(question) { question.answer.echo = @answer_echo() }
   if not @processes.is_live_dismissed {
     @processes.actor(:live).hear_typing(typed, answered)
@@ -372,7 +360,7 @@ fn Cast.send(edit self, typed: [u8], take answered: Question? = none) -> Typing 
       none
     },
     prompt: @current_prompt(),
-    is_password: @is_password_due,
+    is_password: @password.is_due,
     is_echoed_by_live: not @processes.is_live_dismissed and @processes.is_echoing(:live),
     is_read_singly: @processes.reads_single_keys(:live),
     starts_mid_line: @is_input_mid_line,
@@ -381,15 +369,13 @@ fn Cast.send(edit self, typed: [u8], take answered: Question? = none) -> Typing 
   }
 
   @holdback.add(typing, @now())
-  if @is_password_due { @password_prompt = typing.prompt }
+  @password.hear_keys(typed, typing.prompt)
   if keys.ends_line(typed) { @processes.actor(:live).transcript.restart() }
-  @was_password_answered = @is_password_due and typed.last() is some(key) and keys.ends_answer(key)
-  if @was_password_answered { @is_password_due = false }
   typing
 }
 
 fn Cast.answer_echo(self) -> AnswerEcho {
-  if @is_password_due {
+  if @password.is_due {
     :hidden
   } else if @processes.is_echoing(@processes.shown_role()) {
     :terminal
@@ -402,7 +388,7 @@ fn Cast.answer_echo(self) -> AnswerEcho {
 // input is typed at none, so it's never dropped as a retry.
 fn Cast.current_prompt(self) -> Prompt {
   if not @keyboard.is_open { return Prompt {} }
-  if @is_password_due and not @processes.is_live_listening() { return @password_prompt }
+  if @password.is_due and not @processes.is_live_listening() { return @password.prompt }
   @processes.actor(@processes.shown_role()).transcript.prompt()
 }
 
@@ -458,8 +444,7 @@ fn Cast.undo_typing(edit self, dropped: [Typing]) {
   first = dropped.first() else return
   @is_input_mid_line = first.starts_mid_line
   if dropped.first_where(typing => typing.is_password) is some(typing) {
-    @is_password_due = true
-    @password_prompt = typing.prompt
+    @password.reopen(typing.prompt)
   }
 
   if dropped.filter_map(typing => typing.answered else typing.interrupted).first()
@@ -491,7 +476,7 @@ pub fn Cast.hold_stand_in(edit self, on: Bool) { @processes.hold_stand_in(on) }
 
 // Begins to end the live command and all that it started. It gets no more typing meanwhile.
 pub fn Cast.stop_live(edit self) {
-  @watch_live_echo()
+  @look_for_password()
   @keep_live_question()
   @processes.dismiss_live()
   @undo_typing(@holdback.switch(@progress(:live)))
