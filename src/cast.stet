@@ -1,7 +1,6 @@
 // Runs the live command and the stand-in, each on a terminal of its own, and follows their
 // progress.
 import children { Children }
-import exec
 import io
 import sockets { SignalQueue }
 import tasks
@@ -10,15 +9,17 @@ import ./demo { Plan }
 import ./dialogue { AnswerEcho, Question }
 import ./handover { Progress }
 import ./holdback { Holdback, Typing }
+import ./key_route { KeyRoute }
 import ./keyboard { Input, Keyboard, Keys }
 import ./keys
 import ./milestones { Skip, Tracker }
 import ./muffler { Muffler }
 import ./password_watch { PasswordWatch }
 import ./processes { Processes, max_queued_input_bytes }
-import ./queries { Inbox, Reply }
+import ./queries { Reply }
 import ./retries { Retries }
 import ./speaker_log { SpeakerLog }
+import ./stand_in_terminal { StandInTerminal }
 import ./transcript { Prompt }
 
 // What happened during a wait. A command that neither wrote nor ended has no report. The
@@ -50,16 +51,7 @@ pub type Cast {
   // What the live command was asking when it ended or was dismissed, until the next answer.
   abandoned_question: Question? = none,
   password: PasswordWatch,
-  inbox: Inbox,
-  holdback: Holdback,
-  retries: Retries,
-  muffler: Muffler,
-  // How this program left the stand-in's terminal, if it has turned its echo off.
-  muted_modes: exec.TerminalModes? = none,
-  // Whether the stand-in has been sent a Ctrl-S, and no Ctrl-Q since.
-  is_stand_in_frozen: Bool = false,
-  // From a request for a switch, until Ctrl-S is pressed at the stand-in's own screen.
-  is_freezing_unwanted: Bool = false,
+  route: KeyRoute,
 }
   claim every method except [stop_live] {
     @processes.is_live_dismissed == old @processes.is_live_dismissed
@@ -78,10 +70,7 @@ pub fn Cast.new(plan: Plan, take log: SpeakerLog) -> Cast {
     processes: Processes.new(plan.milestones, log),
     keyboard: Keyboard.new(),
     password: PasswordWatch.new(),
-    inbox: Inbox.new(),
-    holdback: Holdback.new(),
-    retries: Retries.new(),
-    muffler: Muffler.new(),
+    route: KeyRoute.new(),
   }
 }
 
@@ -120,21 +109,25 @@ pub fn Cast.wait(edit self, resizes: SignalQueue, until: Duration? = none) -> Ne
   claim after Children<Role>.next returned some(:output(_, _)) { Processes.hear_output called }
 
   // No key gets around the Muffler, and it hears whenever the stand-in writes.
-  claim Cast.feed_stand_in called
+  claim KeyRoute.muffler_to_terminal called
   claim never uses Processes.send except [
     Cast.send,
     Cast.send_reply,
-    Cast.feed_stand_in,
-    Cast.unfreeze_stand_in,
+    KeyRoute.muffler_to_terminal,
+    StandInTerminal.unfreeze,
   ]
   claim after Children<Role>.next returned some(:output(:stand_in, _) | :error(:stand_in, _)) {
     Muffler.hear_stand_in called
   }
 
   // Nor does any get around the Holdback, which only a switch opens, or the Retries.
-  claim Cast.release_typing called and Cast.sift_typing called
-  claim never uses Retries.add except [Cast.release_typing]
-  claim never uses Muffler.add except [Cast.sift_typing, Cast.send_reply, Cast.answer_queries]
+  claim KeyRoute.holdback_to_retries called and KeyRoute.retries_to_muffler called
+  claim never uses Retries.add except [KeyRoute.holdback_to_retries]
+  claim never uses Muffler.add except [
+    KeyRoute.retries_to_muffler,
+    KeyRoute.add_reply,
+    KeyRoute.answer_queries,
+  ]
   claim Holdback.switch never called
 
   // The news is whole, and up to date.
@@ -148,20 +141,11 @@ pub fn Cast.wait(edit self, resizes: SignalQueue, until: Duration? = none) -> Ne
   claim if result.live is some(report) { report.progress == @progress(:live) }
   claim if result.stand_in is some(report) { report.progress == @progress(:stand_in) }
 
-  release_due = @release_typing()
-  @sift_typing()
-
-  // Keys are only written during a wait, so this is the time to look at the echo that they'll meet.
-  @feed_stand_in()
-
-  // Ctrl-C unfreezes a terminal, but a frozen stand-in would never get far enough to be sent it.
-  if @is_freezing_unwanted or @holdback.held_bytes > 0 { @unfreeze_stand_in() }
+  route_due = @route.advance(edit @processes)
   @look_for_password()
-  deadlines: [Duration?; 6] = [
+  deadlines: [Duration?; 4] = [
     until,
-    release_due,
-    @retries.next_deadline(),
-    @muffler.next_deadline(),
+    route_due,
     @password.look_again_at,
     @processes.actor(:stand_in).late_line_ends_at,
   ]
@@ -176,9 +160,9 @@ pub fn Cast.wait(edit self, resizes: SignalQueue, until: Duration? = none) -> Ne
   )
 
   while @processes.next_event() is some(event) {
-    if event is :output(:stand_in, _) | :error(:stand_in, _) { @muffler.hear_stand_in(@now()) }
+    if event is :output(:stand_in, _) | :error(:stand_in, _) { @route.hear_stand_in_write(@now()) }
     if event is :output(:live, _) | :error(:live, _) { @password.hear_live_write(@now()) }
-    if event is :output(:stand_in, bytes) { @answer_queries(bytes) }
+    if event is :output(:stand_in, bytes) { @route.answer_queries(bytes) }
     if event is :exited(:live, _) { @keep_live_question() }
     @processes.hear(event)
   }
@@ -205,13 +189,12 @@ fn Cast.wants_input(self) -> Bool {
 }
 
 fn Cast.is_backed_up(self, role: Role) -> Bool {
-  held_bytes = @holdback.held_bytes + @retries.held_bytes
-  is_holding_too_much = role is :stand_in and held_bytes > max_queued_input_bytes
+  is_holding_too_much = role is :stand_in and @route.held_bytes() > max_queued_input_bytes
   @processes.has_unsent(role) or (is_holding_too_much and not @is_typing_futile())
 }
 
 // Whether, short of a switch, no more keys can reach either command.
-pub fn Cast.is_typing_futile(self) -> Bool { @holdback.is_stuck(@progress(:live)) }
+pub fn Cast.is_typing_futile(self) -> Bool { @route.is_stuck(@progress(:live)) }
 
 fn Cast.pass_on(edit self, input: Input) {
   for reply in input.replies { @send_reply(reply) }
@@ -220,11 +203,7 @@ fn Cast.pass_on(edit self, input: Input) {
 }
 
 fn Cast.send_keys(edit self, pressed: Keys) {
-  if @processes.is_live_dismissed and pressed.typed.has(keys.freeze) {
-    @is_freezing_unwanted = false
-  }
-
-  if pressed.asks_to_switch { @is_freezing_unwanted = true }
+  @route.hear_keys(pressed, has_switched: @processes.is_live_dismissed)
 
   // What comes before a Ctrl-C isn't held back with it.
   cut = pressed.typed.find_or_end(keys.interrupt)
@@ -271,69 +250,6 @@ fn Cast.look_for_password(edit self) {
   @password.look(is_asking, @now())
 }
 
-// Gives the stand-in whatever keys it may have by now.
-fn Cast.feed_stand_in(edit self) {
-  claim after Muffler.next_action returned some(:send(allowed)) {
-    Processes.send(typed: allowed) called
-  }
-
-  claim before Processes.send(_, role, typed) {
-    role is :stand_in
-      and last Muffler.next_action returned some(:send(allowed))
-      and typed == allowed
-  }
-
-  while not @muffler.is_idle() {
-    match @muffler.next_action(@stand_in_modes(), @now()) else return {
-      :mute => if not @mute_stand_in() { return }
-      :unmute => @unmute_stand_in()
-      :send(typed) => {
-        @processes.send(:stand_in, typed)
-        if typed.last_where(key => key == keys.freeze or key == keys.unfreeze) is some(key) {
-          @is_stand_in_frozen = key == keys.freeze
-        }
-      }
-    }
-  }
-}
-
-fn Cast.stand_in_modes(self) -> muffler.Modes {
-  muffler.Modes {
-    is_echoing: @processes.is_echoing(:stand_in),
-    reads_single_keys: @processes.reads_single_keys(:stand_in),
-  }
-}
-
-fn Cast.unfreeze_stand_in(edit self) {
-  // It only sends Ctrl-Q, and only to a terminal that keeps that key from its command.
-  claim before Processes.send(_, role, typed) {
-    role is :stand_in
-      and typed == [0x11]
-      and last Processes.modes(role: Role.stand_in) returned some(found)
-      and found.has(:ixon)
-  }
-
-  was_frozen = replace(edit @is_stand_in_frozen, false)
-  if was_frozen and @processes.modes(:stand_in) is some(modes) and modes.has(:ixon) {
-    @processes.send(:stand_in, [keys.unfreeze])
-  }
-}
-
-fn Cast.mute_stand_in(edit self) -> Bool {
-  var modes = @processes.modes(:stand_in) else return false
-  modes.set([:echo], false)
-  @muted_modes = modes
-  @processes.set_stand_in_modes(modes)
-}
-
-// A stand-in that has changed its modes meanwhile may be doing its own echoing.
-fn Cast.unmute_stand_in(edit self) {
-  var modes = @muted_modes.take() else return
-  if @processes.modes(:stand_in) != modes { return }
-  modes.set([:echo], true)
-  _ = @processes.set_stand_in_modes(modes)
-}
-
 fn Cast.send(edit self, typed: [u8], take answered: Question? = none) -> Typing {
   // Both commands get the same keys, and the stand-in only by way of the Holdback.
   claim Holdback.add.calls.size == 1
@@ -368,7 +284,7 @@ fn Cast.send(edit self, typed: [u8], take answered: Question? = none) -> Typing 
     live_showing: @processes.actor(:live).tracker.showing(),
   }
 
-  @holdback.add(typing, @now())
+  @route.add(typing, @now())
   @password.hear_keys(typed, typing.prompt)
   if keys.ends_line(typed) { @processes.actor(:live).transcript.restart() }
   typing
@@ -392,53 +308,6 @@ fn Cast.current_prompt(self) -> Prompt {
   @processes.actor(@processes.shown_role()).transcript.prompt()
 }
 
-// Passes on the typing that no Ctrl-C holds back any longer. Returns when to try again.
-fn Cast.release_typing(edit self) -> Duration? {
-  claim before Holdback.next(_, live, stand_in_reached, _) {
-    live == (old self).progress(:live)
-      and stand_in_reached == (old self).progress(:stand_in).reached
-  }
-
-  claim after Holdback.next returned some(released) { Retries.add(typing: released) called }
-  claim before Retries.add(_, typing) {
-    last Holdback.next returned some(released)
-      and typing == released
-      and Retries.add.calls.size + 1 == Holdback.next.calls.size
-  }
-
-  now = @now()
-  while @holdback.next(@progress(:live), @progress(:stand_in).reached, now) is some(typing) {
-    @retries.add(typing)
-  }
-
-  @holdback.next_deadline(now)
-}
-
-// Passes on the typing that the stand-in may have by now, without the retries that it has no use
-// for.
-fn Cast.sift_typing(edit self) {
-  claim after Retries.next returned some(typing) { Muffler.add(typed: typing.keys) called }
-  claim before Muffler.add(_, typed, is_hidden) {
-    last Retries.next returned some(typing)
-      and typed == typing.keys
-      and is_hidden == typing.is_password
-      and Muffler.add.calls.size + 1 == Retries.next.calls.size
-  }
-
-  now = @now()
-  while @retries.next_deadline() is not none {
-    modes = if @progress(:stand_in).status is :running { some(@stand_in_modes()) } else { none }
-    edit stand_in = @processes.actor(:stand_in)
-    typing = @retries.next(stand_in.tracker, edit stand_in.transcript, modes, now) else return
-    if typing.answered is not none and typing.is_echoed_by_live and @muffler.end_doubt(now) {
-      @unmute_stand_in()
-    }
-
-    @processes.actor(:stand_in).hear_typing(typing.keys, typing.answered)
-    @muffler.add(typing.keys, typing.is_password)
-  }
-}
-
 // The stand-in never saw this typing, so whatever it answered or ended is still open.
 fn Cast.undo_typing(edit self, dropped: [Typing]) {
   first = dropped.first() else return
@@ -455,20 +324,11 @@ fn Cast.undo_typing(edit self, dropped: [Typing]) {
   if not @keyboard.is_open { @send_end_of_input() }
 }
 
-fn Cast.answer_queries(edit self, stand_in_output: [u8]) {
-  @muffler.add(@inbox.hear_output(stand_in_output), is_hidden: false)
-}
-
-// After a switch, a reply that the stand-in isn't waiting for is to a query that was replayed.
 fn Cast.send_reply(edit self, take reply: Reply) {
   claim before Processes.send(_, role, _) { role is :live }
 
   if not @processes.is_live_dismissed { @processes.send(:live, reply.bytes) }
-  if @inbox.answer(reply) {
-    @muffler.add(reply.bytes, is_hidden: false)
-  } else if not @processes.is_live_dismissed {
-    @inbox.keep(reply)
-  }
+  @route.add_reply(reply, has_switched: @processes.is_live_dismissed)
 }
 
 // While this is on, the stand-in's output isn't read, so it waits once its terminal is full.
@@ -479,7 +339,7 @@ pub fn Cast.stop_live(edit self) {
   @look_for_password()
   @keep_live_question()
   @processes.dismiss_live()
-  @undo_typing(@holdback.switch(@progress(:live)))
+  @undo_typing(@route.switch(@progress(:live)))
 }
 
 // Ends both commands and all that they started, and waits until they're gone.
