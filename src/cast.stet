@@ -1,26 +1,27 @@
-// Runs the live command and the stand-in, each on a terminal of its own, and follows their
-// progress.
-import children { Children }
+// The speaker and the two commands, as a show or a rehearsal sees them. Each wait brings News.
+//
+// Processes runs the commands, and an Actor follows each one's progress. The Keyboard reads the
+// speaker's keys. The Typist gives them to the live command and notes what they answer, and the
+// KeyRoute takes them on to the stand-in.
+import children { Children, Event }
 import io
 import sockets { SignalQueue }
 import tasks
 import ./actor { Report, Role }
 import ./demo { Plan }
-import ./dialogue { AnswerEcho, Question }
 import ./handover { Progress }
-import ./holdback { Holdback, Typing }
+import ./holdback { Holdback }
 import ./key_route { KeyRoute }
 import ./keyboard { Input, Keyboard, Keys }
 import ./keys
 import ./milestones { Skip, Tracker }
 import ./muffler { Muffler }
-import ./password_watch { PasswordWatch }
 import ./processes { Processes, max_queued_input_bytes }
 import ./queries { Reply }
 import ./retries { Retries }
 import ./speaker_log { SpeakerLog }
 import ./stand_in_terminal { StandInTerminal }
-import ./transcript { Prompt }
+import ./typist { Typing, Typist }
 
 // What happened during a wait. A command that neither wrote nor ended has no report. The
 // `typings` are those of the keys that were passed on, which was after that output.
@@ -46,19 +47,16 @@ pub spec fn News.ends_rehearsed_pause(self) -> Bool {
 pub type Cast {
   processes: Processes,
   keyboard: Keyboard,
-  is_input_mid_line: Bool = false,
-  unreported_typings: List<Typing> = [],
-  // What the live command was asking when it ended or was dismissed, until the next answer.
-  abandoned_question: Question? = none,
-  password: PasswordWatch,
+  typist: Typist,
   route: KeyRoute,
+  unreported_typings: List<Typing> = [],
 }
   claim every method except [stop_live] {
     @processes.is_live_dismissed == old @processes.is_live_dismissed
   }
 
   // Output is kept as it is from when it's heard until it's reported.
-  claim every method except [wait] {
+  claim every method except [wait, hear] {
     every at, actor in @processes.actors {
       (actor.unreported else []) == ((old @processes.actors)[at].unreported else [])
     }
@@ -69,7 +67,7 @@ pub fn Cast.new(plan: Plan, take log: SpeakerLog) -> Cast {
   Cast {
     processes: Processes.new(plan.milestones, log),
     keyboard: Keyboard.new(),
-    password: PasswordWatch.new(),
+    typist: Typist.new(),
     route: KeyRoute.new(),
   }
 }
@@ -142,15 +140,8 @@ pub fn Cast.wait(edit self, resizes: SignalQueue, until: Duration? = none) -> Ne
   claim if result.stand_in is some(report) { report.progress == @progress(:stand_in) }
 
   route_due = @route.advance(edit @processes)
-  @look_for_password()
-  deadlines: [Duration?; 4] = [
-    until,
-    route_due,
-    @password.look_again_at,
-    @processes.actor(:stand_in).late_line_ends_at,
-  ]
-  deadline = deadlines.filter_map(due => due).min() else forever
-  time_left = if @keyboard.has_deferred_keys() { 0s } else { deadline - @now() }
+  @typist.look_for_password(@processes)
+  time_left = @time_left(until, route_due)
   wants_input = @wants_input()
   (_, keyboard_read, resize, _) = tasks.race(
     () => @processes.wait(),
@@ -159,13 +150,7 @@ pub fn Cast.wait(edit self, resizes: SignalQueue, until: Duration? = none) -> Ne
     () => tasks.sleep(time_left),
   )
 
-  while @processes.next_event() is some(event) {
-    if event is :output(:stand_in, _) | :error(:stand_in, _) { @route.hear_stand_in_write(@now()) }
-    if event is :output(:live, _) | :error(:live, _) { @password.hear_live_write(@now()) }
-    if event is :output(:stand_in, bytes) { @route.answer_queries(bytes) }
-    if event is :exited(:live, _) { @keep_live_question() }
-    @processes.hear(event)
-  }
+  while @processes.next_event() is some(event) { @hear(event) }
 
   @processes.end_late_line()
   if resize is not none { @processes.resize() }
@@ -179,6 +164,21 @@ pub fn Cast.wait(edit self, resizes: SignalQueue, until: Duration? = none) -> Ne
     typings: replace(edit @unreported_typings, []),
     is_resized: resize is not none,
   }
+}
+
+fn Cast.time_left(self, until: Duration?, route_due: Duration?) -> Duration {
+  if @keyboard.has_deferred_keys() { return 0s }
+  late_line_due = @processes.actor(:stand_in).late_line_ends_at
+  deadlines: [Duration?; 4] = [until, route_due, @typist.next_deadline(), late_line_due]
+  (deadlines.filter_map(due => due).min() else forever) - @now()
+}
+
+fn Cast.hear(edit self, event: Event<Role>) {
+  if event is :output(:stand_in, _) | :error(:stand_in, _) { @route.hear_stand_in_write(@now()) }
+  if event is :output(:stand_in, bytes) { @route.answer_queries(bytes) }
+  if event is :output(:live, _) | :error(:live, _) { @typist.hear_live_write(@now()) }
+  if event is :exited(:live, _) { @typist.hear_live_go(@processes) }
+  @processes.hear(event)
 }
 
 // One command that isn't reading mustn't keep input from the other. But if neither is, a pipe such
@@ -209,48 +209,18 @@ fn Cast.send_keys(edit self, pressed: Keys) {
   cut = pressed.typed.find_or_end(keys.interrupt)
   for typed in [pressed.typed[..cut], pressed.typed[cut..]] {
     if typed.is_empty() or @is_typing_futile() { continue }
-    typing = @send(typed, @answered_by(typed))
+    typing = @send(typed, is_end_of_input: false)
     @unreported_typings.push(typing)
-    @is_input_mid_line = typed.last() is not some('\n' | '\r')
   }
 }
 
 fn Cast.send_end_of_input(edit self) {
   // In the middle of a line, a terminal takes the first Ctrl-D only as the end of that line.
-  if @is_input_mid_line { _ = @send([keys.end_of_input]) }
-  _ = @send([keys.end_of_input])
+  if @typist.is_mid_line { _ = @send([keys.end_of_input], is_end_of_input: true) }
+  _ = @send([keys.end_of_input], is_end_of_input: true)
 }
 
-// Returns the question on the screen, if these keys finish answering it.
-fn Cast.answered_by(edit self, typed: [u8]) -> Question? {
-  shown = @processes.shown_role()
-  if not keys.ends_line(typed) and not @processes.reads_single_keys(shown) { return none }
-  abandoned = @abandoned_question.take()
-  question = @processes.actor(shown).tracker.question() else return abandoned
-
-  // The answer was begun at the live command, so that knows where it starts.
-  if abandoned?.words == question.words { abandoned } else { question }
-}
-
-// The live command's question stays on the screen when it goes, so the speaker may yet answer it.
-fn Cast.keep_live_question(edit self) {
-  if not @processes.is_live_listening() { return }
-  @abandoned_question = @processes.actor(:live).tracker.question()
-  prompt = @processes.actor(:live).transcript.prompt()
-  @password.hear_live_go(prompt, shows_question: @abandoned_question is not none)
-}
-
-fn Cast.look_for_password(edit self) {
-  is_asking: Bool? = if @processes.is_live_listening() {
-    password_watch.is_asking(@processes.actor(:live).tracker, @processes.modes(:live))
-  } else {
-    none
-  }
-
-  @password.look(is_asking, @now())
-}
-
-fn Cast.send(edit self, typed: [u8], take answered: Question? = none) -> Typing {
+fn Cast.send(edit self, typed: [u8], is_end_of_input: Bool) -> Typing {
   // Both commands get the same keys, and the stand-in only by way of the Holdback.
   claim Holdback.add.calls.size == 1
   claim before Holdback.add(_, typing, _) {
@@ -260,68 +230,9 @@ fn Cast.send(edit self, typed: [u8], take answered: Question? = none) -> Typing 
   claim Processes.send.calls.size == if @processes.is_live_dismissed { 0 } else { 1 }
   claim before Processes.send(_, role, sent) { role is :live and sent == typed }
 
-  @look_for_password()
-  if edit answered is some(question) { question.answer.echo = @answer_echo() }
-  if not @processes.is_live_dismissed {
-    @processes.actor(:live).hear_typing(typed, answered)
-    @processes.send(:live, typed)
-  }
-
-  typing = Typing {
-    keys: typed,
-    answered,
-    interrupted: if typed.has(keys.interrupt) {
-      @processes.actor(:live).tracker.question()
-    } else {
-      none
-    },
-    prompt: @current_prompt(),
-    is_password: @password.is_due,
-    is_echoed_by_live: not @processes.is_live_dismissed and @processes.is_echoing(:live),
-    is_read_singly: @processes.reads_single_keys(:live),
-    starts_mid_line: @is_input_mid_line,
-    live_reached: @progress(:live).reached,
-    live_showing: @processes.actor(:live).tracker.showing(),
-  }
-
+  typing = @typist.press(typed, is_end_of_input, edit @processes)
   @route.add(typing, @now())
-  @password.hear_keys(typed, typing.prompt)
-  if keys.ends_line(typed) { @processes.actor(:live).transcript.restart() }
   typing
-}
-
-fn Cast.answer_echo(self) -> AnswerEcho {
-  if @password.is_due {
-    :hidden
-  } else if @processes.is_echoing(@processes.shown_role()) {
-    :terminal
-  } else {
-    :own
-  }
-}
-
-// A password is typed at the live command's prompt, even if that command has gone. The end of the
-// input is typed at none, so it's never dropped as a retry.
-fn Cast.current_prompt(self) -> Prompt {
-  if not @keyboard.is_open { return Prompt {} }
-  if @password.is_due and not @processes.is_live_listening() { return @password.prompt }
-  @processes.actor(@processes.shown_role()).transcript.prompt()
-}
-
-// The stand-in never saw this typing, so whatever it answered or ended is still open.
-fn Cast.undo_typing(edit self, dropped: [Typing]) {
-  first = dropped.first() else return
-  @is_input_mid_line = first.starts_mid_line
-  if dropped.first_where(typing => typing.is_password) is some(typing) {
-    @password.reopen(typing.prompt)
-  }
-
-  if dropped.filter_map(typing => typing.answered else typing.interrupted).first()
-      is some(question) {
-    @abandoned_question = question
-  }
-
-  if not @keyboard.is_open { @send_end_of_input() }
 }
 
 fn Cast.send_reply(edit self, take reply: Reply) {
@@ -336,10 +247,14 @@ pub fn Cast.hold_stand_in(edit self, on: Bool) { @processes.hold_stand_in(on) }
 
 // Begins to end the live command and all that it started. It gets no more typing meanwhile.
 pub fn Cast.stop_live(edit self) {
-  @look_for_password()
-  @keep_live_question()
+  @typist.look_for_password(@processes)
+  @typist.hear_live_go(@processes)
   @processes.dismiss_live()
-  @undo_typing(@route.switch(@progress(:live)))
+  dropped = @route.switch(@progress(:live))
+  @typist.undo(dropped)
+
+  // If the input has ended, that was the last thing to be dropped.
+  if not dropped.is_empty() and not @keyboard.is_open { @send_end_of_input() }
 }
 
 // Ends both commands and all that they started, and waits until they're gone.

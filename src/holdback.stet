@@ -1,40 +1,20 @@
 // Keeps a Ctrl-C from the stand-in, with all that's typed after it, until it's known to be part of
 // the demo. It may be only a reflex at a live command that has hung.
-import ./dialogue { Question }
 import ./handover { Progress }
 import ./keys { interrupt }
-import ./transcript { Prompt }
-
-// Some keys, and how things stood when they were typed.
-pub data Typing {
-  keys: List<u8>,
-  // The question that they finish answering.
-  answered: Question? = none,
-  // The one that the live command was asking, if they start with a Ctrl-C.
-  interrupted: Question? = none,
-  // What the command that they were typed at had written since the last answer.
-  prompt: Prompt = Prompt {},
-  is_password: Bool = false,
-  is_echoed_by_live: Bool = false,
-  // Whether the live command was reading single keys.
-  is_read_singly: Bool = false,
-  starts_mid_line: Bool = false,
-  // How many milestones the live command had reached, and would have if its line had ended there.
-  live_reached: Size = 0,
-  live_showing: Size = 0,
-}
+import ./typist { Typing }
 
 // A command's last line ends when it does, but one that Ctrl-C kills is no further on for that.
-fn Typing.is_doubtful(self, live: Progress) -> Bool {
-  @keys.has(interrupt) and match live.status {
-    :running => live.reached <= @live_reached
-    :broken => live.reached <= max(@live_reached, @live_showing)
+fn is_doubtful(typing: Typing, live: Progress) -> Bool {
+  typing.keys.has(interrupt) and match live.status {
+    :running => live.reached <= typing.live_reached
+    :broken => live.reached <= max(typing.live_reached, typing.live_showing)
     :completed => false
   }
 }
 
-fn Typing.interrupts_milestone(self) -> Bool {
-  @keys.has(interrupt) and @live_showing > @live_reached
+fn interrupts_milestone(typing: Typing) -> Bool {
+  typing.keys.has(interrupt) and typing.live_showing > typing.live_reached
 }
 
 // Typing, and how long to leave the stand-in alone before it.
@@ -77,7 +57,7 @@ pub fn Holdback.add(edit self, take typing: Typing, now: Duration) {
 
   is_interrupt = typing.keys.has(interrupt)
   var gap = if is_interrupt or @was_interrupt { min(now - @typed_at, max_gap) } else { 0s }
-  if typing.interrupts_milestone() { gap = max_gap }
+  if interrupts_milestone(typing) { gap = max_gap }
   @typed_at = now
   @was_interrupt = is_interrupt
   @held_bytes += typing.keys.size
@@ -112,14 +92,14 @@ pub fn Holdback.next(edit self, live: Progress, stand_in_reached: Size, now: Dur
 
   // The live command may only have ended its line as it dies, so it's given a moment to do that.
   if has_live_moved
-      and held.typing.interrupts_milestone()
+      and interrupts_milestone(held.typing)
       and live.reached == held.typing.live_showing {
     @stirred_at = now
   }
 
   if not @has_switched {
     is_early = held.typing.keys.has(interrupt) and stand_in_reached < held.typing.live_reached
-    if is_early or held.typing.is_doubtful(live) or now < @stirred_at + held.gap { return none }
+    if is_early or is_doubtful(held.typing, live) or now < @stirred_at + held.gap { return none }
   }
 
   @stirred_at = now
@@ -136,7 +116,9 @@ pub fn Holdback.next_deadline(self, now: Duration) -> Duration? {
 // Whether the live command has broken without getting past a Ctrl-C, so that only a switch can get
 // any more keys to the stand-in.
 pub fn Holdback.is_stuck(self, live: Progress) -> Bool {
-  not @has_switched and live.status is :broken and @queue.any(held => held.typing.is_doubtful(live))
+  not @has_switched
+    and live.status is :broken
+    and @queue.any(held => is_doubtful(held.typing, live))
 }
 
 // Notes that the stand-in has taken over. Drops the typing from the first Ctrl-C that the live
@@ -151,7 +133,7 @@ pub fn Holdback.switch(edit self, live: Progress) -> List<Typing> {
 
   @has_switched = true
   var kept = replace(edit @queue, Deque()).into_list()
-  dropped = kept.split_off(kept.find_where(held => held.typing.is_doubtful(live)) else kept.size)
+  dropped = kept.split_off(kept.find_where(held => is_doubtful(held.typing, live)) else kept.size)
   @held_bytes = kept.sum(held => held.typing.keys.size)
   @queue = Deque.of(kept)
   dropped.map(held => held.typing)

@@ -9,13 +9,14 @@
 //
 // The real terminal's replies to the stand-in's queries aren't typing, so they join at the third.
 import ./handover { Progress }
-import ./holdback { Holdback, Typing }
+import ./holdback { Holdback }
 import ./keyboard { Keys }
 import ./muffler { Muffler }
 import ./processes { Processes }
 import ./queries { Inbox, Reply }
 import ./retries { Retries }
 import ./stand_in_terminal { StandInTerminal, current_modes }
+import ./typist { Typing }
 
 pub type KeyRoute {
   holdback: Holdback,

@@ -6,11 +6,11 @@ import ./actor { pieces_in }
 import ./cast { News }
 import ./discipline { rubout }
 import ./echo { add_echo }
-import ./holdback { Typing }
 import ./keys { ends_answer }
 import ./milestones { Piece, joined }
 import ./presses
 import ./recording { Frame, output_of }
+import ./typist { Typing }
 
 // What a password prompt may draw for a key.
 const masks: List<Text> = ["*", "•", "●", rubout]

@@ -1,11 +1,11 @@
 // Keeps a retyped password from the stand-in, unless that asks for it again too. Until it has
 // either done so or gone on, the later keys wait as well.
 import ./dialogue { is_plain_question }
-import ./holdback { Typing }
 import ./keys { ends_answer, interrupt }
 import ./milestones { Tracker, names_password }
 import ./muffler { Modes, settle_time }
 import ./transcript { Prompt, Transcript }
+import ./typist { Typing }
 
 // The question that a password was typed at.
 data Asked { words: Text, section: Size }

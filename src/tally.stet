@@ -1,9 +1,9 @@
 // Counts the answers that the speaker has finished since the live command's last milestone.
 import ./actor { Report }
 import ./cast { News }
-import ./holdback { Typing }
 import ./keys { ends_answer, interrupt }
 import ./presses
+import ./typist { Typing }
 
 pub type Tally {
   section: Size = 0,
