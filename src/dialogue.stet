@@ -6,6 +6,7 @@
 import ./discipline { max_typed_bytes }
 import ./echo { type_key }
 import ./keys { interrupt }
+import ./wording { is_plain_question }
 
 // A stand-in may never ask a question, and each line that it prints is compared with all of them.
 const max_unasked = 1000
@@ -326,11 +327,6 @@ fn Dialogue.find_question(self, text: [u8], first: Int) -> (Int, [u8])? {
   }
 
   none
-}
-
-// Any unfinished line is taken for a question, though it may be one like "Building... ".
-pub fn is_plain_question(words: [u8]) -> Bool {
-  words.has('?') or words.last() is some(':' | '>' | '$' | '#' | '%')
 }
 
 // Whether the text ends in this question, and that plainly is one.

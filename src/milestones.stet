@@ -13,6 +13,7 @@ import ./interruption { Interruption }
 import ./keys { ends_answer, ends_line }
 import ./line { Line, Span }
 import ./terminal_echo { TerminalEcho }
+import ./wording { ends_in_password_word, names_password }
 
 // A whole line as the audience reads it, in which * stands for any text.
 pub type Milestone = Text where not it.is_blank(), "can't be blank"
@@ -37,8 +38,6 @@ spec fn labels(pieces: [Piece]) -> [Int] {
 // A milestone that a command passed over, and the later one that it printed in its place. Both are
 // positions in the list of milestones.
 pub data Skip { due: Size, printed: Size }
-
-const password_words: List<Text> = ["password", "passphrase"]
 
 // Follows one command's progress.
 pub type Tracker {
@@ -162,15 +161,6 @@ pub fn Tracker.interrupted_text(self) -> [u8]? { @interruption.interrupted_text(
 
 pub fn Tracker.mentions_password(self) -> Bool {
   @has_named_password or names_password(@line.text else [])
-}
-
-pub fn names_password(text: [u8]) -> Bool {
-  lower = text.lower_ascii()
-  password_words.any(word => lower.contains(word))
-}
-
-fn ends_in_password_word(line: [u8]) -> Bool {
-  password_words.any(word => line.last_items(word.size).equals_no_case_ascii(word))
 }
 
 // Notes keys that were sent to the command, and the question that they finish answering, if any.

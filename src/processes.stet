@@ -4,11 +4,11 @@ import children { Children, Event }
 import exec { TerminalModes }
 import tasks
 import ./actor { Actor, Report, Role }
-import ./dialogue { is_plain_question }
 import ./handover { Progress }
 import ./milestones { Milestone, joined }
 import ./screen
 import ./speaker_log { SpeakerLog }
+import ./wording { is_plain_question }
 
 pub const max_queued_input_bytes = 1 << 20
 

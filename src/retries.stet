@@ -1,11 +1,11 @@
 // Keeps a retyped password from the stand-in, unless that asks for it again too. Until it has
 // either done so or gone on, the later keys wait as well.
-import ./dialogue { is_plain_question }
 import ./keys { ends_answer, interrupt }
-import ./milestones { Tracker, names_password }
+import ./milestones { Tracker }
 import ./muffler { Modes, settle_time }
 import ./transcript { Prompt, Transcript }
 import ./typist { Typing }
+import ./wording { asks_for_password, is_plain_question, last_question, names_password }
 
 // The question that a password was typed at.
 data Asked { words: Text, section: Size }
@@ -89,7 +89,7 @@ fn Retries.classify(edit self, take typing: Typing) -> Entry {
 fn is_answer(typing: Typing) -> Bool {
   words = typing.prompt.words()
   is_plain_question(words)
-    or (typing.prompt.is_unfinished() and names_password(words) and not words.ends_with("."))
+    or (typing.prompt.is_unfinished() and asks_for_password(words))
     or (not words.is_empty() and typing.keys.any(key => key > ' '))
 }
 
@@ -97,18 +97,6 @@ fn Asked.repeats(self, earlier: Asked) -> Bool {
   @section == earlier.section
     and (last_question(@words, earlier.words) == earlier.words
       or last_question(earlier.words, @words) == @words)
-}
-
-// Questions share a line if no Enter is echoed between them. Returns the last, which may be
-// `known`.
-fn last_question(line: Str, known: Str) -> Str {
-  if line == known or line.strip_suffix(known)?.trim_end().ends_with(known) == true { return known }
-  if not is_plain_question(line.last_bytes(1)) { return line }
-  for at in reverse 1..line.size {
-    if line[at] == ' ' and is_plain_question(line.bytes[at - 1..at]) { return line[at..].trim() }
-  }
-
-  line
 }
 
 // Gives out the next typing that the stand-in may have. It has no `modes` once it has ended.
@@ -182,18 +170,11 @@ fn Retries.watch(
   now: Duration,
 ) {
   words = entry.typing.prompt.words()
-  transcript.restart(
-    last_prompt(transcript.read_output(), words),
-    last_prompt(transcript.read_errors(), words),
-  )
+  transcript.keep_last_questions(known: words)
   unasked = stand_in.count_unasked(words, entry.typing.live_reached)
   @earlier_prompts = if entry.is_retry { 0 } else { unasked }
   @output = Sight { since: now }
   @errors = Sight { since: now }
-}
-
-fn last_prompt(prompt: Prompt, known: Str) -> Text {
-  last_question(prompt.words(), known) + if prompt.is_unfinished() { " " } else { "\n" }
 }
 
 fn Retries.look(edit self, transcript: Transcript, modes: Modes?, now: Duration) {

@@ -5,6 +5,7 @@
 import ./escapes
 import ./line { Line }
 import ./milestones { Piece }
+import ./wording { last_question }
 
 const max_read_bytes = 16 << 10
 
@@ -37,9 +38,21 @@ fn add(edit kept: List<u8>, bytes: [u8]) {
   if kept.size > 2 * max_read_bytes { kept.remove_range(0, kept.size - max_read_bytes) }
 }
 
-// Starts again, as if the command had written only this.
-pub fn Transcript.restart(edit self, output: [u8] = "", errors: [u8] = "") {
-  self = Transcript { section: @section, output, errors }
+pub fn Transcript.restart(edit self) { self = Transcript { section: @section } }
+
+// Forgets all but the last question on each stream. The `known` words are never split in two.
+pub fn Transcript.keep_last_questions(edit self, known: Str) {
+  @output = print_last_question(@read_output(), known).into_bytes()
+  @errors = print_last_question(@read_errors(), known).into_bytes()
+}
+
+// Returns what a command would have written, had it asked only that.
+fn print_last_question(prompt: Prompt, known: Str) -> Text {
+  words = last_question(prompt.words(), known)
+  if not prompt.is_unfinished() { return "{words}\n" }
+
+  // The words have been trimmed, and only a space tells them from a next question on their line.
+  "{words} "
 }
 
 // With `keeps_redraws`, a line that's drawn again counts as another line.
