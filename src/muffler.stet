@@ -22,7 +22,7 @@ type Echo =
   | left_off  // The stand-in wrote while it was muted, so it may want no echo.
 
 // Long enough for a terminal to take in its keys, or a command to go from a prompt to hiding keys.
-pub const settle_time = 100ms
+const settle_time = 100ms
 
 // A stand-in that's never quiet still has to get its keys.
 const max_settle_time = 1s
