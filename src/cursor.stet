@@ -3,6 +3,7 @@
 // Once a row is full, the cursor waits past its end, and the next character wraps. tmux can't save
 // that place, so the only way back is to write the last column again.
 import unicode
+import ./characters { backspace }
 import ./escapes { number }
 
 pub type Cursor {
@@ -54,7 +55,7 @@ pub fn Cursor.add_text(edit self, byte: u8) {
     '\r' => @move_to(0)
     '\n' | 0x0b | 0x0c => @move_to(if @column == 0 { 0 } else { none })
     '\t' => @move_by(8 - (@column else 0) % 8)
-    0x08 => @move_by(-1)
+    characters.backspace => @move_by(-1)
     else => @forget_text()
   }
 }

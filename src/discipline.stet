@@ -1,11 +1,9 @@
 // Works out what a Linux terminal echoes for each key, as its line discipline does.
 import exec { TerminalModes }
-import ./line { erase_character }
+import ./characters { erase_character, last_word_start, rubout }
 
 // As much as a terminal holds of one line.
 pub const max_typed_bytes = 4096
-
-pub const rubout = "\u{8} \u{8}"
 
 pub type Discipline {
   // What has been typed of the current line, which may yet be erased or shown again.
@@ -108,16 +106,6 @@ fn is_one_of(key: u8, modes: TerminalModes, names: [exec.ControlCharacter]) -> B
 }
 
 fn is_control(key: u8) -> Bool { key is 0..=0x1f | 0x7f and key != '\t' }
-
-fn is_in_word(byte: u8) -> Bool {
-  byte.is_letter() or byte.is_digit() or byte is '_' | 0x80..=0xff
-}
-
-// Returns how much of the line Ctrl-W leaves.
-pub fn last_word_start(line: [u8]) -> Int {
-  end = line.find_last_where(is_in_word) else 0
-  line[..end].find_last_where(byte => not is_in_word(byte)).map(at => at + 1) else 0
-}
 
 fn Discipline.erase_line(edit self, key: u8, edit echo: Echo, modes: TerminalModes) {
   if modes.has(:echoe) and modes.has(:echok) and modes.has(:echoke) {

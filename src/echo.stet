@@ -1,8 +1,8 @@
 // Picks a command's own echo of the speaker's keys out of its text.
 //
 // If its terminal isn't echoing, a command may do that itself, on the line where they're typed.
-import ./discipline { last_word_start, max_typed_bytes, rubout }
-import ./line { erase_character }
+import ./characters { erase_character, last_word_start, rubout }
+import ./discipline { max_typed_bytes }
 
 // Backspace, Ctrl-U and Ctrl-W are each expected as this byte, which stands for any number of
 // rubouts.

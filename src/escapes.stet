@@ -1,4 +1,5 @@
 // Tells a terminal's text from its escape sequences, in output that may be split anywhere.
+import ./characters { escape }
 
 // What one byte of output turned out to be. A `sequence` is given at its last byte, without its
 // leading ESC. A string, such as a window's title, is `hidden` from start to end.
@@ -20,7 +21,6 @@ pub type Parser {
   is_escape_doubled: Bool = false,
 }
 
-const escape: u8 = 0x1b
 const bell: u8 = 0x07
 
 // Makes a terminal abandon the sequence that it's reading, though tmux reads an image on to its

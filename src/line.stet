@@ -2,12 +2,11 @@
 //
 // Text that's written over a line replaces all of it from there on. Rows aren't followed, and each
 // character is taken to fill one column.
+import ./characters { backspace, erase_character, starts_character }
 import ./escapes { number }
 
 // A longer line isn't kept, so a command that never ends its line can't use up the memory.
 pub const max_line_bytes = 1 << 16
-
-const backspace: u8 = 0x08
 
 // A line's text from the first of the terminal's echo to the last. It `is_mixed` if some of the
 // command's own comes between them.
@@ -125,10 +124,4 @@ fn fit(text: [u8], width: Int) -> List<u8> {
   }
 
   concat([text, " ".repeat(missing)])
-}
-
-fn starts_character(byte: u8) -> Bool { byte is not 0x80..=0xbf }
-
-pub fn erase_character(edit text: List<u8>) {
-  while text.pop() is some(byte) and not starts_character(byte) {}
 }

@@ -1,6 +1,5 @@
 // Cuts the speaker's typing into single presses. An accented letter or an arrow is several bytes.
-
-const escape: u8 = 0x1b
+import ./characters { escape, starts_character }
 
 // Returns the bytes of each press. Whatever the terminal sent by itself is left out.
 pub fn split(typed: [u8]) -> List<List<u8>> {
@@ -10,7 +9,7 @@ pub fn split(typed: [u8]) -> List<List<u8>> {
     is_reply = byte == escape and is_from_terminal(rest[1..size])
 
     // The rest of a character may come in a later read.
-    if not is_reply and not continues_character(byte) { found.push(rest[..size]) }
+    if not is_reply and starts_character(byte) { found.push(rest[..size]) }
     rest = rest[size..]
   }
 
@@ -44,9 +43,9 @@ fn is_from_terminal(sequence: [u8]) -> Bool {
   }
 }
 
-fn character_end(input: [u8], start: Int) -> Int { skip(input, start, continues_character) }
-
-fn continues_character(byte: u8) -> Bool { byte is 0x80..=0xbf }
+fn character_end(input: [u8], start: Int) -> Int {
+  skip(input, start, byte => not starts_character(byte))
+}
 
 fn skip(input: [u8], start: Int, is_skipped: fn(u8) -> Bool) -> Int {
   input[start..].find_where(byte => not is_skipped(byte)).map(at => start + at) else input.size

@@ -2,6 +2,7 @@
 //
 // The real terminal only hears the command that's on the screen. So the stand-in is given the
 // replies to the live command's queries, but only as it asks the same things itself.
+import ./characters { escape }
 
 // A query, and how its reply starts and ends. With no end, the reply is a string.
 table Topic  | query: Str    | start: Str   | end: Str {
@@ -17,7 +18,6 @@ table Topic  | query: Str    | start: Str   | end: Str {
 const other_spellings: List<(Topic, Text)> = [(:features, "\u{1b}[0c"), (:version, "\u{1b}[>0c")]
 const max_query_bytes = 6
 
-const escape: u8 = 0x1b
 const numbers = ascii_set("0123456789;")
 const color = ascii_set("0123456789abcdefABCDEFrg:/")
 

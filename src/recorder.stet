@@ -4,7 +4,7 @@
 // one, so nothing says how many showed nothing, or when they were pressed.
 import ./actor { pieces_in }
 import ./cast { News }
-import ./discipline { rubout }
+import ./characters { rubout }
 import ./echo { add_echo }
 import ./keys { ends_answer }
 import ./milestones { Piece, joined }

@@ -3,12 +3,11 @@
 // The echo is known in advance, and is the very next output, unless some of the command's own was
 // still on its way.
 import exec { TerminalModes }
+import ./characters { backspace }
 import ./discipline { Discipline, echoes }
 
 // More than the echo of all the input that can be queued for a command.
 const max_awaited_bytes = 4 << 20
-
-const backspace: u8 = 0x08
 
 type Latest = keys | echo(u8) | own(u8)
 
