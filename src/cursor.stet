@@ -4,7 +4,7 @@
 // that place, so the only way back is to write the last column again.
 import unicode
 import ./characters { backspace }
-import ./escapes { number }
+import ./escapes { cursor_move, number }
 
 pub type Cursor {
   columns: Int,
@@ -75,19 +75,24 @@ fn Cursor.add_character(edit self, bytes: [u8], width: Int) {
 }
 
 pub fn Cursor.follow(edit self, sequence: [u8]) {
-  count = max(number(sequence, 0), 1)
+  // A progress bar often ends by erasing what's after it, or hiding the cursor.
+  if sequence is ['[', 'K'] | ['[', '0', 'K'] | ['[', '?', '2', '5', _] { return }
+  match cursor_move(sequence) {
+    some(:to_column(column)) => @move_to(column)
+    some(:by_columns(distance)) => @move_by(distance)
+    some(:save) => @saved = if @column == @columns { none } else { @column }
+    some(:restore) => @move_to(@saved)
+    some(:reset) => self = Cursor.new(@columns)
+    none => @follow_other(sequence)
+  }
+}
+
+// A sequence that isn't known here may have put the cursor anywhere.
+fn Cursor.follow_other(edit self, sequence: [u8]) {
   match sequence {
-    // A progress bar often ends by erasing what's after it, or hiding the cursor.
-    ['[', 'K'] | ['[', '0', 'K'] | ['[', '?', '2', '5', _] => {}
-    ['[', .., 'G' | '`'] => @move_to(count - 1)
-    ['[', .., 'H' | 'f'] => @move_to(number(sequence, 1) - 1)
-    ['[', .., 'C'] => @move_by(count)
-    ['[', .., 'D'] => @move_by(-count)
+    ['[', .., '`'] => @move_to(number(sequence, 0) - 1)
     ['[', .., 'A' | 'B'] => @move_by(0)
-    ['[', .., 'E' | 'F'] | ['E'] => @move_to(0)
-    ['c'] => self = Cursor.new(@columns)
-    ['7'] | ['[', 's'] => @saved = if @column == @columns { none } else { @column }
-    ['8'] | ['[', 'u'] => @move_to(@saved)
+    ['E'] => @move_to(0)
     ['[', '?', '7', setting] => {
       @wraps = setting == 'h'
       if not @wraps { @move_by(0) }

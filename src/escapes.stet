@@ -98,6 +98,24 @@ fn Parser.follow_strings(edit self, after_escape: u8) {
   }
 }
 
+// What a sequence does to the cursor's column, which counts from 0 and may be sent off the screen.
+pub type CursorMove = to_column(Int) | by_columns(Int) | save | restore | reset
+
+// Returns none unless it's one of the usual sequences for that.
+pub fn cursor_move(sequence: [u8]) -> CursorMove? {
+  match sequence {
+    ['[', .., 'G'] => :to_column(number(sequence, 0) - 1)
+    ['[', .., 'H' | 'f'] => :to_column(number(sequence, 1) - 1)
+    ['[', .., 'C'] => :by_columns(max(number(sequence, 0), 1))
+    ['[', .., 'D'] => :by_columns(-max(number(sequence, 0), 1))
+    ['[', .., 'E' | 'F'] => :to_column(0)
+    ['7'] | ['[', 's'] => :save
+    ['8'] | ['[', 'u'] => :restore
+    ['c'] => :reset
+    else => none
+  }
+}
+
 // Returns one of the numbers in a sequence such as "[3;1H", or 0 if it's left out, as a terminal
 // reads it. A huge one is cut to what any terminal's screen would fit in.
 pub fn number(sequence: [u8], position: Int) -> Int {

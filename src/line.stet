@@ -3,7 +3,7 @@
 // Text that's written over a line replaces all of it from there on. Rows aren't followed, and each
 // character is taken to fill one column.
 import ./characters { backspace, erase_character, starts_character }
-import ./escapes { number }
+import ./escapes { cursor_move, number }
 
 // A longer line isn't kept, so a command that never ends its line can't use up the memory.
 pub const max_line_bytes = 1 << 16
@@ -77,25 +77,23 @@ fn Line.trim_echo(edit self) {
 
 // Keeps up with an escape sequence that moves the cursor or erases.
 pub fn Line.follow(edit self, sequence: [u8]) {
-  match sequence {
-    ['[', .., 'G'] => @move_to(number(sequence, 0) - 1)
-    ['[', .., 'H' | 'f'] => @move_to(number(sequence, 1) - 1)
-    ['[', .., 'C'] => @move_to(@column() + max(number(sequence, 0), 1))
-    ['[', .., 'D'] => @move_to(@column() - max(number(sequence, 0), 1))
-    ['[', .., 'E' | 'F'] => @move_to(0)
-    ['c'] => _ = @end()
-    ['[', .., 'J' | 'K'] => if number(sequence, 0) is 1 | 2 {
-      @move_to(@column())
-      @text = some([])
-    } else {
-      @cut_at_cursor()
-    }
-    ['7'] | ['[', 's'] => @saved = fit(@text else [], @column())
-    ['8'] | ['[', 'u'] => @restore_cursor()
-    else => {}
+  match cursor_move(sequence) {
+    some(:to_column(column)) => @move_to(column)
+    some(:by_columns(distance)) => @move_to(@column() + distance)
+    some(:save) => @saved = fit(@text else [], @column())
+    some(:restore) => @restore_cursor()
+    some(:reset) => _ = @end()
+    none => if sequence is ['[', .., 'J' | 'K'] { @erase(mode: number(sequence, 0)) }
   }
 
   @trim_echo()
+}
+
+// Mode 1 erases up to the cursor, 2 erases everything, and the rest erase from the cursor on.
+fn Line.erase(edit self, mode: Int) {
+  if mode is not 1 | 2 { return @cut_at_cursor() }
+  @move_to(@column())
+  @text = some([])
 }
 
 // Whatever has been written to the left of the saved place was likely on another row.
