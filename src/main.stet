@@ -40,11 +40,11 @@ fn perform<E>(take running: Cast, act: fn(edit Cast, SignalQueue) fails E) -> Ca
   running
 }
 
-fn rehearse(folder: Path, is_recording: Bool) -> u8 {
+fn rehearse(folder: Path, makes_recording: Bool) -> u8 {
   var talk = demo.load(folder)
-  if is_recording and talk.plan.stand_in is not none { fail demo.Refusal.has_stand_in }
+  if makes_recording and talk.plan.stand_in is not none { fail demo.Refusal.has_stand_in }
   ended = perform(Cast.start(folder, talk.plan), (edit running, resizes) => {
-    rehearsal.run(edit talk, edit running, resizes, is_recording)
+    rehearsal.run(edit talk, edit running, resizes, makes_recording)
   })
 
   rehearsal.report(talk, ended)
@@ -89,11 +89,11 @@ fn run(command: Command) -> u8 {
     last rehearsal.report returned code and code == result
   }
 
-  claim before rehearse(_, is_recording) { is_recording == (command is :record(_)) }
+  claim before rehearse(_, makes_recording) { makes_recording == (command is :record(_)) }
 
   match command {
-    :rehearse(folder) => rehearse(folder.path(), is_recording: false)
-    :record(folder) => rehearse(folder.path(), is_recording: true)
+    :rehearse(folder) => rehearse(folder.path(), makes_recording: false)
+    :record(folder) => rehearse(folder.path(), makes_recording: true)
     :show(folder) => present(folder.path())
     :play(folder) => play_recording(folder.path())
     :timings(folder) => {

@@ -16,7 +16,7 @@ pub fn Opening.from_the_start() -> Opening {
   claim result.screen.has_notice and result.screen.after_notice.is_empty() and result.section == 0
 
   var display = Screen.new(screen.window())
-  display.announce_takeover(none, is_recording: true)
+  display.announce_takeover(none, plays_recording: true)
   Opening { screen: display }
 }
 

@@ -16,7 +16,7 @@ type Stopwatch { rehearsal: Rehearsal, quiet_since: Duration = 0s }
 
 // Runs until both commands have ended. The timings are saved as soon as the live one succeeds. If
 // it fails, the stand-in is only waited for if that has passed over a milestone, and can get keys.
-pub fn run(edit demo: Demo, edit cast: Cast, resizes: SignalQueue, is_recording: Bool) {
+pub fn run(edit demo: Demo, edit cast: Cast, resizes: SignalQueue, makes_recording: Bool) {
   claim before Demo.add_rehearsal(_, saved) {
     last measure returned some(pauses) and saved == pauses
   }
@@ -30,14 +30,14 @@ pub fn run(edit demo: Demo, edit cast: Cast, resizes: SignalQueue, is_recording:
 
   // Only a take that was asked for, and went to plan, replaces the recording.
   claim before Demo.add_recording {
-    is_recording
+    makes_recording
       and last Cast.progress(role: Role.live) returned live
       and live.status is :completed
       and last Cast.first_skip(role: Role.live) returned none
   }
 
   cast.note("rehearsal started")
-  var recorder: Recorder? = if is_recording { Recorder.new() } else { none }
+  var recorder: Recorder? = if makes_recording { Recorder.new() } else { none }
   var display = Screen.new(screen.window())
   measured = measure(demo, edit cast, resizes, edit display, edit recorder)
   display.close()

@@ -27,7 +27,7 @@ pub type Screen {
   // The mode by which a command has gone to the alternate screen.
   alternate_screen: Int? = none,
   has_taken_over: Bool = false,
-  is_recording: Bool = false,
+  plays_recording: Bool = false,
   // Whether the bottom row has yet to be set aside, in a window of this size.
   needs_label_row: Bool = false,
   margins: Margins = Margins {},
@@ -188,10 +188,10 @@ fn Screen.keep_cursor_above_label(edit self, row: Int) {
 }
 
 // Tells the audience that the stand-in takes over, after this milestone or else from the start.
-pub fn Screen.announce_takeover(edit self, milestone: Str?, is_recording: Bool = false) {
+pub fn Screen.announce_takeover(edit self, milestone: Str?, plays_recording: Bool = false) {
   claim @has_notice
   claim any Screen.add_notice(_, message) returned _ {
-    if is_recording {
+    if plays_recording {
       message.starts_with("This is a recording")
     } else {
       message.starts_with("The offline stand-in has taken over")
@@ -200,13 +200,13 @@ pub fn Screen.announce_takeover(edit self, milestone: Str?, is_recording: Bool =
 
   place = if milestone is some(line) { "after \"{line}\"" } else { "from the start" }
   @reset()
-  if is_recording {
+  if plays_recording {
     @add_notice("This is a recording: the stand-in has taken over, {place}")
   } else {
     @add_notice("The offline stand-in has taken over, {place}")
   }
 
-  @is_recording = is_recording
+  @plays_recording = plays_recording
   @has_notice = proof_only(true)
   @has_taken_over = true
   @make_label_row()
@@ -219,7 +219,9 @@ pub fn Screen.close(edit self) {
   @reset()
   if not had_taken_over { return }
   if @window is some(size) { @add_aside("{csi}{size.rows};1H{csi}2K") }
-  @add_notice(if @is_recording { "That was a recording" } else { "That was the offline stand-in" })
+  @add_notice(
+    if @plays_recording { "That was a recording" } else { "That was the offline stand-in" }
+  )
 }
 
 // Undoes what a command that was cut off may have left, which could hide what comes next.
@@ -267,7 +269,7 @@ fn Screen.set_margins(edit self) {
 
 fn Screen.draw_label(edit self) {
   if @has_taken_over and @window is some(size) {
-    words = if @is_recording { recording_label } else { label }
+    words = if @plays_recording { recording_label } else { label }
     text = words.first_bytes(size.columns).pad_end(size.columns)
 
     // In origin mode, the cursor couldn't leave the margins.

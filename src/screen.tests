@@ -44,7 +44,7 @@ test "the notice is seen, whatever the live command left behind" {
 
 test "a recording's notice and label say so" {
   var projector = Projector()
-  projector.screen.announce_takeover("A", is_recording: true)
+  projector.screen.announce_takeover("A", plays_recording: true)
   rows = projector.show("next")
   expect rows.has(`=== This is a recording: the stand-in has taken over, after "A" ===`)
   expect rows[5].contains("a recording")
