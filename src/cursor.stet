@@ -3,7 +3,7 @@
 // Once a row is full, the cursor waits past its end, and the next character wraps. tmux can't save
 // that place, so the only way back is to write the last column again.
 import unicode
-import ./characters { backspace }
+import ./characters
 import ./escapes { cursor_move, number }
 
 pub type Cursor {

@@ -3,8 +3,8 @@
 // A terminal echoes keys at once, so if the command is still busy they land at the start of
 // whatever it prints next. And a question's line is usually ended by the echo of Enter. If that
 // came before the question, or was hidden, whatever the command prints next shares the line.
-import ./discipline { max_typed_bytes }
-import ./echo { type_key }
+import ./echo_by_command { type_key }
+import ./echo_by_terminal_rules { max_typed_bytes }
 import ./keys { interrupt }
 import ./wording { is_plain_question }
 

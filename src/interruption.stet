@@ -2,7 +2,7 @@
 //
 // A command that does its own echoing may redraw its whole line for each key. So this goes by
 // whether the line has changed, and not by which of its bytes are echo.
-import ./echo { type_key }
+import ./echo_by_command { type_key }
 import ./keys { interrupt }
 import ./line { max_line_bytes }
 

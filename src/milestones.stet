@@ -7,12 +7,12 @@ part spelled
 
 import exec { TerminalModes }
 import ./dialogue { Dialogue, Question }
-import ./echo { EchoWatch }
+import ./echo_by_command { CommandEcho }
+import ./echo_by_terminal { TerminalEcho }
 import ./escapes
 import ./interruption { Interruption }
 import ./keys { ends_answer, ends_line }
 import ./line { Line, Span }
-import ./terminal_echo { TerminalEcho }
 import ./wording { ends_in_password_word, names_password }
 
 // A whole line as the audience reads it, in which * stands for any text.
@@ -56,7 +56,7 @@ pub type Tracker {
   // How the unasked questions end that the due milestone may spell out.
   cues: List<List<u8>> = [],
   terminal_echo: TerminalEcho,
-  own_echo: EchoWatch,
+  command_echo: CommandEcho,
   interruption: Interruption,
   // For each byte so far, how many milestones had been reached before it.
   reached_before: ProofOnly<List<Int>> = proof_only([]),
@@ -84,7 +84,7 @@ pub fn Tracker.new(milestones: [Milestone]) -> Tracker {
     line: Line.new(),
     dialogue: Dialogue.new(),
     terminal_echo: TerminalEcho.new(),
-    own_echo: EchoWatch.new(),
+    command_echo: CommandEcho.new(),
     interruption: Interruption.new(),
   }
 }
@@ -185,7 +185,11 @@ pub fn Tracker.await_echo(edit self, keys: [u8], terminal: TerminalModes?) {
 
   @interruption.hear_keys(@line.text else [], keys, terminal?.has(:icanon) == false)
   if terminal is some(modes) { @terminal_echo.add_keys(keys, modes) }
-  if terminal?.has(:echo) == true { @own_echo = EchoWatch.new() } else { @own_echo.add_keys(keys) }
+  if terminal?.has(:echo) == true {
+    @command_echo = CommandEcho.new()
+  } else {
+    @command_echo.add_keys(keys)
+  }
 }
 
 fn Tracker.keep_own_text(edit self) {
@@ -215,7 +219,7 @@ fn Tracker.start_line(edit self, was_milestone: Bool) {
   @unbroken = none
   @dialogue.end_line(@line.end() else [], @reached, was_milestone)
   @interruption.start_line(is_echo_awaited: @terminal_echo.awaited_bytes() > 0)
-  @dialogue.start_line(@terminal_echo.awaited_bytes() + @own_echo.awaited_bytes())
+  @dialogue.start_line(@terminal_echo.awaited_bytes() + @command_echo.awaited_bytes())
   if was_milestone { @update_cues() }
 }
 
@@ -339,7 +343,7 @@ fn Tracker.add_terminal_echo(edit self, byte: u8) {
 }
 
 fn Tracker.add_text(edit self, byte: u8) {
-  is_echo = @own_echo.read_byte(byte)
+  is_echo = @command_echo.read_byte(byte)
   if byte == '\n' {
     return if is_echo { @break_line(is_from_terminal: false) } else { @end_line() }
   }

@@ -5,7 +5,7 @@
 import ./actor { pieces_in }
 import ./cast { News }
 import ./characters { rubout }
-import ./echo { add_echo }
+import ./echo_by_command { add_echo }
 import ./keys { ends_answer }
 import ./milestones { Piece, joined }
 import ./presses

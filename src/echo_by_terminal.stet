@@ -1,10 +1,11 @@
-// Tells a terminal's echo of the speaker's keys from its command's own output.
+// Tells the echo by a command's terminal from that command's own output. This isn't the speaker's
+// terminal, which echoes nothing.
 //
 // The echo is known in advance, and is the very next output, unless some of the command's own was
 // still on its way.
 import exec { TerminalModes }
 import ./characters { backspace }
-import ./discipline { Discipline, echoes }
+import ./echo_by_terminal_rules { Discipline, echoes }
 
 // More than the echo of all the input that can be queued for a command.
 const max_awaited_bytes = 4 << 20

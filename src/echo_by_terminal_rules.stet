@@ -1,4 +1,5 @@
-// Works out what a Linux terminal echoes for each key, as its line discipline does.
+// Works out what a Linux terminal echoes for each key, as its line discipline does. That's how
+// TerminalEcho knows what to expect.
 import exec { TerminalModes }
 import ./characters { erase_character, last_word_start, rubout }
 

@@ -2,13 +2,13 @@
 //
 // If its terminal isn't echoing, a command may do that itself, on the line where they're typed.
 import ./characters { erase_character, last_word_start, rubout }
-import ./discipline { max_typed_bytes }
+import ./echo_by_terminal_rules { max_typed_bytes }
 
 // Backspace, Ctrl-U and Ctrl-W are each expected as this byte, which stands for any number of
 // rubouts.
 const erase: u8 = 0x7f
 
-pub type EchoWatch {
+pub type CommandEcho {
   // The echo of the latest keys, and how much of it has come.
   expected: List<u8> = [],
   seen: Size = 0,
@@ -18,23 +18,23 @@ pub type EchoWatch {
 }
   claim @seen <= @expected.size
 
-pub fn EchoWatch.new() -> EchoWatch { EchoWatch {} }
+pub fn CommandEcho.new() -> CommandEcho { CommandEcho {} }
 
-pub fn EchoWatch.awaited_bytes(self) -> Size { @expected.size - @seen }
+pub fn CommandEcho.awaited_bytes(self) -> Size { @expected.size - @seen }
 
 // Notes keys that are being written to a terminal that won't echo them.
-pub fn EchoWatch.add_keys(edit self, keys: [u8]) {
+pub fn CommandEcho.add_keys(edit self, keys: [u8]) {
   // An echo that was missed, or never came, mustn't stand in the way of these.
   if @overtaken_by is not none or @awaited_bytes() > max_typed_bytes { @seen = @expected.size }
 
-  self = EchoWatch { expected: copy @expected[@seen..] }
+  self = CommandEcho { expected: copy @expected[@seen..] }
   for key in keys {
     if key is 0x7f | 0x15 | 0x17 { @expected.push(erase) } else { add_echo(edit @expected, key) }
   }
 }
 
 // Reads the next byte of text, and returns whether it's echo.
-pub fn EchoWatch.read_byte(edit self, byte: u8) -> Bool {
+pub fn CommandEcho.read_byte(edit self, byte: u8) -> Bool {
   // Only the echo of a key is taken for echo, and only once.
   claim if result and byte is not ' ' | 0x08 { @awaited_bytes() < (old self).awaited_bytes() }
 
@@ -45,7 +45,7 @@ pub fn EchoWatch.read_byte(edit self, byte: u8) -> Bool {
 }
 
 // Moves past this byte, if it's the next one that's expected.
-fn EchoWatch.advance(edit self, byte: u8) -> Bool {
+fn CommandEcho.advance(edit self, byte: u8) -> Bool {
   while @expected.get(@seen) == erase {
     if byte == rubout[@rubout_bytes_seen] {
       @rubout_bytes_seen = (@rubout_bytes_seen + 1) % rubout.size
