@@ -3,9 +3,8 @@
 // A terminal echoes keys at once, so if the command is still busy they land at the start of
 // whatever it prints next. And a question's line is usually ended by the echo of Enter. If that
 // came before the question, or was hidden, whatever the command prints next shares the line.
-import ./echo_by_command { type_key }
 import ./echo_by_terminal_rules { max_typed_bytes }
-import ./keys { interrupt }
+import ./typed_line { TypedLine }
 import ./wording { is_plain_question }
 
 // A stand-in may never ask a question, and each line that it prints is compared with all of them.
@@ -49,11 +48,9 @@ pub data Asked { question: Question, end: Size, is_late: Bool }
 // current line, without escape sequences.
 pub type Dialogue {
   // The line that the speaker is typing, as a terminal echoes it.
-  typed: List<u8> = [],
+  typed: TypedLine,
   // How much of that belongs to earlier lines.
   spent_bytes: Size = 0,
-  // How much of it a Ctrl-C has thrown away.
-  discarded_bytes: Size = 0,
   // The answered question that the command's own text ends in, if it's known to.
   pub readonly asked: Asked? = none,
   // The questions that have been answered, but that this command hasn't been seen to ask.
@@ -82,7 +79,7 @@ type Exchange {
 // before that.
 data Opening { starts: List<Int>, asked: List<Int> }
 
-pub fn Dialogue.new() -> Dialogue { Dialogue {} }
+pub fn Dialogue.new() -> Dialogue { Dialogue { typed: TypedLine.new(:echoed) } }
 
 // Returns the question that the command is showing, if its line has anything but old ones and echo.
 pub fn Dialogue.question(
@@ -134,45 +131,37 @@ pub fn Dialogue.hear_typing(edit self, line: [u8], keys: [u8], answered: Questio
   }
 
   for key in keys {
-    if @typed.size >= max_typed_bytes {
-      @typed.clear()
+    if @typed.text.size >= max_typed_bytes {
+      _ = @typed.end()
       @spent_bytes = 0
-      @discarded_bytes = 0
     }
 
     match key {
       '\r' | '\n' => {
         @update_answer(is_entered: true)
-        entered = replace(edit @typed, [])
+        entered = @typed.end()
         if edit @exchange is some(exchange) and exchange.answer is some([]) {
           exchange.answer = entered
         }
       }
-      else => type_key(edit @typed, key)
+      else => @typed.press(key)
     }
 
-    @spent_bytes = min(@spent_bytes, @typed.size)
-    if key == interrupt or @discarded_bytes > @typed.size { @discarded_bytes = @typed.size }
+    @spent_bytes = min(@spent_bytes, @typed.text.size)
   }
 
   if answered is not none { @update_answer(is_entered: false) }
 }
 
 fn Dialogue.update_answer(edit self, is_entered: Bool) {
-  if edit @asked is some(asked) {
-    asked.question.answer.update(@typed, @discarded_bytes, is_entered)
-  }
-
-  if edit @unasked.last() is some(question) {
-    question.answer.update(@typed, @discarded_bytes, is_entered)
-  }
+  if edit @asked is some(asked) { asked.question.answer.update(@typed, is_entered) }
+  if edit @unasked.last() is some(question) { question.answer.update(@typed, is_entered) }
 }
 
-fn Answer.update(edit self, typed: [u8], discarded_bytes: Size, is_entered: Bool) {
+fn Answer.update(edit self, typed: TypedLine, is_entered: Bool) {
   if @is_entered { return }
   @is_entered = is_entered
-  start = min(max(@start, discarded_bytes), typed.size)
-  if @echo is not :hidden { @text = typed[start..] }
+  if @echo is not :hidden { @text = typed.answer(@start) }
 }
 
 // Returns how the unasked questions with such a prompt will end, when they're asked.
@@ -245,7 +234,7 @@ pub fn Dialogue.text_starts(self, line: [u8], section: Size) -> List<Int> {
   claim if @exchange is some(exchange) and exchange.answer is none { result.has(0) }
 
   // With no typing and no question to account for it, no start of a line is read past.
-  claim if @exchange is none and @typed.is_empty() and @unasked.is_empty() { result == [0] }
+  claim if @exchange is none and @typed.text.is_empty() and @unasked.is_empty() { result == [0] }
 
   starts = @opening(line).starts
   if @end_before_answer(line) is some(end) { return starts.filter(start => start < end) }
@@ -287,14 +276,16 @@ pub fn Dialogue.end_line(edit self, take line: List<u8>, section: Size, is_miles
 
 // Notes that only this much of the typing may yet be echoed, on the next line.
 pub fn Dialogue.start_line(edit self, awaited_bytes: Size) {
-  @spent_bytes = max(@typed.size - awaited_bytes, 0)
+  @spent_bytes = max(@typed.text.size - awaited_bytes, 0)
 }
 
 // Reads past the questions, in their order, and the echo that the line starts with.
 fn Dialogue.opening(self, line: [u8]) -> Opening {
   claim result.starts.first() == 0
   claim every start in result.starts { 0 <= start <= line.size }
-  claim if @exchange is none and @typed.is_empty() and @unasked.is_empty() { result.starts == [0] }
+  claim if @exchange is none and @typed.text.is_empty() and @unasked.is_empty() {
+    result.starts == [0]
+  }
 
   var opening = Opening { starts: [0], asked: [] }
   if @exchange is some(exchange) and line.starts_with(exchange.settled) {
@@ -309,7 +300,7 @@ fn Dialogue.opening(self, line: [u8]) -> Opening {
       echo_start = line.size - rest.size
       opening.asked.push(found)
       opening.starts.push(echo_start)
-    } else if at < line.size and @typed[@spent_bytes..].contains(line[echo_start..at + 1]) {
+    } else if at < line.size and @typed.text[@spent_bytes..].contains(line[echo_start..at + 1]) {
       opening.starts.push(at + 1)
     } else {
       return opening

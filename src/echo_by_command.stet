@@ -1,8 +1,10 @@
 // Picks a command's own echo of the speaker's keys out of its text.
 //
 // If its terminal isn't echoing, a command may do that itself, on the line where they're typed.
-import ./characters { erase_character, last_word_start, rubout }
+import ./characters { rubout }
 import ./echo_by_terminal_rules { max_typed_bytes }
+import ./keys { erases }
+import ./typed_line { add_echo }
 
 // Backspace, Ctrl-U and Ctrl-W are each expected as this byte, which stands for any number of
 // rubouts.
@@ -23,13 +25,13 @@ pub fn CommandEcho.new() -> CommandEcho { CommandEcho {} }
 pub fn CommandEcho.awaited_bytes(self) -> Size { @expected.size - @seen }
 
 // Notes keys that are being written to a terminal that won't echo them.
-pub fn CommandEcho.add_keys(edit self, keys: [u8]) {
+pub fn CommandEcho.add_keys(edit self, typed: [u8]) {
   // An echo that was missed, or never came, mustn't stand in the way of these.
   if @overtaken_by is not none or @awaited_bytes() > max_typed_bytes { @seen = @expected.size }
 
   self = CommandEcho { expected: copy @expected[@seen..] }
-  for key in keys {
-    if key is 0x7f | 0x15 | 0x17 { @expected.push(erase) } else { add_echo(edit @expected, key) }
+  for key in typed {
+    if erases(key) { @expected.push(erase) } else { add_echo(edit @expected, key) }
   }
 }
 
@@ -58,24 +60,4 @@ fn CommandEcho.advance(edit self, byte: u8) -> Bool {
   if @expected.get(@seen) != byte { return false }
   @seen += 1
   true
-}
-
-// Edits the echo of a line that's being typed.
-pub fn type_key(edit typed: List<u8>, key: u8) {
-  match key {
-    0x7f => erase_character(edit typed)             // The backspace key sends this.
-    0x15 => typed.clear()                           // Ctrl-U
-    0x17 => typed.truncate(last_word_start(typed))  // Ctrl-W
-    0x04 | 0x11 | 0x13 => {}                        // Ctrl-D, Ctrl-Q and Ctrl-S show nothing.
-    else => add_echo(edit typed, key)
-  }
-}
-
-// Adds what a terminal shows for this key.
-pub fn add_echo(edit text: List<u8>, key: u8) {
-  match key {
-    '\r' | '\n' => text.extend("\r\n")
-    '\t' | ' '..=0xff => text.push(key)
-    else => text.extend(['^', key + '@'])
-  }
 }

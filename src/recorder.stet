@@ -5,11 +5,11 @@
 import ./actor { pieces_in }
 import ./cast { News }
 import ./characters { rubout }
-import ./echo_by_command { add_echo }
 import ./keys { ends_answer }
 import ./milestones { Piece, joined }
 import ./presses
 import ./recording { Frame, output_of }
+import ./typed_line { add_echo }
 import ./typist { Typing }
 
 // What a password prompt may draw for a key.
