@@ -3,6 +3,18 @@
 // Section 0 runs from the start through the first milestone's line, section 1 from there through
 // the second's, and so on. So a command that has reached n milestones has completed the sections
 // below n, and is writing section n.
+//
+// The hard part is that the output also has the echo of the speaker's keys, which is no milestone.
+// A Tracker sorts that out, first for each byte and then for each line.
+//
+// - TerminalEcho says whether a byte is the echo by the command's terminal, which is known exactly.
+// - CommandEcho says whether it's the command's own echo, as from readline, which is only a guess.
+// - The Line keeps the text as it's shown, and where the terminal's echo is in that.
+// - The Dialogue says where the command's own text may start, after any questions and typing.
+// - The Interruption says whether the line ends in what a Ctrl-C left.
+//
+// The last two each keep a TypedLine. The Dialogue's has the keys once they're meant for the
+// command, and the Interruption's once they've gone to its terminal.
 part spelled
 
 import exec { TerminalModes }
@@ -257,8 +269,9 @@ fn Tracker.find_milestone(self) -> Size? {
     every at in @reached..@milestones.size {
       if at <= (result else at) {
         (result == at)
-          == (starts.any(start => reads_as(@milestones[at], line, start, @line.echo))
-            or (@unbroken_text() is some(own) and matches(@milestones[at], own)))
+          == ((@readings().shown is not none
+              and starts.any(start => reads_as(@milestones[at], line, start, @line.echo)))
+            or (@readings().unbroken is some(own) and matches(@milestones[at], own)))
       }
     }
   }
@@ -271,34 +284,39 @@ fn Tracker.find_milestone(self) -> Size? {
   line = try @line.text
   if @unbroken is none and @line.echo == Span { start: 0, end: line.size } { return none }
   if @spells_due_milestone() { return @reached }
-  starts = @text_starts(line)
+  readings = @readings()
+  starts: List<Int> = if readings.shown is none { [] } else { @text_starts(line) }
   skipped = try @milestones[@reached..].find_where(milestone => {
     starts.any(start => reads_as(milestone, line, start, @line.echo))
-      or (@unbroken_text() is some(own) and matches(milestone, own))
+      or (readings.unbroken is some(own) and matches(milestone, own))
   })
 
   @reached + skipped
 }
 
-// A command that redraws its line has drawn the answer that a Ctrl-C cut short as if it were its
-// own.
-fn Tracker.unbroken_text(self) -> [u8]? {
-  text = try @unbroken?.text
-  is_cut = @line.echo is none and @interruption.ends(@line.text else [])
-  if is_cut { @interruption.without_answer(text) } else { text }
+// The two texts that may make the current line a milestone: the line as it's shown, and as it would
+// read if no typing had broken into it.
+data Readings { shown: [u8]? = none, unbroken: [u8]? = none }
+
+// This is the one place where a Ctrl-C changes how a line is matched. A line that ends in what one
+// left only counts as it would read without the typing.
+fn Tracker.readings(self) -> Readings {
+  claim result.shown
+    == if @line.text is some(line) and @interruption.ends(line) { none } else { @line.text }
+
+  line = @line.text else return Readings {}
+  if not @interruption.ends(line) { return Readings { shown: line, unbroken: @unbroken?.text } }
+  text = @unbroken?.text else return Readings {}
+
+  // A command that redraws its line has drawn the answer that was cut short as if it were its own.
+  Readings { unbroken: if @line.echo is none { @interruption.without_answer(text) } else { text } }
 }
 
-// Returns each place where the command's own text may start, in a line that has ended. One that
-// ends in what a Ctrl-C left has none, so it only counts as it would read without the echo.
+// Returns each place where the command's own text may start, in a line that has ended.
 fn Tracker.text_starts(self, line: [u8]) -> List<Int> {
   claim every start in result { 0 <= start <= line.size }
-  claim if @interruption.ends(line) {
-    result.is_empty()
-  } else if @line.echo is none {
-    result == @dialogue.text_starts(line, @reached)
-  }
+  claim if @line.echo is none { result == @dialogue.text_starts(line, @reached) }
 
-  if @interruption.ends(line) { return [] }
   var starts = @dialogue.text_starts(line, @reached)
   if @line.echo is some(echo) and echo.end < line.size and not echo.is_mixed {
     if @unbroken is none or echo.start == 0 { starts.push(echo.end) }

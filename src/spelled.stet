@@ -6,8 +6,8 @@ part of milestones
 fn Tracker.spells_due_milestone(self) -> Bool {
   asked = @dialogue.asked else return false
   milestone = @milestones.get(@reached) else return false
-  shown = @line.text else return false
-  if @line.echo == Span { start: 0, end: shown.size } or @interruption.ends(shown) { return false }
+  shown = @readings().shown else return false
+  if @line.echo == Span { start: 0, end: shown.size } { return false }
   prompt = asked.question.prompt()
   line = concat([prompt, asked.question.answer.text])
   echo: Span? = if line == prompt { none } else { Span { start: prompt.size, end: line.size } }
