@@ -1,5 +1,6 @@
 // These tests run the real main on a simulated machine, with scripted commands and simulated time.
 import exec { Script, ScriptStep }
+import json
 import sim
 import tasks
 import ./recording { Recording }
@@ -10,13 +11,44 @@ import server/scenarios {
 
 with scenarios
 
-const plan = `{"live": "live", "stand_in": "offline", "milestones": ["A", "B"]}`
+// What a demo's folder starts with. Its commands only name scripts, which each test supplies.
+data Talk {
+  live: Text = "live",
+  stand_in: Text? = "offline",
+  milestones: List<Text> = ["A", "B"],
+  // This goes in demo.json as it is, so that it can be any JSON.
+  offer_after: Text? = none,
+  // The longest pause in each section, if it has been rehearsed.
+  pauses_ms: List<Int>? = none,
+}
+
+const unrehearsed = Talk {}
 
 // After this rehearsal, a silence of more than 4s is unusual.
-const rehearsed = `{"rehearsals": [{"longest_pauses_ms": [500, 2000, 0]}]}`
+const rehearsed = Talk { pauses_ms: [500, 2000, 0] }
 
-fn with_demo(scene: fn()) {
-  scenarios.run(main, autostart: false, files: [("talk/demo.json", plan)], scene)
+fn Talk.files(self) -> List<(Text, Text)> {
+  var plan = "\"live\": {json.encode(@live)}, \"milestones\": {json.encode(@milestones)}"
+  if @stand_in is some(line) { plan += ", \"stand_in\": {json.encode(line)}" }
+  if @offer_after is some(value) { plan += ", \"offer_after\": {value}" }
+  var files: List<(Text, Text)> = [("talk/demo.json", "\{{plan}}")]
+  if @pauses_ms is some(pauses) {
+    timings = `{"rehearsals": [{"longest_pauses_ms": ` + json.encode(pauses) + "}]}"
+    files.push(("talk/rehearsals.json", timings))
+  }
+
+  files
+}
+
+fn with_demo(talk: Talk, scene: fn()) {
+  files = talk.files()
+  borrowed = files.map(((path, contents)) => (path[..], contents.bytes))
+  scenarios.run(main, autostart: false, files: borrowed, scene)
+}
+
+// Changes the demo in the middle of a scene. Files that it has no part in stay as they are.
+fn change_demo(talk: Talk) {
+  for (path, contents) in talk.files() { write_file(path, contents) }
 }
 
 fn script(command: Str, steps: [ScriptStep], code: Int = 0) {
@@ -26,9 +58,9 @@ fn script(command: Str, steps: [ScriptStep], code: Int = 0) {
 fn speaker_log() -> Text { read_file("talk/speaker.log") else "" }
 
 test "timings lists each section's longest pause" {
-  with_demo(() => {
+  with_demo(unrehearsed, () => {
     expect run_command("timings talk").stdout == "This demo hasn't been rehearsed.\n"
-    write_file("talk/rehearsals.json", rehearsed)
+    change_demo(rehearsed)
     expect run_command("timings talk").stdout == """
       Longest pauses in 1 rehearsal:
           0.5s  before "A"
@@ -49,7 +81,7 @@ table Mistake | file: Str         | contents: Str                               
 
 test "a mistake in the folder's files is reported" {
   mistake = each(Mistake.all)
-  with_demo(() => {
+  with_demo(unrehearsed, () => {
     write_file("talk/{mistake.file}", mistake.contents)
     result = run_command("timings talk")
     expect result.exit_code == 2 and result.stderr.contains(mistake.message)
@@ -57,7 +89,7 @@ test "a mistake in the folder's files is reported" {
 }
 
 test "a wrong command line is refused" {
-  with_demo(() => {
+  with_demo(unrehearsed, () => {
     result = run_command(each("", "show", "show talk talk", "dance", "dance talk"))
     expect result.exit_code == 2 and result.stdout == "" and not result.stderr.is_blank()
     expect Exec.calls.is_empty()
@@ -65,15 +97,14 @@ test "a wrong command line is refused" {
 }
 
 test "a missing folder is reported" {
-  with_demo(() => {
+  with_demo(unrehearsed, () => {
     stderr = "spare: \"other/demo.json\": no such file or folder\n"
     expect run_command("timings other") == CommandResult { exit_code: 2, stderr }
   })
 }
 
 test "a rehearsal shows the live command, and adds its pauses to the timings" {
-  with_demo(() => {
-    write_file("talk/rehearsals.json", rehearsed)
+  with_demo(rehearsed, () => {
     script("live", [:sleep(3s), :stdout("A\n"), :stderr("oops\n"), :sleep(1s), :stdout("B\n")])
     script("offline", [:stdout("canned\nA\nB\n"), :stderr("half a line")])
     stdout = """
@@ -95,7 +126,7 @@ test "a rehearsal shows the live command, and adds its pauses to the timings" {
 
 test "a rehearsal isn't saved if the live command fails or misses a milestone" {
   (output, code) = each(("A\nB\n", 3), ("A\n", 0))
-  with_demo(() => {
+  with_demo(unrehearsed, () => {
     script("live", [:stdout(output)], code)
     script("offline", [:stdout("A\nB\n")])
     expect run_command("rehearse talk").exit_code == 1
@@ -104,7 +135,7 @@ test "a rehearsal isn't saved if the live command fails or misses a milestone" {
 }
 
 test "a rehearsal waits for the stand-in, and says if it falls short" {
-  with_demo(() => {
+  with_demo(unrehearsed, () => {
     script("live", [:stdout("A\nB\n")])
     script("offline", [:sleep(1m), :stdout("A\n")])
     result = run_command("rehearse talk")
@@ -114,12 +145,7 @@ test "a rehearsal waits for the stand-in, and says if it falls short" {
   })
 }
 
-fn declare(milestones: [Text]) {
-  write_file("talk/demo.json", plan.replace(`A", "B`, milestones.join(`", "`)))
-}
-
-fn rehearse_with(milestones: [Text], live: Str, offline: Str) -> CommandResult {
-  declare(milestones)
+fn rehearse_lines(live: Str, offline: Str) -> CommandResult {
   for (command, output, pause) in [("live", live, 1s), ("offline", offline, 900ms)] {
     script(
       command,
@@ -137,8 +163,8 @@ fn complaint(command: Str, due: Str, printed: Str) -> Text {
 const early_done = "Done\nBuilt\nUploaded\nDone\n"
 
 test "a rehearsal is refused if a later milestone's line also comes early" {
-  with_demo(() => {
-    result = rehearse_with(["Built", "Uploaded", "Done"], early_done, early_done)
+  with_demo(Talk { milestones: ["Built", "Uploaded", "Done"] }, () => {
+    result = rehearse_lines(early_done, early_done)
     expect result.exit_code == 1 and result.stdout == early_done
     expect result.stderr.contains(complaint("live command", "Built", "Done"))
     expect run_command("timings talk").stdout == "This demo hasn't been rehearsed.\n"
@@ -146,17 +172,16 @@ test "a rehearsal is refused if a later milestone's line also comes early" {
 }
 
 test "a rehearsal passes if the early line is a milestone too" {
-  with_demo(() => {
-    expect rehearse_with(["Done", "Built", "Uploaded", "Done"], early_done, early_done).exit_code
-      == 0
+  with_demo(Talk { milestones: ["Done", "Built", "Uploaded", "Done"] }, () => {
+    expect rehearse_lines(early_done, early_done).exit_code == 0
     expect run_command("timings talk").stdout.contains("1 rehearsal")
   })
 }
 
 test "a rehearsal is refused if a middle milestone is misspelled" {
-  with_demo(() => {
+  with_demo(Talk { milestones: ["Built", "Uplaoded", "Done"] }, () => {
     output = "Built\nUploaded\nDone\n"
-    result = rehearse_with(["Built", "Uplaoded", "Done"], output, output)
+    result = rehearse_lines(output, output)
     expect result.exit_code == 1 and read_file("talk/rehearsals.json") is none
     expect result.stderr.contains(complaint("live command", "Uplaoded", "Done"))
     expect not speaker_log().contains(`reached 2/3, "Uplaoded"`)
@@ -164,17 +189,17 @@ test "a rehearsal is refused if a middle milestone is misspelled" {
 }
 
 test "a rehearsal is refused, but saved, if only the stand-in passes over a milestone" {
-  with_demo(() => {
+  with_demo(Talk { milestones: ["Built", "Uploaded", "Done"] }, () => {
     live = "Built\nUploaded\nBuilt\nDone\n"
-    result = rehearse_with(["Built", "Uploaded", "Done"], live, "Built\nDone\n")
+    result = rehearse_lines(live, "Built\nDone\n")
     expect result.exit_code == 1 and result.stderr == complaint("stand-in", "Uploaded", "Done")
     expect run_command("timings talk").stdout.contains("1 rehearsal")
   })
 }
 
 test "a stand-in that passes over a milestone runs to its end, though the live command failed" {
-  with_demo(() => {
-    result = rehearse_with(["A", "B"], each("B\n", "A\n"), "B\nslow\nslow\n")
+  with_demo(Talk { milestones: ["A", "B"] }, () => {
+    result = rehearse_lines(each("B\n", "A\n"), "B\nslow\nslow\n")
     expect result.exit_code == 1 and result.stderr.contains(complaint("stand-in", "A", "B"))
     expect speaker_log().contains("stand-in exited with 0")
   })
@@ -208,8 +233,8 @@ test "a rehearsal passes just if both commands print every milestone in order" (
 ) {
   live = live_start + Step.all[each(0, 3)..]
   offline = offline_start + Step.all[each(0, 3)..]
-  with_demo(() => {
-    result = rehearse_with(Step.all.map(step => "{step.name}"), lines_of(live), lines_of(offline))
+  with_demo(Talk { milestones: Step.all.map(step => "{step.name}") }, () => {
+    result = rehearse_lines(lines_of(live), lines_of(offline))
     expect result.exit_code == if is_in_order(live) and is_in_order(offline) { 0 } else { 1 }
     expect (read_file("talk/rehearsals.json") is not none) == is_in_order(live)
     expect result.stdout.starts_with(lines_of(live))
@@ -234,8 +259,7 @@ test "a rehearsal passes just if both commands print every milestone in order" (
 
 test "a show carries on past a milestone that's passed over, and logs it as that" (start: Steps) {
   printed = start + [Step.done]
-  with_demo(() => {
-    declare(Step.all.map(step => "{step.name}"))
+  with_demo(Talk { ..rehearsed, milestones: Step.all.map(step => "{step.name}") }, () => {
     spare = start_show([:sleep(1s), :stdout(lines_of(printed))], [:stdout(lines_of(printed))])
     expect spare.wait_for_exit(5s) == 0
     for label in ["live", "stand-in"] { expect_true_log(label, printed) }
@@ -243,7 +267,7 @@ test "a show carries on past a milestone that's passed over, and logs it as that
 }
 
 test "two rehearsals at once are both saved" {
-  with_demo(() => {
+  with_demo(unrehearsed, () => {
     for command in ["live", "offline"] { script(command, [:sleep(1s), :stdout("A\nB\n")]) }
     expect tasks.map_index(2, _ => run_command("rehearse talk").exit_code) == [0, 0]
     expect run_command("timings talk").stdout.contains("2 rehearsals")
@@ -251,7 +275,7 @@ test "two rehearsals at once are both saved" {
 }
 
 test "both commands get what's typed, and then the end of the input" {
-  with_demo(() => {
+  with_demo(unrehearsed, () => {
     script("live", [:read_until("Ada\n"), :stdout("A\nB\n"), :sleep(1s)])
     script("offline", [:sleep(1m), :read_until("yes\u{4}\u{4}"), :stdout("A\nB\n")])
     expect run_command("rehearse talk", input: "A\u{14}da\nyes").exit_code == 0
@@ -260,16 +284,17 @@ test "both commands get what's typed, and then the end of the input" {
 }
 
 test "a rehearsal that's given up on isn't saved" {
-  with_demo(() => {
+  with_demo(unrehearsed, () => {
     for command in ["live", "offline"] { script(command, [:stdout("A\nB\n"), :sleep(1h)]) }
     spare = start_command("rehearse talk")
     _ = tasks.sleep(1m)
-    spare.type_text("\u{1c}")
+    spare.type_text(quit_key)
     expect spare.wait_for_exit(5s) == 1 and read_file("talk/rehearsals.json") is none
   })
 }
 
 const switch_key = "\u{14}"
+const quit_key = "\u{1c}"
 const ctrl_c = "\u{3}"
 const closing = "\r\n=== That was the offline stand-in ===\r\n"
 
@@ -279,17 +304,29 @@ fn notice(place: Str) -> Text {
 
 fn pass(time: Duration) { _ = tasks.sleep(time) }
 
-fn start_show(live: [ScriptStep], offline: [ScriptStep], live_code: Int = 0) -> HostProcess {
-  write_file("talk/rehearsals.json", rehearsed)
+fn start_show(
+  live: [ScriptStep],
+  offline: [ScriptStep] = [],
+  live_code: Int = 0,
+  has_terminal: Bool = false,
+) -> HostProcess {
   script("live", live, live_code)
   script("offline", offline)
-  start_command("show talk")
+  start_command("show talk", has_terminal: has_terminal)
+}
+
+// Types each of these in one go, a second after the last.
+fn type_in_turn(spare: HostProcess, inputs: [Text]) {
+  for input in inputs {
+    pass(1s)
+    spare.type_text(input)
+  }
 }
 
 const canned: List<ScriptStep> = [:stdout("canned 0\nA\ncanned 1\nB\ncanned 2\n")]
 
 test "a show that goes well has only the live command's output" {
-  with_demo(() => {
+  with_demo(rehearsed, () => {
     live: List<ScriptStep> = [
       :stderr("oops\n"),
       :sleep(2s),
@@ -306,7 +343,7 @@ test "a show that goes well has only the live command's output" {
 }
 
 test "a stall prompts an offer, whatever errors come, and the switch goes on from the milestone" {
-  with_demo(() => {
+  with_demo(rehearsed, () => {
     live: List<ScriptStep> = [
       :stdout("real 0\nA\nreal"),
       :sleep(3s),
@@ -328,17 +365,15 @@ test "a stall prompts an offer, whatever errors come, and the switch goes on fro
 }
 
 test "with no rehearsal, the speaker is warned, and no silence prompts an offer" {
-  with_demo(() => {
-    script("live", [:sleep(10m), :stdout("A\nB\n")])
-    script("offline", canned)
-    spare = start_command("show talk")
+  with_demo(unrehearsed, () => {
+    spare = start_show([:sleep(10m), :stdout("A\nB\n")], canned)
     expect spare.wait_for_exit(1h) == 0 and spare.stderr().contains("not rehearsed")
     expect not speaker_log().contains("OFFER")
   })
 }
 
 test "an offer is taken back if the live command wakes up" {
-  with_demo(() => {
+  with_demo(rehearsed, () => {
     spare = start_show([:sleep(10s), :stdout("A\n"), :sleep(1s), :stdout("B\n")], canned)
     expect spare.wait_for_exit(1m) == 0 and spare.stdout() == "A\nB\n"
     expect speaker_log().count("OFFER") == 1 and speaker_log().contains("no need to switch")
@@ -346,7 +381,7 @@ test "an offer is taken back if the live command wakes up" {
 }
 
 test "a switch waits for a slow stand-in, which then gets the typing alone" {
-  with_demo(() => {
+  with_demo(rehearsed, () => {
     offline: List<ScriptStep> = [:sleep(1m), :stdout("A\n"), :read_until("go\n"), :stdout("B\n")]
     spare = start_show([:stdout("A\n"), :sleep(1h)], offline)
     pass(1s)
@@ -361,7 +396,7 @@ test "a switch waits for a slow stand-in, which then gets the typing alone" {
 }
 
 test "a live command that outlasts SIGTERM is neither seen nor typed at after the switch" {
-  with_demo(() => {
+  with_demo(unrehearsed, () => {
     stubborn: List<ScriptStep> = [:sleep(2s), :stdout("late\nA\n"), :read_to_end]
     Exec.register("sh", Script { steps: stubborn, ignores_signals: true }, ["live"])
     script("offline", [:read_until("go\n"), :sleep(5s), :stdout("A\nB\n")])
@@ -376,7 +411,7 @@ test "a live command that outlasts SIGTERM is neither seen nor typed at after th
 }
 
 test "a live command that crashes prompts an offer at once" {
-  with_demo(() => {
+  with_demo(rehearsed, () => {
     spare = start_show([], canned, live_code: 1)
     pass(100ms)
     expect speaker_log().contains("OFFER: the live command has stopped short")
@@ -387,17 +422,17 @@ test "a live command that crashes prompts an offer at once" {
 }
 
 test "after a crash, Ctrl-\\ or the end of the input declines the offer" {
-  with_demo(() => {
+  with_demo(rehearsed, () => {
     spare = start_show([:stdout("A\n")], canned, live_code: 1)
     pass(1s)
-    if each(some("\u{1c}"), none) is some(key) { spare.type_text(key) } else { spare.close_input() }
+    if each(some(quit_key), none) is some(key) { spare.type_text(key) } else { spare.close_input() }
 
     expect spare.wait_for_exit(5s) == 1 and spare.stdout() == "A\n"
   })
 }
 
 test "a stand-in that stopped short isn't switched to, and the live command goes on" {
-  with_demo(() => {
+  with_demo(rehearsed, () => {
     spare = start_show([:stdout("A\n"), :sleep(1m), :stdout("B\n")], [:stdout("canned\n")])
     pass(30s)
     spare.type_text(switch_key)
@@ -407,7 +442,7 @@ test "a stand-in that stopped short isn't switched to, and the live command goes
 }
 
 test "SIGTERM stops both commands, and ends the show" {
-  with_demo(() => {
+  with_demo(rehearsed, () => {
     spare = start_show([:sleep(1h)], [:sleep(1h)])
     pass(1s)
     spare.signal(:term)
@@ -432,7 +467,7 @@ test "whenever the switch comes, each milestone is seen once, and the stand-in a
   offline: [u8; 6],
   delay: u8,
 ) {
-  with_demo(() => {
+  with_demo(rehearsed, () => {
     spare = start_show(timed_sections("real", live), timed_sections("canned", offline))
     pass(Int(delay % 20) * 1s)
     spare.type_text(switch_key)
@@ -447,44 +482,32 @@ test "whenever the switch comes, each milestone is seen once, and the stand-in a
 
 test "a question can be answered after the live command has crashed or been switched from" {
   has_crashed = each(true, false)
-  with_demo(() => {
+  with_demo(rehearsed, () => {
     live: List<ScriptStep> = [:stdout("A\nSite: "), :sleep(if has_crashed { 0s } else { 1h })]
     spare = start_show(live, [:stdout("A\n"), :read_until("\r"), :stdout("x\r\nSite: B\n")], 1)
-    for typed in if has_crashed { ["x\r", switch_key] } else { [switch_key, "x\r"] } {
-      pass(1s)
-      spare.type_text(typed)
-    }
-
+    type_in_turn(spare, if has_crashed { ["x\r", switch_key] } else { [switch_key, "x\r"] })
     expect spare.wait_for_exit(5s) == 0 and spare.stdout().ends_with("Site: B\n" + closing)
   })
 }
 
 test "after the switch, a milestone counts straight after the stand-in's own password" {
-  with_demo(() => {
+  with_demo(rehearsed, () => {
     spare = start_show([:sleep(1h)], [:stdout("A\nPassword: "), :read_until("\r"), :stdout("B\n")])
-    for typed in [switch_key, "hunter2\r"] {
-      pass(1s)
-      spare.type_text(typed)
-    }
-
+    type_in_turn(spare, [switch_key, "hunter2\r"])
     expect spare.wait_for_exit(5s) == 0
   })
 }
 
 test "typing ahead doesn't make a question of an unfinished line" {
-  with_demo(() => {
+  with_demo(rehearsed, () => {
     spare = start_show([:stdout("Not "), :read_until("x"), :stdout("xA\n"), :sleep(1h)], canned)
-    for typed in ["x", switch_key] {
-      pass(1s)
-      spare.type_text(typed)
-    }
-
+    type_in_turn(spare, ["x", switch_key])
     expect spare.wait_for_exit(5s) == 0 and spare.stdout().contains(notice("from the start"))
   })
 }
 
 test "a milestone counts if it's drawn over a spinner, in the way that Node does it" {
-  with_demo(() => {
+  with_demo(rehearsed, () => {
     spare = start_show([:stdout("- working\u{1b}[1G\u{1b}[0KA\n"), :sleep(1h)], canned)
     pass(1s)
     spare.type_text(switch_key)
@@ -571,16 +594,10 @@ test "a stand-in takes over at the matching place, however early or late it asks
   place = reached[reached.size - 1]
   offline = play(writes, rounds, pace) + [:stdout("End\r\n")]
   output = offline.map(step => if step is :stdout(text) { "{text}" } else { "" }).join("")
-  with_demo(() => {
-    declare(reached + ["End"])
+  with_demo(Talk { ..rehearsed, milestones: reached + ["End"] }, () => {
     spare = start_show(play(writes, rounds, [writes.size]) + [:sleep(1h)], offline)
-    for key in (
-      rounds.map(round => "{round.question.answer}\r").join("") + switch_key
-    ).char_list() {
-      pass(1s)
-      spare.type_text("{key}")
-    }
-
+    typed = rounds.map(round => "{round.question.answer}\r").join("") + switch_key
+    type_in_turn(spare, typed.char_list().map(key => "{key}"))
     expect spare.wait_for_exit(2m) == 0
     expect spare.stdout().cut_text(notice("after \"{place}\"")).1
       == (output + closing).split_text("{place}\r\n").last()
@@ -650,9 +667,8 @@ test "a milestone that spells out its question is reached once that's both asked
     )
   }
 
-  with_demo(() => {
+  with_demo(Talk { ..rehearsed, milestones: milestones + ["End"] }, () => {
     Exec.terminal = exec.TerminalModes {}
-    declare(milestones + ["End"])
     spare = start_show(play(writes, rounds, [writes.size]) + [:sleep(1h)], offline + [:sleep(1h)])
     press_each(spare, rounds.map(round => "{round.question.answer}\r").join("") + switch_key)
     pass(10s)
@@ -699,15 +715,10 @@ test "typing ahead doesn't change which lines are milestones" (turns: Turns) {
     }
   }
 
-  with_demo(() => {
+  with_demo(Talk { ..rehearsed, milestones: List.filled(4, "0 failed") }, () => {
     if not commands_echo { Exec.terminal = exec.TerminalModes {} }
-    declare(List.filled(4, "0 failed"))
     spare = start_show(steps, steps)
-    for key in typed {
-      pass(1s)
-      spare.type_text(key)
-    }
-
+    type_in_turn(spare, typed)
     pass(1s)
     for label in ["live", "stand-in"] {
       expect speaker_log().count("{label} reached") == turns.count(turn => turn.is_milestone)
@@ -759,15 +770,10 @@ test "only a command's own lines are milestones, whatever its terminal echoes am
     line.is_milestone or (shape is :exact and line.phrases[1].any(phrase => phrase.keys.has('\r')))
   })
 
-  with_demo(() => {
+  with_demo(Talk { ..rehearsed, milestones: List.filled(4, shape.milestone) }, () => {
     Exec.terminal = exec.TerminalModes {}
-    declare(List.filled(4, shape.milestone))
     spare = start_show(steps + [:sleep(1h)], steps + [:sleep(1h)])
-    for phrase in typed {
-      pass(1s)
-      spare.type_text(phrase)
-    }
-
+    type_in_turn(spare, typed)
     pass(1s)
     for label in ["live", "stand-in"] { expect speaker_log().count("{label} reached") == printed }
   })
@@ -803,8 +809,7 @@ fn play_beats(beats: [Beat], milestone: Beat) -> List<ScriptStep> {
 test "the stand-in gets every key but those from a Ctrl-C that the live command doesn't get past" (
   beats: Beats,
 ) {
-  with_demo(() => {
-    declare(List.filled(beats.size + 1, "Step"))
+  with_demo(Talk { ..rehearsed, milestones: List.filled(beats.size + 1, "Step") }, () => {
     spare =
       start_show(play_beats(beats, :live_milestone), play_beats(beats, :stand_in_milestone), 1)
     var strokes = List<Stroke>(), for_live = "", live = 0, stand_in = 0
@@ -839,7 +844,7 @@ test "the stand-in gets every key but those from a Ctrl-C that the live command 
 }
 
 test "keys that come in together are held, dropped and passed on just as if they came apart" {
-  with_demo(() => {
+  with_demo(rehearsed, () => {
     spare = start_show([:sleep(1h)], [:sleep(1h)])
     spare.type_text("a{ctrl_c}b{switch_key}c{ctrl_c}d")
     pass(100ms)
@@ -849,7 +854,7 @@ test "keys that come in together are held, dropped and passed on just as if they
 
 test "the stand-in gets the end of the input once, whatever a switch drops" {
   (input, expected) = each(("a\n\u{3}b", "a\n\u{4}"), ("a\u{3}b\n", "a\u{4}\u{4}"))
-  with_demo(() => {
+  with_demo(rehearsed, () => {
     offline: List<ScriptStep> = [:sleep(each(0s, 5s)), :stdout("A\n"), :sleep(1h)]
     spare = start_show([:stdout("A\n"), :sleep(1h)], offline)
     pass(1s)
@@ -862,7 +867,7 @@ test "the stand-in gets the end of the input once, whatever a switch drops" {
 
 test "a live command isn't past Ctrl-C just because its last line ends when it dies" {
   (before, after, expected) = each(("A", "^C", ""), ("", "^CA", ctrl_c))
-  with_demo(() => {
+  with_demo(rehearsed, () => {
     live: List<ScriptStep> = [:stdout(before), :read_until(ctrl_c), :stdout(after)]
     spare = start_show(live, [:sleep(1h)], live_code: 130)
     pass(1s)
@@ -915,11 +920,10 @@ test "with Ctrl-C at a hang, the place to switch at depends only on what the liv
     :ignores_it => live.push(:sleep(1h))
   }
 
-  with_demo(() => {
+  with_demo(Talk { ..rehearsed, milestones: ["A", "Site: *", "B"] }, () => {
     var modes = exec.TerminalModes {}
     modes.set([:echo, :icanon], echoer is :terminal)
     Exec.terminal = modes
-    declare(["A", "Site: *", "B"])
     spare = start_show(live, [:stdout("A\r\nSite: main\r\n"), :sleep(1h)], 130)
     press_each(spare, answer + ctrl_c + afterward)
     pass(1s)
@@ -937,9 +941,8 @@ test "a question that Ctrl-C kills stays open, even if it reads as a milestone b
     ("Press Enter", "Press Enter", 0s),
   )
 
-  with_demo(() => {
+  with_demo(Talk { ..rehearsed, milestones: [milestone, "B"] }, () => {
     Exec.terminal = exec.TerminalModes {}
-    declare([milestone, "B"])
     live: List<ScriptStep> = [:stdout(question), :read_until(ctrl_c), :stdout("^C")]
     offline: List<ScriptStep> = [
       :sleep(delay),
@@ -958,38 +961,29 @@ test "a question that Ctrl-C kills stays open, even if it reads as a milestone b
 
 test "an answer that Ctrl-C cut short can be finished before a late stand-in asks" {
   ending = each("^C", "^C\r\n")
-  with_demo(() => {
+  with_demo(Talk { ..rehearsed, milestones: ["Site: blog", "B"] }, () => {
     Exec.terminal = exec.TerminalModes {}
-    declare(["Site: blog", "B"])
     begun: List<ScriptStep> = [:read_until("bl"), :stdout("bl")]
     live = [ScriptStep.stdout("Site: ")].list() + begun + [:read_until(ctrl_c), :stdout(ending)]
     offline = begun + [:read_until("og\r"), :stdout("og\r\n"), :sleep(1s), :stdout("Site: B\r\n")]
     spare = start_show(live, offline, 130)
-    for typed in ["bl", ctrl_c, switch_key, "og\r"] {
-      pass(1s)
-      spare.type_text(typed)
-    }
-
+    type_in_turn(spare, ["bl", ctrl_c, switch_key, "og\r"])
     expect spare.wait_for_exit(5s) == 0 and speaker_log().count("stand-in reached") == 2
   })
 }
 
 test "a question whose answer was dropped can be answered again before a late stand-in asks" {
-  with_demo(() => {
+  with_demo(rehearsed, () => {
     offline: List<ScriptStep> = [:stdout("A\n"), :read_until("\r"), :stdout("x\r\nSite: B\n")]
     live: List<ScriptStep> = [:stdout("A\nSite: "), :read_until("\r"), :stdout("\r\n"), :sleep(1h)]
     spare = start_show(live, offline)
-    for typed in [ctrl_c, "\r", switch_key, "x\r"] {
-      pass(1s)
-      spare.type_text(typed)
-    }
-
+    type_in_turn(spare, [ctrl_c, "\r", switch_key, "x\r"])
     expect spare.wait_for_exit(5s) == 0
   })
 }
 
 test "a rehearsal that has failed doesn't wait for a stand-in that's cut off by Ctrl-C" {
-  with_demo(() => {
+  with_demo(unrehearsed, () => {
     script("live", [each(ScriptStep.read_until(ctrl_c), ScriptStep.sleep(500ms))], 130)
     script("offline", [:stdout("B\n"), :sleep(1h)])
     spare = start_command("rehearse talk")
@@ -1000,13 +994,9 @@ test "a rehearsal that has failed doesn't wait for a stand-in that's cut off by 
 }
 
 test "the terminal's reply to the live command isn't part of the stand-in's answer" {
-  with_demo(() => {
+  with_demo(rehearsed, () => {
     spare = start_show([:stdout("\u{1b}[6nSite: "), :sleep(1h)], [:stdout("Site: "), :read_to_end])
-    for input in ["\u{1b}[1;1R", "blog\r"] {
-      pass(1s)
-      spare.type_text(input)
-    }
-
+    type_in_turn(spare, ["\u{1b}[1;1R", "blog\r"])
     pass(1s)
     expect Exec.stdin_of(1) == "blog\r"
   })
@@ -1045,7 +1035,7 @@ test "the stand-in gets what's typed, and just the replies that it asks for, ear
     expected += typed
   }
 
-  with_demo(() => {
+  with_demo(rehearsed, () => {
     spare = start_show(live + [:read_to_end], offline + [:read_to_end])
     for (query, _) in queries {
       for input in [query.reply, typed] {
@@ -1068,7 +1058,7 @@ test "the stand-in gets what's typed, and just the replies that it asks for, ear
 }
 
 test "a show that pauses just as its rehearsal did prompts no offer" (pauses: [u8; 6]) {
-  with_demo(() => {
+  with_demo(unrehearsed, () => {
     script("live", timed_sections("real", pauses))
     script("offline", canned)
     expect run_command("rehearse talk").exit_code == 0 and run_command("show talk").exit_code == 0
@@ -1119,7 +1109,7 @@ fn expect_offers(practice: Timeline, timeline: Timeline) {
   // A silence may be exactly as long as the patience, so the fakes mustn't add to it.
   sim.set_max_delay(0ms)
   longest = silences(practice, [:live_output]).max() else 0
-  with_demo(() => {
+  with_demo(unrehearsed, () => {
     act_out("rehearse talk", practice)
     act_out("show talk", timeline)
     expect speaker_log().count("OFFER")
@@ -1139,11 +1129,8 @@ test "a silence that's exactly as long as the patience prompts no offer" {
 }
 
 test "on a terminal, the offer is hinted at, and the stand-in is labeled" {
-  with_demo(() => {
-    write_file("talk/rehearsals.json", rehearsed)
-    script("live", [:sleep(1h)])
-    script("offline", [:sleep(1h)])
-    spare = start_command("show talk", has_terminal: true)
+  with_demo(rehearsed, () => {
+    spare = start_show([:sleep(1h)], [:sleep(1h)], has_terminal: true)
     pass(5s)
     expect spare.terminal_output().contains("[Ctrl-T to switch]")
     spare.type_text(switch_key)
@@ -1155,12 +1142,7 @@ test "on a terminal, the offer is hinted at, and the stand-in is labeled" {
   })
 }
 
-const lone_plan = `{"live": "live", "milestones": ["Connected", "Uploaded", "Deployed"]}`
-
-fn with_lone_demo(scene: fn()) {
-  scenarios.run(main, autostart: false, files: [("talk/demo.json", lone_plan)], scene)
-}
-
+const lone = Talk { stand_in: none, milestones: ["Connected", "Uploaded", "Deployed"] }
 const straight_through = "Connected\nUploaded\nDeployed\n"
 
 test "with no stand-in, a rehearsal runs the live command alone" {
@@ -1170,7 +1152,7 @@ test "with no stand-in, a rehearsal runs the live command alone" {
     ("Connected\nDeployed\n", 0, false),
   )
 
-  with_lone_demo(() => {
+  with_demo(lone, () => {
     script("live", [:stdout(output)], code)
     result = run_command("rehearse talk")
     expect result.exit_code == if is_saved { 0 } else { 1 }
@@ -1192,7 +1174,7 @@ fn record(steps: [ScriptStep], code: Int = 0) -> Int {
 }
 
 test "record saves the pauses and the output, and not the errors" {
-  with_lone_demo(() => {
+  with_demo(lone, () => {
     for name in ["first", "second"] {
       expect record([:stdout(straight_through), :stderr("retrying\n"), :stdout(name)]) == 0
       expect recorded_output() == straight_through + name
@@ -1207,7 +1189,7 @@ type Mishap = fails_at_end | leaves_one_out | quit | killed | terminated | only_
 
 test "only a record that passes replaces the recording" {
   mishap = each(Mishap.all)
-  with_lone_demo(() => {
+  with_demo(lone, () => {
     expect record([:stdout(straight_through)]) == 0
     output = if mishap is :leaves_one_out { "Connected\nDeployed\n" } else { straight_through }
     script(
@@ -1218,7 +1200,7 @@ test "only a record that passes replaces the recording" {
     spare = start_command(if mishap is :only_rehearsed { "rehearse talk" } else { "record talk" })
     pass(1s)
     match mishap {
-      :quit => spare.type_text("\u{1c}")
+      :quit => spare.type_text(quit_key)
       :killed => spare.signal(:kill)
       :terminated => spare.signal(:term)
       :fails_at_end | :leaves_one_out | :only_rehearsed => {}
@@ -1239,17 +1221,17 @@ test "only a record that passes replaces the recording" {
 
 test "a record that's quit just as it ends exits with 0 only if it's saved" {
   sim.set_max_delay(0ms)
-  with_lone_demo(() => {
+  with_demo(lone, () => {
     script("live", [:stdout(straight_through), :sleep(1s)])
     spare = start_command("record talk")
     pass(each(999ms, 1s, 1001ms))
-    spare.type_text("\u{1c}")
+    spare.type_text(quit_key)
     expect (spare.wait_for_exit(5s) == 0) == (recorded_output() is not none)
   })
 }
 
 test "two records at once leave one whole recording, and both rehearsals" {
-  with_lone_demo(() => {
+  with_demo(lone, () => {
     for name in ["one", "two"] {
       steps: List<ScriptStep> = [:sleep(1s), :stdout(straight_through + name)]
       Exec.register_once("sh", Script { steps }, ["live"])
@@ -1262,7 +1244,7 @@ test "two records at once leave one whole recording, and both rehearsals" {
 }
 
 test "a demo with a stand-in can't be recorded or played" {
-  with_demo(() => {
+  with_demo(unrehearsed, () => {
     result = run_command(each("record talk", "play talk"))
     expect result.exit_code == 2 and result.stderr.contains("has a stand_in")
     expect Exec.calls.is_empty()
@@ -1280,7 +1262,7 @@ fn played(spare: HostProcess) -> Text {
 }
 
 test "play starts no command, and keeps the recorded pace with each wait cut to a second" {
-  with_lone_demo(() => {
+  with_demo(lone, () => {
     expect record([
       :stdout("Connected\n"),
       :sleep(400ms),
@@ -1302,7 +1284,7 @@ test "play starts no command, and keeps the recorded pace with each wait cut to 
 }
 
 test "a recording is labeled on a terminal, and Ctrl-\\ quits it" {
-  with_lone_demo(() => {
+  with_demo(lone, () => {
     expect record([:sleep(5s), :stdout(straight_through)]) == 0
     spare = start_command("play talk", has_terminal: true)
     pass(100ms)
@@ -1310,7 +1292,7 @@ test "a recording is labeled on a terminal, and Ctrl-\\ quits it" {
     spare.resize(100, 30)
     pass(100ms)
     expect spare.terminal_output().contains("\u{1b}[30;1H")
-    spare.type_text("\u{1c}")
+    spare.type_text(quit_key)
     expect spare.wait_for_exit(5s) == 1 and not spare.terminal_output().contains("Connected")
   })
 }
@@ -1319,7 +1301,7 @@ type Flaw = missing | empty | halved | altered | other_milestones
 
 test "a recording that's missing, damaged or for other milestones is refused" {
   flaw = each(Flaw.all)
-  with_lone_demo(() => {
+  with_demo(lone, () => {
     if flaw is not :missing { expect record([:stdout(straight_through + "done")]) == 0 }
     saved = read_file_bytes(recording_file) else []
     match flaw {
@@ -1327,7 +1309,9 @@ test "a recording that's missing, damaged or for other milestones is refused" {
       :empty => write_file(recording_file, "")
       :halved => write_file(recording_file, saved[..saved.size / 2])
       :altered => write_file(recording_file, saved.replace("done", "dune"))
-      :other_milestones => write_file("talk/demo.json", lone_plan.replace("Uploaded", "Uploaded*"))
+      :other_milestones => {
+        change_demo(Talk { ..lone, milestones: ["Connected", "Uploaded*", "Deployed"] })
+      }
     }
 
     started = Exec.calls.size
@@ -1340,7 +1324,7 @@ test "a recording that's missing, damaged or for other milestones is refused" {
 
 test "a kill, a power cut or a failing disk leaves the old recording or the new" {
   set_time_limit(120s)
-  with_lone_demo(() => {
+  with_demo(lone, () => {
     expect record([:stdout(straight_through + "old")]) == 0
     script("live", [:stdout(straight_through + "new")])
     check_all_or_nothing("record talk", reads: ["play talk"], ignored_files: [
@@ -1383,7 +1367,7 @@ fn record_typing(steps: [ScriptStep], keys: Str) {
 }
 
 fn with_recording(scene: fn()) {
-  with_lone_demo(() => {
+  with_demo(lone, () => {
     record_typing(deploy("blog"), "blog\ryes\r")
     scene()
   })
@@ -1409,16 +1393,11 @@ test "in play, my keys show the recorded ones, and Enter finishes the answer" {
 }
 
 test "the terminal's replies, and the end of the input, aren't recorded as typing" {
-  with_lone_demo(() => {
+  with_demo(lone, () => {
     script("live", [:stdout("\u{1b}[6n"), :sleep(1s), :stdout(straight_through)])
     expect run_command("record talk", input: "\u{1b}[1;1R\u{1b}[8;24;80t").exit_code == 0
     expect start_command("play talk").wait_for_exit(5s) == 0
   })
-}
-
-fn start_lone_show(live: [ScriptStep], code: Int = 0) -> HostProcess {
-  script("live", live, code)
-  start_command("show talk")
 }
 
 test "a show switches to the recording at once, at the first section that wasn't completed" {
@@ -1431,7 +1410,7 @@ test "a show switches to the recording at once, at the first section that wasn't
 
   has_crashed = each(true, false)
   with_recording(() => {
-    write_file("talk/demo.json", lone_plan.replace(`: "live"`, `: "changed"`))
+    change_demo(Talk { ..lone, live: "changed" })
     script("changed", [:stdout(live), :sleep(if has_crashed { 0s } else { 1h })], 1)
     spare = start_command("show talk")
     pass(1m)
@@ -1447,7 +1426,7 @@ test "a show switches to the recording at once, at the first section that wasn't
 
 test "a show that goes well has none of the recording" {
   with_recording(() => {
-    spare = start_lone_show(deploy("shop"))
+    spare = start_show(deploy("shop"))
     press_each(spare, "shop\ryes\r")
     expect spare.wait_for_exit(5s) == 0 and spare.stdout() == deployed.replace("blog", "shop")
   })
@@ -1460,7 +1439,7 @@ test "the live command is stopped and its errors are logged while the recording 
     spare = start_command("show talk")
     press_each(spare, "{switch_key}xxxxxxxxxxxxxxx")
     expect speaker_log().contains("live: oops") and Exec.signals.has(:kill)
-    spare.type_text("\u{1c}")
+    spare.type_text(quit_key)
     expect spare.wait_for_exit(5s) == 1 and Exec.stdin_of(1) == ""
     expect played(spare) == "Connected\nSite: blog" + recording_closing
   })
@@ -1468,9 +1447,8 @@ test "the live command is stopped and its errors are logged while the recording 
 
 test "I don't give an answer twice" {
   with_recording(() => {
-    spare = start_lone_show(
-      [ScriptStep.stdout("Connected\nSite: ")].list() + echoed("shop") + [:sleep(1h)]
-    )
+    spare =
+      start_show([ScriptStep.stdout("Connected\nSite: ")].list() + echoed("shop") + [:sleep(1h)])
     press_each(spare, "shop\r{switch_key}")
     pass(3s)
     expect played(spare) == "Site: blog\nsending blog\nUploaded\nPublish? "
@@ -1483,7 +1461,7 @@ test "I don't give an answer twice" {
 test "extra answers don't carry into a later section, and those after a Ctrl-C don't count" {
   (keys, question) = each(("\r\r\r", "Publish? "), ("{ctrl_c}\r\r\r", "Site: "), ("shop", "Site: "))
   with_recording(() => {
-    spare = start_lone_show([:stdout("Connected\n"), :sleep(each(0s, 1h))], 1)
+    spare = start_show([:stdout("Connected\n"), :sleep(each(0s, 1h))], live_code: 1)
     press_each(spare, keys + switch_key)
     pass(1m)
     expect played(spare).ends_with(question)
@@ -1492,7 +1470,7 @@ test "extra answers don't carry into a later section, and those after a Ctrl-C d
 
 test "an answer after a Ctrl-C doesn't count just because the command's last line ends as it dies" {
   with_recording(() => {
-    spare = start_lone_show([:stdout("Connected"), :read_until(ctrl_c)], 130)
+    spare = start_show([:stdout("Connected"), :read_until(ctrl_c)], live_code: 130)
     press_each(spare, "{ctrl_c}\r{switch_key}")
     pass(1m)
     expect played(spare) == "Site: "
@@ -1571,14 +1549,10 @@ test "a recording goes on to the first answer that I haven't given, and then wha
     if is_answer(rest, at, reads_keys) { given -= 1 }
   }
 
-  with_lone_demo(() => {
+  with_demo(Talk { ..lone, milestones: List.filled(sections, "Step") }, () => {
     var modes = exec.TerminalModes {}
     modes.set([:echo, :icanon], not reads_keys)
     Exec.terminal = modes
-    write_file(
-      "talk/demo.json",
-      `{"live":"live","milestones":["Step"` + `,"Step"`.repeat(sections - 1) + "]}",
-    )
     expect make_moves("record talk", take_moves, :sleep(0s)).wait_for_exit(5s) == 0
     spare = make_moves("show talk", on_stage, :sleep(1h))
     spare.type_text(switch_key)
@@ -1591,32 +1565,14 @@ test "a recording goes on to the first answer that I haven't given, and then wha
   })
 }
 
-const short_plan =
-  `{"live": "live", "stand_in": "offline", "milestones": ["Connected", "Deployed"]}`
-
-const short_lone_plan = `{"live": "live", "milestones": ["Connected", "Deployed"]}`
+const short_lone = Talk { stand_in: none, milestones: ["Connected", "Deployed"] }
 const at_once: List<ScriptStep> = [:stdout("Connected\nDeployed\n")]
+const slow: List<ScriptStep> = [:stdout("Connected\n"), :sleep(8s), :stdout("Deployed\n")]
 const hanging: List<ScriptStep> = [:stdout("Connected\n"), :sleep(24h)]
 
-fn set_offer_after(value: Str, base: Str = short_plan) {
-  write_file("talk/demo.json", base.replace("]", "], \"offer_after\": {value}"))
-}
-
-fn with_offer_after(value: Str?, longest_pause: Duration?, scene: fn()) {
-  scenarios.run(main, autostart: false, files: [("talk/demo.json", short_plan)], () => {
-    if value is some(written) { set_offer_after(written) }
-    if longest_pause is some(pause) {
-      write_file("talk/rehearsals.json", rehearsed.replace("500, 2000", "0, {pause.ms()}"))
-    }
-
-    script("offline", at_once)
-    scene()
-  })
-}
-
-fn start_on_terminal(live: [ScriptStep], code: Int = 0) -> HostProcess {
-  script("live", live, code)
-  start_command("show talk", has_terminal: true)
+fn short_talk(take offer_after: Text?, longest_pause: Duration?) -> Talk {
+  pauses_ms = longest_pause.map(pause => [0, pause.ms(), 0].list())
+  Talk { milestones: ["Connected", "Deployed"], offer_after, pauses_ms }
 }
 
 fn expect_offered(spare: HostProcess, is_offered: Bool) {
@@ -1648,8 +1604,8 @@ fn named_silence() -> Text {
 }
 
 test "offer_after can bring the offer forward" {
-  with_offer_after("5", 4s, () => {
-    spare = start_on_terminal(hanging)
+  with_demo(short_talk("5", 4s), () => {
+    spare = start_show(hanging, at_once, has_terminal: true)
     expect_offer_between(spare, 4.5s, 5.5s)
     expect_switch(spare)
     expect named_silence() == "5.0s"
@@ -1657,16 +1613,16 @@ test "offer_after can bring the offer forward" {
 }
 
 test "offer_after can put the offer off" {
-  with_offer_after("9", 4s, () => {
-    spare = start_on_terminal([:stdout("Connected\n"), :sleep(8s), :stdout("Deployed\n")])
+  with_demo(short_talk("9", 4s), () => {
+    spare = start_show(slow, at_once, has_terminal: true)
     expect spare.wait_for_exit(1m) == 0
     expect_offered(spare, false)
   })
 }
 
 test "an offer_after of null is the same as none" {
-  with_offer_after(each(some("null"), none), 4s, () => {
-    spare = start_on_terminal([:stdout("Connected\n"), :sleep(8s), :stdout("Deployed\n")])
+  with_demo(short_talk(each(some("null"), none), 4s), () => {
+    spare = start_show(slow, at_once, has_terminal: true)
     expect_offer_between(spare, 6.9s, 7.1s)
     expect spare.wait_for_exit(1m) == 0 and speaker_log().contains("no need to switch")
     expect named_silence() == "7.0s"
@@ -1674,14 +1630,14 @@ test "an offer_after of null is the same as none" {
 }
 
 test "offer_after needs no rehearsal" {
-  with_offer_after("2.5", none, () => {
+  with_demo(short_talk("2.5", none), () => {
     stdout = """
       This demo hasn't been rehearsed.
       A switch is offered after a silence of more than 2.5s.
 
       """
     expect run_command("timings talk") == CommandResult { stdout }
-    spare = start_on_terminal(hanging)
+    spare = start_show(hanging, at_once, has_terminal: true)
     expect_offer_between(spare, 2s, 3s)
     expect not (spare.terminal_output() + spare.stderr() + speaker_log()).contains("no silence")
     expect named_silence() == "2.5s"
@@ -1689,8 +1645,8 @@ test "offer_after needs no rehearsal" {
 }
 
 test "typing restarts offer_after's clock" {
-  with_offer_after("5", 4s, () => {
-    spare = start_on_terminal(hanging)
+  with_demo(short_talk("5", 4s), () => {
+    spare = start_show(hanging, at_once, has_terminal: true)
     pass(3s)
     spare.type_text("x")
     expect_offer_between(spare, 4.5s, 5.5s)
@@ -1699,9 +1655,9 @@ test "typing restarts offer_after's clock" {
 
 test "a long offer_after delays neither the offer after a crash nor Ctrl-T" {
   has_crashed = each(true, false)
-  with_offer_after("3600", 4s, () => {
-    spare =
-      start_on_terminal([:stdout("Connected\n"), :sleep(if has_crashed { 0s } else { 1h })], 3)
+  live: List<ScriptStep> = [:stdout("Connected\n"), :sleep(if has_crashed { 0s } else { 1h })]
+  with_demo(short_talk("3600", 4s), () => {
+    spare = start_show(live, at_once, live_code: 3, has_terminal: true)
     pass(if has_crashed { 100ms } else { 1m })
     expect_switch(spare)
     expect_offered(spare, has_crashed)
@@ -1709,15 +1665,14 @@ test "a long offer_after delays neither the offer after a crash nor Ctrl-T" {
 }
 
 test "offer_after works with a recording that was made without it" {
-  with_offer_after(none, none, () => {
-    write_file("talk/demo.json", short_lone_plan)
+  with_demo(short_lone, () => {
     expect record(at_once) == 0
     saved = (read_file("talk/rehearsals.json"), read_file_bytes(recording_file))
     report = run_command("timings talk").stdout
-    set_offer_after("3", short_lone_plan)
+    change_demo(Talk { ..short_lone, offer_after: "3" })
     expect run_command("play talk").exit_code == 0
     expect run_command("timings talk").stdout == report.replace("more than 1.0s", "more than 3.0s")
-    spare = start_on_terminal(hanging)
+    spare = start_show(hanging, at_once, has_terminal: true)
     expect_offer_between(spare, 2.5s, 3.5s)
     expect_switch(spare)
     expect named_silence() == "3.0s"
@@ -1727,14 +1682,11 @@ test "offer_after works with a recording that was made without it" {
 
 test "each command refuses an offer_after that isn't a number from 0.1 to 3600" {
   value = each("0", "-1", "0.05", "0.0999", "3600.001", "3601", "1e999", `"5"`, "true", "[5]")
-  with_offer_after(none, none, () => {
-    write_file("talk/demo.json", short_lone_plan)
+  with_demo(short_lone, () => {
     expect record(at_once) == 0
     for command in ["show", "rehearse", "timings", "record", "play"] {
-      set_offer_after(
-        value,
-        if command is "record" | "play" { short_lone_plan } else { short_plan },
-      )
+      stand_in: Text? = if command is "record" | "play" { none } else { "offline" }
+      change_demo(Talk { ..short_lone, stand_in, offer_after: value })
       result = run_command("{command} talk")
       expect result.exit_code == 2 and result.stderr.contains("offer_after")
       expect result.stdout == "" and Exec.calls.size == 1
@@ -1744,12 +1696,13 @@ test "each command refuses an offer_after that isn't a number from 0.1 to 3600" 
 
 test "a rehearsed pause prompts no offer, however short offer_after is" {
   sim.set_max_delay(0ms)
-  with_offer_after(each("0.1", "3.9", "4"), none, () => {
+  with_demo(short_talk(each("0.1", "3.9", "4"), none), () => {
     script("live", [:stdout("Connected\n"), :sleep(4s), :stdout("Deployed\n")])
+    script("offline", at_once)
     expect run_command("rehearse talk").stdout.ends_with("more than 4.0s.\n")
     expect run_command("show talk").exit_code == 0 and not speaker_log().contains("OFFER")
     expect named_silence() == "4.0s"
-    expect_offer_between(start_on_terminal(hanging), 4s, 4.1s)
+    expect_offer_between(start_show(hanging, at_once, has_terminal: true), 4s, 4.1s)
   })
 }
 
@@ -1762,13 +1715,10 @@ test "a show goes by the silence that's named, whatever offer_after and the paus
 ) {
   sim.set_max_delay(0ms)
   expected = max(chosen, pause else 0) * 1ms
-  with_offer_after(
-    "{chosen / 1000}.{(chosen % 1000).zero_pad(3)}",
-    pause.map(ms => ms * 1ms),
-    () => {
-      expect_offer_between(start_on_terminal(hanging), expected, expected + 5ms)
-      tenths = named_silence().replace(".", "").trim_suffix("s").to_int() else panic("not a number")
-      expect (tenths * 100ms - expected).abs() <= 50ms
-    },
-  )
+  offer_after = "{chosen / 1000}.{(chosen % 1000).zero_pad(3)}"
+  with_demo(short_talk(offer_after, pause.map(ms => ms * 1ms)), () => {
+    expect_offer_between(start_show(hanging, at_once, has_terminal: true), expected, expected + 5ms)
+    tenths = named_silence().replace(".", "").trim_suffix("s").to_int() else panic("not a number")
+    expect (tenths * 100ms - expected).abs() <= 50ms
+  })
 }
