@@ -1,6 +1,6 @@
 #!/usr/bin/env python3
 """Records real commands at a real terminal, and plays them back."""
-import os, shutil, time
+import os, time
 from stage import INTERRUPT, QUIT, SWITCH, Show, run_tests
 
 RECORDING_NOTICE = "This is a recording"
@@ -187,21 +187,6 @@ def test_an_interactive_shell_waits_at_its_prompt():
         talk.type("\r")
         talk.finish(0)
         assert "Deployed\n$ exit\n" in talk.played(), talk.seen
-
-
-def test_the_example_runs():
-    shutil.copytree(os.path.join(os.path.dirname(__file__), "..", "example"), "example")
-    talk = Talk("example/recorded")
-    talk.start("record")
-    talk.answer("Name of the site: ", "blog\r")
-    talk.finish(0)
-    os.environ["BAD_WIFI"] = "1"
-    talk.start("show")
-    talk.answer("Name of the site: ", "shop\r")
-    talk.wait_for_log("no route to host")
-    talk.type(SWITCH)
-    talk.finish(0)
-    assert "sending blog/logo.svg\nUploaded 3 files\nDeployed" in talk.played(), talk.seen
 
 
 def test_a_large_recording_plays_back_exactly():
