@@ -36,6 +36,9 @@ pub type Actor {
 }
   claim if @status is :completed { @tracker.reached == @tracker.milestones.size }
   claim rise_between(@unreported else [], 0, @tracker.reached)
+  claim every method except [hear_output, take_report] {
+    (@unreported else []) == (old @unreported else [])
+  }
 
 pub fn Actor.new(role: Role, milestones: [Milestone]) -> Actor {
   Actor { role, tracker: Tracker.new(milestones), transcript: Transcript.new() }

@@ -56,11 +56,7 @@ pub type Cast {
   }
 
   // Output is kept as it is from when it's heard until it's reported.
-  claim every method except [wait, hear] {
-    every at, actor in @processes.actors {
-      (actor.unreported else []) == ((old @processes.actors)[at].unreported else [])
-    }
-  }
+  claim every method except [wait, hear] { @processes.has_output_of(old @processes) }
 
 // Until its commands are started, it only hears the speaker.
 pub fn Cast.new(plan: Plan, take log: SpeakerLog) -> Cast {
@@ -174,6 +170,8 @@ fn Cast.time_left(self, until: Duration?, route_due: Duration?) -> Duration {
 }
 
 fn Cast.hear(edit self, event: Event<Role>) {
+  claim if event is not :output(_, _) { @processes.has_output_of(old @processes) }
+
   if event is :output(:stand_in, _) | :error(:stand_in, _) { @route.hear_stand_in_write(@now()) }
   if event is :output(:stand_in, bytes) { @route.answer_queries(bytes) }
   if event is :output(:live, _) | :error(:live, _) { @typist.hear_live_write(@now()) }

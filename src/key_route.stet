@@ -43,6 +43,8 @@ pub fn KeyRoute.add(edit self, take typing: Typing, now: Duration) { @holdback.a
 // Keys are only written during a wait, so call this just before one. The echo that it sees is then
 // the one that they'll meet.
 pub fn KeyRoute.advance(edit self, edit processes: Processes) -> Duration? {
+  claim processes.has_output_of(old processes)
+
   holdback_due = @holdback_to_retries(processes)
   @retries_to_muffler(edit processes)
   @muffler_to_terminal(edit processes)

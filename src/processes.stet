@@ -5,7 +5,7 @@ import exec { TerminalModes }
 import tasks
 import ./actor { Actor, Report, Role }
 import ./handover { Progress }
-import ./milestones { Milestone, joined }
+import ./milestones { Milestone, joined, rise_between }
 import ./screen
 import ./speaker_log { SpeakerLog }
 import ./wording { is_plain_question }
@@ -32,6 +32,13 @@ pub type Processes {
   started_at: MonotonicTime,
   // Whether the stand-in has taken over. The live command may take a while longer to end.
   pub readonly is_live_dismissed: Bool = false,
+}
+
+// Whether each command has the same output waiting to be reported.
+pub spec fn Processes.has_output_of(self, earlier: Processes) -> Bool {
+  every at, actor in @actors {
+    (actor.unreported else []) == (earlier.actors[at].unreported else [])
+  }
 }
 
 pub fn Processes.new(milestones: [Milestone], take log: SpeakerLog) -> Processes {
@@ -178,12 +185,15 @@ fn Processes.is_question_interrupted(self) -> Bool {
 }
 
 pub fn Processes.end_late_line(edit self) {
+  claim @has_output_of(old self)
+
   now = @now()
   @actors[Int(Role.stand_in)].end_late_line(now, edit @log)
 }
 
 pub fn Processes.take_report(edit self, role: Role) -> Report? {
   claim result?.pieces == (old @actors)[Int(role)].unreported
+  claim if result is some(report) { rise_between(report.pieces, 0, report.progress.reached) }
 
   @actor(role).take_report()
 }
